@@ -1,0 +1,119 @@
+// The pieces that a town is built from, and where their ends are.
+import json { Json }
+import ./grid { Direction, End, Medium, Point, Spot, cell, flight, flights_in_storey }
+
+// A landing has an end on each side. A ramp has one at its foot, and one a flight higher at its
+// head. A shaft is one landing above another. A porch has ends only on the two sides that can be
+// seen. A crossing takes a path over a channel, without joining them.
+pub type Form = landing | ramp | shaft | porch | crossing
+
+pub table Kind | form: Form | medium: Medium | label: Str {
+  walkway      | :landing   | :path          | "Walkway"
+  stair        | :ramp      | :path          | "Stair"
+  tower        | :shaft     | :path          | "Tower"
+  house        | :porch     | :path          | "House"
+  channel      | :landing   | :water         | "Channel"
+  cascade      | :ramp      | :water         | "Cascade"
+  waterfall    | :shaft     | :water         | "Waterfall"
+  wheel        | :ramp      | :water         | "Wheel"
+  bridge       | :crossing  | :path          | "Bridge"
+}
+
+pub Kind is Json
+
+pub type Coordinate = Int where -9999 <= it <= 9999
+
+// In a shorter tower, whatever left the top would be drawn across the arches at the foot.
+pub type Storeys = Int where 3 <= it <= 5
+
+// A ramp, a shaft and a crossing have both decks. Other pieces have only the lower.
+pub type Deck = lower | upper
+
+pub data Piece {
+  kind: Kind,
+  // These are the cell of its lower deck, and that deck's height in flights.
+  x: Coordinate,
+  y: Coordinate,
+  z: Coordinate,
+  // This is the way that a ramp climbs, or that a bridge's path runs.
+  facing: Direction = :north_east,
+  storeys: Storeys = 3,
+  // A piece that came with a request can't be taken away.
+  is_given: Bool = false,
+}
+
+pub Piece is Json
+
+// One side of one deck of a piece.
+pub data Side { deck: Deck, facing: Direction }
+
+// How many flights its upper deck is above its lower one.
+pub fn Piece.rise(self) -> Int {
+  match @kind.form {
+    :ramp => 1
+    :shaft => @storeys * flights_in_storey
+    :landing | :porch | :crossing => 0
+  }
+}
+
+// A deck's supposed height, in flights.
+pub fn Piece.height(self, deck: Deck) -> Int {
+  if deck == :upper { @z + @rise() } else { @z }
+}
+
+pub fn Piece.center(self, deck: Deck) -> Point {
+  Point { x: @x * cell, y: @y * cell, z: @height(deck) * flight }
+}
+
+// The sides that have ends.
+pub fn Piece.sides(self) -> List<Side> {
+  match @kind.form {
+    :landing => all_round(:lower)
+    :shaft => all_round(:lower) + all_round(:upper)
+    :porch => all_round(:lower).filter(side => side.facing is :south_east | :south_west)
+    :ramp => [
+      Side { deck: :lower, facing: @facing.opposite() },
+      Side { deck: :upper, facing: @facing },
+    ]
+    :crossing => Direction.all.map(facing => {
+      is_along = facing == @facing or facing == @facing.opposite()
+      Side { deck: if is_along { :upper } else { :lower }, facing }
+    })
+  }
+}
+
+fn all_round(deck: Deck) -> List<Side> { Direction.all.map(facing => Side { deck, facing }) }
+
+pub fn Piece.medium(self, deck: Deck) -> Medium {
+  if @kind == :bridge and deck == :lower { :water } else { @kind.medium }
+}
+
+pub fn Piece.end(self, side: Side) -> End {
+  center = @center(side.deck)
+  point = Point {
+    x: center.x + side.facing.dx * cell / 2,
+    y: center.y + side.facing.dy * cell / 2,
+    z: center.z,
+  }
+
+  End { point, facing: side.facing, medium: @medium(side.deck) }
+}
+
+// The middles of the parts of the screen that it takes up.
+pub fn Piece.footprint(self) -> List<Spot> {
+  base = @center(:lower)
+  lifts: List<Int> = match @kind.form {
+    :ramp => [flight / 2]
+    :shaft => List.filled_by(@storeys + 1, storey => storey * cell)
+    :landing | :porch | :crossing => [0]
+  }
+
+  lifts.map(lift => Point { ..base, z: base.z + lift }.spot())
+}
+
+// Two pieces may overlap a little on the screen, as a stair does the walkway beside it. Any more
+// than a third of a cell, and one would hide the other.
+pub fn Piece.crowds(self, other: Piece) -> Bool {
+  theirs = other.footprint()
+  @footprint().any(a => theirs.any(b => (a.u - b.u).abs() < 4 and (a.v - b.v).abs() < 4))
+}

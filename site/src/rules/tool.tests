@@ -1,0 +1,34 @@
+import ./grid { Direction }
+import ./piece { Side }
+
+const start = Piece { kind: :walkway, x: -2, y: 5, z: 7 }
+
+fn end_of(piece: Piece, facing: Direction) -> End { piece.end(Side { deck: :lower, facing }) }
+
+test "a stair leads up or down from the end that it's built on" {
+  end = end_of(start, :south_east)
+  expect Tool { kind: :stair }.fitted_to(end)
+    == Piece { kind: :stair, x: -1, y: 5, z: 7, facing: :south_east }
+  expect Tool { kind: :stair, slope: :down }.fitted_to(end)
+    == Piece { kind: :stair, x: -1, y: 5, z: 6, facing: :north_west }
+}
+
+test "a tower that leads down has its top at the end" {
+  tool = Tool { kind: :tower, slope: :down, storeys: 4 }
+  tower = tool.fitted_to(end_of(start, :north_east)) else panic("a tower fits any path")
+  expect (tower.x, tower.y, tower.height(:lower), tower.height(:upper)) == (-2, 4, -5, 7)
+}
+
+test "a house fits only where its door can be seen" (facing: Direction) {
+  fits = Tool { kind: :house }.fitted_to(end_of(start, facing)) is not none
+  expect fits == (facing is :north_east | :north_west)
+}
+
+test "paths fit paths, water fits water, and a bridge fits both" (tool: Tool, facing: Direction) {
+  if tool.kind == :house { return }
+  for kind in [Kind.walkway, Kind.channel] {
+    from = Piece { ..start, kind }
+    piece = tool.fitted_to(end_of(from, facing))
+    expect (piece is not none) == (tool.kind == :bridge or tool.kind.medium == kind.medium)
+  }
+}

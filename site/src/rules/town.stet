@@ -1,0 +1,56 @@
+// A town is its pieces. Everything else about it is worked out from them.
+import json { Json }
+import ./piece { Piece }
+
+// This keeps the picture quick to draw.
+pub const max_pieces = 250
+
+pub table Refusal | message: Str {
+  crowded         | "Something is already there, as far as anyone can see."
+  full            | "The town has no stone left. Take a piece away first."
+  given           | "That piece came with the request, and has to stay."
+}
+
+pub type Town { pub readonly pieces: List<Piece> = [] }
+  claim @pieces.size <= max_pieces
+  // No piece is built on a part of the screen that an earlier one takes up.
+  // allow(slow-guard): the claim above keeps the list short.
+  claim every later in 0..@pieces.size {
+    every earlier in 0..later { not @pieces[later].crowds(@pieces[earlier]) }
+  }
+
+pub Town is Json
+
+pub fn Town.new() -> Town { Town {} }
+
+// A town of these pieces, which fails if they don't all fit.
+pub fn Town.of(pieces: [Piece]) -> Town {
+  var town = Town()
+  for piece in pieces { town.add(piece) }
+  town
+}
+
+pub fn Town.has_room_for(self, piece: Piece) -> Bool {
+  not @pieces.any(other => piece.crowds(other))
+}
+
+pub fn Town.add(edit self, piece: Piece) {
+  claim succeeds == (old @pieces.size < max_pieces and old @has_room_for(piece))
+  claim if fails { identical(self, old self) } else { @pieces == old @pieces + [piece] }
+
+  if @pieces.size >= max_pieces { fail Refusal.full }
+  if not @has_room_for(piece) { fail Refusal.crowded }
+  @pieces.push(piece)
+}
+
+pub fn Town.remove(edit self, index: Int) {
+  require 0 <= index < @pieces.size
+  claim fails == (old @pieces)[index].is_given
+  claim if fails { identical(self, old self) }
+  claim if succeeds {
+    @pieces == (old @pieces)[..index] + (old @pieces)[index + 1..]
+  }
+
+  if @pieces[index].is_given { fail Refusal.given }
+  _ = @pieces.remove(index)
+}
