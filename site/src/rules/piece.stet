@@ -117,3 +117,9 @@ pub fn Piece.crowds(self, other: Piece) -> Bool {
   theirs = other.footprint()
   @footprint().any(a => theirs.any(b => (a.u - b.u).abs() < 4 and (a.v - b.v).abs() < 4))
 }
+
+// The deck that someone ends up on, who comes in from this end and goes through the piece.
+pub fn Piece.deck_beyond(self, end: End) -> Deck {
+  is_entered_above = @sides().any(side => side.deck == :upper and @end(side).meets(end))
+  if is_entered_above == (@rise() == 0) { :upper } else { :lower }
+}

@@ -1,0 +1,47 @@
+// Lays out a plan a piece at a time, as a player would. The requests and the tests use it.
+import ./grid { Direction }
+import ./piece { Deck, Kind, Piece, Side }
+import ./tool { Tool }
+
+pub const walkway = Tool { kind: :walkway }
+pub const stair = Tool { kind: :stair }
+pub const stair_down = Tool { kind: :stair, slope: :down }
+pub const house = Tool { kind: :house }
+pub const channel = Tool { kind: :channel }
+pub const cascade = Tool { kind: :cascade, slope: :down }
+pub const cascade_up = Tool { kind: :cascade }
+pub const wheel = Tool { kind: :wheel, slope: :down }
+pub const bridge = Tool { kind: :bridge }
+
+// It stands on one deck of one piece, and builds on from there.
+pub type Mason { pub readonly pieces: List<Piece>, standing_on: Piece, deck: Deck = :lower }
+
+pub fn Mason.new(kind: Kind, x: Int = 0, y: Int = 0) -> Mason {
+  first = Piece { kind, x, y, z: 0 }
+  Mason { pieces: [first], standing_on: first }
+}
+
+// Builds a row of pieces, and moves to the far end of it.
+pub fn Mason.lay(self, facing: Direction, tools: [Tool]) -> Mason {
+  var mason = self
+  for tool in tools {
+    end = mason.standing_on.end(Side { deck: mason.deck, facing })
+    piece = tool.fitted_to(end) else panic("a plan's pieces fit each other")
+    mason.pieces.push(piece)
+    mason.standing_on = piece
+    mason.deck = piece.deck_beyond(end)
+  }
+
+  mason
+}
+
+// Builds one piece to the side, and stays where it is.
+pub fn Mason.beside(self, facing: Direction, tool: Tool) -> Mason {
+  Mason { ..self, pieces: @lay(facing, [tool]).pieces }
+}
+
+// Starts again somewhere else, on a cell of the ground.
+pub fn Mason.start_again(self, kind: Kind, x: Int, y: Int, z: Int = 0) -> Mason {
+  first = Piece { kind, x, y, z }
+  Mason { pieces: @pieces + [first], standing_on: first }
+}
