@@ -1,0 +1,32 @@
+// Loops, and what their rises and falls add up to.
+import ./network { Link, Network }
+import ./route { Manner, find_route, is_route, leads }
+
+// A way that ends where it began.
+pub type Circuit { pub readonly links: List<Link> }
+  claim @links.size > 0 and leads(@links, @links[0].from, @links[0].from)
+
+pub fn Circuit.rises(self) -> Int { @links.sum(link => max(link.rise, 0)) }
+pub fn Circuit.falls(self) -> Int { @links.sum(link => max(-link.rise, 0)) }
+
+pub fn Circuit.balance(self) -> Int { @links.sum(link => link.rise) }
+
+// Whether it goes up or down inside this piece.
+pub fn Circuit.slopes_in(self, piece: Int) -> Bool {
+  @links.any(link => link.from.piece == piece and link.rise != 0)
+}
+
+// The shortest circuit that begins with this link.
+pub fn find_circuit(network: Network, first: Link, manner: Manner) -> Circuit? {
+  claim if result is some(circuit) {
+    circuit.links[0] == first
+      and is_route(network, circuit.links[1..], first.to, first.from, manner)
+  }
+
+  claim if result is none {
+    every rest: List<Link> { not is_route(network, rest, first.to, first.from, manner) }
+  }
+
+  rest = try find_route(network, first.to, first.from, manner)
+  Circuit { links: [first] + rest }
+}

@@ -1,0 +1,141 @@
+// Finds the shortest way from one deck to another.
+import ./network { Link, Network, Stop }
+
+// Which links a route may take. A route that's `around` a piece doesn't go up or down inside it.
+pub type Manner = never_climbing | any_way | around(piece: Int)
+
+pub fn Manner.allows(self, link: Link) -> Bool {
+  match self {
+    :never_climbing => link.rise <= 0
+    :any_way => true
+    :around(piece) => link.rise == 0 or link.from.piece != piece
+  }
+}
+
+// Whether these links, taken one after another, lead from `start` to `goal`.
+pub spec fn leads(route: [Link], start: Stop, goal: Stop) -> Bool {
+  if route.is_empty() { return start == goal }
+  route[0].from == start
+    and route[route.size - 1].to == goal
+    and every i in 1..route.size { route[i - 1].to == route[i].from }
+}
+
+pub spec fn is_route(
+  network: Network,
+  route: [Link],
+  start: Stop,
+  goal: Stop,
+  manner: Manner,
+) -> Bool {
+  leads(route, start, goal)
+    and every link in route { network.links.has(link) and manner.allows(link) }
+}
+
+// Every stop that can be reached from `start`, with the last link of a shortest way there.
+fn explore(network: Network, start: Stop, manner: Manner) -> Map<Stop, Link?> {
+  claim result.has(start)
+  claim every stop, last in result {
+    if last is some(link) {
+      link.to == stop and network.links.has(link) and manner.allows(link)
+    }
+  }
+
+  claim has_no_way_out(network, result, manner)
+
+  var reached = Map<Stop, Link?>(), queue: List<Stop> = [start], next = 0
+  reached[start] = none
+  while next < queue.size {
+    invariant every stop, _ in reached { queue.has(stop) }
+    invariant every i in 0..next { is_explored(network, reached, queue[i], manner) }
+
+    exits = network.exits_from(queue[next])
+    spec current = queue[next]
+    for at, link in exits {
+      invariant next < queue.size and queue[next] == current
+      invariant every stop, _ in reached { queue.has(stop) }
+      invariant every i in 0..next { is_explored(network, reached, queue[i], manner) }
+      invariant every done in exits[..at] {
+        if manner.allows(done) { reached.has(done.to) }
+      }
+
+      if manner.allows(link) and not reached.has(link.to) {
+        reached[link.to] = link
+        queue.push(link.to)
+      }
+    }
+
+    next += 1
+  }
+
+  reached
+}
+
+spec fn is_explored(
+  network: Network,
+  reached: Map<Stop, Link?>,
+  stop: Stop,
+  manner: Manner,
+) -> Bool {
+  every link in network.links {
+    if link.from == stop and manner.allows(link) { reached.has(link.to) }
+  }
+}
+
+spec fn has_no_way_out(network: Network, reached: Map<Stop, Link?>, manner: Manner) -> Bool {
+  every link in network.links {
+    if reached.has(link.from) and manner.allows(link) { reached.has(link.to) }
+  }
+}
+
+// A route that begins among stops with no way out ends among them too.
+proof fn stays_inside(
+  network: Network,
+  reached: Map<Stop, Link?>,
+  route: [Link],
+  start: Stop,
+  goal: Stop,
+  manner: Manner,
+) {
+  require has_no_way_out(network, reached, manner) and reached.has(start)
+  claim if is_route(network, route, start, goal, manner) { reached.has(goal) }
+
+  if not route.is_empty() {
+    stays_inside(
+      network,
+      reached,
+      route[..route.size - 1],
+      start,
+      route[route.size - 1].from,
+      manner,
+    )
+  }
+}
+
+// A shortest route, which is none only if there's no route at all.
+pub fn find_route(network: Network, start: Stop, goal: Stop, manner: Manner) -> List<Link>? {
+  claim if result is some(route) { is_route(network, route, start, goal, manner) }
+  claim if result is none {
+    every route: List<Link> { not is_route(network, route, start, goal, manner) }
+  }
+
+  reached = explore(network, start, manner)
+  if not reached.has(goal) {
+    prove every route: List<Link> { not is_route(network, route, start, goal, manner) } by {
+      stays_inside(network, reached, route, start, goal, manner)
+    }
+
+    return none
+  }
+
+  var route = List<Link>(), at = goal
+  while at != start {
+    invariant is_route(network, route, at, goal, manner)
+
+    link = reached.get(at) else panic("a link leaves a stop that was reached")
+    last = link else panic("only the start is reached by no link")
+    route.insert(0, last)
+    at = last.from
+  }
+
+  route
+}
