@@ -9,8 +9,6 @@ pub type Circuit { pub readonly links: List<Link> }
 pub fn Circuit.rises(self) -> Int { @links.sum(link => max(link.rise, 0)) }
 pub fn Circuit.falls(self) -> Int { @links.sum(link => max(-link.rise, 0)) }
 
-pub fn Circuit.balance(self) -> Int { @links.sum(link => link.rise) }
-
 // Whether it goes up or down inside this piece.
 pub fn Circuit.slopes_in(self, piece: Int) -> Bool {
   @links.any(link => link.from.piece == piece and link.rise != 0)

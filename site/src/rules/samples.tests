@@ -1,0 +1,60 @@
+// Small towns that several tests use.
+import ./mason { Mason, cascade, cascade_up, channel, stair, walkway, wheel }
+import ./network { openings }
+import ./piece { Kind, Piece }
+import ./tool { Slope, Tool }
+import ./town { Town }
+
+// The smallest Penrose stair. It has ten pieces, and gains a storey on each lap.
+pub fn penrose_stair() -> List<Piece> {
+  Mason(:walkway)
+    .lay(:south_east, [stair, walkway, walkway])
+    .lay(:south_west, [stair, walkway, walkway])
+    .lay(:north_west, [stair, walkway])
+    .lay(:north_east, [walkway]).pieces
+}
+
+// A stream of ten pieces that falls through one wheel and two cascades.
+pub fn mill_stream() -> List<Piece> {
+  Mason(:channel)
+    .lay(:north_east, [wheel, cascade, channel])
+    .lay(:north_west, [cascade, channel, channel])
+    .lay(:south_west, [channel, channel])
+    .lay(:south_east, [channel]).pieces
+}
+
+// A ring that could really be built, since it climbs again what its wheel drops.
+pub fn honest_stream() -> List<Piece> {
+  Mason(:channel)
+    .lay(:north_east, [wheel, channel])
+    .lay(:north_west, [channel, channel])
+    .lay(:south_west, [cascade_up, channel])
+    .lay(:south_east, [channel]).pieces
+}
+
+// One thing that a player might do: build with this tool on some end, or take some piece away.
+pub type Move = build(end: u8, kind: Kind, slope: Slope) | build_again(end: u8) | erase(piece: u8)
+
+// The town that these moves leave. Any that can't be made are skipped.
+pub fn after_moves(start: [Piece], moves: [Move]) -> List<Piece> {
+  var town = Town.of(start) catch _ { panic("the samples fit") }
+  for move in moves {
+    ends = openings(town.pieces)
+    if ends.is_empty() { break }
+    (opening, tool) = match move {
+      :erase(piece) => {
+        _ = town.remove(Int(piece) % town.pieces.size) catch _ {}
+        continue
+      }
+      :build(end, kind, slope) => (ends[Int(end) % ends.size], Tool { kind, slope })
+      :build_again(end) => {
+        chosen = ends[Int(end) % ends.size]
+        (chosen, Tool { kind: town.pieces[chosen.stop.piece].kind })
+      }
+    }
+
+    _ = town.add(tool.fitted_to(opening.end) else continue) catch _ {}
+  }
+
+  town.pieces
+}

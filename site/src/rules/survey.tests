@@ -1,0 +1,82 @@
+import ./mason { Mason, cascade, cascade_up, channel, walkway, wheel }
+import ./network { openings }
+import ./samples { Move, after_moves, honest_stream, mill_stream, penrose_stair }
+import ./tool { Tool }
+
+fn gains(pieces: [Piece]) -> List<Int> { Survey.of(pieces, :front).endless.map(it => it.gain) }
+
+test "a Penrose stair gains a storey on each lap, until any piece is taken out" {
+  pieces = penrose_stair()
+  expect gains(pieces) == [3]
+  for gone in 0..pieces.size { expect gains(pieces[..gone] + pieces[gone + 1..]).is_empty() }
+}
+
+test "a Penrose triangle gains the height of its tower" {
+  plan = Mason(:walkway)
+    .lay(:south_west, [walkway, walkway, walkway, Tool { kind: :tower, storeys: 4 }])
+    .lay(:south_east, [walkway, walkway, walkway])
+  expect gains(plan.pieces) == [12]
+}
+
+test "a stream that feeds its own source turns its wheel, but only from the front" {
+  expect Survey.of(mill_stream(), :front).turning == [1]
+  expect Survey.of(mill_stream(), :aside).turning.is_empty()
+}
+
+test "a loop whose rises and falls sum to zero turns nothing" {
+  survey = Survey.of(honest_stream(), :front)
+  expect survey.turning.is_empty() and survey.endless.is_empty()
+  expect survey.idle.map(circuit => (circuit.rises(), circuit.falls())) == [(1, 1)]
+}
+
+test "water won't run uphill, even round an impossible loop" {
+  plan = Mason(:channel)
+    .lay(:north_east, [wheel, cascade, cascade, channel])
+    .lay(:north_west, [cascade, cascade_up, channel])
+    .lay(:south_west, [channel, channel, channel])
+    .lay(:south_east, [channel])
+  survey = Survey.of(plan.pieces, :front)
+  expect survey.turning.is_empty()
+  expect survey.idle.map(circuit => (circuit.rises(), circuit.falls())) == [(1, 4)]
+}
+
+test "a wheel on a branch that leaves the loop doesn't turn" {
+  pieces = mill_stream() + Mason(:channel).lay(:south_west, [wheel, channel]).pieces[1..]
+  expect Survey.of(pieces, :front).turning == [1]
+}
+
+// Whether water that leaves a piece's foot can get to its head without climbing, found by flooding.
+fn floods_back(pieces: [Piece], index: Int) -> Bool {
+  ends = openings(pieces)
+  var wet = Set.of([(index, false)])
+  loop {
+    before = wet.size
+    for a in ends {
+      if not wet.has((a.stop.piece, a.stop.deck == :upper)) { continue }
+      if pieces[a.stop.piece].kind != :bridge { wet.add((a.stop.piece, false)) }
+      for b in ends {
+        if a.end.meets(b.end) { wet.add((b.stop.piece, b.stop.deck == :upper)) }
+      }
+    }
+
+    if wet.size == before { return wet.has((index, true)) }
+  }
+}
+
+test "the wheels that turn are those that a flood comes back to" (moves: List<Move>) {
+  pieces = after_moves(mill_stream(), moves)
+  survey = Survey.of(pieces, :front)
+  for index, piece in pieces {
+    expect survey.turning.has(index) == (piece.kind == :wheel and floods_back(pieces, index))
+  }
+}
+
+test "a loop never visits a deck twice, and an end never joins two others" (moves: List<Move>) {
+  survey = Survey.of(after_moves(penrose_stair(), moves), :front)
+  for circuit in survey.idle + survey.endless.map(it => it.circuit) {
+    expect Set.of(circuit.links.map(link => link.from)).size == circuit.links.size
+  }
+
+  links = survey.network.links
+  expect Set.of(links.map(link => (link.from, link.facing))).size == links.size
+}
