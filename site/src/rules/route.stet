@@ -2,11 +2,12 @@
 import ./network { Link, Network, Stop }
 
 // Which links a route may take. A route that's `around` a piece doesn't go up or down inside it.
-pub type Manner = never_climbing | any_way | around(piece: Int)
+pub type Manner = never_climbing | level | any_way | around(piece: Int)
 
 pub fn Manner.allows(self, link: Link) -> Bool {
   match self {
     :never_climbing => link.rise <= 0
+    :level => link.rise == 0
     :any_way => true
     :around(piece) => link.rise == 0 or link.from.piece != piece
   }
@@ -109,6 +110,11 @@ proof fn stays_inside(
       manner,
     )
   }
+}
+
+// The stops that can be reached from `start`, with the nearest first.
+pub fn reachable(network: Network, start: Stop, manner: Manner) -> List<Stop> {
+  explore(network, start, manner).keys()
 }
 
 // A shortest route, which is none only if there's no route at all.
