@@ -1,18 +1,12 @@
-import ./art/lens { Lens }
-import ./art/scene { draw_town }
+import ./art/scene { Scene }
+import ./clock
 import ./rules/old_town { old_town }
-import ./rules/survey { Survey }
-import ./views/picture { Shapes }
+import ./views/picture { Picture }
 
-live pieces = old_town()
-live layers = draw_town(@pieces, Survey.of(@pieces, :front), Lens {})
+live scene = Scene.of(old_town())
 
 view Page() {
-  <svg viewBox="-250 -200 1000 600" role="img" aria-label="The town" stroke="#4a3550">
-    for i, layer in @layers key i {
-      <g class="piece" data-kind={layer.kind.name}>
-        <Shapes shapes={layer.shapes} palette={:morning}/>
-      </g>
-    }
+  <svg viewBox="-100 -400 1100 750" role="img" aria-label="The town">
+    <Picture layers={@scene.layers} figures={@scene.figures(clock.seconds)} palette={:morning}/>
   </svg>
 }

@@ -1,6 +1,11 @@
-import test_tabs { css, open_tab }
+import test_tabs { css, open_tab, wait }
 
-test "the old town is drawn" with test_tabs {
+with test_tabs
+
+test "the old town is drawn, with its people and its wheel" {
   tab = open_tab("/")
   expect tab.count(css(".piece[data-kind=stair]")) == 9
+  expect tab.count(css(".figure[data-role=pilgrim]")) == 6
+  expect tab.count(css(".figure[data-role=merry]")) == 4
+  expect tab.count(css(".figure[data-role=wheel]")) == 1
 }

@@ -58,13 +58,15 @@ pub fn surface(edit pen: Pen, medium: Medium, deck: Deck, fittings: Fittings) {
     if medium == :path {
       carpet(edit pen, side.facing, -carpet_width, 0.5, 0.0)
     } else {
-      ends = [toward(side.facing, 0.5, 0.0, 0.0), Place {}]
-      pen.line(
-        if fittings.inflows.has(side) { ends } else { ends.reversed() },
-        :foam,
-        style: :current,
-      )
+      ripples(edit pen, side.facing, fittings.inflows.has(side))
     }
+  }
+}
+
+fn ripples(edit pen: Pen, facing: Direction, is_inflow: Bool) {
+  for (across, inner_end) in [(-0.15, 0.15), (0.02, 0.0), (0.17, 0.24)] {
+    ends = [toward(facing, 0.5, across, 0.0), toward(facing, inner_end, across, 0.0)]
+    pen.line(if is_inflow { ends } else { ends.reversed() }, :foam, style: :current)
   }
 }
 
@@ -128,6 +130,7 @@ fn step(edit pen: Pen, medium: Medium, facing: Direction, number: Int, is_busy: 
       top: floor,
     })
 
+    if facing.dx + facing.dy > 0 { tread_shadow(edit pen, facing, far, z) }
     if is_busy { stair_carpet(edit pen, facing, near, far, z, rise) }
     return
   }
@@ -154,6 +157,13 @@ fn step(edit pen: Pen, medium: Medium, facing: Direction, number: Int, is_busy: 
   }
 
   pen.box(near_bank)
+}
+
+// No riser shows on a stair that climbs toward the eye, so each step shades the one before it.
+fn tread_shadow(edit pen: Pen, facing: Direction, far: F64, z: F64) {
+  corners = [(-0.19, -0.5), (0.0, -0.5), (0.0, 0.5), (-0.19, 0.5)]
+  shadow = corners.map(((along, across)) => toward(facing, far + along, across, z))
+  pen.polygon(shadow, :stone, :left, style: :patch)
 }
 
 fn stair_carpet(edit pen: Pen, facing: Direction, near: F64, far: F64, z: F64, rise: F64) {

@@ -3,9 +3,9 @@ import math { pi }
 import ./lens { Dot, Lens, Place, at }
 import ./palette { Face, Material }
 
-// A `solid` is filled and outlined, and a `patch` is only filled. A `line` isn't filled, and nor is
-// a `current`, whose dashes run along it.
-pub type Style = solid | patch | line | current
+// A `solid` is filled and outlined, a `patch` is only filled, and a `glow` can be seen through. A
+// `line` isn't filled, and nor is a `current`, whose dashes run along it.
+pub type Style = solid | patch | glow | line | current
 
 pub data Shape { path: Text, material: Material, face: Face = :top, style: Style = :solid }
 
@@ -49,15 +49,15 @@ pub fn Pen.floor(edit self, from: Place, to: Place, material: Material, style: S
   @polygon(corners, material, :top, style: style)
 }
 
-pub fn Pen.box(edit self, solid: Block, style: Style = :solid) {
+pub fn Pen.box(edit self, solid: Block, has_top: Bool = true) {
   (a, b) = (solid.from, solid.to)
   (x0, x1, y0, y1) = (min(a.x, b.x), max(a.x, b.x), min(a.y, b.y), max(a.y, b.y))
   (z0, z1) = (min(a.z, b.z), max(a.z, b.z))
   left = [at(x0, y1, z0), at(x1, y1, z0), at(x1, y1, z1), at(x0, y1, z1)]
   right = [at(x1, y0, z0), at(x1, y1, z0), at(x1, y1, z1), at(x1, y0, z1)]
-  @polygon(left, solid.sides, :left, style: style)
-  @polygon(right, solid.sides, :right, style: style)
-  @floor(at(x0, y0, z1), at(x1, y1, z1), solid.top, style: style)
+  @polygon(left, solid.sides, :left)
+  @polygon(right, solid.sides, :right)
+  if has_top { @floor(at(x0, y0, z1), at(x1, y1, z1), solid.top) }
 }
 
 // Draws blocks that stand side by side, from the back to the front.
@@ -72,9 +72,9 @@ pub fn back_to_front(solids: [Block]) -> List<Block> {
 pub fn sort_key(number: F64) -> Int { (number * 1000.0).to_int_clamped(-1_000_000, 1_000_000) }
 
 // The two walls of a building that can be seen.
-pub table Wall | face: Face | other_face: Face {
-  left         | :left      | :right
-  right        | :right     | :left
+pub table Wall | face: Face {
+  left         | :left
+  right        | :right
 }
 
 // A place on the wall that's `out` from the center. `along` grows toward the front corner.

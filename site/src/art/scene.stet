@@ -1,23 +1,49 @@
 // A whole town as layers of shapes, in the order that they're painted.
-import ../rules/network { Stop, Viewpoint }
+import ../rules/errand { Errand, errands }
+import ../rules/network { Stop }
 import ../rules/painting
-import ../rules/piece { Kind, Piece }
+import ../rules/piece { Piece }
 import ../rules/survey { Survey }
 import ./buildings { draw_layer }
+import ./figures { Figure, walker, wheel }
 import ./fittings { fit_out }
 import ./lens { Lens, Place }
-import ./pen { Shape }
+import ./pen { Shape, sort_key }
+import ./stroll { Stroll, strolls }
 
-pub data Layer { stop: Stop, kind: Kind, shapes: List<Shape> }
+pub data Layer { stop: Stop, piece: Piece, is_turning: Bool, shapes: List<Shape> }
 
-pub fn draw_town(pieces: [Piece], survey: Survey, lens: Lens) -> List<Layer> {
+pub data Scene { lens: Lens, layers: List<Layer>, strolls: List<Stroll> }
+
+pub fn Scene.of(pieces: [Piece], lens: Lens = Lens {}) -> Scene {
+  survey = Survey.of(pieces, :front)
   fittings = fit_out(pieces.size, survey)
-  painting.layers(pieces, :front).map(stop => {
-    piece = pieces[stop.piece]
-    Layer {
-      stop,
-      kind: piece.kind,
-      shapes: draw_layer(piece, stop.deck, fittings[stop.piece], lens),
-    }
+  painted = painting.layers(pieces, :front)
+  layers = painted.map(stop => Layer {
+    stop,
+    piece: pieces[stop.piece],
+    is_turning: survey.turning.has(stop.piece),
+    shapes: draw_layer(pieces[stop.piece], stop.deck, fittings[stop.piece], lens),
   })
+
+  Scene { lens, layers, strolls: strolls(pieces, painted, survey, errands(pieces, survey.network)) }
+}
+
+// For each layer, what to paint on top of it at this time.
+pub fn Scene.figures(self, seconds: F64) -> List<List<Figure>> {
+  var figures = List.filled(@layers.size, List<Figure>())
+  for i, layer in @layers {
+    if layer.piece.kind != :wheel { continue }
+    center = Place.of(layer.piece.center(:lower))
+    figures[i].push(
+      wheel(center, layer.piece.facing, @lens, if layer.is_turning { seconds } else { 0.0 })
+    )
+  }
+
+  walkers = @strolls.map(stroll => walker(stroll, @lens, seconds))
+  for (figure, layer) in walkers.sorted_by(((it, _)) => sort_key(it.origin.y)) {
+    figures[layer].push(figure)
+  }
+
+  figures
 }

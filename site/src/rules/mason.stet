@@ -1,6 +1,6 @@
 // Lays out a plan a piece at a time, as a player would. The requests and the tests use it.
 import ./grid { Direction }
-import ./piece { Deck, Kind, Piece, Side }
+import ./piece { Deck, Kind, Piece, Side, Storeys }
 import ./tool { Tool }
 
 pub const walkway = Tool { kind: :walkway }
@@ -13,11 +13,14 @@ pub const cascade_up = Tool { kind: :cascade }
 pub const wheel = Tool { kind: :wheel, slope: :down }
 pub const bridge = Tool { kind: :bridge }
 
+pub fn tower(storeys: Storeys) -> Tool { Tool { kind: :tower, storeys } }
+pub fn waterfall(storeys: Storeys) -> Tool { Tool { kind: :waterfall, slope: :down, storeys } }
+
 // It stands on one deck of one piece, and builds on from there.
 pub type Mason { pub readonly pieces: List<Piece>, standing_on: Piece, deck: Deck = :lower }
 
-pub fn Mason.new(kind: Kind, x: Int = 0, y: Int = 0) -> Mason {
-  first = Piece { kind, x, y, z: 0 }
+pub fn Mason.new(kind: Kind, x: Int = 0, y: Int = 0, z: Int = 0) -> Mason {
+  first = Piece { kind, x, y, z }
   Mason { pieces: [first], standing_on: first }
 }
 
@@ -40,7 +43,7 @@ pub fn Mason.beside(self, facing: Direction, tool: Tool) -> Mason {
   Mason { ..self, pieces: @lay(facing, [tool]).pieces }
 }
 
-// Starts again somewhere else, on a cell of the ground.
+// Starts again somewhere else.
 pub fn Mason.start_again(self, kind: Kind, x: Int, y: Int, z: Int = 0) -> Mason {
   first = Piece { kind, x, y, z }
   Mason { pieces: @pieces + [first], standing_on: first }

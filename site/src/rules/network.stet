@@ -16,6 +16,11 @@ pub data Opening { stop: Stop, end: End }
 // goes up or down inside one piece. The rise is in flights, and is negative for a fall.
 pub data Link { from: Stop, to: Stop, rise: Int = 0, facing: Direction? = none }
 
+// The same step, taken the other way.
+pub fn Link.reversed(self) -> Link {
+  Link { from: @to, to: @from, rise: -@rise, facing: @facing.map(it => it.opposite()) }
+}
+
 pub fn openings(pieces: [Piece]) -> List<Opening> {
   claim every opening in result { is_opening_of(pieces, opening) }
   claim every index, piece in pieces {

@@ -23,8 +23,8 @@ pub Kind is Json
 
 pub type Coordinate = Int where -9999 <= it <= 9999
 
-// In a shorter tower, whatever left the top would be drawn across the arches at the foot.
-pub type Storeys = Int where 3 <= it <= 5
+// In a shorter tower, what leaves the top would overlap what's behind the foot.
+pub type Storeys = Int where 4 <= it <= 6
 
 // A ramp, a shaft and a crossing have both decks. Other pieces have only the lower.
 pub type Deck = lower | upper
@@ -37,7 +37,7 @@ pub data Piece {
   z: Coordinate,
   // This is the way that a ramp climbs, or that a bridge's path runs.
   facing: Direction = :north_east,
-  storeys: Storeys = 3,
+  storeys: Storeys = 4,
   // A piece that came with a request can't be taken away.
   is_given: Bool = false,
 }

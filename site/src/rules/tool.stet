@@ -5,7 +5,7 @@ import ./piece { Coordinate, Kind, Piece, Storeys }
 // Whether a ramp or a shaft leads up or down from the end that it's built on.
 pub type Slope = up | down
 
-pub data Tool { kind: Kind, slope: Slope = :up, storeys: Storeys = 3 }
+pub data Tool { kind: Kind, slope: Slope = :up, storeys: Storeys = 4 }
 
 // The piece that would carry on from this end, at the same supposed depth. It's none if the tool's
 // pieces have no end that fits.

@@ -1,6 +1,8 @@
 // Shows shapes as SVG.
+import ../art/figures { Figure }
 import ../art/palette { Palette }
 import ../art/pen { Shape }
+import ../art/scene { Layer }
 
 pub view Shapes(shapes: [Shape], palette: Palette) {
   for i, shape in shapes key i {
@@ -10,5 +12,31 @@ pub view Shapes(shapes: [Shape], palette: Palette) {
       d={shape.path}
       style.color="rgb({color.red} {color.green} {color.blue})"
     />
+  }
+}
+
+// Each layer is followed by the figures that stand on it, which keeps them in front of it.
+pub view Picture(layers: [Layer], figures: [List<Figure>], palette: Palette) {
+  live line = palette.outline()
+
+  <g stroke="rgb({@line.red} {@line.green} {@line.blue})">
+    for i, layer in layers key layer.stop {
+      <g class="piece" data-kind={layer.piece.kind.name}>
+        <Shapes shapes={layer.shapes} palette={palette}/>
+      </g>
+      <Figures figures={figures.get(i) else []} palette={palette}/>
+    }
+  </g>
+}
+
+view Figures(figures: [Figure], palette: Palette) {
+  for i, figure in figures key i {
+    <g
+      class="figure"
+      data-role={figure.role?.name else "wheel"}
+      transform="translate({figure.origin.text()})"
+    >
+      <Shapes shapes={figure.shapes} palette={palette}/>
+    </g>
   }
 }

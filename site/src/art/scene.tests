@@ -1,0 +1,54 @@
+import ../rules/old_town { old_town }
+import ../rules/samples { Move, after_moves, honest_stream, mill_stream, penrose_stair }
+
+// Whether this place is on the piece, going by nothing but where the piece is.
+fn is_on(piece: Piece, place: Place) -> Bool {
+  offset = place - Place.of(piece.center(:lower))
+  offset.x.abs() < 0.501
+    and offset.y.abs() < 0.501
+    and -0.001 < offset.z < F64(piece.rise()) / 3.0 + 0.25
+}
+
+test "a walker is on some piece, and is painted after all of it" (moves: List<Move>, tenths: u16) {
+  pieces = after_moves(old_town(), moves)
+  scene = Scene.of(pieces)
+  for stroll in scene.strolls {
+    (leg, place) = stroll.position(F64(tenths) / 10.0)
+    later = scene.layers[leg.layer + 1..]
+    expect pieces.any(piece => is_on(piece, place) and not later.any(it => it.piece == piece))
+  }
+}
+
+test "no walker ever jumps on the screen" (moves: List<Move>) {
+  scene = Scene.of(after_moves(old_town(), moves))
+  for stroll in scene.strolls {
+    for i, leg in stroll.legs {
+      next = stroll.legs[(i + 1) % stroll.legs.size]
+      expect scene.lens.project(leg.to).distance_to(scene.lens.project(next.from)) < 0.001
+    }
+  }
+}
+
+test "pilgrims only climb, and merry residents only descend" {
+  scene = Scene.of(old_town())
+  expect scene.strolls.count(it => it.role == :pilgrim) == 6
+  expect scene.strolls.count(it => it.role == :merry) == 4
+  for stroll in Scene.of(penrose_stair()).strolls {
+    expect stroll.legs.all(leg => leg.to.z >= leg.from.z)
+    expect (stroll.legs.sum(leg => leg.to.z - leg.from.z) - 1.0).abs() < 0.001
+  }
+
+  for stroll in scene.strolls.filter(it => it.role == :merry) {
+    expect stroll.legs.all(leg => leg.to.z - leg.from.z < 0.001 or is_at_bridge(leg.to))
+  }
+}
+
+fn is_at_bridge(place: Place) -> Bool {
+  old_town().any(it => it.kind == :bridge and is_on(it, place))
+}
+
+test "a wheel moves only if its loop powers it" {
+  (powered, idle) = (Scene.of(mill_stream()), Scene.of(honest_stream()))
+  expect powered.figures(0.0) != powered.figures(0.1)
+  expect idle.figures(0.0) == idle.figures(0.1)
+}

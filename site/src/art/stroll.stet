@@ -1,0 +1,118 @@
+// Where each walker is at any moment. Nobody has any state, since a walk repeats forever.
+import ../rules/errand { Errand }
+import ../rules/network { Link, Stop }
+import ../rules/painting { Footing, layer_under }
+import ../rules/piece { Piece, Side }
+import ../rules/survey { Survey, medium_of }
+import ./buildings { bridge_height }
+import ./lens { Place, at }
+import ./masonry { flight_height }
+import ./towers { ladder_along }
+
+// Pilgrims climb the endless stairs. A resident is `merry` if their errand is downhill both ways.
+pub type Role = pilgrim | resident | merry
+
+// A straight stretch, or a rest if it ends where it starts. `layer` is the one to paint it on.
+pub data Leg { from: Place, to: Place, seconds: F64, layer: Int }
+
+// `home` is the piece that it starts from, and `head_start` is a fraction of one round.
+pub data Stroll { role: Role, home: Int, legs: List<Leg>, head_start: F64 = 0.0 }
+
+const pilgrims_per_loop = 3
+const rest_seconds = 1.6
+
+pub fn strolls(
+  pieces: [Piece],
+  painted: [Stop],
+  survey: Survey,
+  errands: [Errand],
+) -> List<Stroll> {
+  var found = List<Stroll>()
+  for endless in survey.endless {
+    if medium_of(pieces, endless.circuit) != :path { continue }
+    legs =
+      endless.circuit.links.reversed().flat_map(link => legs_of(pieces, painted, link.reversed()))
+    for i in 0..pilgrims_per_loop {
+      found.push(Stroll {
+        role: :pilgrim,
+        home: 0,
+        legs,
+        head_start: F64(i) / F64(pilgrims_per_loop),
+      })
+    }
+  }
+
+  for home, piece in pieces {
+    if piece.kind != :house { continue }
+    found.push(resident(pieces, painted, home, errands.first_where(errand => errand.home == home)))
+  }
+
+  found
+}
+
+fn resident(pieces: [Piece], painted: [Stop], home: Int, errand: read Errand?) -> Stroll {
+  var legs: List<Leg> = [rest_at(pieces, painted, home)]
+  outing = errand else return Stroll { role: :resident, home, legs }
+  for link in outing.there { legs += legs_of(pieces, painted, link) }
+  legs.push(rest_at(pieces, painted, outing.host))
+  for link in outing.back { legs += legs_of(pieces, painted, link) }
+  Stroll { role: if outing.is_downhill_both_ways() { :merry } else { :resident }, home, legs }
+}
+
+fn rest_at(pieces: [Piece], painted: [Stop], house: Int) -> Leg {
+  place = standing_place(pieces, Stop { piece: house, deck: :lower })
+  layer = layer_under(painted, Footing { on: house, beside: house })
+  Leg { from: place, to: place, seconds: rest_seconds, layer }
+}
+
+// A join takes two legs, one on each piece, since the pieces may be far apart in depth.
+fn legs_of(pieces: [Piece], painted: [Stop], link: Link) -> List<Leg> {
+  layer = layer_under(painted, Footing { on: link.from.piece, beside: link.to.piece })
+  (from, to) = (standing_place(pieces, link.from), standing_place(pieces, link.to))
+  if link.facing is some(facing) {
+    way_out = pieces[link.from.piece].end(Side { deck: link.from.deck, facing })
+    way_in = pieces[link.to.piece].end(Side { deck: link.to.deck, facing: facing.opposite() })
+    return [leg(from, Place.of(way_out.point), layer), leg(Place.of(way_in.point), to, layer)]
+  }
+
+  // Both decks of a stair stand at its middle, so only a tower has anything left to climb.
+  if pieces[link.from.piece].kind != :tower { return [] }
+  to_ladder = at(ladder_along, 0.5, 0.0)
+  (first_rung, last_rung) = (from + to_ladder, to + to_ladder)
+  [leg(from, first_rung, layer), leg(first_rung, last_rung, layer), leg(last_rung, to, layer)]
+}
+
+fn leg(from: Place, to: Place, layer: Int) -> Leg {
+  cells_a_second = if to.z > from.z { 0.6 } else if to.z < from.z { 1.2 } else { 0.9 }
+  Leg { from, to, seconds: (to - from).length() / cells_a_second, layer }
+}
+
+// Where someone stands who is on this deck.
+pub fn standing_place(pieces: [Piece], stop: Stop) -> Place {
+  piece = pieces[stop.piece]
+  if piece.kind.form == :ramp {
+    return Place.of(piece.center(:lower)) + at(0.0, 0.0, flight_height / 2.0)
+  }
+
+  Place.of(piece.center(stop.deck)) + match piece.kind {
+    :house => at(0.32, 0.32, 0.0)
+    :bridge if stop.deck == :upper => at(0.0, 0.0, bridge_height)
+    else => Place {}
+  }
+}
+
+// The leg that the walker is on at this time, and how far they've got along it.
+pub fn Stroll.position(self, seconds: F64) -> (Leg, Place) {
+  round = @legs.sum(it => it.seconds)
+  laps = seconds / round + @head_start
+  var left = (laps - laps.floor()) * round
+  for it in @legs {
+    if left < it.seconds {
+      return (it, it.from + (it.to - it.from) * (left / it.seconds))
+    }
+
+    left -= it.seconds
+  }
+
+  (@legs[0], @legs[0].from)
+}
