@@ -1,12 +1,27 @@
-import ./art/scene { Scene }
-import ./clock
-import ./rules/old_town { old_town }
-import ./views/picture { Picture }
-
-live scene = Scene.of(old_town())
+// An isometric town in which whatever seems to touch really does.
+import widgets/tooltips
+import ./art/palette { Palette }
+import ./preferences
+import ./views/ledger_panel { LedgerPanel }
+import ./views/stage { Stage }
+import ./workshop
 
 view Page() {
-  <svg viewBox="-100 -400 1100 750" role="img" aria-label="The town">
-    <Picture layers={@scene.layers} figures={@scene.figures(clock.seconds)} palette={:morning}/>
-  </svg>
+  <div class="app">
+    <header class="masthead">
+      <h1>"The Endless Stair Town"</h1>
+      <select
+        aria-label="Light"
+        value={preferences.palette}
+        on.change={preferences.choose_palette(value)}
+      >
+        for palette in Palette.all { <option value={palette.name}>{palette.label}</option> }
+      </select>
+    </header>
+    <main class="workshop">
+      <aside class="desk"><LedgerPanel ledger={workshop.ledger}/></aside>
+      <div class="site"><Stage/></div>
+    </main>
+    <tooltips.Tooltips/>
+  </div>
 }

@@ -9,3 +9,33 @@ test "the old town is drawn, with its people and its wheel" {
   expect tab.count(css(".figure[data-role=merry]")) == 4
   expect tab.count(css(".figure[data-role=wheel]")) == 1
 }
+
+test "the ledger lists the old town's loops" {
+  tab = open_tab("/")
+  expect tab.texts(css(".ledger li span")) == [
+    "Climbs 9 flights on every lap.",
+    "Climbs 12 flights on every lap.",
+    "Falls 18 flights on every lap, and turns 1 wheel.",
+  ]
+  expect tab.texts(css(".ledger dd")) == ["1 of 1", "4 of 4"]
+}
+
+test "the wheel turns until the town is paused" {
+  tab = open_tab("/")
+  tab.set_frame_rate(4)
+  wheel_path = css(".figure[data-role=wheel] path:nth-child(3)")
+  at_first = tab.attribute(wheel_path, "d")
+  wait(1s)
+  tab.click("Pause")
+  when_paused = tab.attribute(wheel_path, "d")
+  wait(1s)
+  expect at_first != when_paused and tab.attribute(wheel_path, "d") == when_paused
+}
+
+test "the light that was chosen is kept" {
+  tab = open_tab("/")
+  morning = tab.attribute(css(".sky"), "style")
+  tab.type("Light", "Dusk")
+  tab.reload()
+  expect tab.value("Light") == "dusk" and tab.attribute(css(".sky"), "style") != morning
+}

@@ -37,6 +37,8 @@ pub table Material | hex: Int {
   skin             | 0xf3c6a0
   indigo           | 0x3f56a0
   shadow           | 0x4a3550
+  cloud            | 0xffffff
+  sun              | 0xfff8e0
   lamplight        | 0xffd95e
 }
 
@@ -48,10 +50,10 @@ pub table Face | shade: Int {
   inside       | 52
 }
 
-pub table Palette | label: Str | zenith: Int | horizon: Int | sun: Int | shadow: Int | line: Int {
-  morning         | "Morning"  | 0xa9d8dc    | 0xfdeedb     | 0xfffbea | 0x59407a    | 0x4a3550
-  dusk            | "Dusk"     | 0x1d2150    | 0xb8647a     | 0xffe9c4 | 0x1b1845    | 0x171335
-  sepia           | "Sepia"    | 0xe4d5b5    | 0xf7eed8     | 0xfdf8ea | 0x33241a    | 0x33241a
+pub table Palette | label: Str | zenith: Int | horizon: Int | paper: Int | shadow: Int | line: Int {
+  morning         | "Morning"  | 0xa9d8dc    | 0xfdeedb     | 0xfffbea   | 0x59407a    | 0x4a3550
+  dusk            | "Dusk"     | 0x1d2150    | 0xb8647a     | 0xffe9c4   | 0x1b1845    | 0x171335
+  sepia           | "Sepia"    | 0xe4d5b5    | 0xf7eed8     | 0xfdf8ea   | 0x33241a    | 0x33241a
 }
 
 pub Palette is Json
@@ -60,16 +62,15 @@ pub fn Palette.color(self, material: Material, face: Face) -> Color {
   (own, shadow) = (Color.of(material.hex), Color.of(@shadow))
   lit = match self {
     :morning => own
-    :dusk if material is :lamplight | :foam | :water => own
+    :dusk if material is :lamplight | :sun | :foam | :water => own
     :dusk => own.mixed(Color.of(0x5b4b9a), 34)
-    :sepia => shadow.mixed(Color.of(@sun), own.lightness())
+    :sepia => shadow.mixed(Color.of(@paper), own.lightness())
   }
 
   if material == :lamplight { lit } else { lit.mixed(shadow, face.shade) }
 }
 
 pub fn Palette.outline(self) -> Color { Color.of(@line) }
-pub fn Palette.sun_color(self) -> Color { Color.of(@sun) }
 
 // The sky's colors at the top of the picture and at the bottom.
 pub fn Palette.sky(self) -> (Color, Color) { (Color.of(@zenith), Color.of(@horizon)) }

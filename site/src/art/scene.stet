@@ -1,9 +1,8 @@
 // A whole town as layers of shapes, in the order that they're painted.
-import ../rules/errand { Errand, errands }
+import ../rules/ledger { Ledger }
 import ../rules/network { Stop }
 import ../rules/painting
 import ../rules/piece { Piece }
-import ../rules/survey { Survey }
 import ./buildings { draw_layer }
 import ./figures { Figure, walker, wheel }
 import ./fittings { fit_out }
@@ -15,10 +14,10 @@ pub data Layer { stop: Stop, piece: Piece, is_turning: Bool, shapes: List<Shape>
 
 pub data Scene { lens: Lens, layers: List<Layer>, strolls: List<Stroll> }
 
-pub fn Scene.of(pieces: [Piece], lens: Lens = Lens {}) -> Scene {
-  survey = Survey.of(pieces, :front)
+pub fn Scene.of(ledger: Ledger, lens: Lens = Lens {}) -> Scene {
+  (pieces, survey) = (ledger.pieces, ledger.survey)
   fittings = fit_out(pieces.size, survey)
-  painted = painting.layers(pieces, :front)
+  painted = painting.layers(pieces, ledger.viewpoint)
   layers = painted.map(stop => Layer {
     stop,
     piece: pieces[stop.piece],
@@ -26,7 +25,7 @@ pub fn Scene.of(pieces: [Piece], lens: Lens = Lens {}) -> Scene {
     shapes: draw_layer(pieces[stop.piece], stop.deck, fittings[stop.piece], lens),
   })
 
-  Scene { lens, layers, strolls: strolls(pieces, painted, survey, errands(pieces, survey.network)) }
+  Scene { lens, layers, strolls: strolls(pieces, painted, survey, ledger.errands) }
 }
 
 // For each layer, what to paint on top of it at this time.

@@ -1,6 +1,8 @@
 import ../rules/old_town { old_town }
 import ../rules/samples { Move, after_moves, honest_stream, mill_stream, penrose_stair }
 
+fn scene_of(pieces: [Piece]) -> Scene { Scene.of(Ledger.of(pieces)) }
+
 // Whether this place is on the piece, going by nothing but where the piece is.
 fn is_on(piece: Piece, place: Place) -> Bool {
   offset = place - Place.of(piece.center(:lower))
@@ -11,7 +13,7 @@ fn is_on(piece: Piece, place: Place) -> Bool {
 
 test "a walker is on some piece, and is painted after all of it" (moves: List<Move>, tenths: u16) {
   pieces = after_moves(old_town(), moves)
-  scene = Scene.of(pieces)
+  scene = scene_of(pieces)
   for stroll in scene.strolls {
     (leg, place) = stroll.position(F64(tenths) / 10.0)
     later = scene.layers[leg.layer + 1..]
@@ -20,7 +22,7 @@ test "a walker is on some piece, and is painted after all of it" (moves: List<Mo
 }
 
 test "no walker ever jumps on the screen" (moves: List<Move>) {
-  scene = Scene.of(after_moves(old_town(), moves))
+  scene = scene_of(after_moves(old_town(), moves))
   for stroll in scene.strolls {
     for i, leg in stroll.legs {
       next = stroll.legs[(i + 1) % stroll.legs.size]
@@ -30,10 +32,10 @@ test "no walker ever jumps on the screen" (moves: List<Move>) {
 }
 
 test "pilgrims only climb, and merry residents only descend" {
-  scene = Scene.of(old_town())
+  scene = scene_of(old_town())
   expect scene.strolls.count(it => it.role == :pilgrim) == 6
   expect scene.strolls.count(it => it.role == :merry) == 4
-  for stroll in Scene.of(penrose_stair()).strolls {
+  for stroll in scene_of(penrose_stair()).strolls {
     expect stroll.legs.all(leg => leg.to.z >= leg.from.z)
     expect (stroll.legs.sum(leg => leg.to.z - leg.from.z) - 1.0).abs() < 0.001
   }
@@ -48,7 +50,7 @@ fn is_at_bridge(place: Place) -> Bool {
 }
 
 test "a wheel moves only if its loop powers it" {
-  (powered, idle) = (Scene.of(mill_stream()), Scene.of(honest_stream()))
+  (powered, idle) = (scene_of(mill_stream()), scene_of(honest_stream()))
   expect powered.figures(0.0) != powered.figures(0.1)
   expect idle.figures(0.0) == idle.figures(0.1)
 }

@@ -32,6 +32,15 @@ pub fn honest_stream() -> List<Piece> {
     .lay(:south_east, [channel]).pieces
 }
 
+// An impossible ring that falls four flights, but has to climb one on the way.
+pub fn undecided_stream() -> List<Piece> {
+  Mason(:channel)
+    .lay(:north_east, [wheel, cascade, cascade, channel])
+    .lay(:north_west, [cascade, cascade_up, channel])
+    .lay(:south_west, [channel, channel, channel])
+    .lay(:south_east, [channel]).pieces
+}
+
 // One thing that a player might do: build with this tool on some end, or take some piece away.
 pub type Move = build(end: u8, kind: Kind, slope: Slope) | build_again(end: u8) | erase(piece: u8)
 

@@ -1,6 +1,6 @@
-import ./mason { Mason, cascade, cascade_up, channel, walkway, wheel }
+import ./mason { Mason, channel, walkway, wheel }
 import ./network { openings }
-import ./samples { Move, after_moves, honest_stream, mill_stream, penrose_stair }
+import ./samples { Move, after_moves, honest_stream, mill_stream, penrose_stair, undecided_stream }
 import ./tool { Tool }
 
 fn gains(pieces: [Piece]) -> List<Int> { Survey.of(pieces, :front).endless.map(it => it.gain) }
@@ -30,12 +30,7 @@ test "a loop whose rises and falls sum to zero turns nothing" {
 }
 
 test "water won't run uphill, even round an impossible loop" {
-  plan = Mason(:channel)
-    .lay(:north_east, [wheel, cascade, cascade, channel])
-    .lay(:north_west, [cascade, cascade_up, channel])
-    .lay(:south_west, [channel, channel, channel])
-    .lay(:south_east, [channel])
-  survey = Survey.of(plan.pieces, :front)
+  survey = Survey.of(undecided_stream(), :front)
   expect survey.turning.is_empty()
   expect survey.idle.map(circuit => (circuit.rises(), circuit.falls())) == [(1, 4)]
 }

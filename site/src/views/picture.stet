@@ -3,6 +3,7 @@ import ../art/figures { Figure }
 import ../art/palette { Palette }
 import ../art/pen { Shape }
 import ../art/scene { Layer }
+import ../art/sky { sky, sky_height, sky_width }
 
 pub view Shapes(shapes: [Shape], palette: Palette) {
   for i, shape in shapes key i {
@@ -39,4 +40,21 @@ view Figures(figures: [Figure], palette: Palette) {
       <Shapes shapes={figure.shapes} palette={palette}/>
     </g>
   }
+}
+
+// It fills its parent, which has to be positioned.
+pub view Sky(palette: Palette) {
+  live top = palette.sky().0
+  live bottom = palette.sky().1
+
+  <svg
+    class="sky"
+    aria-hidden="true"
+    viewBox="0 0 {sky_width} {sky_height}"
+    preserveAspectRatio="xMidYMid slice"
+    style.--zenith="rgb({@top.red} {@top.green} {@top.blue})"
+    style.--horizon="rgb({@bottom.red} {@bottom.green} {@bottom.blue})"
+  >
+    <Shapes shapes={sky(palette)} palette={palette}/>
+  </svg>
 }

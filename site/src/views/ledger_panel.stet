@@ -1,0 +1,37 @@
+// What the surveyor has found in the town.
+import icons { Icon }
+import ../rules/ledger { Ledger }
+
+pub view LedgerPanel(ledger: Ledger) {
+  live entries = ledger.entries()
+
+  <section class="ledger" aria-label="The surveyor’s ledger">
+    <h2>"The surveyor’s ledger"</h2>
+    if @entries.is_empty() {
+      <p class="muted">"No loop rises or falls yet. Everything here is depressingly possible."</p>
+    }
+    <ul>
+      for i, entry in @entries key i {
+        <li data-kind={entry.kind.name}>
+          <Icon
+            name={match entry.kind {
+              :stair => icons.infinity
+              :stream => icons.waves
+              :idle => icons.equal
+            }}
+          />
+          <div><strong>{entry.title}</strong><span>{entry.detail}</span></div>
+        </li>
+      }
+    </ul>
+    <dl>
+      <div>
+        <dt>"Wheels turning"</dt><dd>"{ledger.survey.turning.size} of {ledger.count(:wheel)}"</dd>
+      </div>
+      <div>
+        <dt>"Residents downhill both ways"</dt>
+        <dd>"{ledger.merry_residents()} of {ledger.count(:house)}"</dd>
+      </div>
+    </dl>
+  </section>
+}

@@ -1,0 +1,57 @@
+// The town itself, which can be panned and zoomed.
+import icons { Icon }
+import extra/gestures
+import ../camera
+import ../clock
+import ../preferences
+import ../workshop
+import ./icon_button { IconButton }
+import ./picture { Picture, Sky }
+
+pub view Stage() {
+  var pointers = gestures.Pointers.new()
+  live corner = camera.frame.corner()
+  live figures = workshop.scene.figures(clock.seconds)
+
+  <div class="stage" class.paused={clock.is_paused}>
+    <Sky palette={preferences.palette}/>
+    <svg
+      id="town"
+      role="img"
+      aria-label="The town"
+      viewBox="{@corner.x} {@corner.y} {camera.frame.width} {camera.frame.height}"
+      on.pointerdown={@pointers.press(event)}
+      on.pointermove={if @pointers.move(event) is some(motion) { camera.follow(motion, event) }}
+      on.pointerup={@pointers.lift(event)}
+      on.pointercancel={@pointers.cancel(event)}
+      on.wheel.prevent={camera.follow(gestures.wheel(event, always_zooms: true), event)}
+    >
+      <g
+        id="picture"
+        transform="translate({camera.placement.x} {camera.placement.y}) scale({camera.placement.scale})"
+      >
+        <Picture layers={workshop.scene.layers} figures={@figures} palette={preferences.palette}/>
+      </g>
+    </svg>
+    <ViewButtons/>
+  </div>
+}
+
+view ViewButtons() {
+  live pause_label = if clock.is_paused { "Play" } else { "Pause" }
+
+  <div class="tray view-buttons" role="group" aria-label="View">
+    <IconButton label="Zoom in" on.click={camera.zoom(1.4)}>
+      <Icon name={icons.zoom_in}/>
+    </IconButton>
+    <IconButton label="Zoom out" on.click={camera.zoom(1.0 / 1.4)}>
+      <Icon name={icons.zoom_out}/>
+    </IconButton>
+    <IconButton label="Show the whole town" on.click={workshop.show_all()}>
+      <Icon name={icons.scan}/>
+    </IconButton>
+    <IconButton label={@pause_label} on.click={clock.toggle_pause()}>
+      <Icon name={if clock.is_paused { icons.play } else { icons.pause }}/>
+    </IconButton>
+  </div>
+}
