@@ -13,7 +13,7 @@
 /* The frame of the page. */
 .app { display: flex; flex-direction: column; height: 100dvh; background: var(--paper) }
 .masthead { display: flex; align-items: center; gap: 0.4rem; padding: 0.5rem 1.25rem; border-bottom: 1px solid var(--rule) }
-.masthead h1 { margin-right: auto; font-size: 1.4rem; font-weight: 600; white-space: nowrap }
+.masthead h1 { margin: 0 auto 0 0; font-size: 1.4rem; font-weight: 600; white-space: nowrap }
 .masthead select { width: auto }
 .workshop { display: grid; flex: 1; grid-template-columns: 21rem minmax(0, 1fr); min-height: 0 }
 .desk { display: flex; flex-direction: column; gap: 1.25rem; padding: 1.25rem; overflow-y: auto; border-right: 1px solid var(--rule) }
@@ -26,6 +26,28 @@
 #town { touch-action: none; user-select: none; will-change: transform }
 .tray { position: absolute; display: flex; align-items: center; gap: 0.1rem; padding: 0.2rem; border-radius: 0.7rem; background: var(--sheet); box-shadow: 0 1px 6px #3a254026 }
 .view-buttons { top: 0.75rem; right: 0.75rem }
+.edit-buttons { top: 0.75rem; left: 0.75rem }
+.tool-options { bottom: 0.75rem; left: 0.75rem; gap: 0.5rem }
+.tool-options small { padding-right: 0.5rem }
+.remark { position: absolute; top: 0.85rem; left: 50%; width: max-content; max-width: calc(100% - 27rem); padding: 0.4rem 1rem; border-radius: 1.2rem; translate: -50%; background: #3b2a45; color: #fff8ea; font-size: 0.9rem; text-align: center; pointer-events: none }
+.remark:empty { opacity: 0 }
+
+/* The marks that help with building. */
+.markers { fill: #fff; stroke: #4a3550; stroke-width: 0.7; opacity: 0.8 }
+.ghost-piece { stroke: #4a3550; opacity: 0.8 }
+.doomed { stroke: #7a0f1c; opacity: 0.7 }
+.doomed .ink-solid, .doomed .ink-patch { fill: #ef5560 }
+.spark { fill: #ffd95e; stroke: #4a3550; stroke-width: 0.7 }
+
+/* The pieces to choose from. */
+.toolbar { display: flex; overflow-x: auto; border-top: 1px solid var(--rule) }
+.tools { display: flex; gap: 0.25rem; margin: auto; padding: 0.4rem 0.75rem }
+.tool { display: grid; justify-items: center; width: 4.6rem; padding: 0.3rem 0; border: 1px solid transparent; border-radius: 0.6rem; font-size: 0.8rem; text-align: center }
+.tool:hover { background: var(--sheet) }
+.tool[aria-pressed=true] { border-color: var(--primary); background: var(--sheet); font-weight: 600 }
+.sample { display: grid; place-items: center; width: 3.2rem; height: 3.2rem }
+svg.sample { stroke: #4a3550 }
+span.sample svg { width: 1.7rem; height: 1.7rem }
 
 /* How each style of shape uses its color. */
 .ink-solid { fill: currentColor; stroke-width: 0.6; stroke-linejoin: round }
@@ -38,9 +60,15 @@
 
 @keyframes flow { to { stroke-dashoffset: -12 } }
 
+/* The letter at the top of the desk. */
+.letter { display: grid; gap: 0.7rem; font-size: 0.93rem }
+.letter > * { margin: 0 }
+.letter h2 { font: 600 1.45rem/1.2 var(--font-heading) }
+.letter .row { --gap: 0.4rem }
+
 /* The ledger. */
 .ledger { display: grid; gap: 0.6rem; font-size: 0.9rem }
-.ledger h2 { font-size: 1.05rem }
+.ledger h2 { font: 600 1.1rem var(--font-heading) }
 .ledger ul { display: grid; gap: 0.5rem; margin: 0; padding: 0; list-style: none }
 .ledger li { display: flex; gap: 0.6rem; margin: 0 }
 .ledger li svg { flex: none; margin-top: 0.2rem; color: var(--muted-foreground) }

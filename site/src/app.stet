@@ -4,6 +4,8 @@ import ./art/palette { Palette }
 import ./preferences
 import ./views/ledger_panel { LedgerPanel }
 import ./views/stage { Stage }
+import ./views/toolbar { Toolbar }
+import ./views/welcome { Welcome }
 import ./workshop
 
 view Page() {
@@ -19,8 +21,8 @@ view Page() {
       </select>
     </header>
     <main class="workshop">
-      <aside class="desk"><LedgerPanel ledger={workshop.ledger}/></aside>
-      <div class="site"><Stage/></div>
+      <aside class="desk"><Welcome/><LedgerPanel ledger={workshop.ledger}/></aside>
+      <div class="site"><Stage/><Toolbar/></div>
     </main>
     <tooltips.Tooltips/>
   </div>

@@ -1,6 +1,7 @@
 // Draws each kind of piece.
 import ../rules/grid { Direction }
 import ../rules/piece { Deck, Piece, Side }
+import ./figures { wheel }
 import ./fittings { Fittings }
 import ./lens { Lens, Place, at, toward }
 import ./masonry { arcade, carpet, landing, parapets, steps, stone_for, surface }
@@ -29,6 +30,33 @@ pub fn draw_layer(piece: Piece, deck: Deck, fittings: Fittings, lens: Lens) -> L
   }
 
   pen.shapes
+}
+
+// A whole piece by itself, as it's shown before it's built.
+pub fn draw_alone(piece: Piece, is_running: Bool = false) -> List<Shape> {
+  flows = if is_running {
+    piece.sides().filter(side => piece.medium(side.deck) == :water and side.facing.dx == 0)
+  } else {
+    []
+  }
+
+  fittings = Fittings {
+    joined: if piece.kind.form == :landing {
+      piece.sides().filter(side => side.facing.dx == 0)
+    } else {
+      []
+    },
+    inflows: flows,
+    has_fall: is_running and piece.kind.medium == :water,
+  }
+
+  var shapes = draw_layer(piece, :lower, fittings, Lens {})
+  if piece.kind.form == :shaft { shapes += draw_layer(piece, :upper, fittings, Lens {}) }
+  if piece.kind == :wheel {
+    shapes += wheel(Place.of(piece.center(:lower)), piece.facing, Lens {}, 0.0).shapes
+  }
+
+  shapes
 }
 
 // Some walkways have a lamp or a tree, in the back corner where it hides nobody.

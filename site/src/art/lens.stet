@@ -2,8 +2,10 @@
 import ../rules/grid { Direction, Point, cell }
 
 // The height in the picture of one storey.
-const storey_height = 48.0
-const half_width: F64 = storey_height * 0.866_025_4
+pub const storey_height = 48.0
+
+// Half the width of one cell.
+pub const half_width: F64 = storey_height * 0.866_025_4
 
 // A place in the town, or an offset from one, in cells.
 pub data Place { x: F64 = 0.0, y: F64 = 0.0, z: F64 = 0.0 }

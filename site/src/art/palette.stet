@@ -52,7 +52,7 @@ pub table Face | shade: Int {
 
 pub table Palette | label: Str | zenith: Int | horizon: Int | paper: Int | shadow: Int | line: Int {
   morning         | "Morning"  | 0xa9d8dc    | 0xfdeedb     | 0xfffbea   | 0x59407a    | 0x4a3550
-  dusk            | "Dusk"     | 0x1d2150    | 0xb8647a     | 0xffe9c4   | 0x1b1845    | 0x171335
+  dusk            | "Dusk"     | 0x12163a    | 0x6b3f73     | 0xffe9c4   | 0x1b1845    | 0x171335
   sepia           | "Sepia"    | 0xe4d5b5    | 0xf7eed8     | 0xfdf8ea   | 0x33241a    | 0x33241a
 }
 
@@ -63,7 +63,7 @@ pub fn Palette.color(self, material: Material, face: Face) -> Color {
   lit = match self {
     :morning => own
     :dusk if material is :lamplight | :sun | :foam | :water => own
-    :dusk => own.mixed(Color.of(0x5b4b9a), 34)
+    :dusk => own.mixed(Color.of(0x6a55a8), 24)
     :sepia => shadow.mixed(Color.of(@paper), own.lightness())
   }
 

@@ -46,7 +46,7 @@ pub type Move = build(end: u8, kind: Kind, slope: Slope) | build_again(end: u8) 
 
 // The town that these moves leave. Any that can't be made are skipped.
 pub fn after_moves(start: [Piece], moves: [Move]) -> List<Piece> {
-  var town = Town.of(start) catch _ { panic("the samples fit") }
+  var town = Town.ready_made(start)
   for move in moves {
     ends = openings(town.pieces)
     if ends.is_empty() { break }

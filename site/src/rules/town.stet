@@ -30,6 +30,11 @@ pub fn Town.of(pieces: [Piece]) -> Town {
   town
 }
 
+// The same, for one of the page's own plans, which the tests have shown to fit.
+pub fn Town.ready_made(plan: [Piece]) -> Town {
+  Town.of(plan) catch _ { panic("the page's own plans fit") }
+}
+
 pub fn Town.has_room_for(self, piece: Piece) -> Bool {
   not @pieces.any(other => piece.crowds(other))
 }

@@ -1,0 +1,38 @@
+// Steps that several page tests take.
+import json
+import test_tabs { BrowserTab, css, open_blank_tab }
+import ./rules/piece { Piece }
+import ./rules/town { Town }
+
+// Opens the page on a saved town, with few enough frames that waiting is cheap.
+pub fn open_town(pieces: [Piece]) -> BrowserTab {
+  tab = open_blank_tab()
+  tab.visit("/")
+  tab.store(:local, "town", json.encode(Town.ready_made(pieces)))
+  tab.reload()
+  tab.set_frame_rate(4)
+  tab
+}
+
+pub fn count_of(tab: BrowserTab, kind: Str) -> Int { tab.count(css(".piece[data-kind={kind}]")) }
+
+pub fn remark(tab: BrowserTab) -> Text { tab.texts(css(".remark")).join("") }
+
+pub fn ledger_lines(tab: BrowserTab) -> List<Text> { tab.texts(css(".ledger li span")) }
+
+// Where a cell's center is in the picture, when its height is in flights. This works the projection
+// out afresh, and doesn't allow for a pan or a zoom.
+pub fn spot_of(x: F64, y: F64, z: F64) -> (F64, F64) {
+  ((x - y) * 41.569, (x + y) * 24.0 - z * 16.0)
+}
+
+pub fn point_at_cell(tab: BrowserTab, x: F64, y: F64, z: F64) {
+  (across, down) = spot_of(x, y, z)
+  tab.point_at(css("#town"), across, down)
+}
+
+pub fn click_cell(tab: BrowserTab, x: F64, y: F64, z: F64) {
+  point_at_cell(tab, x, y, z)
+  tab.pointer_down()
+  tab.pointer_up()
+}

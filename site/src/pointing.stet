@@ -1,0 +1,40 @@
+// Building with the pointer.
+import ./art/aim { deck_under, nearest_site, piece_under }
+import ./art/lens { Dot }
+import ./rules/sites { Site, sites }
+import ./toolbox
+import ./workshop
+
+// What a click would do.
+pub type Aim = build(Site) | erase(piece: Int) | nothing
+
+var pointer: Dot? = none
+
+pub live open_sites: List<Site> = if toolbox.is_erasing {
+  []
+} else {
+  sites(workshop.town, workshop.loose, toolbox.tool)
+}
+
+pub live aim = if @pointer is some(dot) { aim_at(dot) } else { Aim.nothing }
+
+fn aim_at(dot: Dot) -> Aim {
+  layers = workshop.scene.layers
+  if toolbox.is_erasing { return :erase(piece_under(layers, dot) else return :nothing) }
+  if deck_under(layers, dot) is not none { return :nothing }
+  if nearest_site(@open_sites, workshop.loose, dot) is some(site) { return :build(site) }
+  if piece_under(layers, dot) is not none { return :nothing }
+  (x, y) = dot.ground_cell()
+  piece = toolbox.tool.standing_at(x, y) else return :nothing
+  if workshop.town.has_room_for(piece) { :build(Site { piece, from: none }) } else { :nothing }
+}
+
+pub fn hover(dot: Dot?) { @pointer = dot }
+
+pub fn tap(dot: Dot) {
+  match aim_at(dot) {
+    :build(site) => workshop.build(site.piece)
+    :erase(piece) => workshop.erase(piece)
+    :nothing => {}
+  }
+}

@@ -1,0 +1,44 @@
+// Where a tool could build next, and how a piece there would fit.
+import ./grid { End, flight }
+import ./network { Network, openings }
+import ./piece { Piece }
+import ./tool { Tool }
+import ./town { Town }
+
+// A piece that could be built, and the end that it would be built on, unless it would stand alone.
+pub data Site { piece: Piece, from: End? }
+
+// The ends that aren't joined to anything.
+pub fn loose_ends(pieces: [Piece], network: Network) -> List<End> {
+  openings(pieces).filter(it => network.neighbor(it.stop, it.end.facing) is none).map(it => it.end)
+}
+
+pub fn sites(town: Town, loose: [End], tool: Tool) -> List<Site> {
+  loose.filter_map(end => {
+    piece = try tool.fitted_to(end)
+    if town.has_room_for(piece) { Site { piece, from: end } } else { none }
+  })
+}
+
+// The ends of this piece that would meet a loose end.
+pub fn meeting_ends(piece: Piece, loose: [End]) -> List<End> {
+  piece.sides().map(side => piece.end(side)).filter(end => loose.any(other => end.meets(other)))
+}
+
+// An end that would meet another if it were this many flights higher, which may be negative.
+pub data NearMiss { end: End, flights: Int }
+
+pub fn near_miss(piece: Piece, loose: [End]) -> NearMiss? {
+  for flights in [1, -1, 2, -2] {
+    for side in piece.sides() {
+      end = piece.end(side)
+      var moved = copy end
+      moved.point.z += flights * flight
+      if loose.has(end) and loose.any(other => moved.meets(other)) {
+        return NearMiss { end, flights }
+      }
+    }
+  }
+
+  none
+}

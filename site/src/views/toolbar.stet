@@ -1,0 +1,90 @@
+// The pieces to choose from, and how they're to be built.
+import icons { Icon }
+import ../art/buildings { draw_alone }
+import ../rules/piece { Kind, Piece, Storeys }
+import ../rules/tool { Slope }
+import ../toolbox
+import ./picture { Shapes }
+
+pub view Toolbar() {
+  <div class="toolbar">
+    <div class="tools" role="group" aria-label="Pieces">
+      for kind in Kind.all {
+        <button
+          class="plain tool"
+          aria-pressed={not toolbox.is_erasing and toolbox.kind == kind}
+          data-tip={describe(kind)}
+          on.click={toolbox.pick(kind)}
+        >
+          <Sample kind={kind}/>
+          {kind.label}
+        </button>
+      }
+      <button
+        class="plain tool"
+        aria-pressed={toolbox.is_erasing}
+        data-tip="Takes a piece away."
+        on.click={toolbox.pick_eraser()}
+      >
+        <span class="sample"><Icon name={icons.eraser}/></span>
+        "Erase"
+      </button>
+    </div>
+  </div>
+}
+
+table describe(kind: Kind) -> Str {
+  :walkway   => "A level path, which joins on all four sides."
+  :stair     => "Climbs one flight."
+  :tower     => "Its ladder climbs three flights for each storey."
+  :house     => "Its doors face you, so it goes behind a path."
+  :channel   => "Level water, which joins on all four sides."
+  :cascade   => "Drops water by one flight."
+  :waterfall => "Drops water three flights for each storey."
+  :wheel     => "Drops water by one flight, and turns if the stream is endless."
+  :bridge    => "Takes a path across a channel."
+}
+
+view Sample(kind: Kind) {
+  live top = if kind.form == :shaft { -316 } else if kind is :house | :wheel { -104 } else { -52 }
+  live height = if kind.form == :shaft { 210 } else if kind is :house | :wheel { 140 } else { 132 }
+
+  <svg class="sample" aria-hidden="true" viewBox="-60 {@top} 120 {@height}">
+    <Shapes
+      shapes={draw_alone(Piece { kind, x: 0, y: 0, z: 0 }, is_running: true)}
+      palette={:morning}
+    />
+  </svg>
+}
+
+// The choices that the tool in hand has.
+pub view ToolOptions() {
+  if toolbox.has_slope {
+    <div class="tray tool-options">
+      <div class="segmented" role="group" aria-label="Which way it leads">
+        <button aria-pressed={toolbox.tool.slope == :up} on.click={toolbox.set_slope(:up)}>
+          <Icon name={icons.trending_up}/>"Up"
+        </button>
+        <button aria-pressed={toolbox.tool.slope == :down} on.click={toolbox.set_slope(:down)}>
+          <Icon name={icons.trending_down}/>"Down"
+        </button>
+      </div>
+      if toolbox.has_height {
+        <div class="segmented" role="group" aria-label="Height">
+          for count in heights {
+            <button
+              aria-label="{count} storeys"
+              aria-pressed={toolbox.tool.storeys == count}
+              on.click={toolbox.set_storeys(count)}
+            >
+              "{count}"
+            </button>
+          }
+        </div>
+        <small>"storeys"</small>
+      }
+    </div>
+  }
+}
+
+const heights: List<Storeys> = [4, 5, 6]

@@ -1,0 +1,22 @@
+// Introduces the town that's the player's own.
+import ../rules/old_town { old_town }
+import ../rules/town { Town }
+import ../workshop
+
+pub view Welcome() {
+  <section class="letter">
+    <h2>"If it looks joined, it is."</h2>
+    <p>
+      "In this town, appearances settle every question of engineering. Ends that meet on the screen "
+      "are joined, however far apart they’re supposed to be."
+    </p>
+    <p>"So stairs climb forever, streams feed themselves, and it’s downhill both ways."</p>
+    <p class="muted">"Choose a piece below, and click one of the white dots to build there."</p>
+    <div class="row">
+      <button class="small" on.click={workshop.start_over(Town())}>"Clear the town"</button>
+      <button class="small" on.click={workshop.start_over(Town.ready_made(old_town()))}>
+        "Rebuild the old town"
+      </button>
+    </div>
+  </section>
+}

@@ -1,0 +1,36 @@
+import test_tabs { css, open_tab }
+import ./helpers { count_of, open_town }
+import ./rules/samples { penrose_stair }
+
+with test_tabs
+
+test "clearing the town can be undone, and clearing it twice is one step" {
+  tab = open_town(penrose_stair())
+  tab.click("Clear the town")
+  tab.click("Clear the town")
+  expect tab.count(css(".piece")) == 0
+  tab.click("Undo")
+  expect tab.count(css(".piece")) == 10 and tab.is_disabled("Undo")
+}
+
+test "Undo can't wipe out what another tab has built" {
+  first = open_town(penrose_stair())
+  first.click("Clear the town")
+  second = open_tab("/")
+  second.click("Rebuild the old town")
+  expect count_of(first, "house") == 4 and first.is_disabled("Undo")
+}
+
+test "a saved town that can't be read gives way to the old town" {
+  tab = open_town([])
+  tab.store(:local, "town", `{"pieces":[{"kind":"moat"}]}`)
+  tab.reload()
+  expect count_of(tab, "house") == 4
+}
+
+test "the town can still be changed when nothing can be saved" {
+  tab = open_town(penrose_stair())
+  tab.set_storage_full(true)
+  tab.click("Rebuild the old town")
+  expect count_of(tab, "house") == 4
+}
