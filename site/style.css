@@ -23,7 +23,7 @@
 .stage { position: relative; flex: 1; min-height: 0; overflow: hidden }
 .sky, #town { position: absolute; inset: 0; width: 100%; height: 100% }
 .sky { background: linear-gradient(var(--zenith), var(--horizon)) }
-#town { touch-action: none; user-select: none; will-change: transform }
+#town { touch-action: none; user-select: none; will-change: transform; outline-offset: -3px }
 .tray { position: absolute; display: flex; align-items: center; gap: 0.1rem; padding: 0.2rem; border-radius: 0.7rem; background: var(--sheet); box-shadow: 0 1px 6px #3a254026 }
 .view-buttons { top: 0.75rem; right: 0.75rem }
 .edit-buttons { top: 0.75rem; left: 0.75rem }
@@ -37,6 +37,9 @@
 .ghost-piece { stroke: #4a3550; opacity: 0.8 }
 .doomed { stroke: #7a0f1c; opacity: 0.7 }
 .doomed .ink-solid, .doomed .ink-patch { fill: #ef5560 }
+.cursor path { fill: #ffd95e40; stroke: #3b2a45; stroke-width: 1.6; stroke-linejoin: round }
+.cursor circle { fill: #3b2a45 }
+.cursor text { fill: #fff8ea; font: 700 10px sans-serif; text-anchor: middle; dominant-baseline: central }
 .spark { fill: #ffd95e; stroke: #4a3550; stroke-width: 0.7 }
 
 /* The pieces to choose from. */
@@ -78,3 +81,10 @@ span.sample svg { width: 1.7rem; height: 1.7rem }
 .ledger dl { display: block; margin: 0 }
 .ledger dl div { display: flex; justify-content: space-between; padding: 0.3rem 0; border-top: 1px solid var(--rule) }
 .ledger dd { margin: 0; font-weight: 600; font-variant-numeric: tabular-nums }
+
+/* The help. */
+.help { width: min(46rem, 100% - 2rem); max-width: none }
+.help header { display: flex; align-items: center; justify-content: space-between }
+.help h2 { font: 600 1.45rem var(--font-heading) }
+.help li + li { margin-top: 0.4rem }
+.help .shortcuts { display: block; columns: 2 17rem; column-gap: 2.5rem; font-size: 0.9rem }

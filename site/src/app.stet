@@ -1,7 +1,9 @@
 // An isometric town in which whatever seems to touch really does.
 import widgets/tooltips
 import ./art/palette { Palette }
+import ./keys
 import ./preferences
+import ./views/help { HelpButton }
 import ./views/ledger_panel { LedgerPanel }
 import ./views/stage { Stage }
 import ./views/toolbar { Toolbar }
@@ -9,7 +11,7 @@ import ./views/welcome { Welcome }
 import ./workshop
 
 view Page() {
-  <div class="app">
+  <div class="app" on.keydown={keys.press(event)}>
     <header class="masthead">
       <h1>"The Endless Stair Town"</h1>
       <select
@@ -19,6 +21,7 @@ view Page() {
       >
         for palette in Palette.all { <option value={palette.name}>{palette.label}</option> }
       </select>
+      <HelpButton/>
     </header>
     <main class="workshop">
       <aside class="desk"><Welcome/><LedgerPanel ledger={workshop.ledger}/></aside>

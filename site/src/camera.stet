@@ -37,7 +37,10 @@ pub fn follow(motion: Motion, event: PointerEvent) {
   move(Motion { ..motion, x: around.x, y: around.y, dx: motion.dx * size, dy: motion.dy * size })
 }
 
-pub fn zoom(scale: F64) {
+pub fn zoom_in() { zoom(1.4) }
+pub fn zoom_out() { zoom(1.0 / 1.4) }
+
+fn zoom(scale: F64) {
   move(Motion { x: @frame.center.x, y: @frame.center.y, scale })
 }
 

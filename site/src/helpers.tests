@@ -36,3 +36,7 @@ pub fn click_cell(tab: BrowserTab, x: F64, y: F64, z: F64) {
   tab.pointer_down()
   tab.pointer_up()
 }
+
+pub fn press_all(tab: BrowserTab, keys: Str) {
+  for key in keys.words() { tab.press(key) }
+}

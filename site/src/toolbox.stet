@@ -30,4 +30,13 @@ pub fn set_slope(slope: Slope) {
   if @kind.medium == :path { @path_slope = slope } else { @water_slope = slope }
 }
 
+pub fn flip() {
+  if @has_slope {
+    set_slope(if @tool.slope == :up { :down } else { :up })
+  }
+}
+
+// After the greatest height comes the least.
+pub fn heighten() { @storeys = Storeys.of(@storeys + 1) else 4 }
+
 pub fn set_storeys(count: Storeys) { @storeys = count }

@@ -1,7 +1,10 @@
 // The marks that are drawn over the town to help with building.
 import ../art/aim { dot_of, marker }
 import ../art/buildings { draw_alone }
+import ../art/lens { Dot, Lens }
 import ../art/pen { oval }
+import ../art/stroll { standing_place }
+import ../cursor
 import ../pointing
 import ../preferences
 import ../rules/piece { Piece }
@@ -16,8 +19,23 @@ pub view Guides() {
   match pointing.aim {
     :build(site) => <Ghost piece={site.piece}/>
     :erase(index) => <g class="doomed"><Outline piece={workshop.town.pieces[index]}/></g>
-    :nothing => {}
+    :visit(_) | :nothing => {}
   }
+  if cursor.is_shown and cursor.stop is some(stop) {
+    <Cursor at={Lens {}.project(standing_place(workshop.town.pieces, stop))}/>
+  }
+}
+
+// Each arrow is on the side where its key builds.
+view Cursor(at: Dot) {
+  <g class="cursor" transform="translate({at.text()})">
+    <path d="M0 -24L41.6 0L0 24L-41.6 0Z"/>
+    for (arrow, x, y) in [("↑", 31, -18), ("→", 31, 18), ("↓", -31, 18), ("←", -31, -18)]
+        key arrow {
+      <circle cx={x} cy={y} r="7"/>
+      <text x={x} y={y}>{arrow}</text>
+    }
+  </g>
 }
 
 // The piece that a click would build, with a spark wherever it would join.

@@ -33,8 +33,9 @@ pub view Stage() {
     <Sky palette={preferences.palette}/>
     <svg
       id="town"
-      role="img"
-      aria-label="The town"
+      role="application"
+      tabindex="0"
+      aria-label="The town. The arrow keys build."
       viewBox="{@corner.x} {@corner.y} {camera.frame.width} {camera.frame.height}"
       on.pointerdown={@pointers.press(event)}
       on.pointermove={move(event)}
@@ -73,10 +74,10 @@ view ViewButtons() {
   live pause_label = if clock.is_paused { "Play" } else { "Pause" }
 
   <div class="tray view-buttons" role="group" aria-label="View">
-    <IconButton label="Zoom in" on.click={camera.zoom(1.4)}>
+    <IconButton label="Zoom in" on.click={camera.zoom_in()}>
       <Icon name={icons.zoom_in}/>
     </IconButton>
-    <IconButton label="Zoom out" on.click={camera.zoom(1.0 / 1.4)}>
+    <IconButton label="Zoom out" on.click={camera.zoom_out()}>
       <Icon name={icons.zoom_out}/>
     </IconButton>
     <IconButton label="Show the whole town" on.click={workshop.show_all()}>

@@ -1,0 +1,89 @@
+// Building with the keyboard. The cursor stands on a deck, and builds or walks on from there.
+import ./art/aim { dot_of }
+import ./camera
+import ./rules/grid { Direction }
+import ./rules/network { Stop }
+import ./rules/piece { Deck, Piece }
+import ./toolbox
+import ./workshop
+
+// It remembers the piece itself, since a piece's position changes when others are erased.
+var chosen: (Piece, Deck)? = none
+pub var is_shown = false
+
+// If its piece has gone, the cursor is on the newest one.
+pub live stop: Stop? = {
+  pieces = workshop.town.pieces
+  if @chosen is some((piece, deck)) and pieces.find(piece) is some(index) {
+    Stop { piece: index, deck }
+  } else if pieces.is_empty() {
+    none
+  } else {
+    Stop { piece: pieces.size - 1, deck: :lower }
+  }
+}
+
+pub fn hide() { @is_shown = false }
+
+pub fn put_on(piece: Piece, deck: Deck) { @chosen = (piece, deck) }
+
+pub fn show_on(piece: Piece, deck: Deck) {
+  put_on(piece, deck)
+  @is_shown = true
+  if not camera.is_in_view(dot_of(piece.center(deck))) { workshop.show_all() }
+}
+
+// Walks to the piece that's joined on this side, or builds one there if there's none.
+pub fn go(facing: Direction) {
+  here = @stop else return build_first()
+  piece = workshop.town.pieces[here.piece]
+  show_on(piece, here.deck)
+  side = piece.sides().first_where(
+    it => it.facing == facing and (piece.kind.form != :shaft or it.deck == here.deck)
+  ) else return workshop.say("This {piece.kind.name} has no end to the {facing.label}.")
+  if workshop.ledger.survey.network.neighbor(Stop { ..here, deck: side.deck }, facing)
+      is some(next) {
+    return visit(next)
+  }
+
+  if toolbox.is_erasing {
+    return workshop.say("Press Delete to erase, or choose a piece to build.")
+  }
+
+  end = piece.end(side)
+  built = toolbox.tool.fitted_to(end)
+    else return workshop.say("A {toolbox.kind.name} doesn’t fit that end.")
+  if workshop.build(built) { show_on(built, built.deck_beyond(end)) }
+}
+
+fn build_first() {
+  first = toolbox.tool.standing_at(0, 0) else panic("the middle of the ground is in range")
+  if not toolbox.is_erasing and workshop.build(first) { show_on(first, :lower) }
+}
+
+fn visit(next: Stop) {
+  piece = workshop.town.pieces[next.piece]
+  show_on(piece, next.deck)
+  workshop.say(match next.deck {
+    :upper if piece.kind.form == :shaft => "On top of a {piece.kind.name}."
+    else => "On a {piece.kind.name}."
+  })
+}
+
+// Moves through the pieces in the order that they were built, to reach those that aren't joined.
+pub fn skip(count: Int) {
+  here = @stop else return
+  visit(Stop { piece: (here.piece + count).floor_mod(workshop.town.pieces.size), deck: :lower })
+}
+
+pub fn change_deck() {
+  here = @stop else return
+  if workshop.town.pieces[here.piece].kind.form != :shaft { return }
+  visit(Stop { ..here, deck: if here.deck == :lower { :upper } else { :lower } })
+}
+
+// The first press only shows the cursor, so that nothing is erased unseen.
+pub fn erase() {
+  here = @stop else return
+  if @is_shown { workshop.erase(here.piece) } else { visit(here) }
+}

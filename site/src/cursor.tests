@@ -1,0 +1,56 @@
+import test_tabs { BrowserTab, css }
+import ./helpers { count_of, ledger_lines, open_town, press_all, remark }
+import ./rules/mason { Mason, walkway }
+
+with test_tabs
+
+test "an endless stair can be built from nothing with the keys, as the help says" {
+  tab = open_town([])
+  press_all(tab, "right 2 right right 1 right down down down 2 left 1 left")
+  expect ledger_lines(tab).is_empty()
+  tab.press("up")
+  expect remark(tab) == "Endless stair. Climbs 3 flights on every lap."
+}
+
+test "a ring that climbs and comes down again is merely possible, and its wheel is still" {
+  tab = open_town([])
+  press_all(tab, "5 up 8 up 5 up left left 6 f down 5 down right")
+  expect ledger_lines(tab) == ["Rises 1 and falls 1, which sums to zero."]
+  expect tab.texts(css(".ledger dd"))[0] == "0 of 1"
+}
+
+test "the cursor comes out at a tower's top, and a taller tower gains more" {
+  tab = open_town([])
+  press_all(tab, "down down down down down 3 h down 1 right right right right")
+  expect ledger_lines(tab) == ["Climbs 15 flights on every lap."]
+}
+
+test "an arrow walks where there's already a piece, and says why it can't build" {
+  tab = open_town(Mason(:walkway).lay(:north_east, [walkway]).pieces)
+  tab.press("down")
+  expect remark(tab) == "On a walkway."
+  press_all(tab, "5 down")
+  expect remark(tab) == "A channel doesn’t fit that end."
+  press_all(tab, "2 down left")
+  expect remark(tab) == "This stair has no end to the north-west."
+  expect count_of(tab, "walkway") == 2 and count_of(tab, "stair") == 1
+}
+
+test "Delete shows the cursor before it erases anything, and stops at an empty town" {
+  tab = open_town(Mason(:walkway).pieces)
+  tab.press("delete")
+  expect count_of(tab, "walkway") == 1 and tab.count(css(".cursor")) == 1
+  press_all(tab, "delete delete . t")
+  expect count_of(tab, "walkway") == 0 and tab.count(css(".cursor")) == 0
+  tab.press("ctrl+z")
+  expect count_of(tab, "walkway") == 1
+}
+
+test "keys do nothing to the town while the help is open" {
+  tab = open_town([])
+  tab.click("How to build")
+  press_all(tab, "up escape")
+  expect count_of(tab, "walkway") == 0
+  tab.press("up")
+  expect count_of(tab, "walkway") == 1
+}

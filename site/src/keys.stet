@@ -1,0 +1,79 @@
+// The keyboard's commands. The same list runs them and fills the help sheet.
+import widgets/shortcuts { Command, Listener }
+import ./camera
+import ./clock
+import ./cursor
+import ./rules/grid { Direction }
+import ./rules/piece { Kind }
+import ./toolbox
+import ./workshop
+
+pub type Deed =
+  | pick(Kind)
+  | pick_eraser
+  | flip
+  | heighten
+  | go(Direction)
+  | change_deck
+  | skip(Int)
+  | erase
+  | undo
+  | redo
+  | zoom_in
+  | zoom_out
+  | show_all
+  | pause
+
+const piece_keys: List<shortcuts.Keys> = ["1", "2", "3", "4", "5", "6", "7", "8", "9"]
+
+pub const commands: List<Command<Deed>> = [
+  Command { id: Deed.go(:north_east), label: "Build or walk north-east", keys: "up" },
+  Command { id: Deed.go(:south_east), label: "Build or walk south-east", keys: "right" },
+  Command { id: Deed.go(:south_west), label: "Build or walk south-west", keys: "down" },
+  Command { id: Deed.go(:north_west), label: "Build or walk north-west", keys: "left" },
+  Command { id: Deed.change_deck, label: "Go up or down a tower", keys: "t" },
+  Command { id: Deed.skip(-1), label: "Go to the piece before", keys: "," },
+  Command { id: Deed.skip(1), label: "Go to the piece after", keys: "." },
+  Command { id: Deed.erase, label: "Erase this piece", keys: "delete" },
+  Command { id: Deed.flip, label: "Flip between up and down", keys: "f" },
+  Command { id: Deed.heighten, label: "Change a tower’s height", keys: "h" },
+  Command { id: Deed.undo, label: "Undo", keys: "mod+z" },
+  Command { id: Deed.redo, label: "Redo", keys: "mod+shift+z" },
+  Command { id: Deed.zoom_in, label: "Zoom in", keys: "=" },
+  Command { id: Deed.zoom_out, label: "Zoom out", keys: "-" },
+  Command { id: Deed.show_all, label: "Show the whole town", keys: "0" },
+  Command { id: Deed.pause, label: "Pause or play", keys: "p" },
+  Command { id: Deed.pick_eraser, label: "Eraser", keys: "e" },
+]
+  + Kind.all.map(kind => Command {
+    id: Deed.pick(kind),
+    label: kind.label,
+    keys: piece_keys[Int(kind)],
+  })
+
+// On a Mac, the key that's marked Delete is Backspace.
+const unlisted: List<Command<Deed>> = [
+  Command { id: Deed.erase, label: "Erase this piece", keys: "backspace" },
+]
+
+var listener = Listener()
+
+pub fn press(event: KeyEvent) {
+  deed = @listener.press(event, commands + unlisted) else return
+  match deed {
+    :pick(kind) => toolbox.pick(kind)
+    :pick_eraser => toolbox.pick_eraser()
+    :flip => toolbox.flip()
+    :heighten => toolbox.heighten()
+    :go(facing) => cursor.go(facing)
+    :change_deck => cursor.change_deck()
+    :skip(count) => cursor.skip(count)
+    :erase => cursor.erase()
+    :undo => workshop.undo()
+    :redo => workshop.redo()
+    :zoom_in => camera.zoom_in()
+    :zoom_out => camera.zoom_out()
+    :show_all => workshop.show_all()
+    :pause => clock.toggle_pause()
+  }
+}

@@ -1,0 +1,41 @@
+// How to build, and the keys.
+import icons { Icon }
+import widgets/dialog { Dialog }
+import widgets/shortcuts
+import ../keys
+import ./icon_button { IconButton }
+
+pub view HelpButton() {
+  var is_open = false
+
+  <IconButton label="How to build" on.click={@is_open = true}>
+    <Icon name={icons.circle_question_mark}/>
+  </IconButton>
+  if @is_open {
+    <Dialog class="help" aria-label="How to build" on.close={@is_open = false}>
+      <header>
+        <h2>"How to build"</h2>
+        <button class="ghost icon" aria-label="Close" on.click={@is_open = false}>
+          <Icon name={icons.x}/>
+        </button>
+      </header>
+      <ul>
+        <li>
+          "Choose a piece, and click a white dot to build on that end, or the open sky to start afresh. Drag to look around, and scroll or pinch to zoom."
+        </li>
+        <li>
+          "Two ends join when they face each other and meet exactly on the screen. A gold spark shows where they will."
+        </li>
+        <li>
+          <strong>"The trick: "</strong>
+          "three flights up looks the same as one cell north-east and one north-west. So a stair closes if it runs one cell further south-east, and one further south-west, than it comes back, for every three flights. A stream runs further the other two ways."
+        </li>
+        <li>
+          "A loop works if it slopes only one way. A stair then gets a red carpet, and a stream runs, turns its wheels and lights the town’s windows."
+        </li>
+      </ul>
+      <h3>"Keys"</h3>
+      <shortcuts.Sheet commands={keys.commands}/>
+    </Dialog>
+  }
+}
