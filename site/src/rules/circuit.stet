@@ -9,6 +9,9 @@ pub type Circuit { pub readonly links: List<Link> }
 pub fn Circuit.rises(self) -> Int { @links.sum(link => max(link.rise, 0)) }
 pub fn Circuit.falls(self) -> Int { @links.sum(link => max(-link.rise, 0)) }
 
+// The positions of the pieces that it passes through, each given once.
+pub fn Circuit.pieces(self) -> List<Int> { Set.of(@links.map(link => link.from.piece)).keys() }
+
 // Whether it goes up or down inside this piece.
 pub fn Circuit.slopes_in(self, piece: Int) -> Bool {
   @links.any(link => link.from.piece == piece and link.rise != 0)

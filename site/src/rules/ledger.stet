@@ -23,8 +23,8 @@ pub fn Ledger.loops(self, medium: Medium) -> List<Endless> {
 }
 
 // The positions of the pieces of this kind that a loop passes through.
-pub fn Ledger.pieces_on(self, circuit: Circuit, kind: Kind) -> Set<Int> {
-  Set.of(circuit.links.map(link => link.from.piece).filter(index => @pieces[index].kind == kind))
+pub fn Ledger.pieces_on(self, circuit: Circuit, kind: Kind) -> List<Int> {
+  circuit.pieces().filter(index => @pieces[index].kind == kind)
 }
 
 pub type LoopKind = stair | stream | idle

@@ -45,6 +45,16 @@ pub fn Mason.beside(self, facing: Direction, tool: Tool) -> Mason {
 
 // Starts again somewhere else.
 pub fn Mason.start_again(self, kind: Kind, x: Int, y: Int, z: Int = 0) -> Mason {
-  first = Piece { kind, x, y, z }
-  Mason { pieces: @pieces + [first], standing_on: first }
+  Mason { ..Mason(kind, x: x, y: y, z: z), pieces: @pieces + [Piece { kind, x, y, z }] }
+}
+
+// These two mark pieces as coming with a request.
+pub fn Mason.keep_all(self) -> Mason {
+  Mason { ..self, pieces: @pieces.map(piece => Piece { ..piece, is_given: true }) }
+}
+
+pub fn Mason.keep_last(self) -> Mason {
+  var mason = self
+  mason.pieces[@pieces.size - 1].is_given = true
+  mason
 }

@@ -1,0 +1,126 @@
+// One answer to each request. The pieces that are kept are there when the player starts, and the
+// rest are the architect's sketch.
+import ./mason {
+  Mason, bridge, cascade, channel, house, stair, stair_down, tower, walkway, waterfall, wheel,
+}
+
+pub fn missing_flight() -> Mason {
+  Mason(:walkway)
+    .lay(:north_east, [stair, walkway, walkway])
+    .lay(:south_east, [stair, stair, walkway, walkway, walkway])
+    .lay(:south_west, [walkway, stair, stair, walkway, walkway])
+    .lay(:north_west, [walkway])
+    .keep_all()
+    .lay(:north_west, [stair])
+}
+
+pub fn both_ways() -> Mason {
+  Mason(:walkway)
+    .beside(:north_west, house)
+    .lay(:south_east, [walkway, stair, stair, walkway, walkway])
+    .beside(:north_east, house)
+    .lay(:south_west, [walkway, stair, stair, walkway, walkway])
+    .keep_all()
+    .lay(:north_west, [stair, walkway, walkway])
+    .lay(:north_east, [stair, walkway])
+}
+
+pub fn mill() -> Mason {
+  Mason(:house, x: -1, y: -7)
+    .start_again(:channel, 0, 0)
+    .lay(:north_east, [channel, wheel, channel, channel])
+    .lay(:north_west, [channel])
+    .keep_all()
+    .lay(:north_west, [cascade, channel, channel])
+    .lay(:south_west, [cascade, channel, channel])
+    .lay(:south_east, [channel, channel])
+}
+
+pub fn triangle() -> Mason {
+  Mason(:walkway)
+    .lay(:south_west, [tower(5)])
+    .keep_all()
+    .lay(:south_east, [walkway, walkway, walkway, walkway, walkway])
+    .lay(:south_west, [walkway, walkway, walkway])
+}
+
+pub fn great_fall() -> Mason {
+  Mason(:channel)
+    .lay(:north_east, [waterfall(5)])
+    .keep_last()
+    .lay(:north_west, [channel, wheel])
+    .keep_last()
+    .lay(:north_west, [channel, cascade, channel, channel])
+    .lay(:north_east, [channel, cascade, channel, channel])
+}
+
+pub fn restless() -> Mason {
+  Mason(:walkway)
+    .lay(:south_east, [stair, stair, stair, stair, stair, walkway])
+    .keep_all()
+    .lay(:south_west, [stair, stair, stair, stair, stair, walkway])
+    .lay(:north_west, [stair, walkway])
+    .lay(:north_east, [stair])
+}
+
+pub fn guild() -> Mason {
+  Mason(:channel)
+    .lay(:north_east, [channel, wheel])
+    .keep_last()
+    .lay(:north_east, [channel, cascade, cascade, channel, channel])
+    .lay(:north_west, [channel, cascade, wheel])
+    .keep_last()
+    .lay(:north_west, [channel, cascade, channel, channel])
+    .lay(:south_west, [channel, wheel])
+    .keep_last()
+    .lay(:south_west, [channel, channel])
+    .lay(:south_east, [cascade, cascade, channel])
+}
+
+pub fn belfries() -> Mason {
+  Mason(:walkway)
+    .lay(:south_west, [tower(4)])
+    .keep_last()
+    .lay(:south_east, [walkway, tower(4)])
+    .keep_last()
+    .lay(:south_east, [walkway, walkway])
+    .beside(:north_east, house)
+    .keep_last()
+    .lay(:south_east, [stair, walkway, walkway])
+    .beside(:north_east, house)
+    .keep_last()
+    .lay(:south_east, [stair, walkway])
+    .beside(:north_east, house)
+    .keep_last()
+    .lay(:south_west, [walkway, stair, walkway, walkway, walkway, walkway, walkway])
+}
+
+// The stream is laid first, with both bridges. The stair then goes round in two parts.
+pub fn knot() -> Mason {
+  Mason(:channel, z: 1)
+    .lay(:north_east, [channel, wheel])
+    .keep_last()
+    .lay(:north_east, [channel, bridge])
+    .keep_last()
+    .lay(:north_east, [channel, channel, channel])
+    .lay(:north_west, [channel, channel, bridge])
+    .keep_last()
+    .lay(:north_west, [channel, wheel])
+    .keep_last()
+    .lay(:north_west, [cascade, channel])
+    .lay(:south_west, [channel, cascade, cascade, channel, channel])
+    .lay(:south_east, [channel, cascade, channel, channel])
+    .start_again(:walkway, -1, -4)
+    .lay(:north_west, [walkway, walkway])
+    .lay(:north_east, [walkway, walkway])
+    .start_again(:walkway, -3, -9, 1)
+    .beside(:south_west, stair_down)
+    .beside(:north_east, house)
+    .keep_last()
+    .lay(:south_east, [walkway, stair, stair, walkway, walkway])
+    .beside(:north_east, house)
+    .keep_last()
+    .lay(:south_east, [walkway, walkway])
+    .lay(:south_west, [walkway, stair, stair, walkway, walkway, walkway, walkway])
+    .lay(:north_west, [stair])
+}

@@ -1,0 +1,80 @@
+// What the townspeople ask for, from the barely impossible to the outrageous.
+import json { Json }
+import ./goal { Goal }
+import ./ledger { Ledger }
+import ./piece { Kind, Piece }
+import ./plans
+
+pub table Request | title: Str                | client: Str                  | first_tool: Kind {
+  missing_flight  | "The Missing Flight"      | "Brother Anselm"             | :stair
+  both_ways       | "Downhill Both Ways"      | "Widow Pell"                 | :stair
+  mill            | "The Miller’s Thirst"     | "Odo the miller"             | :channel
+  triangle        | "Three Right Angles"      | "Dr. Lucasta Vane, geometer" | :walkway
+  great_fall      | "The Great Fall"          | "The Board of Waterworks"    | :channel
+  restless        | "No Rest for the Pious"   | "The Abbess"                 | :stair
+  guild           | "One Stream, Three Mills" | "The Guild of Millers"       | :channel
+  belfries        | "The Rival Belfries"      | "The bell-ringers"           | :walkway
+  knot            | "The Mayor’s Knot"        | "Her Worship the Mayor"      | :channel
+}
+
+pub Request is Json
+
+pub table Request.letter(self) -> Str {
+  :missing_flight => "We have vowed to climb until we reach the top, and would rather that were never. Our stair lacks one flight. Click the gap to close it."
+  :both_ways      => "My sister walks down to see me every day, and then has to climb home. At her age! Kindly finish the way round, so that neither of us ever goes up."
+  :mill           => "I have a wheel and no river. Lead the water on from below my wheel, always level or falling, until it arrives above it. Don’t tell me how."
+  :triangle       => "My colleagues say that no triangle has three right angles. Here is one side. Run two level walkways from its top to its foot, and I shall invite them to lunch."
+  :great_fall     => "The Board has paid for a waterfall, and neglected to order any water. Have it drain through the wheel, and then downhill to its own top."
+  :restless       => "The brothers have been loitering on the level parts. I want steps on every side, and nowhere to stand but the four corners."
+  :guild          => "Each of our three members insists on being upstream of the other two. We trust that this presents no difficulty."
+  :belfries       => "Each of our towers must be reached by climbing from the top of the other. And we live here, so please spare our knees."
+  :knot           => "For my jubilee I want a stair without a top, woven through a river without a source. Everybody says that it can’t be done, so Tuesday would suit."
+}
+
+pub table Request.thanks(self) -> Str {
+  :missing_flight => "Bless you. We expect to be some time."
+  :both_ways      => "We have bought a toboggan."
+  :mill           => "It turns! I shall not look at it from the side."
+  :triangle       => "Two of them have resigned. It was a lovely lunch."
+  :great_fall     => "The Board notes that the water is the same water, and is delighted at the saving."
+  :restless       => "They are exhausted, and have got nowhere. It is just what I hoped for."
+  :guild          => "All three are upstream. The minutes record a silence."
+  :belfries       => "Each tower now looks down on the other, and there is peace."
+  :knot           => "I hereby name you Surveyor of Appearances, a post above mine, and also below it."
+}
+
+pub fn Request.goals(self) -> List<Goal> {
+  match self {
+    :missing_flight => [:endless_stair(3)]
+    :both_ways => [:merry_residents(2)]
+    :mill => [:wheels_on_one_stream(1)]
+    :triangle => [:endless_stair(15), :no_stairs]
+    :great_fall => [:endless_stream(18), :wheels_on_one_stream(1)]
+    :restless => [:restless_stair]
+    :guild => [:wheels_on_one_stream(3), :endless_stream(9)]
+    :belfries => [:towers_on_one_stair(2), :endless_stair(24), :merry_residents(3)]
+    :knot => [:knot, :wheels_on_one_stream(2), :merry_residents(2)]
+  }
+}
+
+pub fn Request.plan(self) -> List<Piece> {
+  mason = match self {
+    :missing_flight => plans.missing_flight()
+    :both_ways => plans.both_ways()
+    :mill => plans.mill()
+    :triangle => plans.triangle()
+    :great_fall => plans.great_fall()
+    :restless => plans.restless()
+    :guild => plans.guild()
+    :belfries => plans.belfries()
+    :knot => plans.knot()
+  }
+
+  mason.pieces
+}
+
+pub fn Request.given(self) -> List<Piece> { @plan().filter(piece => piece.is_given) }
+
+pub fn Request.is_met(self, ledger: Ledger) -> Bool { @goals().all(goal => goal.is_met(ledger)) }
+
+pub fn Request.next(self) -> Request? { Request.all.get(Int(self) + 1) }
