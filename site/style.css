@@ -7,15 +7,20 @@
   --paper: light-dark(#fbf5e9, #211c26);
   --sheet: light-dark(#fffdf8, #2c2632);
   --rule: light-dark(#e4d7c0, #453c4d);
+  --done: light-dark(#2c7a55, #6fd3a0);
   --water: light-dark(#16789a, #63c6e6);
 }
 
 /* The frame of the page. */
 .app { display: flex; flex-direction: column; height: 100dvh; background: var(--paper) }
 .masthead { display: flex; align-items: center; gap: 0.4rem; padding: 0.5rem 1.25rem; border-bottom: 1px solid var(--rule) }
-.masthead h1 { margin: 0 auto 0 0; font-size: 1.4rem; font-weight: 600; white-space: nowrap }
+.masthead h1 { width: 20.4rem; margin: 0; font-size: 1.4rem; font-weight: 600; white-space: nowrap }
 .masthead select { width: auto }
-.workshop { display: grid; flex: 1; grid-template-columns: 21rem minmax(0, 1fr); min-height: 0 }
+.sections { margin-right: auto }
+.sections [role=tablist] { margin: 0; border: 0; box-shadow: none }
+main { flex: 1; min-height: 0 }
+.section { height: 100%; margin: 0; padding: 0 }
+.workshop { display: grid; height: 100%; grid-template-columns: 21rem minmax(0, 1fr); min-height: 0 }
 .desk { display: flex; flex-direction: column; gap: 1.25rem; padding: 1.25rem; overflow-y: auto; border-right: 1px solid var(--rule) }
 .site { display: flex; flex-direction: column; min-height: 0 }
 
@@ -35,6 +40,8 @@
 /* The marks that help with building. */
 .markers { fill: #fff; stroke: #4a3550; stroke-width: 0.7; opacity: 0.8 }
 .ghost-piece { stroke: #4a3550; opacity: 0.8 }
+.sketch { stroke: #1d4ea8; opacity: 0.55 }
+.sketch .ink-solid { fill: color-mix(in srgb, currentColor 55%, #cfe2ff) }
 .doomed { stroke: #7a0f1c; opacity: 0.7 }
 .doomed .ink-solid, .doomed .ink-patch { fill: #ef5560 }
 .cursor path { fill: #ffd95e40; stroke: #3b2a45; stroke-width: 1.6; stroke-linejoin: round }
@@ -68,9 +75,25 @@ span.sample svg { width: 1.7rem; height: 1.7rem }
 .letter > * { margin: 0 }
 .letter h2 { font: 600 1.45rem/1.2 var(--font-heading) }
 .letter .row { --gap: 0.4rem }
+.letter hgroup p { margin: 0.1rem 0 0; font-size: 0.85rem }
+.words { font: italic 1.05rem/1.45 var(--font-heading) }
+.goals { display: grid; gap: 0.35rem; padding: 0.7rem 0.8rem; border: 1px solid var(--rule); border-radius: 0.6rem; background: var(--sheet); list-style: none }
+.goals li { display: flex; gap: 0.5rem; margin: 0 }
+.goals svg { flex: none; margin-top: 0.2rem; color: var(--muted-foreground) }
+.goals .met svg { color: var(--done) }
+.thanks { display: grid; gap: 0.5rem; padding: 0.8rem; border: 2px solid var(--done); border-radius: 0.6rem; background: var(--sheet) }
+.thanks > * { margin: 0 }
+.thanks h3 { color: var(--done); font-size: 0.8rem; letter-spacing: 0.14em; text-transform: uppercase }
+
+/* The requests are a row of seals, which are waxed as they're fulfilled. */
+.seals { display: flex; justify-content: space-between }
+.seals button { display: grid; place-items: center; width: 1.8rem; height: 1.8rem; min-height: 0; padding: 0; border: 1px solid var(--rule); border-radius: 50%; background: var(--sheet); font-size: 0.85rem }
+.seals .fulfilled { border-color: #b8433c; background: #b8433c; color: #fff }
+.seals [aria-current=true] { box-shadow: 0 0 0 2px var(--foreground); font-weight: 700 }
 
 /* The ledger. */
 .ledger { display: grid; gap: 0.6rem; font-size: 0.9rem }
+.ledger > * { margin: 0 }
 .ledger h2 { font: 600 1.1rem var(--font-heading) }
 .ledger ul { display: grid; gap: 0.5rem; margin: 0; padding: 0; list-style: none }
 .ledger li { display: flex; gap: 0.6rem; margin: 0 }

@@ -1,10 +1,14 @@
 // An isometric town in which whatever seems to touch really does.
+import widgets/tabs
 import widgets/tooltips
 import ./art/palette { Palette }
+import ./career
 import ./keys
+import ./navigation { Section }
 import ./preferences
 import ./views/help { HelpButton }
 import ./views/ledger_panel { LedgerPanel }
+import ./views/request_panel { RequestPanel }
 import ./views/stage { Stage }
 import ./views/toolbar { Toolbar }
 import ./views/welcome { Welcome }
@@ -12,21 +16,47 @@ import ./workshop
 
 view Page() {
   <div class="app" on.keydown={keys.press(event)}>
-    <header class="masthead">
-      <h1>"The Endless Stair Town"</h1>
-      <select
-        aria-label="Light"
-        value={preferences.palette}
-        on.change={preferences.choose_palette(value)}
-      >
-        for palette in Palette.all { <option value={palette.name}>{palette.label}</option> }
-      </select>
-      <HelpButton/>
-    </header>
-    <main class="workshop">
-      <aside class="desk"><Welcome/><LedgerPanel ledger={workshop.ledger}/></aside>
-      <div class="site"><Stage/><Toolbar/></div>
-    </main>
+    <Masthead/>
+    <main><tabs.Panel id="sections" class="section"><Workshop/></tabs.Panel></main>
     <tooltips.Tooltips/>
+  </div>
+}
+
+view Masthead() {
+  <header class="masthead">
+    <h1>"The Endless Stair Town"</h1>
+    <div class="sections" on.keydown={keys.keep_arrows(event)}>
+      <tabs.Tabs
+        id="sections"
+        aria-label="Sections"
+        items={Section.all}
+        selected={navigation.section}
+        on.select={navigation.select(value)}
+      >
+        view label(section) { {section.label} }
+      </tabs.Tabs>
+    </div>
+    <select
+      aria-label="Light"
+      value={preferences.palette}
+      on.change={preferences.choose_palette(value)}
+    >
+      for palette in Palette.all { <option value={palette.name}>{palette.label}</option> }
+    </select>
+    <HelpButton/>
+  </header>
+}
+
+view Workshop() {
+  <div class="workshop">
+    <aside class="desk">
+      if career.open_request is some(request) {
+        <RequestPanel request={request}/>
+      } else {
+        <Welcome/>
+      }
+      <LedgerPanel ledger={workshop.ledger}/>
+    </aside>
+    <div class="site"><Stage/><Toolbar/></div>
   </div>
 }

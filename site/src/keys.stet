@@ -77,3 +77,8 @@ pub fn press(event: KeyEvent) {
     :pause => clock.toggle_pause()
   }
 }
+
+// A control that uses the arrow keys itself calls this, so that they don't build as well.
+pub fn keep_arrows(event: KeyEvent) {
+  if event.key.starts_with("Arrow") { event.stop_propagation() }
+}

@@ -24,6 +24,12 @@ pub fn pick(chosen: Kind) {
   @is_erasing = false
 }
 
+pub fn pick_afresh(chosen: Kind) {
+  pick(chosen)
+  @path_slope = :up
+  @water_slope = :down
+}
+
 pub fn pick_eraser() { @is_erasing = true }
 
 pub fn set_slope(slope: Slope) {

@@ -5,17 +5,27 @@ import ./art/frame { Frame }
 import ./art/lens { Lens }
 import ./art/scene { Scene }
 import ./camera
+import ./career
 import ./rules/ledger { Ledger }
 import ./rules/old_town { old_town }
 import ./rules/piece { Piece }
+import ./rules/request { Request }
 import ./rules/sites { loose_ends, near_miss }
 import ./rules/town { Town }
 
-// If another tab changes the town, Undo here mustn't wipe that out.
-live saved = storage.slot("town", Town.ready_made(old_town()), on.outside_change: @history.clear())
+// If another tab changes a town, Undo here mustn't wipe that out.
+live own_town =
+  storage.slot("town", Town.ready_made(old_town()), on.outside_change: @history.clear())
+
+live attempts = storage.slot("attempts", Map<Request, Town>(), on.outside_change: @history.clear())
 var history = History<Town>.new(max_steps: 200)
 
-pub live town = @saved.value
+pub live town = if career.open_request is some(request) {
+  @attempts.value.get(request) else Town.ready_made(request.given())
+} else {
+  @own_town.value
+}
+
 pub live ledger = Ledger.of(@town.pieces)
 pub live scene = Scene.of(@ledger)
 pub live loose = loose_ends(@town.pieces, @ledger.survey.network)
@@ -27,18 +37,39 @@ pub var remark = ""
 
 pub fn say(text: Str) { @remark = text }
 
+pub live meets_request = career.open_request?.is_met(@ledger) else false
+live plan: List<Piece> = career.open_request?.plan() else []
+
+// The sketch is what's left of the request's plan, once the player's own pieces have taken room.
+pub var shows_sketch = false
+
+pub live sketch: List<Piece> = if @shows_sketch and not @meets_request {
+  @plan.filter(piece => @town.has_room_for(piece))
+} else {
+  []
+}
+
+pub fn toggle_sketch() { @shows_sketch = not @shows_sketch }
+
+// The frame leaves room for the rest of a request's plan.
 pub fn show_all() {
-  camera.show(Frame.around(@town.pieces, Lens {}, 640.0, 440.0).padded(30.0))
+  camera.show(Frame.around(@town.pieces + @plan, Lens {}, 640.0, 440.0).padded(30.0))
+}
+
+// Forgets whatever belonged to the town before this one.
+pub fn arrive() {
+  @history.clear()
+  @remark = ""
+  @shows_sketch = false
+  show_all()
 }
 
 task frame_first_town { show_all() }
 
 // Replaces the town, as one step that can be undone.
 fn replace(changed: Town) {
-  @remark = ""
-  if changed == @town { return }
-  @history.record(@town)
-  @saved.set(changed)
+  if changed != @town { @history.record(@town) }
+  save(changed)
 }
 
 pub fn start_over(fresh: Town) {
@@ -74,15 +105,17 @@ pub fn erase(index: Int) {
 
 pub fn undo() {
   var changed = copy @town
-  if @history.undo(edit changed) { restore(changed) }
+  if @history.undo(edit changed) { save(changed) }
 }
 
 pub fn redo() {
   var changed = copy @town
-  if @history.redo(edit changed) { restore(changed) }
+  if @history.redo(edit changed) { save(changed) }
 }
 
-fn restore(earlier: Town) {
+fn save(changed: Town) {
   @remark = ""
-  @saved.set(earlier)
+  request = career.open_request else return @own_town.set(changed)
+  @attempts.change(towns => towns[request] = changed)
+  if @meets_request { career.fulfill(request) }
 }

@@ -1,7 +1,5 @@
-import ./mason { Mason, stair, tower, walkway }
 import ./old_town { old_town }
 import ./piece { Piece }
-import ./request { Request }
 import ./samples { mill_stream, penrose_stair }
 
 fn meets(pieces: [Piece], goal: Goal) -> Bool { goal.is_met(Ledger.of(pieces)) }

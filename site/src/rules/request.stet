@@ -10,10 +10,10 @@ pub table Request | title: Str                | client: Str                  | f
   both_ways       | "Downhill Both Ways"      | "Widow Pell"                 | :stair
   mill            | "The Miller’s Thirst"     | "Odo the miller"             | :channel
   triangle        | "Three Right Angles"      | "Dr. Lucasta Vane, geometer" | :walkway
-  great_fall      | "The Great Fall"          | "The Board of Waterworks"    | :channel
-  restless        | "No Rest for the Pious"   | "The Abbess"                 | :stair
-  guild           | "One Stream, Three Mills" | "The Guild of Millers"       | :channel
-  belfries        | "The Rival Belfries"      | "The bell-ringers"           | :walkway
+  great_fall      | "The Great Fall"          | "the Board of Waterworks"    | :channel
+  restless        | "No Rest for the Pious"   | "the Abbess"                 | :stair
+  guild           | "One Stream, Three Mills" | "the Guild of Millers"       | :channel
+  belfries        | "The Rival Belfries"      | "the bell-ringers"           | :walkway
   knot            | "The Mayor’s Knot"        | "Her Worship the Mayor"      | :channel
 }
 

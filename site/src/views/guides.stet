@@ -2,7 +2,7 @@
 import ../art/aim { dot_of, marker }
 import ../art/buildings { draw_alone }
 import ../art/lens { Dot, Lens }
-import ../art/pen { oval }
+import ../art/pen { oval, sort_key }
 import ../art/stroll { standing_place }
 import ../cursor
 import ../pointing
@@ -15,6 +15,11 @@ import ./picture { Shapes }
 pub view Guides() {
   live markers = pointing.open_sites.filter_map(site => oval(marker(try site.from), 5.0, 3.0))
 
+  <g class="sketch">
+    for piece in workshop.sketch.sorted_by(it => sort_key(dot_of(it.center(:lower)).y)) key piece {
+      <g><Outline piece={piece}/></g>
+    }
+  </g>
   <path class="markers" d={@markers.join("")}/>
   match pointing.aim {
     :build(site) => <Ghost piece={site.piece}/>

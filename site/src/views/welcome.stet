@@ -1,4 +1,5 @@
 // Introduces the town that's the player's own.
+import ../navigation
 import ../rules/old_town { old_town }
 import ../rules/town { Town }
 import ../workshop
@@ -12,6 +13,7 @@ pub view Welcome() {
     </p>
     <p>"So stairs climb forever, streams feed themselves, and it’s downhill both ways."</p>
     <p class="muted">"Choose a piece below, and click one of the white dots to build there."</p>
+    <button class="primary" on.click={navigation.select(:requests)}>"Take a request"</button>
     <div class="row">
       <button class="small" on.click={workshop.start_over(Town())}>"Clear the town"</button>
       <button class="small" on.click={workshop.start_over(Town.ready_made(old_town()))}>

@@ -1,0 +1,70 @@
+import test_tabs { BrowserTab, css, open_tab }
+import ./helpers { click_cell, count_of, ledger_lines, open_town, press_all, remark }
+
+with test_tabs
+
+fn goals_met(tab: BrowserTab) -> Int { tab.count(css(".goals .met")) }
+
+test "the first request is fulfilled by a click in its gap, as its letter says" {
+  tab = open_town([])
+  tab.click("Take a request")
+  expect goals_met(tab) == 0 and not tab.is_visible("Fulfilled")
+  click_cell(tab, 3.0, 2.0, 5.5)
+  expect goals_met(tab) == 1 and tab.is_visible("Fulfilled")
+  tab.click("Next request")
+  expect tab.texts(css(".letter h2")) == ["Downhill Both Ways"] and not tab.is_visible("Fulfilled")
+  expect tab.texts(css(".seals .fulfilled")) == ["1"]
+}
+
+test "a request needs all of its goals, and its seal outlasts starting over" {
+  tab = open_town([])
+  tab.click("Requests")
+  tab.click("Three Right Angles")
+  expect goals_met(tab) == 1 and tab.count(css(".seals .fulfilled")) == 0
+  press_all(tab, "t right right right right right down down down")
+  expect goals_met(tab) == 2 and tab.is_visible("Fulfilled")
+  tab.click("Start over")
+  expect not tab.is_visible("Fulfilled") and count_of(tab, "walkway") == 1
+  expect tab.texts(css(".seals .fulfilled")) == ["4"]
+}
+
+test "each request keeps its own town, and Undo doesn't reach from one into another" {
+  tab = open_town([])
+  tab.press("up")
+  tab.click("Requests")
+  expect tab.is_disabled("Undo")
+  tab.click("The Miller’s Thirst")
+  tab.press("left")
+  tab.reload()
+  expect count_of(tab, "channel") == 6
+  tab.click("Your town")
+  expect tab.count(css(".piece")) == 1
+  tab.click("Requests")
+  expect count_of(tab, "channel") == 6
+}
+
+test "a piece that came with the request can't be erased" {
+  tab = open_town([])
+  tab.click("Take a request")
+  press_all(tab, "delete delete")
+  expect remark(tab) == "That piece came with the request, and has to stay."
+  expect tab.is_disabled("Undo")
+}
+
+test "the sketch shows what's left to build, and is put away for the next request" {
+  tab = open_town([])
+  tab.click("Requests")
+  tab.click("Downhill Both Ways")
+  tab.click("Architect’s sketch")
+  expect tab.count(css(".sketch > g")) == 5
+  tab.press("left")
+  expect tab.count(css(".sketch > g")) == 4
+  tab.click("The Great Fall")
+  expect tab.count(css(".sketch > g")) == 0
+}
+
+test "an arrow key on the tabs changes the tab, and builds nothing" {
+  tab = open_town([])
+  tab.press_in("Your town", "right")
+  expect tab.texts(css(".letter h2")) == ["The Missing Flight"] and tab.is_disabled("Undo")
+}
