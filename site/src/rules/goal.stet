@@ -1,14 +1,12 @@
 // The things that a request can ask for. Each is judged on the loops in the ledger.
 import ./circuit { Circuit }
-import ./grid { Medium }
 import ./ledger { Ledger }
 import ./piece { Kind }
 
 pub type Goal =
   | endless_stair(flights: Int)
   | endless_stream(flights: Int)
-  | wheels_on_one_stream(Int)
-  | towers_on_one_stair(Int)
+  | one_loop_through_given(Kind)
   | merry_residents(Int)
   | no_stairs
   | restless_stair
@@ -18,9 +16,8 @@ pub fn Goal.text(self) -> Text {
   match self {
     :endless_stair(flights) => "An endless stair that gains {flights} flights or more"
     :endless_stream(flights) => "An endless stream that falls {flights} flights or more"
-    :wheels_on_one_stream(1) => "A wheel that turns"
-    :wheels_on_one_stream(count) => "{count} wheels turned by one stream"
-    :towers_on_one_stair(count) => "{count} towers on one endless stair"
+    :one_loop_through_given(kind) =>
+      "One endless loop through every {kind.name} that you were given"
     :merry_residents(count) => "{count} residents who walk downhill both ways"
     :no_stairs => "Not a single Stair piece"
     :restless_stair =>
@@ -33,8 +30,8 @@ pub fn Goal.is_met(self, ledger: Ledger) -> Bool {
   match self {
     :endless_stair(flights) => ledger.loops(:path).any(found => found.gain >= flights)
     :endless_stream(flights) => ledger.loops(:water).any(found => found.gain >= flights)
-    :wheels_on_one_stream(count) => has_loop_through(ledger, :water, :wheel, count)
-    :towers_on_one_stair(count) => has_loop_through(ledger, :path, :tower, count)
+    :one_loop_through_given(kind) =>
+      ledger.survey.endless.any(found => takes_in_given(ledger, found.circuit, kind))
     :merry_residents(count) => ledger.merry_residents() >= count
     :no_stairs => ledger.count(:stair) == 0
     :restless_stair => ledger.loops(:path).any(found => is_restless(ledger, found.circuit))
@@ -45,10 +42,12 @@ pub fn Goal.is_met(self, ledger: Ledger) -> Bool {
 }
 
 // A loop that only crosses a tower's foot or its top doesn't count it.
-fn has_loop_through(ledger: Ledger, medium: Medium, kind: Kind, count: Int) -> Bool {
-  ledger.loops(medium).any(found => {
-    ledger.pieces_on(found.circuit, kind).count(piece => found.circuit.slopes_in(piece)) >= count
-  })
+fn takes_in_given(ledger: Ledger, circuit: Circuit, kind: Kind) -> Bool {
+  for index, piece in ledger.pieces {
+    if piece.kind == kind and piece.is_given and not circuit.slopes_in(index) { return false }
+  }
+
+  true
 }
 
 fn is_restless(ledger: Ledger, circuit: Circuit) -> Bool {

@@ -11,16 +11,19 @@ test "a gain has to be reached, and by the right kind of loop" {
     and not meets(penrose_stair(), :endless_stream(3))
 }
 
-test "wheels on two streams aren't on one" {
-  pieces = mill_stream() + mill_stream().map(piece => Piece { ..piece, x: piece.x + 20 })
-  expect Ledger.of(pieces).survey.turning.size == 2
-  expect not meets(pieces, :wheels_on_one_stream(2))
+fn given(pieces: [Piece]) -> List<Piece> { pieces.map(piece => Piece { ..piece, is_given: true }) }
+
+test "a given wheel has to turn, and two of them have to share a stream" {
+  elsewhere = mill_stream().map(piece => Piece { ..piece, x: piece.x + 20 })
+  expect meets(given(mill_stream()) + elsewhere, :one_loop_through_given(:wheel))
+  expect not meets(given(mill_stream()[..3]) + elsewhere, :one_loop_through_given(:wheel))
+  expect not meets(given(mill_stream() + elsewhere), :one_loop_through_given(:wheel))
 }
 
 test "a tower counts only if the loop climbs it" {
-  pieces = penrose_stair()
-    .map(it => if (it.x, it.y) == (0, 0) { Piece { ..it, kind: :tower } } else { it })
-  expect meets(pieces, :endless_stair(3)) and not meets(pieces, :towers_on_one_stair(1))
+  var pieces = given(penrose_stair())
+  pieces[0].kind = :tower
+  expect meets(pieces, :endless_stair(3)) and not meets(pieces, :one_loop_through_given(:tower))
 }
 
 test "a stair with more than four level pieces isn't restless, and one bridge isn't a knot" {

@@ -47,13 +47,15 @@ pub fn Request.goals(self) -> List<Goal> {
   match self {
     :missing_flight => [:endless_stair(3)]
     :both_ways => [:merry_residents(2)]
-    :mill => [:wheels_on_one_stream(1)]
-    :triangle => [:endless_stair(15), :no_stairs]
-    :great_fall => [:endless_stream(18), :wheels_on_one_stream(1)]
-    :restless => [:restless_stair]
-    :guild => [:wheels_on_one_stream(3), :endless_stream(9)]
-    :belfries => [:towers_on_one_stair(2), :endless_stair(24), :merry_residents(3)]
-    :knot => [:knot, :wheels_on_one_stream(2), :merry_residents(2)]
+    :mill => [:one_loop_through_given(:wheel)]
+    :triangle => [:one_loop_through_given(:tower), :no_stairs]
+    :great_fall => [
+      :one_loop_through_given(:waterfall), :one_loop_through_given(:wheel), :endless_stream(18),
+    ]
+    :restless => [:restless_stair, :one_loop_through_given(:stair)]
+    :guild => [:one_loop_through_given(:wheel), :endless_stream(9)]
+    :belfries => [:one_loop_through_given(:tower), :merry_residents(3)]
+    :knot => [:knot, :one_loop_through_given(:wheel), :merry_residents(2)]
   }
 }
 

@@ -11,8 +11,11 @@ test "no request could be met by a town as it really stands" {
   expect not request.is_met(Ledger.of(request.plan(), viewpoint: :aside))
 }
 
-test "no earlier plan answers a later request" {
+test "no earlier plan, built off to one side, answers a later request" {
   for later in Request.all {
-    for earlier in Request.all[..Int(later)] { expect not later.is_met(Ledger.of(earlier.plan())) }
+    for earlier in Request.all[..Int(later)] {
+      aside = earlier.plan().map(piece => Piece { ..piece, x: piece.x + 40, is_given: false })
+      expect not later.is_met(Ledger.of(later.given() + aside))
+    }
   }
 }
