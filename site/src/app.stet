@@ -1,13 +1,17 @@
 // An isometric town in which whatever seems to touch really does.
+import icons { Icon }
 import widgets/tabs
+import widgets/toasts
 import widgets/tooltips
 import ./art/palette { Palette }
 import ./career
+import ./gallery
 import ./keys
 import ./navigation { Section }
 import ./preferences
 import ./views/help { HelpButton }
 import ./views/ledger_panel { LedgerPanel }
+import ./views/prints { Gallery, PrintDialog }
 import ./views/request_panel { RequestPanel }
 import ./views/stage { Stage }
 import ./views/toolbar { Toolbar }
@@ -15,9 +19,15 @@ import ./views/welcome { Welcome }
 import ./workshop
 
 view Page() {
-  <div class="app" on.keydown={keys.press(event)}>
+  <div class="app" on.keydown={if navigation.section != :prints { keys.press(event) }}>
     <Masthead/>
-    <main><tabs.Panel id="sections" class="section"><Workshop/></tabs.Panel></main>
+    <main>
+      <tabs.Panel id="sections" class="section">
+        if navigation.section == :prints { <Gallery/> } else { <Workshop/> }
+      </tabs.Panel>
+    </main>
+    if gallery.draft is some(draft) { <PrintDialog key={draft.id} draft={draft}/> }
+    <toasts.ToastList/>
     <tooltips.Tooltips/>
   </div>
 }
@@ -36,6 +46,16 @@ view Masthead() {
         view label(section) { {section.label} }
       </tabs.Tabs>
     </div>
+    if navigation.section != :prints {
+      <button
+        class="print-button"
+        aria-label="Make a print"
+        disabled={workshop.town.pieces.is_empty()}
+        on.click={gallery.begin_print()}
+      >
+        <Icon name={icons.stamp}/><span class="wide-only">"Make a print"</span>
+      </button>
+    }
     <select
       aria-label="Light"
       value={preferences.palette}

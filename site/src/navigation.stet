@@ -1,16 +1,27 @@
-// Moving between the player's own town and the requests.
+// Moving between the player's own town, the requests and the prints.
 import ./career
 import ./cursor
 import ./rules/request { Request }
+import ./rules/piece { Piece }
+import ./rules/town { Town }
 import ./toolbox
 import ./workshop
 
 pub table Section | label: Str {
   own_town        | "Your town"
   requests        | "Requests"
+  prints          | "Prints"
 }
 
-pub live section = if career.open_request is none { Section.own_town } else { Section.requests }
+var shows_prints = false
+
+pub live section = if @shows_prints {
+  Section.prints
+} else if career.open_request is none {
+  Section.own_town
+} else {
+  Section.requests
+}
 
 // The tab for the requests goes back to the one that was open last.
 var last_request = career.open_request
@@ -19,10 +30,12 @@ pub fn select(chosen: Section) {
   match chosen {
     :own_town => open(none)
     :requests => open(@last_request else career.first_unfulfilled else Request.all[0])
+    :prints => @shows_prints = true
   }
 }
 
 pub fn open(request: Request?) {
+  @shows_prints = false
   if request == career.open_request { return }
   career.set_open_request(request)
   workshop.arrive()
@@ -31,4 +44,11 @@ pub fn open(request: Request?) {
     @last_request = opened
     toolbox.pick_afresh(opened.first_tool)
   }
+}
+
+// Makes a print's town the player's own, with nothing in it that has to stay.
+pub fn adopt(town: Town) {
+  open(none)
+  workshop.start_over(Town.ready_made(town.pieces.map(piece => Piece { ..piece, is_given: false })))
+  workshop.say("This is your town now. Undo brings back the one before.")
 }

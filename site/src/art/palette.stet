@@ -53,7 +53,7 @@ pub table Face | shade: Int {
 pub table Palette | label: Str | zenith: Int | horizon: Int | paper: Int | shadow: Int | line: Int {
   morning         | "Morning"  | 0xa9d8dc    | 0xfdeedb     | 0xfffbea   | 0x59407a    | 0x4a3550
   dusk            | "Dusk"     | 0x12163a    | 0x6b3f73     | 0xffe9c4   | 0x1b1845    | 0x171335
-  sepia           | "Sepia"    | 0xe4d5b5    | 0xf7eed8     | 0xfdf8ea   | 0x33241a    | 0x33241a
+  sepia           | "Sepia"    | 0xe4d5b5    | 0xf7eed8     | 0xfff5dc   | 0x42230c    | 0x33200f
 }
 
 pub Palette is Json

@@ -30,9 +30,9 @@ pub fn Town.of(pieces: [Piece]) -> Town {
   town
 }
 
-// The same, for one of the page's own plans, which the tests have shown to fit.
+// The same, for pieces that are known to fit, such as a request's plan.
 pub fn Town.ready_made(plan: [Piece]) -> Town {
-  Town.of(plan) catch _ { panic("the page's own plans fit") }
+  Town.of(plan) catch _ { panic("these pieces were known to fit") }
 }
 
 pub fn Town.has_room_for(self, piece: Piece) -> Bool {

@@ -1,6 +1,7 @@
 // The open request, and the way to the others.
 import icons { Icon }
 import ../career
+import ../gallery
 import ../navigation
 import ../rules/request { Request }
 import ../rules/town { Town }
@@ -70,6 +71,7 @@ view Thanks(request: Request) {
       } else {
         <button class="primary" on.click={navigation.open(none)}>"Retire to your town"</button>
       }
+      <button on.click={gallery.begin_print()}>"Print it"</button>
     </div>
   </div>
 }

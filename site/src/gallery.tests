@@ -1,0 +1,91 @@
+import test_tabs { BrowserTab, css, wait }
+import ./helpers { count_of, open_town, press_all }
+import ./rules/samples { penrose_stair }
+
+with test_tabs
+
+fn make_print(tab: BrowserTab, title: Str) {
+  tab.click("Make a print")
+  tab.type("Title", title)
+  tab.click("Hang it in Prints")
+}
+
+fn titles(tab: BrowserTab) -> List<Text> { tab.texts(css(".gallery h3")) }
+
+test "a print keeps the town as it was, through changes and a reload" {
+  tab = open_town(penrose_stair())
+  make_print(tab, "Up & Up")
+  tab.click("Clear the town")
+  tab.reload()
+  tab.click("Prints")
+  tab.click("Download Up & Up")
+  [file] = tab.downloads() else panic("one file was downloaded")
+  expect file.name == "Up & Up.svg"
+  expect file.body.contains(">Up &amp; Up</text>") and file.body.contains(">1 endless stair</text>")
+}
+
+test "the preview follows the title and the inks, and so does the file" {
+  tab = open_town(penrose_stair())
+  tab.click("Make a print")
+  tab.type("Title", "Night Climb")
+  tab.type("Inks", "Dusk")
+  expect tab.texts(css(".sheet h3, .sheet p")) == ["Night Climb", "1 endless stair"]
+  expect tab.count(css(".sheet .piece")) == 10
+  expect (tab.attribute(css(".sheet .sky"), "style") else "").contains("rgb(18 22 58)")
+  tab.click("Download as SVG")
+  expect tab.downloads()[0].body.contains(`stop-color="#12163a"`)
+}
+
+test "a canceled print isn't hung, and a blank title is Untitled" {
+  tab = open_town(penrose_stair())
+  tab.click("Make a print")
+  tab.type("Title", "Never")
+  tab.click("Cancel")
+  tab.click("Prints")
+  expect tab.is_visible("The walls are bare")
+  tab.click("Go to your town")
+  make_print(tab, "  ")
+  tab.click("Prints")
+  expect titles(tab) == ["Untitled"] and not tab.is_visible("The walls are bare")
+}
+
+test "a print that's taken down can be put back in its place" {
+  tab = open_town(penrose_stair())
+  for title in ["One", "Two", "Three"] { make_print(tab, title) }
+  tab.click("Prints")
+  tab.click("Take down Two")
+  expect titles(tab) == ["Three", "One"]
+  tab.click("Put it back")
+  expect titles(tab) == ["Three", "Two", "One"]
+}
+
+test "building on a request's print frees its pieces, and Undo brings back the old town" {
+  tab = open_town(penrose_stair())
+  tab.click("Take a request")
+  make_print(tab, "Monks")
+  tab.click("Prints")
+  tab.click("Build on Monks")
+  expect tab.count(css(".piece")) == 15
+  press_all(tab, "delete delete")
+  expect tab.count(css(".piece")) == 14
+  press_all(tab, "ctrl+z ctrl+z")
+  expect tab.count(css(".piece")) == 10
+}
+
+test "keys don't build while the gallery is showing, and an empty town can't be printed" {
+  tab = open_town([])
+  tab.click("Prints")
+  tab.press_in(css(".gallery"), "up")
+  tab.click("Your town")
+  expect count_of(tab, "walkway") == 0 and tab.is_disabled("Make a print")
+}
+
+test "a print that can't be saved says so, and can still be downloaded" {
+  tab = open_town(penrose_stair())
+  tab.set_storage_full(true)
+  make_print(tab, "Lost")
+  expect tab.is_visible("This browser couldn’t keep the print. Download it before you leave.")
+  tab.click("Prints")
+  tab.click("Download Lost")
+  expect tab.downloads().size == 1
+}
