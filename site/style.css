@@ -33,6 +33,7 @@ main { flex: 1; min-height: 0 }
 .view-buttons { top: 0.75rem; right: 0.75rem }
 .edit-buttons { top: 0.75rem; left: 0.75rem }
 .tool-options { bottom: 0.75rem; left: 0.75rem; gap: 0.5rem }
+.aside-button { right: 0.75rem; bottom: 0.75rem }
 .tool-options small { padding-right: 0.5rem }
 .remark { position: absolute; top: 0.85rem; left: 50%; width: max-content; max-width: calc(100% - 27rem); padding: 0.4rem 1rem; border-radius: 1.2rem; translate: -50%; background: #3b2a45; color: #fff8ea; font-size: 0.9rem; text-align: center; pointer-events: none }
 .remark:empty { opacity: 0 }
@@ -47,6 +48,8 @@ main { flex: 1; min-height: 0 }
 .cursor path { fill: #ffd95e40; stroke: #3b2a45; stroke-width: 1.6; stroke-linejoin: round }
 .cursor circle { fill: #3b2a45 }
 .cursor text { fill: #fff8ea; font: 700 10px sans-serif; text-anchor: middle; dominant-baseline: central }
+.gap { fill: #ffd95e; stroke: #3b2a45 }
+.gap :first-child { stroke: #e0323c; stroke-width: 2.5; stroke-dasharray: 1 6; stroke-linecap: round }
 .spark { fill: #ffd95e; stroke: #4a3550; stroke-width: 0.7 }
 
 /* The pieces to choose from. */
@@ -124,7 +127,7 @@ span.sample svg { width: 1.7rem; height: 1.7rem }
 .gallery figure { display: block; margin: 0 }
 .gallery .sheet { border: 8px solid #4b3527; box-shadow: 0 8px 18px #0004 }
 .gallery figcaption { display: flex; justify-content: center; gap: 0.5rem; margin-top: 0.6rem }
-.toasts { --toasts-inset: auto 1rem 7rem auto }
+.toasts { --toasts-inset: auto 1rem 10.5rem auto }
 
 /* The help. */
 .help { width: min(46rem, 100% - 2rem); max-width: none }

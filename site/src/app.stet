@@ -9,6 +9,7 @@ import ./gallery
 import ./keys
 import ./navigation { Section }
 import ./preferences
+import ./sightline
 import ./views/help { HelpButton }
 import ./views/ledger_panel { LedgerPanel }
 import ./views/prints { Gallery, PrintDialog }
@@ -75,7 +76,7 @@ view Workshop() {
       } else {
         <Welcome/>
       }
-      <LedgerPanel ledger={workshop.ledger}/>
+      <LedgerPanel ledger={sightline.ledger}/>
     </aside>
     <div class="site"><Stage/><Toolbar/></div>
   </div>

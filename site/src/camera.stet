@@ -4,11 +4,21 @@ import ./art/frame { Frame }
 import ./art/lens { Dot }
 
 // The stage shows all of `frame`, and `placement` then pans and zooms the picture inside it.
-pub var frame = Frame { center: Dot {}, width: 720.0, height: 480.0 }
+pub live frame = @home.toward(@detour, @share_of_detour)
 pub var placement = Placement {}
 
+var home = Frame.around([])
+var detour = Frame.around([])
+var share_of_detour = 0.0
+
+// Moves part of the way to another frame, and keeps the usual one to come back to.
+pub fn lean_toward(other: Frame, share: F64) {
+  @detour = other
+  @share_of_detour = share
+}
+
 pub fn show(whole: Frame) {
-  @frame = whole
+  @home = whole
   @placement = Placement {}
 }
 

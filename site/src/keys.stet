@@ -5,6 +5,7 @@ import ./clock
 import ./cursor
 import ./rules/grid { Direction }
 import ./rules/piece { Kind }
+import ./sightline
 import ./toolbox
 import ./workshop
 
@@ -22,6 +23,7 @@ pub type Deed =
   | zoom_in
   | zoom_out
   | show_all
+  | step_aside
   | pause
 
 const piece_keys: List<shortcuts.Keys> = ["1", "2", "3", "4", "5", "6", "7", "8", "9"]
@@ -42,6 +44,7 @@ pub const commands: List<Command<Deed>> = [
   Command { id: Deed.zoom_in, label: "Zoom in", keys: "=" },
   Command { id: Deed.zoom_out, label: "Zoom out", keys: "-" },
   Command { id: Deed.show_all, label: "Show the whole town", keys: "0" },
+  Command { id: Deed.step_aside, label: "Step aside, or back", keys: "s" },
   Command { id: Deed.pause, label: "Pause or play", keys: "p" },
   Command { id: Deed.pick_eraser, label: "Eraser", keys: "e" },
 ]
@@ -60,6 +63,7 @@ var listener = Listener()
 
 pub fn press(event: KeyEvent) {
   deed = @listener.press(event, commands + unlisted) else return
+  if deed is :go(_) | :change_deck | :skip(_) | :erase { sightline.return_at_once() }
   match deed {
     :pick(kind) => toolbox.pick(kind)
     :pick_eraser => toolbox.pick_eraser()
@@ -74,6 +78,7 @@ pub fn press(event: KeyEvent) {
     :zoom_in => camera.zoom_in()
     :zoom_out => camera.zoom_out()
     :show_all => workshop.show_all()
+    :step_aside => sightline.toggle()
     :pause => clock.toggle_pause()
   }
 }

@@ -4,6 +4,7 @@ import ./cursor
 import ./rules/request { Request }
 import ./rules/piece { Piece }
 import ./rules/town { Town }
+import ./sightline
 import ./toolbox
 import ./workshop
 
@@ -39,6 +40,7 @@ pub fn open(request: Request?) {
   if request == career.open_request { return }
   career.set_open_request(request)
   workshop.arrive()
+  sightline.return_at_once()
   cursor.hide()
   if request is some(opened) {
     @last_request = opened
@@ -49,6 +51,7 @@ pub fn open(request: Request?) {
 // Makes a print's town the player's own, with nothing in it that has to stay.
 pub fn adopt(town: Town) {
   open(none)
+  sightline.return_at_once()
   workshop.start_over(Town.ready_made(town.pieces.map(piece => Piece { ..piece, is_given: false })))
   workshop.say("This is your town now. Undo brings back the one before.")
 }

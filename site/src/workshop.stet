@@ -2,7 +2,6 @@
 import storage
 import extra/undo { History }
 import ./art/frame { Frame }
-import ./art/lens { Lens }
 import ./art/scene { Scene }
 import ./camera
 import ./career
@@ -52,9 +51,7 @@ pub live sketch: List<Piece> = if @shows_sketch and not @meets_request {
 pub fn toggle_sketch() { @shows_sketch = not @shows_sketch }
 
 // The frame leaves room for the rest of a request's plan.
-pub fn show_all() {
-  camera.show(Frame.around(@town.pieces + @plan, Lens {}, 640.0, 440.0).padded(30.0))
-}
+pub fn show_all() { camera.show(Frame.around(@town.pieces + @plan)) }
 
 // Forgets whatever belonged to the town before this one.
 pub fn arrive() {

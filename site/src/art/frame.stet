@@ -12,8 +12,14 @@ fn reach_above(piece: Piece) -> F64 {
   if piece.kind.form is :shaft | :porch { 125.0 } else { 75.0 }
 }
 
-// The smallest frame that shows all of these pieces, and is at least this large.
-pub fn Frame.around(pieces: [Piece], lens: Lens, least_width: F64, least_height: F64) -> Frame {
+const margin = 30.0
+
+// These keep a small town from being drawn huge.
+const least_width = 560.0
+const least_height = 400.0
+
+// A frame that shows all of these pieces.
+pub fn Frame.around(pieces: [Piece], lens: Lens = Lens {}) -> Frame {
   var xs = List<F64>(), ys = List<F64>()
   for piece in pieces {
     (foot, top) =
@@ -26,15 +32,20 @@ pub fn Frame.around(pieces: [Piece], lens: Lens, least_width: F64, least_height:
   (top, bottom) = (ys.min() else 0.0, ys.max() else 0.0)
   Frame {
     center: Dot { x: left + right, y: top + bottom } / 2.0,
-    width: max(right - left, least_width),
-    height: max(bottom - top, least_height),
+    width: max(right - left, least_width) + 2.0 * margin,
+    height: max(bottom - top, least_height) + 2.0 * margin,
   }
 }
 
 pub fn Frame.corner(self) -> Dot { @center - Dot { x: @width, y: @height } / 2.0 }
 
-pub fn Frame.padded(self, margin: F64) -> Frame {
-  Frame { ..self, width: @width + 2.0 * margin, height: @height + 2.0 * margin }
+// The frame that's this share of the way to another.
+pub fn Frame.toward(self, other: Frame, share: F64) -> Frame {
+  Frame {
+    center: @center + (other.center - @center) * share,
+    width: @width + (other.width - @width) * share,
+    height: @height + (other.height - @height) * share,
+  }
 }
 
 pub fn Frame.has(self, dot: Dot) -> Bool {

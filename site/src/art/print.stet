@@ -2,10 +2,8 @@
 import json { Json }
 import markup
 import ../rules/ledger { Ledger }
-import ../rules/piece { Piece }
 import ../rules/town { Town }
 import ./frame { Frame }
-import ./lens { Lens }
 import ./palette { Color, Palette }
 import ./pen { Shape }
 import ./scene { Scene }
@@ -20,13 +18,9 @@ pub Print is Json
 // By this time, the residents are out of their doorways.
 pub const posed_at = 4.0
 
-pub fn print_frame(pieces: [Piece]) -> Frame {
-  Frame.around(pieces, Lens {}, 520.0, 380.0).padded(30.0)
-}
-
 pub fn Print.svg(self) -> Text {
   ledger = Ledger.of(@town.pieces)
-  frame = print_frame(@town.pieces)
+  frame = Frame.around(@town.pieces)
   corner = frame.corner()
   (zenith, horizon) = @palette.sky()
   ink = hex(@palette.outline())

@@ -1,4 +1,5 @@
 import ../rules/old_town { old_town }
+import ../rules/piece { Piece }
 import ../rules/samples { honest_stream, penrose_stair }
 
 fn print_of(pieces: [Piece], title: Str) -> Text {

@@ -1,9 +1,9 @@
 // All that's known about a town, and the figures that the page reports.
 import ./circuit { Circuit }
 import ./errand { Errand, errands }
-import ./grid { Medium }
+import ./grid { Medium, Point }
 import ./network { Viewpoint }
-import ./piece { Kind, Piece }
+import ./piece { Kind, Piece, Side }
 import ./survey { Endless, Survey, medium_of }
 
 pub data Ledger { pieces: List<Piece>, viewpoint: Viewpoint, survey: Survey, errands: List<Errand> }
@@ -25,6 +25,16 @@ pub fn Ledger.loops(self, medium: Medium) -> List<Endless> {
 // The positions of the pieces of this kind that a loop passes through.
 pub fn Ledger.pieces_on(self, circuit: Circuit, kind: Kind) -> List<Int> {
   circuit.pieces().filter(index => @pieces[index].kind == kind)
+}
+
+// The two ends of each join that's made by appearances alone.
+pub fn Ledger.false_joins(self) -> List<(Point, Point)> {
+  @survey.network.links.filter_map(link => {
+    facing = try link.facing
+    here = @pieces[link.from.piece].end(Side { deck: link.from.deck, facing }).point
+    there = @pieces[link.to.piece].end(Side { deck: link.to.deck, facing: facing.opposite() }).point
+    if here != there and facing is :south_east | :south_west { (here, there) } else { none }
+  })
 }
 
 pub type LoopKind = stair | stream | idle

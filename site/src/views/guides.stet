@@ -1,7 +1,7 @@
 // The marks that are drawn over the town to help with building.
 import ../art/aim { dot_of, marker }
 import ../art/buildings { draw_alone }
-import ../art/lens { Dot, Lens }
+import ../art/lens { Dot, Lens, Place }
 import ../art/pen { oval, sort_key }
 import ../art/stroll { standing_place }
 import ../cursor
@@ -9,8 +9,21 @@ import ../pointing
 import ../preferences
 import ../rules/piece { Piece }
 import ../rules/sites { meeting_ends }
+import ../sightline
 import ../workshop
 import ./picture { Shapes }
+
+// From the side, a thread runs between each two ends that had seemed to meet.
+pub view Gaps() {
+  for i, (here, there) in sightline.gaps key i {
+    from = sightline.scene.lens.project(Place.of(here))
+    to = sightline.scene.lens.project(Place.of(there))
+    <g class="gap">
+      <path d="M{from.text()}L{to.text()}"/>
+      <path d="{oval(from, 4.5, 4.5)}{oval(to, 4.5, 4.5)}"/>
+    </g>
+  }
+}
 
 pub view Guides() {
   live markers = pointing.open_sites.filter_map(site => oval(marker(try site.from), 5.0, 3.0))

@@ -2,8 +2,9 @@
 import icons { Icon }
 import widgets/dialog { Dialog }
 import widgets/toasts
+import ../art/frame { Frame }
 import ../art/palette { Palette }
-import ../art/print { Print, caption, max_title_length, posed_at, print_frame }
+import ../art/print { Print, caption, max_title_length, posed_at }
 import ../art/scene { Scene }
 import ../gallery
 import ../navigation
@@ -57,7 +58,7 @@ view Sheet(print: Print) {
   live town = print.town
   live ledger = Ledger.of(@town.pieces)
   live scene = Scene.of(@ledger)
-  live frame = print_frame(@town.pieces)
+  live frame = Frame.around(@town.pieces)
 
   <div class="sheet">
     <div class="plate">

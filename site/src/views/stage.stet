@@ -5,8 +5,9 @@ import ../camera
 import ../clock
 import ../pointing
 import ../preferences
+import ../sightline
 import ../workshop
-import ./guides { Guides }
+import ./guides { Gaps, Guides }
 import ./icon_button { IconButton }
 import ./picture { Picture, Sky }
 import ./toolbar { ToolOptions }
@@ -14,7 +15,7 @@ import ./toolbar { ToolOptions }
 pub view Stage() {
   var pointers = gestures.Pointers.new()
   live corner = camera.frame.corner()
-  live figures = workshop.scene.figures(clock.seconds)
+  live figures = sightline.scene.figures(clock.seconds)
 
   fn move(event: PointerEvent) {
     if @pointers.move(event) is some(motion) {
@@ -26,7 +27,8 @@ pub view Stage() {
   }
 
   fn lift(event: PointerEvent) {
-    if @pointers.lift(event) and event.button == 0 { pointing.tap(camera.dot_under(event)) }
+    if not @pointers.lift(event) or event.button != 0 { return }
+    if sightline.is_aside { sightline.step_back() } else { pointing.tap(camera.dot_under(event)) }
   }
 
   <div class="stage" class.paused={clock.is_paused}>
@@ -48,15 +50,31 @@ pub view Stage() {
         id="picture"
         transform="translate({camera.placement.x} {camera.placement.y}) scale({camera.placement.scale})"
       >
-        <Picture layers={workshop.scene.layers} figures={@figures} palette={preferences.palette}/>
-        <Guides/>
+        <Picture layers={sightline.scene.layers} figures={@figures} palette={preferences.palette}/>
+        if sightline.is_aside { <Gaps/> } else { <Guides/> }
       </g>
     </svg>
     <EditButtons/>
     <ViewButtons/>
     <ToolOptions/>
-    <p class="remark" role="status">{workshop.remark}</p>
+    <div class="tray aside-button">
+      <button class="ghost" on.click={sightline.toggle()}>
+        <Icon name={icons.rotate_3d}/>
+        if sightline.wants_aside { "Step back" } else { "Step aside" }
+      </button>
+    </div>
+    <p class="remark" role="status">
+      if sightline.is_aside { {about_gaps(sightline.gaps.size)} } else { {workshop.remark} }
+    </p>
   </div>
+}
+
+fn about_gaps(count: Int) -> Text {
+  if count == 0 {
+    return "Nothing comes apart. This town could really be built."
+  }
+
+  "Seen from here, {count.with_noun("join has", "joins have")} come apart."
 }
 
 view EditButtons() {

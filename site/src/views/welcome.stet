@@ -11,7 +11,9 @@ pub view Welcome() {
       "In this town, appearances settle every question of engineering. Ends that meet on the screen "
       "are joined, however far apart they’re supposed to be."
     </p>
-    <p>"So stairs climb forever, streams feed themselves, and it’s downhill both ways."</p>
+    <p>
+      "So stairs climb forever, streams feed themselves, and it’s downhill both ways. Just don’t step aside."
+    </p>
     <p class="muted">"Choose a piece below, and click one of the white dots to build there."</p>
     <button class="primary" on.click={navigation.select(:requests)}>"Take a request"</button>
     <div class="row">
