@@ -1,4 +1,4 @@
-import test_tabs { css, open_tab, wait }
+import test_tabs { css, open_blank_tab, open_tab, wait }
 
 with test_tabs
 
@@ -38,4 +38,19 @@ test "the light that was chosen is kept" {
   tab.type("Light", "Dusk")
   tab.reload()
   expect tab.value("Light") == "dusk" and tab.attribute(css(".sky"), "style") != morning
+}
+
+test "the page fits a phone, and its buttons don't overlap" {
+  tab = open_blank_tab()
+  tab.add_touch_screen()
+  tab.resize(360, 740)
+  tab.visit("/")
+  tab.click("Tower")
+  (options, aside) =
+    (tab.bounding_box(css(".tool-options")), tab.bounding_box(css(".aside-button")))
+  expect options.x + options.width < aside.x
+  for section in ["Your town", "Requests", "Prints"] {
+    tab.click(section)
+    expect not tab.overflows_horizontally(css("html"))
+  }
 }

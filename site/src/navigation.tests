@@ -11,6 +11,7 @@ test "the first request is fulfilled by a click in its gap, as its letter says" 
   expect goals_met(tab) == 0 and not tab.is_visible("Fulfilled")
   click_cell(tab, 3.0, 2.0, 5.5)
   expect goals_met(tab) == 1 and tab.is_visible("Fulfilled")
+  expect remark(tab) == "The request is fulfilled!"
   tab.click("Next request")
   expect tab.texts(css(".letter h2")) == ["Downhill Both Ways"] and not tab.is_visible("Fulfilled")
   expect tab.texts(css(".seals .fulfilled")) == ["1"]

@@ -83,8 +83,11 @@ pub fn build(piece: Piece) -> ignorable Bool {
   }
 
   entries_before = @ledger.entries()
+  met_before = @meets_request
   replace(changed)
-  if @ledger.entries().first_where(entry => not entries_before.has(entry)) is some(entry) {
+  if @meets_request and not met_before {
+    say("The request is fulfilled!")
+  } else if @ledger.entries().first_where(entry => not entries_before.has(entry)) is some(entry) {
     say("{entry.title}. {entry.detail}")
   } else if near_miss(piece, @loose) is some(miss) {
     way = if miss.flights > 0 { "low" } else { "high" }

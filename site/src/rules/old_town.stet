@@ -9,8 +9,8 @@ pub fn old_town() -> List<Piece> {
 
 fn mill_stream() -> Mason {
   Mason(:channel, x: 0, y: -1)
-    .lay(:north_east, [wheel, channel, bridge, cascade, channel])
-    .lay(:north_west, [channel, cascade, channel, channel, channel, waterfall(5)])
+    .lay(:north_east, [cascade, channel, bridge, channel, channel])
+    .lay(:north_west, [wheel, channel, channel, cascade, channel, waterfall(5)])
 }
 
 fn great_stair() -> Mason {

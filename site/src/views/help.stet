@@ -8,7 +8,7 @@ import ./icon_button { IconButton }
 pub view HelpButton() {
   var is_open = false
 
-  <IconButton label="How to build" on.click={@is_open = true}>
+  <IconButton class="help-button" label="How to build" on.click={@is_open = true}>
     <Icon name={icons.circle_question_mark}/>
   </IconButton>
   if @is_open {
