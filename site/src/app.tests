@@ -1,4 +1,8 @@
 import test_tabs { css, open_blank_tab, open_tab, wait }
+import ./helpers { open_town }
+import ./rules/old_town { old_town }
+import ./rules/piece { Piece }
+import ./rules/samples { penrose_stair }
 
 with test_tabs
 
@@ -53,4 +57,24 @@ test "the page fits a phone, and its buttons don't overlap" {
     tab.click(section)
     expect not tab.overflows_horizontally(css("html"))
   }
+}
+
+// Four old towns side by side, which is nearly as many pieces as a town can have.
+fn large_town() -> List<Piece> {
+  [(0, 0), (12, -12), (14, 14), (26, 2)].flat_map(((x, y)) => {
+    old_town().map(piece => Piece { ..piece, x: piece.x + x, y: piece.y + y })
+  })
+}
+
+test "a town that's nearly full still works" {
+  set_time_limit(2m)
+  tab = open_town(large_town())
+  expect tab.texts(css(".ledger dd")) == ["4 of 4", "16 of 16"]
+  expect tab.count(css(".ledger li")) == 12
+}
+
+test "nothing that a person does at random breaks the page" {
+  set_time_limit(2m)
+  tab = open_town(penrose_stair())
+  tab.run_random_steps(60)
 }

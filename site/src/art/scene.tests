@@ -1,5 +1,6 @@
 import ../rules/old_town { old_town }
 import ../rules/samples { Move, after_moves, honest_stream, mill_stream, penrose_stair }
+import ./palette { Material }
 
 fn scene_of(pieces: [Piece]) -> Scene { Scene.of(Ledger.of(pieces)) }
 
@@ -53,4 +54,42 @@ test "a wheel moves only if its loop powers it" {
   (powered, idle) = (scene_of(mill_stream()), scene_of(honest_stream()))
   expect powered.figures(0.0) != powered.figures(0.1)
   expect idle.figures(0.0) == idle.figures(0.1)
+}
+
+// The positions of the pieces that are drawn with any of this material.
+fn pieces_with(pieces: [Piece], material: Material) -> List<Int> {
+  layers = scene_of(pieces).layers.filter(it => it.shapes.any(shape => shape.material == material))
+  Set.of(layers.map(layer => layer.stop.piece)).keys().sorted()
+}
+
+test "the carpet and the running water are on the loop, and not on a branch" {
+  whole_loop = List.filled_by(10, index => index)
+  expect pieces_with(penrose_stair() + [Piece { kind: :walkway, x: -1, y: 0, z: 0 }], :carpet)
+    == whole_loop
+  expect pieces_with(mill_stream() + [Piece { kind: :channel, x: 0, y: 1, z: 0 }], :water)
+    == whole_loop
+  expect pieces_with(penrose_stair()[1..], :carpet).is_empty()
+  expect pieces_with(honest_stream(), :water).is_empty()
+}
+
+test "windows are lit only while a wheel turns" {
+  cottage = Piece { kind: :house, x: 20, y: 0, z: 0 }
+  expect pieces_with(mill_stream() + [cottage], :lamplight) == [10]
+  expect pieces_with(honest_stream() + [cottage], :lamplight).is_empty()
+}
+
+test "the current runs downstream" {
+  // The sample's last channel carries its water toward the right of the screen.
+  layer = scene_of(mill_stream()).layers.first_where(it => it.stop.piece == 9)
+    else panic("it has a layer")
+  currents = layer.shapes.filter(shape => shape.style == :current)
+  expect currents.size == 6
+  for current in currents {
+    [from_x, _, to_x, _] = current.path[1..].replace("L", " ")
+        .words()
+        .list()
+        .filter_map(it => it.to_float())
+      else panic("a line")
+    expect from_x < to_x
+  }
 }

@@ -22,7 +22,7 @@ pub view Picture(layers: [Layer], figures: [List<Figure>], palette: Palette) {
 
   <g stroke="rgb({@line.red} {@line.green} {@line.blue})">
     for i, layer in layers key layer.stop {
-      <g class="piece" data-kind={layer.piece.kind.name}>
+      <g class="piece" data-kind={layer.piece.kind.name} data-piece={layer.stop.piece}>
         <Shapes shapes={layer.shapes} palette={palette}/>
       </g>
       <Figures figures={figures.get(i) else []} palette={palette}/>
