@@ -84,6 +84,8 @@ span.sample svg { width: 1.7rem; height: 1.7rem }
 .goals li { display: flex; gap: 0.5rem; margin: 0 }
 .goals svg { flex: none; margin-top: 0.2rem; color: var(--muted-foreground) }
 .goals .met svg { color: var(--done) }
+.tip { display: flex; gap: 0.5rem; padding-inline: 0.85rem; color: var(--muted-foreground); font-size: 0.88rem }
+.tip svg { flex: none; margin-top: 0.2rem }
 .thanks { display: grid; gap: 0.5rem; padding: 0.8rem; border: 2px solid var(--done); border-radius: 0.6rem; background: var(--sheet) }
 .thanks > * { margin: 0 }
 .thanks h3 { color: var(--done); font-size: 0.8rem; letter-spacing: 0.14em; text-transform: uppercase }

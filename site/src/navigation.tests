@@ -5,7 +5,7 @@ with test_tabs
 
 fn goals_met(tab: BrowserTab) -> Int { tab.count(css(".goals .met")) }
 
-test "the first request is fulfilled by a click in its gap, as its letter says" {
+test "the first request is fulfilled by a click in its gap, as its tip says" {
   tab = open_town([])
   tab.click("Take a request")
   expect goals_met(tab) == 0 and not tab.is_visible("Fulfilled")
@@ -68,4 +68,16 @@ test "an arrow key on the tabs changes the tab, and builds nothing" {
   tab = open_town([])
   tab.press_in("Your town", "right")
   expect tab.texts(css(".letter h2")) == ["The Missing Flight"] and tab.is_disabled("Undo")
+}
+
+test "the second and third requests can be met by following their tips" {
+  tab = open_town([])
+  tab.click("Requests")
+  tab.click("Downhill Both Ways")
+  press_all(tab, "left 1 left left 2 up 1 up")
+  expect tab.texts(css(".ledger dd")) == ["0 of 0", "2 of 2"]
+  tab.click("Next request")
+  press_all(tab, "6 left left 5 left down down down right right")
+  expect tab.texts(css(".ledger dd"))[0] == "1 of 1"
+  expect tab.texts(css(".seals .fulfilled")) == ["2", "3"]
 }

@@ -5,7 +5,7 @@ import ./art/frame { Frame }
 import ./art/scene { Scene }
 import ./camera
 import ./career
-import ./rules/ledger { Ledger }
+import ./rules/ledger { Entry, Ledger }
 import ./rules/old_town { old_town }
 import ./rules/piece { Piece }
 import ./rules/request { Request }
@@ -87,7 +87,7 @@ pub fn build(piece: Piece) -> ignorable Bool {
   replace(changed)
   if @meets_request and not met_before {
     say("The request is fulfilled!")
-  } else if @ledger.entries().first_where(entry => not entries_before.has(entry)) is some(entry) {
+  } else if new_entry(entries_before, @ledger.entries()) is some(entry) {
     say("{entry.title}. {entry.detail}")
   } else if near_miss(piece, @loose) is some(miss) {
     way = if miss.flights > 0 { "low" } else { "high" }
@@ -95,6 +95,11 @@ pub fn build(piece: Piece) -> ignorable Bool {
   }
 
   true
+}
+
+// Two loops may read the same, so this goes by how many there are of each.
+fn new_entry(before: [Entry], after: [Entry]) -> Entry? {
+  after.first_where(entry => after.count(it => it == entry) > before.count(it => it == entry))
 }
 
 pub fn erase(index: Int) {

@@ -1,5 +1,5 @@
 import test_tabs { css, open_tab }
-import ./helpers { count_of, open_town }
+import ./helpers { count_of, open_town, remark }
 import ./rules/samples { penrose_stair }
 
 with test_tabs
@@ -33,4 +33,11 @@ test "the town can still be changed when nothing can be saved" {
   tab.set_storage_full(true)
   tab.click("Rebuild the old town")
   expect count_of(tab, "house") == 4
+}
+
+test "a second loop is announced, even if it's just like the first" {
+  twin = penrose_stair()[..9].map(piece => Piece { ..piece, x: piece.x + 9 })
+  tab = open_town(penrose_stair() + twin)
+  tab.press("up")
+  expect remark(tab) == "Endless stair. Climbs 3 flights on every lap."
 }

@@ -20,7 +20,7 @@ pub table Request | title: Str                | client: Str                  | f
 pub Request is Json
 
 pub table Request.letter(self) -> Str {
-  :missing_flight => "We have vowed to climb until we reach the top, and would rather that were never. Our stair lacks one flight. Click the gap to close it."
+  :missing_flight => "We have vowed to climb until we reach the top, and would rather that were never. Our stair lacks one flight."
   :both_ways      => "My sister walks down to see me every day, and then has to climb home. At her age! Kindly finish the way round, so that neither of us ever goes up."
   :mill           => "I have a wheel and no river. Lead the water on from below my wheel, always level or falling, until it arrives above it. Don’t tell me how."
   :triangle       => "My colleagues say that no triangle has three right angles. Here is one side. Run two level walkways from its top to its foot, and I shall invite them to lunch."
@@ -29,6 +29,19 @@ pub table Request.letter(self) -> Str {
   :guild          => "Each of our three members insists on being upstream of the other two. We trust that this presents no difficulty."
   :belfries       => "Each of our towers must be reached by climbing from the top of the other. And we live here, so please spare our knees."
   :knot           => "For my jubilee I want a stair without a top, woven through a river without a source. Everybody says that it can’t be done, so Tuesday would suit."
+}
+
+// A nudge from the surveyor, which gives away less than the sketch does.
+pub table Request.tip(self) -> Str {
+  :missing_flight => "Point at the gap, and click when you see two gold sparks."
+  :both_ways      => "Carry on from the front corner. Two more flights up, and some walkways, will do it."
+  :mill           => "The wheel drops one flight. A loop closes only on a multiple of three, so add cascades."
+  :triangle       => "Build from the top of the tower toward the viewer, and turn once."
+  :great_fall     => "Lead the water away from the viewer, and it creeps up the screen as it falls."
+  :restless       => "The two sides that climb toward the viewer have to be much the longest."
+  :guild          => "Start below any wheel, and count the flights that it takes to line up with the next."
+  :belfries       => "The houses stand at different heights. Use a stair to line up with each."
+  :knot           => "Lay the stream first. It’s level all the way between the bridges, and so is the path."
 }
 
 pub table Request.thanks(self) -> Str {
@@ -45,7 +58,7 @@ pub table Request.thanks(self) -> Str {
 
 pub fn Request.goals(self) -> List<Goal> {
   match self {
-    :missing_flight => [:endless_stair(3)]
+    :missing_flight => [:endless_stair(6)]
     :both_ways => [:merry_residents(2)]
     :mill => [:one_loop_through_given(:wheel)]
     :triangle => [:one_loop_through_given(:tower), :no_stairs]

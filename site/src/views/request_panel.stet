@@ -26,7 +26,11 @@ pub view RequestPanel(request: Request) {
         </li>
       }
     </ul>
-    if workshop.meets_request { <Thanks request={request}/> }
+    if workshop.meets_request {
+      <Thanks request={request}/>
+    } else {
+      <p class="tip"><Icon name={icons.lightbulb}/>{request.tip()}</p>
+    }
     <div class="row">
       <button
         class="small"
