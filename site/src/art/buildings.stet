@@ -59,9 +59,10 @@ pub fn draw_alone(piece: Piece, is_running: Bool = false) -> List<Shape> {
   shapes
 }
 
-// Some walkways have a lamp or a tree, in the back corner where it hides nobody.
+// Some walkways have a lamp or a tree in their back corner, unless that's between two ways out.
 fn walkway(edit pen: Pen, piece: Piece, fittings: Fittings) {
   landing(edit pen, :path, :lower, fittings)
+  if fittings.joined.count(side => side.facing is :north_east | :north_west) == 2 { return }
   match variety(piece, 4) {
     0 => lamp(edit pen, at(-0.455, -0.455, 0.0), fittings.is_lit)
     1 => cypress(edit pen, at(-0.4, -0.4, 0.0))
