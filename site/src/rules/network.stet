@@ -84,6 +84,9 @@ fn joins(ends: [Opening], viewpoint: Viewpoint) -> List<Link> {
 // A link each way between the two decks of every ramp and shaft.
 fn climbs(pieces: [Piece]) -> List<Link> {
   claim every link in result { is_climb(pieces, link) }
+  claim every link: Link {
+    if is_climb(pieces, link) { result.has(link) }
+  }
 
   var links = List<Link>()
   for index, piece in pieces {
@@ -133,7 +136,7 @@ pub type Network { pub readonly links: List<Link>, exits: Map<Stop, List<Link>> 
 pub fn Network.of(pieces: [Piece], viewpoint: Viewpoint) -> Network {
   claim every link in result.links { is_step(pieces, viewpoint, link) }
   claim every link: Link {
-    if is_join(pieces, viewpoint, link) { result.links.has(link) }
+    if is_step(pieces, viewpoint, link) { result.links.has(link) }
   }
 
   links = joins(openings(pieces), viewpoint) + climbs(pieces)

@@ -88,6 +88,15 @@ pub fn Survey.of(pieces: [Piece], viewpoint: Viewpoint) -> Survey {
         and result.endless.any(found => found.circuit.slopes_in(index)))
   }
 
+  // No step is overlooked, and nor is any fall that has a way back without climbing.
+  claim every link: Link {
+    if is_step(pieces, viewpoint, link) { result.network.links.has(link) }
+  }
+
+  claim every link in result.network.links {
+    is_accounted_for(result.network, result.endless, link)
+  }
+
   // Nothing comes for free in a town that could really be built.
   claim if is_honest(pieces, result.network.links) { result.endless.is_empty() }
 
