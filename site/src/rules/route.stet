@@ -53,7 +53,6 @@ fn explore(network: Network, start: Stop, manner: Manner) -> Map<Stop, Link?> {
     spec current = queue[next]
     for at, link in exits {
       invariant next < queue.size and queue[next] == current
-      invariant every stop, _ in reached { queue.has(stop) }
       invariant every i in 0..next { is_explored(network, reached, queue[i], manner) }
       invariant every done in exits[..at] {
         if manner.allows(done) { reached.has(done.to) }

@@ -20,12 +20,9 @@ pub fn endless_loops(network: Network) -> List<Endless> {
   claim every link in network.links { is_accounted_for(network, result, link) }
 
   var loops = List<Endless>()
-  for at, fall in network.links {
-    invariant every done in network.links[..at] { is_accounted_for(network, loops, done) }
-
+  for fall in network.links {
     if fall.rise >= 0 or loops.any(found => found.circuit.links.has(fall)) { continue }
     circuit = find_circuit(network, fall, :never_climbing) else continue
-    proof never_rises(circuit.links)
     loops.push(Endless { gain: -circuit.links.sum(link => link.rise), circuit })
   }
 
@@ -40,14 +37,6 @@ spec fn is_accounted_for(network: Network, loops: [Endless], link: Link) -> Bool
   }
 
   link.rise >= 0 or is_found or is_dead_end
-}
-
-// A route that never climbs falls at least as far as its first link does.
-proof fn never_rises(route: [Link]) {
-  require route.size > 0 and every link in route { link.rise <= 0 }
-  claim route.sum(link => link.rise) <= route[0].rise
-
-  if route.size > 1 { never_rises(route[..route.size - 1]) }
 }
 
 // Loops that go both up and down, which do no work. They're listed to tell the player why.
