@@ -74,6 +74,7 @@ test "the second and third requests can be met by following their tips" {
   tab = open_town([])
   tab.click("Requests")
   tab.click("Downhill Both Ways")
+  expect tab.texts(css(".ledger dd")) == ["0 of 0", "0 of 2"]
   press_all(tab, "left 1 left left 2 up 1 up")
   expect tab.texts(css(".ledger dd")) == ["0 of 0", "2 of 2"]
   tab.click("Next request")

@@ -66,3 +66,26 @@ test "a finger builds too, and a right click doesn't" {
   tab.finger_up()
   expect ledger_lines(tab) == ["Climbs 3 flights on every lap."]
 }
+
+test "a click lands where it points when the town is zoomed in" {
+  tab = open_town(Mason(:walkway).pieces)
+  tab.click("Zoom in")
+  tab.click("Zoom in")
+
+  // The frame's center is 5 below the walkway's, and everything is now 1.96 times as far from it.
+  tab.point_at(css("#town"), 3.0 * 41.569 * 1.96, 5.0 + (24.0 - 5.0) * 1.96)
+  tab.pointer_down()
+  tab.pointer_up()
+  expect (tab.stored(:local, "town") else "").contains(`"x":2,"y":-1,"z":0`)
+}
+
+test "the eraser takes a piece by its arches or its roof, and nothing from the open sky" {
+  tab = open_town(Mason(:walkway).start_again(:house, 3, -3).pieces)
+  tab.click("Erase")
+  click_cell(tab, 0.0, 0.0, 4.0)
+  expect tab.count(css(".piece")) == 2
+  click_cell(tab, 0.0, 0.0, -3.0)
+  expect count_of(tab, "walkway") == 0 and count_of(tab, "house") == 1
+  click_cell(tab, 3.0, -3.0, 4.0)
+  expect tab.count(css(".piece")) == 0
+}

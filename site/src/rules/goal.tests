@@ -1,3 +1,4 @@
+import ./mason { Mason, stair, walkway }
 import ./old_town { old_town }
 import ./piece { Piece }
 import ./samples { mill_stream, penrose_stair }
@@ -29,4 +30,21 @@ test "a tower counts only if the loop climbs it" {
 test "a stair with more than four level pieces isn't restless, and one bridge isn't a knot" {
   expect not meets(old_town(), :restless_stair) and not meets(old_town(), :knot)
   expect not meets(old_town(), :no_stairs) and not meets(old_town(), :merry_residents(5))
+}
+
+// A ring with these many stairs on its four sides, and these many walkways after the first side's.
+fn ring(stairs: [Int], spare_walkways: Int) -> List<Piece> {
+  sides = stairs.map(count => List.filled(count, stair))
+  Mason(:walkway)
+    .lay(:south_east, sides[0] + List.filled(spare_walkways + 1, walkway))
+    .lay(:south_west, sides[1] + [walkway])
+    .lay(:north_west, sides[2] + [walkway])
+    .lay(:north_east, sides[3]).pieces
+}
+
+test "a restless stair can't have a fifth level piece, or a side with no steps" {
+  expect meets(ring([5, 5, 1, 1], 0), :restless_stair)
+  for almost in [ring([3, 4, 1, 1], 1), ring([4, 6, 0, 2], 0)] {
+    expect meets(almost, :endless_stair(9)) and not meets(almost, :restless_stair)
+  }
 }
