@@ -12,7 +12,16 @@ fn descends(route: [Link]) -> Bool {
   route.all(link => link.rise <= 0) and route.any(link => link.rise < 0)
 }
 
-pub fn Errand.is_downhill_both_ways(self) -> Bool { descends(@there) and descends(@back) }
+pub fn Errand.is_downhill_both_ways(self) -> Bool {
+  claim result == (is_downhill(@there) and is_downhill(@back))
+
+  descends(@there) and descends(@back)
+}
+
+// No step of it climbs, and it ends lower than it began, going by its steps.
+pub spec fn is_downhill(route: [Link]) -> Bool {
+  route.sum(link => link.rise) < 0 and every link in route { link.rise <= 0 }
+}
 
 // One errand for each resident who can get to another house. It's downhill both ways if it can be.
 pub fn errands(pieces: [Piece], network: Network) -> List<Errand> {

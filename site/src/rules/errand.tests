@@ -1,9 +1,11 @@
-import ./mason { Mason, house, stair, walkway }
+import ./mason { Mason, house, stair, stair_down, walkway }
 import ./samples { Move, after_moves, penrose_stair }
 
 fn errands_in(pieces: [Piece]) -> List<Errand> { errands(pieces, Network.of(pieces, :front)) }
 
 fn rise_of(route: [Link]) -> Int { route.sum(link => link.rise) }
+
+fn slopes_of(route: [Link]) -> List<Int> { route.map(link => link.rise).filter(rise => rise != 0) }
 
 // The sample stair, with a house at its top corner and another at its right-hand one.
 fn stair_with_houses() -> List<Piece> {
@@ -23,6 +25,26 @@ test "on an ordinary stair, one way is uphill" {
   found = errands_in(plan.pieces)
   expect found.map(errand => (rise_of(errand.there), rise_of(errand.back))) == [(1, -1), (-1, 1)]
   expect not found.any(errand => errand.is_downhill_both_ways())
+}
+
+test "a walk over a hump isn't downhill, though it drops on the way" {
+  plan = Mason(:house).lay(:south_east, [stair, stair_down, walkway]).lay(:north_east, [house])
+  found = errands_in(plan.pieces)
+  expect found.map(errand => slopes_of(errand.there)) == [[1, -1], [1, -1]]
+  expect not found.any(errand => errand.is_downhill_both_ways())
+}
+
+fn walk(rises: [Int]) -> List<Link> {
+  rises.map(rise => Link { from: doorstep(0), to: doorstep(0), rise })
+}
+
+test "each way has to drop, and neither may climb, even to drop further" {
+  downhill = walk([0, -1, 0])
+  expect Errand { home: 0, host: 1, there: downhill, back: walk([-12]) }.is_downhill_both_ways()
+  for other in [walk([]), walk([0]), walk([1]), walk([1, -1]), walk([-12, 1]), walk([1, -12])] {
+    expect not Errand { home: 0, host: 1, there: downhill, back: other }.is_downhill_both_ways()
+    expect not Errand { home: 0, host: 1, there: other, back: downhill }.is_downhill_both_ways()
+  }
 }
 
 test "a level walk isn't downhill, and a lone house has no errand" {
