@@ -14,6 +14,8 @@ pub fn Circuit.pieces(self) -> List<Int> { Set.of(@links.map(link => link.from.p
 
 // Whether it goes up or down inside this piece.
 pub fn Circuit.slopes_in(self, piece: Int) -> Bool {
+  claim result == any link in @links { link.from.piece == piece and link.rise != 0 }
+
   @links.any(link => link.from.piece == piece and link.rise != 0)
 }
 

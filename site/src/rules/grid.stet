@@ -54,7 +54,9 @@ pub fn End.meets(self, other: End) -> Bool {
 // One point is straight behind the other, at any distance.
 spec fn are_in_line(a: Point, b: Point) -> Bool { a.x - b.x == a.y - b.y == a.z - b.z }
 
-spec fn are_opposed(a: Direction, b: Direction) -> Bool { a.dx + b.dx == 0 and a.dy + b.dy == 0 }
+pub spec fn are_opposed(a: Direction, b: Direction) -> Bool {
+  a.dx + b.dx == 0 and a.dy + b.dy == 0
+}
 
 // Moving an end toward the eye or away from it never makes or breaks a join.
 pub proof fn depth_is_ignored(end: End, moved: End, other: End) {

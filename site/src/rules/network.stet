@@ -48,6 +48,9 @@ spec fn is_opening_of(pieces: [Piece], opening: Opening) -> Bool {
 }
 
 fn are_joined(a: End, b: End, viewpoint: Viewpoint) -> Bool {
+  claim if viewpoint == :front { result == a.meets(b) }
+  claim if viewpoint == :aside { result == (a.meets(b) and a.point.z == b.point.z) }
+
   a.meets(b) and (viewpoint == :front or a.point == b.point)
 }
 
@@ -139,6 +142,11 @@ pub fn Network.of(pieces: [Piece], viewpoint: Viewpoint) -> Network {
     if is_step(pieces, viewpoint, link) { result.links.has(link) }
   }
 
+  // No step takes a walker into the water, or water onto a path.
+  claim every link in result.links {
+    pieces[link.from.piece].medium(link.from.deck) == pieces[link.to.piece].medium(link.to.deck)
+  }
+
   links = joins(openings(pieces), viewpoint) + climbs(pieces)
   var exits = Map<Stop, List<Link>>()
   for link in links { exits.get_or_insert(link.from, []).push(link) }
@@ -156,5 +164,15 @@ pub fn Network.exits_from(self, stop: Stop) -> List<Link> {
 
 // The deck that's joined to this side of a stop, if there is one.
 pub fn Network.neighbor(self, stop: Stop, facing: Direction) -> Stop? {
+  claim if result is some(next) {
+    any link in @links {
+      link.from == stop and link.facing == facing and link.to == next
+    }
+  }
+
+  claim if result is none {
+    every link in @links { link.from != stop or link.facing != facing }
+  }
+
   (try @exits_from(stop).first_where(link => link.facing == facing)).to
 }

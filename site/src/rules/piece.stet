@@ -1,6 +1,6 @@
 // The pieces that a town is built from, and where their ends are.
 import json { Json }
-import ./grid { Direction, End, Medium, Point, Spot, cell, flight, flights_in_storey }
+import ./grid { Direction, End, Medium, Point, Spot, are_opposed, cell, flight, flights_in_storey }
 
 // A landing has an end on each side. A ramp has one at its foot, and one a flight higher at its
 // head. A shaft is one landing above another. A porch has ends only on the two sides that can be
@@ -49,6 +49,10 @@ pub data Side { deck: Deck, facing: Direction }
 
 // How many flights its upper deck is above its lower one.
 pub fn Piece.rise(self) -> Int {
+  claim if @kind is :stair | :cascade | :wheel { result == 1 }
+  claim if @kind is :tower | :waterfall { result == 3 * @storeys }
+  claim if @kind is :walkway | :house | :channel | :bridge { result == 0 }
+
   match @kind.form {
     :ramp => 1
     :shaft => @storeys * flights_in_storey
@@ -67,6 +71,8 @@ pub fn Piece.center(self, deck: Deck) -> Point {
 
 // The sides that have ends.
 pub fn Piece.sides(self) -> List<Side> {
+  claim every side: Side { result.has(side) == has_end(self, side) }
+
   match @kind.form {
     :landing => all_round(:lower)
     :shaft => all_round(:lower) + all_round(:upper)
@@ -82,6 +88,21 @@ pub fn Piece.sides(self) -> List<Side> {
   }
 }
 
+spec fn has_end(piece: Piece, side: Side) -> Bool {
+  (is_lower, facing) = (side.deck == :lower, side.facing)
+  match piece.kind {
+    :walkway | :channel => is_lower
+    :tower | :waterfall => true
+    :house => is_lower and facing.dx + facing.dy > 0
+    :stair | :cascade | :wheel => if is_lower {
+      are_opposed(facing, piece.facing)
+    } else {
+      facing == piece.facing
+    }
+    :bridge => is_lower == (facing.dx.abs() != piece.facing.dx.abs())
+  }
+}
+
 fn all_round(deck: Deck) -> List<Side> { Direction.all.map(facing => Side { deck, facing }) }
 
 pub fn Piece.medium(self, deck: Deck) -> Medium {
@@ -89,6 +110,15 @@ pub fn Piece.medium(self, deck: Deck) -> Medium {
 }
 
 pub fn Piece.end(self, side: Side) -> End {
+  // It's in the middle of that edge of the piece's cell, as high as its deck, and faces outward.
+  claim result.point.x == 6 * @x + 3 * side.facing.dx
+  claim result.point.y == 6 * @y + 3 * side.facing.dy
+  claim result.point.z == 2 * if side.deck == :lower { @z } else { @z + @rise() }
+  claim result.facing == side.facing
+  claim (result.medium == :water)
+    == (@kind is :channel | :cascade | :waterfall | :wheel
+      or (@kind == :bridge and side.deck == :lower))
+
   center = @center(side.deck)
   point = Point {
     x: center.x + side.facing.dx * cell / 2,

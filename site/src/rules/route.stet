@@ -5,6 +5,10 @@ import ./network { Link, Network, Stop }
 pub type Manner = never_climbing | level | any_way | around(piece: Int)
 
 pub fn Manner.allows(self, link: Link) -> Bool {
+  claim if self == :never_climbing { result == not (link.rise > 0) }
+  claim if self == :level { result == not (link.rise > 0 or link.rise < 0) }
+  claim if self == :any_way { result }
+
   match self {
     :never_climbing => link.rise <= 0
     :level => link.rise == 0

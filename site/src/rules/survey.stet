@@ -71,15 +71,20 @@ pub fn Survey.of(pieces: [Piece], viewpoint: Viewpoint) -> Survey {
   }
 
   // Every wheel on a loop that was found does turn, and nothing else does.
+  claim every wheel in result.turning { 0 <= wheel < pieces.size }
+  claim every later in 0..result.turning.size {
+    every earlier in 0..later { result.turning[earlier] < result.turning[later] }
+  }
+
   claim every index in 0..pieces.size {
     result.turning.has(index)
       == (pieces[index].kind == :wheel
         and result.endless.any(found => found.circuit.slopes_in(index)))
   }
 
-  // No step is overlooked, and nor is any fall that has a way back without climbing.
+  // No step is made up or overlooked, and nor is any fall that has a way back without climbing.
   claim every link: Link {
-    if is_step(pieces, viewpoint, link) { result.network.links.has(link) }
+    result.network.links.has(link) == is_step(pieces, viewpoint, link)
   }
 
   claim every link in result.network.links {
@@ -88,6 +93,7 @@ pub fn Survey.of(pieces: [Piece], viewpoint: Viewpoint) -> Survey {
 
   // Nothing comes for free in a town that could really be built.
   claim if is_honest(pieces, result.network.links) { result.endless.is_empty() }
+  claim if viewpoint == :aside { result.endless.is_empty() and result.turning.is_empty() }
 
   network = Network.of(pieces, viewpoint)
   endless = endless_loops(network)
