@@ -1,7 +1,9 @@
 // Each house's resident walks to a neighbor's and back, and would rather not climb.
 import ./network { Link, Network, Stop }
 import ./piece { Piece }
-import ./route { Manner, find_route, is_route, reachable }
+import ./route {
+  Manner, can_reach, find_route, is_route, level_both_ways, reachable, route_reaches,
+}
 
 // `home` and `host` are the positions of two houses among the town's pieces.
 pub data Errand { home: Int, host: Int, there: List<Link>, back: List<Link> }
@@ -13,7 +15,7 @@ fn descends(route: [Link]) -> Bool {
 }
 
 pub fn Errand.is_downhill_both_ways(self) -> Bool {
-  claim result == (is_downhill(@there) and is_downhill(@back))
+  claim result == is_merry(self)
 
   descends(@there) and descends(@back)
 }
@@ -26,6 +28,24 @@ pub spec fn is_downhill(route: [Link]) -> Bool {
 // One errand for each resident who can get to another house. It's downhill both ways if it can be.
 pub fn errands(pieces: [Piece], network: Network) -> List<Errand> {
   claim every errand in result { is_walkable(network, errand) }
+  claim every errand in result { are_two_houses(pieces, errand.home, errand.host) }
+
+  // Nobody is counted twice.
+  claim every later in 0..result.size {
+    every earlier in 0..later { result[earlier].home != result[later].home }
+  }
+
+  // Nobody stays at home who could get to another house.
+  claim every home in 0..pieces.size {
+    if can_visit(pieces, network, home) {
+      any errand in result { errand.home == home }
+    }
+  }
+
+  // Whoever has an easy visit to make walks downhill both ways.
+  claim every errand in result {
+    if has_easy_visit(pieces, network, errand.home) { is_merry(errand) }
+  }
 
   var downhill_from = Map<Int, List<Int>>()
   for home, piece in pieces {
@@ -35,22 +55,103 @@ pub fn errands(pieces: [Piece], network: Network) -> List<Errand> {
   }
 
   var found = List<Errand>()
-  for home, below in downhill_from {
-    alongside = houses_reached(pieces, network, home, :level)
-    easy_host = below.first_where(
-      host => not alongside.has(host) and (downhill_from.get(host) else []).has(home)
-    )
-    errand = if easy_host is some(host) {
-      visit(network, home, host, :never_climbing)
-    } else {
-      nearest = houses_reached(pieces, network, home, :any_way).first() else continue
-      visit(network, home, nearest, :any_way)
-    }
+  for home, piece in pieces {
+    invariant every errand in found { errand.home < home }
 
-    found.push(errand)
+    if piece.kind != :house { continue }
+    found.push(errand_from(pieces, network, downhill_from, home) else continue)
   }
 
   found
+}
+
+// `downhill_from` has the houses that each house can reach without climbing.
+fn errand_from(
+  pieces: [Piece],
+  network: Network,
+  downhill_from: Map<Int, List<Int>>,
+  home: Int,
+) -> Errand? {
+  require 0 <= home < pieces.size and pieces[home].kind == :house
+  proved require every from in 0..pieces.size {
+    if pieces[from].kind == :house {
+      downhill_from.get(from) is some(hosts)
+        and are_reached(pieces, network, from, :never_climbing, hosts)
+    }
+  }
+
+  claim if result is none { not can_visit(pieces, network, home) }
+  claim if result is some(errand) {
+    errand.home == home
+      and are_two_houses(pieces, home, errand.host)
+      and is_walkable(network, errand)
+  }
+
+  claim if result is some(errand) and has_easy_visit(pieces, network, home) { is_merry(errand) }
+
+  alongside = houses_reached(pieces, network, home, :level)
+  easy_host = downhill_from[home].first_where(
+    host => not alongside.has(host) and downhill_from[host].has(home)
+  )
+  if easy_host is some(host) {
+    errand = visit(network, home, host, :never_climbing)
+    proof level_both_ways(network, doorstep(host), doorstep(home))
+    proof drops_unless_level(network, errand.there, home, host)
+    proof drops_unless_level(network, errand.back, host, home)
+    return errand
+  }
+
+  nearest = try houses_reached(pieces, network, home, :any_way).first()
+  visit(network, home, nearest, :any_way)
+}
+
+proof fn drops_unless_level(network: Network, route: [Link], from: Int, to: Int) {
+  require is_route(network, route, doorstep(from), doorstep(to), :never_climbing)
+  claim is_downhill(route) or has_way(network, from, to, :level)
+
+  route_reaches(network, route, doorstep(from), doorstep(to), :level)
+}
+
+spec fn is_merry(errand: Errand) -> Bool { is_downhill(errand.there) and is_downhill(errand.back) }
+
+spec fn can_visit(pieces: [Piece], network: Network, home: Int) -> Bool {
+  any host in 0..pieces.size {
+    are_two_houses(pieces, home, host) and has_way(network, home, host, :any_way)
+  }
+}
+
+spec fn are_reached(
+  pieces: [Piece],
+  network: Network,
+  home: Int,
+  manner: Manner,
+  hosts: [Int],
+) -> Bool {
+  every host: Int {
+    hosts.has(host) == (are_two_houses(pieces, home, host) and has_way(network, home, host, manner))
+  }
+}
+
+spec fn are_two_houses(pieces: [Piece], home: Int, host: Int) -> Bool {
+  home != host
+    and 0 <= home < pieces.size
+    and 0 <= host < pieces.size
+    and pieces[home].kind == :house
+    and pieces[host].kind == :house
+}
+
+spec fn has_way(network: Network, from: Int, to: Int, manner: Manner) -> Bool {
+  can_reach(network, doorstep(from), doorstep(to), manner)
+}
+
+// There's another house that needs no climb either way, and isn't on the same level stretch.
+spec fn has_easy_visit(pieces: [Piece], network: Network, home: Int) -> Bool {
+  any host in 0..pieces.size {
+    are_two_houses(pieces, home, host)
+      and has_way(network, home, host, :never_climbing)
+      and has_way(network, host, home, :never_climbing)
+      and not has_way(network, home, host, :level)
+  }
 }
 
 spec fn is_walkable(network: Network, errand: Errand) -> Bool {
@@ -61,13 +162,20 @@ spec fn is_walkable(network: Network, errand: Errand) -> Bool {
 
 // The other houses that can be reached from this one, with the nearest first.
 fn houses_reached(pieces: [Piece], network: Network, home: Int, manner: Manner) -> List<Int> {
+  require 0 <= home < pieces.size and pieces[home].kind == :house
+  claim are_reached(pieces, network, home, manner, result)
+
   reachable(network, doorstep(home), manner)
+    .filter(
+      stop => stop.deck == :lower and stop.piece != home and pieces[stop.piece].kind == :house
+    )
     .map(stop => stop.piece)
-    .filter(index => index != home and pieces[index].kind == :house)
 }
 
 fn visit(network: Network, home: Int, host: Int, manner: Manner) -> Errand {
-  claim is_walkable(network, result)
+  claim result.home == home and result.host == host
+  claim is_route(network, result.there, doorstep(home), doorstep(host), manner)
+  claim is_route(network, result.back, doorstep(host), doorstep(home), manner)
 
   there = find_route(network, doorstep(home), doorstep(host), manner)
     else panic("the host can be reached")

@@ -1,5 +1,5 @@
 import ./mason { Mason, house, stair, stair_down, walkway }
-import ./samples { Move, after_moves, penrose_stair }
+import ./samples { Move, after_moves, fewest_steps, penrose_stair }
 
 fn errands_in(pieces: [Piece]) -> List<Errand> { errands(pieces, Network.of(pieces, :front)) }
 
@@ -61,4 +61,53 @@ test "a resident passes over a nearer house for one that's downhill both ways" {
 test "nobody walks downhill both ways in a town as it really stands" (moves: List<Move>) {
   pieces = after_moves(stair_with_houses(), moves)
   expect not errands(pieces, Network.of(pieces, :aside)).any(it => it.is_downhill_both_ways())
+}
+
+test "two houses on one level stretch of an endless stair take the level way, and don't count" {
+  pieces = penrose_stair()
+    + [Piece { kind: :house, x: 0, y: -1, z: 0 }, Piece { kind: :house, x: -1, y: 0, z: 0 }]
+  found = errands_in(pieces)
+  expect found.map(errand => (errand.home, errand.host)) == [(10, 11), (11, 10)]
+  expect found.all(errand => slopes_of(errand.there + errand.back).is_empty())
+  expect not found.any(errand => errand.is_downhill_both_ways())
+}
+
+test "a house up a side stair can walk down to the endless one, but has to climb home" {
+  branch = Mason(:walkway).lay(:north_west, [stair, house]).pieces[1..]
+  found = errands_in(stair_with_houses() + branch)
+  expect found.map(errand => errand.is_downhill_both_ways()) == [true, true, false]
+  expect (found[2].host, slopes_of(found[2].there), slopes_of(found[2].back)) == (10, [-1], [1])
+}
+
+test "a resident takes a shortest way to the nearest easy visit, or else to the nearest house" (
+  moves: List<Move>,
+  doors: List<u8>,
+) {
+  pieces = after_moves(penrose_stair(), moves + doors.map(end => Move.build(end, :house, :up)))
+  network = Network.of(pieces, :front)
+  found = errands(pieces, network)
+  houses = List.filled_by(pieces.size, index => index).filter(index => pieces[index].kind == :house)
+  for home in houses {
+    others = houses.filter(host => host != home)
+    easy = others.filter(host => {
+      steps_between(network, home, host, -99, 0) is not none
+        and steps_between(network, host, home, -99, 0) is not none
+        and steps_between(network, home, host, 0, 0) is none
+    })
+
+    (hosts, steepest) = if easy.is_empty() { (others, 99) } else { (easy, 0) }
+    nearest = hosts.filter_map(host => steps_between(network, home, host, -99, steepest)).min()
+    errand = found.first_where(it => it.home == home)
+    expect errand?.there.size == nearest
+    if errand is some(walked) {
+      expect hosts.has(walked.host)
+      expect walked.back.size == steps_between(network, walked.host, home, -99, steepest)
+      expect easy.is_empty() or walked.is_downhill_both_ways()
+    }
+  }
+}
+
+fn steps_between(network: Network, home: Int, host: Int, least_rise: Int, most_rise: Int) -> Int? {
+  links = network.links.filter(link => least_rise <= link.rise <= most_rise)
+  fewest_steps(links, Stop { piece: home, deck: :lower }, Stop { piece: host, deck: :lower })
 }

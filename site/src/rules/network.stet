@@ -135,6 +135,8 @@ pub type Network { pub readonly links: List<Link>, exits: Map<Stop, List<Link>> 
     every link in found { link.from == stop and @links.has(link) }
   }
   claim every link in @links { @exits.get(link.from) is some(found) and found.has(link) }
+  // Every step can be taken back.
+  claim every link in @links { @links.has(link.reversed()) }
 
 pub fn Network.of(pieces: [Piece], viewpoint: Viewpoint) -> Network {
   claim every link in result.links { is_step(pieces, viewpoint, link) }

@@ -36,6 +36,64 @@ pub spec fn is_route(
     and every link in route { network.links.has(link) and manner.allows(link) }
 }
 
+// In a spec, a list may be of any length.
+spec data Way { links: List<Link> }
+
+pub spec fn can_reach(network: Network, start: Stop, goal: Stop, manner: Manner) -> Bool {
+  any way: Way { is_route(network, way.links, start, goal, manner) }
+}
+
+pub proof fn route_reaches(
+  network: Network,
+  route: [Link],
+  start: Stop,
+  goal: Stop,
+  manner: Manner,
+) {
+  claim if is_route(network, route, start, goal, manner) { can_reach(network, start, goal, manner) }
+
+  prove if is_route(network, route, start, goal, manner) {
+    is_route(network, Way { links: route }.links, start, goal, manner)
+  }
+}
+
+proof fn one_step_on(network: Network, start: Stop, link: Link, manner: Manner) {
+  require network.links.has(link) and manner.allows(link)
+  claim if can_reach(network, start, link.from, manner) {
+    can_reach(network, start, link.to, manner)
+  }
+
+  prove every way: Way {
+    if is_route(network, way.links, start, link.from, manner) {
+      can_reach(network, start, link.to, manner)
+    }
+  } by {
+    route_reaches(network, way.links + [link], start, link.to, manner)
+  }
+}
+
+proof fn retraced(network: Network, route: [Link], start: Stop, goal: Stop) {
+  claim if is_route(network, route, start, goal, :level) { can_reach(network, goal, start, :level) }
+
+  if route.is_empty() {
+    route_reaches(network, route, goal, start, :level)
+  } else if is_route(network, route, start, goal, :level) {
+    retraced(network, route[1..], route[0].to, goal)
+    one_step_on(network, goal, route[0].reversed(), :level)
+  }
+}
+
+// A level way is level in both directions.
+pub proof fn level_both_ways(network: Network, start: Stop, goal: Stop) {
+  claim if can_reach(network, start, goal, :level) { can_reach(network, goal, start, :level) }
+
+  prove every way: Way {
+    if is_route(network, way.links, start, goal, :level) { can_reach(network, goal, start, :level) }
+  } by {
+    retraced(network, way.links, start, goal)
+  }
+}
+
 // Every stop that can be reached from `start`, with the last link of a shortest way there.
 fn explore(network: Network, start: Stop, manner: Manner) -> Map<Stop, Link?> {
   claim result.has(start)
@@ -45,11 +103,14 @@ fn explore(network: Network, start: Stop, manner: Manner) -> Map<Stop, Link?> {
     }
   }
 
+  claim every stop, _ in result { can_reach(network, start, stop, manner) }
   claim has_no_way_out(network, result, manner)
 
   var reached = Map<Stop, Link?>(), queue: List<Stop> = [start], next = 0
   reached[start] = none
+  proof route_reaches(network, [], start, start, manner)
   while next < queue.size {
+    invariant every stop in queue { can_reach(network, start, stop, manner) }
     invariant every stop, _ in reached { queue.has(stop) }
     invariant every i in 0..next { is_explored(network, reached, queue[i], manner) }
 
@@ -57,12 +118,14 @@ fn explore(network: Network, start: Stop, manner: Manner) -> Map<Stop, Link?> {
     spec current = queue[next]
     for at, link in exits {
       invariant next < queue.size and queue[next] == current
+      invariant every stop in queue { can_reach(network, start, stop, manner) }
       invariant every i in 0..next { is_explored(network, reached, queue[i], manner) }
       invariant every done in exits[..at] {
         if manner.allows(done) { reached.has(done.to) }
       }
 
       if manner.allows(link) and not reached.has(link.to) {
+        proof one_step_on(network, start, link, manner)
         reached[link.to] = link
         queue.push(link.to)
       }
@@ -117,7 +180,18 @@ proof fn stays_inside(
 
 // The stops that can be reached from `start`, with the nearest first.
 pub fn reachable(network: Network, start: Stop, manner: Manner) -> List<Stop> {
-  explore(network, start, manner).keys()
+  claim every stop: Stop { result.has(stop) == can_reach(network, start, stop, manner) }
+
+  reached = explore(network, start, manner)
+  prove every stop: Stop {
+    every way: Way {
+      if is_route(network, way.links, start, stop, manner) { reached.has(stop) }
+    }
+  } by {
+    stays_inside(network, reached, way.links, start, stop, manner)
+  }
+
+  reached.keys()
 }
 
 // A shortest route, which is none only if there's no route at all.

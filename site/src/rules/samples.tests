@@ -1,6 +1,6 @@
-// Small towns that several tests use.
+// Small towns that several tests use, and a slow way to measure them.
 import ./mason { Mason, cascade, cascade_up, channel, stair, walkway, wheel }
-import ./network { openings }
+import ./network { Link, Stop, openings }
 import ./piece { Kind, Piece }
 import ./tool { Slope, Tool }
 import ./town { Town }
@@ -66,4 +66,17 @@ pub fn after_moves(start: [Piece], moves: [Move]) -> List<Piece> {
   }
 
   town.pieces
+}
+
+// How many of these links it takes to get from one deck to another, found a step at a time.
+pub fn fewest_steps(links: [Link], start: Stop, goal: Stop) -> Int? {
+  var near = Set.of([start])
+  for steps in 0..=links.size {
+    if near.has(goal) { return steps }
+    further = links.filter(link => near.has(link.from) and not near.has(link.to))
+    if further.is_empty() { break }
+    for link in further { near.add(link.to) }
+  }
+
+  none
 }
