@@ -21,7 +21,7 @@ pub fn Errand.is_downhill_both_ways(self) -> Bool {
 }
 
 // No step of it climbs, and it ends lower than it began, going by its steps.
-pub spec fn is_downhill(route: [Link]) -> Bool {
+spec fn is_downhill(route: [Link]) -> Bool {
   route.sum(link => link.rise) < 0 and every link in route { link.rise <= 0 }
 }
 
@@ -112,7 +112,7 @@ proof fn drops_unless_level(network: Network, route: [Link], from: Int, to: Int)
   route_reaches(network, route, doorstep(from), doorstep(to), :level)
 }
 
-spec fn is_merry(errand: Errand) -> Bool { is_downhill(errand.there) and is_downhill(errand.back) }
+pub spec fn is_merry(errand: Errand) -> Bool { is_downhill(errand.there) and is_downhill(errand.back) }
 
 spec fn can_visit(pieces: [Piece], network: Network, home: Int) -> Bool {
   any host in 0..pieces.size {

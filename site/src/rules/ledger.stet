@@ -1,21 +1,44 @@
 // All that's known about a town, and the figures that the page reports.
 import ./circuit { Circuit }
-import ./errand { Errand, errands }
+import ./errand { Errand, errands, is_merry }
 import ./grid { Medium, Point }
 import ./network { Viewpoint }
 import ./piece { Kind, Piece, Side }
-import ./survey { Endless, Survey, medium_of }
+import ./survey { Endless, Survey, is_honest, medium_of, rises_add_up }
 
 pub data Ledger { pieces: List<Piece>, viewpoint: Viewpoint, survey: Survey, errands: List<Errand> }
 
 pub fn Ledger.of(pieces: [Piece], viewpoint: Viewpoint = :front) -> Ledger {
+  claim result.pieces == pieces and result.viewpoint == viewpoint
+  claim identical(result.survey, Survey.of(pieces, viewpoint))
+  claim result.errands == errands(pieces, result.survey.network)
+
+  // Nobody walks downhill both ways in a town that could really be built.
+  claim if viewpoint == :aside or is_honest(pieces, result.survey.network.links) {
+    every errand in result.errands { not is_merry(errand) }
+  }
+
   survey = Survey.of(pieces, viewpoint)
-  Ledger { pieces, viewpoint, errands: errands(pieces, survey.network), survey }
+  outings = errands(pieces, survey.network)
+  prove every errand in outings {
+    if is_honest(pieces, survey.network.links) { not is_merry(errand) }
+  } by {
+    if is_merry(errand) {
+      rises_add_up(pieces, errand.there)
+      rises_add_up(pieces, errand.back)
+    }
+  }
+
+  Ledger { pieces, viewpoint, errands: outings, survey }
 }
 
 pub fn Ledger.count(self, kind: Kind) -> Int { @pieces.count(piece => piece.kind == kind) }
 
-pub fn Ledger.merry_residents(self) -> Int { @errands.count(it => it.is_downhill_both_ways()) }
+pub fn Ledger.merry_residents(self) -> Int {
+  claim result == @errands.count(errand => is_merry(errand))
+
+  @errands.count(it => it.is_downhill_both_ways())
+}
 
 // The endless stairs, or the endless streams.
 pub fn Ledger.loops(self, medium: Medium) -> List<Endless> {

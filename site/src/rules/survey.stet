@@ -112,7 +112,7 @@ pub fn Survey.of(pieces: [Piece], viewpoint: Viewpoint) -> Survey {
 }
 
 // Every join is between decks that really are at the same height.
-spec fn is_honest(pieces: [Piece], links: [Link]) -> Bool {
+pub spec fn is_honest(pieces: [Piece], links: [Link]) -> Bool {
   every link in links {
     0 <= link.from.piece < pieces.size
       and 0 <= link.to.piece < pieces.size
@@ -121,7 +121,7 @@ spec fn is_honest(pieces: [Piece], links: [Link]) -> Bool {
 }
 
 // Along an honest route, the rises add up to the difference in height between its ends.
-proof fn rises_add_up(pieces: [Piece], route: [Link]) {
+pub proof fn rises_add_up(pieces: [Piece], route: [Link]) {
   require route.size > 0 and leads(route, route[0].from, route[route.size - 1].to)
   claim if is_honest(pieces, route) {
     route.sum(link => link.rise)

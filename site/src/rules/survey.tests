@@ -1,6 +1,8 @@
 import ./mason { Mason, channel, walkway, wheel }
 import ./network { openings }
-import ./samples { Move, after_moves, honest_stream, mill_stream, penrose_stair, undecided_stream }
+import ./samples {
+  Move, after_moves, fewest_steps, honest_stream, mill_stream, penrose_stair, undecided_stream,
+}
 import ./tool { Tool }
 
 fn gains(pieces: [Piece]) -> List<Int> { Survey.of(pieces, :front).endless.map(it => it.gain) }
@@ -74,4 +76,25 @@ test "a loop never visits a deck twice, and an end never joins two others" (move
 
   links = survey.network.links
   expect Set.of(links.map(link => (link.from, link.facing))).size == links.size
+}
+
+test "each endless loop is the shortest through the fall that it starts with" (moves: List<Move>) {
+  survey = Survey.of(after_moves(stair_with_a_detour(), moves), :front)
+  downhill = survey.network.links.filter(link => link.rise <= 0)
+  for found in survey.endless {
+    fall = found.circuit.links[0]
+    expect fewest_steps(downhill, fall.to, fall.from) == found.circuit.links.size - 1
+  }
+}
+
+// The sample stair, with a second and longer way along one of its level stretches.
+fn stair_with_a_detour() -> List<Piece> {
+  penrose_stair()
+    + Mason(:walkway).lay(:north_west, [walkway]).lay(:south_west, [walkway]).pieces[1..]
+}
+
+test "a level detour adds no loop to the list, and isn't taken" {
+  survey = Survey.of(stair_with_a_detour(), :front)
+  expect survey.endless.map(found => found.circuit.pieces().size) == [10]
+  expect survey.network.links.size == Survey.of(penrose_stair(), :front).network.links.size + 6
 }
