@@ -1,6 +1,6 @@
 import ../rules/old_town { old_town }
 import ../rules/piece { Piece }
-import ../rules/samples { honest_stream, penrose_stair }
+import ../rules/samples { four_mills, honest_stream, penrose_stair }
 
 fn print_of(pieces: [Piece], title: Str) -> Text {
   Print { id: "", title, town: Town.ready_made(pieces), palette: :sepia }.svg()
@@ -11,6 +11,7 @@ test "a print's caption counts what works in the town" {
     ">2 endless stairs · 1 endless stream · 1 turning wheel · 4 residents going downhill both ways<"
   )
   expect print_of(penrose_stair(), "Stair").contains(">1 endless stair<")
+  expect print_of(four_mills(), "Mills").contains(">1 endless stream · 1 turning wheel<")
   expect print_of(honest_stream(), "Ring").contains(">A town that is, regrettably, possible<")
 }
 

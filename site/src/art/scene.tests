@@ -1,5 +1,5 @@
 import ../rules/old_town { old_town }
-import ../rules/samples { Move, after_moves, honest_stream, mill_stream, penrose_stair }
+import ../rules/samples { Move, after_moves, four_mills, honest_stream, mill_stream, penrose_stair }
 import ./palette { Material }
 
 fn scene_of(pieces: [Piece]) -> Scene { Scene.of(Ledger.of(pieces)) }
@@ -54,6 +54,29 @@ test "a wheel moves only if its loop powers it" {
   (powered, idle) = (scene_of(mill_stream()), scene_of(honest_stream()))
   expect powered.figures(0.0) != powered.figures(0.1)
   expect idle.figures(0.0) == idle.figures(0.1)
+}
+
+// The wheels, by their positions among the pieces, that aren't drawn the same a moment later.
+fn moving_wheels(scene: Scene) -> List<Int> {
+  (before, after) = (scene.figures(0.0), scene.figures(0.1))
+  var moving = List<Int>()
+  for i, layer in scene.layers {
+    if before[i].filter(it => it.role is none) != after[i].filter(it => it.role is none) {
+      moving.push(layer.stop.piece)
+    }
+  }
+
+  moving.sorted()
+}
+
+test "a powered wheel doesn't set the idle ones going, and from aside they're all still" {
+  expect moving_wheels(scene_of(four_mills())) == [9]
+  expect moving_wheels(Scene.of(Ledger.of(four_mills(), viewpoint: :aside))).is_empty()
+}
+
+test "the wheels that move are those that the ledger counts" (moves: List<Move>) {
+  ledger = Ledger.of(after_moves(four_mills(), moves))
+  expect moving_wheels(Scene.of(ledger)) == ledger.survey.turning
 }
 
 // The positions of the pieces that are drawn with any of this material.

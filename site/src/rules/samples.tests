@@ -41,6 +41,17 @@ pub fn undecided_stream() -> List<Piece> {
     .lay(:south_east, [channel]).pieces
 }
 
+// Only the wheel at position 9 is powered. Those at 1, 18 and 20 are on an honest ring, on a branch
+// that leaves the powered stream, and on an undecided ring.
+pub fn four_mills() -> List<Piece> {
+  branch = Mason(:channel).lay(:south_west, [wheel]).pieces[1..]
+  moved(honest_stream(), -6, 6) + mill_stream() + branch + moved(undecided_stream(), 6, -6)
+}
+
+pub fn moved(pieces: [Piece], x: Int, y: Int) -> List<Piece> {
+  pieces.map(piece => Piece { ..piece, x: piece.x + x, y: piece.y + y })
+}
+
 // One thing that a player might do: build with this tool on some end, or take some piece away.
 pub type Move = build(end: u8, kind: Kind, slope: Slope) | build_again(end: u8) | erase(piece: u8)
 

@@ -1,7 +1,7 @@
 import test_tabs { BrowserTab, css, wait }
 import ../helpers { open_town, spot_of }
 import ../rules/piece { Piece }
-import ../rules/samples { honest_stream, mill_stream, penrose_stair }
+import ../rules/samples { four_mills, penrose_stair }
 
 with test_tabs
 
@@ -50,6 +50,31 @@ test "in the page itself, every walker comes after the piece under their feet, f
   }
 
   expect walked_on.size == pieces.size
+}
+
+// Which of the four mills' wheels the page draws differently a second from now.
+fn moving_wheels(tab: BrowserTab) -> List<Int> {
+  wheels = [1, 9, 18, 20]
+  before = wheels.map(wheel => spokes_of(tab, wheel))
+  wait(1s)
+  wheels.filter(wheel => not before.has(spokes_of(tab, wheel)))
+}
+
+fn spokes_of(tab: BrowserTab, wheel: Int) -> Text {
+  tab.attribute(css("[data-piece='{wheel}'] + [data-role=wheel] path:nth-child(3)"), "d")
+    else panic("a wheel comes straight after its piece")
+}
+
+test "in the page itself, only the powered wheel moves, and only from the front" {
+  tab = open_town(four_mills())
+  expect tab.texts(css(".ledger dd"))[0] == "1 of 4"
+  expect moving_wheels(tab) == [9]
+  tab.click("Step aside")
+  wait(2s)
+  expect moving_wheels(tab).is_empty()
+  tab.click("Step back")
+  wait(2s)
+  expect moving_wheels(tab) == [9]
 }
 
 test "zooming in and out can be put right by showing the whole town" {
