@@ -13,6 +13,10 @@ const coats: List<Material> = [:indigo, :copper, :ochre, :leaf, :rose]
 
 // The walker as they are at this time, and the layer to paint them on.
 pub fn walker(stroll: Stroll, lens: Lens, seconds: F64) -> (Figure, Int) {
+  spec now = stroll.position(seconds)
+  claim result.0.role == stroll.role and identical(result.0.origin, lens.project(now.1))
+  claim result.1 == now.0.layer
+
   (leg, place) = stroll.position(seconds)
   heading = if lens.project(leg.to).x < lens.project(leg.from).x { -1.0 } else { 1.0 }
   stride = if leg.from == leg.to { 0.4 } else { (seconds * 9.0 + stroll.head_start * tau).sin() }
@@ -70,6 +74,8 @@ const turns_a_second = 0.2
 
 // A wheel over a cascade that climbs toward `facing`, after turning for this long.
 pub fn wheel(center: Place, facing: Direction, lens: Lens, seconds: F64) -> Figure {
+  claim result.role is none
+
   var pen = Pen(lens, center + at(0.0, 0.0, wheel_radius + 0.2))
 
   // `near` is the side of the channel that's toward the eye.

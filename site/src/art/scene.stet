@@ -8,11 +8,18 @@ import ./figures { Figure, walker, wheel }
 import ./fittings { fit_out }
 import ./lens { Lens, Place }
 import ./pen { Shape, sort_key }
-import ./stroll { Stroll, strolls }
+import ./stroll { Stroll, stays_in_front, strolls }
 
 pub data Layer { stop: Stop, piece: Piece, is_turning: Bool, shapes: List<Shape> }
 
-pub data Scene { lens: Lens, layers: List<Layer>, strolls: List<Stroll> }
+pub type Scene {
+  pub readonly lens: Lens,
+  pub readonly layers: List<Layer>,
+  pub readonly strolls: List<Stroll>,
+}
+  claim every stroll in @strolls { stays_in_front(stops_of(@layers), stroll.legs) }
+
+spec fn stops_of(layers: [Layer]) -> [Stop] { layers.map(layer => layer.stop) }
 
 pub fn Scene.of(ledger: Ledger, lens: Lens = Lens {}) -> Scene {
   // Each layer shows its own piece, which turns just if the survey counts it as turning.
@@ -38,6 +45,16 @@ pub fn Scene.of(ledger: Ledger, lens: Lens = Lens {}) -> Scene {
 pub fn Scene.figures(self, seconds: F64) -> List<List<Figure>> {
   claim result.size == @layers.size
 
+  // Wherever a walker is drawn, it's in front of what they're using at that moment.
+  claim every i, drawn in result {
+    every figure in drawn {
+      figure.role is none or any stroll in @strolls { @shows(stroll, figure, i, seconds) }
+    }
+  }
+
+  // Nobody is left out.
+  claim result.sum(walkers_among) == @strolls.size
+
   // Each wheel is drawn on its own layer, and one that isn't turning stays as it was at the start.
   claim every i, layer in @layers {
     if layer.piece.kind == :wheel {
@@ -50,6 +67,8 @@ pub fn Scene.figures(self, seconds: F64) -> List<List<Figure>> {
 
   var figures = List.filled(@layers.size, List<Figure>())
   for i, layer in @layers {
+    invariant figures.sum(walkers_among) == 0
+
     if layer.piece.kind != :wheel { continue }
     center = Place.of(layer.piece.center(:lower))
     figures[i].push(
@@ -58,9 +77,23 @@ pub fn Scene.figures(self, seconds: F64) -> List<List<Figure>> {
   }
 
   walkers = @strolls.map(stroll => walker(stroll, @lens, seconds))
-  for (figure, layer) in walkers.sorted_by(((it, _)) => sort_key(it.origin.y)) {
+  for done, (figure, layer) in walkers.sorted_by(((it, _)) => sort_key(it.origin.y)) {
+    invariant figures.sum(walkers_among) == done
+
     figures[layer].push(figure)
   }
 
   figures
+}
+
+// The figure stands where this stroll has got to, and its layer is in front of their footing there.
+spec fn Scene.shows(self, stroll: Stroll, figure: Figure, layer: Int, seconds: F64) -> Bool {
+  (leg, place) = stroll.position(seconds)
+  figure.role == stroll.role
+    and identical(figure.origin, @lens.project(place))
+    and painting.is_in_front(stops_of(@layers), layer, leg.footing)
+}
+
+spec fn walkers_among(figures: List<Figure>) -> Int {
+  figures.count(figure => figure.role is not none)
 }

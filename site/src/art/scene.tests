@@ -1,4 +1,6 @@
+import ../rules/network { Viewpoint }
 import ../rules/old_town { old_town }
+import ../rules/request { Request }
 import ../rules/samples { Move, after_moves, four_mills, honest_stream, mill_stream, penrose_stair }
 import ./palette { Material }
 
@@ -19,6 +21,40 @@ test "a walker is on some piece, and is painted after all of it" (moves: List<Mo
     (leg, place) = stroll.position(F64(tenths) / 10.0)
     later = scene.layers[leg.layer + 1..]
     expect pieces.any(piece => is_on(piece, place) and not later.any(it => it.piece == piece))
+  }
+}
+
+// The proofs take each leg's footing on trust, so this checks it by where the pieces are.
+fn check_footings(ledger: Ledger) {
+  for stroll in Scene.of(ledger).strolls {
+    for leg in stroll.legs {
+      (on, beside) = (ledger.pieces[leg.footing.on], ledger.pieces[leg.footing.beside])
+      expect is_on(on, leg.from) and is_on(on, leg.to)
+
+      // Whoever reaches a join has a foot on the piece across it.
+      for side in on.sides() {
+        end = on.end(side)
+        if Place.of(end.point) == leg.from or Place.of(end.point) == leg.to {
+          expect beside.sides().any(other => beside.end(other).meets(end))
+        }
+      }
+    }
+  }
+}
+
+test "every leg of every walk is on the pieces of its footing, in each request's plan" {
+  check_footings(Ledger.of(each(Request.all).plan(), viewpoint: each(Viewpoint.all)))
+}
+
+test "so it is in generated towns, from either side" (moves: List<Move>, viewpoint: Viewpoint) {
+  check_footings(Ledger.of(after_moves(old_town(), moves), viewpoint: viewpoint))
+}
+
+test "a walker is always between the ends of their leg" (tenths: u32) {
+  for stroll in scene_of(Request.belfries.plan()).strolls {
+    (leg, place) = stroll.position(F64(tenths) / 10.0)
+    detour = (place - leg.from).length() + (leg.to - place).length() - (leg.to - leg.from).length()
+    expect detour < 0.001
   }
 }
 

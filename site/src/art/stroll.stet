@@ -1,7 +1,7 @@
 // Where each walker is at any moment. Nobody has any state, since a walk repeats forever.
-import ../rules/errand { Errand }
+import ../rules/errand { Errand, is_merry }
 import ../rules/network { Link, Stop }
-import ../rules/painting { Footing, layer_under }
+import ../rules/painting { Footing, is_in_front, layer_under }
 import ../rules/piece { Piece, Side }
 import ../rules/survey { Survey, medium_of }
 import ./buildings { bridge_height }
@@ -13,10 +13,14 @@ import ./towers { ladder_along }
 pub type Role = pilgrim | resident | merry
 
 // A straight stretch, or a rest if it ends where it starts. `layer` is the one to paint it on.
-pub data Leg { from: Place, to: Place, seconds: F64, layer: Int }
+pub data Leg { from: Place, to: Place, seconds: F64, footing: Footing, layer: Int }
 
 // `home` is the piece that it starts from, and `head_start` is a fraction of one round.
 pub data Stroll { role: Role, home: Int, legs: List<Leg>, head_start: F64 = 0.0 }
+
+pub spec fn stays_in_front(painted: [Stop], legs: [Leg]) -> Bool {
+  every it in legs { is_in_front(painted, it.layer, it.footing) }
+}
 
 const pilgrims_per_loop = 3
 const rest_seconds = 1.6
@@ -27,6 +31,8 @@ pub fn strolls(
   survey: Survey,
   errands: [Errand],
 ) -> List<Stroll> {
+  claim every stroll in result { stays_in_front(painted, stroll.legs) }
+
   var found = List<Stroll>()
   for endless in survey.endless {
     if medium_of(pieces, endless.circuit) != :path { continue }
@@ -51,6 +57,9 @@ pub fn strolls(
 }
 
 fn resident(pieces: [Piece], painted: [Stop], home: Int, errand: read Errand?) -> Stroll {
+  claim stays_in_front(painted, result.legs)
+  claim (result.role == :merry) == (errand is some(walked) and is_merry(walked))
+
   var legs: List<Leg> = [rest_at(pieces, painted, home)]
   outing = errand else return Stroll { role: :resident, home, legs }
   for link in outing.there { legs += legs_of(pieces, painted, link) }
@@ -61,30 +70,47 @@ fn resident(pieces: [Piece], painted: [Stop], home: Int, errand: read Errand?) -
 
 fn rest_at(pieces: [Piece], painted: [Stop], house: Int) -> Leg {
   place = standing_place(pieces, Stop { piece: house, deck: :lower })
-  layer = layer_under(painted, Footing { on: house, beside: house })
-  Leg { from: place, to: place, seconds: rest_seconds, layer }
+  footing = Footing { on: house, beside: house }
+  Leg {
+    from: place,
+    to: place,
+    seconds: rest_seconds,
+    footing,
+    layer: layer_under(painted, footing),
+  }
 }
 
 // A join takes two legs, one on each piece, since the pieces may be far apart in depth.
 fn legs_of(pieces: [Piece], painted: [Stop], link: Link) -> List<Leg> {
-  layer = layer_under(painted, Footing { on: link.from.piece, beside: link.to.piece })
+  claim stays_in_front(painted, result)
+
+  leaving = Footing { on: link.from.piece, beside: link.to.piece }
+  layer = layer_under(painted, leaving)
   (from, to) = (standing_place(pieces, link.from), standing_place(pieces, link.to))
   if link.facing is some(facing) {
     way_out = pieces[link.from.piece].end(Side { deck: link.from.deck, facing })
     way_in = pieces[link.to.piece].end(Side { deck: link.to.deck, facing: facing.opposite() })
-    return [leg(from, Place.of(way_out.point), layer), leg(Place.of(way_in.point), to, layer)]
+    arriving = Footing { on: leaving.beside, beside: leaving.on }
+    return [
+      leg(from, Place.of(way_out.point), leaving, layer),
+      leg(Place.of(way_in.point), to, arriving, layer),
+    ]
   }
 
   // Both decks of a stair stand at its middle, so only a tower has anything left to climb.
   if pieces[link.from.piece].kind != :tower { return [] }
   to_ladder = at(ladder_along, 0.5, 0.0)
   (first_rung, last_rung) = (from + to_ladder, to + to_ladder)
-  [leg(from, first_rung, layer), leg(first_rung, last_rung, layer), leg(last_rung, to, layer)]
+  [
+    leg(from, first_rung, leaving, layer),
+    leg(first_rung, last_rung, leaving, layer),
+    leg(last_rung, to, leaving, layer),
+  ]
 }
 
-fn leg(from: Place, to: Place, layer: Int) -> Leg {
+fn leg(from: Place, to: Place, footing: Footing, layer: Int) -> Leg {
   cells_a_second = if to.z > from.z { 0.6 } else if to.z < from.z { 1.2 } else { 0.9 }
-  Leg { from, to, seconds: (to - from).length() / cells_a_second, layer }
+  Leg { from, to, seconds: (to - from).length() / cells_a_second, footing, layer }
 }
 
 // Where someone stands who is on this deck.
@@ -103,6 +129,8 @@ pub fn standing_place(pieces: [Piece], stop: Stop) -> Place {
 
 // The leg that the walker is on at this time, and how far they've got along it.
 pub fn Stroll.position(self, seconds: F64) -> (Leg, Place) {
+  claim any it in @legs { identical(it, result.0) }
+
   round = @legs.sum(it => it.seconds)
   laps = seconds / round + @head_start
   var left = (laps - laps.floor()) * round

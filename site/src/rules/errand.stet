@@ -112,7 +112,9 @@ proof fn drops_unless_level(network: Network, route: [Link], from: Int, to: Int)
   route_reaches(network, route, doorstep(from), doorstep(to), :level)
 }
 
-pub spec fn is_merry(errand: Errand) -> Bool { is_downhill(errand.there) and is_downhill(errand.back) }
+pub spec fn is_merry(errand: Errand) -> Bool {
+  is_downhill(errand.there) and is_downhill(errand.back)
+}
 
 spec fn can_visit(pieces: [Piece], network: Network, home: Int) -> Bool {
   any host in 0..pieces.size {

@@ -9,6 +9,9 @@ import ./piece { Piece }
 // from its foot, since what's in front of the one may be behind the other.
 pub fn layers(pieces: [Piece], viewpoint: Viewpoint) -> List<Stop> {
   claim every index in 0..pieces.size { result.has(Stop { piece: index, deck: :lower }) }
+  claim every index, piece in pieces {
+    if piece.kind.form == :shaft { result.has(Stop { piece: index, deck: :upper }) }
+  }
 
   var found = List<Stop>()
   for index, piece in pieces {
@@ -29,13 +32,17 @@ fn nearness(piece: Piece, stop: Stop, viewpoint: Viewpoint) -> (Int, Int, Int) {
 // The pieces that a walker is using: the one underfoot, and the one across the nearest join.
 pub data Footing { on: Int, beside: Int }
 
-// The layer that a walker is painted on top of. No later layer has any of what they're using.
-pub fn layer_under(painted: [Stop], footing: Footing) -> Int {
-  claim 0 <= result < painted.size
-  claim painted[result].piece == footing.on or painted[result].piece == footing.beside
-  claim every later in result + 1..painted.size {
+// Whatever is painted on top of this layer is in front of all of both pieces.
+pub spec fn is_in_front(painted: [Stop], layer: Int, footing: Footing) -> Bool {
+  0 <= layer < painted.size and every later in layer + 1..painted.size {
     painted[later].piece != footing.on and painted[later].piece != footing.beside
   }
+}
+
+// The layer that a walker is painted on top of. No later layer has any of what they're using.
+pub fn layer_under(painted: [Stop], footing: Footing) -> Int {
+  claim is_in_front(painted, result, footing)
+  claim painted[result].piece == footing.on or painted[result].piece == footing.beside
 
   painted.find_last_where(layer => layer.piece == footing.on or layer.piece == footing.beside)
     else panic("every piece has a layer")
