@@ -1,6 +1,7 @@
 import ../rules/old_town { old_town }
 import ../rules/piece { Piece }
-import ../rules/samples { four_mills, honest_stream, penrose_stair }
+import ../rules/request { Request }
+import ../rules/samples { Move, after_moves, four_mills, honest_stream, penrose_stair }
 
 fn print_of(pieces: [Piece], title: Str) -> Text {
   Print { id: "", title, town: Town.ready_made(pieces), palette: :sepia }.svg()
@@ -19,6 +20,48 @@ test "a print has every piece and every walker" {
   svg = print_of(penrose_stair(), "Stair")
   expect svg.split_text("<g>").list().size - 1 == 10
   expect svg.split_text("<g transform").list().size - 1 == 3
+}
+
+// One <g> of the town in a print. Only a figure's is moved to an origin.
+data Group { origin: Text?, paths: List<Text> }
+
+fn groups_in(svg: Str) -> List<Group> {
+  svg.replace("'", "\"").split_text("<g").list()[1..].filter(it => it.contains("<path")).map(it => {
+    group = it.cut_text("</g>").0
+    Group {
+      origin: group.strip_prefix(` transform="translate(`).map(rest => rest.cut(')').0),
+      paths: group.split_text(` d="`).list()[1..].map(rest => rest.cut('"').0),
+    }
+  })
+}
+
+// The scene's claims put its figures on the right layers, so the file has to keep to its order.
+fn check_order(pieces: [Piece]) {
+  scene = Scene.of(Ledger.of(pieces))
+  var expected = List<Group>()
+  for i, figures in scene.figures(posed_at) {
+    expected.push(Group { origin: none, paths: scene.layers[i].shapes.map(it => it.path) })
+    for figure in figures {
+      expected.push(Group { origin: figure.origin.text(), paths: figure.shapes.map(it => it.path) })
+    }
+  }
+
+  expect groups_in(print_of(pieces, "Town")) == expected
+}
+
+test "a print has each layer and then its figures, just as the scene does" {
+  for pieces in [old_town(), four_mills()] + Request.all.map(request => request.plan()) {
+    check_order(pieces)
+  }
+}
+
+test "so does a print of a generated town" (moves: List<Move>) {
+  check_order(after_moves(penrose_stair(), moves))
+}
+
+test "in a print of one house, the resident is painted last" {
+  groups = groups_in(print_of([Piece { kind: :house, x: 0, y: 0, z: 0 }], "Home"))
+  expect groups.map(group => group.origin) == [none, some("0.0 15.4")]
 }
 
 test "a title can't put markup in the file" {

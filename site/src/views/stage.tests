@@ -1,13 +1,20 @@
 import test_tabs { BrowserTab, css, wait }
-import ../helpers { open_town, spot_of }
+import ../art/lens { Dot, Lens, Place }
+import ../art/scene { Scene }
+import ../art/stroll { Leg }
+import ../helpers { open_town, press_all, spot_of }
+import ../rules/ledger { Ledger }
+import ../rules/old_town { old_town }
 import ../rules/piece { Piece }
 import ../rules/samples { four_mills, penrose_stair }
 
 with test_tabs
 
+const on_stage = "#picture > g:first-child"
+
 // The attribute of what's painted in this turn, counting from one.
 fn painted(tab: BrowserTab, turn: Int, name: Str) -> Text? {
-  tab.attribute(css("#picture > g:first-child > :nth-child({turn})"), name)
+  tab.attribute(css("{on_stage} > :nth-child({turn})"), name)
 }
 
 fn feet_of(transform: Str) -> (F64, F64) {
@@ -50,6 +57,71 @@ test "in the page itself, every walker comes after the piece under their feet, f
   }
 
   expect walked_on.size == pieces.size
+}
+
+fn passes_through(leg: Leg, lens: Lens, dot: Dot) -> Bool {
+  (from, to) = (lens.project(leg.from), lens.project(leg.to))
+  from.distance_to(dot) + dot.distance_to(to) - from.distance_to(to) < 0.2
+}
+
+// Reads a picture from the front to the back. Each walker has to be on one of the scene's legs,
+// with no part of that leg's pieces in front of them.
+fn check_walkers(tab: BrowserTab, picture: Str, scene: Scene) {
+  legs = scene.strolls.flat_map(stroll => stroll.legs)
+  var in_front = Set<Text>(), walkers = 0
+  for turn in reverse 1..=tab.count(css("{picture} > *")) {
+    child = css("{picture} > :nth-child({turn})")
+    if tab.attribute(child, "data-piece") is some(piece) {
+      in_front.add(piece)
+    } else if tab.attribute(child, "data-role") != "wheel" {
+      (x, y) = feet_of(tab.attribute(child, "transform") else panic("a figure has a place"))
+      expect legs.any(leg => {
+        passes_through(leg, scene.lens, Dot { x, y })
+          and not in_front.has("{leg.footing.on}")
+          and not in_front.has("{leg.footing.beside}")
+      })
+
+      walkers += 1
+    }
+  }
+
+  expect walkers == scene.strolls.size
+}
+
+test "walkers stay in front on towers and bridges, and after pieces are erased and put back" {
+  set_time_limit(2m)
+  pieces = old_town()
+  tab = open_town(pieces)
+  for _ in 0..4 {
+    check_walkers(tab, on_stage, Scene.of(Ledger.of(pieces)))
+    wait(2s)
+  }
+
+  // This erases the first piece, so that all the others are renumbered.
+  press_all(tab, ". delete")
+  check_walkers(tab, on_stage, Scene.of(Ledger.of(pieces[1..])))
+  tab.click("Undo")
+  check_walkers(tab, on_stage, Scene.of(Ledger.of(pieces)))
+}
+
+test "walkers stay in front from aside, where the layers are in another order" {
+  set_time_limit(2m)
+  pieces = old_town()
+  var total = Place {}
+  for piece in pieces { total += Place.of(piece.center(:lower)) }
+  lens = Lens { turn: 0.38, pivot: total / F64(pieces.size) }
+  tab = open_town(pieces)
+  tab.click("Step aside")
+  for _ in 0..3 {
+    wait(2s)
+    check_walkers(tab, on_stage, Scene.of(Ledger.of(pieces, viewpoint: :aside), lens: lens))
+  }
+}
+
+test "walkers are in front in a print's preview" {
+  tab = open_town(old_town())
+  tab.click("Make a print")
+  check_walkers(tab, ".plate > svg > g", Scene.of(Ledger.of(old_town())))
 }
 
 // Which of the four mills' wheels the page draws differently a second from now.
