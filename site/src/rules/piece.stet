@@ -141,11 +141,27 @@ pub fn Piece.footprint(self) -> List<Spot> {
   lifts.map(lift => Point { ..base, z: base.z + lift }.spot())
 }
 
-// Two pieces may overlap a little on the screen, as a stair does the walkway beside it. Any more
-// than a third of a cell, and one would hide the other.
+// Two footprints may overlap on the screen by up to a third of a cell, as a stair's does the
+// walkway's beside it. Roofs, walls, wheels and arches reach further, and may hide another piece.
 pub fn Piece.crowds(self, other: Piece) -> Bool {
+  claim result == any mine in 0..=top_storey(self) {
+    any theirs in 0..=top_storey(other) {
+      up = middle_height(self, mine) - middle_height(other, theirs)
+      (6 * (@x - other.x) - up).abs() < 4 and (6 * (@y - other.y) - up).abs() < 4
+    }
+  }
+
   theirs = other.footprint()
   @footprint().any(a => theirs.any(b => (a.u - b.u).abs() < 4 and (a.v - b.v).abs() < 4))
+}
+
+spec fn top_storey(piece: Piece) -> Int {
+  if piece.kind is :tower | :waterfall { piece.storeys } else { 0 }
+}
+
+// In sixths of a cell. A ramp's middle is halfway up it.
+spec fn middle_height(piece: Piece, storey: Int) -> Int {
+  2 * piece.z + 6 * storey + if piece.kind is :stair | :cascade | :wheel { 1 } else { 0 }
 }
 
 // The deck that someone ends up on, who comes in from this end and goes through the piece.

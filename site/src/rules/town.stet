@@ -1,6 +1,6 @@
 // A town is its pieces. Everything else about it is worked out from them.
 import json { Json }
-import ./piece { Piece }
+import ./piece { Deck, Piece, Side }
 
 // This keeps the picture quick to draw.
 pub const max_pieces = 250
@@ -36,6 +36,8 @@ pub fn Town.ready_made(plan: [Piece]) -> Town {
 }
 
 pub fn Town.has_room_for(self, piece: Piece) -> Bool {
+  claim result == every other in @pieces { not piece.crowds(other) }
+
   not @pieces.any(other => piece.crowds(other))
 }
 
@@ -58,4 +60,31 @@ pub fn Town.remove(edit self, index: Int) {
 
   if @pieces[index].is_given { fail Refusal.given }
   _ = @pieces.remove(index)
+}
+
+// No deck is straight behind a deck of another piece.
+pub proof fn decks_never_coincide(town: Town, a: Int, a_deck: Deck, b: Int, b_deck: Deck) {
+  require 0 <= a < town.pieces.size and 0 <= b < town.pieces.size and a != b
+  claim town.pieces[a].center(a_deck).spot() != town.pieces[b].center(b_deck).spot()
+}
+
+// An end is never joined to two others.
+pub proof fn joins_never_fork(
+  town: Town,
+  from: Piece,
+  side: Side,
+  a: Int,
+  a_side: Side,
+  b: Int,
+  b_side: Side,
+) {
+  require 0 <= a < town.pieces.size and town.pieces[a].sides().has(a_side)
+  require 0 <= b < town.pieces.size and town.pieces[b].sides().has(b_side)
+
+  spec end = from.end(side)
+  claim if end.meets(town.pieces[a].end(a_side)) and end.meets(town.pieces[b].end(b_side)) {
+    a == b and a_side == b_side
+  }
+
+  if a != b { decks_never_coincide(town, a, a_side.deck, b, b_side.deck) }
 }

@@ -15,6 +15,24 @@ test "a tower takes up the screen from its foot to its top" {
   expect town.has_room_for(walkway(-5, -5, 0)) and town.has_room_for(walkway(1, 1, 0))
 }
 
+test "two decks may overlap by a third of a cell, and no more" {
+  town = Town.of([walkway(0, 0, 0)])
+  expect town.has_room_for(walkway(0, 0, 2)) and town.has_room_for(walkway(0, 0, -2))
+  expect not town.has_room_for(walkway(0, 0, -1))
+
+  // A stair's middle is half a flight above its foot.
+  expect not town.has_room_for(Piece { kind: :stair, x: 0, y: 0, z: 1 })
+  expect not town.has_room_for(Piece { kind: :stair, x: 0, y: 0, z: -2 })
+  expect town.has_room_for(Piece { kind: :stair, x: 0, y: 0, z: 2 })
+  expect town.has_room_for(Piece { kind: :stair, x: 0, y: 0, z: -3 })
+}
+
+test "a cottage or a tower's roof takes up no room, though it may hide the deck behind it" {
+  expect Town.of([walkway(0, 0, 0), Piece { kind: :house, x: 1, y: 1, z: 0 }]) succeeds
+  towers = [(4, 0), (9, 5)].map(((x, y)) => Piece { kind: :tower, x, y, z: 0, storeys: 4 })
+  expect Town.of(towers) succeeds
+}
+
 test "a given piece stays, and any other can be taken away" {
   kept = Piece { ..walkway(0, 0, 0), is_given: true }
   var town = Town.of([kept, walkway(1, 0, 0), walkway(2, 0, 0)])
