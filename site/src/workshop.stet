@@ -25,6 +25,11 @@ pub live town = if career.open_request is some(request) {
   @own_town.value
 }
 
+// Whatever is done on the page, a request's town keeps the pieces that it came with.
+tested claim if career.open_request is some(request) {
+  @town.pieces.filter(piece => piece.is_given) == request.given()
+}
+
 pub live ledger = Ledger.of(@town.pieces)
 pub live scene = Scene.of(@ledger)
 pub live loose = loose_ends(@town.pieces, @ledger.survey.network)

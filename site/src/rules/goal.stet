@@ -27,6 +27,8 @@ pub fn Goal.text(self) -> Text {
 }
 
 pub fn Goal.is_met(self, ledger: Ledger) -> Bool {
+  claim if result and @needs_wonder() { ledger.has_wonder() }
+
   match self {
     :endless_stair(flights) => ledger.loops(:path).any(found => found.gain >= flights)
     :endless_stream(flights) => ledger.loops(:water).any(found => found.gain >= flights)
@@ -38,6 +40,14 @@ pub fn Goal.is_met(self, ledger: Ledger) -> Bool {
     :knot => ledger.loops(:path).any(stair => {
       ledger.loops(:water).any(stream => shared_bridges(ledger, stair.circuit, stream.circuit) >= 2)
     })
+  }
+}
+
+pub spec fn Goal.needs_wonder(self) -> Bool {
+  match self {
+    :no_stairs => false
+    :merry_residents(count) => count > 0
+    else => true
   }
 }
 

@@ -13,9 +13,9 @@ pub fn Ledger.of(pieces: [Piece], viewpoint: Viewpoint = :front) -> Ledger {
   claim identical(result.survey, Survey.of(pieces, viewpoint))
   claim result.errands == errands(pieces, result.survey.network)
 
-  // Nobody walks downhill both ways in a town that could really be built.
+  // Nothing impossible is found in a town that could really be built.
   claim if viewpoint == :aside or is_honest(pieces, result.survey.network.links) {
-    every errand in result.errands { not is_merry(errand) }
+    not result.has_wonder()
   }
 
   survey = Survey.of(pieces, viewpoint)
@@ -30,6 +30,11 @@ pub fn Ledger.of(pieces: [Piece], viewpoint: Viewpoint = :front) -> Ledger {
   }
 
   Ledger { pieces, viewpoint, errands: outings, survey }
+}
+
+// The town has an endless loop, or a resident who walks downhill both ways.
+pub spec fn Ledger.has_wonder(self) -> Bool {
+  @survey.endless.size > 0 or any errand in @errands { is_merry(errand) }
 }
 
 pub fn Ledger.count(self, kind: Kind) -> Int { @pieces.count(piece => piece.kind == kind) }

@@ -90,6 +90,13 @@ pub fn Request.plan(self) -> List<Piece> {
 
 pub fn Request.given(self) -> List<Piece> { @plan().filter(piece => piece.is_given) }
 
-pub fn Request.is_met(self, ledger: Ledger) -> Bool { @goals().all(goal => goal.is_met(ledger)) }
+pub fn Request.is_met(self, ledger: Ledger) -> Bool {
+  claim result == every goal in @goals() { goal.is_met(ledger) }
+
+  // Every request calls for something impossible.
+  claim if result { ledger.has_wonder() }
+
+  @goals().all(goal => goal.is_met(ledger))
+}
 
 pub fn Request.next(self) -> Request? { Request.all.get(Int(self) + 1) }
