@@ -69,7 +69,10 @@ pub fn back_to_front(solids: [Block]) -> List<Block> {
   solids.sorted_by(solid => sort_key(solid.from.x + solid.to.x + solid.from.y + solid.to.y))
 }
 
-pub fn sort_key(number: F64) -> Int { (number * 1000.0).to_int_clamped(-1_000_000, 1_000_000) }
+// The farthest piece is drawn less than a million from the middle of the picture.
+const max_sort_key = 1_000_000_000
+
+pub fn sort_key(number: F64) -> Int { (number * 1000.0).to_int_clamped(-max_sort_key, max_sort_key) }
 
 // The two walls of a building that can be seen.
 pub table Wall | face: Face {

@@ -1,7 +1,9 @@
 import ../rules/network { Viewpoint }
 import ../rules/old_town { old_town }
 import ../rules/request { Request }
-import ../rules/samples { Move, after_moves, four_mills, honest_stream, mill_stream, penrose_stair }
+import ../rules/samples {
+  Move, after_moves, four_mills, honest_stream, mill_stream, moved, penrose_stair,
+}
 import ./palette { Material }
 
 fn scene_of(pieces: [Piece]) -> Scene { Scene.of(Ledger.of(pieces)) }
@@ -55,6 +57,17 @@ test "a walker is always between the ends of their leg" (tenths: u32) {
     (leg, place) = stroll.position(F64(tenths) / 10.0)
     detour = (place - leg.from).length() + (leg.to - place).length() - (leg.to - leg.from).length()
     expect detour < 0.001
+  }
+}
+
+test "of two walkers on a layer, the nearer is in front, however far out the town is built" {
+  offset = each(0, 40, -40, 9000)
+  scene = scene_of(moved(old_town(), offset, offset))
+  for half_seconds in 0..40 {
+    for figures in scene.figures(F64(half_seconds) / 2.0) {
+      feet = figures.filter(it => it.role is not none).map(it => it.origin.y)
+      for i in 1..feet.size { expect feet[i - 1] < feet[i] + 0.01 }
+    }
   }
 }
 
