@@ -95,6 +95,37 @@ test "pilgrims only climb, and merry residents only descend" {
   }
 }
 
+test "each endless stair has three pilgrims, each house has a resident, and nobody wades" {
+  for pieces in [old_town(), four_mills()] + Request.all.map(request => request.plan()) {
+    ledger = Ledger.of(pieces)
+    walks = Scene.of(ledger).strolls
+    expect walks.count(it => it.role == :pilgrim) == 3 * ledger.loops(:path).size
+    expect walks.count(it => it.role != :pilgrim) == ledger.count(:house)
+    expect walks.count(it => it.role == :merry) == ledger.merry_residents()
+    for leg in walks.flat_map(it => it.legs) {
+      expect pieces[leg.footing.on].kind is :walkway | :stair | :tower | :house | :bridge
+    }
+  }
+}
+
+test "the figures of a moment are in front of the pieces that they stand on" (
+  tenths: u16,
+  viewpoint: Viewpoint,
+) {
+  seconds = F64(tenths) / 10.0
+  pieces = old_town()
+  scene = Scene.of(Ledger.of(pieces, viewpoint: viewpoint))
+  places = scene.strolls.map(stroll => stroll.position(seconds).1)
+  for i, figures in scene.figures(seconds) {
+    uncovered = pieces.filter(piece => not scene.layers[i + 1..].any(it => it.piece == piece))
+    for figure in figures.filter(it => it.role is not none) {
+      expect places.any(place => {
+        scene.lens.project(place) == figure.origin and uncovered.any(piece => is_on(piece, place))
+      })
+    }
+  }
+}
+
 fn is_at_bridge(place: Place) -> Bool {
   old_town().any(it => it.kind == :bridge and is_on(it, place))
 }
@@ -140,6 +171,7 @@ test "the carpet and the running water are on the loop, and not on a branch" {
     == whole_loop
   expect pieces_with(mill_stream() + [Piece { kind: :channel, x: 0, y: 1, z: 0 }], :water)
     == whole_loop
+  expect pieces_with(four_mills(), :water) == whole_loop.map(index => index + honest_stream().size)
   expect pieces_with(penrose_stair()[1..], :carpet).is_empty()
   expect pieces_with(honest_stream(), :water).is_empty()
 }
