@@ -72,7 +72,9 @@ pub fn back_to_front(solids: [Block]) -> List<Block> {
 // The farthest piece is drawn less than a million from the middle of the picture.
 const max_sort_key = 1_000_000_000
 
-pub fn sort_key(number: F64) -> Int { (number * 1000.0).to_int_clamped(-max_sort_key, max_sort_key) }
+pub fn sort_key(number: F64) -> Int {
+  (number * 1000.0).to_int_clamped(-max_sort_key, max_sort_key)
+}
 
 // The two walls of a building that can be seen.
 pub table Wall | face: Face {

@@ -1,9 +1,7 @@
 // Each house's resident walks to a neighbor's and back, and would rather not climb.
 import ./network { Link, Network, Stop }
 import ./piece { Piece }
-import ./route {
-  Manner, can_reach, find_route, is_route, level_both_ways, reachable, route_reaches,
-}
+import ./route { Manner, can_reach, find_route, is_route, level_both_ways, reachable }
 
 // `home` and `host` are the positions of two houses among the town's pieces.
 pub data Errand { home: Int, host: Int, there: List<Link>, back: List<Link> }
@@ -108,8 +106,6 @@ fn errand_from(
 proof fn drops_unless_level(network: Network, route: [Link], from: Int, to: Int) {
   require is_route(network, route, doorstep(from), doorstep(to), :never_climbing)
   claim is_downhill(route) or has_way(network, from, to, :level)
-
-  route_reaches(network, route, doorstep(from), doorstep(to), :level)
 }
 
 pub spec fn is_merry(errand: Errand) -> Bool {

@@ -43,18 +43,8 @@ pub spec fn can_reach(network: Network, start: Stop, goal: Stop, manner: Manner)
   any way: Way { is_route(network, way.links, start, goal, manner) }
 }
 
-pub proof fn route_reaches(
-  network: Network,
-  route: [Link],
-  start: Stop,
-  goal: Stop,
-  manner: Manner,
-) {
+proof fn route_reaches(network: Network, route: [Link], start: Stop, goal: Stop, manner: Manner) {
   claim if is_route(network, route, start, goal, manner) { can_reach(network, start, goal, manner) }
-
-  prove if is_route(network, route, start, goal, manner) {
-    is_route(network, Way { links: route }.links, start, goal, manner)
-  }
 }
 
 proof fn one_step_on(network: Network, start: Stop, link: Link, manner: Manner) {
@@ -75,9 +65,7 @@ proof fn one_step_on(network: Network, start: Stop, link: Link, manner: Manner) 
 proof fn retraced(network: Network, route: [Link], start: Stop, goal: Stop) {
   claim if is_route(network, route, start, goal, :level) { can_reach(network, goal, start, :level) }
 
-  if route.is_empty() {
-    route_reaches(network, route, goal, start, :level)
-  } else if is_route(network, route, start, goal, :level) {
+  if not route.is_empty() and is_route(network, route, start, goal, :level) {
     retraced(network, route[1..], route[0].to, goal)
     one_step_on(network, goal, route[0].reversed(), :level)
   }
