@@ -20,21 +20,30 @@ Towns, progress and prints are kept in the browser's own storage.
 
 ## The rules, and how each is checked
 
-The proofs are about calls that return. None of them covers the drawing or the page's handlers.
+The proofs are about calls that return, so it's only tested that nothing panics. They reach as far as the *scene*, which is the list of layers and figures to paint. None covers the shapes themselves, the SVG of the page or of a print, or the page's handlers.
 
 **Ends join only when their grid positions and directions match exactly on the screen.**
-- Proved: two ends meet just when one is straight behind the other, they face each other, and both carry a path or both carry water. Seen from the front, the town has a join for every two ends that meet, and for no others.
-- Only tested: where each piece's ends are, and that a point is drawn where the grid says.
+- Proved: which ends each kind of piece has, and where they are. Two ends meet just when one is straight behind the other, they face each other, and both carry a path or both carry water. Seen from the front, the town has a join for every two ends that meet, and for no others. From aside, it keeps just those that really touch. Every join works both ways, and no end of a town joins two others.
+- Only tested: that each end is drawn where the grid says, and that a walkway or a channel has a wall just where it joins nothing.
 
 **A loop powers a wheel only if its rises and falls fail to sum to zero.**
-- Proved: a wheel is counted as turning only if a closed loop of joined pieces falls through it, never rises, and so doesn't sum to zero. Every wheel on such a loop is counted. A town whose joins are all really level has no such loop.
-- Only tested: that the picture moves just those wheels, and the right way round, and that a loop never visits a deck twice. Which wheels turn is also compared with a plain flood fill, on generated towns.
+- Proved: a wheel is counted as turning only if a closed loop of joined pieces falls through it, never rises, and so doesn't sum to zero. Every wheel on such a loop is counted, once. There's no such loop from aside, or in a town whose joins are all really level. The scene draws each counted wheel as it is at that moment, and every other wheel as it was at the start.
+- Only tested: that a counted wheel's drawing does go round, and the right way, and that the page shows this, in a town with one powered wheel and three idle ones. So is where the water is drawn running, and that each listed endless loop is a shortest one and never visits a deck twice. Which wheels turn is also compared with a plain flood fill, on generated towns.
 
 **Walkers are always drawn in front of the surface they are using.**
-- Proved: given the pieces that a walker is using, the layer chosen for them comes after every other layer of those pieces.
-- Only tested: that those are the pieces under the walker's feet, on generated towns, and that the page's SVG is in that order, over a lap of one stair.
+- Each stretch of a walk names two pieces: the one underfoot, and the one across the nearest join.
+- Proved: at every moment, from the front or from aside, the scene has one figure for each walk. Each figure stands where a walk has got to, and comes after every layer of the two pieces that are named there.
+- Only tested: that those really are the pieces under the walker's feet, on every request's plan and on generated towns. So is the order of the SVG, which is read back from downloaded prints, from a print's preview, and from the stage, also after an edit and from aside.
 
-It's also proved that a resident's walk follows the town's joins from door to door, that erasing refuses a piece that came with a request, and that no piece is built where it would crowd an earlier one. What counts as crowding is only tested. So are the choice of whom to visit, the ledger's figures, the requests, the prints, undo and saving. A test shows that each request's sketch fulfills it.
+**Residents get downhill walks in both directions.**
+- Proved: a resident is counted just when neither way has a step that climbs, and each has one that drops. Everyone is counted who has another house that needs no climb either way and can't be reached on the level. Nobody is counted twice, or from aside, or in a town whose joins are all really level. Every resident who can get to another house has a route there and back, along the town's joins from door to door.
+- Only tested: that the host is the nearest such house and the way is a shortest one, against a slow count of steps on generated towns. So is that each house has its walker, who keeps to that route, and that pilgrims climb.
+
+**Requests call for impossible arrangements.**
+- Proved: a request is met just when all its goals are, and never without an endless loop or a resident who walks downhill both ways. Erasing refuses a piece that came with a request.
+- Only tested: what each goal asks for, and that each request's sketch fulfills it. After every event of every page test, a `tested claim` checks that an open request's town still has its given pieces.
+
+It's also proved that a piece is refused just when the town is full or it would crowd another, as that's defined below, and that no deck is straight behind another piece's deck. A saved town is checked for its size and for crowding at run time, as it's read. The ledger's wording, the prints, undo and saving are only tested.
 
 ## Where the brief was silent
 
@@ -42,15 +51,18 @@ It's also proved that a resident's walk follows the town's joins from door to do
 - A wheel drops its water by one flight, and three flights make a storey.
 - For each fall that isn't yet on a listed loop, the ledger lists the shortest loop through it. Requests are judged on those, so a shortcut can hide a longer loop.
 - A walk is downhill if it never climbs and drops at least once. The hump of a footbridge doesn't count.
+- A resident visits the nearest house that needs no climb either way and can't be reached on the level. If there's none, they take the shortest way to the nearest house, whatever its slopes. So if a town's only two houses are on the same level stretch of an endless stair, their residents take the level way, unless the stairs are shorter, and the ledger says "0 of 2". It takes a drop between the houses, on both sides of the loop, to make them count.
 - Stairs join only at their foot and head, and a house only by the two doors that can be seen.
-- Pieces can't hide each other's decks, so a path crosses water by a bridge. A town has at most 250 pieces, to keep it quick.
+- A piece crowds another, and can't be built, if their middles are less than two thirds of a cell apart on the screen along both of the grid's directions. A stair's, a cascade's or a wheel's middle is halfway up its flight, and a tower or a waterfall has one at each storey from its foot to its top. So a path crosses water by a bridge.
+- Only those middles count, so **one piece can still hide another's deck,** and whoever is on it, behind a cottage, a roof, a wheel or an arch. A house at (1, 1, 0) covers nearly all of a walkway at (0, 0, 0), and the roof of a four-storey tower at (9, 5, 0) covers the top deck of one at (4, 0, 0). A hidden deck joins and works as any other does.
+- A town has at most 250 pieces, to keep it quick.
 
 ## The code
 
 | In site/src | What it has |
 |-|-|
-| rules/ | The grid, the pieces, joins, loops, errands, the painting order and the requests. The claims are all here, and there are no vars or views. |
-| art/ | Plain functions that turn a town into shapes, for both the page and the prints. |
+| rules/ | The grid, the pieces, joins, loops, errands, the painting order and the requests. Most of the claims are here, and there are no vars or views. |
+| art/ | Plain functions that turn a town into shapes, for both the page and the prints, and the claims about the scene. |
 | views/ | The markup. Its styles are in site/styles. |
 | The files beside app.stet | The page's state: the open town, the tool, the cursor, the camera and so on. |
 

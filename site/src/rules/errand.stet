@@ -23,7 +23,8 @@ spec fn is_downhill(route: [Link]) -> Bool {
   route.sum(link => link.rise) < 0 and every link in route { link.rise <= 0 }
 }
 
-// One errand for each resident who can get to another house. It's downhill both ways if it can be.
+// One errand for each resident who can get to another house. It's the nearest easy visit if there
+// is one, and otherwise the shortest way to the nearest house, whatever its slopes.
 pub fn errands(pieces: [Piece], network: Network) -> List<Errand> {
   claim every errand in result { is_walkable(network, errand) }
   claim every errand in result { are_two_houses(pieces, errand.home, errand.host) }
