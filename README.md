@@ -54,7 +54,7 @@ It's also proved that a piece is refused just when the town is full or it would 
 - A resident visits the nearest house that needs no climb either way and can't be reached on the level. If there's none, they take the shortest way to the nearest house, whatever its slopes. So if a town's only two houses are on the same level stretch of an endless stair, their residents take the level way, unless the stairs are shorter, and the ledger says "0 of 2". It takes a drop between the houses, on both sides of the loop, to make them count.
 - Stairs join only at their foot and head, and a house only by the two doors that can be seen.
 - A piece crowds another, and can't be built, if their middles are less than two thirds of a cell apart on the screen along both of the grid's directions. A stair's, a cascade's or a wheel's middle is halfway up its flight, and a tower or a waterfall has one at each storey from its foot to its top. So a path crosses water by a bridge.
-- Only those middles count, so **one piece can still hide another's deck,** and whoever is on it, behind a cottage, a roof, a wheel or an arch. A house at (1, 1, 0) covers nearly all of a walkway at (0, 0, 0), and the roof of a four-storey tower at (9, 5, 0) covers the top deck of one at (4, 0, 0). A hidden deck joins and works as any other does.
+- Only those middles count, so **one piece can still hide another's deck,** and whoever is on it, behind a cottage, a roof, a wheel or an arch. A house at (1, 1, 0) covers nearly all of a walkway at (0, 0, 0), and the roof of a four-storey tower at (9, 5, 0) covers the lower deck of one at (4, 0, 0). A hidden deck joins and works as any other does.
 - A town has at most 250 pieces, to keep it quick.
 
 ## The code
