@@ -19,3 +19,9 @@ test "no earlier plan, built off to one side, answers a later request" {
     }
   }
 }
+
+test "a shortcut past one of the belfries doesn't spoil the loop through both" {
+  shortcut = Piece { kind: :walkway, x: 3, y: 1, z: 12 }
+  ledger = Ledger.of(Town.of(Request.belfries.plan() + [shortcut]).pieces)
+  expect Request.belfries.is_met(ledger)
+}
