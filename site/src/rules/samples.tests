@@ -1,7 +1,8 @@
 // Small towns that several tests use, and a slow way to measure them.
-import ./mason { Mason, cascade, cascade_up, channel, stair, walkway, wheel }
-import ./network { Link, Stop, openings }
+import ./mason { Mason, cascade, cascade_up, channel, stair, stair_down, walkway, wheel }
+import ./network { Link, Network, Stop, openings }
 import ./piece { Kind, Piece }
+import ./sites { loose_ends, meeting_ends, sites }
 import ./tool { Slope, Tool }
 import ./town { Town }
 
@@ -74,6 +75,24 @@ pub fn after_moves(start: [Piece], moves: [Move]) -> List<Piece> {
     }
 
     _ = town.add(tool.fitted_to(opening.end) else continue) catch _ {}
+  }
+
+  town.pieces
+}
+
+pub type Shortcuts = List<u8> where it.size <= 6
+
+// Builds a piece for each choice. Where it can, that's one that closes a gap, and so makes a new
+// way round.
+pub fn with_shortcuts(start: [Piece], choices: Shortcuts) -> List<Piece> {
+  var town = Town.ready_made(start)
+  for choice in choices {
+    loose = loose_ends(town.pieces, Network.of(town.pieces, :front))
+    fitting = [walkway, stair, stair_down, channel, cascade, cascade_up]
+      .flat_map(tool => sites(town, loose, tool))
+    closing = fitting.filter(site => meeting_ends(site.piece, loose).size > 1)
+    offered = if closing.is_empty() { fitting } else { closing }
+    town = Town.ready_made(town.pieces + [offered[Int(choice) % offered.size].piece])
   }
 
   town.pieces
