@@ -40,8 +40,8 @@ The proofs are about calls that return, so it's only tested that nothing panics.
 - Only tested: that the host is the nearest such house and the way is a shortest one, against a slow count of steps on generated towns. So is that each house has its walker, who keeps to that route, and that pilgrims climb.
 
 **Requests call for impossible arrangements.**
-- Proved: a request is met just when all its goals are, and never without an endless loop or a resident who walks downhill both ways. Erasing refuses a piece that came with a request.
-- Only tested: what each goal asks for, and that each request's sketch fulfills it. After every event of every page test, a `tested claim` checks that an open request's town still has its given pieces.
+- Proved: a request is met just when all its goals are, and never without an endless loop or a resident who walks downhill both ways. The longer ways round that are found for it follow the town's joins, never climb, and never come to a deck twice. Erasing refuses a piece that came with a request.
+- Only tested: what each goal asks for, that each request's sketch fulfills it, and that no way round is overlooked, whatever shortcuts are built. After every event of every page test, a `tested claim` checks that an open request's town still has its given pieces.
 
 It's also proved that a piece is refused just when the town is full or it would crowd another, as that's defined below, and that no deck is straight behind another piece's deck. A saved town is checked for its size and for crowding at run time, as it's read. The ledger's wording, the prints, undo and saving are only tested.
 
@@ -49,7 +49,7 @@ It's also proved that a piece is refused just when the town is full or it would 
 
 - A loop works only if it slopes one way all the way round. Water won't run uphill, so a loop that both rises and falls turns nothing, even if its sum isn't zero. The ledger lists it, and says why.
 - A wheel drops its water by one flight, and three flights make a storey.
-- For each fall that isn't yet on a listed loop, the ledger lists the shortest loop through it. Requests are judged on those, so a shortcut can hide a longer loop.
+- For each fall that isn't yet on a listed loop, the ledger lists the shortest loop through it. A request is met by any way round that doesn't come to a deck twice, listed or not. The search for those stops after 20,000 steps, which a level square five pieces wide can use up, and the request then says so.
 - A walk is downhill if it never climbs and drops at least once. The hump of a footbridge doesn't count.
 - A resident visits the nearest house that needs no climb either way and can't be reached on the level. If there's none, they take the shortest way to the nearest house, whatever its slopes. So if a town's only two houses are on the same level stretch of an endless stair, their residents take the level way, unless the stairs are shorter, and the ledger says "0 of 2". It takes a drop between the houses, on both sides of the loop, to make them count.
 - Stairs join only at their foot and head, and a house only by the two doors that can be seen.

@@ -1,4 +1,9 @@
+import json
 import test_tabs { BrowserTab, css, open_tab }
+import ./rules/piece { Piece }
+import ./rules/request { Request }
+import ./rules/samples { moved, penrose_stair, square_by_the_stair }
+import ./rules/town { Town }
 import ./helpers { click_cell, count_of, ledger_lines, open_town, press_all, remark }
 
 with test_tabs
@@ -81,4 +86,15 @@ test "the second and third requests can be met by following their tips" {
   press_all(tab, "6 left left 5 left down down down right right")
   expect tab.texts(css(".ledger dd"))[0] == "1 of 1"
   expect tab.texts(css(".seals .fulfilled")) == ["2", "3"]
+}
+
+test "a request says so when there are too many ways round to try" {
+  tab = open_town([])
+  tab.click("Take a request")
+  expect not tab.has_text(css(".letter"), "too many ways round")
+  maze = moved(penrose_stair() + square_by_the_stair(6), -9, 9)
+  var attempts = Map<Request, Town>()
+  attempts[:missing_flight] = Town.of(Request.missing_flight.given() + maze)
+  tab.store(:local, "attempts", json.encode(attempts))
+  expect tab.has_text(css(".letter"), "too many ways round") and goals_met(tab) == 0
 }

@@ -6,6 +6,12 @@ import ./route { Manner, find_route, is_route, leads }
 pub type Circuit { pub readonly links: List<Link> }
   claim @links.size > 0 and leads(@links, @links[0].from, @links[0].from)
 
+pub fn Circuit.of(links: [Link]) -> Circuit {
+  proved require links.size > 0 and leads(links, links[0].from, links[0].from)
+
+  Circuit { links }
+}
+
 pub fn Circuit.rises(self) -> Int { @links.sum(link => max(link.rise, 0)) }
 pub fn Circuit.falls(self) -> Int { @links.sum(link => max(-link.rise, 0)) }
 

@@ -1,5 +1,6 @@
-// The things that a request can ask for. Each is judged on the loops in the ledger.
+// The things that a request can ask for. Any way round a loop will do, even if there's a shorter.
 import ./circuit { Circuit }
+import ./grid { Medium }
 import ./ledger { Ledger }
 import ./piece { Kind }
 
@@ -30,16 +31,17 @@ pub fn Goal.is_met(self, ledger: Ledger) -> Bool {
   claim if result and @needs_wonder() { ledger.has_wonder() }
 
   match self {
-    :endless_stair(flights) => ledger.loops(:path).any(found => found.gain >= flights)
-    :endless_stream(flights) => ledger.loops(:water).any(found => found.gain >= flights)
+    :endless_stair(flights) => ledger.all_loops(:path).any(found => found.gain >= flights)
+    :endless_stream(flights) => ledger.all_loops(:water).any(found => found.gain >= flights)
     :one_loop_through_given(kind) =>
-      ledger.survey.endless.any(found => takes_in_given(ledger, found.circuit, kind))
+      ledger.all_loops(kind.medium).any(found => takes_in_given(ledger, found.circuit, kind))
     :merry_residents(count) => ledger.merry_residents() >= count
     :no_stairs => ledger.count(:stair) == 0
-    :restless_stair => ledger.loops(:path).any(found => is_restless(ledger, found.circuit))
-    :knot => ledger.loops(:path).any(stair => {
-      ledger.loops(:water).any(stream => shared_bridges(ledger, stair.circuit, stream.circuit) >= 2)
-    })
+    :restless_stair => ledger.all_loops(:path).any(found => is_restless(ledger, found.circuit))
+    :knot => {
+      (stairs, streams) = (bridges_by_loop(ledger, :path), bridges_by_loop(ledger, :water))
+      stairs.any(over => streams.any(under => over.count(bridge => under.has(bridge)) >= 2))
+    }
   }
 }
 
@@ -65,7 +67,9 @@ fn is_restless(ledger: Ledger, circuit: Circuit) -> Bool {
   directions.size == 4 and circuit.pieces().count(piece => not circuit.slopes_in(piece)) <= 4
 }
 
-fn shared_bridges(ledger: Ledger, a: Circuit, b: Circuit) -> Int {
-  under = ledger.pieces_on(b, :bridge)
-  ledger.pieces_on(a, :bridge).count(bridge => under.has(bridge))
+// The bridges that each loop passes. Many loops may pass the same ones, which are then given once.
+fn bridges_by_loop(ledger: Ledger, medium: Medium) -> List<List<Int>> {
+  claim result.size <= ledger.all_loops(medium).size
+
+  Set.of(ledger.all_loops(medium).map(found => ledger.pieces_on(found.circuit, :bridge))).keys()
 }

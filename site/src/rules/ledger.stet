@@ -2,11 +2,18 @@
 import ./circuit { Circuit }
 import ./errand { Errand, errands, is_merry }
 import ./grid { Medium, Point }
+import ./laps { Laps }
 import ./network { Viewpoint }
 import ./piece { Kind, Piece, Side }
 import ./survey { Endless, Survey, is_honest, medium_of, rises_add_up }
 
-pub data Ledger { pieces: List<Piece>, viewpoint: Viewpoint, survey: Survey, errands: List<Errand> }
+pub data Ledger {
+  pieces: List<Piece>,
+  viewpoint: Viewpoint,
+  survey: Survey,
+  laps: Laps,
+  errands: List<Errand>,
+}
 
 pub fn Ledger.of(pieces: [Piece], viewpoint: Viewpoint = :front) -> Ledger {
   claim result.pieces == pieces and result.viewpoint == viewpoint
@@ -29,12 +36,18 @@ pub fn Ledger.of(pieces: [Piece], viewpoint: Viewpoint = :front) -> Ledger {
     }
   }
 
-  Ledger { pieces, viewpoint, errands: outings, survey }
+  Ledger {
+    pieces,
+    viewpoint,
+    errands: outings,
+    laps: Laps.of(survey.network, survey.endless),
+    survey,
+  }
 }
 
 // The town has an endless loop, or a resident who walks downhill both ways.
 pub spec fn Ledger.has_wonder(self) -> Bool {
-  @survey.endless.size > 0 or any errand in @errands { is_merry(errand) }
+  @survey.endless.size > 0 or @laps.found.size > 0 or any errand in @errands { is_merry(errand) }
 }
 
 pub fn Ledger.count(self, kind: Kind) -> Int { @pieces.count(piece => piece.kind == kind) }
@@ -48,6 +61,11 @@ pub fn Ledger.merry_residents(self) -> Int {
 // The endless stairs, or the endless streams.
 pub fn Ledger.loops(self, medium: Medium) -> List<Endless> {
   @survey.endless.filter(found => medium_of(@pieces, found.circuit) == medium)
+}
+
+// The same with the longer ways round too, which aren't listed. A loop may be given twice.
+pub fn Ledger.all_loops(self, medium: Medium) -> List<Endless> {
+  @loops(medium) + @laps.found.filter(found => medium_of(@pieces, found.circuit) == medium)
 }
 
 // The positions of the pieces of this kind that a loop passes through.

@@ -49,6 +49,16 @@ pub fn four_mills() -> List<Piece> {
   moved(honest_stream(), -6, 6) + mill_stream() + branch + moved(undecided_stream(), 6, -6)
 }
 
+// A level square of walkways, whose corner joins the first piece of the sample stair.
+pub fn square_by_the_stair(width: Size) -> List<Piece> {
+  List.filled_by(width * width, i => Piece {
+    kind: :walkway,
+    x: -1 - i % width,
+    y: -(i / width),
+    z: 0,
+  })
+}
+
 pub fn moved(pieces: [Piece], x: Int, y: Int) -> List<Piece> {
   pieces.map(piece => Piece { ..piece, x: piece.x + x, y: piece.y + y })
 }
@@ -88,8 +98,9 @@ pub fn with_shortcuts(start: [Piece], choices: Shortcuts) -> List<Piece> {
   var town = Town.ready_made(start)
   for choice in choices {
     loose = loose_ends(town.pieces, Network.of(town.pieces, :front))
-    fitting = [walkway, stair, stair_down, channel, cascade, cascade_up]
-      .flat_map(tool => sites(town, loose, tool))
+    fitting = [walkway, stair, stair_down, channel, cascade, cascade_up].flat_map(
+      tool => sites(town, loose, tool)
+    )
     closing = fitting.filter(site => meeting_ends(site.piece, loose).size > 1)
     offered = if closing.is_empty() { fitting } else { closing }
     town = Town.ready_made(town.pieces + [offered[Int(choice) % offered.size].piece])

@@ -11,6 +11,12 @@ pub type Endless { pub readonly circuit: Circuit, pub readonly gain: Int }
   claim every link in @circuit.links { link.rise <= 0 }
   claim @gain > 0 and @gain == -@circuit.links.sum(link => link.rise)
 
+pub fn Endless.of(take circuit: Circuit) -> Endless {
+  proved require circuit.links[0].rise < 0 and every link in circuit.links { link.rise <= 0 }
+
+  Endless { gain: -circuit.links.sum(link => link.rise), circuit }
+}
+
 // Enough endless loops that every fall which lies on one is in one of them.
 pub fn endless_loops(network: Network) -> List<Endless> {
   claim every found in result {
@@ -23,7 +29,7 @@ pub fn endless_loops(network: Network) -> List<Endless> {
   for fall in network.links {
     if fall.rise >= 0 or loops.any(found => found.circuit.links.has(fall)) { continue }
     circuit = find_circuit(network, fall, :never_climbing) else continue
-    loops.push(Endless { gain: -circuit.links.sum(link => link.rise), circuit })
+    loops.push(Endless.of(circuit))
   }
 
   loops

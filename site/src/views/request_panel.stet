@@ -30,6 +30,12 @@ pub view RequestPanel(request: Request) {
       <Thanks request={request}/>
     } else {
       <p class="tip"><Icon name={icons.lightbulb}/>{request.tip()}</p>
+      if workshop.ledger.laps.is_cut_short() {
+        <p class="tip">
+          <Icon name={icons.triangle_alert}/>
+          "There are too many ways round for the surveyor to try them all. If a loop is overlooked, narrow the widest parts."
+        </p>
+      }
     }
     <div class="row">
       <button
