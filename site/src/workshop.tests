@@ -67,3 +67,23 @@ test "a second loop is announced, even if it's just like the first" {
   tab.press("up")
   expect remark(tab) == "Endless stair. Climbs 3 flights on every lap."
 }
+
+test "a town that was cleared can still be brought back after a look at the requests" {
+  tab = open_town(penrose_stair())
+  tab.click("Clear the town")
+  tab.click("Requests")
+  tab.click("Your town")
+  tab.press("ctrl+z")
+  expect tab.count(css(".piece")) == 10
+}
+
+test "so it can after another tab has worked on a request" {
+  first = open_town(penrose_stair())
+  first.click("Clear the town")
+  second = open_tab("/")
+  second.click("Requests")
+  second.click("The Miller’s Thirst")
+  second.press("left")
+  first.press("ctrl+z")
+  expect first.count(css(".piece")) == 10
+}
