@@ -1,4 +1,5 @@
-import test_tabs { css, open_tab }
+import json
+import test_tabs { BrowserTab, css, open_tab }
 import ./helpers { count_of, open_town, press_all, remark }
 import ./rules/samples { penrose_stair }
 
@@ -86,4 +87,61 @@ test "so it can after another tab has worked on a request" {
   second.press("left")
   first.press("ctrl+z")
   expect first.count(css(".piece")) == 10
+}
+
+type Deed = build | start_over | undo | change_town
+
+// What one of two tabs does, and whether it's the second.
+type Turns = List<(Deed, Bool)> where it.size <= 12
+
+// The player's own town, or else the mill's, as it's saved.
+fn saved_town(tab: BrowserTab, is_mill: Bool) -> Town {
+  if not is_mill {
+    return json.decode<Town>(tab.stored(:local, "town") else panic("it was saved"))
+  }
+
+  towns = json.decode<Map<Request, Town>>(tab.stored(:local, "attempts") else "[]")
+  towns.get(:mill) else Town.of(Request.mill.given())
+}
+
+test "Undo takes back a tab's changes to the open town, unless another tab has changed it since" (
+  turns: Turns,
+) {
+  set_time_limit(2m)
+  tabs = [open_town(penrose_stair()), open_tab("/")]
+  var at_mill = [false, false]
+
+  // For each tab and town, these are the town before and after each change that's left to undo.
+  var changes = Map<(Int, Bool), List<(Town, Town)>>()
+
+  // Each run ends by trying Undo in both towns.
+  for (deed, is_second) in turns + [(Deed.change_town, false), (Deed.undo, false)].repeat(2) {
+    who = if is_second { 1 } else { 0 }
+    (tab, is_mill) = (tabs[who], at_mill[who])
+    (before, other) = (saved_town(tab, is_mill), saved_town(tab, not is_mill))
+    match deed {
+      :build => press_all(tab, if is_mill { "5 left" } else { "1 left" })
+      :start_over => tab.click(if is_mill { "Start over" } else { "Clear the town" })
+      :undo => tab.press("ctrl+z")
+      :change_town => {
+        tab.click(if is_mill { "Your town" } else { "Requests" })
+        if not is_mill { tab.click("The Miller’s Thirst") }
+        at_mill[who] = not is_mill
+      }
+    }
+
+    after = saved_town(tab, is_mill)
+    edit made = changes.get_or_insert((who, is_mill), [])
+    is_untouched = made.last()?.1 == before
+    if deed == :undo and is_untouched {
+      expect after == made.pop()?.0
+    } else if deed is :undo | :change_town {
+      expect after == before
+    } else if after != before {
+      if not is_untouched { made.clear() }
+      made.push((before, after))
+    }
+
+    expect saved_town(tab, not is_mill) == other
+  }
 }
