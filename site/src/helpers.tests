@@ -7,9 +7,8 @@ import ./rules/town { Town }
 // Opens the page on a saved town, with few enough frames that waiting is cheap.
 pub fn open_town(pieces: [Piece]) -> BrowserTab {
   tab = open_blank_tab()
-  tab.visit("/")
   tab.store(:local, "town", json.encode(Town.ready_made(pieces)))
-  tab.reload()
+  tab.visit("/")
   tab.set_frame_rate(4)
   tab
 }

@@ -1,6 +1,5 @@
 // The town that's being built, and all that can be done to it.
 import storage
-import extra/undo { History }
 import ./art/frame { Frame }
 import ./art/scene { Scene }
 import ./camera
@@ -11,13 +10,13 @@ import ./rules/piece { Piece }
 import ./rules/request { Request }
 import ./rules/sites { loose_ends, near_miss }
 import ./rules/town { Town }
+import ./rules/trail { Trail }
 
-// If another tab changes a town, Undo here mustn't wipe that out.
-live own_town =
-  storage.slot("town", Town.ready_made(old_town()), on.outside_change: @history.clear())
+live own_town = storage.slot("town", Town.ready_made(old_town()))
+live attempts = storage.slot("attempts", Map<Request, Town>())
 
-live attempts = storage.slot("attempts", Map<Request, Town>(), on.outside_change: @history.clear())
-var history = History<Town>.new(max_steps: 200)
+// Each town has its own Undo. The player's own is under none.
+var trails = Map<Request?, Trail>()
 
 pub live town = if career.open_request is some(request) {
   @attempts.value.get(request) else Town.ready_made(request.given())
@@ -33,8 +32,8 @@ tested claim if career.open_request is some(request) {
 pub live ledger = Ledger.of(@town.pieces)
 pub live scene = Scene.of(@ledger)
 pub live loose = loose_ends(@town.pieces, @ledger.survey.network)
-pub live can_undo = @history.can_undo()
-pub live can_redo = @history.can_redo()
+pub live can_undo = @trails.get(career.open_request)?.can_undo(@town) else false
+pub live can_redo = @trails.get(career.open_request)?.can_redo(@town) else false
 
 // A line about whatever was done last.
 pub var remark = ""
@@ -58,9 +57,8 @@ pub fn toggle_sketch() { @shows_sketch = not @shows_sketch }
 // The frame leaves room for the rest of a request's plan.
 pub fn show_all() { camera.show(Frame.around(@town.pieces + @plan)) }
 
-// Forgets whatever belonged to the town before this one.
+// Puts away whatever was showing for the town before this one.
 pub fn arrive() {
-  @history.clear()
   @remark = ""
   @shows_sketch = false
   show_all()
@@ -70,7 +68,10 @@ task frame_first_town { show_all() }
 
 // Replaces the town, as one step that can be undone.
 fn replace(changed: Town) {
-  if changed != @town { @history.record(@town) }
+  if changed != @town {
+    @trails.get_or_insert(career.open_request, Trail()).record(@town, changed)
+  }
+
   save(changed)
 }
 
@@ -114,13 +115,11 @@ pub fn erase(index: Int) {
 }
 
 pub fn undo() {
-  var changed = copy @town
-  if @history.undo(edit changed) { save(changed) }
+  save(@trails.get_or_insert(career.open_request, Trail()).undo(@town) else return)
 }
 
 pub fn redo() {
-  var changed = copy @town
-  if @history.redo(edit changed) { save(changed) }
+  save(@trails.get_or_insert(career.open_request, Trail()).redo(@town) else return)
 }
 
 fn save(changed: Town) {

@@ -108,7 +108,8 @@ test "Undo takes back a tab's changes to the open town, unless another tab has c
   turns: Turns,
 ) {
   set_time_limit(2m)
-  tabs = [open_town(penrose_stair()), open_tab("/")]
+  tabs = [open_town(penrose_stair()[..1]), open_tab("/")]
+  for tab in tabs { tab.click("Pause") }
   var at_mill = [false, false]
 
   // For each tab and town, these are the town before and after each change that's left to undo.
