@@ -1,5 +1,4 @@
 import ./piece { Piece }
-import ./town { max_pieces }
 
 test "a full town that's erased a piece at a time can be brought back whole" {
   full = Town.of(List.filled_by(max_pieces, x => Piece { kind: :walkway, x, y: 0, z: 0 }))
