@@ -16,7 +16,7 @@ It's a web page of HTML and SVG, written in Stet. Stet's pages are experimental,
 - **Step aside** to see the town as it really stands. The false joins come apart, and the wheels stop until you step back.
 - **Make a print,** in one of three inks, to hang in the gallery or download as an SVG file.
 
-Towns, progress and prints are kept in the browser's own storage. Each town has its own Undo, which lasts until the page is reloaded or another tab changes that town.
+Towns, progress and prints are kept in the browser's own storage. Each town has its own Undo of 1,000 steps, which lasts until the page is reloaded or another tab changes that town.
 
 ## The rules, and how each is checked
 

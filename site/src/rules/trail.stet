@@ -4,7 +4,7 @@ import ./town { Town, max_pieces }
 
 // Its steps lead to `town`. If another tab has made that into something else they no longer apply,
 // since taking one would wipe out that tab's work.
-pub type Trail { history: History<Town> = History.new(max_steps: 200), town: Town = Town() }
+pub type Trail { history: History<Town> = History.new(max_steps: 1000), town: Town = Town() }
   // It has room to take back the erasing of every piece of a full town.
   claim @history.max_steps >= max_pieces
 
