@@ -89,3 +89,14 @@ test "a print that can't be saved says so, and can still be downloaded" {
   tab.click("Download Lost")
   expect tab.downloads().size == 1
 }
+
+test "one click in the gallery doesn't cost the player their own town" {
+  tab = open_town(penrose_stair())
+  tab.click("Take a request")
+  make_print(tab, "Monks")
+  tab.click("Prints")
+  tab.click("Build on Monks")
+  tab.reload()
+  tab.click("Your town")
+  expect tab.count(css(".piece")) == 10
+}
