@@ -1,5 +1,6 @@
 // An isometric town in which whatever seems to touch really does.
 import icons { Icon }
+import widgets/dialog
 import widgets/tabs
 import widgets/toasts
 import widgets/tooltips
@@ -18,6 +19,9 @@ import ./views/stage { Stage }
 import ./views/toolbar { Toolbar }
 import ./views/welcome { Welcome }
 import ./workshop
+
+// A print takes the place of the player's own town only if they've agreed to that.
+claim before navigation.adopt(_) { dialog.confirm returned true }
 
 view Page() {
   <div class="app" on.keydown={if navigation.section != :prints { keys.press(event) }}>
