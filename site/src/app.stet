@@ -32,6 +32,7 @@ view Page() {
       </tabs.Panel>
     </main>
     if gallery.draft is some(draft) { <PrintDialog key={draft.id} draft={draft}/> }
+    <dialog.ConfirmDialog/>
     <toasts.ToastList/>
     <tooltips.Tooltips/>
   </div>

@@ -65,6 +65,7 @@ test "building on a request's print frees its pieces, and Undo brings back the o
   make_print(tab, "Monks")
   tab.click("Prints")
   tab.click("Build on Monks")
+  tab.click("Replace")
   expect tab.count(css(".piece")) == 15
   press_all(tab, "delete delete")
   expect tab.count(css(".piece")) == 14
@@ -96,6 +97,7 @@ test "one click in the gallery doesn't cost the player their own town" {
   make_print(tab, "Monks")
   tab.click("Prints")
   tab.click("Build on Monks")
+  tab.press("escape")
   tab.reload()
   tab.click("Your town")
   expect tab.count(css(".piece")) == 10

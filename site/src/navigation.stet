@@ -1,4 +1,5 @@
 // Moving between the player's own town, the requests and the prints.
+import widgets/dialog
 import ./career
 import ./cursor
 import ./rules/request { Request }
@@ -45,6 +46,15 @@ pub fn open(request: Request?) {
   if request is some(opened) {
     @last_request = opened
     toolbox.pick_afresh(opened.first_tool)
+  }
+}
+
+pub action offer_to_adopt(town: Town) {
+  skip if running
+
+  detail = "Undo brings your town back until you close or reload the page. To keep it for good, make a print of it first."
+  if await dialog.confirm("Replace your town with this one?", detail: detail, accept: "Replace", is_destructive: true) {
+    adopt(town)
   }
 }
 
