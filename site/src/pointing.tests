@@ -89,3 +89,10 @@ test "the eraser takes a piece by its arches or its roof, and nothing from the o
   click_cell(tab, 3.0, -3.0, 4.0)
   expect tab.count(css(".piece")) == 0
 }
+
+test "the eraser takes the cottage that's pointed at, and not the walkway that it hides" {
+  tab = open_town(Mason(:walkway).start_again(:house, 1, 1).pieces)
+  tab.click("Erase")
+  click_cell(tab, 0.0, 0.0, 0.0)
+  expect count_of(tab, "house") == 0 and count_of(tab, "walkway") == 1
+}
