@@ -82,7 +82,7 @@ test "a click lands where it points when the town is zoomed in" {
 test "the eraser takes a piece by its arches or its roof, and nothing from the open sky" {
   tab = open_town(Mason(:walkway).start_again(:house, 3, -3).pieces)
   tab.click("Erase")
-  click_cell(tab, 0.0, 0.0, 4.0)
+  click_cell(tab, 0.0, 0.0, 5.0)
   expect tab.count(css(".piece")) == 2
   click_cell(tab, 0.0, 0.0, -3.0)
   expect count_of(tab, "walkway") == 0 and count_of(tab, "house") == 1

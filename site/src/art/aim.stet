@@ -2,6 +2,7 @@
 import ../rules/grid { End, Point }
 import ../rules/network { Stop }
 import ../rules/sites { Site, meeting_ends }
+import ./figures { wheel }
 import ./lens { Dot, Lens, Place, half_width, storey_height, toward }
 import ./pen { sort_key }
 import ./scene { Layer }
@@ -48,9 +49,21 @@ pub fn deck_under(layers: [Layer], pointer: Dot) -> Stop? {
   (try layers.last_where(layer => covers(layer, pointer, above: 0.0, below: 0.0))).stop
 }
 
-// The piece that's under the pointer, counting its walls, its roof and its arches.
+fn is_painted_at(layer: Layer, pointer: Dot) -> Bool {
+  if (middle_of(layer).x - pointer.x).abs() > 2.0 * half_width { return false }
+  if layer.shapes.any(shape => shape.covers(pointer)) { return true }
+  if layer.piece.kind != :wheel { return false }
+  at_rest = wheel(Place.of(layer.piece.center(:lower)), layer.piece.facing, Lens {}, 0.0)
+  at_rest.shapes.any(shape => shape.covers(pointer))
+}
+
+// The piece that shows under the pointer. Where only the sky does, as through an arch, it's the
+// piece that stands round that spot.
 pub fn piece_under(layers: [Layer], pointer: Dot) -> Int? {
-  if deck_under(layers, pointer) is some(stop) { return stop.piece }
+  if layers.last_where(layer => is_painted_at(layer, pointer)) is some(layer) {
+    return layer.stop.piece
+  }
+
   found = try layers.last_where(layer => {
     above = match layer.piece.kind {
       :tower | :waterfall => if layer.stop.deck == :lower { F64(layer.piece.storeys) } else { 1.6 }

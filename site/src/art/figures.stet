@@ -107,11 +107,14 @@ fn rim(edit pen: Pen, facing: Direction, across: F64, angles: [F64]) {
 
   // The inner circle runs the other way round, which leaves a hole.
   circles = [(0.98, tau), (0.8, -tau)].map(((out, sweep)) => {
-    pen.path_through(List.filled_by(28, i => on_wheel(facing, sweep * F64(i) / 28.0, out, across)))
-      + "Z"
+    List.filled_by(28, i => on_wheel(facing, sweep * F64(i) / 28.0, out, across))
   })
 
-  pen.add(Shape { path: circles.join(""), material: :wood })
+  pen.add(Shape {
+    path: circles.map(circle => pen.path_through(circle) + "Z").join(""),
+    material: :wood,
+    corners: circles.flat_map(circle => circle + [circle[0]]).map(corner => pen.dot(corner)),
+  })
 }
 
 fn trestle(edit pen: Pen, facing: Direction, across: F64) {

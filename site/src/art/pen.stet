@@ -7,7 +7,27 @@ import ./palette { Face, Material }
 // `line` isn't filled, and nor is a `current`, whose dashes run along it.
 pub type Style = solid | patch | glow | line | current
 
-pub data Shape { path: Text, material: Material, face: Face = :top, style: Style = :solid }
+pub data Shape {
+  path: Text,
+  material: Material,
+  face: Face = :top,
+  style: Style = :solid,
+  // Only a filled shape with straight sides has these, and only such a shape can be pointed at.
+  corners: List<Dot> = [],
+}
+
+// A dot is inside if a line from it to the right crosses an odd number of sides.
+pub fn Shape.covers(self, dot: Dot) -> Bool {
+  var is_inside = false
+  for i, from in @corners {
+    to = @corners[(i + 1) % @corners.size]
+    if (from.y > dot.y) == (to.y > dot.y) { continue }
+    crossing = from.x + (to.x - from.x) * (dot.y - from.y) / (to.y - from.y)
+    if crossing > dot.x { is_inside = not is_inside }
+  }
+
+  is_inside
+}
 
 // An upright box between two opposite corners. Its top may be of another material than its sides.
 pub data Block { from: Place, to: Place, sides: Material, top: Material }
@@ -36,7 +56,8 @@ pub fn Pen.polygon(
   face: Face,
   style: Style = :solid,
 ) {
-  @add(Shape { path: @path_through(corners) + "Z", material, face, style })
+  dots = corners.map(corner => @dot(corner))
+  @add(Shape { path: @path_through(corners) + "Z", material, face, style, corners: dots })
 }
 
 pub fn Pen.line(edit self, corners: [Place], material: Material, style: Style = :line) {
