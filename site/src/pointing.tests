@@ -1,6 +1,7 @@
 import test_tabs { css, open_tab, wait }
 import ./helpers { click_cell, count_of, ledger_lines, open_town, spot_of, point_at_cell, remark }
 import ./rules/mason { Mason }
+import ./rules/piece { Piece }
 import ./rules/samples { mill_stream, penrose_stair }
 
 with test_tabs
@@ -95,4 +96,15 @@ test "the eraser takes the cottage that's pointed at, and not the walkway that i
   tab.click("Erase")
   click_cell(tab, 0.0, 0.0, 0.0)
   expect count_of(tab, "house") == 0 and count_of(tab, "walkway") == 1
+}
+
+test "a white dot builds, even where it lies over the edge of another piece" {
+  built_on = Piece { kind: :stair, x: 0, y: 0, z: -1, facing: :south_east }
+  tab = open_town([built_on, Piece { kind: :stair, x: 1, y: 0, z: 1 }])
+  tab.click("Stair")
+  tab.click("Down")
+
+  // The dot is at (0.9, 0, 0), and this is a little above its middle.
+  click_cell(tab, 0.86, -0.04, 0.0)
+  expect count_of(tab, "stair") == 3
 }
