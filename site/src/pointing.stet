@@ -1,5 +1,5 @@
 // Building with the pointer.
-import ./art/aim { deck_under, nearest_site, piece_under }
+import ./art/aim { deck_under, piece_under, site_under }
 import ./art/lens { Dot }
 import ./cursor
 import ./rules/network { Stop }
@@ -23,8 +23,8 @@ pub live aim = if @pointer is some(dot) { aim_at(dot) } else { Aim.nothing }
 fn aim_at(dot: Dot) -> Aim {
   layers = workshop.scene.layers
   if toolbox.is_erasing { return :erase(piece_under(layers, dot) else return :nothing) }
+  if site_under(layers, @open_sites, workshop.loose, dot) is some(site) { return :build(site) }
   if deck_under(layers, dot) is some(stop) { return :visit(stop) }
-  if nearest_site(@open_sites, workshop.loose, dot) is some(site) { return :build(site) }
   if piece_under(layers, dot) is not none { return :nothing }
   (x, y) = dot.ground_cell()
   piece = toolbox.tool.standing_at(x, y) else return :nothing

@@ -20,7 +20,9 @@ pub fn marker(end: End) -> Dot {
   Lens {}.project(Place.of(end.point) + toward(end.facing, 0.4, 0.0, 0.0))
 }
 
-pub fn nearest_site(sites: [Site], loose: [End], pointer: Dot) -> Site? {
+// The site that a click would build on. There's none on a deck, where a click moves the cursor.
+pub fn site_under(layers: [Layer], sites: [Site], loose: [End], pointer: Dot) -> Site? {
+  if deck_under(layers, pointer) is not none { return none }
   in_reach = sites.filter(site => distance(site, pointer) < reach)
   in_reach.min_by(site => {
     sort_key(distance(site, pointer) - pull_of_a_join * F64(meeting_ends(site.piece, loose).size))

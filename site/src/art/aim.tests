@@ -1,6 +1,11 @@
+import ../rules/grid { Direction }
 import ../rules/ledger { Ledger }
 import ../rules/old_town { old_town }
+import ../rules/piece { Kind, Piece }
 import ../rules/samples { Move, after_moves }
+import ../rules/sites { loose_ends, sites }
+import ../rules/tool { Tool }
+import ../rules/town { Town }
 import ./pen { Shape }
 import ./scene { Scene }
 
@@ -58,4 +63,40 @@ fn shown_at(painted: [(Int, List<Dot>)], dot: Dot) -> Int? {
   })
 
   if shown.all(piece => piece == shown[0]) { shown[0] } else { none }
+}
+
+fn check_dots(town: Town, tool: Tool) {
+  ledger = Ledger.of(town.pieces)
+  layers = Scene.of(ledger).layers
+  loose = loose_ends(town.pieces, ledger.survey.network)
+  offered = sites(town, loose, tool)
+  for site in offered {
+    middle = marker(site.from else panic("a dot is on an end"))
+    for (x, y) in [(0.0, 0.0), (-4.9, 0.0), (4.9, 0.0), (0.0, -2.9), (0.0, 2.9)] {
+      expect site_under(layers, offered, loose, middle + Dot { x, y }) is not none
+    }
+
+    chosen = site_under(layers, offered, loose, middle) else panic("that was one of them")
+    expect chosen.piece == site.piece
+      or meeting_ends(chosen.piece, loose).size > meeting_ends(site.piece, loose).size
+  }
+}
+
+test "all of a white dot builds, wherever a neighbor stands" (
+  kind: Kind,
+  facing: Direction,
+  neighbor: Kind,
+  tool: Tool,
+) {
+  // Three flights up is the same on the screen as a cell back each way, so these are all the
+  // heights.
+  for place in 0..5 * 5 * 3 {
+    other = Piece { kind: neighbor, x: place % 5 - 2, y: place / 5 % 5 - 2, z: place / 25 }
+    town = Town.of([Piece { kind, x: 0, y: 0, z: 0, facing }, other]) catch _ { continue }
+    check_dots(town, tool)
+  }
+}
+
+test "so it does in a generated town" (moves: List<Move>, tool: Tool) {
+  check_dots(Town.of(after_moves(old_town(), moves)), tool)
 }
