@@ -7,6 +7,8 @@ import ./lens { Dot, Lens, Place, half_width, storey_height, toward }
 import ./pen { sort_key }
 import ./scene { Layer }
 
+pub const marker_radius = 5.0
+
 // How near a site's marker the pointer has to be.
 const reach = 46.0
 
@@ -20,9 +22,11 @@ pub fn marker(end: End) -> Dot {
   Lens {}.project(Place.of(end.point) + toward(end.facing, 0.4, 0.0, 0.0))
 }
 
-// The site that a click would build on. There's none on a deck, where a click moves the cursor.
+// The site that a click would build on. On a deck, a click moves the cursor unless it's on a
+// marker.
 pub fn site_under(layers: [Layer], sites: [Site], loose: [End], pointer: Dot) -> Site? {
-  if deck_under(layers, pointer) is not none { return none }
+  is_on_marker = sites.any(site => distance(site, pointer) <= marker_radius)
+  if not is_on_marker and deck_under(layers, pointer) is not none { return none }
   in_reach = sites.filter(site => distance(site, pointer) < reach)
   in_reach.min_by(site => {
     sort_key(distance(site, pointer) - pull_of_a_join * F64(meeting_ends(site.piece, loose).size))

@@ -1,5 +1,5 @@
 // The marks that are drawn over the town to help with building.
-import ../art/aim { dot_of, marker }
+import ../art/aim { dot_of, marker, marker_radius }
 import ../art/buildings { draw_alone }
 import ../art/lens { Dot, Lens, Place }
 import ../art/pen { oval, sort_key }
@@ -26,7 +26,7 @@ pub view Gaps() {
 }
 
 pub view Guides() {
-  live markers = pointing.open_sites.filter_map(site => oval(marker(try site.from), 5.0, 3.0))
+  live markers = pointing.open_sites.filter_map(site => oval(marker(try site.from), marker_radius, 3.0))
 
   <g class="sketch">
     for piece in workshop.sketch.sorted_by(it => sort_key(dot_of(it.center(:lower)).y)) key piece {
