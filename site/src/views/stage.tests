@@ -2,7 +2,7 @@ import test_tabs { BrowserTab, css, wait }
 import ../art/lens { Dot, Lens, Place }
 import ../art/scene { Scene }
 import ../art/stroll { Leg }
-import ../helpers { open_town, press_all, spot_of }
+import ../helpers { open_town, point_at_cell, press_all, spot_of }
 import ../rules/ledger { Ledger }
 import ../rules/old_town { old_town }
 import ../rules/piece { Piece }
@@ -158,4 +158,11 @@ test "zooming in and out can be put right by showing the whole town" {
   expect (tab.attribute(css("#picture"), "transform") else "").contains("scale(0.71")
   tab.click("Show the whole town")
   expect tab.attribute(css("#picture"), "transform") == "translate(0 0) scale(1)"
+}
+
+test "a resident is in front of their house while the eraser marks it" {
+  tab = open_town([Piece { kind: :house, x: 0, y: 0, z: 0 }])
+  tab.click("Erase")
+  point_at_cell(tab, 0.0, 0.0, 0.0)
+  expect tab.count(css(".doomed")) == 1 and tab.count(css(".doomed ~ .figure")) == 1
 }
