@@ -166,3 +166,20 @@ test "a resident is in front of their house while the eraser marks it" {
   point_at_cell(tab, 0.0, 0.0, 0.0)
   expect tab.count(css(".doomed")) == 1 and tab.count(css(".doomed ~ .figure")) == 1
 }
+
+// The other tests put walkers after a piece's own layer, which only helps if it has no second copy.
+test "whatever the tool points at, a deck is painted just once" {
+  set_time_limit(2m)
+  pieces = penrose_stair()[..2] + [Piece { kind: :house, x: 0, y: -1, z: 0 }]
+  tab = open_town(pieces)
+  floors = Scene.of(Ledger.of(pieces)).layers
+    .flat_map(layer => layer.shapes)
+    .filter(it => it.material == :paving)
+  for key in "1 2 3 4 5 6 7 8 9 e".words() {
+    tab.press(key)
+    for piece in pieces {
+      point_at_cell(tab, F64(piece.x), F64(piece.y), F64(piece.z))
+      for floor in floors { expect tab.count(css("#town [d='{floor.path}']")) == 1 }
+    }
+  }
+}
