@@ -34,11 +34,7 @@ pub view Guides() {
     }
   </g>
   <path class="markers" d={@markers.join("")}/>
-  match pointing.aim {
-    :build(site) => <Ghost piece={site.piece}/>
-    :erase(index) => <g class="doomed"><Outline piece={workshop.town.pieces[index]}/></g>
-    :visit(_) | :nothing => {}
-  }
+  if pointing.aim is :build(site) { <Ghost piece={site.piece}/> }
   if cursor.is_shown and cursor.stop is some(stop) {
     <Cursor at={Lens {}.project(standing_place(workshop.town.pieces, stop))}/>
   }

@@ -17,12 +17,13 @@ pub view Shapes(shapes: [Shape], palette: Palette) {
 }
 
 // Each layer is followed by the figures that stand on it, which keeps them in front of it.
-pub view Picture(layers: [Layer], figures: [List<Figure>], palette: Palette) {
+// `doomed` is the piece that the eraser would take.
+pub view Picture(layers: [Layer], figures: [List<Figure>], palette: Palette, doomed: Int? = none) {
   live line = palette.outline()
 
   <g stroke="rgb({@line.red} {@line.green} {@line.blue})">
     for i, layer in layers key layer.stop {
-      <g class="piece" data-kind={layer.piece.kind.name} data-piece={layer.stop.piece}>
+      <g class="piece" class.doomed={doomed == layer.stop.piece} data-kind={layer.piece.kind.name} data-piece={layer.stop.piece}>
         <Shapes shapes={layer.shapes} palette={palette}/>
       </g>
       <Figures figures={figures.get(i) else []} palette={palette}/>

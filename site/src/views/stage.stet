@@ -16,6 +16,11 @@ pub view Stage() {
   var pointers = gestures.Pointers.new()
   live corner = camera.frame.corner()
   live figures = sightline.scene.figures(clock.seconds)
+  live doomed: Int? = if not sightline.is_aside and pointing.aim is :erase(piece) {
+    piece
+  } else {
+    none
+  }
 
   fn move(event: PointerEvent) {
     if @pointers.move(event) is some(motion) {
@@ -50,7 +55,12 @@ pub view Stage() {
         id="picture"
         transform="translate({camera.placement.x} {camera.placement.y}) scale({camera.placement.scale})"
       >
-        <Picture layers={sightline.scene.layers} figures={@figures} palette={preferences.palette}/>
+        <Picture
+          layers={sightline.scene.layers}
+          figures={@figures}
+          palette={preferences.palette}
+          doomed={@doomed}
+        />
         if sightline.is_aside { <Gaps/> } else { <Guides/> }
       </g>
     </svg>
