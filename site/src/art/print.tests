@@ -1,7 +1,9 @@
 import ../rules/old_town { old_town }
 import ../rules/piece { Piece }
 import ../rules/request { Request }
-import ../rules/samples { Move, after_moves, four_mills, honest_stream, penrose_stair }
+import ../rules/samples {
+  Move, after_moves, four_mills, honest_stream, penrose_stair, undecided_stream,
+}
 
 fn print_of(pieces: [Piece], title: Str) -> Text {
   Print { id: "", title, town: Town.ready_made(pieces), palette: :sepia }.svg()
@@ -14,6 +16,11 @@ test "a print's caption counts what works in the town" {
   expect print_of(penrose_stair(), "Stair").contains(">1 endless stair<")
   expect print_of(four_mills(), "Mills").contains(">1 endless stream · 1 turning wheel<")
   expect print_of(honest_stream(), "Ring").contains(">A town that is, regrettably, possible<")
+}
+
+test "a ring that falls further than it rises isn't captioned as possible" {
+  expect print_of(undecided_stream(), "Ring")
+    .contains(">An impossible town, with nothing to show for it<")
 }
 
 test "a print has every piece and every walker" {
