@@ -1,8 +1,10 @@
+import ../rules/network { Link, Stop }
 import ../rules/old_town { old_town }
 import ../rules/piece { Piece }
 import ../rules/request { Request }
 import ../rules/samples {
-  Move, after_moves, four_mills, honest_stream, penrose_stair, undecided_stream,
+  Move, Shortcuts, after_moves, four_mills, honest_stream, penrose_stair, undecided_stream,
+  with_shortcuts,
 }
 
 fn print_of(pieces: [Piece], title: Str) -> Text {
@@ -21,6 +23,32 @@ test "a print's caption counts what works in the town" {
 test "a ring that falls further than it rises isn't captioned as possible" {
   expect print_of(undecided_stream(), "Ring")
     .contains(">An impossible town, with nothing to show for it<")
+}
+
+// If some loop doesn't sum to zero, then there's no end to how far down one can walk.
+fn has_no_bottom(links: [Link]) -> Bool {
+  var lowest = Map<Stop, Int>()
+  for _ in 0..=links.size {
+    before = copy lowest
+    for link in links {
+      reached = (lowest.get(link.from) else 0) + link.rise
+      if reached < (lowest.get(link.to) else 0) { lowest[link.to] = reached }
+    }
+
+    if lowest == before { return false }
+  }
+
+  true
+}
+
+test "a town is captioned as possible just if all its loops sum to zero" (
+  shortcuts: Shortcuts,
+  moves: List<Move>,
+) {
+  for start in [honest_stream(), undecided_stream(), penrose_stair()] {
+    ledger = Ledger.of(after_moves(with_shortcuts(start, shortcuts), moves))
+    expect caption(ledger).contains("regrettably") == not has_no_bottom(ledger.survey.network.links)
+  }
 }
 
 test "a print has every piece and every walker" {
