@@ -1,6 +1,7 @@
 // A print is a town as a picture that stands by itself, in an SVG file.
 import json { Json }
 import markup
+import ../rules/circuit { all_sum_to_zero }
 import ../rules/ledger { Ledger }
 import ../rules/town { Town }
 import ./frame { Frame }
@@ -89,5 +90,10 @@ pub fn caption(ledger: Ledger) -> Text {
     ),
   ]
   parts = counts.filter(it => it.0 > 0).map(((count, one, many)) => count.with_noun(one, many))
-  if parts.is_empty() { "A town that is, regrettably, possible" } else { parts.join(" · ") }
+  if not parts.is_empty() { return parts.join(" · ") }
+  if all_sum_to_zero(ledger.survey.network) {
+    "A town that is, regrettably, possible"
+  } else {
+    "An impossible town, with nothing to show for it"
+  }
 }

@@ -1,6 +1,6 @@
 // Loops, and what their rises and falls add up to.
-import ./network { Link, Network }
-import ./route { Manner, find_route, is_route, leads }
+import ./network { Link, Network, Stop }
+import ./route { Manner, find_route, is_route, leads, reachable }
 
 // A way that ends where it began.
 pub type Circuit { pub readonly links: List<Link> }
@@ -38,4 +38,20 @@ pub fn find_circuit(network: Network, first: Link, manner: Manner) -> Circuit? {
 
   rest = try find_route(network, first.to, first.from, manner)
   Circuit { links: [first] + rest }
+}
+
+// Every loop sums to zero just if each deck can be given a height that all the steps agree with.
+pub fn all_sum_to_zero(network: Network) -> Bool {
+  var heights = Map<Stop, Int>()
+  for link in network.links {
+    if heights.has(link.from) { continue }
+
+    // The nearest come first, so each but the first is next to one that has its height.
+    for stop in reachable(network, link.from, :any_way) {
+      back = network.exits_from(stop).first_where(it => heights.has(it.to))
+      heights[stop] = back.map(it => heights[it.to] - it.rise) else 0
+    }
+  }
+
+  network.links.all(link => heights[link.from] + link.rise == heights[link.to])
 }
