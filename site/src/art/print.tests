@@ -103,3 +103,14 @@ test "a title can't put markup in the file" {
   svg = print_of([], "<script>Up & up")
   expect svg.contains("&lt;script&gt;Up &amp; up") and not svg.contains("<script")
 }
+
+// The size that a title's letters have in the file.
+fn letter_size(title: Str) -> Int {
+  before = print_of([], title).cut_text("\">{title}</text>").0
+  (before.cut_last('"').1 else "").to_int() else panic("the title's last attribute is its size")
+}
+
+test "a long title in Japanese fits on the sheet" {
+  // Each of these letters is as wide as it's high, and the sheet is 1200 wide.
+  expect 40 * letter_size("階".repeat(40)) <= 1200
+}
