@@ -114,3 +114,9 @@ test "a long title in Japanese fits on the sheet" {
   // Each of these letters is as wide as it's high, and the sheet is 1200 wide.
   expect 40 * letter_size("階".repeat(40)) <= 1200
 }
+
+test "a title of any length is no wider than the picture, and is larger than its caption" {
+  length = each(1..=max_title_length)
+  size = letter_size(each("階", "W").repeat(length))
+  expect length * size <= 1080 and size > 21
+}
