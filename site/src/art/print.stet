@@ -35,7 +35,7 @@ pub fn Print.svg(self) -> Text {
     <svg x="60" y="60" width="1080" height="780" viewBox="{corner.text()} {frame.width.to_fixed(1)} {frame.height.to_fixed(1)}" stroke="{ink}" stroke-width="0.6" stroke-linejoin="round" stroke-linecap="round">{town_paths(Scene.of(ledger), @palette)}</svg>
     <path d="M60 60h1080v780H60ZM52 52h1096v796H52Z" fill="none" stroke="{ink}" stroke-width="1.5"/>
     <g fill="{ink}" font-family="Palatino, Georgia, serif" text-anchor="middle">
-    <text x="600" y="912" font-size="40">{@title}</text>
+    <text x="600" y="912" font-size="{title_size(@title)}">{@title}</text>
     <text x="600" y="952" font-size="21" font-style="italic">{caption(ledger)}</text>
     </g>
     </svg>
@@ -43,6 +43,9 @@ pub fn Print.svg(self) -> Text {
 
   sheet.xml()
 }
+
+// A long title is set smaller, so that it fits under the picture even if each letter is square.
+fn title_size(title: Str) -> Int { min(40, 1080 / max(title.char_count(), 1)) }
 
 fn town_paths(scene: Scene, palette: Palette) -> List<Html> {
   figures = scene.figures(posed_at)
