@@ -1,0 +1,39 @@
+import test_tabs { BrowserTab, css, wait }
+import ./helpers { open_town }
+import ./rules/samples { moved, penrose_stair }
+
+with test_tabs
+
+fn numbers_in(text: Text?) -> List<F64> {
+  spaced = (text else panic("it has that attribute")).replace("M", " ").replace("L", " ")
+  spaced.words().list().filter_map(word => word.to_float())
+}
+
+// Whether a corner of every piece is on the stage. This doesn't allow for a pan or a zoom.
+fn shows_every_piece(tab: BrowserTab) -> Bool {
+  [left, top, width, height] =
+    numbers_in(tab.attribute(css("#town"), "viewBox")) else panic("a viewBox has four numbers")
+  for layer in 1..=tab.count(css(".piece")) {
+    path = css("#picture > g > :nth-child({layer} of .piece) > :first-child")
+    corner = numbers_in(tab.attribute(path, "d"))
+    if not (left < corner[0] < left + width and top < corner[1] < top + height) { return false }
+  }
+
+  true
+}
+
+test "Undo shows a cleared town again, wherever it was built" {
+  tab = open_town(moved(penrose_stair(), 30, 0))
+  tab.click("Clear the town")
+  tab.click("Undo")
+  expect shows_every_piece(tab)
+}
+
+test "a town that's rebuilt from aside can be seen" {
+  tab = open_town(moved(penrose_stair(), 30, 0))
+  tab.click("Step aside")
+  wait(2s)
+  tab.click("Rebuild the old town")
+  tab.click("Show the whole town")
+  expect shows_every_piece(tab)
+}
