@@ -37,3 +37,22 @@ test "a town that's rebuilt from aside can be seen" {
   tab.click("Show the whole town")
   expect shows_every_piece(tab)
 }
+
+test "whenever a whole town arrives it's in view, from either side" {
+  (clear, rebuild) = ("Clear the town", "Rebuild the old town")
+  tab = open_town(moved(penrose_stair(), each(30, -8), 0))
+  is_aside = each(false, true)
+  if is_aside {
+    tab.click("Step aside")
+    wait(1s)
+  }
+
+  for button in [each(clear, rebuild), "Undo", "Redo", each(clear, rebuild), "Undo"] {
+    tab.click(button)
+    expect shows_every_piece(tab)
+  }
+
+  tab.click(if is_aside { "Step back" } else { "Step aside" })
+  wait(1s)
+  expect shows_every_piece(tab)
+}
