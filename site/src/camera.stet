@@ -2,20 +2,19 @@
 import extra/gestures { Motion, Placement }
 import ./art/frame { Frame }
 import ./art/lens { Dot }
+import ./sightline
 
 // The stage shows all of `frame`, and `placement` then pans and zooms the picture inside it.
-pub live frame = @home.toward(@detour, @share_of_detour)
+pub live frame = if sightline.is_aside {
+  @home.toward(sightline.spread, sightline.share_turned)
+} else {
+  @home
+}
+
 pub var placement = Placement {}
 
+// This is the frame for the view from the front.
 var home = Frame.around([])
-var detour = Frame.around([])
-var share_of_detour = 0.0
-
-// Moves part of the way to another frame, and keeps the usual one to come back to.
-pub fn lean_toward(other: Frame, share: F64) {
-  @detour = other
-  @share_of_detour = share
-}
 
 pub fn show(whole: Frame) {
   @home = whole
@@ -38,8 +37,9 @@ pub fn dot_under(event: PointerEvent) -> Dot {
   Dot { x, y }
 }
 
+// Whether this point of the picture would be on the stage, as seen from the front.
 pub fn is_in_view(dot: Dot) -> Bool {
-  @frame.has(dot * @placement.scale + Dot { x: @placement.x, y: @placement.y })
+  @home.has(dot * @placement.scale + Dot { x: @placement.x, y: @placement.y })
 }
 
 pub fn follow(motion: Motion, event: PointerEvent) {

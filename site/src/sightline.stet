@@ -3,7 +3,6 @@
 import ./art/frame { Frame }
 import ./art/lens { Lens, Place }
 import ./art/scene { Scene }
-import ./camera
 import ./clock
 import ./rules/ledger { Ledger }
 import ./workshop
@@ -16,6 +15,7 @@ pub var wants_aside = false
 var turn = 0.0
 
 pub live is_aside = @turn > 0.0
+pub live share_turned = @turn / full_turn
 
 pub live ledger = if @is_aside {
   Ledger.of(workshop.town.pieces, viewpoint: :aside)
@@ -37,32 +37,28 @@ live pivot = {
   total / F64(max(workshop.town.pieces.size, 1))
 }
 
+// The town spreads out as it turns, so the camera has to make room.
+pub live spread = Frame.around(workshop.town.pieces, lens: Lens { turn: full_turn, pivot: @pivot })
+
 pub fn toggle() { @wants_aside = not @wants_aside }
 
 pub fn step_back() { @wants_aside = false }
 
 pub fn return_at_once() {
   @wants_aside = false
-  set_turn(0.0)
-}
-
-// The town spreads out as it turns, so the camera has to make room.
-fn set_turn(angle: F64) {
-  @turn = angle
-  spread = Frame.around(workshop.town.pieces, lens: Lens { turn: full_turn, pivot: @pivot })
-  camera.lean_toward(spread, angle / full_turn)
+  @turn = 0.0
 }
 
 task walk_round {
   restart on @wants_aside
 
   goal = if @wants_aside { full_turn } else { 0.0 }
-  if clock.is_paused { set_turn(goal) }
+  if clock.is_paused { @turn = goal }
   var last_frame = await Window.next_frame()
   while @turn != goal {
     now = await Window.next_frame()
     step = (now - last_frame) / 1000.0 * turn_a_second
     last_frame = now
-    set_turn(if @wants_aside { min(@turn + step, goal) } else { max(@turn - step, goal) })
+    @turn = if @wants_aside { min(@turn + step, goal) } else { max(@turn - step, goal) }
   }
 }

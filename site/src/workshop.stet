@@ -1,5 +1,6 @@
 // The town that's being built, and all that can be done to it.
 import storage
+import ./art/aim { dot_of }
 import ./art/frame { Frame }
 import ./art/scene { Scene }
 import ./camera
@@ -115,11 +116,18 @@ pub fn erase(index: Int) {
 }
 
 pub fn undo() {
-  save(@trails.get_or_insert(career.open_request, Trail()).undo(@town) else return)
+  restore(@trails.get_or_insert(career.open_request, Trail()).undo(@town) else return)
 }
 
 pub fn redo() {
-  save(@trails.get_or_insert(career.open_request, Trail()).redo(@town) else return)
+  restore(@trails.get_or_insert(career.open_request, Trail()).redo(@town) else return)
+}
+
+// Whatever comes back is brought into view, or it would seem to be lost.
+fn restore(remembered: Town) {
+  returning = remembered.pieces.filter(piece => not @town.pieces.has(piece))
+  save(remembered)
+  if not returning.all(piece => camera.is_in_view(dot_of(piece.center(:lower)))) { show_all() }
 }
 
 fn save(changed: Town) {
