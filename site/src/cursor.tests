@@ -54,3 +54,9 @@ test "keys do nothing to the town while the help is open" {
   tab.press("up")
   expect count_of(tab, "walkway") == 1
 }
+
+test "Delete doesn't erase a piece that's off the stage" {
+  tab = open_town(Mason(:walkway).start_again(:walkway, 10, -10).pieces)
+  press_all(tab, ". = = = delete")
+  expect count_of(tab, "walkway") == 2
+}
