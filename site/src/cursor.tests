@@ -1,4 +1,4 @@
-import test_tabs { BrowserTab, css }
+import test_tabs { BrowserTab, css, wait }
 import ./helpers { count_of, ledger_lines, open_town, press_all, remark }
 import ./rules/mason { Mason, walkway }
 
@@ -59,4 +59,18 @@ test "Delete doesn't erase a piece that's off the stage" {
   tab = open_town(Mason(:walkway).start_again(:walkway, 10, -10).pieces)
   press_all(tab, ". = = = delete")
   expect count_of(tab, "walkway") == 2
+}
+
+test "however the cursor was lost from sight, one Delete shows it and the next erases" {
+  pieces = Mason(:house).start_again(:walkway, -10, 10).start_again(:walkway, 10, -10).pieces
+  tab = open_town(pieces)
+
+  // These zoom away from it, step aside, and erase its piece so that it jumps to the newest one.
+  press_all(tab, each(", , , = = =", ", s", ", , = = = delete"))
+  wait(1s)
+  before = tab.count(css(".piece"))
+  tab.press("delete")
+  expect tab.count(css(".piece")) == before and tab.count(css(".cursor")) == 1
+  tab.press("delete")
+  expect tab.count(css(".piece")) == before - 1
 }
