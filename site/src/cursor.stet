@@ -82,8 +82,9 @@ pub fn change_deck() {
   visit(Stop { ..here, deck: if here.deck == :lower { :upper } else { :lower } })
 }
 
-// The first press only shows the cursor, so that nothing is erased unseen.
+// If the cursor can't be seen, a press only shows it, so that nothing is erased unseen.
 pub fn erase() {
   here = @stop else return
-  if @is_shown { workshop.erase(here.piece) } else { visit(here) }
+  dot = dot_of(workshop.town.pieces[here.piece].center(here.deck))
+  if @is_shown and camera.is_in_view(dot) { workshop.erase(here.piece) } else { visit(here) }
 }

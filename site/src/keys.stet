@@ -63,7 +63,12 @@ var listener = Listener()
 
 pub fn press(event: KeyEvent) {
   deed = @listener.press(event, commands + unlisted) else return
-  if deed is :go(_) | :change_deck | :skip(_) | :erase { sightline.return_at_once() }
+  if deed is :go(_) | :change_deck | :skip(_) | :erase {
+    // The cursor isn't drawn from aside, so it hasn't been seen.
+    if sightline.is_aside { cursor.hide() }
+    sightline.return_at_once()
+  }
+
   match deed {
     :pick(kind) => toolbox.pick(kind)
     :pick_eraser => toolbox.pick_eraser()
