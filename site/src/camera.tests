@@ -56,3 +56,20 @@ test "whenever a whole town arrives it's in view, from either side" {
   wait(1s)
   expect shows_every_piece(tab)
 }
+
+// How far the picture has been moved across and down, and how many times it's magnified.
+fn placement_of(tab: BrowserTab) -> (F64, F64, F64) {
+  transform =
+    tab.attribute(css("#picture"), "transform").map(it => it.replace("(", " ").replace(")", " "))
+  [x, y, scale] = numbers_in(transform) else panic("it's moved and then scaled")
+  (x, y, scale)
+}
+
+test "the keys can look to the right of a town that's zoomed in, and that builds nothing" {
+  tab = open_town(penrose_stair())
+  tab.press("=")
+  (x, y, scale) = placement_of(tab)
+  tab.press("shift+right")
+  after = placement_of(tab)
+  expect after.0 < x and (after.1, after.2) == (y, scale) and tab.is_disabled("Undo")
+}
