@@ -1,5 +1,5 @@
 import test_tabs { BrowserTab, css, wait }
-import ./helpers { open_town }
+import ./helpers { open_town, press_all, spot_of }
 import ./rules/samples { moved, penrose_stair }
 
 with test_tabs
@@ -72,4 +72,30 @@ test "the keys can look to the right of a town that's zoomed in, and that builds
   tab.press("shift+right")
   after = placement_of(tab)
   expect after.0 < x and (after.1, after.2) == (y, scale) and tab.is_disabled("Undo")
+}
+
+test "the keys can bring any piece to the middle of the stage, and stay zoomed in" {
+  tab = open_town(penrose_stair())
+  press_all(tab, "= = = =")
+  [left, top, width, height] =
+    numbers_in(tab.attribute(css("#town"), "viewBox")) else panic("a viewBox has four numbers")
+  for piece in penrose_stair() {
+    (x, y) = spot_of(F64(piece.x), F64(piece.y), F64(piece.z))
+    var presses = 0
+    loop {
+      (moved_x, moved_y, scale) = placement_of(tab)
+      across = (x * scale + moved_x - left) / width - 0.5
+      down = (y * scale + moved_y - top) / height - 0.5
+      expect scale > 3.8 and presses < 20
+      if across.abs() > 0.1 {
+        tab.press(if across > 0.0 { "shift+right" } else { "shift+left" })
+      } else if down.abs() > 0.1 {
+        tab.press(if down > 0.0 { "shift+down" } else { "shift+up" })
+      } else {
+        break
+      }
+
+      presses += 1
+    }
+  }
 }
