@@ -11,7 +11,7 @@ It's a web page of HTML and SVG, written in Stet. Stet's pages are experimental,
 
 ## How to use it
 
-- **Build.** Choose a piece and click a white dot, or build with the arrow keys. Gold sparks show where it will join. Drag to pan, and scroll or pinch to zoom. The **?** button lists the keys, and explains how to make a loop close.
+- **Build.** Choose a piece and click a white dot, or build with the arrow keys. Gold sparks show where it will join. Drag to pan, or hold Shift with the arrow keys, and scroll or pinch to zoom. The **?** button lists the keys, and explains how to make a loop close.
 - **Take requests.** There are nine, from one missing flight to a stair that's knotted through a river. Each has a tip, and a sketch of one answer.
 - **Step aside** to see the town as it really stands. The false joins come apart, and the wheels stop until you step back.
 - **Make a print,** in one of three inks, to hang in the gallery or download as an SVG file. You can build on a print, which asks first, since it takes the place of your own town.

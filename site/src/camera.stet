@@ -54,4 +54,10 @@ fn zoom(scale: F64) {
   move(Motion { x: @frame.center.x, y: @frame.center.y, scale })
 }
 
+// Looks an eighth of the stage further to the right and down, or the other way if they're negative.
+pub fn look(right: Int, down: Int) {
+  (dx, dy) = (F64(-right) * @frame.width / 8.0, F64(-down) * @frame.height / 8.0)
+  move(Motion { x: @frame.center.x, y: @frame.center.y, dx, dy })
+}
+
 fn move(motion: Motion) { @placement.follow(motion, min_scale: 0.3, max_scale: 6.0) }

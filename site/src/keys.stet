@@ -20,6 +20,7 @@ pub type Deed =
   | erase
   | undo
   | redo
+  | look(right: Int, down: Int)
   | zoom_in
   | zoom_out
   | show_all
@@ -41,6 +42,10 @@ pub const commands: List<Command<Deed>> = [
   Command { id: Deed.heighten, label: "Change a tower’s height", keys: "h" },
   Command { id: Deed.undo, label: "Undo", keys: "mod+z" },
   Command { id: Deed.redo, label: "Redo", keys: "mod+shift+z" },
+  Command { id: Deed.look(0, -1), label: "Look up", keys: "shift+up" },
+  Command { id: Deed.look(1, 0), label: "Look right", keys: "shift+right" },
+  Command { id: Deed.look(0, 1), label: "Look down", keys: "shift+down" },
+  Command { id: Deed.look(-1, 0), label: "Look left", keys: "shift+left" },
   Command { id: Deed.zoom_in, label: "Zoom in", keys: "=" },
   Command { id: Deed.zoom_out, label: "Zoom out", keys: "-" },
   Command { id: Deed.show_all, label: "Show the whole town", keys: "0" },
@@ -80,6 +85,7 @@ pub fn press(event: KeyEvent) {
     :erase => cursor.erase()
     :undo => workshop.undo()
     :redo => workshop.redo()
+    :look(right, down) => camera.look(right, down)
     :zoom_in => camera.zoom_in()
     :zoom_out => camera.zoom_out()
     :show_all => workshop.show_all()
