@@ -53,7 +53,12 @@ pub action offer_to_adopt(town: Town) {
   skip if running
 
   detail = "Undo brings your town back until you close or reload the page. To keep it for good, make a print of it first."
-  if await dialog.confirm("Replace your town with this one?", detail: detail, accept: "Replace", is_destructive: true) {
+  if await dialog.confirm(
+    "Replace your town with this one?",
+    detail: detail,
+    accept: "Replace",
+    is_destructive: true,
+  ) {
     adopt(town)
   }
 }

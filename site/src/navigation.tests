@@ -1,6 +1,5 @@
 import json
 import test_tabs { BrowserTab, css, open_tab }
-import ./rules/piece { Piece }
 import ./rules/request { Request }
 import ./rules/samples { moved, penrose_stair, square_by_the_stair }
 import ./rules/town { Town }

@@ -26,7 +26,8 @@ pub view Gaps() {
 }
 
 pub view Guides() {
-  live markers = pointing.open_sites.filter_map(site => oval(marker(try site.from), marker_radius, 3.0))
+  live markers =
+    pointing.open_sites.filter_map(site => oval(marker(try site.from), marker_radius, 3.0))
 
   <g class="sketch">
     for piece in workshop.sketch.sorted_by(it => sort_key(dot_of(it.center(:lower)).y)) key piece {

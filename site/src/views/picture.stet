@@ -23,7 +23,12 @@ pub view Picture(layers: [Layer], figures: [List<Figure>], palette: Palette, doo
 
   <g stroke="rgb({@line.red} {@line.green} {@line.blue})">
     for i, layer in layers key layer.stop {
-      <g class="piece" class.doomed={doomed == layer.stop.piece} data-kind={layer.piece.kind.name} data-piece={layer.stop.piece}>
+      <g
+        class="piece"
+        class.doomed={doomed == layer.stop.piece}
+        data-kind={layer.piece.kind.name}
+        data-piece={layer.stop.piece}
+      >
         <Shapes shapes={layer.shapes} palette={palette}/>
       </g>
       <Figures figures={figures.get(i) else []} palette={palette}/>

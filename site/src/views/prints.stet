@@ -91,7 +91,10 @@ pub view Gallery() {
           <IconButton label="Download {print.title}" on.click={gallery.download(print)}>
             <Icon name={icons.download}/>
           </IconButton>
-          <IconButton label="Build on {print.title}" on.click={navigation.offer_to_adopt(print.town)}>
+          <IconButton
+            label="Build on {print.title}"
+            on.click={navigation.offer_to_adopt(print.town)}
+          >
             <Icon name={icons.hammer}/>
           </IconButton>
           <IconButton label="Take down {print.title}" on.click={gallery.take_down(print)}>
