@@ -22,6 +22,11 @@ pub type Scene {
 spec fn stops_of(layers: [Layer]) -> [Stop] { layers.map(layer => layer.stop) }
 
 pub fn Scene.of(ledger: Ledger, lens: Lens = Lens {}) -> Scene {
+  // Every piece is drawn.
+  claim every index in 0..ledger.pieces.size {
+    any layer in result.layers { layer.stop.piece == index }
+  }
+
   // Each layer shows its own piece, which turns just if the survey counts it as turning.
   claim every layer in result.layers {
     layer.piece == ledger.pieces[layer.stop.piece]
@@ -52,7 +57,8 @@ pub fn Scene.figures(self, seconds: F64) -> List<List<Figure>> {
     }
   }
 
-  // Nobody is left out.
+  // Nobody is left out, and there's nobody extra.
+  claim every stroll in @strolls { is_among(result, walker(stroll, @lens, seconds)) }
   claim result.sum(walkers_among) == @strolls.size
 
   // Each wheel is drawn on its own layer, and one that isn't turning stays as it was at the start.
@@ -77,8 +83,10 @@ pub fn Scene.figures(self, seconds: F64) -> List<List<Figure>> {
   }
 
   walkers = @strolls.map(stroll => walker(stroll, @lens, seconds))
-  for done, (figure, layer) in walkers.sorted_by(((it, _)) => sort_key(it.origin.y)) {
+  from_the_back = walkers.sorted_by(((it, _)) => sort_key(it.origin.y))
+  for done, (figure, layer) in from_the_back {
     invariant figures.sum(walkers_among) == done
+    invariant every placed in from_the_back[..done] { is_among(figures, placed) }
 
     figures[layer].push(figure)
   }
@@ -92,6 +100,11 @@ spec fn Scene.shows(self, stroll: Stroll, figure: Figure, layer: Int, seconds: F
   figure.role == stroll.role
     and identical(figure.origin, @lens.project(place))
     and painting.is_in_front(stops_of(@layers), layer, leg.footing)
+}
+
+// Whether this figure is drawn, and on this layer.
+spec fn is_among(figures: List<List<Figure>>, placed: (Figure, Int)) -> Bool {
+  0 <= placed.1 < figures.size and any drawn in figures[placed.1] { identical(drawn, placed.0) }
 }
 
 spec fn walkers_among(figures: List<Figure>) -> Int {

@@ -18,6 +18,7 @@ pub data Ledger {
 pub fn Ledger.of(pieces: [Piece], viewpoint: Viewpoint = :front) -> Ledger {
   claim result.pieces == pieces and result.viewpoint == viewpoint
   claim identical(result.survey, Survey.of(pieces, viewpoint))
+  claim identical(result.laps, Laps.of(result.survey.network, result.survey.endless))
   claim result.errands == errands(pieces, result.survey.network)
 
   // Nothing impossible is found in a town that could really be built.
