@@ -102,3 +102,19 @@ test "one click in the gallery doesn't cost the player their own town" {
   tab.click("Your town")
   expect tab.count(css(".piece")) == 10
 }
+
+fn can_put_back(tab: BrowserTab, title: Str, window_width: F64) -> Bool {
+  make_print(tab, title)
+  tab.click("Prints")
+  tab.click("Take down {title}")
+  button = tab.bounding_box("Put it back")
+  0.0 <= button.x and button.x + button.width <= window_width
+}
+
+test "a print whose title is one long word can be put back" {
+  expect can_put_back(
+    open_town(penrose_stair()),
+    "UP_AND_UP_AND_UP_AND_UP_AND_UP_AND_ROUND",
+    1280.0,
+  )
+}
