@@ -118,3 +118,10 @@ test "a print whose title is one long word can be put back" {
     1280.0,
   )
 }
+
+test "so can one with the longest title, of any letters, on a screen of any size" {
+  width = each(320, 860, 1280)
+  tab = open_town(penrose_stair())
+  tab.resize(width, 800)
+  expect can_put_back(tab, each("WW", "階段", " W").repeat(20).trim(), F64(width))
+}
