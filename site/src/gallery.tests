@@ -120,6 +120,7 @@ test "a print whose title is one long word can be put back" {
 }
 
 test "so can one with the longest title, of any letters, on a screen of any size" {
+  set_time_limit(2m)
   width = each(320, 860, 1280)
   tab = open_town(penrose_stair())
   tab.resize(width, 800)

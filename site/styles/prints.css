@@ -33,4 +33,4 @@
 .gallery figure { display: block; margin: 0 }
 .gallery .sheet { border: 8px solid #4b3527; box-shadow: 0 8px 18px #0004 }
 .gallery figcaption { display: flex; justify-content: center; gap: 0.5rem; margin-top: 0.6rem }
-.toasts { --toasts-inset: auto 1rem 10.5rem auto }
+.toasts { --toasts-inset: auto 1rem 10.5rem auto; overflow-wrap: anywhere }
