@@ -9,6 +9,16 @@ It's a web page of HTML and SVG, written in Stet. Stet's pages are experimental,
     stet test           # runs the tests, some of them in Chromium
     stet release        # writes the site to site/dist
 
+## Open questions for the owner
+
+The spec doesn't settle these, so each says what the page does today.
+
+1. **Should a request have to be answered with its own pieces?** Only its checklist is judged. So The Missing Flight is fulfilled by any endless stair of six flights, with the monks' gap still open, and Downhill Both Ways by any two residents, while the widow's sister still climbs. Each goal may also be met by a different loop. Tying the goals to the given pieces would match the letters, but some saved answers would stop counting.
+2. **Should two houses on one level stretch of an endless stair count as downhill both ways?** Their residents take the level way, and the ledger says "0 of 2". To count, one of them would have to pass the other's door and do a whole lap first.
+3. **Should a piece be refused if it hides another's deck?** It's allowed, and whoever is on that deck is hidden too, by a piece that they aren't using. Refusing it would rule out the old town, and make some saved towns unreadable.
+4. **Should a loop that both rises and falls turn a wheel, if its sum isn't zero?** It doesn't. The spec says "only if", which allows either.
+5. **How safe should a town be?** "Clear the town", "Rebuild the old town" and "Start over" don't ask, and Undo doesn't outlast a reload. A browser that's killed can lose its last minute of saves. A save that can't be read is set aside without a word, and one such print hides all the prints, though only another version of the page or an edit by hand could write one.
+
 ## How to use it
 
 - **Build.** Choose a piece and click a white dot, or build with the arrow keys. Gold sparks show where it will join. Drag to pan, or hold Shift with the arrow keys, and scroll or pinch to zoom. The **?** button lists the keys, and explains how to make a loop close.
@@ -20,7 +30,7 @@ Towns, progress and prints are kept in the browser's own storage. Each town has 
 
 ## The rules, and how each is checked
 
-The proofs are about calls that return, so it's only tested that nothing panics. They reach as far as the *scene*, which is the list of layers and figures to paint. None covers the shapes themselves, the SVG of the page or of a print, or the page's handlers.
+The proofs are about calls that return, so it's only tested that nothing panics. They reach as far as the *scene*, which is the list of layers and figures to paint. None covers the shapes themselves or the SVG of the page or of a print, and only one covers the page's handlers.
 
 **Ends join only when their grid positions and directions match exactly on the screen.**
 - Proved: which ends each kind of piece has, and where they are. Two ends meet just when one is straight behind the other, they face each other, and both carry a path or both carry water. Seen from the front, the town has a join for every two ends that meet, and for no others. From aside, it keeps just those that really touch. Every join works both ways, and no end of a town joins two others.
@@ -32,8 +42,8 @@ The proofs are about calls that return, so it's only tested that nothing panics.
 
 **Walkers are always drawn in front of the surface they are using.**
 - Each stretch of a walk names two pieces: the one underfoot, and the one across the nearest join.
-- Proved: at every moment, from the front or from aside, the scene has one figure for each walk. Each figure stands where a walk has got to, and comes after every layer of the two pieces that are named there.
-- Only tested: that those really are the pieces under the walker's feet, on every request's plan and on generated towns. So is the order of the SVG, which is read back from downloaded prints, from a print's preview, and from the stage, also after an edit and from aside.
+- Proved: at every moment, from the front or from aside, the scene draws every piece and the walker of every walk, and no other walker. Each one stands where a walk has got to, and comes after every layer of the two pieces that are named there.
+- Only tested: that those really are the pieces under the walker's feet, on every request's plan and on generated towns. So is the order of the SVG, which is read back from downloaded prints, from a print's preview, and from the stage, also after an edit and from aside. So is that no tool paints a deck a second time, over its walkers.
 
 **Residents get downhill walks in both directions.**
 - Proved: a resident is counted just when neither way has a step that climbs, and each has one that drops. Everyone is counted who has another house that needs no climb either way and can't be reached on the level. Nobody is counted twice, or from aside, or in a town whose joins are all really level. Every resident who can get to another house has a route there and back, along the town's joins from door to door.
@@ -43,7 +53,7 @@ The proofs are about calls that return, so it's only tested that nothing panics.
 - Proved: a request is met just when all its goals are, and never without an endless loop or a resident who walks downhill both ways. The longer ways round that are found for it follow the town's joins, never climb, and never come to a deck twice. Erasing refuses a piece that came with a request.
 - Only tested: what each goal asks for, that each request's sketch fulfills it, and that no way round is overlooked, whatever shortcuts are built. After every event of every page test, a `tested claim` checks that an open request's town still has its given pieces.
 
-It's also proved that a piece is refused just when the town is full or it would crowd another, as that's defined below, and that no deck is straight behind another piece's deck. A saved town is checked for its size and for crowding at run time, as it's read. The ledger's wording, the prints, undo and saving are only tested.
+It's also proved that a piece is refused just when the town is full or it would crowd another, as that's defined below, and that no deck is straight behind another piece's deck. A saved town is checked for its size and for crowding at run time, as it's read. Of the page's handlers, it's proved just that they adopt a print only after a yes to a question. Undo is proved to have room for a step for each piece of a full town. What Undo restores, the ledger's wording, the prints, saving, the camera and what the pointer is aimed at are only tested.
 
 ## Where the brief was silent
 
@@ -54,7 +64,8 @@ It's also proved that a piece is refused just when the town is full or it would 
 - A resident visits the nearest house that needs no climb either way and can't be reached on the level. If there's none, they take the shortest way to the nearest house, whatever its slopes. So if a town's only two houses are on the same level stretch of an endless stair, their residents take the level way, unless the stairs are shorter, and the ledger says "0 of 2". It takes a drop between the houses, on both sides of the loop, to make them count.
 - Stairs join only at their foot and head, and a house only by the two doors that can be seen.
 - A piece crowds another, and can't be built, if their middles are less than two thirds of a cell apart on the screen along both of the grid's directions. A stair's, a cascade's or a wheel's middle is halfway up its flight, and a tower or a waterfall has one at each storey from its foot to its top. So a path crosses water by a bridge.
-- Only those middles count, so **one piece can still hide another's deck,** and whoever is on it, behind a cottage, a roof, a wheel or an arch. A house at (1, 1, 0) covers nearly all of a walkway at (0, 0, 0), and the roof of a four-storey tower at (9, 5, 0) covers the lower deck of one at (4, 0, 0). A hidden deck joins and works as any other does.
+- Only those middles count, so **one piece can still hide another's deck,** and whoever is on it, behind a cottage, a roof, a wheel or an arch. A house at (1, 1, 0) covers nearly all of a walkway at (0, 0, 0), and the roof of a four-storey tower at (9, 5, 0) covers the lower deck of one at (4, 0, 0). A hidden deck joins and works as any other does. The eraser takes the piece that shows, and the cursor can reach the one behind.
+- A print's caption calls a town possible only if every loop in it sums to zero.
 - A town has at most 250 pieces, to keep it quick.
 
 ## The code
