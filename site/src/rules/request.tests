@@ -42,3 +42,39 @@ test "a loop that was asked for still counts, whatever is built round it and in 
     }
   }
 }
+
+// Which lines of the request's checklist are ticked.
+fn ticks(request: Request, ledger: Ledger) -> List<Bool> {
+  request.goals().map(goal => goal.is_met(ledger))
+}
+
+fn ledger_of(pieces: [Piece]) -> Ledger { Ledger.of(Town.of(pieces).pieces) }
+
+fn without(pieces: [Piece], x: Int, y: Int, z: Int) -> List<Piece> {
+  pieces.filter(piece => (Int(piece.x), Int(piece.y), Int(piece.z)) != (x, y, z))
+}
+
+// A bridge takes the path past the first house, and has no end for its door.
+fn belfries_with_a_house_cut_off() -> List<Piece> {
+  without(Request.belfries.plan(), 4, 1, 24)
+    + [Piece { kind: :bridge, x: 4, y: 1, z: 24, facing: :south_east }]
+}
+
+test "all three bell-ringers have to be spared their knees" {
+  ledger = ledger_of(belfries_with_a_house_cut_off())
+  expect (ledger.merry_residents(), ledger.count(:house)) == (2, 3)
+  expect ticks(:belfries, ledger) == [true, false] and not Request.belfries.is_met(ledger)
+}
+
+fn channels(cells: [(Int, Int)]) -> List<Piece> {
+  cells.map(((x, y)) => Piece { kind: :channel, x, y, z: 0 })
+}
+
+test "the Mayor's stream may have a way round the bridges, but it needs one under them" {
+  bypass = channels([(-1, -3), (-2, -3), (-3, -3), (-4, -3), (-4, -4), (-4, -5), (-4, -6)])
+  expect Request.knot.is_met(ledger_of(Request.knot.plan() + bypass))
+
+  ledger = ledger_of(without(Request.knot.plan(), 0, -6, 0) + bypass)
+  expect ledger.survey.turning.size == 2
+  expect ticks(:knot, ledger) == [false, true, true] and not Request.knot.is_met(ledger)
+}
