@@ -1,7 +1,7 @@
 import json
 import test_tabs { BrowserTab, css, open_tab }
 import ./rules/request { Request }
-import ./rules/samples { moved, penrose_stair, square_by_the_stair }
+import ./rules/samples { copy_of, moved, penrose_stair, square_by_the_stair }
 import ./rules/town { Town }
 import ./helpers { click_cell, count_of, ledger_lines, open_town, press_all, remark }
 
@@ -96,4 +96,19 @@ test "a request says so when there are too many ways round to try" {
   attempts[:missing_flight] = Town.of(Request.missing_flight.given() + maze)
   tab.store(:local, "attempts", json.encode(attempts))
   expect tab.has_text(css(".letter"), "too many ways round") and goals_met(tab) == 0
+}
+
+test "a saved answer that left the monks' gap open keeps its pieces and its seal, but isn't thanked" {
+  tab = open_town([])
+  var attempts = Map<Request, Town>()
+  attempts[:missing_flight] = Town.of(Request.missing_flight.given() + copy_of(:missing_flight))
+  tab.store(:local, "attempts", json.encode(attempts))
+  tab.store(:local, "fulfilled", `["missing_flight"]`)
+  tab.reload()
+  tab.click("Requests")
+  tab.click("The Missing Flight, fulfilled")
+  expect tab.count(css(".piece")) == 31 and tab.texts(css(".seals .fulfilled")) == ["1"]
+  expect goals_met(tab) == 0 and not tab.is_visible("Fulfilled")
+  click_cell(tab, 3.0, 2.0, 5.5)
+  expect goals_met(tab) == 1 and tab.is_visible(Request.missing_flight.thanks())
 }

@@ -1,4 +1,4 @@
-import ./samples { Shortcuts, with_shortcuts }
+import ./samples { Shortcuts, copy_of, with_shortcuts }
 import ./town { Town }
 
 test "each request is met by its plan, and not by what it starts with" {
@@ -64,6 +64,28 @@ test "all three bell-ringers have to be spared their knees" {
   ledger = ledger_of(belfries_with_a_house_cut_off())
   expect (ledger.merry_residents(), ledger.count(:house)) == (2, 3)
   expect ticks(:belfries, ledger) == [true, false] and not Request.belfries.is_met(ledger)
+}
+
+test "strangers who are housed elsewhere don't make up for a bell-ringer" {
+  ledger = ledger_of(belfries_with_a_house_cut_off() + copy_of(:both_ways))
+  expect (ledger.merry_residents(), ledger.count(:house)) == (4, 5)
+  expect ticks(:belfries, ledger) == [true, false] and not Request.belfries.is_met(ledger)
+}
+
+test "a copy of a request's plan, built off to one side, ticks nothing" {
+  request = each(Request.all)
+  ledger = ledger_of(request.given() + copy_of(request))
+  expect ticks(request, ledger) == request.goals().map(goal => goal == :no_stairs)
+  expect not request.is_met(ledger)
+  if request == :both_ways {
+    expect (ledger.merry_residents(), ledger.count(:house)) == (2, 4)
+  }
+}
+
+test "nor does it spoil an answer" {
+  request = each(Request.all)
+  ledger = ledger_of(request.plan() + copy_of(request))
+  expect not ticks(request, ledger).has(false) and request.is_met(ledger)
 }
 
 fn channels(cells: [(Int, Int)]) -> List<Piece> {

@@ -2,6 +2,7 @@
 import ./mason { Mason, cascade, cascade_up, channel, stair, stair_down, walkway, wheel }
 import ./network { Link, Network, Stop, openings }
 import ./piece { Kind, Piece }
+import ./request { Request }
 import ./sites { loose_ends, meeting_ends, sites }
 import ./tool { Slope, Tool }
 import ./town { Town }
@@ -61,6 +62,11 @@ pub fn square_by_the_stair(width: Size) -> List<Piece> {
 
 pub fn moved(pieces: [Piece], x: Int, y: Int) -> List<Piece> {
   pieces.map(piece => Piece { ..piece, x: piece.x + x, y: piece.y + y })
+}
+
+// A request's plan, built by the player well away from any request's own pieces.
+pub fn copy_of(request: Request) -> List<Piece> {
+  moved(request.plan(), 20, -20).map(piece => Piece { ..piece, is_given: false })
 }
 
 // One thing that a player might do: build with this tool on some end, or take some piece away.
