@@ -1,5 +1,6 @@
 // The things that a request can ask for. Any way round a loop will do, even if there's a shorter.
 import ./circuit { Circuit }
+import ./errand { is_merry }
 import ./grid { Medium }
 import ./ledger { Ledger }
 import ./piece { Kind }
@@ -30,6 +31,26 @@ pub fn Goal.text(self) -> Text {
 pub fn Goal.is_met(self, ledger: Ledger) -> Bool {
   claim if result and @needs_wonder() { ledger.has_wonder() }
 
+  // Whatever else a line asks of an endless stair or stream, that loop uses what was given.
+  claim if result and self is :endless_stair(_) | :restless_stair | :knot {
+    any found in ledger.all_loops(:path) { leaves_none_out(ledger, found.circuit, :stair, :tower) }
+  }
+
+  claim if result and self is :endless_stream(_) | :knot {
+    any found in ledger.all_loops(:water) {
+      leaves_none_out(ledger, found.circuit, :wheel, :waterfall)
+    }
+  }
+
+  // Nobody whose house was given is left to climb, or to stay at home.
+  claim if result and self is :merry_residents(_) {
+    every home, piece in ledger.pieces {
+      if piece.is_given and piece.kind == :house {
+        any errand in ledger.errands { errand.home == home and is_merry(errand) }
+      }
+    }
+  }
+
   match self {
     :endless_stair(flights) => ledger.all_loops(:path).any(found => found.gain >= flights)
     :endless_stream(flights) => ledger.all_loops(:water).any(found => found.gain >= flights)
@@ -50,6 +71,13 @@ pub spec fn Goal.needs_wonder(self) -> Bool {
     :no_stairs => false
     :merry_residents(count) => count > 0
     else => true
+  }
+}
+
+// The loop goes up or down inside every given piece of these two kinds.
+spec fn leaves_none_out(ledger: Ledger, circuit: Circuit, ramp: Kind, shaft: Kind) -> Bool {
+  every index, piece in ledger.pieces {
+    if piece.is_given and (piece.kind == ramp or piece.kind == shaft) { circuit.slopes_in(index) }
   }
 }
 

@@ -88,6 +88,34 @@ test "nor does it spoil an answer" {
   expect not ticks(request, ledger).has(false) and request.is_met(ledger)
 }
 
+type Gaps = List<u8> where it.size <= 3
+
+// The request's plan, with one piece of its sketch left out for each choice.
+fn unfinished(request: Request, gaps: Gaps) -> List<Piece> {
+  var sketch = request.plan().filter(piece => not piece.is_given)
+  for gap in gaps {
+    if not sketch.is_empty() { _ = sketch.remove(Int(gap) % sketch.size) }
+  }
+
+  request.given() + sketch
+}
+
+test "what isn't joined to an answer changes no line of it, but for the ban on stairs" (
+  gaps: Gaps,
+  shortcuts: Shortcuts,
+  stranger: Request,
+) {
+  set_time_limit(2m)
+  for request in Request.all {
+    answer = with_shortcuts(unfinished(request, gaps), shortcuts)
+    (alone, in_company) = (ledger_of(answer), ledger_of(answer + copy_of(stranger)))
+    for goal in request.goals() {
+      is_spoiled = goal == :no_stairs and stranger.plan().any(piece => piece.kind == :stair)
+      expect goal.is_met(in_company) == (goal.is_met(alone) and not is_spoiled)
+    }
+  }
+}
+
 fn channels(cells: [(Int, Int)]) -> List<Piece> {
   cells.map(((x, y)) => Piece { kind: :channel, x, y, z: 0 })
 }
