@@ -13,11 +13,10 @@ It's a web page of HTML and SVG, written in Stet. Stet's pages are experimental,
 
 The spec doesn't settle these, so each says what the page does today.
 
-1. **Should a request have to be answered with its own pieces?** Only its checklist is judged. So The Missing Flight is fulfilled by any endless stair of six flights, with the monks' gap still open, and Downhill Both Ways by any two residents, while the widow's sister still climbs. Each goal may also be met by a different loop. Tying the goals to the given pieces would match the letters, but some saved answers would stop counting.
-2. **Should two houses on one level stretch of an endless stair count as downhill both ways?** Their residents take the level way, and the ledger says "0 of 2". To count, one of them would have to pass the other's door and do a whole lap first.
-3. **Should a piece be refused if it hides another's deck?** It's allowed, and whoever is on that deck is hidden too, by a piece that they aren't using. Refusing it would rule out the old town, and make some saved towns unreadable.
-4. **Should a loop that both rises and falls turn a wheel, if its sum isn't zero?** It doesn't. The spec says "only if", which allows either.
-5. **How safe should a town be?** "Clear the town", "Rebuild the old town" and "Start over" don't ask, and Undo doesn't outlast a reload. A browser that's killed can lose its last minute of saves. A save that can't be read is set aside without a word, and one such print hides all the prints, though only another version of the page or an edit by hand could write one.
+1. **Should two houses on one level stretch of an endless stair count as downhill both ways?** Their residents take the level way, and the ledger says "0 of 2". To count, one of them would have to pass the other's door and do a whole lap first.
+2. **Should a piece be refused if it hides another's deck?** It's allowed, and whoever is on that deck is hidden too, by a piece that they aren't using. Refusing it would rule out the old town, and make some saved towns unreadable.
+3. **Should a loop that both rises and falls turn a wheel, if its sum isn't zero?** It doesn't. The spec says "only if", which allows either.
+4. **How safe should a town be?** "Clear the town", "Rebuild the old town" and "Start over" don't ask, and Undo doesn't outlast a reload. A browser that's killed can lose its last minute of saves. A save that can't be read is set aside without a word, and one such print hides all the prints, though only another version of the page or an edit by hand could write one.
 
 ## How to use it
 
@@ -49,9 +48,10 @@ The proofs are about calls that return, so it's only tested that nothing panics.
 - Proved: a resident is counted just when neither way has a step that climbs, and each has one that drops. Everyone is counted who has another house that needs no climb either way and can't be reached on the level. Nobody is counted twice, or from aside, or in a town whose joins are all really level. Every resident who can get to another house has a route there and back, along the town's joins from door to door.
 - Only tested: that the host is the nearest such house and the way is a shortest one, against a slow count of steps on generated towns. So is that each house has its walker, who keeps to that route, and that pilgrims climb.
 
-**Requests call for impossible arrangements.**
+**Requests call for impossible arrangements, and are answered with their own pieces.**
 - Proved: a request is met just when all its goals are, and never without an endless loop or a resident who walks downhill both ways. The longer ways round that are found for it follow the town's joins, never climb, and never come to a deck twice. Erasing refuses a piece that came with a request.
-- Only tested: what each goal asks for, that each request's sketch fulfills it, and that no way round is overlooked, whatever shortcuts are built. After every event of every page test, a `tested claim` checks that an open request's town still has its given pieces.
+- Proved: a line that begins "An endless stair" is ticked only if one loop climbs every given stair and tower, and one that begins "An endless stream" only if one loop falls through every given wheel and waterfall. The knot needs a stair over every given bridge, and one stream that runs under them all and falls through every given wheel. Where houses were given, the residents' line is ticked just when the resident of each walks downhill both ways.
+- Only tested: which lines each request has, the rest of what a line asks and that the same loop does it, and that a structure which isn't joined to the given pieces ticks nothing. So is that each request's sketch fulfills it, and that no way round is overlooked, whatever shortcuts are built. After every event of every page test, a `tested claim` checks that an open request's town still has its given pieces.
 
 It's also proved that a piece is refused just when the town is full or it would crowd another, as that's defined below, and that no deck is straight behind another piece's deck. A saved town is checked for its size and for crowding at run time, as it's read. Of the page's handlers, it's proved just that they adopt a print only after a yes to a question. Undo is proved to have room for a step for each piece of a full town. What Undo restores, the ledger's wording, the prints, saving, the camera and what the pointer is aimed at are only tested.
 
@@ -60,6 +60,10 @@ It's also proved that a piece is refused just when the town is full or it would 
 - A loop works only if it slopes one way all the way round. Water won't run uphill, so a loop that both rises and falls turns nothing, even if its sum isn't zero. The ledger lists it, and says why.
 - A wheel drops its water by one flight, and three flights make a storey.
 - For each fall that isn't yet on a listed loop, the ledger lists the shortest loop through it. A request is met by any way round that doesn't come to a deck twice, listed or not. The search for those stops after 20,000 steps, which a level square five pieces wide can use up, and the request then says so.
+- A request is answered with the pieces that came with it, so a structure that isn't joined to them never ticks a line. A line that begins "An endless stair" counts only a loop that climbs every given stair and tower, and one that begins "An endless stream" only a loop that falls through every given wheel and waterfall. That same loop has to do the rest of what the line asks.
+- The Mayor's knot needs one endless stair over both given bridges, and one endless stream that runs under both and falls through both given wheels.
+- A line about residents is met just when the resident of every given house walks downhill both ways, whomever they visit. Other residents neither help nor hinder, though the ledger counts them.
+- A seal that was won stays won. The checklist and the thanks go by the town as it stands, so a saved answer may have its seal and no thanks.
 - A walk is downhill if it never climbs and drops at least once. The hump of a footbridge doesn't count.
 - A resident visits the nearest house that needs no climb either way and can't be reached on the level. If there's none, they take the shortest way to the nearest house, whatever its slopes. So if a town's only two houses are on the same level stretch of an endless stair, their residents take the level way, unless the stairs are shorter, and the ledger says "0 of 2". It takes a drop between the houses, on both sides of the loop, to make them count.
 - Stairs join only at their foot and head, and a house only by the two doors that can be seen.

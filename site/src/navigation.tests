@@ -112,3 +112,40 @@ test "a saved answer that left the monks' gap open keeps its pieces and its seal
   click_cell(tab, 3.0, 2.0, 5.5)
   expect goals_met(tab) == 1 and tab.is_visible(Request.missing_flight.thanks())
 }
+
+test "each checklist says that it's the given pieces that count" {
+  stair = "An endless stair that climbs every stair and tower that you were given,"
+  stream = "An endless stream that falls through every wheel and waterfall that you were given,"
+  residents = "The resident of every house that you were given walks downhill both ways"
+  wheels = "One endless loop through every wheel that you were given"
+  towers = "One endless loop through every tower that you were given"
+  checklists: List<List<Text>> = [
+    ["{stair} and gains 6 flights or more"],
+    [residents],
+    [wheels],
+    [towers, "Not a single Stair piece (done)"],
+    [
+      "One endless loop through every waterfall that you were given",
+      wheels,
+      "{stream} and drops 18 flights or more",
+    ],
+    [
+      "{stair} rises in all four directions, and has only four level pieces",
+      "One endless loop through every stair that you were given",
+    ],
+    [wheels, "{stream} and drops 9 flights or more"],
+    [towers, residents],
+    [
+      "An endless stair over both bridges that you were given, and one endless stream that runs under both and falls through both wheels that you were given",
+      wheels,
+      residents,
+    ],
+  ]
+
+  tab = open_town([])
+  tab.click("Requests")
+  for i, request in Request.all {
+    tab.click(request.title)
+    expect tab.texts(css(".goals li")) == checklists[i]
+  }
+}

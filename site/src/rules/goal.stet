@@ -1,30 +1,31 @@
-// The things that a request can ask for. Any way round a loop will do, even if there's a shorter.
+// The things that a request can ask of the pieces that came with it. Any way round a loop will do,
+// even if there's a shorter.
 import ./circuit { Circuit }
 import ./errand { is_merry }
 import ./grid { Medium }
 import ./ledger { Ledger }
 import ./piece { Kind }
+import ./survey { Endless }
 
 pub type Goal =
   | endless_stair(flights: Int)
   | endless_stream(flights: Int)
   | one_loop_through_given(Kind)
-  | merry_residents(Int)
+  | merry_residents
   | no_stairs
   | restless_stair
   | knot
 
 pub fn Goal.text(self) -> Text {
   match self {
-    :endless_stair(flights) => "An endless stair that gains {flights} flights or more"
-    :endless_stream(flights) => "An endless stream that falls {flights} flights or more"
+    :endless_stair(flights) => "An endless stair that climbs every stair and tower that you were given, and gains {flights} flights or more"
+    :endless_stream(flights) => "An endless stream that falls through every wheel and waterfall that you were given, and drops {flights} flights or more"
     :one_loop_through_given(kind) =>
       "One endless loop through every {kind.name} that you were given"
-    :merry_residents(count) => "{count} residents who walk downhill both ways"
+    :merry_residents => "The resident of every house that you were given walks downhill both ways"
     :no_stairs => "Not a single Stair piece"
-    :restless_stair =>
-      "An endless stair that climbs in all four directions, and has only four level pieces"
-    :knot => "An endless stair that crosses an endless stream by two bridges"
+    :restless_stair => "An endless stair that climbs every stair and tower that you were given, rises in all four directions, and has only four level pieces"
+    :knot => "An endless stair over both bridges that you were given, and one endless stream that runs under both and falls through both wheels that you were given"
   }
 }
 
@@ -42,9 +43,21 @@ pub fn Goal.is_met(self, ledger: Ledger) -> Bool {
     }
   }
 
-  // Nobody whose house was given is left to climb, or to stay at home.
-  claim if result and self is :merry_residents(_) {
-    every home, piece in ledger.pieces {
+  // The knot's stair goes over every given bridge, and the wheels' own stream goes under.
+  claim if result and self == :knot {
+    any stair in ledger.all_loops(:path) { misses_no_bridge(ledger, stair.circuit) }
+  }
+
+  claim if result and self == :knot {
+    any stream in ledger.all_loops(:water) {
+      misses_no_bridge(ledger, stream.circuit)
+        and leaves_none_out(ledger, stream.circuit, :wheel, :waterfall)
+    }
+  }
+
+  // Nobody whose house was given is left to climb or to stay at home, and nobody else matters.
+  claim if self == :merry_residents and ledger.given(:house).size > 0 {
+    result == every home, piece in ledger.pieces {
       if piece.is_given and piece.kind == :house {
         any errand in ledger.errands { errand.home == home and is_merry(errand) }
       }
@@ -52,27 +65,28 @@ pub fn Goal.is_met(self, ledger: Ledger) -> Bool {
   }
 
   match self {
-    :endless_stair(flights) => ledger.all_loops(:path).any(found => found.gain >= flights)
-    :endless_stream(flights) => ledger.all_loops(:water).any(found => found.gain >= flights)
-    :one_loop_through_given(kind) =>
-      ledger.all_loops(kind.medium).any(found => takes_in_given(ledger, found.circuit, kind))
-    :merry_residents(count) => ledger.merry_residents() >= count
+    :endless_stair(flights) => has_given_loop(ledger, :path, found => found.gain >= flights)
+    :endless_stream(flights) => has_given_loop(ledger, :water, found => found.gain >= flights)
+    :one_loop_through_given(kind) => {
+      slopes = ledger.given(kind)
+      ledger.all_loops(kind.medium).any(found => slopes_in_all(found.circuit, slopes))
+    }
+    :merry_residents => {
+      homes = ledger.given(:house)
+      not homes.is_empty() and homes.all(home => has_merry_resident(ledger, home))
+    }
     :no_stairs => ledger.count(:stair) == 0
-    :restless_stair => ledger.all_loops(:path).any(found => is_restless(ledger, found.circuit))
+    :restless_stair => has_given_loop(ledger, :path, found => is_restless(ledger, found.circuit))
     :knot => {
-      (stairs, streams) = (bridges_by_loop(ledger, :path), bridges_by_loop(ledger, :water))
-      stairs.any(over => streams.any(under => over.count(bridge => under.has(bridge)) >= 2))
+      bridges = ledger.given(:bridge)
+      bridges.size >= 2
+        and has_given_loop(ledger, :path, found => passes_all(found.circuit, bridges))
+        and has_given_loop(ledger, :water, found => passes_all(found.circuit, bridges))
     }
   }
 }
 
-pub spec fn Goal.needs_wonder(self) -> Bool {
-  match self {
-    :no_stairs => false
-    :merry_residents(count) => count > 0
-    else => true
-  }
-}
+pub spec fn Goal.needs_wonder(self) -> Bool { self != :no_stairs }
 
 // The loop goes up or down inside every given piece of these two kinds.
 spec fn leaves_none_out(ledger: Ledger, circuit: Circuit, ramp: Kind, shaft: Kind) -> Bool {
@@ -81,23 +95,40 @@ spec fn leaves_none_out(ledger: Ledger, circuit: Circuit, ramp: Kind, shaft: Kin
   }
 }
 
-// A loop that only crosses a tower's foot or its top doesn't count it.
-fn takes_in_given(ledger: Ledger, circuit: Circuit, kind: Kind) -> Bool {
-  for index, piece in ledger.pieces {
-    if piece.kind == kind and piece.is_given and not circuit.slopes_in(index) { return false }
+spec fn misses_no_bridge(ledger: Ledger, circuit: Circuit) -> Bool {
+  every index, piece in ledger.pieces {
+    if piece.is_given and piece.kind == :bridge {
+      any link in circuit.links { link.from.piece == index }
+    }
+  }
+}
+
+// Whether one loop climbs every given stair and tower, or falls through every given wheel and
+// waterfall, and also does the rest of what's asked.
+fn has_given_loop(ledger: Ledger, medium: Medium, does_the_rest: fn(Endless) -> Bool) -> Bool {
+  slopes = match medium {
+    :path => ledger.given(:stair) + ledger.given(:tower)
+    :water => ledger.given(:wheel) + ledger.given(:waterfall)
   }
 
-  true
+  ledger.all_loops(medium)
+    .any(found => slopes_in_all(found.circuit, slopes) and does_the_rest(found))
+}
+
+// A loop that only crosses a tower's foot or its top doesn't count it.
+fn slopes_in_all(circuit: Circuit, pieces: [Int]) -> Bool {
+  pieces.all(piece => circuit.slopes_in(piece))
+}
+
+fn passes_all(circuit: Circuit, pieces: [Int]) -> Bool {
+  pieces.all(piece => circuit.links.any(link => link.from.piece == piece))
+}
+
+fn has_merry_resident(ledger: Ledger, home: Int) -> Bool {
+  ledger.errands.any(errand => errand.home == home and errand.is_downhill_both_ways())
 }
 
 fn is_restless(ledger: Ledger, circuit: Circuit) -> Bool {
   directions = Set.of(ledger.pieces_on(circuit, :stair).map(index => ledger.pieces[index].facing))
   directions.size == 4 and circuit.pieces().count(piece => not circuit.slopes_in(piece)) <= 4
-}
-
-// The bridges that each loop passes. Many loops may pass the same ones, which are then given once.
-fn bridges_by_loop(ledger: Ledger, medium: Medium) -> List<List<Int>> {
-  claim result.size <= ledger.all_loops(medium).size
-
-  Set.of(ledger.all_loops(medium).map(found => ledger.pieces_on(found.circuit, :bridge))).keys()
 }

@@ -1,7 +1,8 @@
 import ./mason { Mason, stair, walkway }
 import ./old_town { old_town }
 import ./piece { Piece }
-import ./samples { mill_stream, penrose_stair }
+import ./request { Request }
+import ./samples { copy_of, mill_stream, moved, penrose_stair }
 
 fn meets(pieces: [Piece], goal: Goal) -> Bool { goal.is_met(Ledger.of(pieces)) }
 
@@ -24,12 +25,27 @@ test "a given wheel has to turn, and two of them have to share a stream" {
 test "a tower counts only if the loop climbs it" {
   var pieces = given(penrose_stair())
   pieces[0].kind = :tower
-  expect meets(pieces, :endless_stair(3)) and not meets(pieces, :one_loop_through_given(:tower))
+  expect Ledger.of(pieces).loops(:path).map(found => found.gain) == [3]
+  expect not meets(pieces, :endless_stair(3)) and not meets(pieces, :one_loop_through_given(:tower))
 }
 
 test "a stair with more than four level pieces isn't restless, and one bridge isn't a knot" {
   expect not meets(old_town(), :restless_stair) and not meets(old_town(), :knot)
-  expect not meets(old_town(), :no_stairs) and not meets(old_town(), :merry_residents(5))
+  bridge_given = old_town().map(piece => Piece { ..piece, is_given: piece.kind == :bridge })
+  expect not meets(bridge_given, :knot) and not meets(old_town(), :no_stairs)
+}
+
+test "every given house needs a resident who walks downhill both ways, and no other house does" {
+  hermitage = Piece { kind: :house, x: 30, y: 0, z: 0 }
+  expect meets(given(old_town()) + [hermitage], :merry_residents)
+  expect not meets(given(old_town() + [hermitage]), :merry_residents)
+  expect not meets(old_town(), :merry_residents)
+}
+
+test "a given house's resident may visit a house that wasn't given" {
+  var pieces = old_town()
+  pieces[pieces.find_where(piece => piece.kind == :house) else panic("it has four")].is_given = true
+  expect meets(pieces, :merry_residents)
 }
 
 // A ring with these many stairs on its four sides, and these many walkways after the first side's.
@@ -47,4 +63,26 @@ test "a restless stair can't have a fifth level piece, or a side with no steps" 
   for almost in [ring([3, 4, 1, 1], 1), ring([4, 6, 0, 2], 0)] {
     expect meets(almost, :endless_stair(9)) and not meets(almost, :restless_stair)
   }
+}
+
+test "the loop through the given pieces has to do the rest of a line itself" {
+  stairs = given(penrose_stair()) + moved(ring([5, 5, 1, 1], 0), 20, -20)
+  expect meets(stairs, :endless_stair(3)) and not meets(stairs, :endless_stair(4))
+  expect not meets(stairs, :restless_stair)
+  streams = given(mill_stream()) + copy_of(:guild)
+  expect meets(streams, :endless_stream(3)) and not meets(streams, :endless_stream(4))
+}
+
+test "one given slope that the loop leaves out is one too many" {
+  (request, goal, kind) = each(
+    (Request.missing_flight, Goal.endless_stair(6), Kind.stair),
+    (:missing_flight, :endless_stair(6), :tower),
+    (:restless, :restless_stair, :stair),
+    (:great_fall, :endless_stream(18), :wheel),
+    (:great_fall, :endless_stream(18), :waterfall),
+    (:knot, :knot, :wheel),
+    (:knot, :knot, :bridge),
+  )
+  spare = Piece { kind, x: 30, y: 0, z: 0 }
+  expect meets(request.plan() + [spare], goal) and not meets(request.plan() + given([spare]), goal)
 }

@@ -53,6 +53,21 @@ pub spec fn Ledger.has_wonder(self) -> Bool {
 
 pub fn Ledger.count(self, kind: Kind) -> Int { @pieces.count(piece => piece.kind == kind) }
 
+// The positions of the pieces of this kind that came with a request.
+pub fn Ledger.given(self, kind: Kind) -> List<Int> {
+  claim every index: Int {
+    result.has(index)
+      == (0 <= index < @pieces.size and @pieces[index].kind == kind and @pieces[index].is_given)
+  }
+
+  var found = List<Int>()
+  for index, piece in @pieces {
+    if piece.kind == kind and piece.is_given { found.push(index) }
+  }
+
+  found
+}
+
 pub fn Ledger.merry_residents(self) -> Int {
   claim result == @errands.count(errand => is_merry(errand))
 

@@ -59,7 +59,7 @@ pub table Request.thanks(self) -> Str {
 pub fn Request.goals(self) -> List<Goal> {
   match self {
     :missing_flight => [:endless_stair(6)]
-    :both_ways => [:merry_residents(2)]
+    :both_ways => [:merry_residents]
     :mill => [:one_loop_through_given(:wheel)]
     :triangle => [:one_loop_through_given(:tower), :no_stairs]
     :great_fall => [
@@ -67,8 +67,8 @@ pub fn Request.goals(self) -> List<Goal> {
     ]
     :restless => [:restless_stair, :one_loop_through_given(:stair)]
     :guild => [:one_loop_through_given(:wheel), :endless_stream(9)]
-    :belfries => [:one_loop_through_given(:tower), :merry_residents(3)]
-    :knot => [:knot, :one_loop_through_given(:wheel), :merry_residents(2)]
+    :belfries => [:one_loop_through_given(:tower), :merry_residents]
+    :knot => [:knot, :one_loop_through_given(:wheel), :merry_residents]
   }
 }
 

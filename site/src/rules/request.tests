@@ -29,7 +29,7 @@ test "a shortcut past one of the belfries doesn't spoil the loop through both" {
 
 // A resident's walk and the ban on stairs can fairly be spoiled by building more.
 fn loop_goals(request: Request) -> List<Goal> {
-  request.goals().filter(goal => goal is not :merry_residents(_) | :no_stairs)
+  request.goals().filter(goal => goal is not :merry_residents | :no_stairs)
 }
 
 test "a loop that was asked for still counts, whatever is built round it and in any order" (
@@ -127,4 +127,9 @@ test "the Mayor's stream may have a way round the bridges, but it needs one unde
   ledger = ledger_of(without(Request.knot.plan(), 0, -6, 0) + bypass)
   expect ledger.survey.turning.size == 2
   expect ticks(:knot, ledger) == [false, true, true] and not Request.knot.is_met(ledger)
+}
+
+test "the Mayor's stream is no knot unless the stair over its bridges is endless" {
+  ledger = ledger_of(without(Request.knot.plan(), -2, -4, 0) + copy_of(:knot))
+  expect ticks(:knot, ledger) == [false, true, false]
 }
