@@ -146,3 +146,20 @@ test "Undo takes back a tab's changes to the open town, unless another tab has c
     expect saved_town(tab, not is_mill) == other
   }
 }
+
+test "one click and a reload don't cost the player their town" {
+  tab = open_town(penrose_stair())
+  tab.click(each("Clear the town", "Rebuild the old town"))
+  tab.reload()
+  expect tab.count(css(".piece")) == 10
+}
+
+test "nor their answer to a request" {
+  tab = open_town([])
+  tab.click("Requests")
+  tab.click("The Miller’s Thirst")
+  tab.press("left")
+  tab.click("Start over")
+  tab.reload()
+  expect count_of(tab, "channel") == 6
+}
