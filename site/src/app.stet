@@ -23,6 +23,20 @@ import ./workshop
 // A print takes the place of the player's own town only if they've agreed to that.
 claim before navigation.adopt(_) { dialog.confirm returned true }
 
+// A whole town goes only after a yes, unless none of it is the player's work.
+claim before workshop.start_over(_) {
+  dialog.confirm returned true or workshop.holds_work returned false
+}
+
+// Otherwise a town changes only a piece at a time, or by Undo and Redo.
+claim never uses workshop.save except [
+  workshop.build,
+  workshop.erase,
+  workshop.start_over,
+  workshop.undo,
+  workshop.redo,
+]
+
 view Page() {
   <div class="app" on.keydown={if navigation.section != :prints { keys.press(event) }}>
     <Masthead/>

@@ -12,6 +12,7 @@ import ./rules/request { Request }
 import ./rules/sites { loose_ends, near_miss }
 import ./rules/town { Town }
 import ./rules/trail { Trail }
+import ./rules/work { is_players_work }
 
 live own_town = storage.slot("town", Town.ready_made(old_town()))
 live attempts = storage.slot("attempts", Map<Request, Town>())
@@ -75,6 +76,8 @@ fn replace(changed: Town) {
 
   save(changed)
 }
+
+pub fn holds_work() -> Bool { is_players_work(@town.pieces, career.open_request) }
 
 pub fn start_over(fresh: Town) {
   replace(fresh)
