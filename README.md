@@ -29,7 +29,7 @@ Towns, progress and prints are kept in the browser's own storage. Each town has 
 
 ## The rules, and how each is checked
 
-The proofs are about calls that return, so it's only tested that nothing panics. They reach as far as the *scene*, which is the list of layers and figures to paint. None covers the shapes themselves or the SVG of the page or of a print, and only one covers the page's handlers.
+The proofs are about calls that return, so it's only tested that nothing panics. They reach as far as the *scene*, which is the list of layers and figures to paint. None covers the shapes themselves or the SVG of the page or of a print, and the only ones that cover the page's handlers are about sweeping a town away.
 
 **Ends join only when their grid positions and directions match exactly on the screen.**
 - Proved: which ends each kind of piece has, and where they are. Two ends meet just when one is straight behind the other, they face each other, and both carry a path or both carry water. Seen from the front, the town has a join for every two ends that meet, and for no others. From aside, it keeps just those that really touch. Every join works both ways, and no end of a town joins two others.
@@ -53,7 +53,11 @@ The proofs are about calls that return, so it's only tested that nothing panics.
 - Proved: a line that begins "An endless stair" is ticked only if one loop climbs every given stair and tower, and one that begins "An endless stream" only if one loop falls through every given wheel and waterfall. The knot needs a stair over every given bridge, and one stream that runs under them all and falls through every given wheel. Where houses were given, the residents' line is ticked just when the resident of each walks downhill both ways.
 - Only tested: which lines each request has, the rest of what a line asks and that the same loop does it, and that a structure which isn't joined to the given pieces ticks nothing. So is that each request's sketch fulfills it, and that no way round is overlooked, whatever shortcuts are built. After every event of every page test, a `tested claim` checks that an open request's town still has its given pieces.
 
-It's also proved that a piece is refused just when the town is full or it would crowd another, as that's defined below, and that no deck is straight behind another piece's deck. A saved town is checked for its size and for crowding at run time, as it's read. Of the page's handlers, it's proved just that they adopt a print only after a yes to a question. Undo is proved to have room for a step for each piece of a full town. What Undo restores, the ledger's wording, the prints, saving, the camera and what the pointer is aimed at are only tested.
+**A town isn't swept away without a yes.**
+- Proved, of every handler on the page: a whole town is replaced only after a yes to a question, or after a check has found none of the player's work in it. A print is adopted only after a yes. The workshop saves a town only in that way, or for building, erasing, Undo and Redo.
+- Only tested: that check itself, what the question says, and that a no changes nothing.
+
+It's also proved that a piece is refused just when the town is full or it would crowd another, as that's defined below, and that no deck is straight behind another piece's deck. A saved town is checked for its size and for crowding at run time, as it's read. Undo is proved to have room for a step for each piece of a full town. What Undo restores, the ledger's wording, the prints, saving, the camera and what the pointer is aimed at are only tested.
 
 ## Where the brief was silent
 
@@ -69,6 +73,7 @@ It's also proved that a piece is refused just when the town is full or it would 
 - Stairs join only at their foot and head, and a house only by the two doors that can be seen.
 - A piece crowds another, and can't be built, if their middles are less than two thirds of a cell apart on the screen along both of the grid's directions. A stair's, a cascade's or a wheel's middle is halfway up its flight, and a tower or a waterfall has one at each storey from its foot to its top. So a path crosses water by a bridge.
 - Only those middles count, so **one piece can still hide another's deck,** and whoever is on it, behind a cottage, a roof, a wheel or an arch. A house at (1, 1, 0) covers nearly all of a walkway at (0, 0, 0), and the roof of a four-storey tower at (9, 5, 0) covers the lower deck of one at (4, 0, 0). A hidden deck joins and works as any other does. The eraser takes the piece that shows, and the cursor can reach the one behind.
+- "Clear the town", "Rebuild the old town" and "Start over" ask first, and the question says how long Undo lasts and that a print keeps the town. Cancel or Escape changes nothing. They don't ask where none of the player's work would go: when their own town is empty or has exactly the old town's pieces, in whatever order those were built, or a request's town has only its given ones. "Build on" always asks.
 - A print's caption calls a town possible only if every loop in it sums to zero.
 - A town has at most 250 pieces, to keep it quick.
 

@@ -1,5 +1,5 @@
 import test_tabs { BrowserTab, css, wait }
-import ./helpers { open_town, press_all, spot_of }
+import ./helpers { click_and_agree, open_town, press_all, spot_of }
 import ./rules/samples { moved, penrose_stair }
 
 with test_tabs
@@ -24,7 +24,7 @@ fn shows_every_piece(tab: BrowserTab) -> Bool {
 
 test "Undo shows a cleared town again, wherever it was built" {
   tab = open_town(moved(penrose_stair(), 30, 0))
-  tab.click("Clear the town")
+  click_and_agree(tab, "Clear the town")
   tab.click("Undo")
   expect shows_every_piece(tab)
 }
@@ -33,7 +33,7 @@ test "a town that's rebuilt from aside can be seen" {
   tab = open_town(moved(penrose_stair(), 30, 0))
   tab.click("Step aside")
   wait(2s)
-  tab.click("Rebuild the old town")
+  click_and_agree(tab, "Rebuild the old town")
   tab.click("Show the whole town")
   expect shows_every_piece(tab)
 }
@@ -48,7 +48,7 @@ test "whenever a whole town arrives it's in view, from either side" {
   }
 
   for button in [each(clear, rebuild), "Undo", "Redo", each(clear, rebuild), "Undo"] {
-    tab.click(button)
+    click_and_agree(tab, button)
     expect shows_every_piece(tab)
   }
 

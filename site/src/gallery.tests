@@ -1,5 +1,5 @@
 import test_tabs { BrowserTab, css, wait }
-import ./helpers { count_of, open_town, press_all }
+import ./helpers { click_and_agree, count_of, open_town, press_all }
 import ./rules/samples { penrose_stair }
 
 with test_tabs
@@ -15,7 +15,7 @@ fn titles(tab: BrowserTab) -> List<Text> { tab.texts(css(".gallery h3")) }
 test "a print keeps the town as it was, through changes and a reload" {
   tab = open_town(penrose_stair())
   make_print(tab, "Up & Up")
-  tab.click("Clear the town")
+  click_and_agree(tab, "Clear the town")
   tab.reload()
   tab.click("Prints")
   tab.click("Download Up & Up")

@@ -36,6 +36,20 @@ pub fn click_cell(tab: BrowserTab, x: F64, y: F64, z: F64) {
   tab.pointer_up()
 }
 
+pub fn is_asking(tab: BrowserTab) -> Bool { tab.count(css("dialog")) > 0 }
+
+// Clicks a button, and says yes if it asks before sweeping a town away.
+pub fn click_and_agree(tab: BrowserTab, button: Str) {
+  tab.click(button)
+  if not is_asking(tab) { return }
+  tab.click(match button {
+    "Clear the town" => "Clear"
+    "Rebuild the old town" => "Rebuild"
+    "Start over" => "Take it away"
+    else => panic("no other button was expected to ask")
+  })
+}
+
 pub fn press_all(tab: BrowserTab, keys: Str) {
   for key in keys.words() { tab.press(key) }
 }

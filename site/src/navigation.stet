@@ -1,5 +1,4 @@
 // Moving between the player's own town, the requests and the prints.
-import widgets/dialog
 import ./career
 import ./cursor
 import ./rules/request { Request }
@@ -52,15 +51,7 @@ pub fn open(request: Request?) {
 pub action offer_to_adopt(town: Town) {
   skip if running
 
-  detail = "Undo brings your town back until you close or reload the page. To keep it for good, make a print of it first."
-  if await dialog.confirm(
-    "Replace your town with this one?",
-    detail: detail,
-    accept: "Replace",
-    is_destructive: true,
-  ) {
-    adopt(town)
-  }
+  if await workshop.ask_to_sweep_away("Replace your town with this one?", "Replace") { adopt(town) }
 }
 
 // Makes a print's town the player's own, with nothing in it that has to stay.

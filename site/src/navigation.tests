@@ -3,7 +3,9 @@ import test_tabs { BrowserTab, css, open_tab }
 import ./rules/request { Request }
 import ./rules/samples { copy_of, moved, penrose_stair, square_by_the_stair }
 import ./rules/town { Town }
-import ./helpers { click_cell, count_of, ledger_lines, open_town, press_all, remark }
+import ./helpers {
+  click_and_agree, click_cell, count_of, ledger_lines, open_town, press_all, remark,
+}
 
 with test_tabs
 
@@ -28,7 +30,7 @@ test "a request needs all of its goals, and its seal outlasts starting over" {
   expect goals_met(tab) == 1 and tab.count(css(".seals .fulfilled")) == 0
   press_all(tab, "t right right right right right down down down")
   expect goals_met(tab) == 2 and tab.is_visible("Fulfilled")
-  tab.click("Start over")
+  click_and_agree(tab, "Start over")
   expect not tab.is_visible("Fulfilled") and count_of(tab, "walkway") == 1
   expect tab.texts(css(".seals .fulfilled")) == ["4"]
 }

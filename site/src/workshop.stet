@@ -1,5 +1,6 @@
 // The town that's being built, and all that can be done to it.
 import storage
+import widgets/dialog
 import ./art/aim { dot_of }
 import ./art/frame { Frame }
 import ./art/scene { Scene }
@@ -77,7 +78,19 @@ fn replace(changed: Town) {
   save(changed)
 }
 
-pub fn holds_work() -> Bool { is_players_work(@town.pieces, career.open_request) }
+fn holds_work() -> Bool { is_players_work(@town.pieces, career.open_request) }
+
+// Asks the player whether a town may go. `accept` is the label of the button for yes.
+pub fn ask_to_sweep_away(question: Str, accept: Str) -> Bool {
+  detail = "Undo brings your town back until you close or reload the page. To keep it for good, make a print of it first."
+  await dialog.confirm(question, detail: detail, accept: accept, is_destructive: true)
+}
+
+pub action offer_to_start_over(fresh: Town, question: Str, accept: Str) {
+  skip if running
+
+  if not holds_work() or await ask_to_sweep_away(question, accept) { start_over(fresh) }
+}
 
 pub fn start_over(fresh: Town) {
   replace(fresh)

@@ -1,14 +1,14 @@
 import json
 import test_tabs { BrowserTab, css, open_tab }
-import ./helpers { count_of, open_town, press_all, remark }
+import ./helpers { click_and_agree, count_of, is_asking, open_town, press_all, remark }
 import ./rules/samples { penrose_stair }
 
 with test_tabs
 
 test "clearing the town can be undone, and clearing it twice is one step" {
   tab = open_town(penrose_stair())
-  tab.click("Clear the town")
-  tab.click("Clear the town")
+  click_and_agree(tab, "Clear the town")
+  click_and_agree(tab, "Clear the town")
   expect tab.count(css(".piece")) == 0
   tab.click("Undo")
   expect tab.count(css(".piece")) == 10 and tab.is_disabled("Undo")
@@ -16,9 +16,9 @@ test "clearing the town can be undone, and clearing it twice is one step" {
 
 test "Undo can't wipe out what another tab has built" {
   first = open_town(penrose_stair())
-  first.click("Clear the town")
+  click_and_agree(first, "Clear the town")
   second = open_tab("/")
-  second.click("Rebuild the old town")
+  click_and_agree(second, "Rebuild the old town")
   expect count_of(first, "house") == 4 and first.is_disabled("Undo")
 }
 
@@ -58,7 +58,7 @@ test "a saved town that can't be read gives way to the old town" {
 test "the town can still be changed when nothing can be saved" {
   tab = open_town(penrose_stair())
   tab.set_storage_full(true)
-  tab.click("Rebuild the old town")
+  click_and_agree(tab, "Rebuild the old town")
   expect count_of(tab, "house") == 4
 }
 
@@ -71,7 +71,7 @@ test "a second loop is announced, even if it's just like the first" {
 
 test "a town that was cleared can still be brought back after a look at the requests" {
   tab = open_town(penrose_stair())
-  tab.click("Clear the town")
+  click_and_agree(tab, "Clear the town")
   tab.click("Requests")
   tab.click("Your town")
   tab.press("ctrl+z")
@@ -80,7 +80,7 @@ test "a town that was cleared can still be brought back after a look at the requ
 
 test "so it can after another tab has worked on a request" {
   first = open_town(penrose_stair())
-  first.click("Clear the town")
+  click_and_agree(first, "Clear the town")
   second = open_tab("/")
   second.click("Requests")
   second.click("The Miller’s Thirst")
@@ -122,7 +122,7 @@ test "Undo takes back a tab's changes to the open town, unless another tab has c
     (before, other) = (saved_town(tab, is_mill), saved_town(tab, not is_mill))
     match deed {
       :build => press_all(tab, if is_mill { "5 left" } else { "1 left" })
-      :start_over => tab.click(if is_mill { "Start over" } else { "Clear the town" })
+      :start_over => click_and_agree(tab, if is_mill { "Start over" } else { "Clear the town" })
       :undo => tab.press("ctrl+z")
       :change_town => {
         tab.click(if is_mill { "Your town" } else { "Requests" })
@@ -162,4 +162,108 @@ test "nor their answer to a request" {
   tab.click("Start over")
   tab.reload()
   expect count_of(tab, "channel") == 6
+}
+
+// All that a question has to leave alone.
+fn state_of(tab: BrowserTab) -> (Int, Text?, Text?, Bool, Bool) {
+  (
+    tab.count(css(".piece")),
+    tab.stored(:local, "town"),
+    tab.stored(:local, "attempts"),
+    tab.is_disabled("Undo"),
+    tab.is_disabled("Redo"),
+  )
+}
+
+const old_walkways = old_town().count(piece => piece.kind == :walkway)
+
+test "Clear and Rebuild ask first, a no changes nothing, and a yes is one step to undo" {
+  (button, yes, left) = each(
+    ("Clear the town", "Clear", List<Piece>()),
+    ("Rebuild the old town", "Rebuild", old_town()),
+  )
+  tab = open_tab("/")
+  press_all(tab, "right right ctrl+z")
+  before = state_of(tab)
+  expect count_of(tab, "walkway") == old_walkways + 1
+  tab.click(button)
+  expect tab.has_text(css("dialog"), "until you close or reload the page")
+  expect tab.has_text(css("dialog"), "To keep it for good, make a print")
+  if each(false, true) { tab.press("escape") } else { tab.click("Cancel") }
+  expect not is_asking(tab) and state_of(tab) == before
+  tab.click("Redo")
+  expect count_of(tab, "walkway") == old_walkways + 2
+
+  built = saved_town(tab, false)
+  tab.click(button)
+  tab.click(yes)
+  expect not is_asking(tab) and saved_town(tab, false).pieces == left
+  tab.click("Undo")
+  expect saved_town(tab, false) == built
+}
+
+test "they ask if all that was done to the old town is one piece erased" {
+  tab = open_tab("/")
+  press_all(tab, "delete delete")
+  tab.click(each("Clear the town", "Rebuild the old town"))
+  expect is_asking(tab) and count_of(tab, "walkway") == old_walkways - 1
+}
+
+test "they don't once that piece has been built again" {
+  tab = open_tab("/")
+  press_all(tab, "delete delete down")
+  expect count_of(tab, "walkway") == old_walkways
+  tab.click("Clear the town")
+  expect not is_asking(tab) and tab.count(css(".piece")) == 0
+}
+
+test "on a first visit they ask nothing" {
+  tab = open_tab("/")
+  tab.click("Clear the town")
+  expect not is_asking(tab) and tab.count(css(".piece")) == 0
+  tab.click("Rebuild the old town")
+  expect not is_asking(tab) and saved_town(tab, false).pieces == old_town()
+}
+
+test "Start over asks only once something has been built" {
+  tab = open_town(penrose_stair())
+  tab.click("Requests")
+  tab.click("The Miller’s Thirst")
+  tab.click("Start over")
+  expect not is_asking(tab)
+  tab.press("left")
+  before = state_of(tab)
+  tab.click("Start over")
+  expect tab.has_text(css("dialog"), "until you close or reload the page")
+  tab.press("escape")
+  expect count_of(tab, "channel") == 6 and state_of(tab) == before
+  tab.click("Start over")
+  tab.click("Take it away")
+  expect saved_town(tab, true).pieces == Request.mill.given()
+}
+
+test "keys that are pressed during the question don't change the town behind it" {
+  tab = open_town(penrose_stair()[..1])
+  press_all(tab, "left left ctrl+z")
+  before = state_of(tab)
+  tab.click("Clear the town")
+  press_all(tab, each("left", "delete delete", "ctrl+z", "ctrl+shift+z"))
+  tab.press("escape")
+  expect not is_asking(tab) and state_of(tab) == before
+}
+
+test "what another tab builds during the question outlasts a no, and Undo brings it back after a yes" {
+  first = open_town(penrose_stair()[..1])
+  second = open_tab("/")
+  first.click("Clear the town")
+  second.press("left")
+  if each(false, true) {
+    first.click("Clear")
+    expect second.count(css(".piece")) == 0
+    first.click("Undo")
+  } else {
+    first.click("Cancel")
+  }
+
+  expect first.count(css(".piece")) == 2 and second.count(css(".piece")) == 2
 }

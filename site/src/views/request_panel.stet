@@ -8,6 +8,11 @@ import ../rules/town { Town }
 import ../workshop
 
 pub view RequestPanel(request: Request) {
+  fn start_over() {
+    question = "Take away all that you’ve built for this request?"
+    workshop.offer_to_start_over(Town.ready_made(request.given()), question, "Take it away")
+  }
+
   <Seals open={request}/>
   <section class="letter">
     <hgroup>
@@ -46,9 +51,7 @@ pub view RequestPanel(request: Request) {
       >
         <Icon name={icons.drafting_compass}/>"Architect’s sketch"
       </button>
-      <button class="small" on.click={workshop.start_over(Town.ready_made(request.given()))}>
-        "Start over"
-      </button>
+      <button class="small" on.click={start_over()}>"Start over"</button>
     </div>
   </section>
 }

@@ -5,6 +5,15 @@ import ../rules/town { Town }
 import ../workshop
 
 pub view Welcome() {
+  fn clear() {
+    workshop.offer_to_start_over(Town(), "Clear your town away?", "Clear")
+  }
+
+  fn rebuild() {
+    question = "Replace your town with the old town?"
+    workshop.offer_to_start_over(Town.ready_made(old_town()), question, "Rebuild")
+  }
+
   <section class="letter">
     <h2>"If it looks joined, it is."</h2>
     <p>
@@ -17,10 +26,8 @@ pub view Welcome() {
     <p class="muted">"Choose a piece below, and click one of the white dots to build there."</p>
     <button class="primary" on.click={navigation.select(:requests)}>"Take a request"</button>
     <div class="row">
-      <button class="small" on.click={workshop.start_over(Town())}>"Clear the town"</button>
-      <button class="small" on.click={workshop.start_over(Town.ready_made(old_town()))}>
-        "Rebuild the old town"
-      </button>
+      <button class="small" on.click={clear()}>"Clear the town"</button>
+      <button class="small" on.click={rebuild()}>"Rebuild the old town"</button>
     </div>
   </section>
 }
