@@ -9,15 +9,6 @@ It's a web page of HTML and SVG, written in Stet. Stet's pages are experimental,
     stet test           # runs the tests, some of them in Chromium
     stet release        # writes the site to site/dist
 
-## Open questions for the owner
-
-The spec doesn't settle these, so each says what the page does today.
-
-1. **Should two houses on one level stretch of an endless stair count as downhill both ways?** Their residents take the level way, and the ledger says "0 of 2". To count, one of them would have to pass the other's door and do a whole lap first.
-2. **Should a piece be refused if it hides another's deck?** It's allowed, and whoever is on that deck is hidden too, by a piece that they aren't using. Refusing it would rule out the old town, and make some saved towns unreadable.
-3. **Should a loop that both rises and falls turn a wheel, if its sum isn't zero?** It doesn't. The spec says "only if", which allows either.
-4. **How safe should a town be?** "Clear the town", "Rebuild the old town" and "Start over" don't ask, and Undo doesn't outlast a reload. A browser that's killed can lose its last minute of saves. A save that can't be read is set aside without a word, and one such print hides all the prints, though only another version of the page or an edit by hand could write one.
-
 ## How to use it
 
 - **Build.** Choose a piece and click a white dot, or build with the arrow keys. Gold sparks show where it will join. Drag to pan, or hold Shift with the arrow keys, and scroll or pinch to zoom. The **?** button lists the keys, and explains how to make a loop close.
@@ -25,7 +16,7 @@ The spec doesn't settle these, so each says what the page does today.
 - **Step aside** to see the town as it really stands. The false joins come apart, and the wheels stop until you step back.
 - **Make a print,** in one of three inks, to hang in the gallery or download as an SVG file. You can build on a print, which asks first, since it takes the place of your own town.
 
-Towns, progress and prints are kept in the browser's own storage. Each town has its own Undo of 1,000 steps, which lasts until the page is reloaded or another tab changes that town.
+Towns, progress and prints are kept in the browser's own storage. Each town has its own Undo of 1,000 steps, which lasts until the page is reloaded or another tab changes that town. A browser that's killed can lose its last minute of saves. A save that can't be read is set aside without a word, and one such print hides all the prints, though only another version of the page or an edit by hand could write one.
 
 ## The rules, and how each is checked
 
@@ -50,8 +41,8 @@ The proofs are about calls that return, so it's only tested that nothing panics.
 
 **Requests call for impossible arrangements, and are answered with their own pieces.**
 - Proved: a request is met just when all its goals are, and never without an endless loop or a resident who walks downhill both ways. The longer ways round that are found for it follow the town's joins, never climb, and never come to a deck twice. Erasing refuses a piece that came with a request.
-- Proved: a line that begins "An endless stair" is ticked only if one loop climbs every given stair and tower, and one that begins "An endless stream" only if one loop falls through every given wheel and waterfall. The knot needs a stair over every given bridge, and one stream that runs under them all and falls through every given wheel. Where houses were given, the residents' line is ticked just when the resident of each walks downhill both ways.
-- Only tested: which lines each request has, the rest of what a line asks and that the same loop does it, and that a structure which isn't joined to the given pieces ticks nothing. So is that each request's sketch fulfills it, and that no way round is overlooked, whatever shortcuts are built. After every event of every page test, a `tested claim` checks that an open request's town still has its given pieces.
+- Proved: a line that begins "An endless stair" is met only if one loop climbs every given stair and tower, and one that begins "An endless stream" only if one loop falls through every given wheel and waterfall. The knot needs a stair over every given bridge, and one stream that runs under them all and falls through every given wheel. Where houses were given, the residents' line is met just when the resident of each walks downhill both ways.
+- Only tested: which lines each request has and how they're shown, the rest of what a line asks and that the same loop does it, and that a structure which isn't joined to the given pieces ticks nothing. So is that each request's sketch fulfills it, and that no way round is overlooked, whatever shortcuts are built. After every event of every page test, a `tested claim` checks that an open request's town still has its given pieces.
 
 **A town isn't swept away without a yes.**
 - Proved, of every handler on the page: a whole town is replaced only after a yes to a question, or after a check has found none of the player's work in it. A print is adopted only after a yes. The workshop saves a town only in that way, or for building, erasing, Undo and Redo.
@@ -69,11 +60,11 @@ It's also proved that a piece is refused just when the town is full or it would 
 - A line about residents is met just when the resident of every given house walks downhill both ways, whomever they visit. Other residents neither help nor hinder, though the ledger counts them.
 - A seal that was won stays won. The checklist and the thanks go by the town as it stands, so a saved answer may have its seal and no thanks.
 - A walk is downhill if it never climbs and drops at least once. The hump of a footbridge doesn't count.
-- A resident visits the nearest house that needs no climb either way and can't be reached on the level. If there's none, they take the shortest way to the nearest house, whatever its slopes. So if a town's only two houses are on the same level stretch of an endless stair, their residents take the level way, unless the stairs are shorter, and the ledger says "0 of 2". It takes a drop between the houses, on both sides of the loop, to make them count.
+- A resident visits the nearest house that needs no climb either way and can't be reached on the level. If there's none, they take the shortest way to the nearest house, whatever its slopes. So if a town's only two houses are on the same level stretch of an endless stair, their residents take the level way, unless the stairs are shorter, and the ledger says "0 of 2". Nobody walks past the door that they're bound for, so it takes a drop between the houses, on both sides of the loop, to make them count.
 - Stairs join only at their foot and head, and a house only by the two doors that can be seen.
 - A piece crowds another, and can't be built, if their middles are less than two thirds of a cell apart on the screen along both of the grid's directions. A stair's, a cascade's or a wheel's middle is halfway up its flight, and a tower or a waterfall has one at each storey from its foot to its top. So a path crosses water by a bridge.
-- Only those middles count, so **one piece can still hide another's deck,** and whoever is on it, behind a cottage, a roof, a wheel or an arch. A house at (1, 1, 0) covers nearly all of a walkway at (0, 0, 0), and the roof of a four-storey tower at (9, 5, 0) covers the lower deck of one at (4, 0, 0). A hidden deck joins and works as any other does. The eraser takes the piece that shows, and the cursor can reach the one behind.
-- "Clear the town", "Rebuild the old town" and "Start over" ask first, and the question says how long Undo lasts and that a print keeps the town. Cancel or Escape changes nothing. They don't ask where none of the player's work would go: when their own town is empty or has exactly the old town's pieces, in whatever order those were built, or a request's town has only its given ones. "Build on" always asks.
+- Only those middles count, so **one piece can still hide another's deck,** and whoever is on it, behind a cottage, a roof, a wheel or an arch. A house at (1, 1, 0) covers nearly all of a walkway at (0, 0, 0), and the roof of a four-storey tower at (9, 5, 0) covers the lower deck of one at (4, 0, 0). The brief speaks only of the surface that a walker is using, so that's allowed. A hidden deck joins and works as any other does. The eraser takes the piece that shows, and the cursor can reach the one behind.
+- "Clear the town", "Rebuild the old town" and "Start over" ask first, and the question says how long Undo lasts and that a print keeps the town. Cancel or Escape changes nothing. They don't ask where none of the player's work would go: when their own town is empty or has exactly the old town's pieces, in whatever order those were built, or a request's town has only its given ones. "Build on" always asks. Taking down a print doesn't ask, and offers to put it back.
 - A print's caption calls a town possible only if every loop in it sums to zero.
 - A town has at most 250 pieces, to keep it quick.
 
