@@ -12,8 +12,9 @@ It's a web page of HTML and SVG, written in Stet. Stet's pages are experimental,
 ## How to use it
 
 - **Build.** Choose a piece and click a white dot, or build with the arrow keys. Gold sparks show where it will join. Drag to pan, or hold Shift with the arrow keys, and scroll or pinch to zoom. The **?** button lists the keys, and explains how to make a loop close.
-- **Take requests.** There are nine, from one missing flight to a stair that's knotted through a river. Each has a tip, and a sketch of one answer.
-- **Step aside** to see the town as it really stands. The false joins come apart, and the wheels stop until you step back.
+- **Put the wheels to work.** Axles carry a wheel's drive to lifts, and residents ride those.
+- **Take requests.** There are twelve, from one missing flight to two lifts that have only one wheel between them. Each has a tip, and a sketch of one answer, which is painted behind the real pieces.
+- **Step aside** to see the town as it really stands. The false joins come apart, and the wheels, axles and lifts stop until you step back.
 - **Make a print,** in one of three inks, to hang in the gallery or download as an SVG file. You can build on a print, which asks first, since it takes the place of your own town.
 
 Towns, progress and prints are kept in the browser's own storage. Each town has its own Undo of 1,000 steps, which lasts until the page is reloaded or another tab changes that town. A browser that's killed can lose its last minute of saves. A save that can't be read is set aside without a word, and one such print hides all the prints, though only another version of the page or an edit by hand could write one.
@@ -50,6 +51,16 @@ The proofs are about calls that return, so it's only tested that nothing panics.
 
 It's also proved that a piece is refused just when the town is full or it would crowd another, as that's defined below, and that no deck is straight behind another piece's deck. A saved town is checked for its size and for crowding at run time, as it's read. Undo is proved to have room for a step for each piece of a full town. What Undo restores, the ledger's wording, the prints, saving, the camera and what the pointer is aimed at are only tested.
 
+## Drive, works and lifts
+
+- Drive is a third kind of end, which joins only drive. An axle has one on all four sides, and so has a lift's foot. A wheel has one on each side that its water doesn't use, as high as its lower end.
+- An axle takes a walkway's room, and nobody walks on it. A lift has a tower's heights, room and path ends.
+- Wheels, axles and lifts that are joined by drive are one *works*, even through a wheel or a lift that stands still. Its lifts run just when it has at least as many turning wheels as lifts, and its axles spin just when it has a turning wheel. Only its own stream turns a wheel.
+- A running lift takes residents between its foot and its top, and the ride counts as one level step. A stopped lift is two landings with no way between them.
+- Only residents ride. A way round that needs a ride is no loop, for the ledger, pilgrims, carpet or checklists.
+- The ledger of a town with lifts counts those that run. For each works whose lifts are stopped, it says how many turning wheels it has and needs. A ring of axles isn't listed.
+- The last three requests ask for every given wheel to turn and every given lift to run. In the last two, the residents' line is met just when every given house's resident walks downhill both ways, and wouldn't if the given lifts stood still.
+
 ## Where the brief was silent
 
 - A loop works only if it slopes one way all the way round. Water won't run uphill, so a loop that both rises and falls turns nothing, even if its sum isn't zero. The ledger lists it, and says why.
@@ -64,7 +75,8 @@ It's also proved that a piece is refused just when the town is full or it would 
 - Stairs join only at their foot and head, and a house only by the two doors that can be seen.
 - A piece crowds another, and can't be built, if their middles are less than two thirds of a cell apart on the screen along both of the grid's directions. A stair's, a cascade's or a wheel's middle is halfway up its flight, and a tower or a waterfall has one at each storey from its foot to its top. So a path crosses water by a bridge.
 - Only those middles count, so **one piece can still hide another's deck,** and whoever is on it, behind a cottage, a roof, a wheel or an arch. A house at (1, 1, 0) covers nearly all of a walkway at (0, 0, 0), and the roof of a four-storey tower at (9, 5, 0) covers the lower deck of one at (4, 0, 0). The brief speaks only of the surface that a walker is using, so that's allowed. A hidden deck joins and works as any other does. The eraser takes the piece that shows, and the cursor can reach the one behind.
-- "Clear the town", "Rebuild the old town" and "Start over" ask first, and the question says how long Undo lasts and that a print keeps the town. Cancel or Escape changes nothing. They don't ask where none of the player's work would go: when their own town is empty or has exactly the old town's pieces, in whatever order those were built, or a request's town has only its given ones. "Build on" always asks. Taking down a print doesn't ask, and offers to put it back.
+- "Clear the town", "Rebuild the old town" and "Start over" ask first, and the question says how long Undo lasts and that a print keeps the town. Cancel or Escape changes nothing. They don't ask where none of the player's work would go: when their own town is empty or has exactly the old town's pieces, in whatever order those were built, or a request's town has only its given ones. "Build on" always asks. So does "Take down", which then offers to put the print back.
+- From aside, the ledger says that loops are gone only until the player steps back, if a loop that it lists from the front has come apart.
 - A print's caption calls a town possible only if every loop in it sums to zero.
 - A town has at most 250 pieces, to keep it quick.
 
