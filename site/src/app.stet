@@ -23,6 +23,9 @@ import ./workshop
 // A print takes the place of the player's own town only if they've agreed to that.
 claim before navigation.adopt(_) { dialog.confirm returned true }
 
+// A print is how a town is kept, so it comes down only after a yes.
+claim before gallery.take_down(_) { dialog.confirm returned true }
+
 // A whole town goes only after a yes, unless none of it is the player's work.
 claim before workshop.start_over(_) {
   dialog.confirm returned true or workshop.holds_work returned false

@@ -1,6 +1,7 @@
 // The prints that the player has made.
 import page
 import storage
+import widgets/dialog
 import widgets/toasts
 import ./art/print { Print }
 import ./career
@@ -32,11 +33,25 @@ pub fn hang(print: Print, position: Size = 0) {
   })
 }
 
-pub action take_down(print: Print) {
+// Returns where it hung, or none if another tab has already taken it down.
+pub fn take_down(print: Print) -> Size? {
+  position = try @prints.find_where(it => it.id == print.id)
+  @saved.change(all => all.retain(it => it.id != print.id))
+  position
+}
+
+pub action offer_to_take_down(print: Print) {
   overlap if running
 
-  position = @prints.find_where(it => it.id == print.id) else return
-  @saved.change(all => all.retain(it => it.id != print.id))
+  detail = "You can put it back straight afterward. After that, the town that it keeps is gone from Prints for good."
+  is_agreed = await dialog.confirm(
+    "Take down “{print.title}”?",
+    detail: detail,
+    accept: "Take it down",
+    is_destructive: true,
+  )
+  if not is_agreed { return }
+  position = take_down(print) else return
   if await toasts.show_with_button("“{print.title}” was taken down.", "Put it back") {
     hang(print, position: position)
   }

@@ -1,5 +1,5 @@
-import test_tabs { BrowserTab, css, wait }
-import ./helpers { click_and_agree, count_of, open_town, press_all }
+import test_tabs { BrowserTab, css, open_tab, wait }
+import ./helpers { click_and_agree, count_of, is_asking, open_town, press_all }
 import ./rules/samples { penrose_stair }
 
 with test_tabs
@@ -54,9 +54,38 @@ test "a print that's taken down can be put back in its place" {
   for title in ["One", "Two", "Three"] { make_print(tab, title) }
   tab.click("Prints")
   tab.click("Take down Two")
+  tab.click("Take it down")
   expect titles(tab) == ["Three", "One"]
   tab.click("Put it back")
   expect titles(tab) == ["Three", "Two", "One"]
+}
+
+test "Take down asks, and the print outlasts a reload unless the answer is yes" {
+  answer = each("Cancel", "escape", "Take it down")
+  tab = open_town(penrose_stair())
+  make_print(tab, "Keepsake")
+  tab.click("Prints")
+  tab.click("Take down Keepsake")
+  expect tab.has_text(css("dialog"), "Take down “Keepsake”?") and titles(tab) == ["Keepsake"]
+  if answer == "escape" { tab.press(answer) } else { tab.click(answer) }
+  is_gone = answer == "Take it down"
+  expect not is_asking(tab) and tab.is_visible("Put it back") == is_gone
+  expect titles(tab).is_empty() == is_gone
+  tab.reload()
+  tab.click("Prints")
+  expect titles(tab).is_empty() == is_gone
+}
+
+test "a print that another tab hangs during the question stays, and so does the order" {
+  first = open_town(penrose_stair())
+  for title in ["One", "Two"] { make_print(first, title) }
+  first.click("Prints")
+  first.click("Take down Two")
+  make_print(open_tab("/"), "Three")
+  first.click("Take it down")
+  expect titles(first) == ["Three", "One"]
+  first.click("Put it back")
+  expect titles(first) == ["Three", "Two", "One"]
 }
 
 test "building on a request's print frees its pieces, and Undo brings back the old town" {
@@ -107,6 +136,8 @@ fn can_put_back(tab: BrowserTab, title: Str, window_width: F64) -> Bool {
   make_print(tab, title)
   tab.click("Prints")
   tab.click("Take down {title}")
+  expect not tab.overflows_horizontally(css("dialog"))
+  tab.click("Take it down")
   button = tab.bounding_box("Put it back")
   0.0 <= button.x and button.x + button.width <= window_width
 }

@@ -97,7 +97,7 @@ pub view Gallery() {
           >
             <Icon name={icons.hammer}/>
           </IconButton>
-          <IconButton label="Take down {print.title}" on.click={gallery.take_down(print)}>
+          <IconButton label="Take down {print.title}" on.click={gallery.offer_to_take_down(print)}>
             <Icon name={icons.trash_2}/>
           </IconButton>
         </figcaption>
