@@ -98,7 +98,7 @@ view Workshop() {
       } else {
         <Welcome/>
       }
-      <LedgerPanel ledger={sightline.ledger}/>
+      <LedgerPanel ledger={sightline.ledger} has_lost_loops={sightline.has_lost_loops}/>
     </aside>
     <div class="site"><Stage/><Toolbar/></div>
   </div>

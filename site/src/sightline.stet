@@ -29,6 +29,7 @@ pub live scene = if @is_aside {
   workshop.scene
 }
 
+pub live has_lost_loops = @is_aside and workshop.ledger.loses_loops_in(@ledger)
 pub live gaps = workshop.ledger.false_joins()
 
 live pivot = {

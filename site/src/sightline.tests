@@ -1,6 +1,8 @@
 import test_tabs { css, wait }
 import ./helpers { click_cell, count_of, ledger_lines, open_town, remark }
-import ./rules/samples { honest_stream, mill_stream }
+import ./rules/old_town { old_town }
+import ./rules/piece { Piece }
+import ./rules/samples { honest_stream, mill_stream, moved, undecided_stream }
 
 with test_tabs
 
@@ -44,4 +46,28 @@ test "a key that builds, or another town, brings you straight back to the front"
   tab.click("Requests")
   wait(1s)
   expect tab.is_visible("Step aside") and tab.count(css(".markers")) == 1
+}
+
+test "from the side the ledger says that stepping back brings the loops back, where that's so" {
+  gone = "The loops that only seemed to close are gone, but only until you step back."
+  no_loop = "No loop rises or falls yet. Everything here is depressingly possible."
+  towns: List<(List<Piece>, List<Text>)> = [
+    (old_town(), [gone]),
+    (undecided_stream(), [gone]),
+    (mill_stream() + moved(honest_stream(), -6, 6), [gone]),
+    ([], [no_loop]),
+    // This has a false join, but no loop.
+    (mill_stream()[..5] + mill_stream()[6..], [no_loop]),
+    (honest_stream(), []),
+  ]
+
+  (pieces, notes) = each(towns)
+  tab = open_town(pieces)
+  tab.click("Pause")
+  tab.click("Step aside")
+  wait(1s)
+  expect tab.texts(css(".ledger p")) == notes
+  tab.click("Step back")
+  wait(1s)
+  expect not tab.is_visible(gone)
 }

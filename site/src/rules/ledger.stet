@@ -99,6 +99,13 @@ pub fn Ledger.false_joins(self) -> List<(Point, Point)> {
   })
 }
 
+// Whether any of the loops that it lists is broken in this other view of the same town.
+pub fn Ledger.loses_loops_in(self, other: Ledger) -> Bool {
+  steps = Set.of(other.survey.network.links)
+  listed = @survey.endless.map(found => found.circuit) + @survey.idle
+  listed.any(circuit => not circuit.links.all(link => steps.has(link)))
+}
+
 pub type LoopKind = stair | stream | idle
 
 pub data Entry { kind: LoopKind, title: Text, detail: Text }

@@ -2,12 +2,15 @@
 import icons { Icon }
 import ../rules/ledger { Ledger }
 
-pub view LedgerPanel(ledger: Ledger) {
+// `has_lost_loops` is whether stepping aside has broken any.
+pub view LedgerPanel(ledger: Ledger, has_lost_loops: Bool) {
   live entries = ledger.entries()
 
   <section class="ledger" aria-label="The surveyor’s ledger">
     <h2>"The surveyor’s ledger"</h2>
-    if @entries.is_empty() {
+    if has_lost_loops {
+      <p class="muted">"The loops that only seemed to close are gone, but only until you step back."</p>
+    } else if @entries.is_empty() {
       <p class="muted">"No loop rises or falls yet. Everything here is depressingly possible."</p>
     }
     <ul>
