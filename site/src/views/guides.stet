@@ -1,4 +1,4 @@
-// The marks that are drawn over the town to help with building.
+// The marks that are drawn with the town to help with building.
 import ../art/aim { dot_of, marker, marker_radius }
 import ../art/buildings { draw_alone }
 import ../art/lens { Dot, Lens, Place }
@@ -25,15 +25,19 @@ pub view Gaps() {
   }
 }
 
-pub view Guides() {
-  live markers =
-    pointing.open_sites.filter_map(site => oval(marker(try site.from), marker_radius, 3.0))
-
+// This alone goes behind the town, so that it never veils a real piece.
+pub view Sketch() {
   <g class="sketch">
     for piece in workshop.sketch.sorted_by(it => sort_key(dot_of(it.center(:lower)).y)) key piece {
       <g><Outline piece={piece}/></g>
     }
   </g>
+}
+
+pub view Guides() {
+  live markers =
+    pointing.open_sites.filter_map(site => oval(marker(try site.from), marker_radius, 3.0))
+
   <path class="markers" d={@markers.join("")}/>
   if pointing.aim is :build(site) { <Ghost piece={site.piece}/> }
   if cursor.is_shown and cursor.stop is some(stop) {

@@ -21,7 +21,7 @@ pub view Shapes(shapes: [Shape], palette: Palette) {
 pub view Picture(layers: [Layer], figures: [List<Figure>], palette: Palette, doomed: Int? = none) {
   live line = palette.outline()
 
-  <g stroke="rgb({@line.red} {@line.green} {@line.blue})">
+  <g class="layers" stroke="rgb({@line.red} {@line.green} {@line.blue})">
     for i, layer in layers key layer.stop {
       <g
         class="piece"

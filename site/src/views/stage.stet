@@ -7,7 +7,7 @@ import ../pointing
 import ../preferences
 import ../sightline
 import ../workshop
-import ./guides { Gaps, Guides }
+import ./guides { Gaps, Guides, Sketch }
 import ./icon_button { IconButton }
 import ./picture { Picture, Sky }
 import ./toolbar { ToolOptions }
@@ -55,6 +55,7 @@ pub view Stage() {
         id="picture"
         transform="translate({camera.placement.x} {camera.placement.y}) scale({camera.placement.scale})"
       >
+        if not sightline.is_aside { <Sketch/> }
         <Picture
           layers={sightline.scene.layers}
           figures={@figures}

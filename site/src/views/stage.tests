@@ -10,7 +10,7 @@ import ../rules/samples { four_mills, penrose_stair }
 
 with test_tabs
 
-const on_stage = "#picture > g:first-child"
+const on_stage = "#picture > .layers"
 
 // The attribute of what's painted in this turn, counting from one.
 fn painted(tab: BrowserTab, turn: Int, name: Str) -> Text? {
@@ -182,4 +182,17 @@ test "whatever the tool points at, a deck is painted just once" {
       for floor in floors { expect tab.count(css("#town [d='{floor.path}']")) == 1 }
     }
   }
+}
+
+test "the sketch is painted behind every real piece, and isn't shown from aside" {
+  tab = open_town([])
+  tab.click("Pause")
+  tab.click("Requests")
+  tab.click("The Mayor’s Knot")
+  tab.click("Architect’s sketch")
+  expect tab.count(css(".sketch > g")) == 42
+  expect tab.count(css(".piece")) == 6 and tab.count(css(".sketch ~ .layers > .piece")) == 6
+  tab.click("Step aside")
+  wait(1s)
+  expect tab.count(css(".sketch")) == 0
 }
