@@ -3,7 +3,7 @@ import ./art/aim { dot_of }
 import ./camera
 import ./rules/grid { Direction }
 import ./rules/network { Stop }
-import ./rules/piece { Deck, Piece }
+import ./rules/piece { Deck, Kind, Piece }
 import ./toolbox
 import ./workshop
 
@@ -51,9 +51,12 @@ pub fn go(facing: Direction) {
   }
 
   end = piece.end(side)
-  built = toolbox.tool.fitted_to(end)
-    else return workshop.say("A {toolbox.kind.name} doesn’t fit that end.")
+  built = toolbox.tool.fitted_to(end) else return say_it_does_not_fit(toolbox.kind)
   if workshop.build(built) { show_on(built, built.deck_beyond(end)) }
+}
+
+fn say_it_does_not_fit(kind: Kind) {
+  workshop.say("{kind.article().replace("a", "A")} {kind.name} doesn’t fit that end.")
 }
 
 fn build_first() {
@@ -66,7 +69,7 @@ fn visit(next: Stop) {
   show_on(piece, next.deck)
   workshop.say(match next.deck {
     :upper if piece.kind.form == :shaft => "On top of a {piece.kind.name}."
-    else => "On a {piece.kind.name}."
+    else => "On {piece.kind.article()} {piece.kind.name}."
   })
 }
 

@@ -74,3 +74,20 @@ test "however the cursor was lost from sight, one Delete shows it and the next e
   tab.press("delete")
   expect tab.count(css(".piece")) == before - 1
 }
+
+test "axles are built from a wheel's side with the keys, and nothing else fits there" {
+  tab = open_town(Mason(:wheel).pieces)
+  press_all(tab, "a up")
+  expect remark(tab) == "An axle doesn’t fit that end."
+  press_all(tab, "1 right")
+  expect remark(tab) == "A walkway doesn’t fit that end."
+  press_all(tab, "a right right down up")
+  expect remark(tab) == "On an axle." and count_of(tab, "axle") == 3
+  press_all(tab, "left left")
+  expect remark(tab) == "On a wheel."
+  press_all(tab, "right delete")
+  expect count_of(tab, "axle") == 2
+  tab.press("ctrl+z")
+  tab.reload()
+  expect count_of(tab, "axle") == 3
+}

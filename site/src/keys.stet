@@ -27,7 +27,7 @@ pub type Deed =
   | step_aside
   | pause
 
-const piece_keys: List<shortcuts.Keys> = ["1", "2", "3", "4", "5", "6", "7", "8", "9"]
+const piece_keys: List<shortcuts.Keys> = ["1", "2", "3", "4", "5", "6", "7", "8", "9", "a"]
 
 pub const commands: List<Command<Deed>> = [
   Command { id: Deed.go(:north_east), label: "Build or walk north-east", keys: "up" },

@@ -108,3 +108,15 @@ test "a white dot builds, even where it lies over the edge of another piece" {
   click_cell(tab, 0.86, -0.04, 0.0)
   expect count_of(tab, "stair") == 3
 }
+
+test "an axle has a spark at each drive end that it would join, and is built and erased by a click" {
+  tab = open_town(Mason(:wheel).start_again(:axle, 3, 1, 3).start_again(:walkway, 1, 1).pieces)
+  tab.click("Axle")
+  point_at_cell(tab, 0.9, 0.0, 0.0)
+  expect tab.count(css(".spark")) == 2
+  click_cell(tab, 0.9, 0.0, 0.0)
+  expect count_of(tab, "axle") == 2
+  tab.click("Erase")
+  click_cell(tab, 1.0, 0.0, 0.0)
+  expect count_of(tab, "axle") == 1 and tab.count(css(".piece")) == 3
+}

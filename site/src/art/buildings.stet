@@ -3,6 +3,7 @@ import ../rules/grid { Direction }
 import ../rules/piece { Deck, Piece, Side }
 import ./figures { wheel }
 import ./fittings { Fittings }
+import ./gearing { axle, coupling, faces_the_eye }
 import ./lens { Lens, Place, at, toward }
 import ./masonry { arcade, carpet, landing, parapets, steps, stone_for, surface }
 import ./ornaments { cypress, lamp, opening, pyramid, variety, window }
@@ -15,12 +16,13 @@ pub const bridge_height = 0.24
 // One layer of a piece. Only a shaft has an upper one.
 pub fn draw_layer(piece: Piece, deck: Deck, fittings: Fittings, lens: Lens) -> List<Shape> {
   var pen = Pen(lens, Place.of(piece.center(deck)))
-  if piece.kind.form != :shaft { arcade(edit pen, stone_for(piece.medium(:lower))) }
+  if piece.kind.form is not :shaft | :hub { arcade(edit pen, stone_for(piece.medium(:lower))) }
   match piece.kind {
     :walkway => walkway(edit pen, piece, fittings)
     :channel => landing(edit pen, :water, :lower, fittings)
-    :stair | :cascade | :wheel =>
-      steps(edit pen, piece.kind.medium, piece.facing, fittings.has_fall)
+    :stair | :cascade => steps(edit pen, piece.kind.medium, piece.facing, fittings.has_fall)
+    :wheel => wheel_race(edit pen, piece, fittings)
+    :axle => axle(edit pen, fittings.driven_sides())
     :house => house(edit pen, piece, fittings)
     :bridge => bridge(edit pen, piece.facing, fittings)
     :tower if deck == :lower => towers.tower_foot(edit pen, piece.storeys, fittings)
@@ -41,7 +43,7 @@ pub fn draw_alone(piece: Piece, is_running: Bool = false) -> List<Shape> {
   }
 
   fittings = Fittings {
-    joined: if piece.kind.form == :landing {
+    joined: if piece.kind.form is :landing | :hub {
       piece.sides().filter(side => side.facing.dx == 0)
     } else {
       []
@@ -68,6 +70,14 @@ fn walkway(edit pen: Pen, piece: Piece, fittings: Fittings) {
     1 => cypress(edit pen, at(-0.4, -0.4, 0.0))
     else => {}
   }
+}
+
+// The cascade that a wheel stands over, with a coupling on each bank.
+fn wheel_race(edit pen: Pen, piece: Piece, fittings: Fittings) {
+  banks = piece.drive_sides().map(side => side.facing)
+  for facing in banks.filter(it => not faces_the_eye(it)) { coupling(edit pen, facing) }
+  steps(edit pen, :water, piece.facing, fittings.has_fall)
+  for facing in banks.filter(faces_the_eye) { coupling(edit pen, facing) }
 }
 
 // The cottage stands at the back of its deck, which leaves a way round the front.

@@ -1,6 +1,7 @@
 import ../rules/ledger { Ledger }
 import ../rules/piece { Kind, Storeys }
 import ../rules/samples { Move, after_moves, mill_stream, penrose_stair }
+import ../rules/tool { Tool }
 import ./lens { Dot }
 import ./scene { Scene }
 
@@ -25,7 +26,7 @@ fn first_step(piece: Piece, side: Side) -> F64 {
   if piece.kind == :bridge and side.deck == :upper { 7.2 } else { 0.0 }
 }
 
-test "every end is drawn at its spot on the screen, in the middle of a floor's edge" (
+test "every end of a path or of water is drawn at its spot on the screen, in the middle of a floor's edge" (
   x: i8,
   y: i8,
   z: i8,
@@ -35,7 +36,7 @@ test "every end is drawn at its spot on the screen, in the middle of a floor's e
   for kind in Kind.all {
     piece = Piece { kind, x, y, z, facing, storeys }
     edges = floor_edges(Scene.of(Ledger.of([piece])).layers.flat_map(layer => layer.shapes))
-    for side in piece.sides() {
+    for side in piece.sides().filter(it => it.deck != :gearing) {
       spot = piece.end(side).point.spot()
       expected = Dot {
         x: F64(spot.u - spot.v) * 6.928_203,
@@ -61,6 +62,27 @@ test "a walkway or a channel has a wall at each end that meets nothing, and at n
       above = Lens {}.project(Place.of(end.point) + toward(side.facing, -0.06, 0.0, 0.1))
       has_wall = wall_tops.any(top => ((top[0] + top[2]) / 2.0).distance_to(above) < 2.0)
       expect has_wall == not ends.any(other => end.meets(other))
+    }
+  }
+}
+
+test "a drive end that's joined has copper at its spot on the screen, on both sides of the join" (
+  x: i8,
+  y: i8,
+  z: i8,
+  facing: Direction,
+) {
+  for kind in Kind.all {
+    piece = Piece { kind, x, y, z, facing }
+    for end in piece.drive_sides().map(side => piece.end(side)) {
+      neighbor = Tool { kind: :axle }.fitted_to(end) else panic("an axle fits any drive")
+      spot = end.point.spot()
+      dot = Dot { x: F64(spot.u - spot.v) * 6.928_203, y: F64(spot.u + spot.v) * 4.0 }
+      layers = Scene.of(Ledger.of([piece, neighbor])).layers.filter(it => it.stop.deck == :lower)
+      for layer in layers {
+        copper = layer.shapes.filter(shape => shape.material == :copper)
+        expect copper.any(shape => shape.corners.any(corner => corner.distance_to(dot) < 4.5))
+      }
     }
   }
 }

@@ -1,4 +1,5 @@
 // What a piece's drawing needs to know about the rest of the town.
+import ../rules/grid { Direction }
 import ../rules/piece { Deck, Side }
 import ../rules/survey { Survey }
 
@@ -16,6 +17,11 @@ pub data Fittings {
 // The sides of one deck that an endless loop passes through.
 pub fn Fittings.busy_sides(self, deck: Deck) -> List<Side> {
   (@inflows + @outflows).filter(side => side.deck == deck)
+}
+
+// The sides on which it's joined by drive.
+pub fn Fittings.driven_sides(self) -> List<Direction> {
+  @joined.filter(side => side.deck == :gearing).map(side => side.facing)
 }
 
 pub fn fit_out(piece_count: Size, survey: Survey) -> List<Fittings> {

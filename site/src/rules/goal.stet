@@ -109,6 +109,7 @@ fn has_given_loop(ledger: Ledger, medium: Medium, does_the_rest: fn(Endless) -> 
   slopes = match medium {
     :path => ledger.given(:stair) + ledger.given(:tower)
     :water => ledger.given(:wheel) + ledger.given(:waterfall)
+    :drive => panic("drive is level, so it has no endless loop")
   }
 
   ledger.all_loops(medium)

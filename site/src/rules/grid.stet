@@ -35,7 +35,7 @@ pub data Spot { u: Int, v: Int }
 pub fn Point.spot(self) -> Spot { Spot { u: @x - @z, v: @y - @z } }
 
 // What an end carries.
-pub type Medium = path | water
+pub type Medium = path | water | drive
 
 // The middle of an edge where a piece can be joined. It faces out of its piece.
 pub data End { point: Point, facing: Direction, medium: Medium }

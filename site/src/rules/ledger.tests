@@ -1,3 +1,4 @@
+import ./mason { Mason, axle }
 import ./samples { honest_stream, mill_stream, penrose_stair, undecided_stream }
 
 fn lines(pieces: [Piece]) -> List<Text> {
@@ -13,4 +14,9 @@ test "the ledger says what each kind of loop does" {
     == ["Merely possible loop: Rises 1 and falls 1, which sums to zero."]
   expect lines(undecided_stream())
     == ["Undecided loop: Rises 1 and falls 4. It has to slope one way only."]
+}
+
+test "a ring of axles isn't listed" {
+  ring = Mason(:axle).lay(:south_east, [axle]).lay(:south_west, [axle]).lay(:north_west, [axle])
+  expect Ledger.of(ring.pieces).survey.network.links.size == 8 and lines(ring.pieces).is_empty()
 }

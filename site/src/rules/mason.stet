@@ -12,6 +12,7 @@ pub const cascade = Tool { kind: :cascade, slope: :down }
 pub const cascade_up = Tool { kind: :cascade }
 pub const wheel = Tool { kind: :wheel, slope: :down }
 pub const bridge = Tool { kind: :bridge }
+pub const axle = Tool { kind: :axle }
 
 pub fn tower(storeys: Storeys) -> Tool { Tool { kind: :tower, storeys } }
 pub fn waterfall(storeys: Storeys) -> Tool { Tool { kind: :waterfall, slope: :down, storeys } }
@@ -21,7 +22,7 @@ pub type Mason { pub readonly pieces: List<Piece>, standing_on: Piece, deck: Dec
 
 pub fn Mason.new(kind: Kind, x: Int = 0, y: Int = 0, z: Int = 0) -> Mason {
   first = Piece { kind, x, y, z }
-  Mason { pieces: [first], standing_on: first }
+  Mason { pieces: [first], standing_on: first, deck: if kind == :axle { :gearing } else { :lower } }
 }
 
 // Builds a row of pieces, and moves to the far end of it.

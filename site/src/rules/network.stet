@@ -106,6 +106,8 @@ spec fn is_climb(pieces: [Piece], link: Link) -> Bool {
   0 <= link.from.piece < pieces.size
     and link.to.piece == link.from.piece
     and link.facing is none
+    and link.from.deck != :gearing
+    and link.to.deck != :gearing
     and link.rise != 0
     and link.rise == height_of(pieces, link.to) - height_of(pieces, link.from)
 }
@@ -144,7 +146,7 @@ pub fn Network.of(pieces: [Piece], viewpoint: Viewpoint) -> Network {
     if is_step(pieces, viewpoint, link) { result.links.has(link) }
   }
 
-  // No step takes a walker into the water, or water onto a path.
+  // No step takes a walker into the water or along an axle, or water onto a path.
   claim every link in result.links {
     pieces[link.from.piece].medium(link.from.deck) == pieces[link.to.piece].medium(link.to.deck)
   }

@@ -33,3 +33,30 @@ test "a bridge keeps its path and its water apart" {
   expect network.exits_from(lower(1)).map(link => link.to) == [lower(2), lower(0)]
   expect network.exits_from(upper(1)).map(link => link.to) == [lower(3)]
 }
+
+fn gearing(piece: Int) -> Stop { Stop { piece, deck: :gearing } }
+
+test "an axle joins only drive, at any depth from the front, and not a flight off" {
+  pieces = Mason(:axle)
+    .start_again(:walkway, -1, 0)
+    .start_again(:channel, 0, 1)
+    .start_again(:axle, 3, 2, 6)
+    .start_again(:axle, 0, -1, 1).pieces
+  links = Network.of(pieces, :front).links
+  expect links.map(link => (link.from, link.to))
+    == [(gearing(0), gearing(3)), (gearing(3), gearing(0))]
+  expect Network.of(pieces, :aside).links.is_empty()
+}
+
+test "a wheel has drive at its two sides, as high as its lower end, and apart from its water" {
+  race = Piece { kind: :wheel, x: 0, y: 0, z: 0, facing: :north_east }
+  for facing in Direction.all {
+    for z in 0..=1 {
+      network = Network.of([race, Piece { kind: :axle, x: facing.dx, y: facing.dy, z }], :front)
+      is_joined = z == 0 and facing is :south_east | :north_west
+      expect network.exits_from(gearing(1)).map(link => link.to)
+        == if is_joined { [gearing(0)] } else { List<Stop>() }
+      expect network.exits_from(lower(0)).map(link => link.to) == [upper(0)]
+    }
+  }
+}

@@ -4,8 +4,8 @@ import ./grid { Direction, End, Medium, Point, Spot, are_opposed, cell, flight, 
 
 // A landing has an end on each side. A ramp has one at its foot, and one a flight higher at its
 // head. A shaft is one landing above another. A porch has ends only on the two sides that can be
-// seen. A crossing takes a path over a channel, without joining them.
-pub type Form = landing | ramp | shaft | porch | crossing
+// seen. A crossing takes a path over a channel, without joining them. A hub has only drive ends.
+pub type Form = landing | ramp | shaft | porch | crossing | hub
 
 pub table Kind | form: Form | medium: Medium | label: Str {
   walkway      | :landing   | :path          | "Walkway"
@@ -17,17 +17,24 @@ pub table Kind | form: Form | medium: Medium | label: Str {
   waterfall    | :shaft     | :water         | "Waterfall"
   wheel        | :ramp      | :water         | "Wheel"
   bridge       | :crossing  | :path          | "Bridge"
+  axle         | :hub       | :drive         | "Axle"
 }
 
 pub Kind is Json
+
+// As in "a stair" or "an axle".
+pub fn Kind.article(self) -> Str {
+  if self == :axle { "an" } else { "a" }
+}
 
 pub type Coordinate = Int where -9999 <= it <= 9999
 
 // In a shorter tower, what leaves the top would overlap what's behind the foot.
 pub type Storeys = Int where 4 <= it <= 6
 
-// A ramp, a shaft and a crossing have both decks. Other pieces have only the lower.
-pub type Deck = lower | upper
+// Only a ramp, a shaft and a crossing have an upper deck. Drive ends belong to a piece's gearing,
+// which is as high as its lower deck, and isn't joined to it.
+pub type Deck = lower | upper | gearing
 
 pub data Piece {
   kind: Kind,
@@ -51,12 +58,12 @@ pub data Side { deck: Deck, facing: Direction }
 pub fn Piece.rise(self) -> Int {
   claim if @kind is :stair | :cascade | :wheel { result == 1 }
   claim if @kind is :tower | :waterfall { result == 3 * @storeys }
-  claim if @kind is :walkway | :house | :channel | :bridge { result == 0 }
+  claim if @kind is :walkway | :house | :channel | :bridge | :axle { result == 0 }
 
   match @kind.form {
     :ramp => 1
     :shaft => @storeys * flights_in_storey
-    :landing | :porch | :crossing => 0
+    :landing | :porch | :crossing | :hub => 0
   }
 }
 
@@ -73,7 +80,12 @@ pub fn Piece.center(self, deck: Deck) -> Point {
 pub fn Piece.sides(self) -> List<Side> {
   claim every side: Side { result.has(side) == has_end(self, side) }
 
+  @sides_of_form() + @drive_sides()
+}
+
+fn Piece.sides_of_form(self) -> List<Side> {
   match @kind.form {
+    :hub => []
     :landing => all_round(:lower)
     :shaft => all_round(:lower) + all_round(:upper)
     :porch => all_round(:lower).filter(side => side.facing is :south_east | :south_west)
@@ -88,9 +100,22 @@ pub fn Piece.sides(self) -> List<Side> {
   }
 }
 
+pub fn Piece.drive_sides(self) -> List<Side> {
+  match @kind {
+    :axle => all_round(:gearing)
+    :wheel => all_round(:gearing).filter(side => side.facing != @facing and side.facing != @facing.opposite())
+    else => []
+  }
+}
+
 spec fn has_end(piece: Piece, side: Side) -> Bool {
   (is_lower, facing) = (side.deck == :lower, side.facing)
+  if side.deck == :gearing {
+    return piece.kind == :axle or (piece.kind == :wheel and facing.dx.abs() != piece.facing.dx.abs())
+  }
+
   match piece.kind {
+    :axle => false
     :walkway | :channel => is_lower
     :tower | :waterfall => true
     :house => is_lower and facing.dx + facing.dy > 0
@@ -106,6 +131,7 @@ spec fn has_end(piece: Piece, side: Side) -> Bool {
 fn all_round(deck: Deck) -> List<Side> { Direction.all.map(facing => Side { deck, facing }) }
 
 pub fn Piece.medium(self, deck: Deck) -> Medium {
+  if deck == :gearing { return :drive }
   if @kind == :bridge and deck == :lower { :water } else { @kind.medium }
 }
 
@@ -113,10 +139,11 @@ pub fn Piece.end(self, side: Side) -> End {
   // It's in the middle of that edge of the piece's cell, as high as its deck, and faces outward.
   claim result.point.x == 6 * @x + 3 * side.facing.dx
   claim result.point.y == 6 * @y + 3 * side.facing.dy
-  claim result.point.z == 2 * if side.deck == :lower { @z } else { @z + @rise() }
+  claim result.point.z == 2 * if side.deck == :upper { @z + @rise() } else { @z }
   claim result.facing == side.facing
+  claim (result.medium == :drive) == (side.deck == :gearing or @kind == :axle)
   claim (result.medium == :water)
-    == (@kind is :channel | :cascade | :waterfall | :wheel
+    == ((@kind is :channel | :cascade | :waterfall | :wheel and side.deck != :gearing)
       or (@kind == :bridge and side.deck == :lower))
 
   center = @center(side.deck)
@@ -135,7 +162,7 @@ pub fn Piece.footprint(self) -> List<Spot> {
   lifts: List<Int> = match @kind.form {
     :ramp => [flight / 2]
     :shaft => List.filled_by(@storeys + 1, storey => storey * cell)
-    :landing | :porch | :crossing => [0]
+    :landing | :porch | :crossing | :hub => [0]
   }
 
   lifts.map(lift => Point { ..base, z: base.z + lift }.spot())
@@ -166,6 +193,7 @@ spec fn middle_height(piece: Piece, storey: Int) -> Int {
 
 // The deck that someone ends up on, who comes in from this end and goes through the piece.
 pub fn Piece.deck_beyond(self, end: End) -> Deck {
+  if end.medium == :drive { return :gearing }
   is_entered_above = @sides().any(side => side.deck == :upper and @end(side).meets(end))
   if is_entered_above == (@rise() == 0) { :upper } else { :lower }
 }

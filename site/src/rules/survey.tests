@@ -44,7 +44,7 @@ test "a wheel on a branch that leaves the loop doesn't turn" {
 
 // Whether water that leaves a piece's foot can get to its head without climbing, found by flooding.
 fn floods_back(pieces: [Piece], index: Int) -> Bool {
-  ends = openings(pieces)
+  ends = openings(pieces).filter(it => it.end.medium != :drive)
   var wet = Set.of([(index, false)])
   loop {
     before = wet.size

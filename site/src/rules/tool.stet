@@ -1,5 +1,5 @@
 // What the player has chosen to build, and how it's fitted to an end.
-import ./grid { End, cell, flight }
+import ./grid { Direction, End, cell, flight }
 import ./piece { Coordinate, Kind, Piece, Storeys }
 
 // Whether a ramp or a shaft leads up or down from the end that it's built on.
@@ -11,16 +11,24 @@ pub data Tool { kind: Kind, slope: Slope = :up, storeys: Storeys = 4 }
 // pieces have no end that fits.
 pub fn Tool.fitted_to(self, end: End) -> Piece? {
   is_reversed = @kind.form == :ramp and @slope == :down
-  facing = if @kind == :bridge and end.medium == :water {
-    if end.facing.dx == 0 { :south_east } else { :north_east }
-  } else if is_reversed {
-    end.facing.opposite()
+
+  // A wheel's drive ends are at its sides, so its water runs across the way that's being built.
+  ahead = if @kind == :wheel and end.medium == :drive {
+    if end.facing.dx == 0 { Direction.north_west } else { Direction.north_east }
   } else {
     end.facing
   }
 
+  facing = if @kind == :bridge and end.medium == :water {
+    if end.facing.dx == 0 { :south_east } else { :north_east }
+  } else if is_reversed {
+    ahead.opposite()
+  } else {
+    ahead
+  }
+
   unplaced = Piece { kind: @kind, x: 0, y: 0, z: 0, facing, storeys: @storeys }
-  drop = if @slope == :down { unplaced.rise() } else { 0 }
+  drop = if @slope == :down and end.medium != :drive { unplaced.rise() } else { 0 }
   piece = Piece {
     ..unplaced,
     x: try Coordinate.of((end.point.x + end.facing.dx * cell / 2) / cell),

@@ -19,6 +19,27 @@ test "a tower that leads down has its top at the end" {
   expect (tower.x, tower.y, tower.height(:lower), tower.height(:upper)) == (-2, 4, -5, 7)
 }
 
+const hub = Piece { ..start, kind: :axle }
+
+fn drive_of(piece: Piece, facing: Direction) -> End { piece.end(Side { deck: :gearing, facing }) }
+
+test "only axles and wheels fit drive, and their lower end is level with it" (
+  tool: Tool,
+  facing: Direction,
+) {
+  piece = tool.fitted_to(drive_of(hub, facing))
+  expect (piece is not none) == (tool.kind is :axle | :wheel)
+  if piece is some(built) {
+    expect (built.x, built.y, built.z) == (hub.x + facing.dx, hub.y + facing.dy, hub.z)
+  }
+}
+
+test "a wheel that's built on drive can be made to climb either way across it" {
+  end = drive_of(hub, :south_east)
+  expect Tool { kind: :wheel }.fitted_to(end)?.facing == :north_east
+  expect Tool { kind: :wheel, slope: :down }.fitted_to(end)?.facing == :south_west
+}
+
 test "a house fits only where its door can be seen" (facing: Direction) {
   fits = Tool { kind: :house }.fitted_to(end_of(start, facing)) is not none
   expect fits == (facing is :north_east | :north_west)

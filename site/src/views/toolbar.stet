@@ -41,8 +41,9 @@ table describe(kind: Kind) -> Str {
   :channel   => "Level water, which joins on all four sides."
   :cascade   => "Drops water by one flight."
   :waterfall => "Drops water three flights for each storey."
-  :wheel     => "Drops water by one flight, and turns if the stream is endless."
+  :wheel     => "Drops water by one flight, and turns if the stream is endless. Its sides drive axles."
   :bridge    => "Takes a path across a channel."
+  :axle      => "Carries a wheel’s drive on the level, and joins on all four sides."
 }
 
 view Sample(kind: Kind) {
