@@ -1,7 +1,7 @@
 import test_tabs { css, open_blank_tab, open_tab, wait }
 import ./helpers { open_town }
 import ./rules/old_town { old_town }
-import ./rules/piece { Piece }
+import ./rules/piece { Kind, Piece }
 import ./rules/samples { penrose_stair }
 
 with test_tabs
@@ -56,6 +56,23 @@ test "the page fits a phone, and its buttons don't overlap" {
   for section in ["Your town", "Requests", "Prints"] {
     tab.click(section)
     expect not tab.overflows_horizontally(css("html"))
+  }
+}
+
+test "every tool can be seen and chosen, on a phone and in a narrow window" {
+  set_time_limit(2m)
+  width = each(320, 390, 900, 1180)
+  tab = open_blank_tab()
+  tab.add_touch_screen()
+  tab.resize(width, 800)
+  tab.visit("/")
+  tab.click("Pause")
+  expect not tab.overflows_horizontally(css(".toolbar"))
+  for tool in Kind.all.map(kind => Text(kind.label)) + ["Erase"] {
+    box = tab.bounding_box(tool)
+    expect box.x >= 0.0 and box.x + box.width <= F64(width) and box.y + box.height <= 800.0
+    tab.tap(tool)
+    expect tab.attribute(tool, "aria-pressed") == "true"
   }
 }
 

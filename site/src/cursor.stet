@@ -3,7 +3,7 @@ import ./art/aim { dot_of }
 import ./camera
 import ./rules/grid { Direction }
 import ./rules/network { Stop }
-import ./rules/piece { Deck, Kind, Piece }
+import ./rules/piece { Deck, Piece }
 import ./toolbox
 import ./workshop
 
@@ -38,24 +38,35 @@ pub fn go(facing: Direction) {
   here = @stop else return build_first()
   piece = workshop.town.pieces[here.piece]
   show_on(piece, here.deck)
-  side = piece.sides().first_where(
-    it => it.facing == facing and (piece.kind.form != :shaft or it.deck == here.deck)
-  ) else return workshop.say("This {piece.kind.name} has no end to the {facing.label}.")
-  if workshop.ledger.survey.network.neighbor(Stop { ..here, deck: side.deck }, facing)
-      is some(next) {
-    return visit(next)
+
+  // A lift's foot has two ends on each side, for a path and for drive.
+  sides = piece.sides().filter(it => {
+    it.facing == facing
+      and (piece.kind.form != :shaft or (it.deck == :upper) == (here.deck == :upper))
+  })
+
+  if sides.is_empty() {
+    return workshop.say("This {piece.kind.name} has no end to the {facing.label}.")
+  }
+
+  network = workshop.ledger.survey.network
+  for side in sides {
+    if network.neighbor(Stop { ..here, deck: side.deck }, facing) is some(next) {
+      return visit(next)
+    }
   }
 
   if toolbox.is_erasing {
     return workshop.say("Press Delete to erase, or choose a piece to build.")
   }
 
-  end = piece.end(side)
-  built = toolbox.tool.fitted_to(end) else return say_it_does_not_fit(toolbox.kind)
-  if workshop.build(built) { show_on(built, built.deck_beyond(end)) }
-}
+  for end in sides.map(side => piece.end(side)) {
+    built = toolbox.tool.fitted_to(end) else continue
+    if workshop.build(built) { show_on(built, built.deck_beyond(end)) }
+    return
+  }
 
-fn say_it_does_not_fit(kind: Kind) {
+  kind = toolbox.kind
   workshop.say("{kind.article().replace("a", "A")} {kind.name} doesn’t fit that end.")
 }
 
@@ -82,7 +93,7 @@ pub fn skip(count: Int) {
 pub fn change_deck() {
   here = @stop else return
   if workshop.town.pieces[here.piece].kind.form != :shaft { return }
-  visit(Stop { ..here, deck: if here.deck == :lower { :upper } else { :lower } })
+  visit(Stop { ..here, deck: if here.deck == :upper { :lower } else { :upper } })
 }
 
 // If the cursor can't be seen, a press only shows it, so that nothing is erased unseen.

@@ -91,3 +91,25 @@ test "axles are built from a wheel's side with the keys, and nothing else fits t
   tab.reload()
   expect count_of(tab, "axle") == 3
 }
+
+test "a lift is built on an axle with the keys, and its foot takes both axles and paths" {
+  tab = open_town(Mason(:axle).pieces)
+  press_all(tab, "l h right a right left 1 down up")
+  expect remark(tab) == "On a lift."
+  press_all(tab, "left")
+  expect remark(tab) == "On an axle."
+  press_all(tab, "right t")
+  expect remark(tab) == "On top of a lift."
+  press_all(tab, "a up")
+  expect remark(tab) == "An axle doesn’t fit that end."
+  press_all(tab, "1 up")
+  saved = tab.stored(:local, "town") else ""
+  for piece in [
+    `"lift","x":1,"y":0,"z":0`,
+    `"axle","x":2,"y":0,"z":0`,
+    `"walkway","x":1,"y":1,"z":0`,
+    `"walkway","x":1,"y":-1,"z":15`,
+  ] {
+    expect saved.contains(piece)
+  }
+}

@@ -27,19 +27,19 @@ pub type Deed =
   | step_aside
   | pause
 
-const piece_keys: List<shortcuts.Keys> = ["1", "2", "3", "4", "5", "6", "7", "8", "9", "a"]
+const piece_keys: List<shortcuts.Keys> = ["1", "2", "3", "4", "5", "6", "7", "8", "9", "a", "l"]
 
 pub const commands: List<Command<Deed>> = [
   Command { id: Deed.go(:north_east), label: "Build or walk north-east", keys: "up" },
   Command { id: Deed.go(:south_east), label: "Build or walk south-east", keys: "right" },
   Command { id: Deed.go(:south_west), label: "Build or walk south-west", keys: "down" },
   Command { id: Deed.go(:north_west), label: "Build or walk north-west", keys: "left" },
-  Command { id: Deed.change_deck, label: "Go up or down a tower", keys: "t" },
+  Command { id: Deed.change_deck, label: "Go up or down a tower or lift", keys: "t" },
   Command { id: Deed.skip(-1), label: "Go to the piece before", keys: "," },
   Command { id: Deed.skip(1), label: "Go to the piece after", keys: "." },
   Command { id: Deed.erase, label: "Erase this piece", keys: "delete" },
   Command { id: Deed.flip, label: "Flip between up and down", keys: "f" },
-  Command { id: Deed.heighten, label: "Change a tower’s height", keys: "h" },
+  Command { id: Deed.heighten, label: "Change a tower’s or lift’s height", keys: "h" },
   Command { id: Deed.undo, label: "Undo", keys: "mod+z" },
   Command { id: Deed.redo, label: "Redo", keys: "mod+shift+z" },
   Command { id: Deed.look(0, -1), label: "Look up", keys: "shift+up" },

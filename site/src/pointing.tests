@@ -120,3 +120,14 @@ test "an axle has a spark at each drive end that it would join, and is built and
   click_cell(tab, 1.0, 0.0, 0.0)
   expect count_of(tab, "axle") == 1 and tab.count(css(".piece")) == 3
 }
+
+test "a finger builds a lift on an axle, and erases it through its open frame" {
+  tab = open_town(Mason(:axle).pieces)
+  for (tool, z, layers) in [("Lift", 0.0, 2), ("Erase", 2.0, 0)] {
+    tab.click(tool)
+    (x, y) = spot_of(0.9, 0.0, z)
+    tab.finger_down(css("#town"), x, y)
+    tab.finger_up()
+    expect count_of(tab, "lift") == layers and count_of(tab, "axle") == 1
+  }
+}

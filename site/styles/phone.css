@@ -1,3 +1,9 @@
+/* Twelve tools don't fit in one row of a narrow window. */
+@media (max-width: 1160px) {
+  .tools { grid-template-columns: repeat(6, 4.8rem); grid-auto-flow: row }
+  .sample { width: 2.3rem; height: 2.3rem }
+}
+
 /* On a phone the town comes first, and the desk scrolls up from under it. */
 @media (max-width: 860px) {
   .app { height: auto; min-height: 100dvh }
@@ -9,8 +15,8 @@
   .desk { border-top: 1px solid var(--rule); border-right: 0 }
   .stage { flex: none; height: max(19rem, 48dvh) }
   .remark { top: 4rem; max-width: calc(100% - 1.5rem) }
-  .tools { grid-template-columns: repeat(5, 1fr); grid-auto-flow: row; padding: 0.3rem 0.5rem }
-  .sample { width: 2.3rem; height: 2.3rem }
+  .tools { grid-template-columns: repeat(6, 1fr); gap: 0.1rem; padding: 0.3rem 0.2rem }
+  .tool { font-size: min(0.8rem, 3.4vw) }
   .tool-options small, .tool-options svg, .aside-button svg { display: none }
   .tray button:not(.icon) { padding-inline: 0.55rem; font-size: 0.9rem }
   .press[open] { grid-template-columns: minmax(0, 1fr) }

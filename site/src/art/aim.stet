@@ -72,7 +72,11 @@ pub fn piece_under(layers: [Layer], pointer: Dot) -> Int? {
 
   found = try layers.last_where(layer => {
     above = match layer.piece.kind {
-      :tower | :waterfall => if layer.stop.deck == :lower { F64(layer.piece.storeys) } else { 1.6 }
+      :tower | :waterfall | :lift => if layer.stop.deck == :lower {
+        F64(layer.piece.storeys)
+      } else {
+        1.6
+      }
       :house => 1.6
       :wheel => 1.0
       else => 0.0

@@ -29,6 +29,8 @@ pub fn draw_layer(piece: Piece, deck: Deck, fittings: Fittings, lens: Lens) -> L
     :tower => towers.tower_top(edit pen, fittings)
     :waterfall if deck == :lower => towers.waterfall_foot(edit pen, piece.storeys, fittings)
     :waterfall => towers.waterfall_top(edit pen, fittings)
+    :lift if deck == :lower => towers.lift_foot(edit pen, piece.storeys, fittings)
+    :lift => towers.lift_top(edit pen, fittings)
   }
 
   pen.shapes

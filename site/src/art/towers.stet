@@ -1,6 +1,8 @@
-// Towers and waterfalls. Each is drawn in two layers, one for its foot and one for its top.
+// Towers, waterfalls and lifts. Each is drawn in two layers, one for its foot and one for its top.
+import ../rules/grid { Direction }
 import ../rules/piece { Side }
 import ./fittings { Fittings }
+import ./gearing { coupling, faces_the_eye }
 import ./lens { Dot, Place, at }
 import ./masonry { arcade, arches, landing, parapets, surface }
 import ./ornaments { pyramid, window }
@@ -100,4 +102,49 @@ fn open_shaft(edit pen: Pen, bottom: F64, top: F64, is_running: Bool) {
       )
     }
   }
+}
+
+// A lift's cage runs up its left corner, clear of those who only cross a landing.
+pub const cage_corner = Place { x: -0.26, y: 0.26 }
+pub const cage_half = 0.19
+
+pub fn lift_foot(edit pen: Pen, storeys: Int, fittings: Fittings) {
+  walled = Direction.all.filter(facing => not fittings.joined.has(Side { deck: :lower, facing }))
+  arcade(edit pen, :stone)
+  for facing in walled.filter(it => not faces_the_eye(it)) { coupling(edit pen, facing) }
+  landing(edit pen, :path, :lower, fittings)
+  trusses(edit pen, 0, storeys - upper_storeys)
+  for facing in walled.filter(faces_the_eye) { coupling(edit pen, facing) }
+}
+
+pub fn lift_top(edit pen: Pen, fittings: Fittings) {
+  trusses(edit pen, -upper_storeys, 0)
+  pen.box(block(at(-0.5, -0.5, -0.14), at(0.5, 0.5, 0.0), :wood), has_top: false)
+  surface(edit pen, :path, :upper, fittings)
+  hatch = at(cage_half, cage_half, 0.0)
+  pen.floor(cage_corner - hatch, cage_corner + hatch, :shadow)
+  pen.boxes(parapets(:path, :upper, fittings))
+  pen.line([cage_corner, cage_corner + at(0.0, 0.0, 1.05)], :shadow)
+  pavilion(edit pen, :indigo)
+}
+
+// A timber frame between these storeys, with the cage's rope. It's open at the front.
+fn trusses(edit pen: Pen, bottom: Int, top: Int) {
+  var braces = List<Text>()
+  for wall in Wall.all {
+    for storey in bottom..top {
+      // The lowest storey has none, so that a path can come in.
+      if storey == 0 { continue }
+      corners = [(-0.45, 1.0), (0.45, 0.0), (-0.45, 0.0), (0.45, 1.0)]
+      braces.push(pen.path_through(corners.map(((along, z)) => wall.place(-0.45, along, F64(storey) + z))))
+    }
+  }
+
+  pen.add(Shape { path: braces.join(""), material: :wood, face: :left, style: :line })
+  (low, high) = (F64(bottom), F64(top))
+  for (x, y) in [(-0.44, -0.44), (-0.44, 0.44), (0.44, -0.44)] {
+    pen.box(block(at(x - 0.06, y - 0.06, low), at(x + 0.06, y + 0.06, high), :wood), has_top: false)
+  }
+
+  pen.line([cage_corner + at(0.0, 0.0, low), cage_corner + at(0.0, 0.0, high)], :shadow)
 }

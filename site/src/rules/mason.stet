@@ -15,6 +15,7 @@ pub const bridge = Tool { kind: :bridge }
 pub const axle = Tool { kind: :axle }
 
 pub fn tower(storeys: Storeys) -> Tool { Tool { kind: :tower, storeys } }
+pub fn lift(storeys: Storeys) -> Tool { Tool { kind: :lift, storeys } }
 pub fn waterfall(storeys: Storeys) -> Tool { Tool { kind: :waterfall, slope: :down, storeys } }
 
 // It stands on one deck of one piece, and builds on from there.

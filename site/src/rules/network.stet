@@ -84,7 +84,7 @@ fn joins(ends: [Opening], viewpoint: Viewpoint) -> List<Link> {
   links
 }
 
-// A link each way between the two decks of every ramp and shaft.
+// A link each way between the two decks of every ramp and shaft. A lift has no ladder.
 fn climbs(pieces: [Piece]) -> List<Link> {
   claim every link in result { is_climb(pieces, link) }
   claim every link: Link {
@@ -93,7 +93,7 @@ fn climbs(pieces: [Piece]) -> List<Link> {
 
   var links = List<Link>()
   for index, piece in pieces {
-    if piece.rise() == 0 { continue }
+    if piece.rise() == 0 or piece.kind == :lift { continue }
     (lower, upper) = (Stop { piece: index, deck: :lower }, Stop { piece: index, deck: :upper })
     links.push(Link { from: lower, to: upper, rise: piece.rise() })
     links.push(Link { from: upper, to: lower, rise: -piece.rise() })
@@ -104,6 +104,7 @@ fn climbs(pieces: [Piece]) -> List<Link> {
 
 spec fn is_climb(pieces: [Piece], link: Link) -> Bool {
   0 <= link.from.piece < pieces.size
+    and pieces[link.from.piece].kind != :lift
     and link.to.piece == link.from.piece
     and link.facing is none
     and link.from.deck != :gearing

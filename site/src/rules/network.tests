@@ -1,4 +1,4 @@
-import ./mason { Mason, bridge, channel, stair, walkway }
+import ./mason { Mason, bridge, channel, lift, stair, walkway }
 
 fn lower(piece: Int) -> Stop { Stop { piece, deck: :lower } }
 fn upper(piece: Int) -> Stop { Stop { piece, deck: :upper } }
@@ -59,4 +59,16 @@ test "a wheel has drive at its two sides, as high as its lower end, and apart fr
       expect network.exits_from(lower(0)).map(link => link.to) == [upper(0)]
     }
   }
+}
+
+test "a lift has a path at its foot and its top with no way between, and drive only at its foot" {
+  plan = Mason(:walkway)
+    .lay(:south_east, [lift(5), walkway])
+    .start_again(:axle, 1, 1)
+    .start_again(:axle, 1, -1, 15)
+  network = Network.of(plan.pieces, :front)
+  expect network.exits_from(lower(1)).map(link => link.to) == [lower(0)]
+  expect network.exits_from(upper(1)).map(link => link.to) == [lower(2)]
+  expect network.exits_from(gearing(1)).map(link => link.to) == [gearing(3)]
+  expect network.exits_from(gearing(4)).is_empty()
 }

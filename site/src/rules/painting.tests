@@ -13,7 +13,8 @@ test "of two joined pieces, the one toward the eye is painted later" (moves: Lis
 }
 
 fn position(pieces: [Piece], painted: [Stop], stop: Stop) -> Int {
-  layer = if pieces[stop.piece].kind.form == :shaft { stop } else { Stop { ..stop, deck: :lower } }
+  is_on_top = pieces[stop.piece].kind.form == :shaft and stop.deck == :upper
+  layer = if is_on_top { stop } else { Stop { ..stop, deck: :lower } }
   painted.find(layer) else panic("every piece has a layer")
 }
 

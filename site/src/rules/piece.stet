@@ -18,6 +18,7 @@ pub table Kind | form: Form | medium: Medium | label: Str {
   wheel        | :ramp      | :water         | "Wheel"
   bridge       | :crossing  | :path          | "Bridge"
   axle         | :hub       | :drive         | "Axle"
+  lift         | :shaft     | :path          | "Lift"
 }
 
 pub Kind is Json
@@ -57,7 +58,7 @@ pub data Side { deck: Deck, facing: Direction }
 // How many flights its upper deck is above its lower one.
 pub fn Piece.rise(self) -> Int {
   claim if @kind is :stair | :cascade | :wheel { result == 1 }
-  claim if @kind is :tower | :waterfall { result == 3 * @storeys }
+  claim if @kind is :tower | :waterfall | :lift { result == 3 * @storeys }
   claim if @kind is :walkway | :house | :channel | :bridge | :axle { result == 0 }
 
   match @kind.form {
@@ -102,7 +103,7 @@ fn Piece.sides_of_form(self) -> List<Side> {
 
 pub fn Piece.drive_sides(self) -> List<Side> {
   match @kind {
-    :axle => all_round(:gearing)
+    :axle | :lift => all_round(:gearing)
     :wheel => all_round(:gearing).filter(side => side.facing != @facing and side.facing != @facing.opposite())
     else => []
   }
@@ -111,13 +112,13 @@ pub fn Piece.drive_sides(self) -> List<Side> {
 spec fn has_end(piece: Piece, side: Side) -> Bool {
   (is_lower, facing) = (side.deck == :lower, side.facing)
   if side.deck == :gearing {
-    return piece.kind == :axle or (piece.kind == :wheel and facing.dx.abs() != piece.facing.dx.abs())
+    return piece.kind is :axle | :lift or (piece.kind == :wheel and facing.dx.abs() != piece.facing.dx.abs())
   }
 
   match piece.kind {
     :axle => false
     :walkway | :channel => is_lower
-    :tower | :waterfall => true
+    :tower | :waterfall | :lift => true
     :house => is_lower and facing.dx + facing.dy > 0
     :stair | :cascade | :wheel => if is_lower {
       are_opposed(facing, piece.facing)
@@ -159,13 +160,13 @@ pub fn Piece.end(self, side: Side) -> End {
 // The middles of the parts of the screen that it takes up.
 pub fn Piece.footprint(self) -> List<Spot> {
   base = @center(:lower)
-  lifts: List<Int> = match @kind.form {
+  heights: List<Int> = match @kind.form {
     :ramp => [flight / 2]
     :shaft => List.filled_by(@storeys + 1, storey => storey * cell)
     :landing | :porch | :crossing | :hub => [0]
   }
 
-  lifts.map(lift => Point { ..base, z: base.z + lift }.spot())
+  heights.map(up => Point { ..base, z: base.z + up }.spot())
 }
 
 // Two footprints may overlap on the screen by up to a third of a cell, as a stair's does the
@@ -183,7 +184,7 @@ pub fn Piece.crowds(self, other: Piece) -> Bool {
 }
 
 spec fn top_storey(piece: Piece) -> Int {
-  if piece.kind is :tower | :waterfall { piece.storeys } else { 0 }
+  if piece.kind is :tower | :waterfall | :lift { piece.storeys } else { 0 }
 }
 
 // In sixths of a cell. A ramp's middle is halfway up it.

@@ -15,6 +15,11 @@ pub fn loose_ends(pieces: [Piece], network: Network) -> List<End> {
 
 pub fn sites(town: Town, loose: [End], tool: Tool) -> List<Site> {
   loose.filter_map(end => {
+    // A lift fits both ends on a side of another's foot. It goes by the path, which can lead down.
+    if tool.kind == :lift and end.medium == :drive and loose.has(End { ..end, medium: :path }) {
+      return none
+    }
+
     piece = try tool.fitted_to(end)
     if town.has_room_for(piece) { Site { piece, from: end } } else { none }
   })

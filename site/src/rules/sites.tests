@@ -20,3 +20,16 @@ test "a near miss says how far the piece is from meeting" {
     expect near_miss(pieces[1], loose_in(pieces))?.flights == expected
   }
 }
+
+test "each side of a lift's foot has one site, for an axle or for another lift" {
+  pieces = Mason(:lift).pieces
+  offered = [Tool { kind: :axle }, Tool { kind: :lift }, Tool { kind: :lift, slope: :down }].map(
+    tool => {
+      sites(Town.of(pieces), loose_in(pieces), tool).map(site => Int(site.piece.z))
+    }
+  )
+
+  expect offered[0] == [0, 0, 0, 0]
+  expect offered[1] == [0, 0, 0, 0, 12, 12, 12, 12]
+  expect offered[2] == [-12, -12, -12, -12, 0, 0, 0, 0]
+}

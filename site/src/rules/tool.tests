@@ -23,12 +23,12 @@ const hub = Piece { ..start, kind: :axle }
 
 fn drive_of(piece: Piece, facing: Direction) -> End { piece.end(Side { deck: :gearing, facing }) }
 
-test "only axles and wheels fit drive, and their lower end is level with it" (
+test "only axles, wheels and lifts fit drive, and their lower end is level with it" (
   tool: Tool,
   facing: Direction,
 ) {
   piece = tool.fitted_to(drive_of(hub, facing))
-  expect (piece is not none) == (tool.kind is :axle | :wheel)
+  expect (piece is not none) == (tool.kind is :axle | :wheel | :lift)
   if piece is some(built) {
     expect (built.x, built.y, built.z) == (hub.x + facing.dx, hub.y + facing.dy, hub.z)
   }

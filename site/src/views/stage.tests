@@ -175,7 +175,7 @@ test "whatever the tool points at, a deck is painted just once" {
   floors = Scene.of(Ledger.of(pieces)).layers
     .flat_map(layer => layer.shapes)
     .filter(it => it.material == :paving)
-  for key in "1 2 3 4 5 6 7 8 9 a e".words() {
+  for key in "1 2 3 4 5 6 7 8 9 a l e".words() {
     tab.press(key)
     for piece in pieces {
       point_at_cell(tab, F64(piece.x), F64(piece.y), F64(piece.z))

@@ -44,6 +44,7 @@ table describe(kind: Kind) -> Str {
   :wheel     => "Drops water by one flight, and turns if the stream is endless. Its sides drive axles."
   :bridge    => "Takes a path across a channel."
   :axle      => "Carries a wheel’s drive on the level, and joins on all four sides."
+  :lift      => "Carries residents, if drive joins its foot to a turning wheel."
 }
 
 view Sample(kind: Kind) {
