@@ -5,6 +5,7 @@ import ./grid { Medium, Point }
 import ./laps { Laps }
 import ./network { Viewpoint }
 import ./piece { Kind, Piece, Side }
+import ./power { Power }
 import ./survey { Endless, Survey, is_honest, medium_of, rises_add_up }
 
 pub data Ledger {
@@ -12,6 +13,7 @@ pub data Ledger {
   viewpoint: Viewpoint,
   survey: Survey,
   laps: Laps,
+  power: Power,
   errands: List<Errand>,
 }
 
@@ -19,6 +21,7 @@ pub fn Ledger.of(pieces: [Piece], viewpoint: Viewpoint = :front) -> Ledger {
   claim result.pieces == pieces and result.viewpoint == viewpoint
   claim identical(result.survey, Survey.of(pieces, viewpoint))
   claim identical(result.laps, Laps.of(result.survey.network, result.survey.endless))
+  claim identical(result.power, Power.of(pieces, result.survey))
   claim result.errands == errands(pieces, result.survey.network)
 
   // Nothing impossible is found in a town that could really be built.
@@ -27,6 +30,7 @@ pub fn Ledger.of(pieces: [Piece], viewpoint: Viewpoint = :front) -> Ledger {
   }
 
   survey = Survey.of(pieces, viewpoint)
+  power = Power.of(pieces, survey)
   outings = errands(pieces, survey.network)
   prove every errand in outings {
     if is_honest(pieces, survey.network.links) { not is_merry(errand) }
@@ -42,6 +46,7 @@ pub fn Ledger.of(pieces: [Piece], viewpoint: Viewpoint = :front) -> Ledger {
     viewpoint,
     errands: outings,
     laps: Laps.of(survey.network, survey.endless),
+    power,
     survey,
   }
 }
@@ -125,6 +130,14 @@ pub fn Ledger.entries(self) -> List<Entry> {
   })
 
   stairs + streams + @survey.idle.map(idle_entry)
+}
+
+// One line for each works whose lifts are stopped.
+pub fn Ledger.stoppages(self) -> List<Text> {
+  @power.works.filter(works => not works.can_lift()).map(works => {
+    has = works.turning_wheels.with_noun("turning wheel", "turning wheels")
+    "This works has {has}, and needs {works.lifts}."
+  })
 }
 
 fn idle_entry(circuit: Circuit) -> Entry {

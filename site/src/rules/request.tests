@@ -1,4 +1,4 @@
-import ./samples { Shortcuts, copy_of, with_shortcuts }
+import ./samples { Shortcuts, copy_of, with_shortcuts, without }
 import ./town { Town }
 
 test "each request is met by its plan, and not by what it starts with" {
@@ -49,10 +49,6 @@ fn ticks(request: Request, ledger: Ledger) -> List<Bool> {
 }
 
 fn ledger_of(pieces: [Piece]) -> Ledger { Ledger.of(Town.of(pieces).pieces) }
-
-fn without(pieces: [Piece], x: Int, y: Int, z: Int) -> List<Piece> {
-  pieces.filter(piece => (Int(piece.x), Int(piece.y), Int(piece.z)) != (x, y, z))
-}
 
 // A bridge takes the path past the first house, and has no end for its door.
 fn belfries_with_a_house_cut_off() -> List<Piece> {

@@ -60,13 +60,44 @@ pub fn square_by_the_stair(width: Size) -> List<Piece> {
   })
 }
 
-pub fn moved(pieces: [Piece], x: Int, y: Int) -> List<Piece> {
-  pieces.map(piece => Piece { ..piece, x: piece.x + x, y: piece.y + y })
+pub fn moved(pieces: [Piece], x: Int, y: Int, z: Int = 0) -> List<Piece> {
+  pieces.map(piece => Piece { ..piece, x: piece.x + x, y: piece.y + y, z: piece.z + z })
+}
+
+pub fn without(pieces: [Piece], x: Int, y: Int, z: Int) -> List<Piece> {
+  pieces.filter(piece => (Int(piece.x), Int(piece.y), Int(piece.z)) != (x, y, z))
+}
+
+pub fn one(kind: Kind, x: Int, y: Int, z: Int) -> List<Piece> { [Piece { kind, x, y, z }] }
+
+// A request's plan, as the player would build it in their own town.
+pub fn own(request: Request) -> List<Piece> {
+  request.plan().map(piece => Piece { ..piece, is_given: false })
+}
+
+// The miller's stream, whose wheel is at (0, -2, -1).
+pub fn mill() -> List<Piece> { own(:mill).filter(piece => piece.kind != :house) }
+
+// A row of axles, which runs south-east from the first.
+pub fn axles(count: Size, x: Int, y: Int, z: Int) -> List<Piece> {
+  List.filled_by(count, i => Piece { kind: :axle, x: x + i, y, z })
+}
+
+// The mill drives six axles, at positions 14 to 19, and a lift at position 20.
+pub fn hoist() -> List<Piece> { mill() + axles(6, 1, -2, -1) + one(:lift, 7, -2, -1) }
+
+// The hoist with a second lift, which is one too many for its wheel.
+pub fn overloaded_hoist() -> List<Piece> { hoist() + one(:axle, 8, -2, -1) + one(:lift, 9, -2, -1) }
+
+// The same with a second mill, whose wheel makes up for that.
+pub fn double_hoist() -> List<Piece> {
+  across = List.filled_by(7, i => Piece { kind: :axle, x: 3, y: i - 1, z: -1 })
+  overloaded_hoist() + moved(mill(), 0, 7) + across + axles(2, 1, 5, -1)
 }
 
 // A request's plan, built by the player well away from any request's own pieces.
 pub fn copy_of(request: Request) -> List<Piece> {
-  moved(request.plan(), 20, -20).map(piece => Piece { ..piece, is_given: false })
+  moved(own(request), 20, -20)
 }
 
 // One thing that a player might do: build with this tool on some end, or take some piece away.
