@@ -40,8 +40,8 @@
 .ghost-piece { stroke: #4a3550; opacity: 0.8 }
 .sketch { stroke: #1d4ea8; opacity: 0.55 }
 .sketch .ink-solid { fill: color-mix(in srgb, currentColor 55%, #cfe2ff) }
-.doomed, .doomed + [data-role=wheel] { stroke: #7a0f1c }
-:is(.doomed, .doomed + [data-role=wheel]) :is(.ink-solid, .ink-patch) {
+.doomed, .doomed + .machine { stroke: #7a0f1c }
+:is(.doomed, .doomed + .machine) :is(.ink-solid, .ink-patch) {
   fill: color-mix(in srgb, currentColor 30%, #ef5560);
 }
 .cursor path { fill: #ffd95e40; stroke: #3b2a45; stroke-width: 1.6; stroke-linejoin: round }

@@ -2,7 +2,6 @@
 import ../rules/grid { End, Point }
 import ../rules/network { Stop }
 import ../rules/sites { Site, meeting_ends }
-import ./figures { wheel }
 import ./lens { Dot, Lens, Place, half_width, storey_height, toward }
 import ./pen { sort_key }
 import ./scene { Layer }
@@ -58,8 +57,7 @@ pub fn deck_under(layers: [Layer], pointer: Dot) -> Stop? {
 fn is_painted_at(layer: Layer, pointer: Dot) -> Bool {
   if (middle_of(layer).x - pointer.x).abs() > 2.0 * half_width { return false }
   if layer.shapes.any(shape => shape.covers(pointer)) { return true }
-  if layer.piece.kind != :wheel { return false }
-  at_rest = wheel(Place.of(layer.piece.center(:lower)), layer.piece.facing, Lens {}, 0.0)
+  at_rest = layer.machine(Lens {}, 0.0) else return false
   at_rest.shapes.any(shape => shape.covers(pointer))
 }
 

@@ -1,7 +1,8 @@
 // Draws each kind of piece.
 import ../rules/grid { Direction }
 import ../rules/piece { Deck, Piece, Side }
-import ./figures { wheel }
+import ./cage { ride_seconds, wait_seconds }
+import ./figures { moving_part }
 import ./fittings { Fittings }
 import ./gearing { axle, coupling, faces_the_eye }
 import ./lens { Lens, Place, at, toward }
@@ -56,9 +57,10 @@ pub fn draw_alone(piece: Piece, is_running: Bool = false) -> List<Shape> {
 
   var shapes = draw_layer(piece, :lower, fittings, Lens {})
   if piece.kind.form == :shaft { shapes += draw_layer(piece, :upper, fittings, Lens {}) }
-  if piece.kind == :wheel {
-    shapes += wheel(Place.of(piece.center(:lower)), piece.facing, Lens {}, 0.0).shapes
-  }
+
+  // Only the top of a lift shows on its button, so that's where a running one has its cage.
+  seconds = if is_running { wait_seconds + 0.75 * ride_seconds } else { 0.0 }
+  if moving_part(piece, fittings.driven_sides(), Lens {}, seconds) is some(part) { shapes += part.shapes }
 
   shapes
 }

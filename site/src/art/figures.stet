@@ -1,6 +1,9 @@
-// Draws whatever moves: the walkers and the wheels.
+// Draws whatever moves: the walkers, the wheels, the axles and the cages.
 import math { tau }
 import ../rules/grid { Direction }
+import ../rules/piece { Piece }
+import ./cage { cage, cage_place }
+import ./gearing { spin }
 import ./lens { Dot, Lens, Place, at, toward }
 import ./palette { Material }
 import ./pen { Pen, Shape, oval, sort_key }
@@ -66,6 +69,29 @@ fn whistling(seconds: F64) -> List<Shape> {
     Shape { path: oval(note, 2.2, 1.7), material: :shadow, style: :patch },
     Shape { path: "M{note.text()}m1.6 0v-7l3 2", material: :shadow, style: :line },
   ]
+}
+
+// What moves in a wheel, an axle or a lift, after it has moved for this long. `driven` are the sides
+// on which it's joined by drive.
+pub fn moving_part(piece: Piece, driven: [Direction], lens: Lens, seconds: F64) -> Figure? {
+  claim (result is not none) == (piece.kind is :wheel | :axle | :lift)
+  claim if result is some(figure) { figure.role is none }
+
+  center = Place.of(piece.center(:lower))
+  match piece.kind {
+    :wheel => wheel(center, piece.facing, lens, seconds)
+    :axle => {
+      var pen = Pen(lens, center)
+      spin(edit pen, driven, seconds)
+      Figure { role: none, shapes: pen.shapes }
+    }
+    :lift => {
+      var pen = Pen(lens, cage_place(piece, seconds))
+      cage(edit pen)
+      Figure { role: none, shapes: pen.shapes }
+    }
+    else => none
+  }
 }
 
 const wheel_radius = 0.66

@@ -2,7 +2,7 @@
 import math { pi, tau }
 import ../rules/grid { Direction }
 import ./lens { Place, at, toward }
-import ./pen { Pen, Wall, block }
+import ./pen { Pen, Shape, Wall, block }
 
 const rod_radius = 0.09
 const bearing = 0.14
@@ -35,6 +35,32 @@ fn pier(edit pen: Pen) {
   }
 
   pen.box(block(at(-0.23, -0.23, -0.28), at(0.23, 0.23, -0.16), :stone))
+}
+
+const teeth = 8
+const turns_a_second = 0.2
+
+// The parts of an axle that move: a stripe along each rod, and the cog on top.
+pub fn spin(edit pen: Pen, joined: [Direction], seconds: F64) {
+  turned = tau * seconds * turns_a_second
+
+  // As one stripe goes out of sight, the one opposite comes round.
+  angle = (2.0 * turned) % pi - pi / 2.0
+  stripes = joined.map(facing => {
+    (line, from, to) = if faces_the_eye(facing) { (facing, bearing, 0.5) } else { (facing.opposite(), -0.5, -0.28) }
+    pen.path_through([from, to].map(along => round(line, along, 0.8 * rod_radius, angle)))
+  })
+
+  pen.add(Shape { path: stripes.join(""), material: :plaster, style: :line })
+  outline = List.filled_by(4 * teeth, i => {
+    (radius, heading) = (if i % 4 < 2 { 0.27 } else { 0.19 }, turned + tau * F64(i) / F64(4 * teeth))
+    at(radius * heading.cos(), radius * heading.sin(), 0.17)
+  })
+
+  pen.polygon(outline, :ochre, :right)
+  pen.polygon(outline.map(corner => corner + at(0.0, 0.0, 0.05)), :ochre, :top)
+  spoke = at(0.13 * turned.cos(), 0.13 * turned.sin(), 0.0)
+  pen.line([at(0.0, 0.0, 0.22) - spoke, at(0.0, 0.0, 0.22) + spoke], :wood)
 }
 
 // A place on a circle that's this far along a level line. An angle of zero is toward the eye.

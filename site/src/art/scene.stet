@@ -1,16 +1,34 @@
 // A whole town as layers of shapes, in the order that they're painted.
+import ../rules/grid { Direction }
 import ../rules/ledger { Ledger }
 import ../rules/network { Stop }
 import ../rules/painting
 import ../rules/piece { Piece }
 import ./buildings { draw_layer }
-import ./figures { Figure, walker, wheel }
+import ./figures { Figure, moving_part, walker }
 import ./fittings { fit_out }
-import ./lens { Lens, Place }
+import ./lens { Lens }
 import ./pen { Shape, sort_key }
 import ./stroll { Stroll, stays_in_front, strolls }
 
-pub data Layer { stop: Stop, piece: Piece, is_turning: Bool, shapes: List<Shape> }
+// `driven` are the sides on which its piece is joined by drive.
+pub data Layer {
+  stop: Stop,
+  piece: Piece,
+  driven: List<Direction>,
+  is_moving: Bool,
+  shapes: List<Shape>,
+}
+
+// Its wheel, cog or cage at this time. One that isn't moving stays as it was at the start.
+pub fn Layer.machine(self, lens: Lens, seconds: F64) -> Figure? {
+  spec shown = if @is_moving { seconds } else { 0.0 }
+  claim if @stop.deck == :lower { identical(result, moving_part(@piece, @driven, lens, shown)) }
+  claim if result is some(figure) { figure.role is none }
+
+  if @stop.deck != :lower { return none }
+  moving_part(@piece, @driven, lens, if @is_moving { seconds } else { 0.0 })
+}
 
 pub type Scene {
   pub readonly lens: Lens,
@@ -27,19 +45,26 @@ pub fn Scene.of(ledger: Ledger, lens: Lens = Lens {}) -> Scene {
     any layer in result.layers { layer.stop.piece == index }
   }
 
-  // Each layer shows its own piece, which turns just if the survey counts it as turning.
+  // Each layer shows its own piece, which moves just if the ledger has it turning, spinning or
+  // running.
   claim every layer in result.layers {
     layer.piece == ledger.pieces[layer.stop.piece]
-      and layer.is_turning == ledger.survey.turning.has(layer.stop.piece)
+      and layer.is_moving
+        == (ledger.survey.turning.has(layer.stop.piece)
+          or ledger.power.spinning.has(layer.stop.piece)
+          or ledger.power.running.has(layer.stop.piece))
   }
 
-  (pieces, survey) = (ledger.pieces, ledger.survey)
+  (pieces, survey, power) = (ledger.pieces, ledger.survey, ledger.power)
   fittings = fit_out(pieces.size, survey)
   painted = painting.layers(pieces, ledger.viewpoint)
   layers = painted.map(stop => Layer {
     stop,
     piece: pieces[stop.piece],
-    is_turning: survey.turning.has(stop.piece),
+    driven: fittings[stop.piece].driven_sides(),
+    is_moving: survey.turning.has(stop.piece)
+      or power.spinning.has(stop.piece)
+      or power.running.has(stop.piece),
     shapes: draw_layer(pieces[stop.piece], stop.deck, fittings[stop.piece], lens),
   })
 
@@ -61,13 +86,10 @@ pub fn Scene.figures(self, seconds: F64) -> List<List<Figure>> {
   claim every stroll in @strolls { is_among(result, walker(stroll, @lens, seconds)) }
   claim result.sum(walkers_among) == @strolls.size
 
-  // Each wheel is drawn on its own layer, and one that isn't turning stays as it was at the start.
+  // Each wheel, cog and cage is drawn on its own layer, before anyone who's painted there.
   claim every i, layer in @layers {
-    if layer.piece.kind == :wheel {
-      shown = if layer.is_turning { seconds } else { 0.0 }
-      center = Place.of(layer.piece.center(:lower))
-      result[i].size > 0
-        and identical(result[i][0], wheel(center, layer.piece.facing, @lens, shown))
+    if layer.machine(@lens, seconds) is some(machine) {
+      result[i].size > 0 and identical(result[i][0], machine)
     }
   }
 
@@ -75,11 +97,7 @@ pub fn Scene.figures(self, seconds: F64) -> List<List<Figure>> {
   for i, layer in @layers {
     invariant figures.sum(walkers_among) == 0
 
-    if layer.piece.kind != :wheel { continue }
-    center = Place.of(layer.piece.center(:lower))
-    figures[i].push(
-      wheel(center, layer.piece.facing, @lens, if layer.is_turning { seconds } else { 0.0 })
-    )
+    figures[i].push(layer.machine(@lens, seconds) else continue)
   }
 
   walkers = @strolls.map(stroll => walker(stroll, @lens, seconds))

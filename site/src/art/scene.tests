@@ -2,8 +2,9 @@ import ../rules/network { Viewpoint }
 import ../rules/old_town { old_town }
 import ../rules/request { Request }
 import ../rules/samples {
-  Move, after_moves, four_mills, honest_stream, mill_stream, moved, penrose_stair,
+  Move, after_moves, double_hoist, four_mills, honest_stream, mill_stream, moved, penrose_stair,
 }
+import ./lens { Place }
 import ./palette { Material }
 
 fn scene_of(pieces: [Piece]) -> Scene { Scene.of(Ledger.of(pieces)) }
@@ -136,9 +137,9 @@ test "a wheel moves only if its loop powers it" {
   expect idle.figures(0.0) == idle.figures(0.1)
 }
 
-// The wheels, by their positions among the pieces, that aren't drawn the same a moment later.
-fn moving_wheels(scene: Scene) -> List<Int> {
-  (before, after) = (scene.figures(0.0), scene.figures(0.1))
+// The positions of the pieces whose moving parts aren't drawn the same a little later.
+fn moving_machines(scene: Scene) -> List<Int> {
+  (before, after) = (scene.figures(1.0), scene.figures(1.1))
   var moving = List<Int>()
   for i, layer in scene.layers {
     if before[i].filter(it => it.role is none) != after[i].filter(it => it.role is none) {
@@ -150,13 +151,14 @@ fn moving_wheels(scene: Scene) -> List<Int> {
 }
 
 test "a powered wheel doesn't set the idle ones going, and from aside they're all still" {
-  expect moving_wheels(scene_of(four_mills())) == [9]
-  expect moving_wheels(Scene.of(Ledger.of(four_mills(), viewpoint: :aside))).is_empty()
+  expect moving_machines(scene_of(four_mills())) == [9]
+  expect moving_machines(Scene.of(Ledger.of(four_mills(), viewpoint: :aside))).is_empty()
 }
 
-test "the wheels that move are those that the ledger counts" (moves: List<Move>) {
-  ledger = Ledger.of(after_moves(four_mills(), moves))
-  expect moving_wheels(Scene.of(ledger)) == ledger.survey.turning
+test "the wheels, axles and lifts that move are those that the ledger counts" (moves: List<Move>) {
+  ledger = Ledger.of(after_moves(each(four_mills(), double_hoist()), moves))
+  counted = ledger.survey.turning + ledger.power.spinning + ledger.power.running
+  expect moving_machines(Scene.of(ledger)) == counted.sorted()
 }
 
 // The positions of the pieces that are drawn with any of this material.

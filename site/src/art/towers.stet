@@ -1,6 +1,7 @@
 // Towers, waterfalls and lifts. Each is drawn in two layers, one for its foot and one for its top.
 import ../rules/grid { Direction }
 import ../rules/piece { Side }
+import ./cage { cage_corner, cage_half }
 import ./fittings { Fittings }
 import ./gearing { coupling, faces_the_eye }
 import ./lens { Dot, Place, at }
@@ -103,10 +104,6 @@ fn open_shaft(edit pen: Pen, bottom: F64, top: F64, is_running: Bool) {
     }
   }
 }
-
-// A lift's cage runs up its left corner, clear of those who only cross a landing.
-pub const cage_corner = Place { x: -0.26, y: 0.26 }
-pub const cage_half = 0.19
 
 pub fn lift_foot(edit pen: Pen, storeys: Int, fittings: Fittings) {
   walled = Direction.all.filter(facing => not fittings.joined.has(Side { deck: :lower, facing }))

@@ -4,6 +4,7 @@ import ../art/palette { Palette }
 import ../art/pen { Shape }
 import ../art/scene { Layer }
 import ../art/sky { sky, sky_height, sky_width }
+import ../rules/piece { Kind }
 
 pub view Shapes(shapes: [Shape], palette: Palette) {
   for i, shape in shapes key i {
@@ -31,16 +32,18 @@ pub view Picture(layers: [Layer], figures: [List<Figure>], palette: Palette, doo
       >
         <Shapes shapes={layer.shapes} palette={palette}/>
       </g>
-      <Figures figures={figures.get(i) else []} palette={palette}/>
+      <Figures figures={figures.get(i) else []} kind={layer.piece.kind} palette={palette}/>
     }
   </g>
 }
 
-view Figures(figures: [Figure], palette: Palette) {
+// A figure that isn't a walker goes by the kind of piece that it's part of.
+view Figures(figures: [Figure], kind: Kind, palette: Palette) {
   for i, figure in figures key i {
     <g
       class="figure"
-      data-role={figure.role?.name else "wheel"}
+      class.machine={figure.role is none}
+      data-role={figure.role?.name else kind.name}
       transform="translate({figure.origin.text()})"
     >
       <Shapes shapes={figure.shapes} palette={palette}/>

@@ -6,7 +6,7 @@ import ../helpers { open_town, point_at_cell, press_all, spot_of }
 import ../rules/ledger { Ledger }
 import ../rules/old_town { old_town }
 import ../rules/piece { Piece }
-import ../rules/samples { four_mills, penrose_stair }
+import ../rules/samples { four_mills, hoist, one, overloaded_hoist, penrose_stair, without }
 
 with test_tabs
 
@@ -73,7 +73,7 @@ fn check_walkers(tab: BrowserTab, picture: Str, scene: Scene) {
     child = css("{picture} > :nth-child({turn})")
     if tab.attribute(child, "data-piece") is some(piece) {
       in_front.add(piece)
-    } else if tab.attribute(child, "data-role") != "wheel" {
+    } else if tab.attribute(child, "data-role") is some("pilgrim" | "resident" | "merry") {
       (x, y) = feet_of(tab.attribute(child, "transform") else panic("a figure has a place"))
       expect legs.any(leg => {
         passes_through(leg, scene.lens, Dot { x, y })
@@ -195,4 +195,34 @@ test "the sketch is painted behind every real piece, and isn't shown from aside"
   tab.click("Step aside")
   wait(1s)
   expect tab.count(css(".sketch")) == 0
+}
+
+// The x of each axle and lift whose moving part is drawn differently a little later.
+fn moving_machines(tab: BrowserTab, pieces: [Piece]) -> List<Int> {
+  machines =
+    List.filled_by(pieces.size, index => index).filter(it => pieces[it].kind is :axle | :lift)
+  before = machines.map(machine => part_of(tab, machine))
+  wait(1750ms)
+  machines.filter(machine => not before.has(part_of(tab, machine))).map(it => Int(pieces[it].x))
+}
+
+fn part_of(tab: BrowserTab, piece: Int) -> Text {
+  tab.attribute(css("[data-piece='{piece}'] + .machine path:nth-child(3)"), "d")
+    else panic("its moving part comes straight after a piece")
+}
+
+test "in the page itself, axles spin if they have a turning wheel, and a cage moves if it has enough" {
+  set_time_limit(2m)
+  towns: List<(List<Piece>, List<Int>)> = [
+    (hoist(), [1, 2, 3, 4, 5, 6, 7]),
+    (without(hoist(), 3, -2, -1) + one(:walkway, 3, -2, -1), [1, 2]),
+    (overloaded_hoist(), [1, 2, 3, 4, 5, 6, 8]),
+  ]
+
+  (pieces, moving) = each(towns)
+  tab = open_town(pieces)
+  expect moving_machines(tab, pieces) == moving
+  tab.click("Step aside")
+  wait(2s)
+  expect moving_machines(tab, pieces).is_empty()
 }

@@ -47,11 +47,16 @@ table describe(kind: Kind) -> Str {
   :lift      => "Carries residents, if drive joins its foot to a turning wheel."
 }
 
-view Sample(kind: Kind) {
-  live top = if kind.form == :shaft { -316 } else if kind is :house | :wheel { -104 } else { -52 }
-  live height = if kind.form == :shaft { 210 } else if kind is :house | :wheel { 140 } else { 132 }
+// The part of a piece's drawing that its button shows.
+table crop(kind: Kind) -> Str {
+  :tower or :waterfall or :lift => "-60 -316 120 210"
+  :house or :wheel => "-60 -104 120 140"
+  :axle => "-38 -26 76 84"
+  else => "-60 -52 120 132"
+}
 
-  <svg class="sample" aria-hidden="true" viewBox="-60 {@top} 120 {@height}">
+view Sample(kind: Kind) {
+  <svg class="sample" aria-hidden="true" viewBox={crop(kind)}>
     <Shapes
       shapes={draw_alone(Piece { kind, x: 0, y: 0, z: 0 }, is_running: true)}
       palette={:morning}
