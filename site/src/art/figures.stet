@@ -22,7 +22,7 @@ pub fn walker(stroll: Stroll, lens: Lens, seconds: F64) -> (Figure, Int) {
 
   (leg, place) = stroll.position(seconds)
   heading = if lens.project(leg.to).x < lens.project(leg.from).x { -1.0 } else { 1.0 }
-  stride = if leg.from == leg.to { 0.4 } else { (seconds * 9.0 + stroll.head_start * tau).sin() }
+  stride = if leg.from == leg.to or leg.is_ride { 0.4 } else { (seconds * 9.0 + stroll.head_start * tau).sin() }
   foot = Dot { x: stride * 3.4 }
   var shapes: List<Shape> = [
     Shape { path: "M{foot.text()}L0 -7L{(-foot).text()}", material: :shadow, style: :line },

@@ -16,8 +16,11 @@ pub data Print { key id: Text, title: Text, town: Town, palette: Palette }
 
 pub Print is Json
 
-// By this time, the residents are out of their doorways.
-pub const posed_at = 4.0
+// The moment that a print shows. It catches someone in a lift, if anyone rides, and otherwise just
+// waits for the residents to be out of their doorways.
+pub fn posed_at(scene: Scene) -> F64 {
+  scene.strolls.filter_map(it => it.mid_ride()).first() else 4.0
+}
 
 pub fn Print.svg(self) -> Text {
   ledger = Ledger.of(@town.pieces)
@@ -48,7 +51,7 @@ pub fn Print.svg(self) -> Text {
 fn title_size(title: Str) -> Int { min(40, 1080 / max(title.char_count(), 1)) }
 
 fn town_paths(scene: Scene, palette: Palette) -> List<Html> {
-  figures = scene.figures(posed_at)
+  figures = scene.figures(posed_at(scene))
   var parts = List<Html>()
   for i, layer in scene.layers {
     parts.push("<g>{paths(layer.shapes, palette)}</g>")

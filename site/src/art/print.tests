@@ -3,8 +3,8 @@ import ../rules/old_town { old_town }
 import ../rules/piece { Piece }
 import ../rules/request { Request }
 import ../rules/samples {
-  Move, Shortcuts, after_moves, four_mills, honest_stream, penrose_stair, undecided_stream,
-  with_shortcuts,
+  Move, Shortcuts, after_moves, four_mills, honest_stream, lifted_belfries, penrose_stair,
+  undecided_stream, with_shortcuts,
 }
 
 fn print_of(pieces: [Piece], title: Str) -> Text {
@@ -74,7 +74,7 @@ fn groups_in(svg: Str) -> List<Group> {
 fn check_order(pieces: [Piece]) {
   scene = Scene.of(Ledger.of(pieces))
   var expected = List<Group>()
-  for i, figures in scene.figures(posed_at) {
+  for i, figures in scene.figures(posed_at(scene)) {
     expected.push(Group { origin: none, paths: scene.layers[i].shapes.map(it => it.path) })
     for figure in figures {
       expected.push(Group { origin: figure.origin.text(), paths: figure.shapes.map(it => it.path) })
@@ -85,7 +85,8 @@ fn check_order(pieces: [Piece]) {
 }
 
 test "a print has each layer and then its figures, just as the scene does" {
-  for pieces in [old_town(), four_mills()] + Request.all.map(request => request.plan()) {
+  for pieces in [old_town(), four_mills(), lifted_belfries()]
+      + Request.all.map(request => request.plan()) {
     check_order(pieces)
   }
 }
@@ -97,6 +98,18 @@ test "so does a print of a generated town" (moves: List<Move>) {
 test "in a print of one house, the resident is painted last" {
   groups = groups_in(print_of([Piece { kind: :house, x: 0, y: 0, z: 0 }], "Home"))
   expect groups.map(group => group.origin) == [none, some("0.0 15.4")]
+}
+
+test "a print catches a rider in the cage, and paints them after its floor" {
+  pieces = lifted_belfries()
+  groups = groups_in(print_of(pieces, "Lift"))
+
+  // Halfway up the lift at (0, 1, 0), the middle of the cage's floor is at (-63.2, -72).
+  floor = "M-63.2 -81.1L-47.4 -72.0L-63.2 -62.9L-79.0 -72.0Z"
+  cage = groups.find_where(group => group.paths.has(floor)) else panic("the cage is halfway up")
+  expect groups[cage + 1..].any(group => group.origin == "-63.2 -72.0")
+  expect print_of(pieces, "Lift")
+    .contains(">1 endless stream · 1 turning wheel · 3 residents going downhill both ways<")
 }
 
 test "a title can't put markup in the file" {

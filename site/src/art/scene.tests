@@ -2,9 +2,10 @@ import ../rules/network { Viewpoint }
 import ../rules/old_town { old_town }
 import ../rules/request { Request }
 import ../rules/samples {
-  Move, after_moves, double_hoist, four_mills, honest_stream, mill_stream, moved, penrose_stair,
+  Move, after_moves, double_hoist, four_mills, honest_stream, housed_hoist, lifted_belfries,
+  mill_stream, without, moved, penrose_stair,
 }
-import ./lens { Place }
+import ./lens { Dot, Place }
 import ./palette { Material }
 
 fn scene_of(pieces: [Piece]) -> Scene { Scene.of(Ledger.of(pieces)) }
@@ -18,7 +19,7 @@ fn is_on(piece: Piece, place: Place) -> Bool {
 }
 
 test "a walker is on some piece, and is painted after all of it" (moves: List<Move>, tenths: u16) {
-  pieces = after_moves(old_town(), moves)
+  pieces = after_moves(each(old_town(), lifted_belfries()), moves)
   scene = scene_of(pieces)
   for stroll in scene.strolls {
     (leg, place) = stroll.position(F64(tenths) / 10.0)
@@ -35,7 +36,7 @@ fn check_footings(ledger: Ledger) {
       expect is_on(on, leg.from) and is_on(on, leg.to)
 
       // Whoever reaches a join has a foot on the piece across it.
-      for side in on.sides() {
+      for side in on.sides().filter(it => it.deck != :gearing) {
         end = on.end(side)
         if Place.of(end.point) == leg.from or Place.of(end.point) == leg.to {
           expect beside.sides().any(other => beside.end(other).meets(end))
@@ -50,7 +51,9 @@ test "every leg of every walk is on the pieces of its footing, in each request's
 }
 
 test "so it is in generated towns, from either side" (moves: List<Move>, viewpoint: Viewpoint) {
-  check_footings(Ledger.of(after_moves(old_town(), moves), viewpoint: viewpoint))
+  check_footings(
+    Ledger.of(after_moves(each(old_town(), lifted_belfries()), moves), viewpoint: viewpoint)
+  )
 }
 
 test "a walker is always between the ends of their leg" (tenths: u32) {
@@ -73,7 +76,7 @@ test "of two walkers on a layer, the nearer is in front, however far out the tow
 }
 
 test "no walker ever jumps on the screen" (moves: List<Move>) {
-  scene = scene_of(after_moves(old_town(), moves))
+  scene = scene_of(after_moves(each(old_town(), lifted_belfries()), moves))
   for stroll in scene.strolls {
     for i, leg in stroll.legs {
       next = stroll.legs[(i + 1) % stroll.legs.size]
@@ -97,14 +100,15 @@ test "pilgrims only climb, and merry residents only descend" {
 }
 
 test "each endless stair has three pilgrims, each house has a resident, and nobody wades" {
-  for pieces in [old_town(), four_mills()] + Request.all.map(request => request.plan()) {
+  for pieces in [old_town(), four_mills(), lifted_belfries()]
+      + Request.all.map(request => request.plan()) {
     ledger = Ledger.of(pieces)
     walks = Scene.of(ledger).strolls
     expect walks.count(it => it.role == :pilgrim) == 3 * ledger.loops(:path).size
     expect walks.count(it => it.role != :pilgrim) == ledger.count(:house)
     expect walks.count(it => it.role == :merry) == ledger.merry_residents()
     for leg in walks.flat_map(it => it.legs) {
-      expect pieces[leg.footing.on].kind is :walkway | :stair | :tower | :house | :bridge
+      expect pieces[leg.footing.on].kind is :walkway | :stair | :tower | :house | :bridge | :lift
     }
   }
 }
@@ -198,4 +202,61 @@ test "the current runs downstream" {
       else panic("a line")
     expect from_x < to_x
   }
+}
+
+// The middle of the floor of a cage, as it's drawn.
+fn floor_of(cage: Figure) -> Dot {
+  floor = cage.shapes.first_where(it => it.material == :ochre) else panic("a cage has a floor")
+  (floor.corners[0] + floor.corners[2]) / 2.0
+}
+
+// Checks that whoever is between a lift's two landings stands on its cage's floor, and is painted
+// after it. Returns how many there are.
+fn check_riders(ledger: Ledger, scene: Scene, seconds: F64) -> Int {
+  figures = scene.figures(seconds)
+  var riders = 0
+  for stroll in scene.strolls {
+    (leg, place) = stroll.position(seconds)
+    lift = ledger.pieces[leg.footing.on]
+    is_aloft = F64(lift.z) + 0.01 < 3.0 * place.z < F64(lift.z + lift.rise()) - 0.01
+    if lift.kind != :lift or not is_aloft { continue }
+    expect ledger.power.running.has(leg.footing.on) and stroll.role != :pilgrim
+    foot = scene.layers.find_where(it => it.stop == Stop { piece: leg.footing.on, deck: :lower })
+      else panic("it has a layer")
+    from_the_cage = figures[foot..].flat_map(it => it)
+    floor = floor_of(from_the_cage[0])
+    expect from_the_cage[1..].any(
+      it => it.role == stroll.role and it.origin.distance_to(floor) < 0.01
+    )
+    riders += 1
+  }
+
+  riders
+}
+
+test "a rider is on the cage's floor and in front of it, all through the ride, even days later" {
+  ledger = Ledger.of(each(lifted_belfries(), housed_hoist()))
+  (scene, start) = (Scene.of(ledger), each(0.0, 400_000.0))
+  expect List.filled_by(240, i => check_riders(ledger, scene, start + F64(i) / 4.0)).sum() > 30
+}
+
+test "so they are in generated towns" (moves: List<Move>, tenths: u32) {
+  ledger = Ledger.of(after_moves(each(lifted_belfries(), housed_hoist()), moves))
+  scene = Scene.of(ledger)
+  for i in 0..5 {
+    _ = check_riders(ledger, scene, F64(tenths) / 10.0 + 3.0 * F64(i))
+  }
+
+  for stroll in scene.strolls {
+    if stroll.mid_ride() is some(seconds) { expect check_riders(ledger, scene, seconds) > 0 }
+  }
+}
+
+test "a way round by a lift has no pilgrim or carpet, and a stopped lift has nobody in its cage" {
+  expect pieces_with(lifted_belfries(), :carpet).is_empty()
+  expect scene_of(lifted_belfries()).strolls.map(it => it.role) == [:merry, :merry, :merry]
+  stopped = Ledger.of(without(lifted_belfries(), -2, 1, 0))
+  scene = Scene.of(stopped)
+  expect scene.strolls.all(it => it.mid_ride() is none)
+  for seconds in 0..60 { expect check_riders(stopped, scene, F64(seconds)) == 0 }
 }

@@ -5,6 +5,7 @@ import ../rules/painting { Footing, is_in_front, layer_under }
 import ../rules/piece { Piece, Side }
 import ../rules/survey { Survey, medium_of }
 import ./buildings { bridge_height }
+import ./cage { cage_corner, ride_seconds, round_seconds, wait_seconds }
 import ./lens { Place, at }
 import ./masonry { flight_height }
 import ./towers { ladder_along }
@@ -13,7 +14,7 @@ import ./towers { ladder_along }
 pub type Role = pilgrim | resident | merry
 
 // A straight stretch, or a rest if it ends where it starts. `layer` is the one to paint it on.
-pub data Leg { from: Place, to: Place, seconds: F64, footing: Footing, layer: Int }
+pub data Leg { from: Place, to: Place, seconds: F64, footing: Footing, layer: Int, is_ride: Bool = false }
 
 // `home` is the piece that it starts from, and `head_start` is a fraction of one round.
 pub data Stroll { role: Role, home: Int, legs: List<Leg>, head_start: F64 = 0.0 }
@@ -62,10 +63,49 @@ fn resident(pieces: [Piece], painted: [Stop], home: Int, errand: read Errand?) -
 
   var legs: List<Leg> = [rest_at(pieces, painted, home)]
   outing = errand else return Stroll { role: :resident, home, legs }
-  for link in outing.there { legs += legs_of(pieces, painted, link) }
+  follow(edit legs, pieces, painted, outing.there)
   legs.push(rest_at(pieces, painted, outing.host))
-  for link in outing.back { legs += legs_of(pieces, painted, link) }
+  follow(edit legs, pieces, painted, outing.back)
+
+  // A rider stays at home until the cages are back where they began, to keep in time with them.
+  if legs.any(it => it.is_ride) {
+    legs.push(Leg { ..rest_at(pieces, painted, home), seconds: time_until(0.0, legs) })
+  }
+
   Stroll { role: if outing.is_downhill_both_ways() { :merry } else { :resident }, home, legs }
+}
+
+fn follow(edit legs: List<Leg>, pieces: [Piece], painted: [Stop], route: [Link]) {
+  proved require stays_in_front(painted, legs)
+  claim stays_in_front(painted, legs)
+
+  for link in route {
+    is_ride = link.facing is none and pieces[link.from.piece].kind == :lift
+    more = if is_ride { ride(pieces, painted, link, legs) } else { legs_of(pieces, painted, link) }
+    legs += more
+  }
+}
+
+// How long it is from the end of these legs until the cages are next this far into their round.
+fn time_until(moment: F64, legs: [Leg]) -> F64 {
+  (round_seconds + moment - legs.sum(it => it.seconds) % round_seconds) % round_seconds
+}
+
+// A rider waits on the landing for the cage, steps in, rides, and steps out while it waits again.
+fn ride(pieces: [Piece], painted: [Stop], link: Link, so_far: [Leg]) -> List<Leg> {
+  claim stays_in_front(painted, result)
+
+  footing = Footing { on: link.from.piece, beside: link.from.piece }
+  layer = layer_under(painted, footing)
+  (from, to) = (standing_place(pieces, link.from), standing_place(pieces, link.to))
+  (boarding, alighting) = (from + cage_corner, to + cage_corner)
+  cage_arrives = if link.from.deck == :lower { 0.0 } else { round_seconds / 2.0 }
+  [
+    Leg { from, to: from, seconds: time_until(cage_arrives, so_far), footing, layer },
+    Leg { from, to: boarding, seconds: wait_seconds, footing, layer },
+    Leg { from: boarding, to: alighting, seconds: ride_seconds, footing, layer, is_ride: true },
+    Leg { from: alighting, to, seconds: wait_seconds, footing, layer },
+  ]
 }
 
 fn rest_at(pieces: [Piece], painted: [Stop], house: Int) -> Leg {
@@ -125,6 +165,12 @@ pub fn standing_place(pieces: [Piece], stop: Stop) -> Place {
     :bridge if stop.deck == :upper => at(0.0, 0.0, bridge_height)
     else => Place {}
   }
+}
+
+// When the walker is halfway through their first ride, if they take one.
+pub fn Stroll.mid_ride(self) -> F64? {
+  first = try @legs.find_where(it => it.is_ride)
+  @legs[..first].sum(it => it.seconds) + @legs[first].seconds / 2.0
 }
 
 // The leg that the walker is on at this time, and how far they've got along it.

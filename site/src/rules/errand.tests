@@ -1,5 +1,9 @@
+import ./ledger { Ledger }
 import ./mason { Mason, house, stair, stair_down, walkway }
-import ./samples { Move, after_moves, fewest_steps, penrose_stair }
+import ./samples {
+  Move, after_moves, fewest_steps, housed_hoist, lifted_belfries, own, penrose_stair, with_lift_at,
+  without,
+}
 
 fn errands_in(pieces: [Piece]) -> List<Errand> { errands(pieces, Network.of(pieces, :front)) }
 
@@ -83,9 +87,10 @@ test "a resident takes a shortest way to the nearest easy visit, or else to the 
   moves: List<Move>,
   doors: List<u8>,
 ) {
-  pieces = after_moves(penrose_stair(), moves + doors.map(end => Move.build(end, :house, :up)))
-  network = Network.of(pieces, :front)
-  found = errands(pieces, network)
+  start = each(penrose_stair(), lifted_belfries())
+  pieces = after_moves(start, moves + doors.map(end => Move.build(end, :house, :up)))
+  ledger = Ledger.of(pieces)
+  (network, found) = (ledger.survey.network.with_rides(ledger.power.running), ledger.errands)
   houses = List.filled_by(pieces.size, index => index).filter(index => pieces[index].kind == :house)
   for home in houses {
     others = houses.filter(host => host != home)
@@ -110,4 +115,41 @@ test "a resident takes a shortest way to the nearest easy visit, or else to the 
 fn steps_between(network: Network, home: Int, host: Int, least_rise: Int, most_rise: Int) -> Int? {
   links = network.links.filter(link => least_rise <= link.rise <= most_rise)
   fewest_steps(links, Stop { piece: home, deck: :lower }, Stop { piece: host, deck: :lower })
+}
+
+// How many lifts run, how many residents walk downhill both ways, and how many endless stairs there
+// are.
+fn tally(pieces: [Piece]) -> (Int, Int, Int) {
+  ledger = Ledger.of(pieces)
+  (ledger.power.running.size, ledger.merry_residents(), ledger.loops(:path).size)
+}
+
+test "a running lift spares the bell-ringers' knees, though their way round is no loop" {
+  expect tally(with_lift_at(own(:belfries), 0, 1, 0)) == (0, 0, 0)
+  expect tally(lifted_belfries()) == (1, 3, 0)
+  ledger = Ledger.of(lifted_belfries())
+  expect ledger.entries().map(it => it.title) == ["Endless stream"]
+    and ledger.all_loops(:path).is_empty()
+  expect tally(without(lifted_belfries(), -2, 1, 0)) == (0, 0, 0)
+}
+
+test "a ride goes either way, and is neither a climb nor a drop" {
+  found = Ledger.of(housed_hoist()).errands
+  expect found.map(errand => (errand.home, errand.host)) == [(21, 22), (22, 21)]
+  for errand in found {
+    expect (errand.there.size, errand.back.size) == (3, 3)
+    expect slopes_of(errand.there + errand.back).is_empty() and not errand.is_downhill_both_ways()
+  }
+}
+
+test "nobody rides a stopped lift, or from aside, and nobody walks along an axle" {
+  expect Ledger.of(without(housed_hoist(), 3, -2, -1)).errands.is_empty()
+  expect Ledger.of(housed_hoist(), viewpoint: :aside).errands.is_empty()
+  street =
+    Mason(:house).start_again(:axle, 0, 1).start_again(:walkway, 1, 1).start_again(:house, 1, 0)
+  expect errands_in(street.pieces).is_empty()
+}
+
+test "a stopped lift is still a landing" {
+  expect tally(with_lift_at(own(:both_ways), 0, 0, 0)) == (0, 2, 1)
 }

@@ -22,7 +22,7 @@ pub fn Ledger.of(pieces: [Piece], viewpoint: Viewpoint = :front) -> Ledger {
   claim identical(result.survey, Survey.of(pieces, viewpoint))
   claim identical(result.laps, Laps.of(result.survey.network, result.survey.endless))
   claim identical(result.power, Power.of(pieces, result.survey))
-  claim result.errands == errands(pieces, result.survey.network)
+  claim result.errands == errands(pieces, result.survey.network.with_rides(result.power.running))
 
   // Nothing impossible is found in a town that could really be built.
   claim if viewpoint == :aside or is_honest(pieces, result.survey.network.links) {
@@ -31,7 +31,7 @@ pub fn Ledger.of(pieces: [Piece], viewpoint: Viewpoint = :front) -> Ledger {
 
   survey = Survey.of(pieces, viewpoint)
   power = Power.of(pieces, survey)
-  outings = errands(pieces, survey.network)
+  outings = errands(pieces, survey.network.with_rides(power.running))
   prove every errand in outings {
     if is_honest(pieces, survey.network.links) { not is_merry(errand) }
   } by {

@@ -152,7 +152,36 @@ pub fn Network.of(pieces: [Piece], viewpoint: Viewpoint) -> Network {
     pieces[link.from.piece].medium(link.from.deck) == pieces[link.to.piece].medium(link.to.deck)
   }
 
-  links = joins(openings(pieces), viewpoint) + climbs(pieces)
+  Network.indexing(joins(openings(pieces), viewpoint) + climbs(pieces))
+}
+
+// Whether the link goes between the foot and the top of one of these lifts. A ride is level.
+pub spec fn is_ride(lifts: [Int], link: Link) -> Bool {
+  lifts.has(link.from.piece)
+    and link.to.piece == link.from.piece
+    and (link.from.deck, link.to.deck) is (:lower, :upper) | (:upper, :lower)
+    and link.facing is none
+    and link.rise == 0
+}
+
+// The ways that residents have while these lifts run. Nobody else rides.
+pub fn Network.with_rides(self, lifts: [Int]) -> Network {
+  claim every link: Link { result.links.has(link) == (@links.has(link) or is_ride(lifts, link)) }
+
+  var rides = List<Link>()
+  for lift in lifts {
+    (foot, top) = (Stop { piece: lift, deck: :lower }, Stop { piece: lift, deck: :upper })
+    rides.push(Link { from: foot, to: top })
+    rides.push(Link { from: top, to: foot })
+  }
+
+  Network.indexing(@links + rides)
+}
+
+fn Network.indexing(take links: List<Link>) -> Network {
+  proved require every link in links { links.has(link.reversed()) }
+  claim result.links == links
+
   var exits = Map<Stop, List<Link>>()
   for link in links { exits.get_or_insert(link.from, []).push(link) }
   Network { links, exits }

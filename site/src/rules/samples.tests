@@ -100,6 +100,18 @@ pub fn copy_of(request: Request) -> List<Piece> {
   moved(own(request), 20, -20)
 }
 
+// The hoist, with a house at its lift's foot and another at its top.
+pub fn housed_hoist() -> List<Piece> { hoist() + one(:house, 7, -3, -1) + one(:house, 7, -3, 11) }
+
+pub fn with_lift_at(pieces: [Piece], x: Int, y: Int, z: Int) -> List<Piece> {
+  without(pieces, x, y, z) + one(:lift, x, y, z)
+}
+
+// The belfries, with a lift for the first tower, and a mill to run it.
+pub fn lifted_belfries() -> List<Piece> {
+  with_lift_at(own(:belfries), 0, 1, 0) + moved(mill(), -5, 3, z: 1) + axles(4, -4, 1, 0)
+}
+
 // One thing that a player might do: build with this tool on some end, or take some piece away.
 pub type Move = build(end: u8, kind: Kind, slope: Slope) | build_again(end: u8) | erase(piece: u8)
 

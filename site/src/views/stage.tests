@@ -2,11 +2,13 @@ import test_tabs { BrowserTab, css, wait }
 import ../art/lens { Dot, Lens, Place }
 import ../art/scene { Scene }
 import ../art/stroll { Leg }
-import ../helpers { open_town, point_at_cell, press_all, spot_of }
+import ../helpers { click_cell, ledger_lines, open_town, point_at_cell, press_all, spot_of }
 import ../rules/ledger { Ledger }
 import ../rules/old_town { old_town }
 import ../rules/piece { Piece }
-import ../rules/samples { four_mills, hoist, one, overloaded_hoist, penrose_stair, without }
+import ../rules/samples {
+  four_mills, hoist, housed_hoist, lifted_belfries, one, overloaded_hoist, penrose_stair, without,
+}
 
 with test_tabs
 
@@ -225,4 +227,64 @@ test "in the page itself, axles spin if they have a turning wheel, and a cage mo
   tab.click("Step aside")
   wait(2s)
   expect moving_machines(tab, pieces).is_empty()
+}
+
+// The middle of the cage's floor, in a town with one lift.
+fn cage_floor(tab: BrowserTab, picture: Str) -> Dot {
+  path = tab.attribute(css("{picture} > [data-role=lift] > :nth-child(3)"), "d")
+    else panic("it has a floor")
+  numbers =
+    path[1..].replace("L", " ").replace("Z", "").words().list().filter_map(it => it.to_float())
+  Dot { x: numbers[0] + numbers[4], y: numbers[1] + numbers[5] } / 2.0
+}
+
+// How many walkers stand on the cage's floor, and come after it.
+fn riders(tab: BrowserTab, picture: Str) -> Int {
+  floor = cage_floor(tab, picture)
+  var count = 0
+  for nth in 1..=3 {
+    walker = css("{picture} > [data-role=lift] ~ :nth-child({nth} of .figure:not(.machine))")
+    if tab.count(walker) == 0 { continue }
+    (x, y) = feet_of(tab.attribute(walker, "transform") else panic("a figure has a place"))
+    if floor.distance_to(Dot { x, y }) < 0.2 { count += 1 }
+  }
+
+  count
+}
+
+test "in the page itself, each resident of the hoist rides in the cage, up and down" {
+  set_time_limit(2m)
+  tab = open_town(housed_hoist())
+  expect tab.texts(css(".ledger dd")) == ["1 of 1", "1 of 1", "0 of 2"]
+
+  // One takes the cage down after 6 seconds, and the other takes it up after 11.
+  wait(6500ms)
+  var heights = List<F64>()
+  for _ in 0..2 {
+    for _ in 0..4 {
+      expect riders(tab, on_stage) == 1
+      heights.push(cage_floor(tab, on_stage).y)
+      wait(1s)
+    }
+
+    wait(1s)
+  }
+
+  expect heights[0] < heights[3] and heights[4] > heights[7]
+}
+
+test "the bell-ringers ride in a print's preview, and not once an axle is erased" {
+  set_time_limit(2m)
+  tab = open_town(lifted_belfries())
+  tab.click("Pause")
+  expect tab.texts(css(".ledger dd")) == ["1 of 1", "1 of 1", "3 of 3"]
+  expect ledger_lines(tab).size == 1 and tab.count(css("[data-role=pilgrim]")) == 0
+  tab.click("Make a print")
+  expect riders(tab, ".plate .layers") > 0
+  tab.click("Cancel")
+  tab.click("Erase")
+  click_cell(tab, -2.0, 1.0, 0.0)
+  expect tab.texts(css(".ledger dd")) == ["1 of 1", "0 of 1", "0 of 3"]
+  tab.click("Make a print")
+  expect riders(tab, on_stage) == 0 and riders(tab, ".plate .layers") == 0
 }
