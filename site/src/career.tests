@@ -1,5 +1,6 @@
 import test_tabs { BrowserTab, css, open_blank_tab }
 import ./helpers { ledger_lines }
+import ./rules/request { Request }
 
 with test_tabs
 
@@ -37,7 +38,7 @@ test "a town and a print that were saved before there were lifts open as they we
   ]
 }
 
-test "so do nine seals and nine answers" {
+test "so do nine seals and nine answers, and the Mayor's thanks lead on to the tenth request" {
   set_time_limit(2m)
   stair = "Climbs 6 flights on every lap."
 
@@ -81,5 +82,29 @@ test "so do nine seals and nine answers" {
     tab.click("{title}, fulfilled")
     expect tab.count(css(".goals .met")) == ticked and tab.is_visible("Fulfilled")
     expect ledger_lines(tab) == loops and tab.texts(css(".ledger dd")) == figures
+  }
+
+  tab.click("Next request")
+  expect tab.texts(css(".letter h2")) == ["The Granary Hoist"]
+  expect tab.texts(css(".seals [aria-current=true]")) == ["10"]
+}
+
+test "all twelve seals can be seen and pressed, on a phone and on the desk" {
+  set_time_limit(2m)
+  width = each(390, 1280)
+  tab = open_blank_tab()
+  tab.add_touch_screen()
+  tab.resize(width, 800)
+  tab.visit("/")
+  tab.click("Pause")
+  tab.click("Requests")
+  expect tab.count(css(".seals button")) == 12
+  for request in Request.all {
+    box = tab.bounding_box(request.title)
+    expect box.x >= 0.0 and box.x + box.width <= F64(width) and box.width >= 28.0
+    tab.tap(request.title)
+    expect tab.texts(css(".letter h2")) == [request.title]
+    expect not tab.overflows_horizontally(css(".desk"))
+      and not tab.overflows_horizontally(css("html"))
   }
 }

@@ -46,6 +46,14 @@ test "Delete shows the cursor before it erases anything, and stops at an empty t
   expect count_of(tab, "walkway") == 1
 }
 
+test "the help explains axles and lifts, and gives their keys" {
+  tab = open_town([])
+  tab.click("How to build")
+  expect tab.has_text(css(".help"), "Axles carry drive")
+    and tab.has_text(css(".help"), "Lifts take residents")
+  expect tab.has_text(css(".shortcuts"), "Axle") and tab.has_text(css(".shortcuts"), "Lift")
+}
+
 test "keys do nothing to the town while the help is open" {
   tab = open_town([])
   tab.click("How to build")

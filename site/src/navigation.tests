@@ -121,6 +121,9 @@ test "each checklist says that it's the given pieces that count" {
   residents = "The resident of every house that you were given walks downhill both ways"
   wheels = "One endless loop through every wheel that you were given"
   towers = "One endless loop through every tower that you were given"
+  turns = "Every wheel that you were given turns"
+  runs = "Every lift that you were given runs"
+  riders = "{residents}, and wouldn’t if the lifts that you were given stood still"
   checklists: List<List<Text>> = [
     ["{stair} and gains 6 flights or more"],
     [residents],
@@ -142,6 +145,9 @@ test "each checklist says that it's the given pieces that count" {
       wheels,
       residents,
     ],
+    [turns, runs],
+    [turns, runs, riders],
+    [turns, runs, riders],
   ]
 
   tab = open_town([])
@@ -150,4 +156,22 @@ test "each checklist says that it's the given pieces that count" {
     tab.click(request.title)
     expect tab.texts(css(".goals li")) == checklists[i]
   }
+}
+
+test "each request with lifts is fulfilled by the last piece of its sketch, and wins its seal" {
+  request = each(Request.granary, Request.doctor, Request.almshouses)
+  last = request.plan().last_where(piece => piece.kind == :axle) else panic("it has axles")
+  tab = open_town([])
+  tab.click("Pause")
+  var attempts = Map<Request, Town>()
+  attempts[request] = Town.of(request.plan().filter(piece => piece != last))
+  tab.store(:local, "attempts", json.encode(attempts))
+  tab.click("Requests")
+  tab.click(request.title)
+  tab.click("Architect’s sketch")
+  expect goals_met(tab) == 1 and tab.count(css(".sketch > g")) == 1
+  tab.click("Axle")
+  click_cell(tab, F64(last.x), F64(last.y), F64(last.z))
+  expect goals_met(tab) == request.goals().size and tab.is_visible(request.thanks())
+  expect tab.texts(css(".seals .fulfilled")) == ["{Int(request) + 1}"]
 }

@@ -41,8 +41,13 @@
   text-transform: uppercase;
 }
 
-/* The requests are a row of seals, which are waxed as they're fulfilled. */
-.seals { display: flex; justify-content: space-between }
+/* The requests are two rows of seals, which are waxed as they're fulfilled. */
+.seals {
+  display: grid;
+  grid-template-columns: repeat(6, auto);
+  justify-content: space-between;
+  gap: 0.5rem;
+}
 .seals button {
   display: grid;
   place-items: center;

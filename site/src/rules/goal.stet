@@ -1,7 +1,7 @@
 // The things that a request can ask of the pieces that came with it. Any way round a loop will do,
 // even if there's a shorter.
 import ./circuit { Circuit }
-import ./errand { is_merry }
+import ./errand { Errand, is_merry }
 import ./grid { Medium }
 import ./ledger { Ledger }
 import ./piece { Kind }
@@ -15,6 +15,9 @@ pub type Goal =
   | no_stairs
   | restless_stair
   | knot
+  | given_wheels_turn
+  | given_lifts_run
+  | lifted_residents
 
 pub fn Goal.text(self) -> Text {
   match self {
@@ -26,6 +29,9 @@ pub fn Goal.text(self) -> Text {
     :no_stairs => "Not a single Stair piece"
     :restless_stair => "An endless stair that climbs every stair and tower that you were given, rises in all four directions, and has only four level pieces"
     :knot => "An endless stair over both bridges that you were given, and one endless stream that runs under both and falls through both wheels that you were given"
+    :given_wheels_turn => "Every wheel that you were given turns"
+    :given_lifts_run => "Every lift that you were given runs"
+    :lifted_residents => "The resident of every house that you were given walks downhill both ways, and wouldn’t if the lifts that you were given stood still"
   }
 }
 
@@ -71,10 +77,14 @@ pub fn Goal.is_met(self, ledger: Ledger) -> Bool {
       slopes = ledger.given(kind)
       ledger.all_loops(kind.medium).any(found => slopes_in_all(found.circuit, slopes))
     }
-    :merry_residents => {
-      homes = ledger.given(:house)
-      not homes.is_empty() and homes.all(home => has_merry_resident(ledger, home))
+    :merry_residents => are_given_residents_merry(ledger)
+    :lifted_residents => {
+      if not are_given_residents_merry(ledger) { return false }
+      otherwise = ledger.errands_without_given_lifts()
+      not ledger.given(:house).any(home => has_merry_resident(otherwise, home))
     }
+    :given_wheels_turn => are_all_among(ledger.given(:wheel), ledger.survey.turning)
+    :given_lifts_run => are_all_among(ledger.given(:lift), ledger.power.running)
     :no_stairs => ledger.count(:stair) == 0
     :restless_stair => has_given_loop(ledger, :path, found => is_restless(ledger, found.circuit))
     :knot => {
@@ -125,8 +135,18 @@ fn passes_all(circuit: Circuit, pieces: [Int]) -> Bool {
   pieces.all(piece => circuit.links.any(link => link.from.piece == piece))
 }
 
-fn has_merry_resident(ledger: Ledger, home: Int) -> Bool {
-  ledger.errands.any(errand => errand.home == home and errand.is_downhill_both_ways())
+// A line isn't met by there being nothing that it asks about.
+fn are_all_among(given: [Int], moving: [Int]) -> Bool {
+  not given.is_empty() and given.all(piece => moving.has(piece))
+}
+
+fn are_given_residents_merry(ledger: Ledger) -> Bool {
+  homes = ledger.given(:house)
+  not homes.is_empty() and homes.all(home => has_merry_resident(ledger.errands, home))
+}
+
+fn has_merry_resident(errands: [Errand], home: Int) -> Bool {
+  errands.any(errand => errand.home == home and errand.is_downhill_both_ways())
 }
 
 fn is_restless(ledger: Ledger, circuit: Circuit) -> Bool {

@@ -2,7 +2,7 @@ import ./mason { Mason, stair, walkway }
 import ./old_town { old_town }
 import ./piece { Piece }
 import ./request { Request }
-import ./samples { copy_of, mill_stream, moved, penrose_stair }
+import ./samples { copy_of, hoist, lifted_belfries, mill_stream, moved, one, penrose_stair }
 
 fn meets(pieces: [Piece], goal: Goal) -> Bool { goal.is_met(Ledger.of(pieces)) }
 
@@ -85,4 +85,25 @@ test "one given slope that the loop leaves out is one too many" {
   )
   spare = Piece { kind, x: 30, y: 0, z: 0 }
   expect meets(request.plan() + [spare], goal) and not meets(request.plan() + given([spare]), goal)
+}
+
+test "every given wheel has to turn and every given lift has to run, and no others" {
+  for (kind, goal) in [(Kind.wheel, Goal.given_wheels_turn), (:lift, :given_lifts_run)] {
+    spare = one(kind, 30, 0, 0)
+    expect meets(given(hoist()) + spare, goal)
+    expect not meets(given(hoist() + spare), goal) and not meets(hoist(), goal)
+  }
+}
+
+test "every given resident has to depend on the given lifts, and one who doesn't is too many" {
+  expect meets(given(lifted_belfries()) + copy_of(:both_ways), :lifted_residents)
+  mixed = given(lifted_belfries() + copy_of(:both_ways))
+  expect meets(mixed, :merry_residents) and not meets(mixed, :lifted_residents)
+}
+
+test "a lift of the player's own goes on running when the given ones are imagined to stand still" {
+  own_lift = lifted_belfries().map(piece => Piece { ..piece, is_given: piece.kind != :lift })
+  ledger = Ledger.of(own_lift + given(moved(hoist(), 20, -20)))
+  expect Goal.given_lifts_run.is_met(ledger) and Goal.merry_residents.is_met(ledger)
+  expect not Goal.lifted_residents.is_met(ledger)
 }

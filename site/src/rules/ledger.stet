@@ -79,6 +79,12 @@ pub fn Ledger.merry_residents(self) -> Int {
   @errands.count(it => it.is_downhill_both_ways())
 }
 
+// What the residents would do if the given lifts stood still, and all else were as it is.
+pub fn Ledger.errands_without_given_lifts(self) -> List<Errand> {
+  own_lifts = @power.running.filter(lift => not @pieces[lift].is_given)
+  errands(@pieces, @survey.network.with_rides(own_lifts))
+}
+
 // The endless stairs, or the endless streams.
 pub fn Ledger.loops(self, medium: Medium) -> List<Endless> {
   @survey.endless.filter(found => medium_of(@pieces, found.circuit) == medium)

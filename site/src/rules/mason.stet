@@ -50,6 +50,9 @@ pub fn Mason.start_again(self, kind: Kind, x: Int, y: Int, z: Int = 0) -> Mason 
   Mason { ..Mason(kind, x: x, y: y, z: z), pieces: @pieces + [Piece { kind, x, y, z }] }
 }
 
+// Moves to the top of the shaft that it's standing on.
+pub fn Mason.go_up(self) -> Mason { Mason { ..self, deck: :upper } }
+
 // These two mark pieces as coming with a request.
 pub fn Mason.keep_all(self) -> Mason {
   Mason { ..self, pieces: @pieces.map(piece => Piece { ..piece, is_given: true }) }

@@ -5,16 +5,19 @@ import ./ledger { Ledger }
 import ./piece { Kind, Piece }
 import ./plans
 
-pub table Request | title: Str                | client: Str                  | first_tool: Kind {
-  missing_flight  | "The Missing Flight"      | "Brother Anselm"             | :stair
-  both_ways       | "Downhill Both Ways"      | "Widow Pell"                 | :stair
-  mill            | "The Miller’s Thirst"     | "Odo the miller"             | :channel
-  triangle        | "Three Right Angles"      | "Dr. Lucasta Vane, geometer" | :walkway
-  great_fall      | "The Great Fall"          | "the Board of Waterworks"    | :channel
-  restless        | "No Rest for the Pious"   | "the Abbess"                 | :stair
-  guild           | "One Stream, Three Mills" | "the Guild of Millers"       | :channel
-  belfries        | "The Rival Belfries"      | "the bell-ringers"           | :walkway
-  knot            | "The Mayor’s Knot"        | "Her Worship the Mayor"      | :channel
+pub table Request | title: Str                | client: Str                    | first_tool: Kind {
+  missing_flight  | "The Missing Flight"      | "Brother Anselm"               | :stair
+  both_ways       | "Downhill Both Ways"      | "Widow Pell"                   | :stair
+  mill            | "The Miller’s Thirst"     | "Odo the miller"               | :channel
+  triangle        | "Three Right Angles"      | "Dr. Lucasta Vane, geometer"   | :walkway
+  great_fall      | "The Great Fall"          | "the Board of Waterworks"      | :channel
+  restless        | "No Rest for the Pious"   | "the Abbess"                   | :stair
+  guild           | "One Stream, Three Mills" | "the Guild of Millers"         | :channel
+  belfries        | "The Rival Belfries"      | "the bell-ringers"             | :walkway
+  knot            | "The Mayor’s Knot"        | "Her Worship the Mayor"        | :channel
+  granary         | "The Granary Hoist"       | "Mistress Tare, corn chandler" | :channel
+  doctor          | "Doctor’s Orders"         | "Dr. Osric Fenn, physician"    | :channel
+  almshouses      | "Two Lifts, One Wheel"    | "the Almshouse Trustees"       | :channel
 }
 
 pub Request is Json
@@ -29,6 +32,9 @@ pub table Request.letter(self) -> Str {
   :guild          => "Each of our three members insists on being upstream of the other two. We trust that this presents no difficulty."
   :belfries       => "Each of our towers must be reached by climbing from the top of the other. And we live here, so please spare our knees."
   :knot           => "For my jubilee I want a stair without a top, woven through a river without a source. Everybody says that it can’t be done, so Tuesday would suit."
+  :granary        => "I hear that a wheel can do more than light windows. Mine is dry, and my lift was put up two storeys above it, by a man who has since left town. Make them both go."
+  :doctor         => "I have forbidden two patients to climb, and prescribed each a daily visit to the other. Endless stairs make them giddy, so it must be the lift that they depend on."
+  :almshouses     => "Our founder left us three pensioners, two lifts on one axle, and a single wheel. The will says that nobody is to climb, and that the lifts are to be the reason."
 }
 
 // A nudge from the surveyor, which gives away less than the sketch does.
@@ -42,6 +48,9 @@ pub table Request.tip(self) -> Str {
   :guild          => "Start below any wheel, and count the flights that it takes to line up with the next."
   :belfries       => "The houses stand at different heights. Use a stair to line up with each."
   :knot           => "Lay the stream first. It’s level all the way between the bridges, and so is the path."
+  :granary        => "Close the stream, and then lead axles from the wheel’s side. They can’t climb, but they only have to seem to reach the lift’s foot."
+  :doctor         => "Lead a path from the lift’s top down past both doors to its foot, with a drop between the houses. Keep the axles to the other side, since no bridge crosses them."
+  :almshouses     => "Two lifts need two turning wheels. Put your own three flights downstream of theirs, and its axles will line up too."
 }
 
 pub table Request.thanks(self) -> Str {
@@ -54,6 +63,9 @@ pub table Request.thanks(self) -> Str {
   :guild          => "All three are upstream. The minutes record a silence."
   :belfries       => "Each tower now looks down on the other, and there is peace."
   :knot           => "I hereby name you Surveyor of Appearances, a post above mine, and also below it."
+  :granary        => "The sacks go up, and the water goes down, and neither ever runs out."
+  :doctor         => "Both are thriving on the exercise, of which there is none."
+  :almshouses     => "The pensioners have been going downhill for weeks, and have never looked better."
 }
 
 pub fn Request.goals(self) -> List<Goal> {
@@ -69,6 +81,8 @@ pub fn Request.goals(self) -> List<Goal> {
     :guild => [:one_loop_through_given(:wheel), :endless_stream(9)]
     :belfries => [:one_loop_through_given(:tower), :merry_residents]
     :knot => [:knot, :one_loop_through_given(:wheel), :merry_residents]
+    :granary => [:given_wheels_turn, :given_lifts_run]
+    :doctor | :almshouses => [:given_wheels_turn, :given_lifts_run, :lifted_residents]
   }
 }
 
@@ -83,6 +97,9 @@ pub fn Request.plan(self) -> List<Piece> {
     :guild => plans.guild()
     :belfries => plans.belfries()
     :knot => plans.knot()
+    :granary => plans.granary()
+    :doctor => plans.doctor()
+    :almshouses => plans.almshouses()
   }
 
   mason.pieces

@@ -1,4 +1,6 @@
-import ./samples { Shortcuts, copy_of, with_shortcuts, without }
+import ./grid { Direction }
+import ./mason { Mason, walkway }
+import ./samples { Shortcuts, copy_of, moved, one, own, with_shortcuts, without }
 import ./town { Town }
 
 test "each request is met by its plan, and not by what it starts with" {
@@ -29,7 +31,7 @@ test "a shortcut past one of the belfries doesn't spoil the loop through both" {
 
 // A resident's walk and the ban on stairs can fairly be spoiled by building more.
 fn loop_goals(request: Request) -> List<Goal> {
-  request.goals().filter(goal => goal is not :merry_residents | :no_stairs)
+  request.goals().filter(goal => goal is not :merry_residents | :lifted_residents | :no_stairs)
 }
 
 test "a loop that was asked for still counts, whatever is built round it and in any order" (
@@ -128,4 +130,62 @@ test "the Mayor's stream may have a way round the bridges, but it needs one unde
 test "the Mayor's stream is no knot unless the stair over its bridges is endless" {
   ledger = ledger_of(without(Request.knot.plan(), -2, -4, 0) + copy_of(:knot))
   expect ticks(:knot, ledger) == [false, true, false]
+}
+
+const with_lifts: List<Request> = [:granary, :doctor, :almshouses]
+
+test "each request with lifts gives more than the last, and has more to build" {
+  given = with_lifts.map(request => Ledger.of(request.given()))
+  expect given.map(it => (it.count(:wheel), it.count(:lift), it.count(:house)))
+    == [(1, 1, 0), (1, 1, 2), (1, 2, 3)]
+  expect with_lifts.map(it => it.plan().size - it.given().size) == [26, 39, 48]
+}
+
+test "a copy of its plan that's moved by 30 and -30 ticks none of its lines" {
+  request = each(with_lifts)
+  ledger = ledger_of(request.given() + moved(own(request), 30, -30))
+  expect ledger.power.running.size > 0 and not ticks(request, ledger).has(true)
+}
+
+// The plan without the axles of its sketch, so that its wheels turn and its lifts don't run.
+fn undriven(request: Request) -> List<Piece> {
+  request.plan().filter(piece => piece.is_given or piece.kind != :axle)
+}
+
+test "a turning wheel ticks its own line, and no other" {
+  request = each(with_lifts)
+  expect ticks(request, ledger_of(undriven(request)))
+    == request.goals().map(goal => goal == :given_wheels_turn)
+}
+
+test "the Trustees' one wheel doesn't run their two lifts" {
+  cascade = Piece { kind: :cascade, x: -6, y: 4, z: -3, facing: :south_east }
+  ledger = ledger_of(without(Request.almshouses.plan(), -6, 4, -3) + [cascade])
+  expect ticks(:almshouses, ledger) == [true, false, false]
+}
+
+// A level way round the outside of the plan, from the first lift's foot to the last one's top. It
+// makes an endless stair of the residents' path.
+fn way_round(request: Request) -> List<Piece> {
+  (start, lengths) = if request == :doctor {
+    (Mason(:walkway, x: 9, y: 4, z: 2), [1, 7, 9, 11, 2])
+  } else {
+    (Mason(:walkway, x: 0, y: 1), [1, 5, 13, 16, 2])
+  }
+
+  var mason = start
+  for i, facing in [Direction.south_west, :south_east, :north_east, :north_west, :south_west] {
+    mason = mason.lay(facing, List.filled(lengths[i], walkway))
+  }
+
+  mason.pieces
+}
+
+test "residents who have an endless stair don't depend on the lifts, whether those run or not" {
+  request = each(Request.doctor, Request.almshouses)
+  for (pieces, do_lifts_run) in [(undriven(request), false), (request.plan(), true)] {
+    ledger = ledger_of(pieces + way_round(request))
+    expect ledger.loops(:path).size == 1 and ledger.merry_residents() == ledger.count(:house)
+    expect ticks(request, ledger) == [true, do_lifts_run, false]
+  }
 }

@@ -33,6 +33,14 @@ pub view HelpButton() {
         <li>
           "A loop works if it slopes only one way. A stair then gets a red carpet, and a stream runs, turns its wheels and lights the town’s windows."
         </li>
+        <li>
+          <strong>"Axles "</strong>
+          "carry drive from the sides of a wheel to the foot of a lift. They’re level, they join only drive, and nobody walks on them."
+        </li>
+        <li>
+          <strong>"Lifts "</strong>
+          "take residents up or down, and the ride counts as level. Wheels, axles and lifts that are joined by drive are one works, which needs a turning wheel for each of its lifts, or they all stand still. Pilgrims never ride, so a lift closes no loop."
+        </li>
       </ul>
       <h3>"Keys"</h3>
       <shortcuts.Sheet commands={keys.commands}/>
