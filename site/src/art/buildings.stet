@@ -46,10 +46,10 @@ pub fn draw_alone(piece: Piece, is_running: Bool = false) -> List<Shape> {
   }
 
   fittings = Fittings {
-    joined: if piece.kind.form is :landing | :hub {
-      piece.sides().filter(side => side.facing.dx == 0)
-    } else {
-      []
+    joined: match piece.kind.form {
+      :landing => piece.sides().filter(side => side.facing.dx == 0)
+      :hub => piece.sides()
+      else => []
     },
     inflows: flows,
     has_fall: is_running and piece.kind.medium == :water,
@@ -60,7 +60,9 @@ pub fn draw_alone(piece: Piece, is_running: Bool = false) -> List<Shape> {
 
   // Only the top of a lift shows on its button, so that's where a running one has its cage.
   seconds = if is_running { wait_seconds + 0.75 * ride_seconds } else { 0.0 }
-  if moving_part(piece, fittings.driven_sides(), Lens {}, seconds) is some(part) { shapes += part.shapes }
+  if moving_part(piece, fittings.driven_sides(), Lens {}, seconds) is some(part) {
+    shapes += part.shapes
+  }
 
   shapes
 }
