@@ -25,7 +25,13 @@ pub fn cage_place(lift: Piece, seconds: F64) -> Place {
 // It's drawn round the middle of its floor, and is open at the front so that a rider shows.
 pub fn cage(edit pen: Pen) {
   (half, roof) = (cage_half, 0.8)
-  pen.box(Block { from: at(-half, -half, -0.07), to: at(half, half, 0.0), sides: :tile, top: :ochre })
+  pen.box(Block {
+    from: at(-half, -half, -0.07),
+    to: at(half, half, 0.0),
+    sides: :tile,
+    top: :ochre,
+  })
+
   pen.box(block(at(-half, -half, 0.0), at(half, 0.03 - half, 0.26), :tile))
   pen.box(block(at(-half, -half, 0.0), at(0.03 - half, half, 0.26), :tile))
   for (x, y) in [(-1.0, 1.0), (-1.0, 0.0), (-1.0, -1.0), (0.0, -1.0), (1.0, -1.0)] {

@@ -22,7 +22,12 @@ pub fn walker(stroll: Stroll, lens: Lens, seconds: F64) -> (Figure, Int) {
 
   (leg, place) = stroll.position(seconds)
   heading = if lens.project(leg.to).x < lens.project(leg.from).x { -1.0 } else { 1.0 }
-  stride = if leg.from == leg.to or leg.is_ride { 0.4 } else { (seconds * 9.0 + stroll.head_start * tau).sin() }
+  stride = if leg.from == leg.to or leg.is_ride {
+    0.4
+  } else {
+    (seconds * 9.0 + stroll.head_start * tau).sin()
+  }
+
   foot = Dot { x: stride * 3.4 }
   var shapes: List<Shape> = [
     Shape { path: "M{foot.text()}L0 -7L{(-foot).text()}", material: :shadow, style: :line },
@@ -71,8 +76,8 @@ fn whistling(seconds: F64) -> List<Shape> {
   ]
 }
 
-// What moves in a wheel, an axle or a lift, after it has moved for this long. `driven` are the sides
-// on which it's joined by drive.
+// What moves in a wheel, an axle or a lift, after it has moved for this long. `driven` are the
+// sides on which it's joined by drive.
 pub fn moving_part(piece: Piece, driven: [Direction], lens: Lens, seconds: F64) -> Figure? {
   claim (result is not none) == (piece.kind is :wheel | :axle | :lift)
   claim if result is some(figure) { figure.role is none }

@@ -47,13 +47,19 @@ pub fn spin(edit pen: Pen, joined: [Direction], seconds: F64) {
   // As one stripe goes out of sight, the one opposite comes round.
   angle = (2.0 * turned) % pi - pi / 2.0
   stripes = joined.map(facing => {
-    (line, from, to) = if faces_the_eye(facing) { (facing, bearing, 0.5) } else { (facing.opposite(), -0.5, -0.28) }
+    (line, from, to) = if faces_the_eye(facing) {
+      (facing, bearing, 0.5)
+    } else {
+      (facing.opposite(), -0.5, -0.28)
+    }
+
     pen.path_through([from, to].map(along => round(line, along, 0.8 * rod_radius, angle)))
   })
 
   pen.add(Shape { path: stripes.join(""), material: :plaster, style: :line })
   outline = List.filled_by(4 * teeth, i => {
-    (radius, heading) = (if i % 4 < 2 { 0.27 } else { 0.19 }, turned + tau * F64(i) / F64(4 * teeth))
+    (radius, heading) =
+      (if i % 4 < 2 { 0.27 } else { 0.19 }, turned + tau * F64(i) / F64(4 * teeth))
     at(radius * heading.cos(), radius * heading.sin(), 0.17)
   })
 

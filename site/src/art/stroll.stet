@@ -14,7 +14,14 @@ import ./towers { ladder_along }
 pub type Role = pilgrim | resident | merry
 
 // A straight stretch, or a rest if it ends where it starts. `layer` is the one to paint it on.
-pub data Leg { from: Place, to: Place, seconds: F64, footing: Footing, layer: Int, is_ride: Bool = false }
+pub data Leg {
+  from: Place,
+  to: Place,
+  seconds: F64,
+  footing: Footing,
+  layer: Int,
+  is_ride: Bool = false,
+}
 
 // `home` is the piece that it starts from, and `head_start` is a fraction of one round.
 pub data Stroll { role: Role, home: Int, legs: List<Leg>, head_start: F64 = 0.0 }

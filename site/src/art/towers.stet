@@ -133,7 +133,9 @@ fn trusses(edit pen: Pen, bottom: Int, top: Int) {
       // The lowest storey has none, so that a path can come in.
       if storey == 0 { continue }
       corners = [(-0.45, 1.0), (0.45, 0.0), (-0.45, 0.0), (0.45, 1.0)]
-      braces.push(pen.path_through(corners.map(((along, z)) => wall.place(-0.45, along, F64(storey) + z))))
+      braces.push(
+        pen.path_through(corners.map(((along, z)) => wall.place(-0.45, along, F64(storey) + z)))
+      )
     }
   }
 

@@ -70,6 +70,27 @@ pub fn Goal.is_met(self, ledger: Ledger) -> Bool {
     }
   }
 
+  claim if self == :given_wheels_turn and ledger.given(:wheel).size > 0 {
+    result == every wheel in ledger.given(:wheel) { ledger.survey.turning.has(wheel) }
+  }
+
+  claim if self == :given_lifts_run and ledger.given(:lift).size > 0 {
+    result == every lift in ledger.given(:lift) { ledger.power.running.has(lift) }
+  }
+
+  // Each of them walks downhill both ways, and none would if the given lifts stood still.
+  claim if self == :lifted_residents and ledger.given(:house).size > 0 {
+    result == every home in ledger.given(:house) {
+      is_merry_at(ledger.errands, home)
+        and not is_merry_at(ledger.errands_without_given_lifts(), home)
+    }
+  }
+
+  // No other way downhill earns that line while every given lift is stopped.
+  claim if result and self == :lifted_residents {
+    any lift in ledger.power.running { ledger.pieces[lift].is_given }
+  }
+
   match self {
     :endless_stair(flights) => has_given_loop(ledger, :path, found => found.gain >= flights)
     :endless_stream(flights) => has_given_loop(ledger, :water, found => found.gain >= flights)
@@ -97,6 +118,10 @@ pub fn Goal.is_met(self, ledger: Ledger) -> Bool {
 }
 
 pub spec fn Goal.needs_wonder(self) -> Bool { self != :no_stairs }
+
+spec fn is_merry_at(errands: [Errand], home: Int) -> Bool {
+  any errand in errands { errand.home == home and is_merry(errand) }
+}
 
 // The loop goes up or down inside every given piece of these two kinds.
 spec fn leaves_none_out(ledger: Ledger, circuit: Circuit, ramp: Kind, shaft: Kind) -> Bool {

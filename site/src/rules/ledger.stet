@@ -8,14 +8,17 @@ import ./piece { Kind, Piece, Side }
 import ./power { Power }
 import ./survey { Endless, Survey, is_honest, medium_of, rises_add_up }
 
-pub data Ledger {
-  pieces: List<Piece>,
-  viewpoint: Viewpoint,
-  survey: Survey,
-  laps: Laps,
-  power: Power,
-  errands: List<Errand>,
+pub type Ledger {
+  pub readonly pieces: List<Piece>,
+  pub readonly viewpoint: Viewpoint,
+  pub readonly survey: Survey,
+  pub readonly laps: Laps,
+  pub readonly power: Power,
+  pub readonly errands: List<Errand>,
 }
+  claim @power.running.is_empty() or not @survey.turning.is_empty()
+  claim every lift in @power.running { 0 <= lift < @pieces.size }
+  claim @errands == errands(@pieces, @survey.network.with_rides(@power.running))
 
 pub fn Ledger.of(pieces: [Piece], viewpoint: Viewpoint = :front) -> Ledger {
   claim result.pieces == pieces and result.viewpoint == viewpoint
@@ -23,6 +26,23 @@ pub fn Ledger.of(pieces: [Piece], viewpoint: Viewpoint = :front) -> Ledger {
   claim identical(result.laps, Laps.of(result.survey.network, result.survey.endless))
   claim identical(result.power, Power.of(pieces, result.survey))
   claim result.errands == errands(pieces, result.survey.network.with_rides(result.power.running))
+
+  // A resident goes between a lift's foot and its top only if it runs, and no loop ever does.
+  claim every errand in result.errands {
+    every link in errand.there + errand.back {
+      if link.facing is none and pieces[link.from.piece].kind == :lift {
+        result.power.running.has(link.from.piece) and link.rise == 0
+      }
+    }
+  }
+
+  claim every link in result.survey.network.links {
+    link.facing is not none or pieces[link.from.piece].kind != :lift
+  }
+
+  claim if viewpoint == :aside {
+    result.power.running.is_empty() and result.power.spinning.is_empty()
+  }
 
   // Nothing impossible is found in a town that could really be built.
   claim if viewpoint == :aside or is_honest(pieces, result.survey.network.links) {
@@ -81,6 +101,8 @@ pub fn Ledger.merry_residents(self) -> Int {
 
 // What the residents would do if the given lifts stood still, and all else were as it is.
 pub fn Ledger.errands_without_given_lifts(self) -> List<Errand> {
+  claim if every lift in @power.running { not @pieces[lift].is_given } { result == @errands }
+
   own_lifts = @power.running.filter(lift => not @pieces[lift].is_given)
   errands(@pieces, @survey.network.with_rides(own_lifts))
 }

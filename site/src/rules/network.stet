@@ -166,7 +166,9 @@ pub spec fn is_ride(lifts: [Int], link: Link) -> Bool {
 
 // The ways that residents have while these lifts run. Nobody else rides.
 pub fn Network.with_rides(self, lifts: [Int]) -> Network {
-  claim every link: Link { result.links.has(link) == (@links.has(link) or is_ride(lifts, link)) }
+  claim every link: Link {
+    result.links.has(link) == (@links.has(link) or is_ride(lifts, link))
+  }
 
   var rides = List<Link>()
   for lift in lifts {

@@ -104,7 +104,8 @@ fn Piece.sides_of_form(self) -> List<Side> {
 pub fn Piece.drive_sides(self) -> List<Side> {
   match @kind {
     :axle | :lift => all_round(:gearing)
-    :wheel => all_round(:gearing).filter(side => side.facing != @facing and side.facing != @facing.opposite())
+    :wheel => all_round(:gearing)
+      .filter(side => side.facing != @facing and side.facing != @facing.opposite())
     else => []
   }
 }
@@ -112,7 +113,8 @@ pub fn Piece.drive_sides(self) -> List<Side> {
 spec fn has_end(piece: Piece, side: Side) -> Bool {
   (is_lower, facing) = (side.deck == :lower, side.facing)
   if side.deck == :gearing {
-    return piece.kind is :axle | :lift or (piece.kind == :wheel and facing.dx.abs() != piece.facing.dx.abs())
+    return piece.kind is :axle | :lift
+      or (piece.kind == :wheel and facing.dx.abs() != piece.facing.dx.abs())
   }
 
   match piece.kind {

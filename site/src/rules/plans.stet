@@ -1,7 +1,8 @@
 // One answer to each request. The pieces that are kept are there when the player starts, and the
 // rest are the architect's sketch.
 import ./mason {
-  Mason, axle, bridge, cascade, channel, house, lift, stair, stair_down, tower, walkway, waterfall, wheel,
+  Mason, axle, bridge, cascade, channel, house, lift, stair, stair_down, tower, walkway, waterfall,
+  wheel,
 }
 
 pub fn missing_flight() -> Mason {

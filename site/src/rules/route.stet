@@ -82,6 +82,32 @@ pub proof fn level_both_ways(network: Network, start: Stop, goal: Stop) {
   }
 }
 
+proof fn followed_on(network: Network, start: Stop, route: [Link], via: Stop, goal: Stop) {
+  claim if can_reach(network, start, via, :level) and is_route(network, route, via, goal, :level) {
+    can_reach(network, start, goal, :level)
+  }
+
+  if not route.is_empty() and is_route(network, route, via, goal, :level) {
+    one_step_on(network, start, route[0], :level)
+    followed_on(network, start, route[1..], route[0].to, goal)
+  }
+}
+
+// One level way after another is a level way.
+pub proof fn level_all_along(network: Network, start: Stop, via: Stop, goal: Stop) {
+  claim if can_reach(network, start, via, :level) and can_reach(network, via, goal, :level) {
+    can_reach(network, start, goal, :level)
+  }
+
+  prove every way: Way {
+    if can_reach(network, start, via, :level) and is_route(network, way.links, via, goal, :level) {
+      can_reach(network, start, goal, :level)
+    }
+  } by {
+    followed_on(network, start, way.links, via, goal)
+  }
+}
+
 // Every stop that can be reached from `start`, with the last link of a shortest way there.
 fn explore(network: Network, start: Stop, manner: Manner) -> Map<Stop, Link?> {
   claim result.has(start)

@@ -96,9 +96,7 @@ pub fn double_hoist() -> List<Piece> {
 }
 
 // A request's plan, built by the player well away from any request's own pieces.
-pub fn copy_of(request: Request) -> List<Piece> {
-  moved(own(request), 20, -20)
-}
+pub fn copy_of(request: Request) -> List<Piece> { moved(own(request), 20, -20) }
 
 // The hoist, with a house at its lift's foot and another at its top.
 pub fn housed_hoist() -> List<Piece> { hoist() + one(:house, 7, -3, -1) + one(:house, 7, -3, 11) }

@@ -58,13 +58,14 @@ fn idle_loops(network: Network, endless: [Endless]) -> List<Circuit> {
   loops
 }
 
-pub data Survey {
-  network: Network,
-  endless: List<Endless>,
-  idle: List<Circuit>,
+pub type Survey {
+  pub readonly network: Network,
+  pub readonly endless: List<Endless>,
+  pub readonly idle: List<Circuit>,
   // These are the positions, among the town's pieces, of the wheels that turn.
-  turning: List<Int>,
+  pub readonly turning: List<Int>,
 }
+  claim @turning.is_empty() or not @endless.is_empty()
 
 pub fn Survey.of(pieces: [Piece], viewpoint: Viewpoint) -> Survey {
   // A wheel turns only on a loop of joined pieces whose rises and falls don't sum to zero.

@@ -67,7 +67,11 @@ view Sheet(print: Print) {
         aria-hidden="true"
         viewBox="{@frame.corner().x} {@frame.corner().y} {@frame.width} {@frame.height}"
       >
-        <Picture layers={@scene.layers} figures={@scene.figures(posed_at(@scene))} palette={print.palette}/>
+        <Picture
+          layers={@scene.layers}
+          figures={@scene.figures(posed_at(@scene))}
+          palette={print.palette}
+        />
       </svg>
     </div>
     <h3>{print.title}</h3>

@@ -50,9 +50,9 @@ table describe(kind: Kind) -> Str {
 // The part of a piece's drawing that its button shows.
 table crop(kind: Kind) -> Str {
   :tower or :waterfall or :lift => "-60 -316 120 210"
-  :house or :wheel => "-60 -104 120 140"
-  :axle => "-38 -26 76 84"
-  else => "-60 -52 120 132"
+  :house or :wheel              => "-60 -104 120 140"
+  :axle                         => "-38 -26 76 84"
+  else                          => "-60 -52 120 132"
 }
 
 view Sample(kind: Kind) {
