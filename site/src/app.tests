@@ -2,7 +2,7 @@ import test_tabs { css, open_blank_tab, open_tab, wait }
 import ./helpers { open_town }
 import ./rules/old_town { old_town }
 import ./rules/piece { Kind, Piece }
-import ./rules/samples { penrose_stair }
+import ./rules/samples { axles, housed_hoist, mill, one, penrose_stair }
 
 with test_tabs
 
@@ -90,8 +90,25 @@ test "a town that's nearly full still works" {
   expect tab.count(css(".ledger li")) == 12
 }
 
+// The mill drives a row of axles, with as many lifts and houses along it as a town has room for.
+fn large_works() -> List<Piece> {
+  mill()
+    + axles(80, 1, -2, -1)
+    + List
+      .filled_by(78, i => { one(:lift, 3 + i, -3, -1) + one(:house, 3 + i, -4, 11) })
+      .flat_map(it => it)
+}
+
+test "so does a full town of axles and lifts" {
+  set_time_limit(2m)
+  tab = open_town(large_works())
+  expect large_works().size == 250
+  expect tab.texts(css(".ledger dd")) == ["1 of 1", "0 of 78", "0 of 78"]
+  expect tab.is_visible("This works has 1 turning wheel, and needs 78.")
+}
+
 test "nothing that a person does at random breaks the page" {
   set_time_limit(2m)
-  tab = open_town(penrose_stair())
+  tab = open_town(each(penrose_stair(), housed_hoist()))
   tab.run_random_steps(60)
 }

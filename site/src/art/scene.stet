@@ -94,11 +94,7 @@ pub fn Scene.figures(self, seconds: F64) -> List<List<Figure>> {
   }
 
   var figures = List.filled(@layers.size, List<Figure>())
-  for i, layer in @layers {
-    invariant figures.sum(walkers_among) == 0
-
-    figures[i].push(layer.machine(@lens, seconds) else continue)
-  }
+  for i, layer in @layers { figures[i].push(layer.machine(@lens, seconds) else continue) }
 
   walkers = @strolls.map(stroll => walker(stroll, @lens, seconds))
   from_the_back = walkers.sorted_by(((it, _)) => sort_key(it.origin.y))

@@ -82,11 +82,10 @@ pub fn Power.of(pieces: [Piece], survey: Survey) -> Power {
       running.has(other) == (other < index and is_powered(pieces, survey, other))
     }
 
+    // The prover finds this one by itself, but it's the other half of what the loop does.
     invariant every other: Int {
       spinning.has(other) == (other < index and is_driven(pieces, survey, other))
     }
-
-    invariant if survey.turning.is_empty() { running.is_empty() and spinning.is_empty() }
 
     if piece.kind is not :axle | :lift { continue }
     works = all.first_where(it => it.members.has(index)) else panic("each has a works")
@@ -136,6 +135,5 @@ proof fn share_a_works(network: Network, a: Int, b: Int) {
     }
   } by {
     level_all_along(network, gearing(a), gearing(b), gearing(other))
-    level_all_along(network, gearing(b), gearing(a), gearing(other))
   }
 }
