@@ -81,6 +81,9 @@ fn whistling(seconds: F64) -> List<Shape> {
 pub fn moving_part(piece: Piece, driven: [Direction], lens: Lens, seconds: F64) -> Figure? {
   claim (result is not none) == (piece.kind is :wheel | :axle | :lift)
   claim if result is some(figure) { figure.role is none }
+  claim if result is some(figure) and piece.kind == :wheel {
+    identical(figure, wheel(Place.of(piece.center(:lower)), piece.facing, lens, seconds))
+  }
 
   center = Place.of(piece.center(:lower))
   match piece.kind {

@@ -42,7 +42,7 @@ spec fn stops_of(layers: [Layer]) -> [Stop] { layers.map(layer => layer.stop) }
 pub fn Scene.of(ledger: Ledger, lens: Lens = Lens {}) -> Scene {
   // Every piece is drawn.
   claim every index in 0..ledger.pieces.size {
-    any layer in result.layers { layer.stop.piece == index }
+    any layer in result.layers { layer.stop == Stop { piece: index, deck: :lower } }
   }
 
   // Each layer shows its own piece, which moves just if the ledger has it turning, spinning or
