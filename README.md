@@ -9,6 +9,11 @@ It's a web page of HTML and SVG, written in Stet. Stet's pages are experimental,
     stet test           # runs the tests, some of them in Chromium
     stet release        # writes the site to site/dist
 
+## Questions for the owner
+
+- **Is "each harder than the last" counted from the Mayor's Knot?** It's taken to mean among the three new requests, since the first has to teach drive. Their sketches have 26, 39 and 48 pieces, and the Mayor's has 42.
+- **Must each given resident depend on the given lifts, or is one enough?** Each must, so one who'd still walk downhill both ways spoils the line. Only the given lifts are imagined to stand still, and the player's own go on as they are, even in the same works.
+
 ## How to use it
 
 - **Build.** Choose a piece and click a white dot, or build with the arrow keys. Gold sparks show where it will join. Drag to pan, or hold Shift with the arrow keys, and scroll or pinch to zoom. The **?** button lists the keys, and explains how to make a loop close.
@@ -21,15 +26,20 @@ Towns, progress and prints are kept in the browser's own storage. Each town has 
 
 ## The rules, and how each is checked
 
-The proofs are about calls that return, so it's only tested that nothing panics. They reach as far as the *scene*, which is the list of layers and figures to paint. None covers the shapes themselves or the SVG of the page or of a print, and the only ones that cover the page's handlers are about sweeping a town away.
+The proofs are about calls that return, so it's only tested that nothing panics. They reach as far as the *scene*, which is the list of layers and figures to paint. None covers the shapes themselves or the SVG of the page or of a print, and the only ones that cover the page's handlers are about sweeping a town away and taking a print down.
 
 **Ends join only when their grid positions and directions match exactly on the screen.**
-- Proved: which ends each kind of piece has, and where they are. Two ends meet just when one is straight behind the other, they face each other, and both carry a path or both carry water. Seen from the front, the town has a join for every two ends that meet, and for no others. From aside, it keeps just those that really touch. Every join works both ways, and no end of a town joins two others.
+- Proved: which ends each kind of piece has, and where they are. Two ends meet just when one is straight behind the other, they face each other, and both carry the same thing: a path, water or drive. Seen from the front, the town has a join for every two ends that meet, and for no others. From aside, it keeps just those that really touch. Every join works both ways, and no end of a town joins two others.
 - Only tested: that each end is drawn where the grid says, and that a walkway or a channel has a wall just where it joins nothing.
 
 **A loop powers a wheel only if its rises and falls fail to sum to zero.**
 - Proved: a wheel is counted as turning only if a closed loop of joined pieces falls through it, never rises, and so doesn't sum to zero. Every wheel on such a loop is counted, once. There's no such loop from aside, or in a town whose joins are all really level. The scene draws each counted wheel as it is at that moment, and every other wheel as it was at the start.
 - Only tested: that a counted wheel's drawing does go round, and the right way, and that the page shows this, in a town with one powered wheel and three idle ones. So is where the water is drawn running, and that each listed endless loop is a shortest one and never visits a deck twice. Which wheels turn is also compared with a plain flood fill, on generated towns.
+
+**A lift runs, and anyone rides it, only while its works has a turning wheel for each of its lifts.**
+- Proved: a lift is counted as running, once, just when the pieces that drive joins it to have at least as many turning wheels as lifts. An axle is counted as spinning just when they have a turning wheel. Both go by the joins alone, and not by the order of building. Nothing runs or spins from aside, or without a turning wheel.
+- Proved: a resident's route goes between a lift's foot and its top only if that lift runs, and that step is level. The steps that loops are made of never do. No step leads from a path or from water into drive. The scene draws each cog and cage as it is at that moment if it's counted, and otherwise as it was at the start.
+- Only tested: that those drawings do move, and what the ledger says of a stopped works. So is that a rider stands on the cage's floor and is painted after it all through the ride, which is also read back from the stage, a preview and a print. What runs and spins is compared with a slow model too, on generated towns in shuffled orders.
 
 **Walkers are always drawn in front of the surface they are using.**
 - Each stretch of a walk names two pieces: the one underfoot, and the one across the nearest join.
@@ -37,19 +47,20 @@ The proofs are about calls that return, so it's only tested that nothing panics.
 - Only tested: that those really are the pieces under the walker's feet, on every request's plan and on generated towns. So is the order of the SVG, which is read back from downloaded prints, from a print's preview, and from the stage, also after an edit and from aside. So is that no tool paints a deck a second time, over its walkers.
 
 **Residents get downhill walks in both directions.**
-- Proved: a resident is counted just when neither way has a step that climbs, and each has one that drops. Everyone is counted who has another house that needs no climb either way and can't be reached on the level. Nobody is counted twice, or from aside, or in a town whose joins are all really level. Every resident who can get to another house has a route there and back, along the town's joins from door to door.
+- Proved: a resident is counted just when neither way has a step that climbs, and each has one that drops. Everyone is counted who has another house that needs no climb either way and can't be reached on the level. Nobody is counted twice, or from aside, or in a town whose joins are all really level. Every resident who can get to another house has a route there and back, along the town's joins and running lifts from door to door.
 - Only tested: that the host is the nearest such house and the way is a shortest one, against a slow count of steps on generated towns. So is that each house has its walker, who keeps to that route, and that pilgrims climb.
 
 **Requests call for impossible arrangements, and are answered with their own pieces.**
 - Proved: a request is met just when all its goals are, and never without an endless loop or a resident who walks downhill both ways. The longer ways round that are found for it follow the town's joins, never climb, and never come to a deck twice. Erasing refuses a piece that came with a request.
 - Proved: a line that begins "An endless stair" is met only if one loop climbs every given stair and tower, and one that begins "An endless stream" only if one loop falls through every given wheel and waterfall. The knot needs a stair over every given bridge, and one stream that runs under them all and falls through every given wheel. Where houses were given, the residents' line is met just when the resident of each walks downhill both ways.
-- Only tested: which lines each request has and how they're shown, the rest of what a line asks and that the same loop does it, and that a structure which isn't joined to the given pieces ticks nothing. So is that each request's sketch fulfills it, and that no way round is overlooked, whatever shortcuts are built. After every event of every page test, a `tested claim` checks that an open request's town still has its given pieces.
+- Proved: the lines about given wheels and lifts are met just when each of those turns or runs. The line about residents and lifts is met just when each given house's resident walks downhill both ways, and doesn't in the walks that are worked out without the given lifts. It's never met while every given lift is stopped.
+- Only tested: that those walks leave out just the given lifts. So are which lines each request has and how they're shown, the rest of what a line asks and that the same loop does it, and that a structure which isn't joined to the given pieces ticks nothing. So is that each request's sketch fulfills it, and that no way round is overlooked, whatever shortcuts are built. After every event of every page test, a `tested claim` checks that an open request's town still has its given pieces.
 
-**A town isn't swept away without a yes.**
-- Proved, of every handler on the page: a whole town is replaced only after a yes to a question, or after a check has found none of the player's work in it. A print is adopted only after a yes. The workshop saves a town only in that way, or for building, erasing, Undo and Redo.
-- Only tested: that check itself, what the question says, and that a no changes nothing.
+**A town isn't swept away, or a print taken down, without a yes.**
+- Proved, of every handler on the page: a whole town is replaced only after a yes to a question, or after a check has found none of the player's work in it. A print is adopted or taken down only after a yes. The workshop saves a town only in that way, or for building, erasing, Undo and Redo.
+- Only tested: that nothing else removes a print, that check itself, what the question says, and that a no changes nothing.
 
-It's also proved that a piece is refused just when the town is full or it would crowd another, as that's defined below, and that no deck is straight behind another piece's deck. A saved town is checked for its size and for crowding at run time, as it's read. Undo is proved to have room for a step for each piece of a full town. What Undo restores, the ledger's wording, the prints, saving, the camera and what the pointer is aimed at are only tested.
+It's also proved that a piece is refused just when the town is full or it would crowd another, as that's defined below, and that no deck is straight behind another piece's deck. A saved town is checked for its size and for crowding at run time, as it's read. Undo is proved to have room for a step for each piece of a full town. What Undo restores, the ledger's wording, the prints, saving, that what was saved before there were lifts still opens as it was, the camera and what the pointer is aimed at are only tested.
 
 ## Drive, works and lifts
 
@@ -59,6 +70,8 @@ It's also proved that a piece is refused just when the town is full or it would 
 - A running lift takes residents between its foot and its top, and the ride counts as one level step. A stopped lift is two landings with no way between them.
 - Only residents ride. A way round that needs a ride is no loop, for the ledger, pilgrims, carpet or checklists.
 - The ledger of a town with lifts counts those that run. For each works whose lifts are stopped, it says how many turning wheels it has and needs. A ring of axles isn't listed.
+- A lift has one cage, which goes up and down every ten seconds while it runs, and otherwise rests at the foot. Residents wait for it, and may share it. A print of a town where anyone rides is posed halfway through a ride.
+- A wheel or a lift that's built on a drive end has its lower end there. Up and Down then choose which way the wheel's water runs, and make no difference to the lift.
 - The last three requests ask for every given wheel to turn and every given lift to run. In the last two, the residents' line is met just when every given house's resident walks downhill both ways, and wouldn't if the given lifts stood still.
 
 ## Where the brief was silent
@@ -73,7 +86,7 @@ It's also proved that a piece is refused just when the town is full or it would 
 - A walk is downhill if it never climbs and drops at least once. The hump of a footbridge doesn't count.
 - A resident visits the nearest house that needs no climb either way and can't be reached on the level. If there's none, they take the shortest way to the nearest house, whatever its slopes. So if a town's only two houses are on the same level stretch of an endless stair, their residents take the level way, unless the stairs are shorter, and the ledger says "0 of 2". Nobody walks past the door that they're bound for, so it takes a drop between the houses, on both sides of the loop, to make them count.
 - Stairs join only at their foot and head, and a house only by the two doors that can be seen.
-- A piece crowds another, and can't be built, if their middles are less than two thirds of a cell apart on the screen along both of the grid's directions. A stair's, a cascade's or a wheel's middle is halfway up its flight, and a tower or a waterfall has one at each storey from its foot to its top. So a path crosses water by a bridge.
+- A piece crowds another, and can't be built, if their middles are less than two thirds of a cell apart on the screen along both of the grid's directions. A stair's, a cascade's or a wheel's middle is halfway up its flight, and a tower, a waterfall or a lift has one at each storey from its foot to its top. So a path crosses water by a bridge.
 - Only those middles count, so **one piece can still hide another's deck,** and whoever is on it, behind a cottage, a roof, a wheel or an arch. A house at (1, 1, 0) covers nearly all of a walkway at (0, 0, 0), and the roof of a four-storey tower at (9, 5, 0) covers the lower deck of one at (4, 0, 0). The brief speaks only of the surface that a walker is using, so that's allowed. A hidden deck joins and works as any other does. The eraser takes the piece that shows, and the cursor can reach the one behind.
 - "Clear the town", "Rebuild the old town" and "Start over" ask first, and the question says how long Undo lasts and that a print keeps the town. Cancel or Escape changes nothing. They don't ask where none of the player's work would go: when their own town is empty or has exactly the old town's pieces, in whatever order those were built, or a request's town has only its given ones. "Build on" always asks. So does "Take down", which then offers to put the print back.
 - From aside, the ledger says that loops are gone only until the player steps back, if a loop that it lists from the front has come apart.
@@ -84,8 +97,9 @@ It's also proved that a piece is refused just when the town is full or it would 
 
 | In site/src | What it has |
 |-|-|
-| rules/ | The grid, the pieces, joins, loops, errands, the painting order and the requests. Most of the claims are here, and there are no vars or views. |
+| rules/ | The grid, the pieces, joins, loops, power, errands, the painting order and the requests. Most of the claims are here, and there are no vars or views. |
 | art/ | Plain functions that turn a town into shapes, for both the page and the prints, and the claims about the scene. |
+| old_saves/ | What the page saved before it had lifts, for career.tests. |
 | views/ | The markup. Its styles are in site/styles. |
 | The files beside app.stet | The page's state: the open town, the tool, the cursor, the camera and so on. |
 
