@@ -11,12 +11,13 @@ It's a web page of HTML and SVG, written in Stet. Stet's pages are experimental,
 
 ## Questions for the owner
 
-- **Is "each harder than the last" counted from the Mayor's Knot?** It's taken to mean among the three new requests, since the first has to teach drive. Their sketches have 26, 39 and 48 pieces, and the Mayor's has 42.
-- **Must each given resident depend on the given lifts, or is one enough?** Each must, so one who'd still walk downhill both ways spoils the line. Only the given lifts are imagined to stand still, and the player's own go on as they are, even in the same works.
+- **Should Raise and Lower move a structure that has a request's given pieces in it?** The ticket says that they work in requests, and that each press moves the structure. But a request's town always keeps its given pieces as they came, so that press is refused, and says why. The player's own pieces can be moved until they're joined to given ones.
+- **Should a structure be able to pass through another?** No piece may crowd another, so a press that would make one do so is refused, and says why. That holds even if one more flight would be clear again.
 
 ## How to use it
 
 - **Build.** Choose a piece and click a white dot, or build with the arrow keys. Gold sparks show where it will join. Drag to pan, or hold Shift with the arrow keys, and scroll or pinch to zoom. The **?** button lists the keys, and explains how to make a loop close.
+- **Raise or lower** a structure that's a flight out, with the buttons or with U and D. Click one of its decks first, to put the cursor there.
 - **Put the wheels to work.** Axles carry a wheel's drive to lifts, and residents ride those.
 - **Take requests.** There are twelve, from one missing flight to two lifts that have only one wheel between them. Each has a tip, and a sketch of one answer, which is painted behind the real pieces.
 - **Step aside** to see the town as it really stands. The false joins come apart, and the wheels, axles and lifts stop until you step back.
@@ -72,7 +73,16 @@ It's also proved that a piece is refused just when the town is full or it would 
 - The ledger of a town with lifts counts those that run. For each works whose lifts are stopped, it says how many turning wheels it has and needs. A ring of axles isn't listed.
 - A lift has one cage, which goes up and down every ten seconds while it runs, and otherwise rests at the foot. Residents wait for it, and may share it. A print of a town where anyone rides is posed halfway through a ride.
 - A wheel or a lift that's built on a drive end has its lower end there. Up and Down then choose which way the wheel's water runs, and make no difference to the lift.
-- The last three requests ask for every given wheel to turn and every given lift to run. In the last two, the residents' line is met just when every given house's resident walks downhill both ways, and wouldn't if the given lifts stood still.
+- The last three requests ask for every given wheel to turn and every given lift to run. In the last two, the residents' line is met just when every given house's resident walks downhill both ways, and wouldn't if the given lifts stood still. Every one of them has to depend on the given lifts, and the player's own lifts keep running.
+
+## Raising and lowering
+
+- The cursor's *structure* is its piece, and everything that's joined to that from the front, directly or through others, by path, water or drive. Joins at any end of a piece count, so a bridge takes both its path and its stream along, and a stopped lift both its landings.
+- Raise and Lower move it straight up or down by one flight, with any tool in hand. A move never breaks a join, and never shifts a piece outside the structure. Ends that then meet are joined, and move together at the next press.
+- A move is refused, and changes nothing, if the structure has a given piece, would crowd another piece, or would have a piece stand more than 9,999 flights from the ground.
+- If the cursor can't be seen, a press only shows it. From aside, it steps back too. In an empty town nothing happens.
+- The cursor stays on its piece and deck, also when a move is undone or redone. If a move takes it off the stage, the whole town is shown.
+- Each move is saved, and one Undo puts the town back exactly as it was. A new loop or a fulfilled request is announced, as after building.
 
 ## Where the brief was silent
 
