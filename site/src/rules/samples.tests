@@ -83,8 +83,11 @@ pub fn axles(count: Size, x: Int, y: Int, z: Int) -> List<Piece> {
   List.filled_by(count, i => Piece { kind: :axle, x: x + i, y, z })
 }
 
-// The mill drives six axles, at positions 14 to 19, and a lift at position 20.
-pub fn hoist() -> List<Piece> { mill() + axles(6, 1, -2, -1) + one(:lift, 7, -2, -1) }
+// The mill drives six axles, at positions 14 to 19.
+pub fn shafting() -> List<Piece> { mill() + axles(6, 1, -2, -1) }
+
+// Those drive a lift, at position 20.
+pub fn hoist() -> List<Piece> { shafting() + one(:lift, 7, -2, -1) }
 
 // The hoist with a second lift, which is one too many for its wheel.
 pub fn overloaded_hoist() -> List<Piece> { hoist() + one(:axle, 8, -2, -1) + one(:lift, 9, -2, -1) }
@@ -98,8 +101,12 @@ pub fn double_hoist() -> List<Piece> {
 // A request's plan, built by the player well away from any request's own pieces.
 pub fn copy_of(request: Request) -> List<Piece> { moved(own(request), 20, -20) }
 
-// The hoist, with a house at its lift's foot and another at its top.
-pub fn housed_hoist() -> List<Piece> { hoist() + one(:house, 7, -3, -1) + one(:house, 7, -3, 11) }
+// The hoist's lift alone, with a house at its foot and another at its top.
+pub fn lift_with_houses() -> List<Piece> {
+  one(:lift, 7, -2, -1) + one(:house, 7, -3, -1) + one(:house, 7, -3, 11)
+}
+
+pub fn housed_hoist() -> List<Piece> { shafting() + lift_with_houses() }
 
 pub fn with_lift_at(pieces: [Piece], x: Int, y: Int, z: Int) -> List<Piece> {
   without(pieces, x, y, z) + one(:lift, x, y, z)
