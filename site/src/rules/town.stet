@@ -1,6 +1,7 @@
 // A town is its pieces. Everything else about it is worked out from them.
 import json { Json }
-import ./piece { Deck, Piece, Side }
+import ./piece { Coordinate, Deck, Piece, Side }
+import ./structure { structure_of }
 
 // This keeps the picture quick to draw.
 pub const max_pieces = 250
@@ -9,6 +10,15 @@ pub table Refusal | message: Str {
   crowded         | "Something is already there, as far as anyone can see."
   full            | "The town has no stone left. Take a piece away first."
   given           | "That piece came with the request, and has to stay."
+  anchored        | "Part of this structure came with the request, and has to stay where it is."
+  blocked         | "Something is in the way, as far as anyone can see."
+  too_far         | "This structure can’t go any further from the ground."
+}
+
+// Which way a structure is moved.
+pub table Shift | flights: Int {
+  raise         | 1
+  lower         | -1
 }
 
 pub type Town { pub readonly pieces: List<Piece> = [] }
@@ -60,6 +70,26 @@ pub fn Town.remove(edit self, index: Int) {
 
   if @pieces[index].is_given { fail Refusal.given }
   _ = @pieces.remove(index)
+}
+
+// Moves the whole structure of the piece at `index`. Every piece keeps its position in the list.
+pub fn Town.shift(edit self, index: Int, way: Shift) {
+  require 0 <= index < @pieces.size
+
+  members = structure_of(@pieces, index)
+  if members.any(member => @pieces[member].is_given) { fail Refusal.anchored }
+  var shifted = copy @pieces
+  for member in members {
+    shifted[member].z = Coordinate.of(@pieces[member].z + way.flights) else fail Refusal.too_far
+  }
+
+  // Pieces that move together stay as far apart as they were.
+  for other, piece in @pieces {
+    if members.has(other) { continue }
+    if members.any(member => shifted[member].crowds(piece)) { fail Refusal.blocked }
+  }
+
+  @pieces = shifted
 }
 
 // No deck is straight behind a deck of another piece.
