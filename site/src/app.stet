@@ -31,10 +31,11 @@ claim before workshop.start_over(_) {
   dialog.confirm returned true or workshop.holds_work returned false
 }
 
-// Otherwise a town changes only a piece at a time, or by Undo and Redo.
+// Otherwise a town changes only by a piece or a structure at a time, or by Undo and Redo.
 claim never uses workshop.save except [
   workshop.build,
   workshop.erase,
+  workshop.shift,
   workshop.start_over,
   workshop.undo,
   workshop.redo,

@@ -4,6 +4,7 @@ import ./camera
 import ./rules/grid { Direction }
 import ./rules/network { Stop }
 import ./rules/piece { Deck, Piece }
+import ./rules/town { Shift }
 import ./toolbox
 import ./workshop
 
@@ -96,9 +97,20 @@ pub fn change_deck() {
   visit(Stop { ..here, deck: if here.deck == :upper { :lower } else { :upper } })
 }
 
+fn can_be_seen(here: Stop) -> Bool {
+  @is_shown and camera.is_in_view(dot_of(workshop.town.pieces[here.piece].center(here.deck)))
+}
+
 // If the cursor can't be seen, a press only shows it, so that nothing is erased unseen.
 pub fn erase() {
   here = @stop else return
-  dot = dot_of(workshop.town.pieces[here.piece].center(here.deck))
-  if @is_shown and camera.is_in_view(dot) { workshop.erase(here.piece) } else { visit(here) }
+  if can_be_seen(here) { workshop.erase(here.piece) } else { visit(here) }
+}
+
+// Nor is anything raised or lowered unseen.
+pub fn shift(way: Shift) {
+  here = @stop else return
+  if not can_be_seen(here) { return visit(here) }
+  workshop.shift(here.piece, way)
+  show_on(workshop.town.pieces[here.piece], here.deck)
 }

@@ -5,6 +5,7 @@ import ./clock
 import ./cursor
 import ./rules/grid { Direction }
 import ./rules/piece { Kind }
+import ./rules/town { Shift }
 import ./sightline
 import ./toolbox
 import ./workshop
@@ -18,6 +19,7 @@ pub type Deed =
   | change_deck
   | skip(Int)
   | erase
+  | shift(Shift)
   | undo
   | redo
   | look(right: Int, down: Int)
@@ -38,6 +40,8 @@ pub const commands: List<Command<Deed>> = [
   Command { id: Deed.skip(-1), label: "Go to the piece before", keys: "," },
   Command { id: Deed.skip(1), label: "Go to the piece after", keys: "." },
   Command { id: Deed.erase, label: "Erase this piece", keys: "delete" },
+  Command { id: Deed.shift(:raise), label: "Raise this structure", keys: "u" },
+  Command { id: Deed.shift(:lower), label: "Lower this structure", keys: "d" },
   Command { id: Deed.flip, label: "Flip between up and down", keys: "f" },
   Command { id: Deed.heighten, label: "Change a tower’s or lift’s height", keys: "h" },
   Command { id: Deed.undo, label: "Undo", keys: "mod+z" },
@@ -68,7 +72,8 @@ var listener = Listener()
 
 pub fn press(event: KeyEvent) {
   deed = @listener.press(event, commands + unlisted) else return
-  if deed is :go(_) | :change_deck | :skip(_) | :erase {
+  if deed is :shift(_) and workshop.town.pieces.is_empty() { return }
+  if deed is :go(_) | :change_deck | :skip(_) | :erase | :shift(_) {
     // The cursor isn't drawn from aside, so it hasn't been seen.
     if sightline.is_aside { cursor.hide() }
     sightline.return_at_once()
@@ -83,6 +88,7 @@ pub fn press(event: KeyEvent) {
     :change_deck => cursor.change_deck()
     :skip(count) => cursor.skip(count)
     :erase => cursor.erase()
+    :shift(way) => cursor.shift(way)
     :undo => workshop.undo()
     :redo => workshop.redo()
     :look(right, down) => camera.look(right, down)

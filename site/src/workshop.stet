@@ -11,7 +11,7 @@ import ./rules/old_town { old_town }
 import ./rules/piece { Piece }
 import ./rules/request { Request }
 import ./rules/sites { loose_ends, near_miss }
-import ./rules/town { Town }
+import ./rules/town { Shift, Town }
 import ./rules/trail { Trail }
 import ./rules/work { is_players_work }
 
@@ -105,6 +105,24 @@ pub fn build(piece: Piece) -> ignorable Bool {
     return false
   }
 
+  replace_and_announce(changed)
+  if @remark.is_empty() and near_miss(piece, @loose) is some(miss) {
+    way = if miss.flights > 0 { "low" } else { "high" }
+    say("Nearly. This is {miss.flights.abs().with_noun("flight", "flights")} too {way} to join.")
+  }
+
+  true
+}
+
+// Raises or lowers the structure of the piece at `index`.
+pub fn shift(index: Int, way: Shift) {
+  var changed = copy @town
+  changed.shift(index, way) catch refusal { return say(refusal.message) }
+  replace_and_announce(changed)
+}
+
+// The remark is left empty unless a request has been fulfilled or there's a new loop.
+fn replace_and_announce(changed: Town) {
   entries_before = @ledger.entries()
   met_before = @meets_request
   replace(changed)
@@ -112,12 +130,7 @@ pub fn build(piece: Piece) -> ignorable Bool {
     say("The request is fulfilled!")
   } else if new_entry(entries_before, @ledger.entries()) is some(entry) {
     say("{entry.title}. {entry.detail}")
-  } else if near_miss(piece, @loose) is some(miss) {
-    way = if miss.flights > 0 { "low" } else { "high" }
-    say("Nearly. This is {miss.flights.abs().with_noun("flight", "flights")} too {way} to join.")
   }
-
-  true
 }
 
 // Two loops may read the same, so this goes by how many there are of each.

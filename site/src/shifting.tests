@@ -1,0 +1,190 @@
+// Raise and Lower, as the player meets them.
+import json
+import test_tabs { BrowserTab, css, open_tab, wait }
+import ./helpers { click_cell, ledger_lines, open_town, press_all, remark, spot_of }
+import ./rules/piece { Piece }
+import ./rules/request { Request }
+import ./rules/samples { axles, hoist, lift_with_houses, moved, one, own, penrose_stair, shafting }
+import ./rules/town { Town }
+
+with test_tabs
+
+fn saved(tab: BrowserTab) -> List<Piece> {
+  json.decode<Town>(tab.stored(:local, "town") else panic("it was saved")).pieces
+}
+
+fn saved_answer(tab: BrowserTab, request: Request) -> List<Piece> {
+  towns = json.decode<Map<Request, Town>>(tab.stored(:local, "attempts") else "[]")
+  (towns.get(request) else panic("it was saved")).pieces
+}
+
+fn open_answer(request: Request, pieces: [Piece]) -> BrowserTab {
+  tab = open_town([])
+  tab.click("Pause")
+  var attempts = Map<Request, Town>()
+  attempts[request] = Town.of(pieces)
+  tab.store(:local, "attempts", json.encode(attempts))
+  tab.click("Requests")
+  tab.click(request.title)
+  tab
+}
+
+fn lifts_running(tab: BrowserTab) -> Text { tab.texts(css(".ledger dd"))[1] }
+
+fn has_cursor_at(tab: BrowserTab, x: F64, y: F64, z: F64) -> Bool {
+  transform = tab.attribute(css(".cursor"), "transform") else return false
+  words = transform.replace("translate(", "").replace(")", "").words().list()
+  [across, down] = words.filter_map(it => it.to_float()) else panic("it has two numbers")
+  spot = spot_of(x, y, z)
+  (spot.0 - across).hypot(spot.1 - down) < 0.5
+}
+
+// Its lift is one flight too high for its axles.
+fn stranded_hoist() -> List<Piece> { shafting() + one(:lift, 7, -2, 0) }
+
+test "a lift that's lowered onto its axle runs, with the cursor still on its top" {
+  tab = open_town(stranded_hoist())
+  tab.press("t")
+  expect lifts_running(tab) == "0 of 1" and has_cursor_at(tab, 7.0, -2.0, 12.0)
+  tab.press("d")
+  expect saved(tab) == hoist() and lifts_running(tab) == "1 of 1"
+  expect has_cursor_at(tab, 7.0, -2.0, 11.0)
+  tab.click("Undo")
+  expect saved(tab) == stranded_hoist() and lifts_running(tab) == "0 of 1"
+  tab.click("Redo")
+  expect lifts_running(tab) == "1 of 1"
+  tab.reload()
+  expect lifts_running(tab) == "1 of 1"
+}
+
+test "a mill that's raised to its lift takes the lift along at the next press, with any tool" {
+  set_time_limit(2m)
+  tab = open_town(stranded_hoist())
+  tab.click("Pause")
+  click_cell(tab, 3.0, -2.0, -1.0)
+  tab.press(each("1", "l", "e"))
+  tab.press("u")
+  expect saved(tab) == moved(shafting(), 0, 0, z: 1) + one(:lift, 7, -2, 0)
+  expect lifts_running(tab) == "1 of 1"
+  tab.press("u")
+  expect saved(tab) == moved(shafting(), 0, 0, z: 2) + one(:lift, 7, -2, 1)
+  expect lifts_running(tab) == "1 of 1" and has_cursor_at(tab, 3.0, -2.0, 1.0)
+  press_all(tab, "ctrl+z ctrl+z")
+  expect saved(tab) == stranded_hoist() and tab.is_disabled("Undo")
+}
+
+test "what only seems to touch is raised too, and what's only beside it isn't" {
+  tab = open_town(shafting() + one(:lift, 8, -1, 2) + one(:walkway, 3, -1, -1))
+  press_all(tab, ", u")
+  expect saved(tab)
+    == moved(shafting(), 0, 0, z: 1) + one(:lift, 8, -1, 3) + one(:walkway, 3, -1, -1)
+  expect lifts_running(tab) == "1 of 1"
+}
+
+test "all of a print of the Mayor's knot is raised by one of its houses" {
+  set_time_limit(2m)
+  tab = open_answer(:knot, Request.knot.plan())
+  for button in ["Make a print", "Hang it in Prints", "Prints"] { tab.click(button) }
+  tab.click("Build on The Mayor’s Knot")
+  tab.click("Replace")
+  click_cell(tab, -3.0, -10.0, 1.0)
+  tab.press("u")
+  expect saved(tab).size == 48 and saved(tab) == moved(own(:knot), 0, 0, z: 1)
+  expect tab.texts(css(".ledger dd")) == ["2 of 2", "2 of 2"] and remark(tab) == ""
+}
+
+test "a stopped lift is lowered with the houses at both its landings" {
+  tab = open_town(lift_with_houses())
+  press_all(tab, each(", d", ", . d"))
+  expect saved(tab) == moved(lift_with_houses(), 0, 0, z: -1)
+}
+
+test "lowering the granary's axles fulfills its request, and then they stay with its wheel" {
+  plan = Request.granary.plan()
+  tab = open_answer(:granary, plan.map(it => if it.kind == :axle {
+    Piece { ..it, z: 0 }
+  } else {
+    it
+  }))
+
+  expect tab.texts(css(".goals .met")) == ["{Request.granary.goals()[0].text()} (done)"]
+  click_cell(tab, 3.0, -2.0, 0.0)
+  tab.press("d")
+  expect saved_answer(tab, :granary) == plan and remark(tab) == "The request is fulfilled!"
+  expect tab.count(css(".goals .met")) == 2 and tab.texts(css(".seals .fulfilled")) == ["10"]
+
+  tab.press(each("u", "d"))
+  expect remark(tab) == "Part of this structure came with the request, and has to stay where it is."
+  expect saved_answer(tab, :granary) == plan
+  tab.click("Undo")
+  expect tab.count(css(".goals .met")) == 1 and tab.is_disabled("Undo")
+}
+
+test "a move that closes a loop announces it" {
+  tab = open_town(penrose_stair()[..9] + moved(penrose_stair()[9..], 0, 0, z: -1))
+  press_all(tab, "u")
+  expect ledger_lines(tab).is_empty()
+  tab.press("u")
+  expect remark(tab) == "Endless stair. Climbs 3 flights on every lap."
+}
+
+test "a move that's blocked says so, and is no step of Undo" {
+  pieces = one(:walkway, 0, 0, 2) + one(:walkway, 0, 0, 0)
+  tab = open_town(pieces)
+  press_all(tab, "u u")
+  expect remark(tab) == "Something is in the way, as far as anyone can see."
+  expect saved(tab) == pieces and tab.is_disabled("Undo") and has_cursor_at(tab, 0.0, 0.0, 0.0)
+}
+
+test "a press only shows a cursor that's hidden, or that isn't drawn from aside" {
+  tab = open_town(stranded_hoist())
+  expect tab.count(css(".cursor")) == 0
+  tab.press("d")
+  expect has_cursor_at(tab, 7.0, -2.0, 0.0) and tab.is_disabled("Undo")
+  tab.click("Step aside")
+  wait(1s)
+  expect tab.count(css(".cursor")) == 0
+  tab.press("u")
+  expect tab.is_visible("Step aside") and has_cursor_at(tab, 7.0, -2.0, 0.0)
+  expect saved(tab) == stranded_hoist() and tab.is_disabled("Undo")
+  tab.press("d")
+  expect saved(tab) == hoist()
+}
+
+test "nor does it move a structure whose cursor is off the stage" {
+  pieces = one(:walkway, 10, -10, 0) + one(:walkway, 0, 0, 0)
+  tab = open_town(pieces)
+  press_all(tab, ". = = = u")
+  expect saved(tab) == pieces
+  tab.press("u")
+  expect saved(tab) == one(:walkway, 10, -10, 1) + one(:walkway, 0, 0, 0)
+}
+
+test "the stage keeps up with a structure, so that no press is lost" {
+  tab = open_town(axles(2, 0, 0, 0))
+  tab.press("u")
+  for _ in 0..20 { tab.press("u") }
+  expect saved(tab) == axles(2, 0, 0, 20)
+}
+
+test "in an empty town nothing happens, from the front or from aside" {
+  tab = open_town([])
+  press_all(tab, "u u d d")
+  tab.click("Step aside")
+  wait(1s)
+  press_all(tab, "u d")
+  expect saved(tab).is_empty() and tab.is_disabled("Undo") and tab.is_visible("Step back")
+}
+
+test "two tabs that move structures by turns lose neither's work, and Undo can't wipe it out" {
+  first = open_town(one(:walkway, 0, 0, 0) + one(:axle, 3, 0, 0))
+  second = open_tab("/")
+  first.press(",")
+  second.press("d")
+  for _ in 0..2 {
+    first.press("u")
+    second.press("d")
+  }
+
+  expect saved(first) == one(:walkway, 0, 0, 2) + one(:axle, 3, 0, -2) and first.is_disabled("Undo")
+}
