@@ -34,6 +34,15 @@ pub fn show_on(piece: Piece, deck: Deck) {
   if not camera.is_in_view(dot_of(piece.center(deck))) { workshop.show_all() }
 }
 
+// Keeps the cursor on its piece, if that's only at another height in `after`.
+pub fn follow(before: [Piece], after: [Piece]) {
+  (piece, deck) = @chosen else return
+  index = before.find(piece) else return
+  if after.size == before.size and piece == Piece { ..after[index], z: piece.z } {
+    put_on(after[index], deck)
+  }
+}
+
 // Walks to the piece that's joined on this side, or builds one there if there's none.
 pub fn go(facing: Direction) {
   here = @stop else return build_first()

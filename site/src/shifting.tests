@@ -188,3 +188,26 @@ test "two tabs that move structures by turns lose neither's work, and Undo can't
 
   expect saved(first) == one(:walkway, 0, 0, 2) + one(:axle, 3, 0, -2) and first.is_disabled("Undo")
 }
+
+test "the cursor stays on its piece and deck through Undo and Redo of a move" {
+  pieces = one(:lift, 0, 0, 0) + one(:walkway, 4, 0, 0)
+  tab = open_town(pieces)
+  press_all(tab, ", t u u ctrl+z")
+  expect has_cursor_at(tab, 0.0, 0.0, 13.0)
+  press_all(tab, "ctrl+z ctrl+shift+z ctrl+shift+z")
+  expect has_cursor_at(tab, 0.0, 0.0, 14.0)
+  press_all(tab, "ctrl+z ctrl+z d")
+  expect saved(tab) == one(:lift, 0, 0, -1) + one(:walkway, 4, 0, 0)
+}
+
+test "it does so even when Undo puts a piece just like it where it was" {
+  // The walkways at a tower's foot and top are twelve flights apart.
+  pieces = one(:walkway, 1, 0, 0) + one(:walkway, 1, 0, 12) + one(:tower, 0, 0, 0)
+  tab = open_town(pieces)
+  tab.press(".")
+  for key in ["u", "ctrl+z"] {
+    for _ in 0..12 { tab.press(key) }
+  }
+
+  expect saved(tab) == pieces and has_cursor_at(tab, 1.0, 0.0, 0.0)
+}

@@ -6,6 +6,7 @@ import ./art/frame { Frame }
 import ./art/scene { Scene }
 import ./camera
 import ./career
+import ./cursor
 import ./rules/ledger { Entry, Ledger }
 import ./rules/old_town { old_town }
 import ./rules/piece { Piece }
@@ -155,6 +156,7 @@ pub fn redo() {
 // Whatever comes back is brought into view, or it would seem to be lost.
 fn restore(remembered: Town) {
   returning = remembered.pieces.filter(piece => not @town.pieces.has(piece))
+  cursor.follow(@town.pieces, remembered.pieces)
   save(remembered)
   if not returning.all(piece => camera.is_in_view(dot_of(piece.center(:lower)))) { show_all() }
 }
