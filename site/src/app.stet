@@ -16,7 +16,7 @@ import ./views/ledger_panel { LedgerPanel }
 import ./views/prints { Gallery, PrintDialog }
 import ./views/request_panel { RequestPanel }
 import ./views/stage { Stage }
-import ./views/toolbar { Toolbar }
+import ./views/toolbar { ShiftButtons, Toolbar }
 import ./views/welcome { Welcome }
 import ./workshop
 
@@ -101,6 +101,6 @@ view Workshop() {
       }
       <LedgerPanel ledger={sightline.ledger} has_lost_loops={sightline.has_lost_loops}/>
     </aside>
-    <div class="site"><Stage/><Toolbar/></div>
+    <div class="site"><Stage/><ShiftButtons/><Toolbar/></div>
   </div>
 }

@@ -70,8 +70,9 @@ const unlisted: List<Command<Deed>> = [
 
 var listener = Listener()
 
-pub fn press(event: KeyEvent) {
-  deed = @listener.press(event, commands + unlisted) else return
+pub fn press(event: KeyEvent) { run(@listener.press(event, commands + unlisted) else return) }
+
+pub fn run(deed: Deed) {
   if deed is :shift(_) and workshop.town.pieces.is_empty() { return }
   if deed is :go(_) | :change_deck | :skip(_) | :erase | :shift(_) {
     // The cursor isn't drawn from aside, so it hasn't been seen.

@@ -1,6 +1,6 @@
 // Raise and Lower, as the player meets them.
 import json
-import test_tabs { BrowserTab, css, open_tab, wait }
+import test_tabs { BrowserTab, css, open_blank_tab, open_tab, wait }
 import ./helpers { click_cell, ledger_lines, open_town, press_all, remark, spot_of }
 import ./rules/piece { Piece }
 import ./rules/request { Request }
@@ -136,18 +136,27 @@ test "a move that's blocked says so, and is no step of Undo" {
   expect saved(tab) == pieces and tab.is_disabled("Undo") and has_cursor_at(tab, 0.0, 0.0, 0.0)
 }
 
+fn use(tab: BrowserTab, button: Str, is_by_key: Bool) {
+  if is_by_key {
+    tab.press(if button == "Raise" { "u" } else { "d" })
+  } else {
+    tab.click(button)
+  }
+}
+
 test "a press only shows a cursor that's hidden, or that isn't drawn from aside" {
+  is_by_key = each(true, false)
   tab = open_town(stranded_hoist())
   expect tab.count(css(".cursor")) == 0
-  tab.press("d")
+  use(tab, "Lower", is_by_key)
   expect has_cursor_at(tab, 7.0, -2.0, 0.0) and tab.is_disabled("Undo")
   tab.click("Step aside")
   wait(1s)
   expect tab.count(css(".cursor")) == 0
-  tab.press("u")
+  use(tab, "Raise", is_by_key)
   expect tab.is_visible("Step aside") and has_cursor_at(tab, 7.0, -2.0, 0.0)
   expect saved(tab) == stranded_hoist() and tab.is_disabled("Undo")
-  tab.press("d")
+  use(tab, "Lower", is_by_key)
   expect saved(tab) == hoist()
 }
 
@@ -168,11 +177,12 @@ test "the stage keeps up with a structure, so that no press is lost" {
 }
 
 test "in an empty town nothing happens, from the front or from aside" {
+  is_by_key = each(true, false)
   tab = open_town([])
-  press_all(tab, "u u d d")
+  for button in ["Raise", "Raise", "Lower", "Lower"] { use(tab, button, is_by_key) }
   tab.click("Step aside")
   wait(1s)
-  press_all(tab, "u d")
+  for button in ["Raise", "Lower"] { use(tab, button, is_by_key) }
   expect saved(tab).is_empty() and tab.is_disabled("Undo") and tab.is_visible("Step back")
 }
 
@@ -210,4 +220,51 @@ test "it does so even when Undo puts a piece just like it where it was" {
   }
 
   expect saved(tab) == pieces and has_cursor_at(tab, 1.0, 0.0, 0.0)
+}
+
+fn open_on_touch_screen(width: Int, height: Int) -> BrowserTab {
+  tab = open_blank_tab()
+  tab.add_touch_screen()
+  tab.resize(width, height)
+  tab.store(:local, "town", json.encode(Town.of(stranded_hoist())))
+  tab.visit("/")
+  tab.tap("Pause")
+  tab.tap("Lift")
+  tab
+}
+
+test "on a phone, a finger alone raises the mill to its lift, and takes that back" {
+  set_time_limit(2m)
+  tab = open_on_touch_screen(390, 844)
+  (x, y) = spot_of(3.0, -2.0, -1.0)
+  tab.finger_down(css("#town"), x, y)
+  tab.finger_up()
+  tab.tap("Raise")
+  expect saved(tab) == moved(hoist(), 0, 0, z: 1) and lifts_running(tab) == "1 of 1"
+  tab.tap("Raise")
+  expect saved(tab) == moved(hoist(), 0, 0, z: 2) and lifts_running(tab) == "1 of 1"
+  tab.tap("Undo")
+  tab.tap("Undo")
+  expect saved(tab) == stranded_hoist()
+}
+
+test "with the lift in hand, both buttons can be seen, and they cover no other control" {
+  set_time_limit(2m)
+  (width, height) = each((320, 640), (390, 664), (915, 412), (1280, 800))
+  tab = open_on_touch_screen(width, height)
+  controls = tab.bounding_boxes(css("button, select"))
+  for box in [tab.bounding_box("Raise"), tab.bounding_box("Lower")] {
+    expect box.x >= 0.0 and box.x + box.width <= F64(width)
+    expect box.y >= 0.0 and box.y + box.height <= F64(height)
+    expect controls.filter(other => other.overlaps(box)) == [box]
+  }
+}
+
+test "the help explains them, and gives their keys" {
+  tab = open_town([])
+  tab.click("How to build")
+  expect tab.has_text(css(".help"), "Raise and Lower move a whole structure")
+  for label in ["Raise this structure", "Lower this structure"] {
+    expect tab.has_text(css(".shortcuts"), label)
+  }
 }

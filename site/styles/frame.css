@@ -27,7 +27,7 @@ main { flex: 1; min-height: 0 }
   overflow-y: auto;
   border-right: 1px solid var(--rule);
 }
-.site { display: flex; flex-direction: column; min-height: 0 }
+.site { position: relative; display: flex; flex-direction: column; min-height: 0 }
 
 /* The help. */
 .help { width: min(46rem, 100% - 2rem); max-width: none }

@@ -14,6 +14,9 @@
   .workshop { display: flex; flex-direction: column-reverse }
   .desk { border-top: 1px solid var(--rule); border-right: 0 }
   .stage { flex: none; height: max(19rem, 48dvh) }
+  /* Another tray would hide too much of a small stage, so these get a row under it. */
+  .shift-buttons { position: static; border-radius: 0; box-shadow: none }
+  .shift-buttons button { flex: 1 }
   .remark { top: 4rem; max-width: calc(100% - 1.5rem) }
   .tools { grid-template-columns: repeat(6, 1fr); gap: 0.1rem; padding: 0.3rem 0.2rem }
   .tool { font-size: min(0.8rem, 3.4vw) }

@@ -31,6 +31,10 @@ pub view HelpButton() {
           "three flights up looks the same as one cell north-east and one north-west. So a stair closes if it runs one cell further south-east, and one further south-west, than it comes back, for every three flights. A stream runs further the other two ways."
         </li>
         <li>
+          <strong>"Raise and Lower "</strong>
+          "move a whole structure up or down by one flight, for ends that only nearly meet. Click a deck to put the cursor on it. Everything that’s joined to that piece goes too, by path, water or drive. A structure stays put if something is in its way, or if part of it came with a request."
+        </li>
+        <li>
           "A loop works if it slopes only one way. A stair then gets a red carpet, and a stream runs, turns its wheels and lights the town’s windows."
         </li>
         <li>
