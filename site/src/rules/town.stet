@@ -1,5 +1,6 @@
 // A town is its pieces. Everything else about it is worked out from them.
 import json { Json }
+import ./network { Link, is_join }
 import ./piece { Coordinate, Deck, Piece, Side }
 import ./structure { structure_of }
 
@@ -75,21 +76,78 @@ pub fn Town.remove(edit self, index: Int) {
 // Moves the whole structure of the piece at `index`. Every piece keeps its position in the list.
 pub fn Town.shift(edit self, index: Int, way: Shift) {
   require 0 <= index < @pieces.size
+  spec before = old @pieces
+  spec structure = structure_of(before, index)
+  spec rise = if way == :raise { 1 } else { -1 }
+  claim succeeds == every member in structure { can_move(before, structure, member, rise) }
+  claim if fails { identical(self, old self) }
+
+  // The structure's pieces change only in height, and the others not at all.
+  claim @pieces.size == before.size
+  claim if succeeds {
+    every i, piece in @pieces {
+      piece.z == before[i].z + (if structure.has(i) { rise } else { 0 })
+        and Piece { ..piece, z: before[i].z } == before[i]
+    }
+  }
+
+  // No join is ever broken, and what came with a request stays where it is.
+  claim every link: Link {
+    if is_join(before, :front, link) { is_join(@pieces, :front, link) }
+  }
+
+  claim every i, piece in before {
+    if piece.is_given { @pieces[i] == piece }
+  }
 
   members = structure_of(@pieces, index)
   if members.any(member => @pieces[member].is_given) { fail Refusal.anchored }
   var shifted = copy @pieces
-  for member in members {
+  for at, member in members {
+    invariant shifted.size == @pieces.size
+    invariant every i, piece in shifted {
+      piece.z == @pieces[i].z + (if members[..at].has(i) { rise } else { 0 })
+        and Piece { ..piece, z: @pieces[i].z } == @pieces[i]
+    }
+
     shifted[member].z = Coordinate.of(@pieces[member].z + way.flights) else fail Refusal.too_far
   }
 
   // Pieces that move together stay as far apart as they were.
   for other, piece in @pieces {
+    invariant every i in 0..other {
+      members.has(i) or every member in members { not shifted[member].crowds(@pieces[i]) }
+    }
+
     if members.has(other) { continue }
     if members.any(member => shifted[member].crowds(piece)) { fail Refusal.blocked }
   }
 
+  prove every later in 0..shifted.size {
+    every earlier in 0..later { not shifted[later].crowds(shifted[earlier]) }
+  } by {
+    crowding_is_mutual(shifted[later], shifted[earlier])
+    if members.has(later) == members.has(earlier) {
+      move_together(@pieces[later], @pieces[earlier], shifted[later], shifted[earlier])
+    }
+  }
+
   @pieces = shifted
+}
+
+proof fn crowding_is_mutual(a: Piece, b: Piece) { claim a.crowds(b) == b.crowds(a) }
+
+proof fn move_together(a: Piece, b: Piece, moved_a: Piece, moved_b: Piece) {
+  require Piece { ..moved_a, z: a.z } == a and Piece { ..moved_b, z: b.z } == b
+  require moved_a.z - a.z == moved_b.z - b.z
+  claim moved_a.crowds(moved_b) == a.crowds(b)
+}
+
+spec fn can_move(pieces: [Piece], structure: [Int], member: Int, rise: Int) -> Bool {
+  piece = pieces[member]
+  z = Coordinate.of(piece.z + rise) else return false
+  not piece.is_given
+    and every i, other in pieces { structure.has(i) or not Piece { ..piece, z }.crowds(other) }
 }
 
 // No deck is straight behind a deck of another piece.
