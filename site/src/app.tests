@@ -1,8 +1,10 @@
+import json
 import test_tabs { css, open_blank_tab, open_tab, wait }
-import ./helpers { open_town }
+import ./helpers { open_town, press_all }
 import ./rules/old_town { old_town }
 import ./rules/piece { Kind, Piece }
-import ./rules/samples { axles, housed_hoist, mill, one, penrose_stair }
+import ./rules/samples { axles, housed_hoist, mill, moved, one, penrose_stair }
+import ./rules/town { Town }
 
 with test_tabs
 
@@ -105,6 +107,14 @@ test "so does a full town of axles and lifts" {
   expect large_works().size == 250
   expect tab.texts(css(".ledger dd")) == ["1 of 1", "0 of 78", "0 of 78"]
   expect tab.is_visible("This works has 1 turning wheel, and needs 78.")
+}
+
+test "all of that town can be raised at once" {
+  set_time_limit(2m)
+  tab = open_town(large_works())
+  press_all(tab, "p u u")
+  expect tab.stored(:local, "town") == json.encode(Town.of(moved(large_works(), 0, 0, z: 1)))
+  expect tab.texts(css(".ledger dd")) == ["1 of 1", "0 of 78", "0 of 78"]
 }
 
 test "nothing that a person does at random breaks the page" {

@@ -32,7 +32,7 @@ pub view HelpButton() {
         </li>
         <li>
           <strong>"Raise and Lower "</strong>
-          "move a whole structure up or down by one flight, for ends that only nearly meet. Click a deck to put the cursor on it. Everything that’s joined to that piece goes too, by path, water or drive. A structure stays put if something is in its way, or if part of it came with a request."
+          "move a whole structure up or down by one flight, for ends that only nearly meet. To put the cursor on a piece, click its deck with any tool but the eraser. Everything that’s joined to that piece goes too, by path, water or drive. A structure stays put if something is in its way, or if part of it came with a request."
         </li>
         <li>
           "A loop works if it slopes only one way. A stair then gets a red carpet, and a stream runs, turns its wheels and lights the town’s windows."
