@@ -17,7 +17,7 @@ It's a web page of HTML and SVG, written in Stet. Stet's pages are experimental,
 ## How to use it
 
 - **Build.** Choose a piece and click a white dot, or build with the arrow keys. Gold sparks show where it will join. Drag to pan, or hold Shift with the arrow keys, and scroll or pinch to zoom. The **?** button lists the keys, and explains how to make a loop close.
-- **Raise or lower** a structure that's a flight out, with the buttons or with U and D. Click one of its decks first, to put the cursor there.
+- **Raise or lower** a structure that's a flight out, with the buttons or with U and D. To put the cursor on it, click one of its decks with any tool but the eraser.
 - **Put the wheels to work.** Axles carry a wheel's drive to lifts, and residents ride those.
 - **Take requests.** There are twelve, from one missing flight to two lifts that have only one wheel between them. Each has a tip, and a sketch of one answer, which is painted behind the real pieces.
 - **Step aside** to see the town as it really stands. The false joins come apart, and the wheels, axles and lifts stop until you step back.
@@ -57,8 +57,12 @@ The proofs are about calls that return, so it's only tested that nothing panics.
 - Proved: the lines about given wheels and lifts are met just when each of those turns or runs. The line about residents and lifts is met just when each given house's resident walks downhill both ways, and doesn't in the walks that are worked out without the given lifts. It's never met while every given lift is stopped.
 - Only tested: that those walks leave out just the given lifts. So are which lines each request has and how they're shown, the rest of what a line asks and that the same loop does it, and that a structure which isn't joined to the given pieces ticks nothing. So is that each request's sketch fulfills it, and that no way round is overlooked, whatever shortcuts are built. After every event of every page test, a `tested claim` checks that an open request's town still has its given pieces.
 
+**A move never breaks a join, and never shifts a piece outside the structure.**
+- Proved: a piece's structure has that piece and just those that a chain of joins leads to, by any of their ends. A move changes the height of each of them by one flight, the way that was asked, and changes nothing else. Every join that there was from the front is still there, and no given piece moves. It's refused just when the structure has a given piece, would crowd another piece or would go out of range, and the town is then as it was.
+- Only tested: that the buttons and keys ask for the right piece and way, and only while the cursor can be seen. So are that the cursor stays on its piece, what's announced, and that one Undo puts the town back. Structures and moves are compared with slow models too, on generated towns.
+
 **A town isn't swept away, or a print taken down, without a yes.**
-- Proved, of every handler on the page: a whole town is replaced only after a yes to a question, or after a check has found none of the player's work in it. A print is adopted or taken down only after a yes. The workshop saves a town only in that way, or for building, erasing, Undo and Redo.
+- Proved, of every handler on the page: a whole town is replaced only after a yes to a question, or after a check has found none of the player's work in it. A print is adopted or taken down only after a yes. The workshop saves a town only in that way, or for building, erasing, raising, lowering, Undo and Redo.
 - Only tested: that nothing else removes a print, that check itself, what the question says, and that a no changes nothing.
 
 It's also proved that a piece is refused just when the town is full or it would crowd another, as that's defined below, and that no deck is straight behind another piece's deck. A saved town is checked for its size and for crowding at run time, as it's read. Undo is proved to have room for a step for each piece of a full town. What Undo restores, the ledger's wording, the prints, saving, that what was saved before there were lifts still opens as it was, the camera and what the pointer is aimed at are only tested.
@@ -81,7 +85,7 @@ It's also proved that a piece is refused just when the town is full or it would 
 - Raise and Lower move it straight up or down by one flight, with any tool in hand. A move never breaks a join, and never shifts a piece outside the structure. Ends that then meet are joined, and move together at the next press.
 - A move is refused, and changes nothing, if the structure has a given piece, would crowd another piece, or would have a piece stand more than 9,999 flights from the ground.
 - If the cursor can't be seen, a press only shows it. From aside, it steps back too. In an empty town nothing happens.
-- The cursor stays on its piece and deck, also when a move is undone or redone. If a move takes it off the stage, the whole town is shown.
+- The cursor stays on its piece and deck, also when a move is undone or redone in the same tab. If a move takes it off the stage, the whole town is shown.
 - Each move is saved, and one Undo puts the town back exactly as it was. A new loop or a fulfilled request is announced, as after building.
 
 ## Where the brief was silent
