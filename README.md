@@ -27,45 +27,51 @@ Towns, progress and prints are kept in the browser's own storage. Each town has 
 
 ## The rules, and how each is checked
 
-The proofs are about calls that return, so it's only tested that nothing panics. They reach as far as the *scene*, which is the list of layers and figures to paint. None covers the shapes themselves or the SVG of the page or of a print, and the only ones that cover the page's handlers are about sweeping a town away and taking a print down.
+The proofs cover what the page works out about a town, as far as the list of things to paint. The drawings themselves, the words and numbers on the page, and what a click or a key does are only tested, apart from the last rule here. So is that nothing panics.
+
+A *deck* is a floor of a piece, such as a tower's foot or its top. A *given* piece is one that came with a request. *From the front* is the usual view, and *from aside* is the view after Step aside.
 
 **Ends join only when their grid positions and directions match exactly on the screen.**
-- Proved: which ends each kind of piece has, and where they are. Two ends meet just when one is straight behind the other, they face each other, and both carry the same thing: a path, water or drive. Seen from the front, the town has a join for every two ends that meet, and for no others. From aside, it keeps just those that really touch. Every join works both ways, and no end of a town joins two others.
+- Proved: which ends each kind of piece has, and where they are. From the front, two ends join just when they're at the same spot on the screen, face each other, and carry the same thing: a path, water or drive. From aside, only those that really touch stay joined. Every join works both ways, and no end joins two others.
 - Only tested: that each end is drawn where the grid says, and that a walkway or a channel has a wall just where it joins nothing.
 
 **A loop powers a wheel only if its rises and falls fail to sum to zero.**
-- Proved: a wheel is counted as turning only if a closed loop of joined pieces falls through it, never rises, and so doesn't sum to zero. Every wheel on such a loop is counted, once. There's no such loop from aside, or in a town whose joins are all really level. The scene draws each counted wheel as it is at that moment, and every other wheel as it was at the start.
-- Only tested: that a counted wheel's drawing does go round, and the right way, and that the page shows this, in a town with one powered wheel and three idle ones. So is where the water is drawn running, and that each listed endless loop is a shortest one and never visits a deck twice. Which wheels turn is also compared with a plain flood fill, on generated towns.
+- Proved: a wheel counts as turning, once, just when a closed loop of joined pieces falls through it and never rises. Such a loop can't sum to zero. There's none from aside, or in a town whose joined ends all really touch. Only the wheels that count are animated.
+- Only tested: that the animation does go round, and the right way, and where the water is drawn running. So is that each endless loop in the ledger is a shortest one, and never visits a deck twice.
 
-**A lift runs, and anyone rides it, only while its works has a turning wheel for each of its lifts.**
-- Proved: a lift is counted as running, once, just when the pieces that drive joins it to have at least as many turning wheels as lifts. An axle is counted as spinning just when they have a turning wheel. Both go by the joins alone, and not by the order of building. Nothing runs or spins from aside, or without a turning wheel.
-- Proved: a resident's route goes between a lift's foot and its top only if that lift runs, and that step is level. The steps that loops are made of never do. No step leads from a path or from water into drive. The scene draws each cog and cage as it is at that moment if it's counted, and otherwise as it was at the start.
-- Only tested: that those drawings do move, and what the ledger says of a stopped works. So is that a rider stands on the cage's floor and is painted after it all through the ride, which is also read back from the stage, a preview and a print. What runs and spins is compared with a slow model too, on generated towns in shuffled orders.
+**A lift runs, and anyone rides it, only while its works has a turning wheel for each of its lifts.** A *works* is the wheels, axles and lifts that are joined by drive.
+- Proved: a lift counts as running, once, just when its works has at least as many turning wheels as lifts. An axle spins just when its works has a turning wheel. The order of building makes no difference, and nothing runs or spins from aside. Only the lifts that run and the axles that spin are animated.
+- Proved: a resident rides a lift only if it runs, and the ride is level. No loop goes by a ride, and no path or stream leads into an axle.
+- Only tested: that the animations do move, and what the ledger says of a stopped works. So is that a rider stands on the cage's floor, and in front of it, all through the ride.
 
 **Walkers are always drawn in front of the surface they are using.**
-- Each stretch of a walk names two pieces: the one underfoot, and the one across the nearest join.
-- Proved: at every moment, from the front or from aside, the scene draws every piece and the walker of every walk, and no other walker. Each one stands where a walk has got to, and comes after every layer of the two pieces that are named there.
-- Only tested: that those really are the pieces under the walker's feet, on every request's plan and on generated towns. So is the order of the SVG, which is read back from downloaded prints, from a print's preview, and from the stage, also after an edit and from aside. So is that no tool paints a deck a second time, over its walkers.
+- Proved: at every moment, from the front or from aside, the list of things to paint has every piece, and one walker for each walk. Each walker comes after the two pieces that their walk says they're using: the one underfoot, and the one across the nearest join.
+- Only tested: that those really are the pieces under the walker's feet, and that the page and the prints paint in the list's order. So is that no tool paints a deck a second time, over its walkers.
 
 **Residents get downhill walks in both directions.**
-- Proved: a resident is counted just when neither way has a step that climbs, and each has one that drops. Everyone is counted who has another house that needs no climb either way and can't be reached on the level. Nobody is counted twice, or from aside, or in a town whose joins are all really level. Every resident who can get to another house has a route there and back, along the town's joins and running lifts from door to door.
-- Only tested: that the host is the nearest such house and the way is a shortest one, against a slow count of steps on generated towns. So is that each house has its walker, who keeps to that route, and that pilgrims climb.
+- Proved: a resident counts as walking downhill both ways just when neither way climbs, and each drops at least once. Everyone counts who can visit a house with no climb there or back, if that house can't be reached on the level. Nobody counts twice, or from aside, or in a town whose joined ends all really touch.
+- Proved: every resident who can get to another house has a route there and back, from door to door, by the town's joins and running lifts.
+- Only tested: that they visit the nearest such house, by a shortest way. So is that each house has its walker, who keeps to that route, and that pilgrims climb.
 
 **Requests call for impossible arrangements, and are answered with their own pieces.**
-- Proved: a request is met just when all its goals are, and never without an endless loop or a resident who walks downhill both ways. The longer ways round that are found for it follow the town's joins, never climb, and never come to a deck twice. Erasing refuses a piece that came with a request.
-- Proved: a line that begins "An endless stair" is met only if one loop climbs every given stair and tower, and one that begins "An endless stream" only if one loop falls through every given wheel and waterfall. The knot needs a stair over every given bridge, and one stream that runs under them all and falls through every given wheel. Where houses were given, the residents' line is met just when the resident of each walks downhill both ways.
-- Proved: the lines about given wheels and lifts are met just when each of those turns or runs. The line about residents and lifts is met just when each given house's resident walks downhill both ways, and doesn't in the walks that are worked out without the given lifts. It's never met while every given lift is stopped.
-- Only tested: that those walks leave out just the given lifts. So are which lines each request has and how they're shown, the rest of what a line asks and that the same loop does it, and that a structure which isn't joined to the given pieces ticks nothing. So is that each request's sketch fulfills it, and that no way round is overlooked, whatever shortcuts are built. After every event of every page test, a `tested claim` checks that an open request's town still has its given pieces.
+- Proved: a request is met just when every line of its checklist is ticked, and never without an endless loop or a resident who walks downhill both ways. A given piece can't be erased. The longer ways round that are found for a request follow the town's joins, never climb, and never come to a deck twice.
+- Proved: a line that begins "An endless stair" is ticked only if one loop climbs every given stair and tower, and one that begins "An endless stream" only if one loop falls through every given wheel and waterfall. The Mayor's knot needs a stair over every given bridge, and one stream that runs under them all and falls through every given wheel.
+- Proved: the lines about given wheels, lifts and residents are ticked just when every one of those turns, runs or walks downhill both ways. In the last two requests, the residents' line also needs each to lose that walk without the given lifts, so it's never ticked while all of those are stopped.
+- Only tested: that a line which begins "One endless loop through" needs a loop through the given pieces. Seven requests have such a line. So are the numbers of flights and the rest of what a line asks, and that the walks without the given lifts leave out just those lifts.
+- Only tested: that a right answer ticks the lines about loops, as each request's sketch does. One can be overlooked where there are too many ways round, and the page then says so.
+- Only tested: which lines each request has, when its seal is won, and that a structure which isn't joined to the given pieces ticks nothing. So is that nothing else on the page takes a given piece away.
 
 **A move never breaks a join, and never shifts a piece outside the structure.**
-- Proved: a piece's structure has that piece and just those that a chain of joins leads to, by any of their ends. A move changes the height of each of them by one flight, the way that was asked, and changes nothing else. Every join that there was from the front is still there, and no given piece moves. It's refused just when the structure has a given piece, would crowd another piece or would go out of range, and the town is then as it was.
-- Only tested: that the buttons and keys ask for the right piece and way, and only while the cursor can be seen. So are that the cursor stays on its piece, what's announced, and that one Undo puts the town back. Structures and moves are compared with slow models too, on generated towns.
+- Proved: a piece's *structure* is that piece and just those that are joined to it, directly or through others. A move raises or lowers each of them by one flight, as asked, and changes nothing else. Every join is still there afterward, and no given piece moves. A move is refused just when the structure has a given piece, would crowd another piece or would go out of range, and the town is then as it was.
+- Only tested: that the buttons and keys move the cursor's structure the right way, and only while the cursor can be seen. So are that the cursor stays on its piece, what's announced, and that one Undo puts the town back.
 
 **A town isn't swept away, or a print taken down, without a yes.**
-- Proved, of every handler on the page: a whole town is replaced only after a yes to a question, or after a check has found none of the player's work in it. A print is adopted or taken down only after a yes. The workshop saves a town only in that way, or for building, erasing, raising, lowering, Undo and Redo.
-- Only tested: that nothing else removes a print, that check itself, what the question says, and that a no changes nothing.
+- Proved: "Build on" and "Take down" act only after a yes. "Clear the town", "Rebuild the old town" and "Start over" act only after a yes, or after a check has found none of the player's work in the town.
+- Only tested: that nothing else wipes out a town or removes a print. So are that check itself, what the question says, and that a no changes nothing. Undo and Redo can replace a whole town, and don't ask.
 
-It's also proved that a piece is refused just when the town is full or it would crowd another, as that's defined below, and that no deck is straight behind another piece's deck. A saved town is checked for its size and for crowding at run time, as it's read. Undo is proved to have room for a step for each piece of a full town. What Undo restores, the ledger's wording, the prints, saving, that what was saved before there were lifts still opens as it was, the camera and what the pointer is aimed at are only tested.
+It's also proved that a piece which fits an end, or stands alone, is refused just when the town is full or it would crowd another, as that's defined below. No deck is straight behind another piece's deck, and Undo has room for a step for each piece of a full town. A saved town is checked for its size and for crowding each time it's read. What Undo restores, the prints, saving, opening what was saved before there were lifts, the camera and what the pointer is aimed at are only tested.
+
+Which wheels turn, what runs and spins, the residents' routes, structures and moves are also compared with slow, simple models, on generated towns. The painting order is read back from the stage, a print's preview and downloaded prints.
 
 ## Drive, works and lifts
 
