@@ -9,11 +9,6 @@ It's a web page of HTML and SVG, written in Stet. Stet's pages are experimental,
     stet test           # runs the tests, some of them in Chromium
     stet release        # writes the site to site/dist
 
-## Questions for the owner
-
-- **Should Raise and Lower move a structure that has a request's given pieces in it?** The ticket says that they work in requests, and that each press moves the structure. But a request's town always keeps its given pieces as they came, so that press is refused, and says why. The player's own pieces can be moved until they're joined to given ones.
-- **Should a structure be able to pass through another?** No piece may crowd another, so a press that would make one do so is refused, and says why. That holds even if one more flight would be clear again.
-
 ## How to use it
 
 - **Build.** Choose a piece and click a white dot, or build with the arrow keys. Gold sparks show where it will join. Drag to pan, or hold Shift with the arrow keys, and scroll or pinch to zoom. The **?** button lists the keys, and explains how to make a loop close.
@@ -89,7 +84,7 @@ Which wheels turn, what runs and spins, the residents' routes, structures and mo
 
 - The cursor's *structure* is its piece, and everything that's joined to that from the front, directly or through others, by path, water or drive. Joins at any end of a piece count, so a bridge takes both its path and its stream along, and a stopped lift both its landings.
 - Raise and Lower move it straight up or down by one flight, with any tool in hand. A move never breaks a join, and never shifts a piece outside the structure. Ends that then meet are joined, and move together at the next press.
-- A move is refused, and changes nothing, if the structure has a given piece, would crowd another piece, or would have a piece stand more than 9,999 flights from the ground.
+- A move is refused, and changes nothing, if the structure has a given piece, would crowd another piece, or would have a piece stand more than 9,999 flights from the ground. The page says which. So the player's own pieces can be moved only until they're joined to given ones, and no structure passes through another, even if one more flight would be clear again.
 - If the cursor can't be seen, a press only shows it. From aside, it steps back too. In an empty town nothing happens.
 - The cursor stays on its piece and deck, also when a move is undone or redone in the same tab. If a move takes it off the stage, the whole town is shown.
 - Each move is saved, and one Undo puts the town back exactly as it was. A new loop or a fulfilled request is announced, as after building.
