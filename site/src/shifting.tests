@@ -2,6 +2,7 @@
 import json
 import test_tabs { BrowserTab, css, open_blank_tab, open_tab, wait }
 import ./helpers { click_cell, ledger_lines, open_town, press_all, remark, spot_of }
+import ./rules/old_town { old_town }
 import ./rules/piece { Piece }
 import ./rules/request { Request }
 import ./rules/samples { axles, hoist, lift_with_houses, moved, one, own, penrose_stair, shafting }
@@ -267,4 +268,38 @@ test "the help explains them, and gives their keys" {
   for label in ["Raise this structure", "Lower this structure"] {
     expect tab.has_text(css(".shortcuts"), label)
   }
+}
+
+// The colors of each house, its height in pixels, and the color of its resident's coat.
+fn looks_of_houses(tab: BrowserTab) -> List<(List<Text?>, F64, Text?)> {
+  List.filled_by(45, it => it).filter(it => old_town()[it].kind == :house).map(index => {
+    house = "[data-piece='{index}']"
+    colors = List.filled_by(tab.count(css("{house} > *")), i => {
+      tab.attribute(css("{house} > :nth-child({i + 1})"), "style")
+    })
+
+    coat = tab.attribute(css("{house} + .figure > :nth-child(2)"), "style")
+    (colors, tab.bounding_box(css(house)).height.round(), coat)
+  })
+}
+
+// A lamp and a tree each add their own number of shapes to a piece.
+fn shape_counts(tab: BrowserTab) -> List<Int> {
+  List.filled_by(45, index => tab.count(css("[data-piece='{index}'] > *")))
+}
+
+test "the old town's houses, residents, trees and lamps look the same after it's raised" {
+  set_time_limit(2m)
+  tab = open_tab("/")
+  press_all(tab, "p .")
+  (houses, counts) = (looks_of_houses(tab), shape_counts(tab))
+  expect houses.size == 4 and houses.any(it => it.0.any(color => not houses[0].0.has(color)))
+  for flights in 1..=3 {
+    tab.press("u")
+    expect saved(tab) == moved(old_town(), 0, 0, z: flights)
+    expect shape_counts(tab) == counts and looks_of_houses(tab) == houses
+  }
+
+  tab.reload()
+  expect shape_counts(tab) == counts and looks_of_houses(tab) == houses
 }
