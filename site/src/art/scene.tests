@@ -5,6 +5,7 @@ import ../rules/samples {
   Move, after_moves, double_hoist, four_mills, honest_stream, housed_hoist, lifted_belfries,
   mill_stream, without, moved, penrose_stair,
 }
+import ../rules/town { Shift, Town }
 import ./lens { Dot, Place }
 import ./palette { Material }
 
@@ -259,4 +260,53 @@ test "a way round by a lift has no pilgrim or carpet, and a stopped lift has nob
   scene = Scene.of(stopped)
   expect scene.strolls.all(it => it.mid_ride() is none)
   for seconds in 0..60 { expect check_riders(stopped, scene, F64(seconds)) == 0 }
+}
+
+// Whether these are the same shapes in the same colors, but this much further up the picture.
+fn are_lifted(before: [Shape], after: [Shape], up: F64) -> Bool {
+  before.size == after.size
+    and List.filled_by(before.size, i => (before[i], after[i])).all(((was, now)) => {
+      (was.material, was.face, was.style, was.corners.size)
+          == (now.material, now.face, now.style, now.corners.size)
+        and List
+          .filled_by(was.corners.size, i => was.corners[i] - now.corners[i])
+          .all(offset => offset.distance_to(Dot { y: up }) < 0.01)
+    })
+}
+
+// The colors of each house's resident, apart from a merry one's whistling.
+fn clothes_in(scene: Scene) -> List<(Int, List<Material>)> {
+  scene.strolls.filter(it => it.role != :pilgrim).map(stroll => {
+    (stroll.home, walker(stroll, scene.lens, 0.0).0.shapes[..4].map(it => it.material))
+  })
+}
+
+test "a move changes nothing in a drawing but its height, unless it makes a new join" (
+  moves: List<Move>,
+  at: u8,
+  way: Shift,
+  height: i8,
+) {
+  start = moved(each(old_town(), double_hoist()), 0, 0, z: height)
+  var town = Town.of(after_moves(start, moves))
+  if town.pieces.is_empty() { return }
+  before = Ledger.of(town.pieces)
+  town.shift(Int(at) % town.pieces.size, way) catch _ { return }
+  after = Ledger.of(town.pieces)
+  (was, now) = (Scene.of(before), Scene.of(after))
+  expect clothes_in(now) == clothes_in(was)
+  if after.survey.network.links.size > before.survey.network.links.size { return }
+  for layer in was.layers {
+    same = now.layers.first_where(it => it.stop == layer.stop) else panic("it's still drawn")
+    expect are_lifted(layer.shapes, same.shapes, 16.0 * F64(same.piece.z - layer.piece.z))
+  }
+}
+
+test "six houses in a row are never all alike" (x: i8, y: i8, facing: Direction) {
+  looks = List.filled_by(6, i => {
+    house = Piece { kind: :house, x: x + i * facing.dx, y: y + i * facing.dy, z: 0 }
+    scene_of([house]).layers[0].shapes.map(it => it.material)
+  })
+
+  expect looks.any(look => look != looks[0])
 }
