@@ -58,7 +58,7 @@ A *deck* is a floor of a piece, such as a tower's foot or its top. A *given* pie
 
 **A move never breaks a join, and never shifts a piece outside the structure.**
 - Proved: a piece's *structure* is that piece and just those that are joined to it, directly or through others. A move raises or lowers each of them by one flight, as asked, and changes nothing else. Every join is still there afterward, and no given piece moves. A move is refused just when the structure has a given piece, would crowd another piece or would go out of range, and the town is then as it was.
-- Only tested: that the buttons and keys move the cursor's structure the right way, and only while the cursor can be seen. So are that the cursor stays on its piece, what's announced, and that one Undo puts the town back.
+- Only tested: that the buttons and keys move the cursor's structure the right way, and only while the cursor can be seen. So are that the cursor stays on its piece, what's announced, that everything keeps its look, and that one Undo puts the town back.
 
 **A town isn't swept away, or a print taken down, without a yes.**
 - Proved: "Build on" and "Take down" act only after a yes. "Clear the town", "Rebuild the old town" and "Start over" act only after a yes, or after a check has found none of the player's work in the town.
@@ -84,6 +84,7 @@ Which wheels turn, what runs and spins, the residents' routes, structures and mo
 
 - The cursor's *structure* is its piece, and everything that's joined to that from the front, directly or through others, by path, water or drive. Joins at any end of a piece count, so a bridge takes both its path and its stream along, and a stopped lift both its landings.
 - Raise and Lower move it straight up or down by one flight, with any tool in hand. A move never breaks a join, and never shifts a piece outside the structure. Ends that then meet are joined, and move together at the next press.
+- A move changes height, and not looks. A house's colors and height, and a walkway's tree or lamp, go by its cell alone, so pieces straight above each other match. A tree or lamp gives way if both of the sides beside it are joined.
 - A move is refused, and changes nothing, if the structure has a given piece, would crowd another piece, or would have a piece stand more than 9,999 flights from the ground. The page says which. So the player's own pieces can be moved only until they're joined to given ones, and no structure passes through another, even if one more flight would be clear again.
 - If the cursor can't be seen, a press only shows it. From aside, it steps back too. In an empty town nothing happens.
 - The cursor stays on its piece and deck, also when a move is undone or redone in the same tab. If a move takes it off the stage, the whole town is shown.

@@ -4,10 +4,10 @@ import ./lens { Dot, Place, at }
 import ./palette { Material }
 import ./pen { Pen, Shape, Wall, block, oval }
 
-// Chooses among `count` looks, always the same one for a piece in the same place on the screen.
+// Chooses among `count` looks, by the piece's cell alone, since a move changes its height.
 pub fn variety(piece: Piece, count: Int) -> Int {
-  spot = piece.center(:lower).spot()
-  ((spot.u * 73 + spot.v * 151).floor_mod(1009) * 37 % 101) % count
+  center = piece.center(:lower)
+  ((center.x * 73 + center.y * 151).floor_mod(1009) * 37 % 101) % count
 }
 
 // An arched opening. The place of its sill is given as (out, along, height).
