@@ -1,13 +1,8 @@
 import test_tabs { BrowserTab, css, wait }
-import ./helpers { click_and_agree, open_town, press_all, spot_of }
+import ./helpers { click_and_agree, numbers_in, open_town, placement_of, press_all, spot_of }
 import ./rules/samples { moved, penrose_stair }
 
 with test_tabs
-
-fn numbers_in(text: Text?) -> List<F64> {
-  spaced = (text else panic("it has that attribute")).replace("M", " ").replace("L", " ")
-  spaced.words().list().filter_map(word => word.to_float())
-}
 
 // Whether a corner of every piece is on the stage. This doesn't allow for a pan or a zoom.
 fn shows_every_piece(tab: BrowserTab) -> Bool {
@@ -55,14 +50,6 @@ test "whenever a whole town arrives it's in view, from either side" {
   tab.click(if is_aside { "Step back" } else { "Step aside" })
   wait(1s)
   expect shows_every_piece(tab)
-}
-
-// How far the picture has been moved across and down, and how many times it's magnified.
-fn placement_of(tab: BrowserTab) -> (F64, F64, F64) {
-  transform =
-    tab.attribute(css("#picture"), "transform").map(it => it.replace("(", " ").replace(")", " "))
-  [x, y, scale] = numbers_in(transform) else panic("it's moved and then scaled")
-  (x, y, scale)
 }
 
 test "the keys can look to the right of a town that's zoomed in, and that builds nothing" {

@@ -13,6 +13,21 @@ pub fn open_town(pieces: [Piece]) -> BrowserTab {
   tab
 }
 
+// Opens the page on a saved town, paused, in a window of this size.
+pub fn open_on_screen(pieces: [Piece], width: Int, height: Int, is_touch: Bool = false) -> BrowserTab {
+  tab = open_blank_tab()
+  if is_touch { tab.add_touch_screen() }
+  tab.resize(width, height)
+  tab.store(:local, "town", json.encode(Town.ready_made(pieces)))
+  tab.visit("/")
+  tab.press("p")
+  tab
+}
+
+pub fn saved(tab: BrowserTab) -> List<Piece> {
+  json.decode<Town>(tab.stored(:local, "town") else panic("it was saved")).pieces
+}
+
 pub fn count_of(tab: BrowserTab, kind: Str) -> Int { tab.count(css(".piece[data-kind={kind}]")) }
 
 pub fn remark(tab: BrowserTab) -> Text { tab.texts(css(".remark")).join("") }
@@ -25,8 +40,27 @@ pub fn spot_of(x: F64, y: F64, z: F64) -> (F64, F64) {
   ((x - y) * 41.569, (x + y) * 24.0 - z * 16.0)
 }
 
+pub fn numbers_in(text: Text?) -> List<F64> {
+  spaced = (text else panic("it has that attribute")).replace("M", " ").replace("L", " ")
+  spaced.words().list().filter_map(word => word.to_float())
+}
+
+// How far the picture has been moved across and down, and how many times it's magnified.
+pub fn placement_of(tab: BrowserTab) -> (F64, F64, F64) {
+  transform =
+    tab.attribute(css("#picture"), "transform").map(it => it.replace("(", " ").replace(")", " "))
+  [x, y, scale] = numbers_in(transform) else panic("it's moved and then scaled")
+  (x, y, scale)
+}
+
+// Where it is in the stage's viewBox, after any pan or zoom.
+fn spot_on_stage(tab: BrowserTab, x: F64, y: F64, z: F64) -> (F64, F64) {
+  ((across, down), (left, top, scale)) = (spot_of(x, y, z), placement_of(tab))
+  (across * scale + left, down * scale + top)
+}
+
 pub fn point_at_cell(tab: BrowserTab, x: F64, y: F64, z: F64) {
-  (across, down) = spot_of(x, y, z)
+  (across, down) = spot_on_stage(tab, x, y, z)
   tab.point_at(css("#town"), across, down)
 }
 
@@ -34,6 +68,12 @@ pub fn click_cell(tab: BrowserTab, x: F64, y: F64, z: F64) {
   point_at_cell(tab, x, y, z)
   tab.pointer_down()
   tab.pointer_up()
+}
+
+pub fn tap_cell(tab: BrowserTab, x: F64, y: F64, z: F64) {
+  (across, down) = spot_on_stage(tab, x, y, z)
+  tab.finger_down(css("#town"), across, down)
+  tab.finger_up()
 }
 
 pub fn is_asking(tab: BrowserTab) -> Bool { tab.count(css("dialog")) > 0 }

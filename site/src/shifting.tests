@@ -1,7 +1,9 @@
 // Raise and Lower, as the player meets them.
 import json
-import test_tabs { BrowserTab, css, open_blank_tab, open_tab, wait }
-import ./helpers { click_cell, ledger_lines, open_town, press_all, remark, spot_of }
+import test_tabs { BrowserTab, css, open_tab, wait }
+import ./helpers {
+  click_cell, ledger_lines, open_on_screen, open_town, press_all, remark, saved, spot_of,
+}
 import ./rules/old_town { old_town }
 import ./rules/piece { Piece }
 import ./rules/request { Request }
@@ -9,10 +11,6 @@ import ./rules/samples { axles, hoist, lift_with_houses, moved, one, own, penros
 import ./rules/town { Town }
 
 with test_tabs
-
-fn saved(tab: BrowserTab) -> List<Piece> {
-  json.decode<Town>(tab.stored(:local, "town") else panic("it was saved")).pieces
-}
 
 fn saved_answer(tab: BrowserTab, request: Request) -> List<Piece> {
   towns = json.decode<Map<Request, Town>>(tab.stored(:local, "attempts") else "[]")
@@ -223,20 +221,10 @@ test "it does so even when Undo puts a piece just like it where it was" {
   expect saved(tab) == pieces and has_cursor_at(tab, 1.0, 0.0, 0.0)
 }
 
-fn open_on_touch_screen(width: Int, height: Int) -> BrowserTab {
-  tab = open_blank_tab()
-  tab.add_touch_screen()
-  tab.resize(width, height)
-  tab.store(:local, "town", json.encode(Town.of(stranded_hoist())))
-  tab.visit("/")
-  tab.tap("Pause")
-  tab.tap("Lift")
-  tab
-}
-
 test "on a phone, a finger alone raises the mill to its lift, and takes that back" {
   set_time_limit(2m)
-  tab = open_on_touch_screen(390, 844)
+  tab = open_on_screen(stranded_hoist(), 390, 844, is_touch: true)
+  tab.tap("Lift")
   (x, y) = spot_of(3.0, -2.0, -1.0)
   tab.finger_down(css("#town"), x, y)
   tab.finger_up()
@@ -252,7 +240,8 @@ test "on a phone, a finger alone raises the mill to its lift, and takes that bac
 test "with the lift in hand, both buttons can be seen, and they cover no other control" {
   set_time_limit(2m)
   (width, height) = each((320, 640), (390, 664), (915, 412), (1280, 800))
-  tab = open_on_touch_screen(width, height)
+  tab = open_on_screen(stranded_hoist(), width, height, is_touch: true)
+  tab.tap("Lift")
   controls = tab.bounding_boxes(css("button, select"))
   for box in [tab.bounding_box("Raise"), tab.bounding_box("Lower")] {
     expect box.x >= 0.0 and box.x + box.width <= F64(width)

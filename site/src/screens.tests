@@ -1,0 +1,52 @@
+// The page on screens of every shape.
+import test_tabs { BoundingBox, BrowserTab, css }
+import ./helpers { open_on_screen, remark, saved, tap_cell }
+import ./rules/old_town { old_town }
+
+with test_tabs
+
+const refusal = "Part of this structure came with the request, and has to stay where it is."
+
+fn is_inside(inner: BoundingBox, outer: BoundingBox) -> Bool {
+  outer.x <= inner.x
+    and inner.x + inner.width <= outer.x + outer.width
+    and outer.y <= inner.y
+    and inner.y + inner.height <= outer.y + outer.height
+}
+
+fn check_apart(tab: BrowserTab, selector: Str) {
+  boxes = tab.bounding_boxes(css(selector))
+  for box in boxes { expect boxes.filter(other => other.overlaps(box)) == [box] }
+}
+
+fn check_stage(tab: BrowserTab, width: Int, height: Int) {
+  check_apart(tab, "button, select")
+  check_apart(tab, ".tray, .remark:not(:empty)")
+  stage = tab.bounding_box(css(".stage"))
+  for box in tab.bounding_boxes(css(".stage :is(.tray, .remark:not(:empty))")) {
+    expect is_inside(box, stage)
+  }
+
+  expect not tab.overflows_horizontally(css("html, .toolbar, .desk, .remark"))
+  if width > height { expect 2.0 * stage.height >= F64(height) }
+}
+
+test "on a phone held sideways, Down can be tapped, and all of a refusal can be read" {
+  set_time_limit(2m)
+  (width, height) = each((863, 360), (915, 356), (932, 380), (568, 320))
+  tab = open_on_screen(old_town(), width, height, is_touch: true)
+  for tool in ["Stair", "Lift"] {
+    tab.tap(tool)
+    check_stage(tab, width, height)
+    tab.tap("Up")
+    tap_cell(tab, 3.0, -4.0, -1.0)
+    tab.tap("Down")
+    expect tab.attribute("Down", "aria-pressed") == "true" and saved(tab) == old_town()
+  }
+
+  for button in ["Requests", "Lower", "Lower"] { tab.tap(button) }
+  expect remark(tab) == refusal
+  check_stage(tab, width, height)
+  screen = BoundingBox { x: 0.0, y: 0.0, width: F64(width), height: F64(height) }
+  expect is_inside(tab.bounding_box(css(".remark")), screen)
+}
