@@ -14,6 +14,10 @@ fn is_inside(inner: BoundingBox, outer: BoundingBox) -> Bool {
     and inner.y + inner.height <= outer.y + outer.height
 }
 
+fn window_of(width: Int, height: Int) -> BoundingBox {
+  BoundingBox { x: 0.0, y: 0.0, width: F64(width), height: F64(height) }
+}
+
 fn check_apart(tab: BrowserTab, selector: Str) {
   boxes = tab.bounding_boxes(css(selector))
   for box in boxes { expect boxes.filter(other => other.overlaps(box)) == [box] }
@@ -21,7 +25,7 @@ fn check_apart(tab: BrowserTab, selector: Str) {
 
 fn check_stage(tab: BrowserTab, width: Int, height: Int) {
   check_apart(tab, "button, select")
-  check_apart(tab, ".tray, .remark:not(:empty)")
+  check_apart(tab, ".tray, .toolbar, .toast, .remark:not(:empty)")
   stage = tab.bounding_box(css(".stage"))
   for box in tab.bounding_boxes(css(".stage :is(.tray, .remark:not(:empty))")) {
     expect is_inside(box, stage)
@@ -47,6 +51,27 @@ test "on a phone held sideways, Down can be tapped, and all of a refusal can be 
   for button in ["Requests", "Lower", "Lower"] { tab.tap(button) }
   expect remark(tab) == refusal
   check_stage(tab, width, height)
-  screen = BoundingBox { x: 0.0, y: 0.0, width: F64(width), height: F64(height) }
-  expect is_inside(tab.bounding_box(css(".remark")), screen)
+  expect is_inside(tab.bounding_box(css(".remark")), window_of(width, height))
+}
+
+// These are the lengths of common screens' sides, and those round where the layout changes.
+const lengths = [320, 360, 390, 430, 560, 561, 568, 667, 768, 860, 861, 932, 1160, 1161, 1440, 1920]
+
+test "on any screen, either way up, nothing covers a control or cuts a message off" {
+  set_time_limit(3m)
+  tab = open_on_screen([], 1280, 800, is_touch: each(true, false))
+
+  // This shows the most controls that there can be, the longest message, and a notice.
+  for button in ["Requests", "Lift", "Lower", "Lower", "Make a print", "Hang it in Prints"] {
+    tab.click(button)
+  }
+
+  expect remark(tab) == refusal
+  for width in lengths {
+    for height in lengths.filter(it => max(it, width) >= 568) {
+      tab.resize(width, height)
+      check_stage(tab, width, height)
+      expect is_inside(tab.bounding_box(css(".toast")), window_of(width, height))
+    }
+  }
 }
