@@ -107,6 +107,7 @@ Which wheels turn, what runs and spins, the residents' routes, structures and mo
 - "Clear the town", "Rebuild the old town" and "Start over" ask first, and the question says how long Undo lasts and that a print keeps the town. Cancel or Escape changes nothing. They don't ask where none of the player's work would go: when their own town is empty or has exactly the old town's pieces, in whatever order those were built, or a request's town has only its given ones. "Build on" always asks. So does "Take down", which then offers to put the print back.
 - From aside, the ledger says that loops are gone only until the player steps back, if a loop that it lists from the front has come apart.
 - A print's caption calls a town possible only if every loop in it sums to zero.
+- On any screen from 320 × 568 up, held either way, no control covers another, and no message is cut off. Held sideways, the stage is at least half as tall as the screen, and in a window of 560 pixels' height or less the tools stand beside it. A passing notice, such as that a print was hung, floats over a clear part of the stage, but can lie over a control once the page is scrolled, or in Prints.
 - A town has at most 250 pieces, to keep it quick.
 
 ## The code

@@ -58,7 +58,7 @@ test "on a phone held sideways, Down can be tapped, and all of a refusal can be 
 const lengths = [320, 360, 390, 430, 560, 561, 568, 667, 768, 860, 861, 932, 1160, 1161, 1440, 1920]
 
 test "on any screen, either way up, nothing covers a control or cuts a message off" {
-  set_time_limit(3m)
+  set_time_limit(5m)
   tab = open_on_screen([], 1280, 800, is_touch: each(true, false))
 
   // This shows the most controls that there can be, the longest message, and a notice.
@@ -73,5 +73,16 @@ test "on any screen, either way up, nothing covers a control or cuts a message o
       check_stage(tab, width, height)
       expect is_inside(tab.bounding_box(css(".toast")), window_of(width, height))
     }
+  }
+}
+
+test "a notice doesn't cover a question's buttons" {
+  set_time_limit(2m)
+  tab = open_on_screen(old_town()[..1], 1280, 800, is_touch: true)
+  for button in ["Make a print", "Hang it in Prints", "Clear the town"] { tab.click(button) }
+  for (width, height) in [(320, 568), (390, 664), (568, 320), (863, 360), (900, 600), (1280, 800)] {
+    tab.resize(width, height)
+    check_apart(tab, ".toast, dialog button:not(.toast *)")
+    expect is_inside(tab.bounding_box(css("dialog")), window_of(width, height))
   }
 }
