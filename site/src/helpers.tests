@@ -1,6 +1,6 @@
 // Steps that several page tests take.
 import json
-import test_tabs { BrowserTab, css, open_blank_tab }
+import test_tabs { BoundingBox, BrowserTab, css, open_blank_tab }
 import ./rules/piece { Piece }
 import ./rules/town { Town }
 
@@ -74,6 +74,16 @@ pub fn tap_cell(tab: BrowserTab, x: F64, y: F64, z: F64) {
   (across, down) = spot_on_stage(tab, x, y, z)
   tab.finger_down(css("#town"), across, down)
   tab.finger_up()
+}
+
+// Moves the mouse to a point of the window.
+pub fn point_in_window(tab: BrowserTab, x: F64, y: F64) {
+  page = tab.bounding_box(css("html"))
+  tab.point_at(css("html"), x - page.x, y - page.y)
+}
+
+pub fn middle_of(box: BoundingBox) -> (F64, F64) {
+  (box.x + box.width / 2.0, box.y + box.height / 2.0)
 }
 
 pub fn is_asking(tab: BrowserTab) -> Bool { tab.count(css("dialog")) > 0 }

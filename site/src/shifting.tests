@@ -7,7 +7,9 @@ import ./helpers {
 import ./rules/old_town { old_town }
 import ./rules/piece { Piece }
 import ./rules/request { Request }
-import ./rules/samples { axles, hoist, lift_with_houses, moved, one, own, penrose_stair, shafting }
+import ./rules/samples {
+  axles, hoist, lift_with_houses, moved, one, own, penrose_stair, shafting, stranded_hoist,
+}
 import ./rules/town { Town }
 
 with test_tabs
@@ -37,9 +39,6 @@ fn has_cursor_at(tab: BrowserTab, x: F64, y: F64, z: F64) -> Bool {
   spot = spot_of(x, y, z)
   (spot.0 - across).hypot(spot.1 - down) < 0.5
 }
-
-// Its lift is one flight too high for its axles.
-fn stranded_hoist() -> List<Piece> { shafting() + one(:lift, 7, -2, 0) }
 
 test "a lift that's lowered onto its axle runs, with the cursor still on its top" {
   tab = open_town(stranded_hoist())

@@ -89,6 +89,9 @@ pub fn shafting() -> List<Piece> { mill() + axles(6, 1, -2, -1) }
 // Those drive a lift, at position 20.
 pub fn hoist() -> List<Piece> { shafting() + one(:lift, 7, -2, -1) }
 
+// Its lift is one flight too high for its axles.
+pub fn stranded_hoist() -> List<Piece> { shafting() + one(:lift, 7, -2, 0) }
+
 // The hoist with a second lift, which is one too many for its wheel.
 pub fn overloaded_hoist() -> List<Piece> { hoist() + one(:axle, 8, -2, -1) + one(:lift, 9, -2, -1) }
 

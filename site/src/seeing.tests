@@ -1,0 +1,89 @@
+// Delete, Raise and Lower act just when the cursor can be seen.
+import test_tabs { BoundingBox, BrowserTab, css }
+import ./helpers {
+  click_cell, middle_of, open_on_screen, placement_of, point_in_window, saved, tap_cell,
+}
+import ./rules/old_town { old_town }
+import ./rules/samples { hoist, stranded_hoist, without }
+
+with test_tabs
+
+fn cursor_middle(tab: BrowserTab) -> (F64, F64) { middle_of(tab.bounding_box(css(".cursor path"))) }
+
+fn has(box: BoundingBox, point: (F64, F64)) -> Bool {
+  box.x <= point.0 <= box.x + box.width and box.y <= point.1 <= box.y + box.height
+}
+
+// This goes by where the browser has drawn things, and asks the page nothing.
+fn is_cursor_seen(tab: BrowserTab, width: Int, height: Int) -> Bool {
+  if tab.count(css(".cursor")) == 0 { return false }
+  middle = cursor_middle(tab)
+  has(tab.bounding_box(css(".stage")), middle)
+    and has(BoundingBox { x: 0.0, y: 0.0, width: F64(width), height: F64(height) }, middle)
+    and not tab.bounding_boxes(css(".tray")).any(tray => has(tray, middle))
+}
+
+fn view_of(tab: BrowserTab) -> (Text?, (F64, F64, F64), BoundingBox) {
+  (tab.attribute(css("#town"), "viewBox"), placement_of(tab), tab.bounding_box(css(".stage")))
+}
+
+// It pulls out first, since a very short drag would be a click.
+fn drag_cursor_to(tab: BrowserTab, goal: (F64, F64)) {
+  ((x, y), now) = (middle_of(tab.bounding_box(css(".stage"))), cursor_middle(tab))
+  point_in_window(tab, x, y)
+  tab.pointer_down()
+  point_in_window(tab, x + 40.0, y)
+  point_in_window(tab, x + goal.0 - now.0, y + goal.1 - now.1)
+  tab.pointer_up()
+}
+
+test "Delete only shows a cursor that's been scrolled out of the window" {
+  tab = open_on_screen(stranded_hoist(), 800, 600)
+  click_cell(tab, 3.0, -2.0, -1.0)
+  tab.scroll_by(css(".toolbar"), 0.0, 5000.0)
+  expect not is_cursor_seen(tab, 800, 600)
+  tab.press("delete")
+  expect saved(tab) == stranded_hoist()
+    and tab.is_disabled("Undo")
+    and is_cursor_seen(tab, 800, 600)
+  tab.press("delete")
+  expect saved(tab) == without(stranded_hoist(), 3, -2, -1)
+}
+
+test "so does Lower, on a phone" {
+  tab = open_on_screen(stranded_hoist(), 390, 664, is_touch: true)
+  tap_cell(tab, 7.0, -2.0, 12.0)
+  tab.scroll_by(css(".shift-buttons"), 0.0, tab.bounding_box(css(".shift-buttons")).y)
+  expect not is_cursor_seen(tab, 390, 664)
+  tab.tap("Lower")
+  expect saved(tab) == stranded_hoist() and is_cursor_seen(tab, 390, 664)
+  tab.tap("Lower")
+  expect saved(tab) == hoist()
+}
+
+test "Delete only shows a cursor that's under Raise and Lower" {
+  set_time_limit(2m)
+  tab = open_on_screen(old_town(), 1280, 800)
+  click_cell(tab, 0.0, -1.0, 0.0)
+  tab.click("Zoom out")
+  drag_cursor_to(tab, middle_of(tab.bounding_box(css(".shift-buttons"))))
+  expect not is_cursor_seen(tab, 1280, 800)
+  tab.press("delete")
+  expect saved(tab) == old_town() and is_cursor_seen(tab, 1280, 800)
+  tab.press("delete")
+  expect saved(tab) == without(old_town(), 0, -1, 0)
+}
+
+test "near the side of a wide stage, Lower acts at once, and nothing throws the zoom away" {
+  set_time_limit(2m)
+  tab = open_on_screen(stranded_hoist(), 1920, 1080)
+  click_cell(tab, 7.0, -2.0, 0.0)
+  tab.click("Zoom in")
+  zoomed = view_of(tab)
+  tab.click("Lower")
+  expect saved(tab) == hoist() and tab.texts(css(".ledger dd"))[1] == "1 of 1"
+  expect view_of(tab) == zoomed
+  tab.click("Undo")
+  click_cell(tab, 7.0, -2.0, 0.0)
+  expect saved(tab) == stranded_hoist() and view_of(tab) == zoomed
+}
