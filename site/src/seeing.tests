@@ -1,10 +1,11 @@
 // Delete, Raise and Lower act just when the cursor can be seen.
+import random
 import test_tabs { BoundingBox, BrowserTab, css }
 import ./helpers {
-  click_cell, middle_of, open_on_screen, placement_of, point_in_window, saved, tap_cell,
+  click_cell, middle_of, open_on_screen, placement_of, point_in_window, press_all, saved, tap_cell,
 }
 import ./rules/old_town { old_town }
-import ./rules/samples { hoist, stranded_hoist, without }
+import ./rules/samples { hoist, one, stranded_hoist, without }
 
 with test_tabs
 
@@ -86,4 +87,58 @@ test "near the side of a wide stage, Lower acts at once, and nothing throws the 
   tab.click("Undo")
   click_cell(tab, 7.0, -2.0, 0.0)
   expect saved(tab) == stranded_hoist() and view_of(tab) == zoomed
+}
+
+// A point that's just inside or just outside some edge of this box.
+fn near_an_edge(box: BoundingBox, edit rng: random.Rng) -> (F64, F64) {
+  (along, off) = (rng.float(), [-2.0, 2.0][rng.below(2)])
+  match rng.below(4) {
+    0 => (box.x + off, box.y + along * box.height)
+    1 => (box.x + box.width + off, box.y + along * box.height)
+    2 => (box.x + along * box.width, box.y + off)
+    else => (box.x + along * box.width, box.y + box.height + off)
+  }
+}
+
+test "wherever the cursor is, a press acts just if it's seen, and leaves it in sight" {
+  set_time_limit(5m)
+
+  // The last window is shorter than the stage.
+  (width, height) = each((1920, 1080), (800, 600), (320, 568), (568, 320), (700, 200))
+  var rng = random.new(width)
+
+  // The cursor isn't drawn at the center of a house or a stair.
+  tab = open_on_screen(
+    one(:house, 0, 0, 0) + one(:stair, 3, 0, 0) + one(:lift, 6, 0, 0),
+    width,
+    height,
+  )
+  tab.press("l")
+  var outcomes = Set<Bool>()
+  for _ in 0..20 {
+    press_all(tab, ["0 .", "0 = .", "0 - t"][rng.below(3)])
+    tab.scroll_by(css(".shift-buttons"), 0.0, -5000.0)
+    boxes = tab.bounding_boxes(css(".stage, .tray"))
+    drag_cursor_to(tab, near_an_edge(boxes[rng.below(boxes.size)], edit rng))
+    if rng.below(3) == 0 {
+      tab.scroll_by(css(".shift-buttons"), 0.0, rng.float() * 500.0)
+    }
+
+    (town, view_before, was_seen) = (saved(tab), view_of(tab), is_cursor_seen(tab, width, height))
+    key = ["delete", "u", "d"][rng.below(3)]
+    tab.press(key)
+    expect (saved(tab) != town) == was_seen
+    outcomes.add(was_seen)
+    if was_seen and key == "delete" {
+      expect view_of(tab) == view_before
+    } else {
+      expect is_cursor_seen(tab, width, height)
+    }
+
+    if not was_seen { tab.press(key) }
+    expect saved(tab) != town
+    tab.press("ctrl+z")
+  }
+
+  expect outcomes.size == 2
 }
