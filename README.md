@@ -86,8 +86,9 @@ Which wheels turn, what runs and spins, the residents' routes, structures and mo
 - Raise and Lower move it straight up or down by one flight, with any tool in hand. A move never breaks a join, and never shifts a piece outside the structure. Ends that then meet are joined, and move together at the next press.
 - A move changes height, and not looks. A house's colors and height, and a walkway's tree or lamp, go by its cell alone, so pieces straight above each other match. A tree or lamp gives way if both of the sides beside it are joined.
 - A move is refused, and changes nothing, if the structure has a given piece, would crowd another piece, or would have a piece stand more than 9,999 flights from the ground. The page says which. So the player's own pieces can be moved only until they're joined to given ones, and no structure passes through another, even if one more flight would be clear again.
-- If the cursor can't be seen, a press only shows it. From aside, it steps back too. In an empty town nothing happens.
-- The cursor stays on its piece and deck, also when a move is undone or redone in the same tab. If a move takes it off the stage, the whole town is shown.
+- Delete, Raise and Lower act just when the cursor can be *seen*: it's shown, from the front, and its middle is on the stage, inside the window, and under no tray of buttons. Messages don't hide it. Otherwise a press only brings it into sight, so that the next one acts. In an empty town nothing happens.
+- To bring it into sight, the page steps back from aside, shows the whole town if the cursor is off the stage, scrolls to the stage, and pans the cursor clear of the trays. The same happens if a move, a click or a key puts the cursor where it can't be seen. While it can be seen, they leave the view as it is.
+- The cursor stays on its piece and deck, also when a move is undone or redone in the same tab. Undo and Redo show the whole town if they bring a piece back off the stage, unless they only move the cursor's structure and the cursor can then be seen.
 - Each move is saved, and one Undo puts the town back exactly as it was. A new loop or a fulfilled request is announced, as after building.
 
 ## Where the brief was silent

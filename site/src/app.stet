@@ -6,8 +6,10 @@ import widgets/toasts
 import widgets/tooltips
 import ./art/palette { Palette }
 import ./career
+import ./cursor
 import ./gallery
 import ./keys
+import ./layout { BrowserLayout, Layout }
 import ./navigation { Section }
 import ./preferences
 import ./sightline
@@ -19,6 +21,8 @@ import ./views/stage { Stage }
 import ./views/toolbar { ShiftButtons, Toolbar }
 import ./views/welcome { Welcome }
 import ./workshop
+
+with Layout = BrowserLayout {}
 
 // A print takes the place of the player's own town only if they've agreed to that.
 claim before navigation.adopt(_) { dialog.confirm returned true }
@@ -40,6 +44,9 @@ claim never uses workshop.save except [
   workshop.undo,
   workshop.redo,
 ]
+
+// No structure is raised or lowered unless the cursor can be seen.
+claim before workshop.shift(_, _) { cursor.can_be_seen returned true }
 
 view Page() {
   <div class="app" on.keydown={if navigation.section != :prints { keys.press(event) }}>

@@ -2,6 +2,7 @@
 import extra/gestures { Motion, Placement }
 import ./art/frame { Frame }
 import ./art/lens { Dot }
+import ./layout { Layout }
 import ./sightline
 
 // The stage shows all of `frame`, and `placement` then pans and zooms the picture inside it.
@@ -22,12 +23,13 @@ pub fn show(whole: Frame) {
 }
 
 // How many of the frame's units a pixel of the stage covers.
-fn pixel_size(event: PointerEvent) -> F64 {
-  max(@frame.width / max(event.width, 1.0), @frame.height / max(event.height, 1.0))
+fn pixel_size(shown: Frame, width: F64, height: F64) -> F64 {
+  max(shown.width / max(width, 1.0), shown.height / max(height, 1.0))
 }
 
 fn in_frame(x: F64, y: F64, event: PointerEvent) -> Dot {
-  @frame.center + Dot { x: x - event.width / 2.0, y: y - event.height / 2.0 } * pixel_size(event)
+  from_center = Dot { x: x - event.width / 2.0, y: y - event.height / 2.0 }
+  @frame.center + from_center * pixel_size(@frame, event.width, event.height)
 }
 
 // The point of the picture that's under the pointer.
@@ -37,13 +39,38 @@ pub fn dot_under(event: PointerEvent) -> Dot {
   Dot { x, y }
 }
 
-// Whether this point of the picture would be on the stage, as seen from the front.
-pub fn is_in_view(dot: Dot) -> Bool {
-  @home.has(dot * @placement.scale + Dot { x: @placement.x, y: @placement.y })
+// Where this point of the picture is in the window, as seen from the front.
+fn pixel_of(dot: Dot, stage: Frame) -> Dot {
+  framed = dot * @placement.scale + Dot { x: @placement.x, y: @placement.y }
+  stage.center + (framed - @home.center) / pixel_size(@home, stage.width, stage.height)
+}
+
+// Whether all these points of the picture would be on the stage, as seen from the front.
+pub fn are_on_stage(dots: [Dot]) -> Bool {
+  stage = Layout.viewport().stage
+  dots.all(dot => stage.has(pixel_of(dot, stage)))
+}
+
+// Whether this one is also inside the window, and under no tray.
+pub fn is_in_sight(dot: Dot) -> Bool {
+  viewport = Layout.viewport()
+  viewport.shows(pixel_of(dot, viewport.stage))
+}
+
+// Scrolls the page to the stage, and pans the picture if this point of it is still hidden.
+pub fn uncover(dot: Dot) {
+  Layout.scroll_to_stage()
+  if is_in_sight(dot) { return }
+  viewport = Layout.viewport()
+  from = pixel_of(dot, viewport.stage)
+  to = viewport.nearest_clear(from) else return
+  step = (to - from) * pixel_size(@home, viewport.stage.width, viewport.stage.height)
+  move(Motion { x: @home.center.x, y: @home.center.y, dx: step.x, dy: step.y })
 }
 
 pub fn follow(motion: Motion, event: PointerEvent) {
-  (around, size) = (in_frame(motion.x, motion.y, event), pixel_size(event))
+  (around, size) =
+    (in_frame(motion.x, motion.y, event), pixel_size(@frame, event.width, event.height))
   move(Motion { ..motion, x: around.x, y: around.y, dx: motion.dx * size, dy: motion.dy * size })
 }
 

@@ -1,19 +1,21 @@
 // Building with the keyboard. The cursor stands on a deck, and builds or walks on from there.
-import ./art/aim { dot_of }
+import ./art/lens { Dot, Lens }
+import ./art/stroll { standing_place }
 import ./camera
 import ./rules/grid { Direction }
 import ./rules/network { Stop }
 import ./rules/piece { Deck, Piece }
 import ./rules/town { Shift }
+import ./sightline
 import ./toolbox
 import ./workshop
 
 // It remembers the piece itself, since a piece's position changes when others are erased.
 var chosen: (Piece, Deck)? = none
-pub var is_shown = false
+var is_shown = false
 
 // If its piece has gone, the cursor is on the newest one.
-pub live stop: Stop? = {
+live stop: Stop? = {
   pieces = workshop.town.pieces
   if @chosen is some((piece, deck)) and pieces.find(piece) is some(index) {
     Stop { piece: index, deck }
@@ -24,6 +26,15 @@ pub live stop: Stop? = {
   }
 }
 
+// Where its middle is in the picture. It's none unless the cursor is drawn.
+pub live middle: Dot? = if @is_shown and not sightline.is_aside and @stop is some(here) {
+  Lens {}.project(standing_place(workshop.town.pieces, here))
+} else {
+  none
+}
+
+pub fn can_be_seen() -> Bool { camera.is_in_sight(@middle else return false) }
+
 pub fn hide() { @is_shown = false }
 
 pub fn put_on(piece: Piece, deck: Deck) { @chosen = (piece, deck) }
@@ -31,16 +42,20 @@ pub fn put_on(piece: Piece, deck: Deck) { @chosen = (piece, deck) }
 pub fn show_on(piece: Piece, deck: Deck) {
   put_on(piece, deck)
   @is_shown = true
-  if not camera.is_in_view(dot_of(piece.center(deck))) { workshop.show_all() }
+  dot = @middle else panic("the cursor is only moved from the front")
+  if camera.is_in_sight(dot) { return }
+  if not camera.are_on_stage([dot]) { workshop.show_all() }
+  camera.uncover(dot)
 }
 
-// Keeps the cursor on its piece, if that's only at another height in `after`.
-pub fn follow(before: [Piece], after: [Piece]) {
-  (piece, deck) = @chosen else return
-  index = before.find(piece) else return
-  if after.size == before.size and piece == Piece { ..after[index], z: piece.z } {
-    put_on(after[index], deck)
-  }
+// Keeps the cursor on its piece, if that's only at another height in `after`. Returns whether
+// the piece has moved.
+pub fn follow(before: [Piece], after: [Piece]) -> Bool {
+  (piece, deck) = @chosen else return false
+  index = before.find(piece) else return false
+  if after.size != before.size or piece != Piece { ..after[index], z: piece.z } { return false }
+  put_on(after[index], deck)
+  after[index] != piece
 }
 
 // Walks to the piece that's joined on this side, or builds one there if there's none.
@@ -106,20 +121,18 @@ pub fn change_deck() {
   visit(Stop { ..here, deck: if here.deck == :upper { :lower } else { :upper } })
 }
 
-fn can_be_seen(here: Stop) -> Bool {
-  @is_shown and camera.is_in_view(dot_of(workshop.town.pieces[here.piece].center(here.deck)))
-}
-
 // If the cursor can't be seen, a press only shows it, so that nothing is erased unseen.
 pub fn erase() {
+  claim before workshop.erase(_) { can_be_seen returned true }
+
   here = @stop else return
-  if can_be_seen(here) { workshop.erase(here.piece) } else { visit(here) }
+  if can_be_seen() { workshop.erase(here.piece) } else { visit(here) }
 }
 
 // Nor is anything raised or lowered unseen.
 pub fn shift(way: Shift) {
   here = @stop else return
-  if not can_be_seen(here) { return visit(here) }
+  if not can_be_seen() { return visit(here) }
   workshop.shift(here.piece, way)
   show_on(workshop.town.pieces[here.piece], here.deck)
 }

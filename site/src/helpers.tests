@@ -14,7 +14,12 @@ pub fn open_town(pieces: [Piece]) -> BrowserTab {
 }
 
 // Opens the page on a saved town, paused, in a window of this size.
-pub fn open_on_screen(pieces: [Piece], width: Int, height: Int, is_touch: Bool = false) -> BrowserTab {
+pub fn open_on_screen(
+  pieces: [Piece],
+  width: Int,
+  height: Int,
+  is_touch: Bool = false,
+) -> BrowserTab {
   tab = open_blank_tab()
   if is_touch { tab.add_touch_screen() }
   tab.resize(width, height)

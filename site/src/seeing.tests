@@ -5,7 +5,7 @@ import ./helpers {
   click_cell, middle_of, open_on_screen, placement_of, point_in_window, press_all, saved, tap_cell,
 }
 import ./rules/old_town { old_town }
-import ./rules/samples { hoist, one, stranded_hoist, without }
+import ./rules/samples { hoist, moved, one, stranded_hoist, without }
 
 with test_tabs
 
@@ -28,14 +28,26 @@ fn view_of(tab: BrowserTab) -> (Text?, (F64, F64, F64), BoundingBox) {
   (tab.attribute(css("#town"), "viewBox"), placement_of(tab), tab.bounding_box(css(".stage")))
 }
 
-// It pulls out first, since a very short drag would be a click.
-fn drag_cursor_to(tab: BrowserTab, goal: (F64, F64)) {
-  ((x, y), now) = (middle_of(tab.bounding_box(css(".stage"))), cursor_middle(tab))
-  point_in_window(tab, x, y)
-  tab.pointer_down()
-  point_in_window(tab, x + 40.0, y)
-  point_in_window(tab, x + goal.0 - now.0, y + goal.1 - now.1)
-  tab.pointer_up()
+// A drag can't leave the window, so this may take several. Each pulls out to the side first, since
+// a very short one would be a click.
+fn drag_cursor_to(tab: BrowserTab, goal: (F64, F64), width: Int, height: Int) {
+  (x, middle) = middle_of(tab.bounding_box(css(".stage")))
+  y = min(middle, F64(height - 50))
+  for _ in 0..20 {
+    now = cursor_middle(tab)
+    if (goal.0 - now.0).hypot(goal.1 - now.1) < 0.5 { return }
+    point_in_window(tab, x, y)
+    tab.pointer_down()
+    point_in_window(tab, x + 40.0, y)
+    point_in_window(
+      tab,
+      (x + goal.0 - now.0).clamp(1.0, F64(width - 1)),
+      (y + goal.1 - now.1).clamp(1.0, F64(height - 1)),
+    )
+    tab.pointer_up()
+  }
+
+  panic("the cursor follows a drag")
 }
 
 test "Delete only shows a cursor that's been scrolled out of the window" {
@@ -67,7 +79,7 @@ test "Delete only shows a cursor that's under Raise and Lower" {
   tab = open_on_screen(old_town(), 1280, 800)
   click_cell(tab, 0.0, -1.0, 0.0)
   tab.click("Zoom out")
-  drag_cursor_to(tab, middle_of(tab.bounding_box(css(".shift-buttons"))))
+  drag_cursor_to(tab, middle_of(tab.bounding_box(css(".shift-buttons"))), 1280, 800)
   expect not is_cursor_seen(tab, 1280, 800)
   tab.press("delete")
   expect saved(tab) == old_town() and is_cursor_seen(tab, 1280, 800)
@@ -119,7 +131,7 @@ test "wherever the cursor is, a press acts just if it's seen, and leaves it in s
     press_all(tab, ["0 .", "0 = .", "0 - t"][rng.below(3)])
     tab.scroll_by(css(".shift-buttons"), 0.0, -5000.0)
     boxes = tab.bounding_boxes(css(".stage, .tray"))
-    drag_cursor_to(tab, near_an_edge(boxes[rng.below(boxes.size)], edit rng))
+    drag_cursor_to(tab, near_an_edge(boxes[rng.below(boxes.size)], edit rng), width, height)
     if rng.below(3) == 0 {
       tab.scroll_by(css(".shift-buttons"), 0.0, rng.float() * 500.0)
     }
@@ -141,4 +153,30 @@ test "wherever the cursor is, a press acts just if it's seen, and leaves it in s
   }
 
   expect outcomes.size == 2
+}
+
+test "the view stays through a move, its Undo and its Redo, though most of the structure is off the stage" {
+  set_time_limit(2m)
+  tab = open_on_screen(hoist(), 1280, 800)
+  click_cell(tab, 3.0, -2.0, -1.0)
+  press_all(tab, "= = =")
+  drag_cursor_to(tab, (800.0, 400.0), 1280, 800)
+  zoomed = view_of(tab)
+  for (key, flights) in [("u", 1), ("ctrl+z", 0), ("ctrl+shift+z", 1)] {
+    tab.press(key)
+    expect saved(tab) == moved(hoist(), 0, 0, z: flights) and view_of(tab) == zoomed
+  }
+}
+
+test "a message doesn't hide the cursor, and a move that takes it under a tray shows it again" {
+  set_time_limit(2m)
+  tab = open_on_screen(one(:walkway, 0, 0, 0), 1280, 800)
+  tab.press("u")
+  drag_cursor_to(tab, middle_of(tab.bounding_box(css(".remark"))), 1280, 800)
+  tab.press("d")
+  expect saved(tab) == one(:walkway, 0, 0, -1)
+  tray = tab.bounding_box(css(".shift-buttons"))
+  drag_cursor_to(tab, (tray.x + 100.0, tray.y + tray.height + 5.0), 1280, 800)
+  tab.press("u")
+  expect saved(tab) == one(:walkway, 0, 0, 0) and is_cursor_seen(tab, 1280, 800)
 }

@@ -153,12 +153,14 @@ pub fn redo() {
   restore(@trails.get_or_insert(career.open_request, Trail()).redo(@town) else return)
 }
 
-// Whatever comes back is brought into view, or it would seem to be lost.
+// Whatever comes back is brought into view, or it would seem to be lost. A structure that has only
+// moved isn't lost while the cursor on it can be seen.
 fn restore(remembered: Town) {
   returning = remembered.pieces.filter(piece => not @town.pieces.has(piece))
-  cursor.follow(@town.pieces, remembered.pieces)
+  is_followed = cursor.follow(@town.pieces, remembered.pieces)
   save(remembered)
-  if not returning.all(piece => camera.is_in_view(dot_of(piece.center(:lower)))) { show_all() }
+  if is_followed and cursor.can_be_seen() { return }
+  if not camera.are_on_stage(returning.map(piece => dot_of(piece.center(:lower)))) { show_all() }
 }
 
 fn save(changed: Town) {

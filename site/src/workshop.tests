@@ -1,6 +1,9 @@
 import json
 import test_tabs { BrowserTab, css, open_tab }
+import ./art/lens { Dot }
+import ./art/viewport { Viewport }
 import ./helpers { click_and_agree, count_of, is_asking, open_town, press_all, remark }
+import ./layout { Layout }
 import ./rules/samples { penrose_stair }
 
 with test_tabs
@@ -104,9 +107,21 @@ fn saved_town(tab: BrowserTab, is_mill: Bool) -> Town {
   towns.get(:mill) else Town.of(Request.mill.given())
 }
 
+// A stage that fills the window. With it, a test of many runs needn't move to Chromium.
+data BareStage {}
+
+BareStage is Layout {
+  fn viewport(self) -> Viewport {
+    stage = Frame { center: Dot { x: 640.0, y: 400.0 }, width: 1280.0, height: 800.0 }
+    Viewport { stage, window: stage, trays: [] }
+  }
+
+  fn scroll_to_stage(self) {}
+}
+
 test "Undo takes back a tab's changes to the open town, unless another tab has changed it since" (
   turns: Turns,
-) {
+) with Layout = BareStage {} {
   set_time_limit(2m)
   tabs = [open_town(penrose_stair()[..1]), open_tab("/")]
   for tab in tabs { tab.click("Pause") }

@@ -1,4 +1,4 @@
-// A rectangle of the picture.
+// A rectangle of the picture, or of the window.
 import ../rules/piece { Piece }
 import ./lens { Dot, Lens, Place }
 
@@ -46,6 +46,11 @@ pub fn Frame.toward(self, other: Frame, share: F64) -> Frame {
     width: @width + (other.width - @width) * share,
     height: @height + (other.height - @height) * share,
   }
+}
+
+// The frame that reaches this much further on every side.
+pub fn Frame.grown(self, amount: F64) -> Frame {
+  Frame { ..self, width: @width + 2.0 * amount, height: @height + 2.0 * amount }
 }
 
 pub fn Frame.has(self, dot: Dot) -> Bool {

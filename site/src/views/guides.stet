@@ -1,9 +1,8 @@
 // The marks that are drawn with the town to help with building.
 import ../art/aim { dot_of, marker, marker_radius }
 import ../art/buildings { draw_alone }
-import ../art/lens { Dot, Lens, Place }
+import ../art/lens { Dot, Place }
 import ../art/pen { oval, sort_key }
-import ../art/stroll { standing_place }
 import ../cursor
 import ../pointing
 import ../preferences
@@ -40,9 +39,7 @@ pub view Guides() {
 
   <path class="markers" d={@markers.join("")}/>
   if pointing.aim is :build(site) { <Ghost piece={site.piece}/> }
-  if cursor.is_shown and cursor.stop is some(stop) {
-    <Cursor at={Lens {}.project(standing_place(workshop.town.pieces, stop))}/>
-  }
+  if cursor.middle is some(middle) { <Cursor at={middle}/> }
 }
 
 // Each arrow is on the side where its key builds.
