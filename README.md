@@ -105,6 +105,7 @@ Which wheels turn, what runs and spins, the residents' routes, structures and mo
 - Stairs join only at their foot and head, and a house only by the two doors that can be seen.
 - A piece crowds another, and can't be built, if their middles are less than two thirds of a cell apart on the screen along both of the grid's directions. A stair's, a cascade's or a wheel's middle is halfway up its flight, and a tower, a waterfall or a lift has one at each storey from its foot to its top. So a path crosses water by a bridge.
 - Only those middles count, so **one piece can still hide another's deck,** and whoever is on it, behind a cottage, a roof, a wheel or an arch. A house at (1, 1, 0) covers nearly all of a walkway at (0, 0, 0), and the roof of a four-storey tower at (9, 5, 0) covers the lower deck of one at (4, 0, 0). The brief speaks only of the surface that a walker is using, so that's allowed. A hidden deck joins and works as any other does. The eraser takes the piece that shows, and the cursor can reach the one behind.
+- The eraser marks in red the piece that's under the mouse, however the view has moved, and a click takes just that one. Nothing is marked during a drag, from aside, or for a finger.
 - "Clear the town", "Rebuild the old town" and "Start over" ask first, and the question says how long Undo lasts and that a print keeps the town. Cancel or Escape changes nothing. They don't ask where none of the player's work would go: when their own town is empty or has exactly the old town's pieces, in whatever order those were built, or a request's town has only its given ones. "Build on" always asks. So does "Take down", which then offers to put the print back.
 - From aside, the ledger says that loops are gone only until the player steps back, if a loop that it lists from the front has come apart.
 - A print's caption calls a town possible only if every loop in it sums to zero.

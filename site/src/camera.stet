@@ -22,19 +22,18 @@ pub fn show(whole: Frame) {
   @placement = Placement {}
 }
 
-// How many of the frame's units a pixel of the stage covers.
-fn pixel_size(shown: Frame, width: F64, height: F64) -> F64 {
-  max(shown.width / max(width, 1.0), shown.height / max(height, 1.0))
+// How many of a frame's units a pixel of the stage covers. `stage` is its box in the window.
+fn pixel_size(shown: Frame, stage: Frame) -> F64 {
+  max(shown.width / max(stage.width, 1.0), shown.height / max(stage.height, 1.0))
 }
 
-fn in_frame(x: F64, y: F64, event: PointerEvent) -> Dot {
-  from_center = Dot { x: x - event.width / 2.0, y: y - event.height / 2.0 }
-  @frame.center + from_center * pixel_size(@frame, event.width, event.height)
+fn in_frame(pixel: Dot, stage: Frame) -> Dot {
+  @frame.center + (pixel - stage.center) * pixel_size(@frame, stage)
 }
 
-// The point of the picture that's under the pointer.
-pub fn dot_under(event: PointerEvent) -> Dot {
-  framed = in_frame(event.x, event.y, event)
+// The point of the picture that's under this pixel of the window.
+pub fn dot_under(pixel: Dot, stage: Frame) -> Dot {
+  framed = in_frame(pixel, stage)
   (x, y) = @placement.point_under(framed.x, framed.y)
   Dot { x, y }
 }
@@ -42,7 +41,7 @@ pub fn dot_under(event: PointerEvent) -> Dot {
 // Where this point of the picture is in the window, as seen from the front.
 fn pixel_of(dot: Dot, stage: Frame) -> Dot {
   framed = dot * @placement.scale + Dot { x: @placement.x, y: @placement.y }
-  stage.center + (framed - @home.center) / pixel_size(@home, stage.width, stage.height)
+  stage.center + (framed - @home.center) / pixel_size(@home, stage)
 }
 
 // Whether all these points of the picture would be on the stage, as seen from the front.
@@ -64,13 +63,13 @@ pub fn uncover(dot: Dot) {
   viewport = Layout.viewport()
   from = pixel_of(dot, viewport.stage)
   to = viewport.nearest_clear(from) else return
-  step = (to - from) * pixel_size(@home, viewport.stage.width, viewport.stage.height)
+  step = (to - from) * pixel_size(@home, viewport.stage)
   move(Motion { x: @home.center.x, y: @home.center.y, dx: step.x, dy: step.y })
 }
 
-pub fn follow(motion: Motion, event: PointerEvent) {
-  (around, size) =
-    (in_frame(motion.x, motion.y, event), pixel_size(@frame, event.width, event.height))
+pub fn follow(motion: Motion, stage: Frame) {
+  around = in_frame(stage.corner() + Dot { x: motion.x, y: motion.y }, stage)
+  size = pixel_size(@frame, stage)
   move(Motion { ..motion, x: around.x, y: around.y, dx: motion.dx * size, dy: motion.dy * size })
 }
 

@@ -1,6 +1,9 @@
 // Building with the pointer.
+import page
 import ./art/aim { deck_under, piece_under, site_under }
+import ./art/frame { Frame }
 import ./art/lens { Dot }
+import ./camera
 import ./cursor
 import ./rules/network { Stop }
 import ./rules/sites { Site, sites }
@@ -10,7 +13,32 @@ import ./workshop
 // What a click would do.
 pub type Aim = build(Site) | visit(Stop) | erase(piece: Int) | nothing
 
-var pointer: Dot? = none
+// Where a pointer and the stage are in the window. The picture may move under a pointer that
+// rests, so what it points at is always worked out afresh.
+pub data Pointer { pixel: Dot, stage: Frame }
+
+// `event` is one that the stage has heard.
+pub fn Pointer.of(event: PointerEvent) -> Pointer {
+  (left, top) = (event.client_x - event.x, event.client_y - event.y)
+  Pointer {
+    pixel: Dot { x: event.client_x, y: event.client_y },
+    stage: Frame.from_corner(left, top, event.width, event.height),
+  }
+}
+
+var mouse: Pointer? = none
+
+// So may the stage, as the page is scrolled or the window resized.
+task follow_stage {
+  run while @mouse is not none
+
+  await page.watch_rect("#town", found => {
+    box = found else return hover(none)
+    if edit @mouse is some(resting) {
+      resting.stage = Frame.from_corner(box.x, box.y, box.width, box.height)
+    }
+  })
+}
 
 pub live open_sites: List<Site> = if toolbox.is_erasing {
   []
@@ -18,9 +46,10 @@ pub live open_sites: List<Site> = if toolbox.is_erasing {
   sites(workshop.town, workshop.loose, toolbox.tool)
 }
 
-pub live aim = if @pointer is some(dot) { aim_at(dot) } else { Aim.nothing }
+pub live aim = if @mouse is some(pointer) { aim_of(pointer) } else { Aim.nothing }
 
-fn aim_at(dot: Dot) -> Aim {
+fn aim_of(pointer: Pointer) -> Aim {
+  dot = camera.dot_under(pointer.pixel, pointer.stage)
   layers = workshop.scene.layers
   if toolbox.is_erasing { return :erase(piece_under(layers, dot) else return :nothing) }
   if site_under(layers, @open_sites, workshop.loose, dot) is some(site) { return :build(site) }
@@ -31,10 +60,10 @@ fn aim_at(dot: Dot) -> Aim {
   if workshop.town.has_room_for(piece) { :build(Site { piece, from: none }) } else { :nothing }
 }
 
-pub fn hover(dot: Dot?) { @pointer = dot }
+pub fn hover(pointer: Pointer?) { @mouse = pointer }
 
-pub fn tap(dot: Dot) {
-  match aim_at(dot) {
+pub fn tap(pointer: Pointer) {
+  match aim_of(pointer) {
     :build(site) => build(site)
     :visit(stop) => cursor.show_on(workshop.town.pieces[stop.piece], stop.deck)
     :erase(piece) => workshop.erase(piece)

@@ -1,6 +1,5 @@
 import json
 import test_tabs { BrowserTab, css, open_tab }
-import ./art/lens { Dot }
 import ./art/viewport { Viewport }
 import ./helpers { click_and_agree, count_of, is_asking, open_town, press_all, remark }
 import ./layout { Layout }
@@ -112,7 +111,7 @@ data BareStage {}
 
 BareStage is Layout {
   fn viewport(self) -> Viewport {
-    stage = Frame { center: Dot { x: 640.0, y: 400.0 }, width: 1280.0, height: 800.0 }
+    stage = Frame.from_corner(0.0, 0.0, 1280.0, 800.0)
     Viewport { stage, window: stage, trays: [] }
   }
 

@@ -37,6 +37,10 @@ pub fn Frame.around(pieces: [Piece], lens: Lens = Lens {}) -> Frame {
   }
 }
 
+pub fn Frame.from_corner(x: F64, y: F64, width: F64, height: F64) -> Frame {
+  Frame { center: Dot { x: x + width / 2.0, y: y + height / 2.0 }, width, height }
+}
+
 pub fn Frame.corner(self) -> Dot { @center - Dot { x: @width, y: @height } / 2.0 }
 
 // The frame that's this share of the way to another.

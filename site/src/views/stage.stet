@@ -3,7 +3,7 @@ import icons { Icon }
 import extra/gestures
 import ../camera
 import ../clock
-import ../pointing
+import ../pointing { Pointer }
 import ../preferences
 import ../sightline
 import ../workshop
@@ -22,18 +22,23 @@ pub view Stage() {
     none
   }
 
+  fn hover(event: PointerEvent) {
+    if not event.touch { pointing.hover(Pointer.of(event)) }
+  }
+
   fn move(event: PointerEvent) {
     if @pointers.move(event) is some(motion) {
-      camera.follow(motion, event)
+      camera.follow(motion, Pointer.of(event).stage)
       pointing.hover(none)
-    } else if not event.touch {
-      pointing.hover(camera.dot_under(event))
+    } else {
+      hover(event)
     }
   }
 
   fn lift(event: PointerEvent) {
+    hover(event)
     if not @pointers.lift(event) or event.button != 0 { return }
-    if sightline.is_aside { sightline.step_back() } else { pointing.tap(camera.dot_under(event)) }
+    if sightline.is_aside { sightline.step_back() } else { pointing.tap(Pointer.of(event)) }
   }
 
   <div class="stage" class.paused={clock.is_paused}>
@@ -47,9 +52,10 @@ pub view Stage() {
       on.pointerdown={@pointers.press(event)}
       on.pointermove={move(event)}
       on.pointerup={lift(event)}
+      on.pointerenter={hover(event)}
       on.pointerleave={pointing.hover(none)}
       on.pointercancel={@pointers.cancel(event)}
-      on.wheel.prevent={camera.follow(gestures.wheel(event, always_zooms: true), event)}
+      on.wheel.prevent={camera.follow(gestures.wheel(event, always_zooms: true), Pointer.of(event).stage)}
     >
       <g
         id="picture"
