@@ -5,7 +5,7 @@ import ./art/aim { piece_under }
 import ./art/lens { Dot }
 import ./art/scene { Scene }
 import ./helpers {
-  middle_of, numbers_in, open_on_screen, placement_of, point_at_cell, point_in_window, press_all,
+  click_in_place, middle_of, numbers_in, open_on_screen, placement_of, point_at_cell, point_in_window, press_all,
   saved,
 }
 import ./rules/ledger { Ledger }
@@ -19,11 +19,6 @@ with test_tabs
 fn marked(tab: BrowserTab) -> Int? {
   if tab.count(css(".doomed")) == 0 { return none }
   (try tab.attribute(css(":nth-child(1 of .doomed)"), "data-piece")).to_int()
-}
-
-fn click_in_place(tab: BrowserTab) {
-  tab.pointer_down()
-  tab.pointer_up()
 }
 
 test "when a key moves the view under a resting mouse, the mark goes to what a click then takes" {

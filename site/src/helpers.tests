@@ -69,10 +69,14 @@ pub fn point_at_cell(tab: BrowserTab, x: F64, y: F64, z: F64) {
   tab.point_at(css("#town"), across, down)
 }
 
-pub fn click_cell(tab: BrowserTab, x: F64, y: F64, z: F64) {
-  point_at_cell(tab, x, y, z)
+pub fn click_in_place(tab: BrowserTab) {
   tab.pointer_down()
   tab.pointer_up()
+}
+
+pub fn click_cell(tab: BrowserTab, x: F64, y: F64, z: F64) {
+  point_at_cell(tab, x, y, z)
+  click_in_place(tab)
 }
 
 pub fn tap_cell(tab: BrowserTab, x: F64, y: F64, z: F64) {
