@@ -85,10 +85,22 @@ pub fn tap_cell(tab: BrowserTab, x: F64, y: F64, z: F64) {
   tab.finger_up()
 }
 
-// Moves the mouse to a point of the window.
+// A point of the window, as a step has to give it: by what's in front, and from that one's corner.
+fn in_front(tab: BrowserTab, x: F64, y: F64) -> (Text, F64, F64) {
+  target = css(if is_asking(tab) { "dialog" } else { "html" })
+  box = tab.bounding_box(target)
+  (target, x - box.x, y - box.y)
+}
+
 pub fn point_in_window(tab: BrowserTab, x: F64, y: F64) {
-  page = tab.bounding_box(css("html"))
-  tab.point_at(css("html"), x - page.x, y - page.y)
+  (target, across, down) = in_front(tab, x, y)
+  tab.point_at(target, across, down)
+}
+
+pub fn tap_in_window(tab: BrowserTab, x: F64, y: F64) {
+  (target, across, down) = in_front(tab, x, y)
+  tab.finger_down(target, across, down)
+  tab.finger_up()
 }
 
 pub fn middle_of(box: BoundingBox) -> (F64, F64) {
