@@ -39,13 +39,15 @@ pub fn hide() { @is_shown = false }
 
 pub fn put_on(piece: Piece, deck: Deck) { @chosen = (piece, deck) }
 
-pub fn show_on(piece: Piece, deck: Deck) {
+// Returns whether the view had to move.
+pub fn show_on(piece: Piece, deck: Deck) -> ignorable Bool {
   put_on(piece, deck)
   @is_shown = true
   dot = @middle else panic("the cursor is only moved from the front")
-  if camera.is_in_sight(dot) { return }
+  if camera.is_in_sight(dot) { return false }
   if not camera.are_on_stage([dot]) { workshop.show_all() }
   camera.uncover(dot)
+  true
 }
 
 // Keeps the cursor on its piece, if that's only at another height in `after`. Returns whether

@@ -5,7 +5,7 @@ import ./helpers {
 }
 import ./rules/old_town { old_town }
 import ./rules/piece { Piece }
-import ./rules/samples { one, without }
+import ./rules/samples { one, stranded_hoist, without }
 
 with test_tabs
 
@@ -63,8 +63,9 @@ fn press_at(tab: BrowserTab, x: F64, y: F64, is_touch: Bool) {
   }
 }
 
-fn state_of(tab: BrowserTab) -> (Text, List<Text>, List<Piece>) {
-  (tab.screen(), tab.texts(css(":focus")), saved(tab))
+fn state_of(tab: BrowserTab) -> (Text, Text?, List<Piece>) {
+  focus = if tab.count(css(":focus")) > 0 { some(tab.name_of(css(":focus"))) } else { none }
+  (tab.screen(), focus, saved(tab))
 }
 
 test "on any button that opens or closes a dialog, a double click does just what one click does" {
@@ -89,4 +90,62 @@ test "on any button that opens or closes a dialog, a double click does just what
 
     wait(6s)
   }
+}
+
+test "two quick clicks count as two on the town, and on a button that stays where it is" {
+  set_time_limit(2m)
+  is_touch = each(false, true)
+
+  // The cottage hides the walkway.
+  pieces = one(:walkway, 0, 0, 0) + one(:house, 1, 1, 0)
+  tab = open_on_screen(pieces, 1280, 800, is_touch: is_touch)
+  tab.press("e")
+  for (target, left) in [
+    (css("[data-kind=walkway] > :nth-child(5)"), List<Piece>()),
+    ("Undo", pieces),
+  ] {
+    (x, y) = middle_of(tab.bounding_box(target))
+    for _ in 0..2 {
+      press_at(tab, x, y, is_touch)
+      wait(120ms)
+    }
+
+    expect saved(tab) == left
+  }
+}
+
+test "a double tap on Lower that scrolls back to the town doesn't build there" {
+  tab = open_on_screen(stranded_hoist(), 390, 664, is_touch: true)
+  tab.scroll_by(css(".shift-buttons"), 0.0, 350.0)
+  (x, y) = middle_of(tab.bounding_box("Lower"))
+  for _ in 0..2 {
+    tap_in_window(tab, x, y)
+    wait(120ms)
+  }
+
+  expect tab.bounding_box(css(".stage")).y.round() == 0.0 and tab.is_disabled("Undo")
+}
+
+test "nor does a double click on a deck whose middle has to be brought out from under a tray" {
+  tab = open_on_screen(one(:walkway, 0, 0, 0), 1280, 800)
+  tray = tab.bounding_box(css(".shift-buttons"))
+  (x, y) = middle_of(tab.bounding_box(css("[data-kind=walkway] > :nth-child(5)")))
+  point_in_window(tab, x, y)
+  tab.pointer_down()
+  point_in_window(tab, tray.x + tray.width - 20.0, tray.y + tray.height - 5.0)
+  tab.pointer_up()
+  for _ in 0..2 {
+    press_at(tab, tray.x + tray.width + 5.0, tray.y + tray.height - 5.0, false)
+    wait(120ms)
+  }
+
+  expect tab.count(css(".cursor")) == 1 and tab.is_disabled("Undo")
+}
+
+test "a key works straight after a double click" {
+  tab = open_on_screen(one(:house, 0, 0, 0), 1280, 800)
+  tab.click("How to build")
+  click_twice(tab, "Close")
+  tab.press("enter")
+  expect is_asking(tab)
 }

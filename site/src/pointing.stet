@@ -5,6 +5,7 @@ import ./art/frame { Frame }
 import ./art/lens { Dot }
 import ./camera
 import ./cursor
+import ./double_clicks
 import ./rules/network { Stop }
 import ./rules/sites { Site, sites }
 import ./toolbox
@@ -65,10 +66,14 @@ pub fn hover(pointer: Pointer?) { @mouse = pointer }
 pub fn tap(pointer: Pointer) {
   match aim_of(pointer) {
     :build(site) => build(site)
-    :visit(stop) => cursor.show_on(workshop.town.pieces[stop.piece], stop.deck)
+    :visit(stop) => visit(stop)
     :erase(piece) => workshop.erase(piece)
     :nothing => {}
   }
+}
+
+fn visit(stop: Stop) {
+  if cursor.show_on(workshop.town.pieces[stop.piece], stop.deck) { double_clicks.note_jump() }
 }
 
 // The cursor follows along unseen, so that the keys can carry on from here.

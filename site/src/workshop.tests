@@ -1,5 +1,7 @@
+import browser
 import json
 import test_tabs { BrowserTab, css, open_tab }
+import ./art/lens { Dot }
 import ./art/viewport { Viewport }
 import ./helpers { click_and_agree, count_of, is_asking, open_town, press_all, remark }
 import ./layout { Layout }
@@ -116,6 +118,8 @@ BareStage is Layout {
   }
 
   fn scroll_to_stage(self) {}
+  fn pixel_of(self, _event: browser.MouseEvent) -> Dot { Dot {} }
+  fn control_at(self, _pixel: Dot) -> browser.Element? { none }
 }
 
 test "Undo takes back a tab's changes to the open town, unless another tab has changed it since" (

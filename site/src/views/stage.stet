@@ -3,6 +3,7 @@ import icons { Icon }
 import extra/gestures
 import ../camera
 import ../clock
+import ../double_clicks
 import ../pointing { Pointer }
 import ../preferences
 import ../sightline
@@ -37,7 +38,7 @@ pub view Stage() {
 
   fn lift(event: PointerEvent) {
     hover(event)
-    if not @pointers.lift(event) or event.button != 0 { return }
+    if not @pointers.lift(event) or event.button != 0 or double_clicks.is_stray { return }
     if sightline.is_aside { sightline.step_back() } else { pointing.tap(Pointer.of(event)) }
   }
 
