@@ -6,7 +6,7 @@ It's a web page of HTML and SVG, written in Stet. Stet's pages are experimental,
 
     stet run --watch    # serves it at http://127.0.0.1:8080
     stet prove          # proves the claims
-    stet test           # runs the tests, some of them in Chromium
+    stet test           # runs the tests, most of the page's in Chromium
     stet release        # writes the site to site/dist
 
 ## How to use it
@@ -22,7 +22,7 @@ Towns, progress and prints are kept in the browser's own storage. Each town has 
 
 ## The rules, and how each is checked
 
-The proofs cover what the page works out about a town, as far as the list of things to paint. The drawings themselves, the words and numbers on the page, and what a click or a key does are only tested, apart from the last rule here. So is that nothing panics.
+The proofs cover what the page works out about a town, as far as the list of things to paint. The drawings themselves, the words and numbers on the page, and what a click or a key does are only tested, apart from the last two rules here. So is that nothing panics.
 
 A *deck* is a floor of a piece, such as a tower's foot or its top. A *given* piece is one that came with a request. *From the front* is the usual view, and *from aside* is the view after Step aside.
 
@@ -58,7 +58,14 @@ A *deck* is a floor of a piece, such as a tower's foot or its top. A *given* pie
 
 **A move never breaks a join, and never shifts a piece outside the structure.**
 - Proved: a piece's *structure* is that piece and just those that are joined to it, directly or through others. A move raises or lowers each of them by one flight, as asked, and changes nothing else. Every join is still there afterward, and no given piece moves. A move is refused just when the structure has a given piece, would crowd another piece or would go out of range, and the town is then as it was.
-- Only tested: that the buttons and keys move the cursor's structure the right way, and only while the cursor can be seen. So are that the cursor stays on its piece, what's announced, that everything keeps its look, and that one Undo puts the town back.
+- Only tested: that the buttons and keys move the cursor's structure the right way. So are that the cursor stays on its piece, what's announced, and that one Undo puts the town back.
+
+**A move changes a structure's height, and not its look.**
+- Only tested, on generated towns: that every shape keeps its form and its color unless the move makes a new join, and that residents keep their clothes.
+
+**Delete, Raise and Lower act just when the cursor can be seen, and a click changes only what it's aimed at.**
+- Proved: a structure is raised or lowered only after a check has found that the cursor can be seen. A single piece is erased only after that same check, or after it has been found to be what the pointer is aimed at.
+- Only tested, in Chromium: those two checks themselves, that a press does act when the cursor is seen, and that it's brought into sight when it isn't. So are the eraser's red mark, double clicks, and that no control covers another.
 
 **A town isn't swept away, or a print taken down, without a yes.**
 - Proved: "Build on" and "Take down" act only after a yes. "Clear the town", "Rebuild the old town" and "Start over" act only after a yes, or after a check has found none of the player's work in the town.
@@ -121,6 +128,6 @@ Which wheels turn, what runs and spins, the residents' routes, structures and mo
 | art/ | Plain functions that turn a town into shapes, for both the page and the prints, and the claims about the scene. |
 | old_saves/ | What the page saved before it had lifts, for career.tests. |
 | views/ | The markup. Its styles are in site/styles. |
-| The files beside app.stet | The page's state: the open town, the tool, the cursor, the camera and so on. |
+| The files beside app.stet | The page's state: the open town, the tool, the cursor, the camera and so on. layout.stet asks the browser where it has put things. |
 
 It uses Stet's look, icons, tabs, dialog, toasts, tooltips and shortcuts, with extra/gestures and extra/undo. It leaves out extra/zoomable, since the town has no edges, and a double click and the arrow keys are needed for building.

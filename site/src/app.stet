@@ -11,6 +11,7 @@ import ./gallery
 import ./keys
 import ./layout { BrowserLayout, Layout }
 import ./navigation { Section }
+import ./pointing
 import ./preferences
 import ./sightline
 import ./views/help { HelpButton }
@@ -45,8 +46,13 @@ claim never uses workshop.save except [
   workshop.redo,
 ]
 
-// No structure is raised or lowered unless the cursor can be seen.
+// Nothing is raised or lowered unless the cursor can be seen.
 claim before workshop.shift(_, _) { cursor.can_be_seen returned true }
+
+// Nor is a piece erased, unless it's the one that a click is aimed at.
+claim before workshop.erase(piece) {
+  cursor.can_be_seen returned true or pointing.aim_of returned :erase(piece)
+}
 
 view Page() {
   <div class="app" on.keydown={if navigation.section != :prints { keys.press(event) }}>

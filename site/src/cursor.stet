@@ -125,8 +125,6 @@ pub fn change_deck() {
 
 // If the cursor can't be seen, a press only shows it, so that nothing is erased unseen.
 pub fn erase() {
-  claim before workshop.erase(_) { can_be_seen returned true }
-
   here = @stop else return
   if can_be_seen() { workshop.erase(here.piece) } else { visit(here) }
 }

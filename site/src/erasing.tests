@@ -5,8 +5,8 @@ import ./art/aim { piece_under }
 import ./art/lens { Dot }
 import ./art/scene { Scene }
 import ./helpers {
-  click_in_place, middle_of, numbers_in, open_on_screen, placement_of, point_at_cell, point_in_window, press_all,
-  saved,
+  click_in_place, middle_of, numbers_in, open_on_screen, placement_of, point_at_cell,
+  point_in_window, press_all, saved,
 }
 import ./rules/ledger { Ledger }
 import ./rules/old_town { old_town }

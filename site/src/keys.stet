@@ -70,7 +70,9 @@ const unlisted: List<Command<Deed>> = [
 
 var listener = Listener()
 
-pub fn press(event: KeyEvent) { run(@listener.press(event, commands + unlisted) else return) }
+pub fn press(event: KeyEvent) { run(deed_for(event) else return) }
+
+fn deed_for(event: KeyEvent) -> Deed? { @listener.press(event, commands + unlisted) }
 
 pub fn run(deed: Deed) {
   if deed is :shift(_) and workshop.town.pieces.is_empty() { return }

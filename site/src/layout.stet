@@ -9,6 +9,7 @@ pub port Layout {
   viewport() -> Viewport
   scroll_to_stage()
   pixel_of(event: MouseEvent) -> Dot
+
   // The stage counts as one control, and so does the rest of a dialog, with all that it covers.
   control_at(pixel: Dot) -> Element?
 }

@@ -56,7 +56,10 @@ pub view Stage() {
       on.pointerenter={hover(event)}
       on.pointerleave={pointing.hover(none)}
       on.pointercancel={@pointers.cancel(event)}
-      on.wheel.prevent={camera.follow(gestures.wheel(event, always_zooms: true), Pointer.of(event).stage)}
+      on.wheel.prevent={camera.follow(
+        gestures.wheel(event, always_zooms: true),
+        Pointer.of(event).stage,
+      )}
     >
       <g
         id="picture"
