@@ -94,7 +94,7 @@ Which wheels turn, what runs and spins, the residents' routes, structures and mo
 - A move changes height, and not looks. A house's colors and height, and a walkway's tree or lamp, go by its cell alone, so pieces straight above each other match. A tree or lamp gives way if both of the sides beside it are joined.
 - A move is refused, and changes nothing, if the structure has a given piece, would crowd another piece, or would have a piece stand more than 9,999 flights from the ground. The page says which. So the player's own pieces can be moved only until they're joined to given ones, and no structure passes through another, even if one more flight would be clear again.
 - Delete, Raise and Lower act just when the cursor can be *seen*: it's shown, from the front, and its middle is on the stage, inside the window, and under no tray of buttons. Messages don't hide it. Otherwise a press only brings it into sight, so that the next one acts. In an empty town nothing happens.
-- To bring it into sight, the page steps back from aside, shows the whole town if the cursor is off the stage, scrolls to the stage, and pans the cursor clear of the trays. The same happens if a move, a click or a key puts the cursor where it can't be seen. While it can be seen, they leave the view as it is.
+- To bring it into sight, the page steps back from aside, shows the whole town if the cursor is off the stage, scrolls to the stage, and pans the cursor clear of the trays. The same happens if a move, a click on a deck or a step by the keys puts the cursor where it can't be seen. While it can be seen, those leave the view as it is.
 - The cursor stays on its piece and deck, also when a move is undone or redone in the same tab. Undo and Redo show the whole town if they bring a piece back off the stage, unless they only move the cursor's structure and the cursor can then be seen.
 - Each move is saved, and one Undo puts the town back exactly as it was. A new loop or a fulfilled request is announced, as after building.
 
@@ -114,7 +114,7 @@ Which wheels turn, what runs and spins, the residents' routes, structures and mo
 - Only those middles count, so **one piece can still hide another's deck,** and whoever is on it, behind a cottage, a roof, a wheel or an arch. A house at (1, 1, 0) covers nearly all of a walkway at (0, 0, 0), and the roof of a four-storey tower at (9, 5, 0) covers the lower deck of one at (4, 0, 0). The brief speaks only of the surface that a walker is using, so that's allowed. A hidden deck joins and works as any other does. The eraser takes the piece that shows, and the cursor can reach the one behind.
 - The eraser marks in red the piece that's under the mouse, however the view has moved, and a click takes just that one. Nothing is marked during a drag, from aside, or for a finger.
 - "Clear the town", "Rebuild the old town" and "Start over" ask first, and the question says how long Undo lasts and that a print keeps the town. Cancel or Escape changes nothing. They don't ask where none of the player's work would go: when their own town is empty or has exactly the old town's pieces, in whatever order those were built, or a request's town has only its given ones. "Build on" always asks. So does "Take down", which then offers to put the print back.
-- A double click does just what one click does if the first click puts something else under the pointer, as by opening or closing a dialog, or by bringing the cursor into sight. A click is part of a double click if it comes within half a second of the last, on nearly the same spot, or if the browser counts it so for a mouse. Otherwise two quick clicks count as two, on the town or on a button.
+- A double click does just what one click does if the first click puts another control under the pointer, as by opening or closing a dialog or scrolling the page, or if it's on a deck and moves the view. A click is part of a double click if it comes within half a second of the last, on nearly the same spot, or if the browser counts it so for a mouse. Otherwise two quick clicks count as two, on the town or on a button.
 - From aside, the ledger says that loops are gone only until the player steps back, if a loop that it lists from the front has come apart.
 - A print's caption calls a town possible only if every loop in it sums to zero.
 - On any screen from 320 × 568 up, held either way, no control covers another, and no message is cut off. Held sideways, the stage is at least half as tall as the screen, and in a window of 560 pixels' height or less the tools stand beside it. A passing notice, such as that a print was hung, floats over a clear part of the stage, but can lie over a control once the page is scrolled, or in Prints.

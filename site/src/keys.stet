@@ -72,6 +72,7 @@ var listener = Listener()
 
 pub fn press(event: KeyEvent) { run(deed_for(event) else return) }
 
+// It's a function of its own so that the claims in app.stet needn't be proved through the lists.
 fn deed_for(event: KeyEvent) -> Deed? { @listener.press(event, commands + unlisted) }
 
 pub fn run(deed: Deed) {

@@ -29,7 +29,7 @@ pub fn Pointer.of(event: PointerEvent) -> Pointer {
 
 var mouse: Pointer? = none
 
-// So may the stage, as the page is scrolled or the window resized.
+// The stage moves under a resting mouse if the page is scrolled or the window resized.
 task follow_stage {
   run while @mouse is not none
 
