@@ -1,4 +1,4 @@
-// Any edge is a multiple of eight, so there's no gap that a grid of that size would miss.
+// Any edge is a multiple of eight, so a grid of that size misses no gap that has any width.
 fn box_of(numbers: (u8, u8, u8, u8)) -> Frame {
   (left, top, width, height) = numbers
   size = Dot { x: F64(width % 32), y: F64(height % 32) } * 8.0
@@ -16,8 +16,10 @@ test "a clear pixel is found whenever any part of the stage shows" (
   viewport = Viewport { stage: box_of(stage), window: box_of(window), trays: trays.map(box_of) }
   grid = List.filled_by(48 * 48, i => Dot { x: F64(i % 48 * 8 + 4), y: F64(i / 48 * 8 + 4) })
   found = viewport.nearest_clear(Dot { x: F64(x), y: F64(y) })
-  expect (found is not none) == grid.any(pixel => viewport.shows(pixel))
-  if found is some(pixel) { expect viewport.shows(pixel) }
+  expect match found {
+    some(pixel) => viewport.shows(pixel)
+    none => not grid.any(pixel => viewport.shows(pixel))
+  }
 }
 
 test "a pixel that's under a tray goes out by the nearest side that has room" {
