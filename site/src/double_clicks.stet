@@ -1,5 +1,6 @@
 // A click can change what's under the pointer, as when it closes a dialog. The rest of a double
-// click would then land on something that the player never aimed at, so it's ignored.
+// click would then land on something that the player never aimed at, so it's ignored. Stet
+// does that by itself where it lands on a button, but not on the stage or outside a dialog.
 import browser
 import ./art/lens { Dot }
 import ./layout { Layout }
