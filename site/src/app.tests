@@ -3,7 +3,7 @@ import test_tabs { css, open_blank_tab, open_tab, wait }
 import ./helpers { open_town, press_all }
 import ./rules/old_town { old_town }
 import ./rules/piece { Kind, Piece }
-import ./rules/samples { axles, housed_hoist, mill, moved, one, penrose_stair }
+import ./rules/samples { axles, housed_hoist, millers_stream, moved, one, penrose_stair }
 import ./rules/town { Town }
 
 with test_tabs
@@ -94,7 +94,7 @@ test "a town that's nearly full still works" {
 
 // The mill drives a row of axles, with as many lifts and houses along it as a town has room for.
 fn large_works() -> List<Piece> {
-  mill()
+  millers_stream()
     + axles(80, 1, -2, -1)
     + List
       .filled_by(78, i => { one(:lift, 3 + i, -3, -1) + one(:house, 3 + i, -4, 11) })

@@ -1,16 +1,17 @@
 import test_tabs { BrowserTab, css, wait }
-import ./helpers { click_and_agree, numbers_in, open_town, placement_of, press_all, spot_of }
+import ./helpers {
+  click_and_agree, frame_of, numbers_in, open_town, placement_of, press_all, spot_of,
+}
 import ./rules/samples { moved, penrose_stair }
 
 with test_tabs
 
 // Whether a corner of every piece is on the stage. This doesn't allow for a pan or a zoom.
 fn shows_every_piece(tab: BrowserTab) -> Bool {
-  [left, top, width, height] =
-    numbers_in(tab.attribute(css("#town"), "viewBox")) else panic("a viewBox has four numbers")
+  (left, top, width, height) = frame_of(tab)
   for layer in 1..=tab.count(css(".piece")) {
     path = css("#picture > g > :nth-child({layer} of .piece) > :first-child")
-    corner = numbers_in(tab.attribute(path, "d"))
+    corner = numbers_in(tab, path, "d")
     if not (left < corner[0] < left + width and top < corner[1] < top + height) { return false }
   }
 
@@ -64,8 +65,7 @@ test "the keys can look to the right of a town that's zoomed in, and that builds
 test "the keys can bring any piece to the middle of the stage, and stay zoomed in" {
   tab = open_town(penrose_stair())
   press_all(tab, "= = = =")
-  [left, top, width, height] =
-    numbers_in(tab.attribute(css("#town"), "viewBox")) else panic("a viewBox has four numbers")
+  (left, top, width, height) = frame_of(tab)
   for piece in penrose_stair() {
     (x, y) = spot_of(F64(piece.x), F64(piece.y), F64(piece.z))
     var presses = 0

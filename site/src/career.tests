@@ -1,5 +1,5 @@
 import test_tabs { BrowserTab, css, open_blank_tab }
-import ./helpers { ledger_lines }
+import ./helpers { ledger_lines, open_saves }
 import ./rules/request { Request }
 
 with test_tabs
@@ -11,19 +11,16 @@ const old_answers: [u8] = embed "old_saves/attempts.json"
 const old_prints: [u8] = embed "old_saves/prints.json"
 const old_seals = `["missing_flight","both_ways","mill","triangle","great_fall","restless","guild","belfries","knot"]`
 
-fn open_old_saves() -> BrowserTab {
-  tab = open_blank_tab()
-  tab.store(:local, "town", old_town.utf8_lossy())
-  tab.store(:local, "attempts", old_answers.utf8_lossy())
-  tab.store(:local, "prints", old_prints.utf8_lossy())
-  tab.store(:local, "fulfilled", old_seals)
-  tab.visit("/")
-  tab.click("Pause")
-  tab
-}
+const old_saves: List<(Text, Text)> = [
+  ("town", old_town.utf8_lossy()),
+  ("attempts", old_answers.utf8_lossy()),
+  ("prints", old_prints.utf8_lossy()),
+  ("fulfilled", old_seals),
+]
 
 test "a town and a print that were saved before there were lifts open as they were" {
-  tab = open_old_saves()
+  tab = open_saves(old_saves)
+  tab.click("Pause")
   expect ledger_lines(tab) == [
     "Climbs 9 flights on every lap.",
     "Climbs 12 flights on every lap.",
@@ -75,7 +72,8 @@ test "so do nine seals and nine answers, and the Mayor's thanks lead on to the t
     ),
   ]
 
-  tab = open_old_saves()
+  tab = open_saves(old_saves)
+  tab.click("Pause")
   tab.click("Requests")
   expect tab.texts(css(".seals .fulfilled")) == ["1", "2", "3", "4", "5", "6", "7", "8", "9"]
   for (title, ticked, loops, figures) in answers {

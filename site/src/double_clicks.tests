@@ -1,6 +1,6 @@
 import test_tabs { BrowserTab, css, wait }
 import ./helpers {
-  click_cell, click_in_place, is_asking, middle_of, open_on_screen, point_in_window, saved,
+  click_cell, click_in_place, is_asking, middle_of, open_town, point_in_window, saved, screen,
   tap_in_window,
 }
 import ./rules/old_town { old_town }
@@ -18,7 +18,7 @@ fn click_twice(tab: BrowserTab, button: Str) {
 
 test "a double click on Cancel erases nothing, but a click a second later does" {
   set_time_limit(2m)
-  tab = open_on_screen(old_town(), 1280, 800)
+  tab = open_town(old_town(), paused_on: screen(1280, 800))
   tab.click("Erase")
   click_cell(tab, 3.0, -4.0, -1.0)
   tab.click("Clear the town")
@@ -31,7 +31,7 @@ test "a double click on Cancel erases nothing, but a click a second later does" 
 
 test "a double click that closes the help, a print or a question builds nothing" {
   set_time_limit(2m)
-  tab = open_on_screen(old_town(), 1280, 800)
+  tab = open_town(old_town(), paused_on: screen(1280, 800))
   for (opener, closer) in [("How to build", "Close"), ("Make a print", "Cancel")] {
     tab.click(opener)
     click_twice(tab, closer)
@@ -63,7 +63,7 @@ fn press_at(tab: BrowserTab, x: F64, y: F64, is_touch: Bool) {
   }
 }
 
-fn state_of(tab: BrowserTab) -> (Text, Text?, List<Piece>) {
+fn all_that_shows(tab: BrowserTab) -> (Text, Text?, List<Piece>) {
   focus = if tab.count(css(":focus")) > 0 { some(tab.name_of(css(":focus"))) } else { none }
   (tab.screen(), focus, saved(tab))
 }
@@ -71,7 +71,7 @@ fn state_of(tab: BrowserTab) -> (Text, Text?, List<Piece>) {
 test "on any button that opens or closes a dialog, a double click does just what one click does" {
   set_time_limit(5m)
   (width, height, is_touch) = each((1280, 800, false), (390, 664, true), (568, 320, true))
-  tab = open_on_screen(one(:house, 0, 0, 0), width, height, is_touch: is_touch)
+  tab = open_town(one(:house, 0, 0, 0), paused_on: screen(width, height, is_touch: is_touch))
   for i, button in tour {
     // This scrolls to it.
     tab.hover(button)
@@ -79,13 +79,13 @@ test "on any button that opens or closes a dialog, a double click does just what
     was_asking = is_asking(tab)
     press_at(tab, x, y, is_touch)
     expect (is_asking(tab) != was_asking) == (button != "Prints")
-    after_one = state_of(tab)
+    after_one = all_that_shows(tab)
 
     // A finger doesn't come down twice on the very same spot, and some people click three times.
     for _ in 0..=i % 2 {
       wait(120ms)
       press_at(tab, x + if is_touch { 12.0 } else { 2.0 }, y, is_touch)
-      expect state_of(tab) == after_one
+      expect all_that_shows(tab) == after_one
     }
 
     wait(6s)
@@ -98,7 +98,7 @@ test "two quick clicks count as two on the town, and on a button that stays wher
 
   // The cottage hides the walkway.
   pieces = one(:walkway, 0, 0, 0) + one(:house, 1, 1, 0)
-  tab = open_on_screen(pieces, 1280, 800, is_touch: is_touch)
+  tab = open_town(pieces, paused_on: screen(1280, 800, is_touch: is_touch))
   tab.press("e")
   for (target, left) in [
     (css("[data-kind=walkway] > :nth-child(5)"), List<Piece>()),
@@ -115,7 +115,7 @@ test "two quick clicks count as two on the town, and on a button that stays wher
 }
 
 test "a double tap on Lower that scrolls back to the town doesn't build there" {
-  tab = open_on_screen(stranded_hoist(), 390, 664, is_touch: true)
+  tab = open_town(stranded_hoist(), paused_on: screen(390, 664, is_touch: true))
   tab.scroll_by(css(".shift-buttons"), 0.0, 350.0)
   (x, y) = middle_of(tab.bounding_box("Lower"))
   for _ in 0..2 {
@@ -127,7 +127,7 @@ test "a double tap on Lower that scrolls back to the town doesn't build there" {
 }
 
 test "nor does a double click on a deck whose middle has to be brought out from under a tray" {
-  tab = open_on_screen(one(:walkway, 0, 0, 0), 1280, 800)
+  tab = open_town(one(:walkway, 0, 0, 0), paused_on: screen(1280, 800))
   tray = tab.bounding_box(css(".shift-buttons"))
   (x, y) = middle_of(tab.bounding_box(css("[data-kind=walkway] > :nth-child(5)")))
   point_in_window(tab, x, y)
@@ -143,7 +143,7 @@ test "nor does a double click on a deck whose middle has to be brought out from 
 }
 
 test "a key works straight after a double click" {
-  tab = open_on_screen(one(:house, 0, 0, 0), 1280, 800)
+  tab = open_town(one(:house, 0, 0, 0), paused_on: screen(1280, 800))
   tab.click("How to build")
   click_twice(tab, "Close")
   tab.press("enter")

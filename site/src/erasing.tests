@@ -5,8 +5,8 @@ import ./art/aim { piece_under }
 import ./art/lens { Dot }
 import ./art/scene { Scene }
 import ./helpers {
-  click_in_place, middle_of, numbers_in, open_on_screen, placement_of, point_at_cell,
-  point_in_window, press_all, saved,
+  click_in_place, frame_of, middle_of, open_town, placement_of, point_at_cell, point_in_window,
+  press_all, saved, screen,
 }
 import ./rules/ledger { Ledger }
 import ./rules/old_town { old_town }
@@ -27,7 +27,7 @@ test "when a key moves the view under a resting mouse, the mark goes to what a c
     ("- -", old_town().find_where(it => (it.x, it.y, it.z) == (6, 2, 6))),
     ("shift+right", none),
   )
-  tab = open_on_screen(old_town(), 1280, 800)
+  tab = open_town(old_town(), paused_on: screen(1280, 800))
   tab.click("Erase")
   point_at_cell(tab, 3.0, -4.0, -1.0)
   expect marked(tab) == old_town().find_where(it => (it.x, it.y, it.z) == (3, -4, -1))
@@ -39,10 +39,9 @@ test "when a key moves the view under a resting mouse, the mark goes to what a c
 }
 
 // The piece at this point of the window, going by where the browser has drawn the stage.
-fn piece_at(tab: BrowserTab, x: F64, y: F64) -> Int? {
+fn piece_under_pixel(tab: BrowserTab, x: F64, y: F64) -> Int? {
   stage = tab.bounding_box(css("#town"))
-  [left, top, width, height] =
-    numbers_in(tab.attribute(css("#town"), "viewBox")) else panic("a viewBox has four numbers")
+  (left, top, width, height) = frame_of(tab)
   (middle, (across, down, scale)) = (middle_of(stage), placement_of(tab))
   pixels = min(stage.width / width, stage.height / height)
   dot = Dot {
@@ -61,7 +60,7 @@ test "however the view has moved, the red piece is under the mouse, and a click 
 
   // This is a solid floor, so that there's nearly always some piece to take.
   floor = List.filled_by(100, i => Piece { kind: :walkway, x: i % 10, y: i / 10, z: 0 })
-  tab = open_on_screen(floor, 800, 600)
+  tab = open_town(floor, paused_on: screen(800, 600))
   tab.press("e")
   var upsets = Upset.all[..] + Upset.all, taken = 0
   rng.shuffle(edit upsets)
@@ -94,7 +93,7 @@ test "however the view has moved, the red piece is under the mouse, and a click 
     }
 
     wait(100ms)
-    (before, under) = (saved(tab), piece_at(tab, x, y))
+    (before, under) = (saved(tab), piece_under_pixel(tab, x, y))
     expect marked(tab) == under
     click_in_place(tab)
     expect saved(tab) == if under is some(i) { before[..i] + before[i + 1..] } else { before }

@@ -2,34 +2,56 @@
 import json
 import test_tabs { BoundingBox, BrowserTab, css, open_blank_tab }
 import ./rules/piece { Piece }
+import ./rules/request { Request }
 import ./rules/town { Town }
 
-// Opens the page on a saved town, with few enough frames that waiting is cheap.
-pub fn open_town(pieces: [Piece]) -> BrowserTab {
+pub data Screen { width: Int, height: Int, is_touch: Bool }
+
+pub fn screen(width: Int, height: Int, is_touch: Bool = false) -> Screen {
+  Screen { width, height, is_touch }
+}
+
+// Opens the page with these keys and texts in its storage. Given a screen, it's paused there.
+// Otherwise it plays, with few enough frames that waiting is cheap.
+pub fn open_saves(saves: [(Text, Text)], paused_on: Screen? = none) -> BrowserTab {
   tab = open_blank_tab()
-  tab.store(:local, "town", json.encode(Town.ready_made(pieces)))
+  if paused_on is some(device) {
+    if device.is_touch { tab.add_touch_screen() }
+    tab.resize(device.width, device.height)
+  }
+
+  for (name, text) in saves { tab.store(:local, name, text) }
   tab.visit("/")
-  tab.set_frame_rate(4)
+  if paused_on is none { tab.set_frame_rate(4) } else { tab.press("p") }
   tab
 }
 
-// Opens the page on a saved town, paused, in a window of this size.
-pub fn open_on_screen(
-  pieces: [Piece],
-  width: Int,
-  height: Int,
-  is_touch: Bool = false,
-) -> BrowserTab {
-  tab = open_blank_tab()
-  if is_touch { tab.add_touch_screen() }
-  tab.resize(width, height)
-  tab.store(:local, "town", json.encode(Town.ready_made(pieces)))
-  tab.visit("/")
-  tab.press("p")
-  tab
+// The same, where all that's saved is the player's own town.
+pub fn open_town(pieces: [Piece], paused_on: Screen? = none) -> BrowserTab {
+  open_saves([("town", json.encode(Town.ready_made(pieces)))], paused_on: paused_on)
 }
 
-pub fn saved(tab: BrowserTab) -> List<Piece> {
+// Saves an answer to one request, as another tab would, in place of any others.
+pub fn store_answer(tab: BrowserTab, request: Request, pieces: [Piece]) {
+  var answers = Map<Request, Town>()
+  answers[request] = Town.ready_made(pieces)
+  tab.store(:local, "attempts", json.encode(answers))
+}
+
+// The request mustn't have its seal, which changes its button's label.
+pub fn go_to_request(tab: BrowserTab, request: Request) {
+  tab.click("Requests")
+  tab.click(request.title)
+}
+
+// The player's own town as it's saved, or a request's. That has its given pieces until it's
+// changed.
+pub fn saved(tab: BrowserTab, request: Request? = none) -> List<Piece> {
+  if request is some(asked) {
+    answers = json.decode<Map<Request, Town>>(tab.stored(:local, "attempts") else "[]")
+    return answers.get(asked)?.pieces else asked.given()
+  }
+
   json.decode<Town>(tab.stored(:local, "town") else panic("it was saved")).pieces
 }
 
@@ -45,17 +67,37 @@ pub fn spot_of(x: F64, y: F64, z: F64) -> (F64, F64) {
   ((x - y) * 41.569, (x + y) * 24.0 - z * 16.0)
 }
 
-pub fn numbers_in(text: Text?) -> List<F64> {
-  spaced = (text else panic("it has that attribute")).replace("M", " ").replace("L", " ")
-  spaced.words().list().filter_map(word => word.to_float())
+// The numbers in an attribute such as a transform, a viewBox or a path of straight lines.
+pub fn numbers_in(tab: BrowserTab, target: Str, attribute: Str) -> List<F64> {
+  var text = tab.attribute(target, attribute) else panic("it has that attribute")
+  for mark in "M L Z ( )".words() { text = text.replace(mark, " ") }
+  text.words().list().filter_map(word => word.to_float())
+}
+
+// Where a figure's feet are in the picture, or the cursor's middle.
+pub fn origin_of(tab: BrowserTab, target: Str) -> (F64, F64) {
+  [x, y] = numbers_in(tab, target, "transform") else panic("a translation has two numbers")
+  (x, y)
+}
+
+// The stage's viewBox, as its left, top, width and height.
+pub fn frame_of(tab: BrowserTab) -> (F64, F64, F64, F64) {
+  [left, top, width, height] =
+    numbers_in(tab, css("#town"), "viewBox") else panic("a viewBox has four numbers")
+  (left, top, width, height)
 }
 
 // How far the picture has been moved across and down, and how many times it's magnified.
 pub fn placement_of(tab: BrowserTab) -> (F64, F64, F64) {
-  transform =
-    tab.attribute(css("#picture"), "transform").map(it => it.replace("(", " ").replace(")", " "))
-  [x, y, scale] = numbers_in(transform) else panic("it's moved and then scaled")
+  [x, y, scale] =
+    numbers_in(tab, css("#picture"), "transform") else panic("it's moved and then scaled")
   (x, y, scale)
+}
+
+pub fn has_cursor_at(tab: BrowserTab, x: F64, y: F64, z: F64) -> Bool {
+  if tab.count(css(".cursor")) == 0 { return false }
+  ((across, down), spot) = (origin_of(tab, css(".cursor")), spot_of(x, y, z))
+  (spot.0 - across).hypot(spot.1 - down) < 0.5
 }
 
 // Where it is in the stage's viewBox, after any pan or zoom.

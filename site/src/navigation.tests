@@ -1,10 +1,8 @@
-import json
 import test_tabs { BrowserTab, css, open_tab }
 import ./rules/request { Request }
 import ./rules/samples { copy_of, moved, penrose_stair, square_by_the_stair }
-import ./rules/town { Town }
 import ./helpers {
-  click_and_agree, click_cell, count_of, ledger_lines, open_town, press_all, remark,
+  click_and_agree, click_cell, count_of, go_to_request, open_town, press_all, remark, store_answer,
 }
 
 with test_tabs
@@ -94,17 +92,13 @@ test "a request says so when there are too many ways round to try" {
   tab.click("Take a request")
   expect not tab.has_text(css(".letter"), "too many ways round")
   maze = moved(penrose_stair() + square_by_the_stair(6), -9, 9)
-  var attempts = Map<Request, Town>()
-  attempts[:missing_flight] = Town.of(Request.missing_flight.given() + maze)
-  tab.store(:local, "attempts", json.encode(attempts))
+  store_answer(tab, :missing_flight, Request.missing_flight.given() + maze)
   expect tab.has_text(css(".letter"), "too many ways round") and goals_met(tab) == 0
 }
 
 test "a saved answer that left the monks' gap open keeps its pieces and its seal, but isn't thanked" {
   tab = open_town([])
-  var attempts = Map<Request, Town>()
-  attempts[:missing_flight] = Town.of(Request.missing_flight.given() + copy_of(:missing_flight))
-  tab.store(:local, "attempts", json.encode(attempts))
+  store_answer(tab, :missing_flight, Request.missing_flight.given() + copy_of(:missing_flight))
   tab.store(:local, "fulfilled", `["missing_flight"]`)
   tab.reload()
   tab.click("Requests")
@@ -163,11 +157,8 @@ test "each request with lifts is fulfilled by the last piece of its sketch, and 
   last = request.plan().last_where(piece => piece.kind == :axle) else panic("it has axles")
   tab = open_town([])
   tab.click("Pause")
-  var attempts = Map<Request, Town>()
-  attempts[request] = Town.of(request.plan().filter(piece => piece != last))
-  tab.store(:local, "attempts", json.encode(attempts))
-  tab.click("Requests")
-  tab.click(request.title)
+  store_answer(tab, request, request.plan().filter(piece => piece != last))
+  go_to_request(tab, request)
   tab.click("Architect’s sketch")
   expect goals_met(tab) == 1 and tab.count(css(".sketch > g")) == 1
   tab.click("Axle")

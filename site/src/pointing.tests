@@ -1,8 +1,8 @@
 import test_tabs { css, open_tab, wait }
-import ./helpers { click_cell, count_of, ledger_lines, open_town, spot_of, point_at_cell, remark }
+import ./helpers { click_cell, count_of, ledger_lines, open_town, point_at_cell, remark, spot_of }
 import ./rules/mason { Mason }
 import ./rules/piece { Piece }
-import ./rules/samples { mill_stream, penrose_stair }
+import ./rules/samples { penrose_stair, penrose_stream }
 
 with test_tabs
 
@@ -36,7 +36,7 @@ test "a piece that only nearly meets another says so, and doesn't join it" {
 }
 
 test "erasing part of a stream stops its wheel" {
-  tab = open_town(mill_stream())
+  tab = open_town(penrose_stream())
   expect tab.texts(css(".ledger dd"))[0] == "1 of 1"
   tab.click("Erase")
   click_cell(tab, 0.0, 0.0, 0.0)

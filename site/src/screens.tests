@@ -1,6 +1,6 @@
 // The page on screens of every shape.
 import test_tabs { BoundingBox, BrowserTab, css }
-import ./helpers { open_on_screen, remark, saved, tap_cell }
+import ./helpers { open_town, remark, saved, screen, tap_cell }
 import ./rules/old_town { old_town }
 
 with test_tabs
@@ -38,7 +38,7 @@ fn check_stage(tab: BrowserTab, width: Int, height: Int) {
 test "on a phone held sideways, Down can be tapped, and all of a refusal can be read" {
   set_time_limit(2m)
   (width, height) = each((863, 360), (915, 356), (932, 380), (568, 320))
-  tab = open_on_screen(old_town(), width, height, is_touch: true)
+  tab = open_town(old_town(), paused_on: screen(width, height, is_touch: true))
   for tool in ["Stair", "Lift"] {
     tab.tap(tool)
     check_stage(tab, width, height)
@@ -59,7 +59,7 @@ const lengths = [320, 360, 390, 430, 560, 561, 568, 667, 768, 860, 861, 932, 116
 
 test "on any screen, either way up, nothing covers a control or cuts a message off" {
   set_time_limit(5m)
-  tab = open_on_screen([], 1280, 800, is_touch: each(true, false))
+  tab = open_town([], paused_on: screen(1280, 800, is_touch: each(true, false)))
 
   // This shows the most controls that there can be, the longest message, and a notice.
   for button in ["Requests", "Lift", "Lower", "Lower", "Make a print", "Hang it in Prints"] {
@@ -78,7 +78,7 @@ test "on any screen, either way up, nothing covers a control or cuts a message o
 
 test "a notice doesn't cover a question's buttons" {
   set_time_limit(2m)
-  tab = open_on_screen(old_town()[..1], 1280, 800, is_touch: true)
+  tab = open_town(old_town()[..1], paused_on: screen(1280, 800, is_touch: true))
   for button in ["Make a print", "Hang it in Prints", "Clear the town"] { tab.click(button) }
   for (width, height) in [(320, 568), (390, 664), (568, 320), (863, 360), (900, 600), (1280, 800)] {
     tab.resize(width, height)

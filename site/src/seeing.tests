@@ -2,7 +2,8 @@
 import random
 import test_tabs { BoundingBox, BrowserTab, css }
 import ./helpers {
-  click_cell, middle_of, open_on_screen, placement_of, point_in_window, press_all, saved, tap_cell,
+  click_cell, middle_of, open_town, placement_of, point_in_window, press_all, saved, screen,
+  tap_cell,
 }
 import ./rules/old_town { old_town }
 import ./rules/samples { hoist, moved, one, stranded_hoist, without }
@@ -51,7 +52,7 @@ fn drag_cursor_to(tab: BrowserTab, goal: (F64, F64), width: Int, height: Int) {
 }
 
 test "Delete only shows a cursor that's been scrolled out of the window" {
-  tab = open_on_screen(stranded_hoist(), 800, 600)
+  tab = open_town(stranded_hoist(), paused_on: screen(800, 600))
   click_cell(tab, 3.0, -2.0, -1.0)
   tab.scroll_by(css(".toolbar"), 0.0, 5000.0)
   expect not is_cursor_seen(tab, 800, 600)
@@ -64,7 +65,7 @@ test "Delete only shows a cursor that's been scrolled out of the window" {
 }
 
 test "so does Lower, on a phone" {
-  tab = open_on_screen(stranded_hoist(), 390, 664, is_touch: true)
+  tab = open_town(stranded_hoist(), paused_on: screen(390, 664, is_touch: true))
   tap_cell(tab, 7.0, -2.0, 12.0)
   tab.scroll_by(css(".shift-buttons"), 0.0, tab.bounding_box(css(".shift-buttons")).y)
   expect not is_cursor_seen(tab, 390, 664)
@@ -76,7 +77,7 @@ test "so does Lower, on a phone" {
 
 test "Delete only shows a cursor that's under Raise and Lower" {
   set_time_limit(2m)
-  tab = open_on_screen(old_town(), 1280, 800)
+  tab = open_town(old_town(), paused_on: screen(1280, 800))
   click_cell(tab, 0.0, -1.0, 0.0)
   tab.click("Zoom out")
   drag_cursor_to(tab, middle_of(tab.bounding_box(css(".shift-buttons"))), 1280, 800)
@@ -89,7 +90,7 @@ test "Delete only shows a cursor that's under Raise and Lower" {
 
 test "near the side of a wide stage, Lower acts at once, and nothing throws the zoom away" {
   set_time_limit(2m)
-  tab = open_on_screen(stranded_hoist(), 1920, 1080)
+  tab = open_town(stranded_hoist(), paused_on: screen(1920, 1080))
   click_cell(tab, 7.0, -2.0, 0.0)
   tab.click("Zoom in")
   zoomed = view_of(tab)
@@ -120,10 +121,9 @@ test "wherever the cursor is, a press acts just if it's seen, and leaves it in s
   var rng = random.new(width)
 
   // The cursor isn't drawn at the center of a house or a stair.
-  tab = open_on_screen(
+  tab = open_town(
     one(:house, 0, 0, 0) + one(:stair, 3, 0, 0) + one(:lift, 6, 0, 0),
-    width,
-    height,
+    paused_on: screen(width, height),
   )
   tab.press("l")
   var outcomes = Set<Bool>()
@@ -157,7 +157,7 @@ test "wherever the cursor is, a press acts just if it's seen, and leaves it in s
 
 test "the view stays through a move, its Undo and its Redo, though most of the structure is off the stage" {
   set_time_limit(2m)
-  tab = open_on_screen(hoist(), 1280, 800)
+  tab = open_town(hoist(), paused_on: screen(1280, 800))
   click_cell(tab, 3.0, -2.0, -1.0)
   press_all(tab, "= = =")
   drag_cursor_to(tab, (800.0, 400.0), 1280, 800)
@@ -170,7 +170,7 @@ test "the view stays through a move, its Undo and its Redo, though most of the s
 
 test "a message doesn't hide the cursor, and a move that takes it under a tray shows it again" {
   set_time_limit(2m)
-  tab = open_on_screen(one(:walkway, 0, 0, 0), 1280, 800)
+  tab = open_town(one(:walkway, 0, 0, 0), paused_on: screen(1280, 800))
   tab.press("u")
   drag_cursor_to(tab, middle_of(tab.bounding_box(css(".remark"))), 1280, 800)
   tab.press("d")

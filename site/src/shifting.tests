@@ -1,8 +1,8 @@
 // Raise and Lower, as the player meets them.
-import json
 import test_tabs { BrowserTab, css, open_tab, wait }
 import ./helpers {
-  click_cell, ledger_lines, open_on_screen, open_town, press_all, remark, saved, spot_of,
+  click_cell, go_to_request, has_cursor_at, ledger_lines, open_town, press_all, remark, saved,
+  screen, store_answer, tap_cell,
 }
 import ./rules/old_town { old_town }
 import ./rules/piece { Piece }
@@ -10,35 +10,10 @@ import ./rules/request { Request }
 import ./rules/samples {
   axles, hoist, lift_with_houses, moved, one, own, penrose_stair, shafting, stranded_hoist,
 }
-import ./rules/town { Town }
 
 with test_tabs
 
-fn saved_answer(tab: BrowserTab, request: Request) -> List<Piece> {
-  towns = json.decode<Map<Request, Town>>(tab.stored(:local, "attempts") else "[]")
-  (towns.get(request) else panic("it was saved")).pieces
-}
-
-fn open_answer(request: Request, pieces: [Piece]) -> BrowserTab {
-  tab = open_town([])
-  tab.click("Pause")
-  var attempts = Map<Request, Town>()
-  attempts[request] = Town.of(pieces)
-  tab.store(:local, "attempts", json.encode(attempts))
-  tab.click("Requests")
-  tab.click(request.title)
-  tab
-}
-
 fn lifts_running(tab: BrowserTab) -> Text { tab.texts(css(".ledger dd"))[1] }
-
-fn has_cursor_at(tab: BrowserTab, x: F64, y: F64, z: F64) -> Bool {
-  transform = tab.attribute(css(".cursor"), "transform") else return false
-  words = transform.replace("translate(", "").replace(")", "").words().list()
-  [across, down] = words.filter_map(it => it.to_float()) else panic("it has two numbers")
-  spot = spot_of(x, y, z)
-  (spot.0 - across).hypot(spot.1 - down) < 0.5
-}
 
 test "a lift that's lowered onto its axle runs, with the cursor still on its top" {
   tab = open_town(stranded_hoist())
@@ -81,7 +56,10 @@ test "what only seems to touch is raised too, and what's only beside it isn't" {
 
 test "all of a print of the Mayor's knot is raised by one of its houses" {
   set_time_limit(2m)
-  tab = open_answer(:knot, Request.knot.plan())
+  tab = open_town([])
+  tab.click("Pause")
+  store_answer(tab, :knot, Request.knot.plan())
+  go_to_request(tab, :knot)
   for button in ["Make a print", "Hang it in Prints", "Prints"] { tab.click(button) }
   tab.click("Build on The Mayor’s Knot")
   tab.click("Replace")
@@ -99,21 +77,20 @@ test "a stopped lift is lowered with the houses at both its landings" {
 
 test "lowering the granary's axles fulfills its request, and then they stay with its wheel" {
   plan = Request.granary.plan()
-  tab = open_answer(:granary, plan.map(it => if it.kind == :axle {
-    Piece { ..it, z: 0 }
-  } else {
-    it
-  }))
-
+  too_high = plan.map(it => if it.kind == :axle { Piece { ..it, z: 0 } } else { it })
+  tab = open_town([])
+  tab.click("Pause")
+  store_answer(tab, :granary, too_high)
+  go_to_request(tab, :granary)
   expect tab.texts(css(".goals .met")) == ["{Request.granary.goals()[0].text()} (done)"]
   click_cell(tab, 3.0, -2.0, 0.0)
   tab.press("d")
-  expect saved_answer(tab, :granary) == plan and remark(tab) == "The request is fulfilled!"
+  expect saved(tab, request: :granary) == plan and remark(tab) == "The request is fulfilled!"
   expect tab.count(css(".goals .met")) == 2 and tab.texts(css(".seals .fulfilled")) == ["10"]
 
   tab.press(each("u", "d"))
   expect remark(tab) == "Part of this structure came with the request, and has to stay where it is."
-  expect saved_answer(tab, :granary) == plan
+  expect saved(tab, request: :granary) == plan
   tab.click("Undo")
   expect tab.count(css(".goals .met")) == 1 and tab.is_disabled("Undo")
 }
@@ -222,11 +199,9 @@ test "it does so even when Undo puts a piece just like it where it was" {
 
 test "on a phone, a finger alone raises the mill to its lift, and takes that back" {
   set_time_limit(2m)
-  tab = open_on_screen(stranded_hoist(), 390, 844, is_touch: true)
+  tab = open_town(stranded_hoist(), paused_on: screen(390, 844, is_touch: true))
   tab.tap("Lift")
-  (x, y) = spot_of(3.0, -2.0, -1.0)
-  tab.finger_down(css("#town"), x, y)
-  tab.finger_up()
+  tap_cell(tab, 3.0, -2.0, -1.0)
   tab.tap("Raise")
   expect saved(tab) == moved(hoist(), 0, 0, z: 1) and lifts_running(tab) == "1 of 1"
   tab.tap("Raise")
@@ -239,7 +214,7 @@ test "on a phone, a finger alone raises the mill to its lift, and takes that bac
 test "with the lift in hand, both buttons can be seen, and they cover no other control" {
   set_time_limit(2m)
   (width, height) = each((320, 640), (390, 664), (915, 412), (1280, 800))
-  tab = open_on_screen(stranded_hoist(), width, height, is_touch: true)
+  tab = open_town(stranded_hoist(), paused_on: screen(width, height, is_touch: true))
   tab.tap("Lift")
   controls = tab.bounding_boxes(css("button, select"))
   for box in [tab.bounding_box("Raise"), tab.bounding_box("Lower")] {

@@ -1,13 +1,13 @@
 import test_tabs { css, wait }
-import ./helpers { click_cell, count_of, ledger_lines, open_town, remark }
+import ./helpers { click_cell, ledger_lines, open_town, remark }
 import ./rules/old_town { old_town }
 import ./rules/piece { Piece }
-import ./rules/samples { honest_stream, mill_stream, moved, undecided_stream }
+import ./rules/samples { honest_stream, moved, penrose_stream, undecided_stream }
 
 with test_tabs
 
 test "from the side the one false join opens and the wheel stops, until you step back" {
-  tab = open_town(mill_stream())
+  tab = open_town(penrose_stream())
   tab.click("Step aside")
   wait(2s)
   expect ledger_lines(tab).is_empty() and tab.texts(css(".ledger dd"))[0] == "0 of 1"
@@ -27,7 +27,7 @@ test "an honest town holds together from the side" {
 }
 
 test "a click from the side steps back, and doesn't build where it can't be seen to" {
-  tab = open_town(mill_stream())
+  tab = open_town(penrose_stream())
   tab.click("Step aside")
   wait(2s)
   click_cell(tab, 3.0, 1.0, 0.0)
@@ -36,7 +36,7 @@ test "a click from the side steps back, and doesn't build where it can't be seen
 }
 
 test "a key that builds, or another town, brings you straight back to the front" {
-  tab = open_town(mill_stream())
+  tab = open_town(penrose_stream())
   tab.click("Step aside")
   wait(500ms)
   tab.press("delete")
@@ -54,10 +54,10 @@ test "from the side the ledger says that stepping back brings the loops back, wh
   towns: List<(List<Piece>, List<Text>)> = [
     (old_town(), [gone]),
     (undecided_stream(), [gone]),
-    (mill_stream() + moved(honest_stream(), -6, 6), [gone]),
+    (penrose_stream() + moved(honest_stream(), -6, 6), [gone]),
     ([], [no_loop]),
     // This has a false join, but no loop.
-    (mill_stream()[..5] + mill_stream()[6..], [no_loop]),
+    (penrose_stream()[..5] + penrose_stream()[6..], [no_loop]),
     (honest_stream(), []),
   ]
 

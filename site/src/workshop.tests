@@ -1,9 +1,8 @@
 import browser
-import json
 import test_tabs { BrowserTab, css, open_tab }
 import ./art/lens { Dot }
 import ./art/viewport { Viewport }
-import ./helpers { click_and_agree, count_of, is_asking, open_town, press_all, remark }
+import ./helpers { click_and_agree, count_of, is_asking, open_town, press_all, remark, saved }
 import ./layout { Layout }
 import ./rules/samples { penrose_stair }
 
@@ -98,14 +97,9 @@ type Deed = build | start_over | undo | change_town
 // What one of two tabs does, and whether it's the second.
 type Turns = List<(Deed, Bool)> where it.size <= 12
 
-// The player's own town, or else the mill's, as it's saved.
-fn saved_town(tab: BrowserTab, is_mill: Bool) -> Town {
-  if not is_mill {
-    return json.decode<Town>(tab.stored(:local, "town") else panic("it was saved"))
-  }
-
-  towns = json.decode<Map<Request, Town>>(tab.stored(:local, "attempts") else "[]")
-  towns.get(:mill) else Town.of(Request.mill.given())
+// The turns are taken in two towns: the mill's, and the player's own.
+fn town_of(is_mill: Bool) -> Request? {
+  if is_mill { Request.mill } else { none }
 }
 
 // A stage that fills the window. With it, a test of many runs needn't move to Chromium.
@@ -131,13 +125,14 @@ test "Undo takes back a tab's changes to the open town, unless another tab has c
   var at_mill = [false, false]
 
   // For each tab and town, these are the town before and after each change that's left to undo.
-  var changes = Map<(Int, Bool), List<(Town, Town)>>()
+  var changes = Map<(Int, Bool), List<(List<Piece>, List<Piece>)>>()
 
   // Each run ends by trying Undo in both towns.
   for (deed, is_second) in turns + [(Deed.change_town, false), (Deed.undo, false)].repeat(2) {
     who = if is_second { 1 } else { 0 }
     (tab, is_mill) = (tabs[who], at_mill[who])
-    (before, other) = (saved_town(tab, is_mill), saved_town(tab, not is_mill))
+    (open, shut) = (town_of(is_mill), town_of(not is_mill))
+    (before, other) = (saved(tab, request: open), saved(tab, request: shut))
     match deed {
       :build => press_all(tab, if is_mill { "5 left" } else { "1 left" })
       :start_over => click_and_agree(tab, if is_mill { "Start over" } else { "Clear the town" })
@@ -149,7 +144,7 @@ test "Undo takes back a tab's changes to the open town, unless another tab has c
       }
     }
 
-    after = saved_town(tab, is_mill)
+    after = saved(tab, request: open)
     edit made = changes.get_or_insert((who, is_mill), [])
     is_untouched = made.last()?.1 == before
     if deed == :undo and is_untouched {
@@ -161,7 +156,7 @@ test "Undo takes back a tab's changes to the open town, unless another tab has c
       made.push((before, after))
     }
 
-    expect saved_town(tab, not is_mill) == other
+    expect saved(tab, request: shut) == other
   }
 }
 
@@ -183,7 +178,7 @@ test "nor their answer to a request" {
 }
 
 // All that a question has to leave alone.
-fn state_of(tab: BrowserTab) -> (Int, Text?, Text?, Bool, Bool) {
+fn towns_and_undo(tab: BrowserTab) -> (Int, Text?, Text?, Bool, Bool) {
   (
     tab.count(css(".piece")),
     tab.stored(:local, "town"),
@@ -202,22 +197,22 @@ test "Clear and Rebuild ask first, a no changes nothing, and a yes is one step t
   )
   tab = open_tab("/")
   press_all(tab, "right right ctrl+z")
-  before = state_of(tab)
+  before = towns_and_undo(tab)
   expect count_of(tab, "walkway") == old_walkways + 1
   tab.click(button)
   expect tab.has_text(css("dialog"), "until you close or reload the page")
   expect tab.has_text(css("dialog"), "To keep it for good, make a print")
   if each(false, true) { tab.press("escape") } else { tab.click("Cancel") }
-  expect not is_asking(tab) and state_of(tab) == before
+  expect not is_asking(tab) and towns_and_undo(tab) == before
   tab.click("Redo")
   expect count_of(tab, "walkway") == old_walkways + 2
 
-  built = saved_town(tab, false)
+  built = saved(tab)
   tab.click(button)
   tab.click(yes)
-  expect not is_asking(tab) and saved_town(tab, false).pieces == left
+  expect not is_asking(tab) and saved(tab) == left
   tab.click("Undo")
-  expect saved_town(tab, false) == built
+  expect saved(tab) == built
 }
 
 test "they ask if all that was done to the old town is one piece erased" {
@@ -240,7 +235,7 @@ test "on a first visit they ask nothing" {
   tab.click("Clear the town")
   expect not is_asking(tab) and tab.count(css(".piece")) == 0
   tab.click("Rebuild the old town")
-  expect not is_asking(tab) and saved_town(tab, false).pieces == old_town()
+  expect not is_asking(tab) and saved(tab) == old_town()
 }
 
 test "Start over asks only once something has been built" {
@@ -250,24 +245,24 @@ test "Start over asks only once something has been built" {
   tab.click("Start over")
   expect not is_asking(tab)
   tab.press("left")
-  before = state_of(tab)
+  before = towns_and_undo(tab)
   tab.click("Start over")
   expect tab.has_text(css("dialog"), "until you close or reload the page")
   tab.press("escape")
-  expect count_of(tab, "channel") == 6 and state_of(tab) == before
+  expect count_of(tab, "channel") == 6 and towns_and_undo(tab) == before
   tab.click("Start over")
   tab.click("Take it away")
-  expect saved_town(tab, true).pieces == Request.mill.given()
+  expect saved(tab, request: :mill) == Request.mill.given()
 }
 
 test "keys that are pressed during the question don't change the town behind it" {
   tab = open_town(penrose_stair()[..1])
   press_all(tab, "left left ctrl+z")
-  before = state_of(tab)
+  before = towns_and_undo(tab)
   tab.click("Clear the town")
   press_all(tab, each("left", "delete delete", "ctrl+z", "ctrl+shift+z"))
   tab.press("escape")
-  expect not is_asking(tab) and state_of(tab) == before
+  expect not is_asking(tab) and towns_and_undo(tab) == before
 }
 
 test "what another tab builds during the question outlasts a no, and Undo brings it back after a yes" {

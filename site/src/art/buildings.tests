@@ -1,6 +1,6 @@
 import ../rules/ledger { Ledger }
 import ../rules/piece { Kind, Storeys }
-import ../rules/samples { Move, after_moves, mill_stream, penrose_stair }
+import ../rules/samples { Move, after_moves, penrose_stream, penrose_stair }
 import ../rules/tool { Tool }
 import ./lens { Dot }
 import ./scene { Scene }
@@ -52,7 +52,7 @@ test "a walkway or a channel has a wall at each end that meets nothing, and at n
   moves: List<Move>,
   is_water: Bool,
 ) {
-  pieces = after_moves(if is_water { mill_stream() } else { penrose_stair() }, moves)
+  pieces = after_moves(if is_water { penrose_stream() } else { penrose_stair() }, moves)
   ends = pieces.flat_map(piece => piece.sides().map(side => piece.end(side)))
   for layer in Scene.of(Ledger.of(pieces)).layers.filter(it => it.piece.kind.form == :landing) {
     // A wall's top is a little above its end and a little inside it. The corner posts are far off.

@@ -3,7 +3,7 @@ import ../rules/old_town { old_town }
 import ../rules/request { Request }
 import ../rules/samples {
   Move, after_moves, double_hoist, four_mills, honest_stream, housed_hoist, lifted_belfries,
-  mill_stream, without, moved, penrose_stair,
+  penrose_stream, without, moved, penrose_stair,
 }
 import ../rules/town { Shift, Town }
 import ./lens { Dot, Place }
@@ -137,7 +137,7 @@ fn is_at_bridge(place: Place) -> Bool {
 }
 
 test "a wheel moves only if its loop powers it" {
-  (powered, idle) = (scene_of(mill_stream()), scene_of(honest_stream()))
+  (powered, idle) = (scene_of(penrose_stream()), scene_of(honest_stream()))
   expect powered.figures(0.0) != powered.figures(0.1)
   expect idle.figures(0.0) == idle.figures(0.1)
 }
@@ -176,7 +176,7 @@ test "the carpet and the running water are on the loop, and not on a branch" {
   whole_loop = List.filled_by(10, index => index)
   expect pieces_with(penrose_stair() + [Piece { kind: :walkway, x: -1, y: 0, z: 0 }], :carpet)
     == whole_loop
-  expect pieces_with(mill_stream() + [Piece { kind: :channel, x: 0, y: 1, z: 0 }], :water)
+  expect pieces_with(penrose_stream() + [Piece { kind: :channel, x: 0, y: 1, z: 0 }], :water)
     == whole_loop
   expect pieces_with(four_mills(), :water) == whole_loop.map(index => index + honest_stream().size)
   expect pieces_with(penrose_stair()[1..], :carpet).is_empty()
@@ -185,13 +185,13 @@ test "the carpet and the running water are on the loop, and not on a branch" {
 
 test "windows are lit only while a wheel turns" {
   cottage = Piece { kind: :house, x: 20, y: 0, z: 0 }
-  expect pieces_with(mill_stream() + [cottage], :lamplight) == [10]
+  expect pieces_with(penrose_stream() + [cottage], :lamplight) == [10]
   expect pieces_with(honest_stream() + [cottage], :lamplight).is_empty()
 }
 
 test "the current runs downstream" {
   // The sample's last channel carries its water toward the right of the screen.
-  layer = scene_of(mill_stream()).layers.first_where(it => it.stop.piece == 9)
+  layer = scene_of(penrose_stream()).layers.first_where(it => it.stop.piece == 9)
     else panic("it has a layer")
   currents = layer.shapes.filter(shape => shape.style == :current)
   expect currents.size == 6

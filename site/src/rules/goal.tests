@@ -2,24 +2,25 @@ import ./mason { Mason, stair, walkway }
 import ./old_town { old_town }
 import ./piece { Piece }
 import ./request { Request }
-import ./samples { copy_of, hoist, lifted_belfries, mill_stream, moved, one, penrose_stair }
+import ./samples { copy_of, hoist, lifted_belfries, penrose_stream, moved, one, penrose_stair }
 
 fn meets(pieces: [Piece], goal: Goal) -> Bool { goal.is_met(Ledger.of(pieces)) }
 
 test "a gain has to be reached, and by the right kind of loop" {
   expect meets(penrose_stair(), :endless_stair(3)) and not meets(penrose_stair(), :endless_stair(4))
-  expect meets(mill_stream(), :endless_stream(3)) and not meets(mill_stream(), :endless_stream(4))
-  expect not meets(mill_stream(), :endless_stair(3))
+  expect meets(penrose_stream(), :endless_stream(3))
+    and not meets(penrose_stream(), :endless_stream(4))
+  expect not meets(penrose_stream(), :endless_stair(3))
     and not meets(penrose_stair(), :endless_stream(3))
 }
 
 fn given(pieces: [Piece]) -> List<Piece> { pieces.map(piece => Piece { ..piece, is_given: true }) }
 
 test "a given wheel has to turn, and two of them have to share a stream" {
-  elsewhere = mill_stream().map(piece => Piece { ..piece, x: piece.x + 20 })
-  expect meets(given(mill_stream()) + elsewhere, :one_loop_through_given(:wheel))
-  expect not meets(given(mill_stream()[..3]) + elsewhere, :one_loop_through_given(:wheel))
-  expect not meets(given(mill_stream() + elsewhere), :one_loop_through_given(:wheel))
+  elsewhere = penrose_stream().map(piece => Piece { ..piece, x: piece.x + 20 })
+  expect meets(given(penrose_stream()) + elsewhere, :one_loop_through_given(:wheel))
+  expect not meets(given(penrose_stream()[..3]) + elsewhere, :one_loop_through_given(:wheel))
+  expect not meets(given(penrose_stream() + elsewhere), :one_loop_through_given(:wheel))
 }
 
 test "a tower counts only if the loop climbs it" {
@@ -69,7 +70,7 @@ test "the loop through the given pieces has to do the rest of a line itself" {
   stairs = given(penrose_stair()) + moved(ring([5, 5, 1, 1], 0), 20, -20)
   expect meets(stairs, :endless_stair(3)) and not meets(stairs, :endless_stair(4))
   expect not meets(stairs, :restless_stair)
-  streams = given(mill_stream()) + copy_of(:guild)
+  streams = given(penrose_stream()) + copy_of(:guild)
   expect meets(streams, :endless_stream(3)) and not meets(streams, :endless_stream(4))
 }
 

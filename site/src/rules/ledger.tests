@@ -1,5 +1,5 @@
 import ./mason { Mason, axle }
-import ./samples { honest_stream, mill_stream, penrose_stair, undecided_stream }
+import ./samples { honest_stream, penrose_stream, penrose_stair, undecided_stream }
 
 fn lines(pieces: [Piece]) -> List<Text> {
   Ledger.of(pieces).entries().map(it => "{it.title}: {it.detail}")
@@ -8,7 +8,7 @@ fn lines(pieces: [Piece]) -> List<Text> {
 test "the ledger says what each kind of loop does" {
   expect lines([]).is_empty()
   expect lines(penrose_stair()) == ["Endless stair: Climbs 3 flights on every lap."]
-  expect lines(mill_stream())
+  expect lines(penrose_stream())
     == ["Endless stream: Falls 3 flights on every lap, and turns 1 wheel."]
   expect lines(honest_stream())
     == ["Merely possible loop: Rises 1 and falls 1, which sums to zero."]

@@ -2,7 +2,7 @@ import ./ledger { Ledger }
 import ./network { Viewpoint, openings }
 import ./piece { Kind }
 import ./samples {
-  Move, after_moves, double_hoist, hoist, mill, moved, one, overloaded_hoist, without,
+  Move, after_moves, double_hoist, hoist, millers_stream, moved, one, overloaded_hoist, without,
 }
 import ./town { Town }
 
@@ -16,7 +16,7 @@ fn reading(pieces: [Piece], viewpoint: Viewpoint = :front) -> (Int, Int, List<In
 const all_six: List<Int> = [1, 2, 3, 4, 5, 6]
 
 test "the hoist runs, but not from aside or once its stream is cut" {
-  expect mill().size == 14 and reading(hoist()) == (1, 1, all_six)
+  expect millers_stream().size == 14 and reading(hoist()) == (1, 1, all_six)
   expect reading(hoist(), viewpoint: :aside) == (0, 0, [])
   expect reading(without(hoist(), -4, -2, -3)) == (0, 0, [])
 }

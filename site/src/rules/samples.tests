@@ -16,8 +16,9 @@ pub fn penrose_stair() -> List<Piece> {
     .lay(:north_east, [walkway]).pieces
 }
 
-// A stream of ten pieces that falls through one wheel and two cascades.
-pub fn mill_stream() -> List<Piece> {
+// The Penrose stair's like in water. It has ten pieces, and falls through one wheel and two
+// cascades.
+pub fn penrose_stream() -> List<Piece> {
   Mason(:channel)
     .lay(:north_east, [wheel, cascade, channel])
     .lay(:north_west, [cascade, channel, channel])
@@ -47,7 +48,7 @@ pub fn undecided_stream() -> List<Piece> {
 // that leaves the powered stream, and on an undecided ring.
 pub fn four_mills() -> List<Piece> {
   branch = Mason(:channel).lay(:south_west, [wheel]).pieces[1..]
-  moved(honest_stream(), -6, 6) + mill_stream() + branch + moved(undecided_stream(), 6, -6)
+  moved(honest_stream(), -6, 6) + penrose_stream() + branch + moved(undecided_stream(), 6, -6)
 }
 
 // A level square of walkways, whose corner joins the first piece of the sample stair.
@@ -75,8 +76,8 @@ pub fn own(request: Request) -> List<Piece> {
   request.plan().map(piece => Piece { ..piece, is_given: false })
 }
 
-// The miller's stream, whose wheel is at (0, -2, -1).
-pub fn mill() -> List<Piece> { own(:mill).filter(piece => piece.kind != :house) }
+// The plan of The Miller's Thirst, without its house. Its wheel is at (0, -2, -1).
+pub fn millers_stream() -> List<Piece> { own(:mill).filter(piece => piece.kind != :house) }
 
 // A row of axles, which runs south-east from the first.
 pub fn axles(count: Size, x: Int, y: Int, z: Int) -> List<Piece> {
@@ -84,7 +85,7 @@ pub fn axles(count: Size, x: Int, y: Int, z: Int) -> List<Piece> {
 }
 
 // The mill drives six axles, at positions 14 to 19.
-pub fn shafting() -> List<Piece> { mill() + axles(6, 1, -2, -1) }
+pub fn shafting() -> List<Piece> { millers_stream() + axles(6, 1, -2, -1) }
 
 // Those drive a lift, at position 20.
 pub fn hoist() -> List<Piece> { shafting() + one(:lift, 7, -2, -1) }
@@ -98,7 +99,7 @@ pub fn overloaded_hoist() -> List<Piece> { hoist() + one(:axle, 8, -2, -1) + one
 // The same with a second mill, whose wheel makes up for that.
 pub fn double_hoist() -> List<Piece> {
   across = List.filled_by(7, i => Piece { kind: :axle, x: 3, y: i - 1, z: -1 })
-  overloaded_hoist() + moved(mill(), 0, 7) + across + axles(2, 1, 5, -1)
+  overloaded_hoist() + moved(millers_stream(), 0, 7) + across + axles(2, 1, 5, -1)
 }
 
 // A request's plan, built by the player well away from any request's own pieces.
@@ -117,7 +118,7 @@ pub fn with_lift_at(pieces: [Piece], x: Int, y: Int, z: Int) -> List<Piece> {
 
 // The belfries, with a lift for the first tower, and a mill to run it.
 pub fn lifted_belfries() -> List<Piece> {
-  with_lift_at(own(:belfries), 0, 1, 0) + moved(mill(), -5, 3, z: 1) + axles(4, -4, 1, 0)
+  with_lift_at(own(:belfries), 0, 1, 0) + moved(millers_stream(), -5, 3, z: 1) + axles(4, -4, 1, 0)
 }
 
 // One thing that a player might do: build with this tool on some end, or take some piece away.

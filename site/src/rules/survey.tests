@@ -1,7 +1,7 @@
 import ./mason { Mason, channel, walkway, wheel }
 import ./network { openings }
 import ./samples {
-  Move, after_moves, fewest_steps, honest_stream, mill_stream, penrose_stair, undecided_stream,
+  Move, after_moves, fewest_steps, honest_stream, penrose_stream, penrose_stair, undecided_stream,
 }
 import ./tool { Tool }
 
@@ -21,8 +21,8 @@ test "a Penrose triangle gains the height of its tower" {
 }
 
 test "a stream that feeds its own source turns its wheel, but only from the front" {
-  expect Survey.of(mill_stream(), :front).turning == [1]
-  expect Survey.of(mill_stream(), :aside).turning.is_empty()
+  expect Survey.of(penrose_stream(), :front).turning == [1]
+  expect Survey.of(penrose_stream(), :aside).turning.is_empty()
 }
 
 test "a loop whose rises and falls sum to zero turns nothing" {
@@ -38,7 +38,7 @@ test "water won't run uphill, even round an impossible loop" {
 }
 
 test "a wheel on a branch that leaves the loop doesn't turn" {
-  pieces = mill_stream() + Mason(:channel).lay(:south_west, [wheel, channel]).pieces[1..]
+  pieces = penrose_stream() + Mason(:channel).lay(:south_west, [wheel, channel]).pieces[1..]
   expect Survey.of(pieces, :front).turning == [1]
 }
 
@@ -61,7 +61,7 @@ fn floods_back(pieces: [Piece], index: Int) -> Bool {
 }
 
 test "the wheels that turn are those that a flood comes back to" (moves: List<Move>) {
-  pieces = after_moves(mill_stream(), moves)
+  pieces = after_moves(penrose_stream(), moves)
   survey = Survey.of(pieces, :front)
   for index, piece in pieces {
     expect survey.turning.has(index) == (piece.kind == :wheel and floods_back(pieces, index))

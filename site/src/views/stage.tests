@@ -2,7 +2,9 @@ import test_tabs { BrowserTab, css, wait }
 import ../art/lens { Dot, Lens, Place }
 import ../art/scene { Scene }
 import ../art/stroll { Leg }
-import ../helpers { click_cell, ledger_lines, open_town, point_at_cell, press_all, spot_of }
+import ../helpers {
+  click_cell, ledger_lines, numbers_in, open_town, origin_of, point_at_cell, press_all, spot_of,
+}
 import ../rules/ledger { Ledger }
 import ../rules/old_town { old_town }
 import ../rules/piece { Piece }
@@ -14,19 +16,8 @@ with test_tabs
 
 const on_stage = "#picture > .layers"
 
-// The attribute of what's painted in this turn, counting from one.
-fn painted(tab: BrowserTab, turn: Int, name: Str) -> Text? {
-  tab.attribute(css("{on_stage} > :nth-child({turn})"), name)
-}
-
-fn feet_of(transform: Str) -> (F64, F64) {
-  words = transform.replace("translate(", "").replace(")", "").words().list()
-  [x, y] = words.filter_map(word => word.to_float()) else panic("a translation has two numbers")
-  (x, y)
-}
-
 // The piece whose middle is nearest to this point of the picture.
-fn piece_at(pieces: [Piece], x: F64, y: F64) -> Int {
+fn nearest_piece(pieces: [Piece], x: F64, y: F64) -> Int {
   distances = pieces.map(piece => {
     middle = spot_of(F64(piece.x), F64(piece.y), F64(piece.z) + F64(piece.rise()) / 2.0)
     (middle.0 - x).hypot(middle.1 - y)
@@ -43,14 +34,15 @@ test "in the page itself, every walker comes after the piece under their feet, f
   for _ in 0..10 {
     var seen = Set<Text>(), walkers = 0
     for turn in 1..=pieces.size + 3 {
-      if painted(tab, turn, "data-piece") is some(piece) {
+      child = css("{on_stage} > :nth-child({turn})")
+      if tab.attribute(child, "data-piece") is some(piece) {
         seen.add(piece)
         continue
       }
 
-      (x, y) = feet_of(painted(tab, turn, "transform") else panic("a figure has a place"))
-      expect seen.has("{piece_at(pieces, x, y)}")
-      walked_on.add(piece_at(pieces, x, y))
+      (x, y) = origin_of(tab, child)
+      expect seen.has("{nearest_piece(pieces, x, y)}")
+      walked_on.add(nearest_piece(pieces, x, y))
       walkers += 1
     }
 
@@ -76,7 +68,7 @@ fn check_walkers(tab: BrowserTab, picture: Str, scene: Scene) {
     if tab.attribute(child, "data-piece") is some(piece) {
       in_front.add(piece)
     } else if tab.attribute(child, "data-role") is some("pilgrim" | "resident" | "merry") {
-      (x, y) = feet_of(tab.attribute(child, "transform") else panic("a figure has a place"))
+      (x, y) = origin_of(tab, child)
       expect legs.any(leg => {
         passes_through(leg, scene.lens, Dot { x, y })
           and not in_front.has("{leg.footing.on}")
@@ -231,10 +223,7 @@ test "in the page itself, axles spin if they have a turning wheel, and a cage mo
 
 // The middle of the cage's floor, in a town with one lift.
 fn cage_floor(tab: BrowserTab, picture: Str) -> Dot {
-  path = tab.attribute(css("{picture} > [data-role=lift] > :nth-child(3)"), "d")
-    else panic("it has a floor")
-  numbers =
-    path[1..].replace("L", " ").replace("Z", "").words().list().filter_map(it => it.to_float())
+  numbers = numbers_in(tab, css("{picture} > [data-role=lift] > :nth-child(3)"), "d")
   Dot { x: numbers[0] + numbers[4], y: numbers[1] + numbers[5] } / 2.0
 }
 
@@ -245,7 +234,7 @@ fn riders(tab: BrowserTab, picture: Str) -> Int {
   for nth in 1..=3 {
     walker = css("{picture} > [data-role=lift] ~ :nth-child({nth} of .figure:not(.machine))")
     if tab.count(walker) == 0 { continue }
-    (x, y) = feet_of(tab.attribute(walker, "transform") else panic("a figure has a place"))
+    (x, y) = origin_of(tab, walker)
     if floor.distance_to(Dot { x, y }) < 0.2 { count += 1 }
   }
 
