@@ -1,8 +1,8 @@
 import json
-import test_tabs { css, open_blank_tab, open_tab, wait }
+import test_tabs { css, open_tab, wait }
 import ./helpers { open_town, press_all }
 import ./rules/old_town { old_town }
-import ./rules/piece { Kind, Piece }
+import ./rules/piece { Piece }
 import ./rules/samples { axles, housed_hoist, millers_stream, moved, one, penrose_stair }
 import ./rules/town { Town }
 
@@ -44,38 +44,6 @@ test "the light that was chosen is kept" {
   tab.type("Light", "Dusk")
   tab.reload()
   expect tab.value("Light") == "dusk" and tab.attribute(css(".sky"), "style") != morning
-}
-
-test "the page fits a phone, and its buttons don't overlap" {
-  tab = open_blank_tab()
-  tab.add_touch_screen()
-  tab.resize(360, 740)
-  tab.visit("/")
-  tab.click("Tower")
-  (options, aside) =
-    (tab.bounding_box(css(".tool-options")), tab.bounding_box(css(".aside-button")))
-  expect options.x + options.width < aside.x
-  for section in ["Your town", "Requests", "Prints"] {
-    tab.click(section)
-    expect not tab.overflows_horizontally(css("html"))
-  }
-}
-
-test "every tool can be seen and chosen, on a phone and in a narrow window" {
-  set_time_limit(2m)
-  width = each(320, 390, 900, 1180)
-  tab = open_blank_tab()
-  tab.add_touch_screen()
-  tab.resize(width, 800)
-  tab.visit("/")
-  tab.click("Pause")
-  expect not tab.overflows_horizontally(css(".toolbar"))
-  for tool in Kind.all.map(kind => Text(kind.label)) + ["Erase"] {
-    box = tab.bounding_box(tool)
-    expect box.x >= 0.0 and box.x + box.width <= F64(width) and box.y + box.height <= 800.0
-    tab.tap(tool)
-    expect tab.attribute(tool, "aria-pressed") == "true"
-  }
 }
 
 // Four old towns side by side, which is nearly as many pieces as a town can have.

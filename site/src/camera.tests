@@ -86,3 +86,14 @@ test "the keys can bring any piece to the middle of the stage, and stay zoomed i
     }
   }
 }
+
+test "zooming in and out can be put right by showing the whole town" {
+  tab = open_town(penrose_stair())
+  tab.click("Zoom in")
+  expect (tab.attribute(css("#picture"), "transform") else "").ends_with("scale(1.4)")
+  tab.click("Zoom out")
+  tab.click("Zoom out")
+  expect (tab.attribute(css("#picture"), "transform") else "").contains("scale(0.71")
+  tab.click("Show the whole town")
+  expect tab.attribute(css("#picture"), "transform") == "translate(0 0) scale(1)"
+}

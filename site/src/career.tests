@@ -1,6 +1,5 @@
-import test_tabs { BrowserTab, css, open_blank_tab }
+import test_tabs { css }
 import ./helpers { ledger_lines, open_saves }
-import ./rules/request { Request }
 
 with test_tabs
 
@@ -85,24 +84,4 @@ test "so do nine seals and nine answers, and the Mayor's thanks lead on to the t
   tab.click("Next request")
   expect tab.texts(css(".letter h2")) == ["The Granary Hoist"]
   expect tab.texts(css(".seals [aria-current=true]")) == ["10"]
-}
-
-test "all twelve seals can be seen and pressed, on a phone and on the desk" {
-  set_time_limit(2m)
-  width = each(390, 1280)
-  tab = open_blank_tab()
-  tab.add_touch_screen()
-  tab.resize(width, 800)
-  tab.visit("/")
-  tab.click("Pause")
-  tab.click("Requests")
-  expect tab.count(css(".seals button")) == 12
-  for request in Request.all {
-    box = tab.bounding_box(request.title)
-    expect box.x >= 0.0 and box.x + box.width <= F64(width) and box.width >= 28.0
-    tab.tap(request.title)
-    expect tab.texts(css(".letter h2")) == [request.title]
-    expect not tab.overflows_horizontally(css(".desk"))
-      and not tab.overflows_horizontally(css("html"))
-  }
 }

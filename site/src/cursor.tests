@@ -1,4 +1,4 @@
-import test_tabs { BrowserTab, css, wait }
+import test_tabs { css }
 import ./helpers { count_of, ledger_lines, open_town, press_all, remark }
 import ./rules/mason { Mason, walkway }
 
@@ -34,53 +34,6 @@ test "an arrow walks where there's already a piece, and says why it can't build"
   press_all(tab, "2 down left")
   expect remark(tab) == "This stair has no end to the north-west."
   expect count_of(tab, "walkway") == 2 and count_of(tab, "stair") == 1
-}
-
-test "Delete shows the cursor before it erases anything, and stops at an empty town" {
-  tab = open_town(Mason(:walkway).pieces)
-  tab.press("delete")
-  expect count_of(tab, "walkway") == 1 and tab.count(css(".cursor")) == 1
-  press_all(tab, "delete delete . t")
-  expect count_of(tab, "walkway") == 0 and tab.count(css(".cursor")) == 0
-  tab.press("ctrl+z")
-  expect count_of(tab, "walkway") == 1
-}
-
-test "the help explains axles and lifts, and gives their keys" {
-  tab = open_town([])
-  tab.click("How to build")
-  expect tab.has_text(css(".help"), "Axles carry drive")
-    and tab.has_text(css(".help"), "Lifts take residents")
-  expect tab.has_text(css(".shortcuts"), "Axle") and tab.has_text(css(".shortcuts"), "Lift")
-}
-
-test "keys do nothing to the town while the help is open" {
-  tab = open_town([])
-  tab.click("How to build")
-  press_all(tab, "up escape")
-  expect count_of(tab, "walkway") == 0
-  tab.press("up")
-  expect count_of(tab, "walkway") == 1
-}
-
-test "Delete doesn't erase a piece that's off the stage" {
-  tab = open_town(Mason(:walkway).start_again(:walkway, 10, -10).pieces)
-  press_all(tab, ". = = = delete")
-  expect count_of(tab, "walkway") == 2
-}
-
-test "however the cursor was lost from sight, one Delete shows it and the next erases" {
-  pieces = Mason(:house).start_again(:walkway, -10, 10).start_again(:walkway, 10, -10).pieces
-  tab = open_town(pieces)
-
-  // These zoom away from it, step aside, and erase its piece so that it jumps to the newest one.
-  press_all(tab, each(", , , = = =", ", s", ", , = = = delete"))
-  wait(1s)
-  before = tab.count(css(".piece"))
-  tab.press("delete")
-  expect tab.count(css(".piece")) == before and tab.count(css(".cursor")) == 1
-  tab.press("delete")
-  expect tab.count(css(".piece")) == before - 1
 }
 
 test "axles are built from a wheel's side with the keys, and nothing else fits there" {

@@ -5,10 +5,11 @@ import ./art/aim { piece_under }
 import ./art/lens { Dot }
 import ./art/scene { Scene }
 import ./helpers {
-  click_in_place, frame_of, middle_of, open_town, placement_of, point_at_cell, point_in_window,
-  press_all, saved, screen,
+  click_cell, click_in_place, count_of, frame_of, middle_of, open_town, placement_of, point_at_cell,
+  point_in_window, press_all, saved, screen,
 }
 import ./rules/ledger { Ledger }
+import ./rules/mason { Mason }
 import ./rules/old_town { old_town }
 import ./rules/piece { Piece }
 import ./rules/samples { without }
@@ -102,4 +103,22 @@ test "however the view has moved, the red piece is under the mouse, and a click 
   }
 
   expect taken >= 12
+}
+
+test "the eraser takes a piece by its arches or its roof, and nothing from the open sky" {
+  tab = open_town(Mason(:walkway).start_again(:house, 3, -3).pieces)
+  tab.click("Erase")
+  click_cell(tab, 0.0, 0.0, 5.0)
+  expect tab.count(css(".piece")) == 2
+  click_cell(tab, 0.0, 0.0, -3.0)
+  expect count_of(tab, "walkway") == 0 and count_of(tab, "house") == 1
+  click_cell(tab, 3.0, -3.0, 4.0)
+  expect tab.count(css(".piece")) == 0
+}
+
+test "the eraser takes the cottage that's pointed at, and not the walkway that it hides" {
+  tab = open_town(Mason(:walkway).start_again(:house, 1, 1).pieces)
+  tab.click("Erase")
+  click_cell(tab, 0.0, 0.0, 0.0)
+  expect count_of(tab, "house") == 0 and count_of(tab, "walkway") == 1
 }

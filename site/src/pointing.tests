@@ -80,24 +80,6 @@ test "a click lands where it points when the town is zoomed in" {
   expect (tab.stored(:local, "town") else "").contains(`"x":2,"y":-1,"z":0`)
 }
 
-test "the eraser takes a piece by its arches or its roof, and nothing from the open sky" {
-  tab = open_town(Mason(:walkway).start_again(:house, 3, -3).pieces)
-  tab.click("Erase")
-  click_cell(tab, 0.0, 0.0, 5.0)
-  expect tab.count(css(".piece")) == 2
-  click_cell(tab, 0.0, 0.0, -3.0)
-  expect count_of(tab, "walkway") == 0 and count_of(tab, "house") == 1
-  click_cell(tab, 3.0, -3.0, 4.0)
-  expect tab.count(css(".piece")) == 0
-}
-
-test "the eraser takes the cottage that's pointed at, and not the walkway that it hides" {
-  tab = open_town(Mason(:walkway).start_again(:house, 1, 1).pieces)
-  tab.click("Erase")
-  click_cell(tab, 0.0, 0.0, 0.0)
-  expect count_of(tab, "house") == 0 and count_of(tab, "walkway") == 1
-}
-
 test "a white dot builds, even where it lies over the edge of another piece" {
   built_on = Piece { kind: :stair, x: 0, y: 0, z: -1, facing: :south_east }
   tab = open_town([built_on, Piece { kind: :stair, x: 1, y: 0, z: 1 }])

@@ -1,7 +1,10 @@
 // The page on screens of every shape.
-import test_tabs { BoundingBox, BrowserTab, css }
+import test_tabs { BoundingBox, BrowserTab, css, open_blank_tab }
 import ./helpers { open_town, remark, saved, screen, tap_cell }
 import ./rules/old_town { old_town }
+import ./rules/piece { Kind }
+import ./rules/request { Request }
+import ./rules/samples { stranded_hoist }
 
 with test_tabs
 
@@ -84,5 +87,70 @@ test "a notice doesn't cover a question's buttons" {
     tab.resize(width, height)
     check_apart(tab, ".toast, dialog button:not(.toast *)")
     expect is_inside(tab.bounding_box(css("dialog")), window_of(width, height))
+  }
+}
+
+test "the page fits a phone, and its buttons don't overlap" {
+  tab = open_blank_tab()
+  tab.add_touch_screen()
+  tab.resize(360, 740)
+  tab.visit("/")
+  tab.click("Tower")
+  (options, aside) =
+    (tab.bounding_box(css(".tool-options")), tab.bounding_box(css(".aside-button")))
+  expect options.x + options.width < aside.x
+  for section in ["Your town", "Requests", "Prints"] {
+    tab.click(section)
+    expect not tab.overflows_horizontally(css("html"))
+  }
+}
+
+test "every tool can be seen and chosen, on a phone and in a narrow window" {
+  set_time_limit(2m)
+  width = each(320, 390, 900, 1180)
+  tab = open_blank_tab()
+  tab.add_touch_screen()
+  tab.resize(width, 800)
+  tab.visit("/")
+  tab.click("Pause")
+  expect not tab.overflows_horizontally(css(".toolbar"))
+  for tool in Kind.all.map(kind => Text(kind.label)) + ["Erase"] {
+    box = tab.bounding_box(tool)
+    expect box.x >= 0.0 and box.x + box.width <= F64(width) and box.y + box.height <= 800.0
+    tab.tap(tool)
+    expect tab.attribute(tool, "aria-pressed") == "true"
+  }
+}
+
+test "with the lift in hand, both buttons can be seen, and they cover no other control" {
+  set_time_limit(2m)
+  (width, height) = each((320, 640), (390, 664), (915, 412), (1280, 800))
+  tab = open_town(stranded_hoist(), paused_on: screen(width, height, is_touch: true))
+  tab.tap("Lift")
+  controls = tab.bounding_boxes(css("button, select"))
+  for box in [tab.bounding_box("Raise"), tab.bounding_box("Lower")] {
+    expect box.x >= 0.0 and box.x + box.width <= F64(width)
+    expect box.y >= 0.0 and box.y + box.height <= F64(height)
+    expect controls.filter(other => other.overlaps(box)) == [box]
+  }
+}
+
+test "all twelve seals can be seen and pressed, on a phone and on the desk" {
+  set_time_limit(2m)
+  width = each(390, 1280)
+  tab = open_blank_tab()
+  tab.add_touch_screen()
+  tab.resize(width, 800)
+  tab.visit("/")
+  tab.click("Pause")
+  tab.click("Requests")
+  expect tab.count(css(".seals button")) == 12
+  for request in Request.all {
+    box = tab.bounding_box(request.title)
+    expect box.x >= 0.0 and box.x + box.width <= F64(width) and box.width >= 28.0
+    tab.tap(request.title)
+    expect tab.texts(css(".letter h2")) == [request.title]
+    expect not tab.overflows_horizontally(css(".desk"))
+      and not tab.overflows_horizontally(css("html"))
   }
 }

@@ -1,12 +1,13 @@
 // Delete, Raise and Lower act just when the cursor can be seen.
 import random
-import test_tabs { BoundingBox, BrowserTab, css }
+import test_tabs { BoundingBox, BrowserTab, css, wait }
 import ./helpers {
-  click_cell, middle_of, open_town, placement_of, point_in_window, press_all, saved, screen,
-  tap_cell,
+  click_cell, count_of, has_cursor_at, middle_of, open_town, placement_of, point_in_window,
+  press_all, saved, screen, tap_cell,
 }
+import ./rules/mason { Mason }
 import ./rules/old_town { old_town }
-import ./rules/samples { hoist, moved, one, stranded_hoist, without }
+import ./rules/samples { axles, hoist, moved, one, stranded_hoist, without }
 
 with test_tabs
 
@@ -179,4 +180,84 @@ test "a message doesn't hide the cursor, and a move that takes it under a tray s
   drag_cursor_to(tab, (tray.x + 100.0, tray.y + tray.height + 5.0), 1280, 800)
   tab.press("u")
   expect saved(tab) == one(:walkway, 0, 0, 0) and is_cursor_seen(tab, 1280, 800)
+}
+
+test "Delete shows the cursor before it erases anything, and stops at an empty town" {
+  tab = open_town(Mason(:walkway).pieces)
+  tab.press("delete")
+  expect count_of(tab, "walkway") == 1 and tab.count(css(".cursor")) == 1
+  press_all(tab, "delete delete . t")
+  expect count_of(tab, "walkway") == 0 and tab.count(css(".cursor")) == 0
+  tab.press("ctrl+z")
+  expect count_of(tab, "walkway") == 1
+}
+
+test "Delete doesn't erase a piece that's off the stage" {
+  tab = open_town(Mason(:walkway).start_again(:walkway, 10, -10).pieces)
+  press_all(tab, ". = = = delete")
+  expect count_of(tab, "walkway") == 2
+}
+
+test "however the cursor was lost from sight, one Delete shows it and the next erases" {
+  pieces = Mason(:house).start_again(:walkway, -10, 10).start_again(:walkway, 10, -10).pieces
+  tab = open_town(pieces)
+
+  // These zoom away from it, step aside, and erase its piece so that it jumps to the newest one.
+  press_all(tab, each(", , , = = =", ", s", ", , = = = delete"))
+  wait(1s)
+  before = tab.count(css(".piece"))
+  tab.press("delete")
+  expect tab.count(css(".piece")) == before and tab.count(css(".cursor")) == 1
+  tab.press("delete")
+  expect tab.count(css(".piece")) == before - 1
+}
+
+fn use(tab: BrowserTab, button: Str, is_by_key: Bool) {
+  if is_by_key {
+    tab.press(if button == "Raise" { "u" } else { "d" })
+  } else {
+    tab.click(button)
+  }
+}
+
+test "a press only shows a cursor that's hidden, or that isn't drawn from aside" {
+  is_by_key = each(true, false)
+  tab = open_town(stranded_hoist())
+  expect tab.count(css(".cursor")) == 0
+  use(tab, "Lower", is_by_key)
+  expect has_cursor_at(tab, 7.0, -2.0, 0.0) and tab.is_disabled("Undo")
+  tab.click("Step aside")
+  wait(1s)
+  expect tab.count(css(".cursor")) == 0
+  use(tab, "Raise", is_by_key)
+  expect tab.is_visible("Step aside") and has_cursor_at(tab, 7.0, -2.0, 0.0)
+  expect saved(tab) == stranded_hoist() and tab.is_disabled("Undo")
+  use(tab, "Lower", is_by_key)
+  expect saved(tab) == hoist()
+}
+
+test "nor does it move a structure whose cursor is off the stage" {
+  pieces = one(:walkway, 10, -10, 0) + one(:walkway, 0, 0, 0)
+  tab = open_town(pieces)
+  press_all(tab, ". = = = u")
+  expect saved(tab) == pieces
+  tab.press("u")
+  expect saved(tab) == one(:walkway, 10, -10, 1) + one(:walkway, 0, 0, 0)
+}
+
+test "the stage keeps up with a structure, so that no press is lost" {
+  tab = open_town(axles(2, 0, 0, 0))
+  tab.press("u")
+  for _ in 0..20 { tab.press("u") }
+  expect saved(tab) == axles(2, 0, 0, 20)
+}
+
+test "in an empty town nothing happens, from the front or from aside" {
+  is_by_key = each(true, false)
+  tab = open_town([])
+  for button in ["Raise", "Raise", "Lower", "Lower"] { use(tab, button, is_by_key) }
+  tab.click("Step aside")
+  wait(1s)
+  for button in ["Raise", "Lower"] { use(tab, button, is_by_key) }
+  expect saved(tab).is_empty() and tab.is_disabled("Undo") and tab.is_visible("Step back")
 }

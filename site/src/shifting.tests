@@ -1,5 +1,5 @@
 // Raise and Lower, as the player meets them.
-import test_tabs { BrowserTab, css, open_tab, wait }
+import test_tabs { BrowserTab, css, open_tab }
 import ./helpers {
   click_cell, go_to_request, has_cursor_at, ledger_lines, open_town, press_all, remark, saved,
   screen, store_answer, tap_cell,
@@ -8,7 +8,7 @@ import ./rules/old_town { old_town }
 import ./rules/piece { Piece }
 import ./rules/request { Request }
 import ./rules/samples {
-  axles, hoist, lift_with_houses, moved, one, own, penrose_stair, shafting, stranded_hoist,
+  hoist, lift_with_houses, moved, one, own, penrose_stair, shafting, stranded_hoist,
 }
 
 with test_tabs
@@ -111,56 +111,6 @@ test "a move that's blocked says so, and is no step of Undo" {
   expect saved(tab) == pieces and tab.is_disabled("Undo") and has_cursor_at(tab, 0.0, 0.0, 0.0)
 }
 
-fn use(tab: BrowserTab, button: Str, is_by_key: Bool) {
-  if is_by_key {
-    tab.press(if button == "Raise" { "u" } else { "d" })
-  } else {
-    tab.click(button)
-  }
-}
-
-test "a press only shows a cursor that's hidden, or that isn't drawn from aside" {
-  is_by_key = each(true, false)
-  tab = open_town(stranded_hoist())
-  expect tab.count(css(".cursor")) == 0
-  use(tab, "Lower", is_by_key)
-  expect has_cursor_at(tab, 7.0, -2.0, 0.0) and tab.is_disabled("Undo")
-  tab.click("Step aside")
-  wait(1s)
-  expect tab.count(css(".cursor")) == 0
-  use(tab, "Raise", is_by_key)
-  expect tab.is_visible("Step aside") and has_cursor_at(tab, 7.0, -2.0, 0.0)
-  expect saved(tab) == stranded_hoist() and tab.is_disabled("Undo")
-  use(tab, "Lower", is_by_key)
-  expect saved(tab) == hoist()
-}
-
-test "nor does it move a structure whose cursor is off the stage" {
-  pieces = one(:walkway, 10, -10, 0) + one(:walkway, 0, 0, 0)
-  tab = open_town(pieces)
-  press_all(tab, ". = = = u")
-  expect saved(tab) == pieces
-  tab.press("u")
-  expect saved(tab) == one(:walkway, 10, -10, 1) + one(:walkway, 0, 0, 0)
-}
-
-test "the stage keeps up with a structure, so that no press is lost" {
-  tab = open_town(axles(2, 0, 0, 0))
-  tab.press("u")
-  for _ in 0..20 { tab.press("u") }
-  expect saved(tab) == axles(2, 0, 0, 20)
-}
-
-test "in an empty town nothing happens, from the front or from aside" {
-  is_by_key = each(true, false)
-  tab = open_town([])
-  for button in ["Raise", "Raise", "Lower", "Lower"] { use(tab, button, is_by_key) }
-  tab.click("Step aside")
-  wait(1s)
-  for button in ["Raise", "Lower"] { use(tab, button, is_by_key) }
-  expect saved(tab).is_empty() and tab.is_disabled("Undo") and tab.is_visible("Step back")
-}
-
 test "two tabs that move structures by turns lose neither's work, and Undo can't wipe it out" {
   first = open_town(one(:walkway, 0, 0, 0) + one(:axle, 3, 0, 0))
   second = open_tab("/")
@@ -209,28 +159,6 @@ test "on a phone, a finger alone raises the mill to its lift, and takes that bac
   tab.tap("Undo")
   tab.tap("Undo")
   expect saved(tab) == stranded_hoist()
-}
-
-test "with the lift in hand, both buttons can be seen, and they cover no other control" {
-  set_time_limit(2m)
-  (width, height) = each((320, 640), (390, 664), (915, 412), (1280, 800))
-  tab = open_town(stranded_hoist(), paused_on: screen(width, height, is_touch: true))
-  tab.tap("Lift")
-  controls = tab.bounding_boxes(css("button, select"))
-  for box in [tab.bounding_box("Raise"), tab.bounding_box("Lower")] {
-    expect box.x >= 0.0 and box.x + box.width <= F64(width)
-    expect box.y >= 0.0 and box.y + box.height <= F64(height)
-    expect controls.filter(other => other.overlaps(box)) == [box]
-  }
-}
-
-test "the help explains them, and gives their keys" {
-  tab = open_town([])
-  tab.click("How to build")
-  expect tab.has_text(css(".help"), "Raise and Lower move a whole structure")
-  for label in ["Raise this structure", "Lower this structure"] {
-    expect tab.has_text(css(".shortcuts"), label)
-  }
 }
 
 // The colors of each house, its height in pixels, and the color of its resident's coat.

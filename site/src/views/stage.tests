@@ -143,17 +143,6 @@ test "in the page itself, only the powered wheel moves, and only from the front"
   expect moving_wheels(tab) == [9]
 }
 
-test "zooming in and out can be put right by showing the whole town" {
-  tab = open_town(penrose_stair())
-  tab.click("Zoom in")
-  expect (tab.attribute(css("#picture"), "transform") else "").ends_with("scale(1.4)")
-  tab.click("Zoom out")
-  tab.click("Zoom out")
-  expect (tab.attribute(css("#picture"), "transform") else "").contains("scale(0.71")
-  tab.click("Show the whole town")
-  expect tab.attribute(css("#picture"), "transform") == "translate(0 0) scale(1)"
-}
-
 test "a resident is in front of their house while the eraser marks it" {
   tab = open_town([Piece { kind: :house, x: 0, y: 0, z: 0 }])
   tab.click("Erase")
