@@ -69,7 +69,7 @@ fn large_works() -> List<Piece> {
       .flat_map(it => it)
 }
 
-test "so does a full town of axles and lifts" {
+test "a full town of axles and lifts still works" {
   set_time_limit(2m)
   tab = open_town(large_works())
   expect large_works().size == 250
@@ -77,7 +77,7 @@ test "so does a full town of axles and lifts" {
   expect tab.is_visible("This works has 1 turning wheel, and needs 78.")
 }
 
-test "all of that town can be raised at once" {
+test "all of a full town of axles and lifts can be raised at once" {
   set_time_limit(2m)
   tab = open_town(large_works())
   press_all(tab, "p u u")

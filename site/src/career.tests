@@ -34,7 +34,7 @@ test "a town and a print that were saved before there were lifts open as they we
   ]
 }
 
-test "so do nine seals and nine answers, and the Mayor's thanks lead on to the tenth request" {
+test "nine seals and answers from before there were lifts open as they were, and lead on to the tenth" {
   set_time_limit(2m)
   stair = "Climbs 6 flights on every lap."
 

@@ -126,7 +126,7 @@ test "a double tap on Lower that scrolls back to the town doesn't build there" {
   expect tab.bounding_box(css(".stage")).y.round() == 0.0 and tab.is_disabled("Undo")
 }
 
-test "nor does a double click on a deck whose middle has to be brought out from under a tray" {
+test "a double click builds nothing on a deck whose middle has to be brought out from under a tray" {
   tab = open_town(one(:walkway, 0, 0, 0), paused_on: screen(1280, 800))
   tray = tab.bounding_box(css(".shift-buttons"))
   (x, y) = middle_of(tab.bounding_box(css("[data-kind=walkway] > :nth-child(5)")))

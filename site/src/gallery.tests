@@ -76,7 +76,7 @@ test "Take down asks, and the print outlasts a reload unless the answer is yes" 
   expect titles(tab).is_empty() == is_gone
 }
 
-test "a print that another tab hangs during the question stays, and so does the order" {
+test "a print that another tab hangs while Take down asks stays, and so does the order" {
   first = open_town(penrose_stair())
   for title in ["One", "Two"] { make_print(first, title) }
   first.click("Prints")
@@ -150,7 +150,7 @@ test "a print whose title is one long word can be put back" {
   )
 }
 
-test "so can one with the longest title, of any letters, on a screen of any size" {
+test "a print with the longest title, of any letters, can be put back on a screen of any size" {
   set_time_limit(2m)
   width = each(320, 860, 1280)
   tab = open_town(penrose_stair())

@@ -122,7 +122,7 @@ test "every tool can be seen and chosen, on a phone and in a narrow window" {
   }
 }
 
-test "with the lift in hand, both buttons can be seen, and they cover no other control" {
+test "with the lift in hand, Raise and Lower can be seen, and cover no other control" {
   set_time_limit(2m)
   (width, height) = each((320, 640), (390, 664), (915, 412), (1280, 800))
   tab = open_town(stranded_hoist(), paused_on: screen(width, height, is_touch: true))

@@ -65,7 +65,7 @@ test "Delete only shows a cursor that's been scrolled out of the window" {
   expect saved(tab) == without(stranded_hoist(), 3, -2, -1)
 }
 
-test "so does Lower, on a phone" {
+test "on a phone, Lower only shows a cursor that's been scrolled out of the window" {
   tab = open_town(stranded_hoist(), paused_on: screen(390, 664, is_touch: true))
   tap_cell(tab, 7.0, -2.0, 12.0)
   tab.scroll_by(css(".shift-buttons"), 0.0, tab.bounding_box(css(".shift-buttons")).y)
@@ -220,7 +220,7 @@ fn use(tab: BrowserTab, button: Str, is_by_key: Bool) {
   }
 }
 
-test "a press only shows a cursor that's hidden, or that isn't drawn from aside" {
+test "Raise and Lower only show a cursor that's hidden, or that isn't drawn from aside" {
   is_by_key = each(true, false)
   tab = open_town(stranded_hoist())
   expect tab.count(css(".cursor")) == 0
@@ -236,7 +236,7 @@ test "a press only shows a cursor that's hidden, or that isn't drawn from aside"
   expect saved(tab) == hoist()
 }
 
-test "nor does it move a structure whose cursor is off the stage" {
+test "Raise doesn't move a structure whose cursor is off the stage" {
   pieces = one(:walkway, 10, -10, 0) + one(:walkway, 0, 0, 0)
   tab = open_town(pieces)
   press_all(tab, ". = = = u")
@@ -252,7 +252,7 @@ test "the stage keeps up with a structure, so that no press is lost" {
   expect saved(tab) == axles(2, 0, 0, 20)
 }
 
-test "in an empty town nothing happens, from the front or from aside" {
+test "in an empty town Raise and Lower do nothing, from the front or from aside" {
   is_by_key = each(true, false)
   tab = open_town([])
   for button in ["Raise", "Raise", "Lower", "Lower"] { use(tab, button, is_by_key) }

@@ -135,7 +135,7 @@ test "the cursor stays on its piece and deck through Undo and Redo of a move" {
   expect saved(tab) == one(:lift, 0, 0, -1) + one(:walkway, 4, 0, 0)
 }
 
-test "it does so even when Undo puts a piece just like it where it was" {
+test "the cursor stays on its piece even when Undo puts a piece just like it where it was" {
   // The walkways at a tower's foot and top are twelve flights apart.
   pieces = one(:walkway, 1, 0, 0) + one(:walkway, 1, 0, 12) + one(:tower, 0, 0, 0)
   tab = open_town(pieces)

@@ -81,7 +81,7 @@ test "a town that was cleared can still be brought back after a look at the requ
   expect tab.count(css(".piece")) == 10
 }
 
-test "so it can after another tab has worked on a request" {
+test "a town that was cleared can still be brought back after another tab has worked on a request" {
   first = open_town(penrose_stair())
   click_and_agree(first, "Clear the town")
   second = open_tab("/")
@@ -167,7 +167,7 @@ test "one click and a reload don't cost the player their town" {
   expect tab.count(css(".piece")) == 10
 }
 
-test "nor their answer to a request" {
+test "one click and a reload don't cost the player their answer to a request" {
   tab = open_town([])
   tab.click("Requests")
   tab.click("The Miller’s Thirst")
@@ -215,14 +215,14 @@ test "Clear and Rebuild ask first, a no changes nothing, and a yes is one step t
   expect saved(tab) == built
 }
 
-test "they ask if all that was done to the old town is one piece erased" {
+test "Clear and Rebuild ask if all that was done to the old town is one piece erased" {
   tab = open_tab("/")
   press_all(tab, "delete delete")
   tab.click(each("Clear the town", "Rebuild the old town"))
   expect is_asking(tab) and count_of(tab, "walkway") == old_walkways - 1
 }
 
-test "they don't once that piece has been built again" {
+test "Clear doesn't ask once a piece that was erased from the old town has been built again" {
   tab = open_tab("/")
   press_all(tab, "delete delete down")
   expect count_of(tab, "walkway") == old_walkways
@@ -230,7 +230,7 @@ test "they don't once that piece has been built again" {
   expect not is_asking(tab) and tab.count(css(".piece")) == 0
 }
 
-test "on a first visit they ask nothing" {
+test "on a first visit Clear and Rebuild ask nothing" {
   tab = open_tab("/")
   tab.click("Clear the town")
   expect not is_asking(tab) and tab.count(css(".piece")) == 0
@@ -255,7 +255,7 @@ test "Start over asks only once something has been built" {
   expect saved(tab, request: :mill) == Request.mill.given()
 }
 
-test "keys that are pressed during the question don't change the town behind it" {
+test "keys that are pressed while Clear asks don't change the town behind its question" {
   tab = open_town(penrose_stair()[..1])
   press_all(tab, "left left ctrl+z")
   before = towns_and_undo(tab)
@@ -265,7 +265,7 @@ test "keys that are pressed during the question don't change the town behind it"
   expect not is_asking(tab) and towns_and_undo(tab) == before
 }
 
-test "what another tab builds during the question outlasts a no, and Undo brings it back after a yes" {
+test "what another tab builds while Clear asks outlasts a no, and Undo brings it back after a yes" {
   first = open_town(penrose_stair()[..1])
   second = open_tab("/")
   first.click("Clear the town")

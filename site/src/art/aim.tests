@@ -97,6 +97,6 @@ test "all of a white dot builds, wherever a neighbor stands" (
   }
 }
 
-test "so it does in a generated town" (moves: List<Move>, tool: Tool) {
+test "all of a white dot builds, in a generated town" (moves: List<Move>, tool: Tool) {
   check_dots(Town.of(after_moves(old_town(), moves)), tool)
 }

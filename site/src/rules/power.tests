@@ -42,7 +42,7 @@ test "two lifts on one wheel both stand still, and an axle doesn't turn a second
   }
 }
 
-test "a second mill runs both, whichever way round the town was built" {
+test "two mills run two lifts, whichever way round the town was built" {
   for pieces in [double_hoist(), double_hoist().reversed()] {
     (wheels, lifts, spinning) = reading(pieces)
     expect (wheels, lifts, spinning.size) == (2, 2, 16) and Ledger.of(pieces).stoppages().is_empty()

@@ -80,7 +80,7 @@ test "a copy of a request's plan, built off to one side, ticks nothing" {
   }
 }
 
-test "nor does it spoil an answer" {
+test "a copy of a request's plan, built off to one side, doesn't spoil an answer" {
   request = each(Request.all)
   ledger = ledger_of(request.plan() + copy_of(request))
   expect not ticks(request, ledger).has(false) and request.is_met(ledger)
@@ -141,7 +141,7 @@ test "each request with lifts gives more than the last, and has more to build" {
   expect with_lifts.map(it => it.plan().size - it.given().size) == [26, 39, 48]
 }
 
-test "a copy of its plan that's moved by 30 and -30 ticks none of its lines" {
+test "no line of a request with lifts is ticked by a copy of its plan that's moved by 30 and -30" {
   request = each(with_lifts)
   ledger = ledger_of(request.given() + moved(own(request), 30, -30))
   expect ledger.power.running.size > 0 and not ticks(request, ledger).has(true)

@@ -2,7 +2,7 @@ test "an empty town isn't the player's work, and nor is the old town in any orde
   for pieces in [[], old_town(), old_town().reversed()] { expect not is_players_work(pieces, none) }
 }
 
-test "the old town is, once a piece has been added, erased, moved or swapped" {
+test "the old town is the player's work once a piece has been added, erased, moved or swapped" {
   expect is_players_work(old_town() + [Piece { kind: :walkway, x: 30, y: 0, z: 0 }], none)
   for index, piece in old_town() {
     others = old_town()[..index] + old_town()[index + 1..]

@@ -11,7 +11,7 @@ test "the help explains axles and lifts, and gives their keys" {
   expect tab.has_text(css(".shortcuts"), "Axle") and tab.has_text(css(".shortcuts"), "Lift")
 }
 
-test "the help explains them, and gives their keys" {
+test "the help explains Raise and Lower, and gives their keys" {
   tab = open_town([])
   tab.click("How to build")
   expect tab.has_text(css(".help"), "Raise and Lower move a whole structure")
