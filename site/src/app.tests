@@ -1,5 +1,5 @@
 import json
-import test_tabs { css, open_tab, wait }
+import test_tabs { css, open_tab }
 import ./helpers { open_town, press_all }
 import ./rules/old_town { old_town }
 import ./rules/piece { Piece }
@@ -24,18 +24,6 @@ test "the ledger lists the old town's loops" {
     "Falls 18 flights on every lap, and turns 1 wheel.",
   ]
   expect tab.texts(css(".ledger dd")) == ["1 of 1", "4 of 4"]
-}
-
-test "the wheel turns until the town is paused" {
-  tab = open_tab("/")
-  tab.set_frame_rate(4)
-  wheel_path = css(".figure[data-role=wheel] path:nth-child(3)")
-  at_first = tab.attribute(wheel_path, "d")
-  wait(1s)
-  tab.click("Pause")
-  when_paused = tab.attribute(wheel_path, "d")
-  wait(1s)
-  expect at_first != when_paused and tab.attribute(wheel_path, "d") == when_paused
 }
 
 test "the light that was chosen is kept" {

@@ -1,8 +1,9 @@
 import test_tabs { BrowserTab, css, wait }
 import ./helpers {
-  click_and_agree, frame_of, numbers_in, open_town, placement_of, press_all, spot_of,
+  click_and_agree, frame_of, middle_of, numbers_in, open_town, placement_of, press_all, saved,
+  screen, spot_of, walkway_floor,
 }
-import ./rules/samples { moved, penrose_stair }
+import ./rules/samples { lone_walkway, moved, penrose_stair }
 
 with test_tabs
 
@@ -96,4 +97,32 @@ test "zooming in and out can be put right by showing the whole town" {
   expect (tab.attribute(css("#picture"), "transform") else "").contains("scale(0.71")
   tab.click("Show the whole town")
   expect tab.attribute(css("#picture"), "transform") == "translate(0 0) scale(1)"
+}
+
+test "the wheel zooms round the pointer, the keys zoom from 0.3 to 6, and none of that is an edit" {
+  tab = open_town(lone_walkway())
+  before = middle_of(tab.bounding_box(walkway_floor()))
+  tab.scroll_by(walkway_floor(), 0.0, -200.0)
+  after = middle_of(tab.bounding_box(walkway_floor()))
+  expect placement_of(tab).2.to_fixed(2) == "1.35"
+  expect (after.0 - before.0).hypot(after.1 - before.1) <= 1.0
+  for (key, times, scale) in [("=", 6, 6.0), ("-", 10, 0.3), ("0", 1, 1.0)] {
+    for _ in 0..times { tab.press(key) }
+    expect placement_of(tab).2 == scale
+  }
+
+  expect tab.is_disabled("Undo")
+}
+
+test "two fingers that spread to twice their distance double the picture, and build nothing" {
+  tab = open_town(lone_walkway(), paused_on: screen(390, 664, is_touch: true))
+  fingers = [(1, -60.0), (2, 60.0)]
+  for (finger, x) in fingers { tab.finger_down(css("#town"), x, -100.0, finger: finger) }
+  for (finger, x) in fingers {
+    tab.finger_move(css("#town"), 2.0 * x, -100.0, finger: finger)
+  }
+
+  for (finger, _) in fingers { tab.finger_up(finger: finger) }
+  expect placement_of(tab).2.to_fixed(2) == "2.00"
+  expect saved(tab) == lone_walkway() and tab.is_disabled("Undo")
 }

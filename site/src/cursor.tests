@@ -1,6 +1,7 @@
 import test_tabs { css }
-import ./helpers { count_of, ledger_lines, open_town, press_all, remark }
+import ./helpers { count_of, ledger_lines, open_town, press_all, remark, saved }
 import ./rules/mason { Mason, walkway }
+import ./rules/samples { lone_walkway }
 
 with test_tabs
 
@@ -73,4 +74,13 @@ test "a lift is built on an axle with the keys, and its foot takes both axles an
   ] {
     expect saved.contains(piece)
   }
+}
+
+test "with the eraser in hand an arrow builds nothing, and Backspace erases" {
+  tab = open_town(lone_walkway())
+  press_all(tab, "e right")
+  expect remark(tab) == "Press Delete to erase, or choose a piece to build."
+  expect saved(tab) == lone_walkway()
+  tab.press("backspace")
+  expect saved(tab).is_empty()
 }

@@ -1,7 +1,7 @@
 import test_tabs { BrowserTab, css, wait }
 import ./helpers {
   click_cell, click_in_place, is_asking, middle_of, open_town, point_in_window, saved, screen,
-  tap_in_window,
+  tap_in_window, walkway_floor,
 }
 import ./rules/old_town { old_town }
 import ./rules/piece { Piece }
@@ -100,10 +100,7 @@ test "two quick clicks count as two on the town, and on a button that stays wher
   pieces = one(:walkway, 0, 0, 0) + one(:house, 1, 1, 0)
   tab = open_town(pieces, paused_on: screen(1280, 800, is_touch: is_touch))
   tab.press("e")
-  for (target, left) in [
-    (css("[data-kind=walkway] > :nth-child(5)"), List<Piece>()),
-    ("Undo", pieces),
-  ] {
+  for (target, left) in [(walkway_floor(), List<Piece>()), ("Undo", pieces)] {
     (x, y) = middle_of(tab.bounding_box(target))
     for _ in 0..2 {
       press_at(tab, x, y, is_touch)
@@ -129,7 +126,7 @@ test "a double tap on Lower that scrolls back to the town doesn't build there" {
 test "a double click builds nothing on a deck whose middle has to be brought out from under a tray" {
   tab = open_town(one(:walkway, 0, 0, 0), paused_on: screen(1280, 800))
   tray = tab.bounding_box(css(".shift-buttons"))
-  (x, y) = middle_of(tab.bounding_box(css("[data-kind=walkway] > :nth-child(5)")))
+  (x, y) = middle_of(tab.bounding_box(walkway_floor()))
   point_in_window(tab, x, y)
   tab.pointer_down()
   point_in_window(tab, tray.x + tray.width - 20.0, tray.y + tray.height - 5.0)

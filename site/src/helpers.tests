@@ -57,6 +57,9 @@ pub fn saved(tab: BrowserTab, request: Request? = none) -> List<Piece> {
 
 pub fn count_of(tab: BrowserTab, kind: Str) -> Int { tab.count(css(".piece[data-kind={kind}]")) }
 
+// The floor of a town's only walkway, which is drawn after the four shapes of its arches.
+pub fn walkway_floor() -> Text { css("[data-kind=walkway] > :nth-child(5)") }
+
 pub fn remark(tab: BrowserTab) -> Text { tab.texts(css(".remark")).join("") }
 
 pub fn ledger_lines(tab: BrowserTab) -> List<Text> { tab.texts(css(".ledger li span")) }

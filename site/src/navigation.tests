@@ -1,8 +1,10 @@
+import json
 import test_tabs { BrowserTab, css, open_tab }
 import ./rules/request { Request }
 import ./rules/samples { copy_of, moved, penrose_stair, square_by_the_stair }
 import ./helpers {
-  click_and_agree, click_cell, count_of, go_to_request, open_town, press_all, remark, store_answer,
+  click_and_agree, click_cell, count_of, go_to_request, open_saves, open_town, press_all, remark,
+  store_answer,
 }
 
 with test_tabs
@@ -165,4 +167,32 @@ test "each request with lifts is fulfilled by the last piece of its sketch, and 
   click_cell(tab, F64(last.x), F64(last.y), F64(last.z))
   expect goals_met(tab) == request.goals().size and tab.is_visible(request.thanks())
   expect tab.texts(css(".seals .fulfilled")) == ["{Int(request) + 1}"]
+}
+
+// Opens the page with these seals won, and with the last request answered by its plan.
+fn open_career(seals: [Request]) -> BrowserTab {
+  tab = open_saves([("fulfilled", json.encode(seals))])
+  tab.click("Pause")
+  store_answer(tab, :almshouses, Request.almshouses.plan())
+  tab
+}
+
+test "Requests, and the last request's thanks, lead to the first that has no seal" {
+  tab = open_career(Request.all.filter(request => request != :mill))
+  tab.click("Requests")
+  expect tab.texts(css(".letter h2")) == ["The Miller’s Thirst"]
+  tab.click("Two Lifts, One Wheel, fulfilled")
+  expect not tab.is_visible("Retire to your town")
+  tab.click("Next request")
+  expect tab.texts(css(".letter h2")) == ["The Miller’s Thirst"]
+}
+
+test "with all twelve seals, the last request's thanks lead to the player's own town" {
+  tab = open_career(Request.all)
+  tab.click("Requests")
+  tab.click("Two Lifts, One Wheel, fulfilled")
+  expect not tab.is_visible("Next request")
+  tab.click("Retire to your town")
+  expect tab.texts(css(".letter h2")) == ["If it looks joined, it is."]
+  expect tab.attribute("Your town", "aria-selected") == "true" and count_of(tab, "house") == 4
 }

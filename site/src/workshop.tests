@@ -4,7 +4,7 @@ import ./art/lens { Dot }
 import ./art/viewport { Viewport }
 import ./helpers { click_and_agree, count_of, is_asking, open_town, press_all, remark, saved }
 import ./layout { Layout }
-import ./rules/samples { penrose_stair }
+import ./rules/samples { lone_walkway, one, penrose_stair }
 
 with test_tabs
 
@@ -279,4 +279,31 @@ test "what another tab builds while Clear asks outlasts a no, and Undo brings it
   }
 
   expect first.count(css(".piece")) == 2 and second.count(css(".piece")) == 2
+}
+
+test "a piece with no room or no stone, and a move too far, are refused in words and leave no Undo" {
+  set_time_limit(2m)
+  full = List.filled_by(250, i => Piece { kind: :walkway, x: i % 25, y: i / 25, z: 0 })
+  refusals: List<(List<Piece>, Text, Text)> = [
+    (
+      one(:walkway, 1, 0, 1) + lone_walkway(),
+      "right",
+      "Something is already there, as far as anyone can see.",
+    ),
+    (full, "right", "The town has no stone left. Take a piece away first."),
+    (one(:walkway, 0, 0, 9999), ". u", "This structure can’t go any further from the ground."),
+  ]
+
+  (pieces, keys, words) = each(refusals)
+  tab = open_town(pieces)
+  press_all(tab, keys)
+  expect remark(tab) == words and saved(tab) == pieces and tab.is_disabled("Undo")
+}
+
+test "a piece that's two flights too high to join is built, and says so" {
+  pieces = one(:walkway, 2, 0, -2) + lone_walkway()
+  tab = open_town(pieces)
+  tab.press("right")
+  expect saved(tab).map(it => (it.kind, it.x, it.y, it.z))[2..] == [(:walkway, 1, 0, 0)]
+  expect remark(tab) == "Nearly. This is 2 flights too high to join."
 }

@@ -91,7 +91,9 @@ test "a print has each layer and then its figures, just as the scene does" {
   }
 }
 
-test "a print of a generated town has each layer and then its figures, just as the scene does" (moves: List<Move>) {
+test "a print of a generated town has each layer and then its figures, just as the scene does" (
+  moves: List<Move>,
+) {
   check_order(after_moves(penrose_stair(), moves))
 }
 

@@ -51,7 +51,10 @@ test "every leg of every walk is on the pieces of its footing, in each request's
   check_footings(Ledger.of(each(Request.all).plan(), viewpoint: each(Viewpoint.all)))
 }
 
-test "every leg of every walk is on the pieces of its footing, in generated towns from either side" (moves: List<Move>, viewpoint: Viewpoint) {
+test "every leg of every walk is on the pieces of its footing, in generated towns from either side" (
+  moves: List<Move>,
+  viewpoint: Viewpoint,
+) {
   check_footings(
     Ledger.of(after_moves(each(old_town(), lifted_belfries()), moves), viewpoint: viewpoint)
   )
@@ -241,7 +244,10 @@ test "a rider is on the cage's floor and in front of it, all through the ride, e
   expect List.filled_by(240, i => check_riders(ledger, scene, start + F64(i) / 4.0)).sum() > 30
 }
 
-test "a rider is on the cage's floor and in front of it, in generated towns" (moves: List<Move>, tenths: u32) {
+test "a rider is on the cage's floor and in front of it, in generated towns" (
+  moves: List<Move>,
+  tenths: u32,
+) {
   ledger = Ledger.of(after_moves(each(lifted_belfries(), housed_hoist()), moves))
   scene = Scene.of(ledger)
   for i in 0..5 {

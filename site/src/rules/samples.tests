@@ -71,6 +71,8 @@ pub fn without(pieces: [Piece], x: Int, y: Int, z: Int) -> List<Piece> {
 
 pub fn one(kind: Kind, x: Int, y: Int, z: Int) -> List<Piece> { [Piece { kind, x, y, z }] }
 
+pub fn lone_walkway() -> List<Piece> { one(:walkway, 0, 0, 0) }
+
 // A request's plan, as the player would build it in their own town.
 pub fn own(request: Request) -> List<Piece> {
   request.plan().map(piece => Piece { ..piece, is_given: false })
