@@ -4,6 +4,7 @@ import ./art/frame { Frame }
 import ./art/lens { Dot }
 import ./layout { Layout }
 import ./sightline
+import ./viewport { Pixel, Viewport }
 
 // The stage shows all of `frame`, and `placement` then pans and zooms the picture inside it.
 pub live frame = if sightline.is_aside {
@@ -22,55 +23,66 @@ pub fn show(whole: Frame) {
   @placement = Placement {}
 }
 
-// How many of a frame's units a pixel of the stage covers. `stage` is its box in the window.
-fn pixel_size(shown: Frame, stage: Frame) -> F64 {
-  max(shown.width / max(stage.width, 1.0), shown.height / max(stage.height, 1.0))
+// A live value can't ask the browser where the stage is, so the last answer is kept. The page may
+// have been scrolled or resized since, and so each handler that needs it measures first.
+var viewport = Viewport {}
+
+pub fn measure() { @viewport = Layout.viewport() }
+
+// How many of a frame's units a pixel covers, when the stage shows that frame.
+fn pixel_size(shown: Frame) -> F64 {
+  stage = @viewport.stage
+  max(shown.width / max(stage.width(), 1.0), shown.height / max(stage.height(), 1.0))
 }
 
-fn in_frame(pixel: Dot, stage: Frame) -> Dot {
-  @frame.center + (pixel - stage.center) * pixel_size(@frame, stage)
+// Where this pixel is in that frame, whatever the pan and zoom.
+fn in_frame(pixel: Pixel, shown: Frame) -> Dot {
+  offset = pixel - @viewport.stage.center()
+  shown.center + Dot { x: offset.x, y: offset.y } * pixel_size(shown)
 }
 
-// The point of the picture that's under this pixel of the window.
-pub fn dot_under(pixel: Dot, stage: Frame) -> Dot {
-  framed = in_frame(pixel, stage)
+// The point of the picture that's under this pixel. Like all that follows on aiming and seeing, it
+// goes by the view from the front, since nothing is built from aside.
+pub fn dot_under(pixel: Pixel) -> Dot {
+  framed = in_frame(pixel, @home)
   (x, y) = @placement.point_under(framed.x, framed.y)
   Dot { x, y }
 }
 
-// Where this point of the picture is in the window, as seen from the front.
-fn pixel_of(dot: Dot, stage: Frame) -> Dot {
-  framed = dot * @placement.scale + Dot { x: @placement.x, y: @placement.y }
-  stage.center + (framed - @home.center) / pixel_size(@home, stage)
+// The inverse of `dot_under`.
+fn pixel_over(dot: Dot) -> Pixel {
+  offset = dot * @placement.scale + Dot { x: @placement.x, y: @placement.y } - @home.center
+  @viewport.stage.center() + Pixel { x: offset.x, y: offset.y } / pixel_size(@home)
 }
 
-// Whether all these points of the picture would be on the stage, as seen from the front.
 pub fn are_on_stage(dots: [Dot]) -> Bool {
-  stage = Layout.viewport().stage
-  dots.all(dot => stage.has(pixel_of(dot, stage)))
+  measure()
+  dots.all(dot => @viewport.stage.has(pixel_over(dot)))
 }
 
-// Whether this one is also inside the window, and under no tray.
+// Whether this point is on the stage, inside the window, and under no tray.
 pub fn is_in_sight(dot: Dot) -> Bool {
-  viewport = Layout.viewport()
-  viewport.shows(pixel_of(dot, viewport.stage))
+  measure()
+  @viewport.shows(pixel_over(dot))
 }
 
 // Scrolls the page to the stage, and pans the picture if this point of it is still hidden.
 pub fn uncover(dot: Dot) {
   Layout.scroll_to_stage()
   if is_in_sight(dot) { return }
-  viewport = Layout.viewport()
-  from = pixel_of(dot, viewport.stage)
-  to = viewport.nearest_clear(from) else return
-  step = (to - from) * pixel_size(@home, viewport.stage)
+  from = pixel_over(dot)
+  to = @viewport.nearest_clear(from) else return
+  step = (to - from) * pixel_size(@home)
   move(Motion { x: @home.center.x, y: @home.center.y, dx: step.x, dy: step.y })
 }
 
-pub fn follow(motion: Motion, stage: Frame) {
-  around = in_frame(stage.corner() + Dot { x: motion.x, y: motion.y }, stage)
-  size = pixel_size(@frame, stage)
-  move(Motion { ..motion, x: around.x, y: around.y, dx: motion.dx * size, dy: motion.dy * size })
+// Pans or zooms by a gesture, which is in pixels from the stage's corner. This works from aside
+// too.
+pub fn follow(gesture: Motion) {
+  measure()
+  around = in_frame(@viewport.stage.top_left + Pixel { x: gesture.x, y: gesture.y }, @frame)
+  size = pixel_size(@frame)
+  move(Motion { ..gesture, x: around.x, y: around.y, dx: gesture.dx * size, dy: gesture.dy * size })
 }
 
 pub fn zoom_in() { zoom(1.4) }

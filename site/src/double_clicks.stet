@@ -2,8 +2,8 @@
 // click would then land on something that the player never aimed at, so it's ignored. Stet
 // does that by itself where it lands on a button, but not on the stage or outside a dialog.
 import browser
-import ./art/lens { Dot }
 import ./layout { Layout }
+import ./viewport { Pixel }
 
 // A press follows on from the one before if it comes this soon, and within this many pixels.
 const longest_gap = 500ms
@@ -11,7 +11,7 @@ const mouse_reach = 8.0
 const finger_reach = 30.0
 
 // `is_spent` means that whatever follows on from it is stray, wherever that lands.
-data Press { pixel: Dot, control: Element?, is_spent: Bool = false }
+data Press { pixel: Pixel, control: Element?, is_spent: Bool = false }
 
 var latest: Press? = none
 

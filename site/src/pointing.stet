@@ -1,44 +1,26 @@
 // Building with the pointer.
 import page
 import ./art/aim { deck_under, piece_under, site_under }
-import ./art/frame { Frame }
-import ./art/lens { Dot }
 import ./camera
 import ./cursor
 import ./double_clicks
 import ./rules/network { Stop }
 import ./rules/sites { Site, sites }
 import ./toolbox
+import ./viewport { Pixel }
 import ./workshop
 
 // What a click would do.
 pub type Aim = build(Site) | visit(Stop) | erase(piece: Int) | nothing
 
-// Where a pointer and the stage are in the window. The picture may move under a pointer that
-// rests, so what it points at is always worked out afresh.
-pub data Pointer { pixel: Dot, stage: Frame }
+// The picture may move under a mouse that rests, so what it points at is always worked out afresh.
+var mouse: Pixel? = none
 
-// `event` is one that the stage has heard.
-pub fn Pointer.of(event: PointerEvent) -> Pointer {
-  (left, top) = (event.client_x - event.x, event.client_y - event.y)
-  Pointer {
-    pixel: Dot { x: event.client_x, y: event.client_y },
-    stage: Frame.from_corner(left, top, event.width, event.height),
-  }
-}
-
-var mouse: Pointer? = none
-
-// The stage moves under a resting mouse if the page is scrolled or the window resized.
+// The stage moves too, if the page is scrolled or the window resized.
 task follow_stage {
   run while @mouse is not none
 
-  await page.watch_rect("#town", found => {
-    box = found else return hover(none)
-    if edit @mouse is some(resting) {
-      resting.stage = Frame.from_corner(box.x, box.y, box.width, box.height)
-    }
-  })
+  await page.watch_rect("#town", found => if found is none { leave() } else { camera.measure() })
 }
 
 pub live open_sites: List<Site> = if toolbox.is_erasing {
@@ -47,10 +29,10 @@ pub live open_sites: List<Site> = if toolbox.is_erasing {
   sites(workshop.town, workshop.loose, toolbox.tool)
 }
 
-pub live aim = if @mouse is some(pointer) { aim_of(pointer) } else { Aim.nothing }
+pub live aim = if @mouse is some(pixel) { aim_of(pixel) } else { Aim.nothing }
 
-fn aim_of(pointer: Pointer) -> Aim {
-  dot = camera.dot_under(pointer.pixel, pointer.stage)
+fn aim_of(pixel: Pixel) -> Aim {
+  dot = camera.dot_under(pixel)
   layers = workshop.scene.layers
   if toolbox.is_erasing { return :erase(piece_under(layers, dot) else return :nothing) }
   if site_under(layers, @open_sites, workshop.loose, dot) is some(site) { return :build(site) }
@@ -61,10 +43,16 @@ fn aim_of(pointer: Pointer) -> Aim {
   if workshop.town.has_room_for(piece) { :build(Site { piece, from: none }) } else { :nothing }
 }
 
-pub fn hover(pointer: Pointer?) { @mouse = pointer }
+pub fn hover(pixel: Pixel) {
+  camera.measure()
+  @mouse = pixel
+}
 
-pub fn tap(pointer: Pointer) {
-  match aim_of(pointer) {
+pub fn leave() { @mouse = none }
+
+pub fn tap(pixel: Pixel) {
+  camera.measure()
+  match aim_of(pixel) {
     :build(site) => build(site)
     :visit(stop) => visit(stop)
     :erase(piece) => workshop.erase(piece)

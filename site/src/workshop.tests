@@ -1,10 +1,9 @@
 import browser
 import test_tabs { BrowserTab, css, open_tab }
-import ./art/lens { Dot }
-import ./art/viewport { Viewport }
 import ./helpers { click_and_agree, count_of, is_asking, open_town, press_all, remark, saved }
 import ./layout { Layout }
 import ./rules/samples { lone_walkway, one, penrose_stair }
+import ./viewport { Bounds, Pixel, Viewport }
 
 with test_tabs
 
@@ -107,13 +106,13 @@ data BareStage {}
 
 BareStage is Layout {
   fn viewport(self) -> Viewport {
-    stage = Frame.from_corner(0.0, 0.0, 1280.0, 800.0)
+    stage = Bounds.from_corner(0.0, 0.0, 1280.0, 800.0)
     Viewport { stage, window: stage, trays: [] }
   }
 
   fn scroll_to_stage(self) {}
-  fn pixel_of(self, _event: browser.MouseEvent) -> Dot { Dot {} }
-  fn control_at(self, _pixel: Dot) -> browser.Element? { none }
+  fn pixel_of(self, _event: browser.MouseEvent) -> Pixel { Pixel {} }
+  fn control_at(self, _pixel: Pixel) -> browser.Element? { none }
 }
 
 test "Undo takes back a tab's changes to the open town, unless another tab has changed it since" (

@@ -1,4 +1,4 @@
-// A rectangle of the picture, or of the window.
+// A rectangle of the picture.
 import ../rules/piece { Piece }
 import ./lens { Dot, Lens, Place }
 
@@ -37,10 +37,6 @@ pub fn Frame.around(pieces: [Piece], lens: Lens = Lens {}) -> Frame {
   }
 }
 
-pub fn Frame.from_corner(x: F64, y: F64, width: F64, height: F64) -> Frame {
-  Frame { center: Dot { x: x + width / 2.0, y: y + height / 2.0 }, width, height }
-}
-
 pub fn Frame.corner(self) -> Dot { @center - Dot { x: @width, y: @height } / 2.0 }
 
 // The frame that's this share of the way to another.
@@ -50,13 +46,4 @@ pub fn Frame.toward(self, other: Frame, share: F64) -> Frame {
     width: @width + (other.width - @width) * share,
     height: @height + (other.height - @height) * share,
   }
-}
-
-// The frame that reaches this much further on every side.
-pub fn Frame.grown(self, amount: F64) -> Frame {
-  Frame { ..self, width: @width + 2.0 * amount, height: @height + 2.0 * amount }
-}
-
-pub fn Frame.has(self, dot: Dot) -> Bool {
-  (dot.x - @center.x).abs() <= @width / 2.0 and (dot.y - @center.y).abs() <= @height / 2.0
 }

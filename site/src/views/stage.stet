@@ -4,7 +4,8 @@ import extra/gestures
 import ../camera
 import ../clock
 import ../double_clicks
-import ../pointing { Pointer }
+import ../layout { pixel_at }
+import ../pointing
 import ../preferences
 import ../sightline
 import ../workshop
@@ -24,13 +25,13 @@ pub view Stage() {
   }
 
   fn hover(event: PointerEvent) {
-    if not event.touch { pointing.hover(Pointer.of(event)) }
+    if not event.touch { pointing.hover(pixel_at(event)) }
   }
 
   fn move(event: PointerEvent) {
     if @pointers.move(event) is some(motion) {
-      camera.follow(motion, Pointer.of(event).stage)
-      pointing.hover(none)
+      camera.follow(motion)
+      pointing.leave()
     } else {
       hover(event)
     }
@@ -39,7 +40,7 @@ pub view Stage() {
   fn lift(event: PointerEvent) {
     hover(event)
     if not @pointers.lift(event) or event.button != 0 or double_clicks.is_stray { return }
-    if sightline.is_aside { sightline.step_back() } else { pointing.tap(Pointer.of(event)) }
+    if sightline.is_aside { sightline.step_back() } else { pointing.tap(pixel_at(event)) }
   }
 
   <div class="stage" class.paused={clock.is_paused}>
@@ -54,12 +55,9 @@ pub view Stage() {
       on.pointermove={move(event)}
       on.pointerup={lift(event)}
       on.pointerenter={hover(event)}
-      on.pointerleave={pointing.hover(none)}
+      on.pointerleave={pointing.leave()}
       on.pointercancel={@pointers.cancel(event)}
-      on.wheel.prevent={camera.follow(
-        gestures.wheel(event, always_zooms: true),
-        Pointer.of(event).stage,
-      )}
+      on.wheel.prevent={camera.follow(gestures.wheel(event, always_zooms: true))}
     >
       <g
         id="picture"
