@@ -5,6 +5,7 @@ import ./art/lens { Dot }
 import ./layout { Layout }
 import ./sightline
 import ./viewport { Pixel, Viewport }
+import ./workshop
 
 // The stage shows all of `frame`, and `placement` then pans and zooms the picture inside it.
 pub live frame = if sightline.is_aside {
@@ -18,10 +19,13 @@ pub var placement = Placement {}
 // This is the frame for the view from the front.
 var home = Frame.around([])
 
-pub fn show(whole: Frame) {
-  @home = whole
+// The frame leaves room for the rest of a request's plan.
+pub fn show_all() {
+  @home = Frame.around(workshop.town.pieces + workshop.plan)
   @placement = Placement {}
 }
+
+task frame_first_town { show_all() }
 
 // A live value can't ask the browser where the stage is, so the last answer is kept. The page may
 // have been scrolled or resized since, and so each handler that needs it measures first.

@@ -2,6 +2,7 @@
 import ./art/lens { Dot, Lens }
 import ./art/stroll { standing_place }
 import ./camera
+import ./remarks
 import ./rules/grid { Direction }
 import ./rules/network { Stop }
 import ./rules/piece { Deck, Piece }
@@ -45,7 +46,7 @@ pub fn show_on(piece: Piece, deck: Deck) -> ignorable Bool {
   @is_shown = true
   dot = @middle else panic("the cursor is only moved from the front")
   if camera.is_in_sight(dot) { return false }
-  if not camera.are_on_stage([dot]) { workshop.show_all() }
+  if not camera.are_on_stage([dot]) { camera.show_all() }
   camera.uncover(dot)
   true
 }
@@ -73,7 +74,7 @@ pub fn go(facing: Direction) {
   })
 
   if sides.is_empty() {
-    return workshop.say("This {piece.kind.name} has no end to the {facing.label}.")
+    return remarks.say("This {piece.kind.name} has no end to the {facing.label}.")
   }
 
   network = workshop.ledger.survey.network
@@ -84,7 +85,7 @@ pub fn go(facing: Direction) {
   }
 
   if toolbox.is_erasing {
-    return workshop.say("Press Delete to erase, or choose a piece to build.")
+    return remarks.say("Press Delete to erase, or choose a piece to build.")
   }
 
   for end in sides.map(side => piece.end(side)) {
@@ -94,7 +95,7 @@ pub fn go(facing: Direction) {
   }
 
   kind = toolbox.kind
-  workshop.say("{kind.article().replace("a", "A")} {kind.name} doesn’t fit that end.")
+  remarks.say("{kind.article().replace("a", "A")} {kind.name} doesn’t fit that end.")
 }
 
 fn build_first() {
@@ -105,7 +106,7 @@ fn build_first() {
 fn visit(next: Stop) {
   piece = workshop.town.pieces[next.piece]
   show_on(piece, next.deck)
-  workshop.say(match next.deck {
+  remarks.say(match next.deck {
     :upper if piece.kind.form == :shaft => "On top of a {piece.kind.name}."
     else => "On {piece.kind.article()} {piece.kind.name}."
   })

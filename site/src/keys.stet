@@ -98,7 +98,7 @@ pub fn run(deed: Deed) {
     :look(right, down) => camera.look(right, down)
     :zoom_in => camera.zoom_in()
     :zoom_out => camera.zoom_out()
-    :show_all => workshop.show_all()
+    :show_all => camera.show_all()
     :step_aside => sightline.toggle()
     :pause => clock.toggle_pause()
   }

@@ -1,10 +1,13 @@
 // Moving between the player's own town, the requests and the prints.
+import ./camera
 import ./career
 import ./cursor
+import ./remarks
 import ./rules/request { Request }
 import ./rules/piece { Piece }
 import ./rules/town { Town }
 import ./sightline
+import ./sketch
 import ./toolbox
 import ./workshop
 
@@ -39,7 +42,11 @@ pub fn open(request: Request?) {
   @shows_prints = false
   if request == career.open_request { return }
   career.set_open_request(request)
-  workshop.arrive()
+
+  // Whatever was showing for the town before this one is put away.
+  remarks.clear()
+  sketch.put_away()
+  camera.show_all()
   sightline.return_at_once()
   cursor.hide()
   if request is some(opened) {
@@ -59,5 +66,5 @@ pub fn adopt(town: Town) {
   open(none)
   sightline.return_at_once()
   workshop.start_over(Town.ready_made(town.pieces.map(piece => Piece { ..piece, is_given: false })))
-  workshop.say("This is your town now. Undo brings back the one before.")
+  remarks.say("This is your town now. Undo brings back the one before.")
 }

@@ -30,18 +30,15 @@ pub fn meeting_ends(piece: Piece, loose: [End]) -> List<End> {
   piece.sides().map(side => piece.end(side)).filter(end => loose.any(other => end.meets(other)))
 }
 
-// An end that would meet another if it were this many flights higher, which may be negative.
-pub data NearMiss { end: End, flights: Int }
-
-pub fn near_miss(piece: Piece, loose: [End]) -> NearMiss? {
+// How many flights higher this piece would have to be for one of its loose ends to meet another,
+// if that's only one or two. It's negative if the piece is too high.
+pub fn near_miss(piece: Piece, loose: [End]) -> Int? {
   for flights in [1, -1, 2, -2] {
     for side in piece.sides() {
       end = piece.end(side)
       var moved = copy end
       moved.point.z += flights * flight
-      if loose.has(end) and loose.any(other => moved.meets(other)) {
-        return NearMiss { end, flights }
-      }
+      if loose.has(end) and loose.any(other => moved.meets(other)) { return flights }
     }
   }
 

@@ -17,7 +17,7 @@ test "the piece that closes a loop meets two ends" {
 test "a near miss says how far the piece is from meeting" {
   for (z, expected) in [(0, none), (1, some(-1)), (-2, some(2)), (3, none)] {
     pieces = Mason(:walkway).start_again(:walkway, 1, 0, z).pieces
-    expect near_miss(pieces[1], loose_in(pieces))?.flights == expected
+    expect near_miss(pieces[1], loose_in(pieces)) == expected
   }
 }
 

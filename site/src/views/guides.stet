@@ -9,6 +9,7 @@ import ../preferences
 import ../rules/piece { Piece }
 import ../rules/sites { meeting_ends }
 import ../sightline
+import ../sketch
 import ../workshop
 import ./picture { Shapes }
 
@@ -27,7 +28,7 @@ pub view Gaps() {
 // This alone goes behind the town, so that it never veils a real piece.
 pub view Sketch() {
   <g class="sketch">
-    for piece in workshop.sketch.sorted_by(it => sort_key(dot_of(it.center(:lower)).y)) key piece {
+    for piece in sketch.pieces.sorted_by(it => sort_key(dot_of(it.center(:lower)).y)) key piece {
       <g><Outline piece={piece}/></g>
     }
   </g>

@@ -5,6 +5,7 @@ import ../gallery
 import ../navigation
 import ../rules/request { Request }
 import ../rules/town { Town }
+import ../sketch
 import ../workshop
 
 pub view RequestPanel(request: Request) {
@@ -45,9 +46,9 @@ pub view RequestPanel(request: Request) {
     <div class="row">
       <button
         class="small"
-        aria-pressed={workshop.shows_sketch}
+        aria-pressed={sketch.is_wanted}
         disabled={workshop.meets_request}
-        on.click={workshop.toggle_sketch()}
+        on.click={sketch.toggle()}
       >
         <Icon name={icons.drafting_compass}/>"Architect’s sketch"
       </button>

@@ -7,6 +7,7 @@ import ../double_clicks
 import ../layout { pixel_at }
 import ../pointing
 import ../preferences
+import ../remarks
 import ../sightline
 import ../workshop
 import ./guides { Gaps, Guides, Sketch }
@@ -83,7 +84,7 @@ pub view Stage() {
       </button>
     </div>
     <p class="remark" role="status">
-      if sightline.is_aside { {about_gaps(sightline.gaps.size)} } else { {workshop.remark} }
+      if sightline.is_aside { {about_gaps(sightline.gaps.size)} } else { {remarks.latest} }
     </p>
   </div>
 }
@@ -117,7 +118,7 @@ view ViewButtons() {
     <IconButton label="Zoom out" on.click={camera.zoom_out()}>
       <Icon name={icons.zoom_out}/>
     </IconButton>
-    <IconButton label="Show the whole town" on.click={workshop.show_all()}>
+    <IconButton label="Show the whole town" on.click={camera.show_all()}>
       <Icon name={icons.scan}/>
     </IconButton>
     <IconButton label={@pause_label} on.click={clock.toggle_pause()}>
