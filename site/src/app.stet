@@ -7,13 +7,16 @@ import widgets/tooltips
 import ./art/palette { Palette }
 import ./career
 import ./cursor
+import ./edits
 import ./gallery
+import ./history
 import ./keys
 import ./layout { BrowserLayout, Layout }
 import ./navigation { Section }
 import ./pointing
 import ./preferences
 import ./sightline
+import ./sweeping
 import ./views/help { HelpButton }
 import ./views/ledger_panel { LedgerPanel }
 import ./views/prints { Gallery, PrintDialog }
@@ -32,25 +35,25 @@ claim before navigation.adopt(_) { dialog.confirm returned true }
 claim before gallery.take_down(_) { dialog.confirm returned true }
 
 // A whole town goes only after a yes, unless none of it is the player's work.
-claim before workshop.start_over(_) {
-  dialog.confirm returned true or workshop.holds_work returned false
+claim before sweeping.start_over(_) {
+  dialog.confirm returned true or sweeping.holds_work returned false
 }
 
 // Otherwise a town changes only by a piece or a structure at a time, or by Undo and Redo.
 claim never uses workshop.save except [
-  workshop.build,
-  workshop.erase,
-  workshop.shift,
-  workshop.start_over,
-  workshop.undo,
-  workshop.redo,
+  edits.build,
+  edits.erase,
+  edits.shift,
+  sweeping.start_over,
+  history.undo,
+  history.redo,
 ]
 
 // Nothing is raised or lowered unless the cursor can be seen.
-claim before workshop.shift(_, _) { cursor.can_be_seen returned true }
+claim before edits.shift(_, _) { cursor.can_be_seen returned true }
 
 // Nor is a piece erased, unless it's the one that a click is aimed at.
-claim before workshop.erase(piece) {
+claim before edits.erase(piece) {
   cursor.can_be_seen returned true or pointing.aim_of returned :erase(piece)
 }
 

@@ -2,6 +2,7 @@
 import ./art/lens { Dot, Lens }
 import ./art/stroll { standing_place }
 import ./camera
+import ./edits
 import ./remarks
 import ./rules/grid { Direction }
 import ./rules/network { Stop }
@@ -90,7 +91,7 @@ pub fn go(facing: Direction) {
 
   for end in sides.map(side => piece.end(side)) {
     built = toolbox.tool.fitted_to(end) else continue
-    if workshop.build(built) { show_on(built, built.deck_beyond(end)) }
+    if edits.build(built) { show_on(built, built.deck_beyond(end)) }
     return
   }
 
@@ -100,7 +101,7 @@ pub fn go(facing: Direction) {
 
 fn build_first() {
   first = toolbox.tool.standing_at(0, 0) else panic("the middle of the ground is in range")
-  if not toolbox.is_erasing and workshop.build(first) { show_on(first, :lower) }
+  if not toolbox.is_erasing and edits.build(first) { show_on(first, :lower) }
 }
 
 fn visit(next: Stop) {
@@ -127,13 +128,13 @@ pub fn change_deck() {
 // If the cursor can't be seen, a press only shows it, so that nothing is erased unseen.
 pub fn erase() {
   here = @stop else return
-  if can_be_seen() { workshop.erase(here.piece) } else { visit(here) }
+  if can_be_seen() { edits.erase(here.piece) } else { visit(here) }
 }
 
 // Nor is anything raised or lowered unseen.
 pub fn shift(way: Shift) {
   here = @stop else return
   if not can_be_seen() { return visit(here) }
-  workshop.shift(here.piece, way)
+  edits.shift(here.piece, way)
   show_on(workshop.town.pieces[here.piece], here.deck)
 }

@@ -3,6 +3,7 @@ import widgets/shortcuts { Command, Listener }
 import ./camera
 import ./clock
 import ./cursor
+import ./history
 import ./rules/grid { Direction }
 import ./rules/piece { Kind }
 import ./rules/town { Shift }
@@ -93,8 +94,8 @@ pub fn run(deed: Deed) {
     :skip(count) => cursor.skip(count)
     :erase => cursor.erase()
     :shift(way) => cursor.shift(way)
-    :undo => workshop.undo()
-    :redo => workshop.redo()
+    :undo => history.undo()
+    :redo => history.redo()
     :look(right, down) => camera.look(right, down)
     :zoom_in => camera.zoom_in()
     :zoom_out => camera.zoom_out()

@@ -8,8 +8,8 @@ import ./rules/piece { Piece }
 import ./rules/town { Town }
 import ./sightline
 import ./sketch
+import ./sweeping
 import ./toolbox
-import ./workshop
 
 pub table Section | label: Str {
   own_town        | "Your town"
@@ -58,13 +58,13 @@ pub fn open(request: Request?) {
 pub action offer_to_adopt(town: Town) {
   skip if running
 
-  if await workshop.ask_to_sweep_away("Replace your town with this one?", "Replace") { adopt(town) }
+  if await sweeping.ask("Replace your town with this one?", "Replace") { adopt(town) }
 }
 
 // Makes a print's town the player's own, with nothing in it that has to stay.
 pub fn adopt(town: Town) {
   open(none)
   sightline.return_at_once()
-  workshop.start_over(Town.ready_made(town.pieces.map(piece => Piece { ..piece, is_given: false })))
+  sweeping.start_over(Town.ready_made(town.pieces.map(piece => Piece { ..piece, is_given: false })))
   remarks.say("This is your town now. Undo brings back the one before.")
 }

@@ -4,6 +4,7 @@ import ./art/aim { deck_under, piece_under, site_under }
 import ./camera
 import ./cursor
 import ./double_clicks
+import ./edits
 import ./rules/network { Stop }
 import ./rules/sites { Site, sites }
 import ./toolbox
@@ -55,7 +56,7 @@ pub fn tap(pixel: Pixel) {
   match aim_of(pixel) {
     :build(site) => build(site)
     :visit(stop) => visit(stop)
-    :erase(piece) => workshop.erase(piece)
+    :erase(piece) => edits.erase(piece)
     :nothing => {}
   }
 }
@@ -66,7 +67,7 @@ fn visit(stop: Stop) {
 
 // The cursor follows along unseen, so that the keys can carry on from here.
 fn build(site: Site) {
-  if not workshop.build(site.piece) { return }
+  if not edits.build(site.piece) { return }
   cursor.put_on(site.piece, site.from.map(end => site.piece.deck_beyond(end)) else :lower)
   cursor.hide()
 }

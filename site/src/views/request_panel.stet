@@ -6,12 +6,13 @@ import ../navigation
 import ../rules/request { Request }
 import ../rules/town { Town }
 import ../sketch
+import ../sweeping
 import ../workshop
 
 pub view RequestPanel(request: Request) {
   fn start_over() {
     question = "Take away all that you’ve built for this request?"
-    workshop.offer_to_start_over(Town.ready_made(request.given()), question, "Take it away")
+    sweeping.offer_to_start_over(Town.ready_made(request.given()), question, "Take it away")
   }
 
   <Seals open={request}/>

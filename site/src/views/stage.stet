@@ -4,12 +4,12 @@ import extra/gestures
 import ../camera
 import ../clock
 import ../double_clicks
+import ../history
 import ../layout { pixel_at }
 import ../pointing
 import ../preferences
 import ../remarks
 import ../sightline
-import ../workshop
 import ./guides { Gaps, Guides, Sketch }
 import ./icon_button { IconButton }
 import ./picture { Picture, Sky }
@@ -99,10 +99,10 @@ fn about_gaps(count: Int) -> Text {
 
 view EditButtons() {
   <div class="tray edit-buttons" role="group" aria-label="Edit">
-    <IconButton label="Undo" disabled={not workshop.can_undo} on.click={workshop.undo()}>
+    <IconButton label="Undo" disabled={not history.can_undo} on.click={history.undo()}>
       <Icon name={icons.undo_2}/>
     </IconButton>
-    <IconButton label="Redo" disabled={not workshop.can_redo} on.click={workshop.redo()}>
+    <IconButton label="Redo" disabled={not history.can_redo} on.click={history.redo()}>
       <Icon name={icons.redo_2}/>
     </IconButton>
   </div>

@@ -2,16 +2,16 @@
 import ../navigation
 import ../rules/old_town { old_town }
 import ../rules/town { Town }
-import ../workshop
+import ../sweeping
 
 pub view Welcome() {
   fn clear() {
-    workshop.offer_to_start_over(Town(), "Clear your town away?", "Clear")
+    sweeping.offer_to_start_over(Town(), "Clear your town away?", "Clear")
   }
 
   fn rebuild() {
     question = "Replace your town with the old town?"
-    workshop.offer_to_start_over(Town.ready_made(old_town()), question, "Rebuild")
+    sweeping.offer_to_start_over(Town.ready_made(old_town()), question, "Rebuild")
   }
 
   <section class="letter">
