@@ -70,8 +70,11 @@ pub fn is_in_sight(dot: Dot) -> Bool {
   @viewport.shows(pixel_over(dot))
 }
 
-// Scrolls the page to the stage, and pans the picture if this point of it is still hidden.
-pub fn uncover(dot: Dot) {
+// Leaves the view alone if this point can be seen. Otherwise it shows the whole town if the point
+// is off the stage, scrolls the page to the stage, and pans if the point is still hidden.
+pub fn bring_into_sight(dot: Dot) {
+  if is_in_sight(dot) { return }
+  if not are_on_stage([dot]) { show_all() }
   Layout.scroll_to_stage()
   if is_in_sight(dot) { return }
   from = pixel_over(dot)

@@ -4,6 +4,7 @@ import ./camera
 import ./career
 import ./cursor
 import ./remarks
+import ./rules/piece { Deck, Piece }
 import ./rules/request { Request }
 import ./rules/town { Town }
 import ./rules/trail { Trail }
@@ -32,15 +33,27 @@ pub fn redo() {
   go_to(@trails.get_or_insert(career.open_request, Trail()).redo(workshop.town) else return)
 }
 
-// Whatever comes back is brought into view, or it would seem to be lost. A structure that has only
-// moved isn't lost while the cursor on it can be seen.
+// The cursor stays on a piece that has only moved. Whatever comes back is brought into view, or it
+// would seem to be lost, but a structure isn't lost while the cursor on it can be seen.
 fn go_to(remembered: Town) {
   returning = remembered.pieces.filter(piece => not workshop.town.pieces.has(piece))
-  is_followed = cursor.follow(workshop.town.pieces, remembered.pieces)
+  moved = cursor_moved_in(remembered.pieces)
   workshop.save(remembered)
   remarks.clear()
-  if is_followed and cursor.can_be_seen() { return }
+  if moved is some((piece, deck)) {
+    cursor.put_on(piece, deck)
+    if cursor.can_be_seen() { return }
+  }
+
   if not camera.are_on_stage(returning.map(piece => dot_of(piece.center(:lower)))) {
     camera.show_all()
   }
+}
+
+// The cursor's piece and deck in `after`, if that has the same piece at another height.
+fn cursor_moved_in(after: [Piece]) -> (Piece, Deck)? {
+  (piece, deck) = try cursor.chosen
+  if after.size != workshop.town.pieces.size { return none }
+  moved = after[try workshop.town.pieces.find(piece)]
+  if moved.z != piece.z and Piece { ..moved, z: piece.z } == piece { (moved, deck) } else { none }
 }

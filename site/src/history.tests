@@ -2,9 +2,9 @@ import browser
 import test_tabs { css, open_tab }
 import ./helpers { click_and_agree, count_of, open_town, press_all, saved }
 import ./layout { Layout }
+import ./rules/piece { Piece }
 import ./rules/samples { penrose_stair }
 import ./viewport { Bounds, Pixel, Viewport }
-import ./rules/piece { Piece }
 
 with test_tabs
 

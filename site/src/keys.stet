@@ -2,14 +2,13 @@
 import widgets/shortcuts { Command, Listener }
 import ./camera
 import ./clock
-import ./cursor
 import ./history
+import ./presses
 import ./rules/grid { Direction }
 import ./rules/piece { Kind }
 import ./rules/town { Shift }
 import ./sightline
 import ./toolbox
-import ./workshop
 
 pub type Deed =
   | pick(Kind)
@@ -76,24 +75,17 @@ pub fn press(event: KeyEvent) { run(deed_for(event) else return) }
 // It's a function of its own so that the claims in app.stet needn't be proved through the lists.
 fn deed_for(event: KeyEvent) -> Deed? { @listener.press(event, commands + unlisted) }
 
-pub fn run(deed: Deed) {
-  if deed is :shift(_) and workshop.town.pieces.is_empty() { return }
-  if deed is :go(_) | :change_deck | :skip(_) | :erase | :shift(_) {
-    // The cursor isn't drawn from aside, so it hasn't been seen.
-    if sightline.is_aside { cursor.hide() }
-    sightline.return_at_once()
-  }
-
+fn run(deed: Deed) {
   match deed {
     :pick(kind) => toolbox.pick(kind)
     :pick_eraser => toolbox.pick_eraser()
     :flip => toolbox.flip()
     :heighten => toolbox.heighten()
-    :go(facing) => cursor.go(facing)
-    :change_deck => cursor.change_deck()
-    :skip(count) => cursor.skip(count)
-    :erase => cursor.erase()
-    :shift(way) => cursor.shift(way)
+    :go(facing) => presses.go(facing)
+    :change_deck => presses.change_deck()
+    :skip(count) => presses.skip(count)
+    :erase => presses.erase()
+    :shift(way) => presses.shift(way)
     :undo => history.undo()
     :redo => history.redo()
     :look(right, down) => camera.look(right, down)

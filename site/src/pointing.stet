@@ -62,7 +62,8 @@ pub fn tap(pixel: Pixel) {
 }
 
 fn visit(stop: Stop) {
-  if cursor.show_on(workshop.town.pieces[stop.piece], stop.deck) { double_clicks.note_jump() }
+  if not cursor.would_be_seen_on(stop) { double_clicks.note_jump() }
+  cursor.show_on(workshop.town.pieces[stop.piece], stop.deck)
 }
 
 // The cursor follows along unseen, so that the keys can carry on from here.

@@ -1,9 +1,9 @@
 import test_tabs { BrowserTab, css, open_tab }
 import ./helpers { count_of, is_asking, open_town, press_all, saved }
 import ./rules/old_town { old_town }
+import ./rules/piece { Piece }
 import ./rules/request { Request }
 import ./rules/samples { penrose_stair }
-import ./rules/piece { Piece }
 
 with test_tabs
 

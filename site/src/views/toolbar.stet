@@ -1,7 +1,7 @@
 // The pieces to choose from, and how they're to be built.
 import icons { Icon }
 import ../art/buildings { draw_alone }
-import ../keys
+import ../presses
 import ../rules/piece { Kind, Piece, Storeys }
 import ../rules/tool { Slope }
 import ../toolbox
@@ -68,10 +68,10 @@ view Sample(kind: Kind) {
 // These work with any tool in hand, and do just what their keys do.
 pub view ShiftButtons() {
   <div class="tray shift-buttons" role="group" aria-label="The cursor’s structure">
-    <button class="ghost" on.click={keys.run(:shift(:raise))}>
+    <button class="ghost" on.click={presses.shift(:raise)}>
       <Icon name={icons.arrow_up_from_line}/>"Raise"
     </button>
-    <button class="ghost" on.click={keys.run(:shift(:lower))}>
+    <button class="ghost" on.click={presses.shift(:lower)}>
       <Icon name={icons.arrow_down_from_line}/>"Lower"
     </button>
   </div>
