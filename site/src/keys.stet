@@ -29,7 +29,19 @@ pub type Deed =
   | step_aside
   | pause
 
-const piece_keys: List<shortcuts.Keys> = ["1", "2", "3", "4", "5", "6", "7", "8", "9", "a", "l"]
+table key_for(kind: Kind) -> Str {
+  :walkway   => "1"
+  :stair     => "2"
+  :tower     => "3"
+  :house     => "4"
+  :channel   => "5"
+  :cascade   => "6"
+  :waterfall => "7"
+  :wheel     => "8"
+  :bridge    => "9"
+  :axle      => "a"
+  :lift      => "l"
+}
 
 pub const commands: List<Command<Deed>> = [
   Command { id: Deed.go(:north_east), label: "Build or walk north-east", keys: "up" },
@@ -60,7 +72,7 @@ pub const commands: List<Command<Deed>> = [
   + Kind.all.map(kind => Command {
     id: Deed.pick(kind),
     label: kind.label,
-    keys: piece_keys[Int(kind)],
+    keys: key_for(kind),
   })
 
 // On a Mac, the key that's marked Delete is Backspace.

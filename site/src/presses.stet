@@ -72,9 +72,10 @@ pub fn go(facing: Direction) {
     return
   }
 
-  kind = toolbox.kind
-  remarks.say("{kind.article().replace("a", "A")} {kind.name} doesn’t fit that end.")
+  remarks.say(capitalized("{toolbox.kind.with_article()} doesn’t fit that end."))
 }
+
+fn capitalized(sentence: Str) -> Text { sentence[..1].upper_ascii() + sentence[1..] }
 
 fn build_first() {
   first = toolbox.tool.standing_at(0, 0) else panic("the middle of the ground is in range")
@@ -86,7 +87,7 @@ fn visit(next: Stop) {
   cursor.show_on(piece, next.deck)
   remarks.say(match next.deck {
     :upper if piece.kind.form == :shaft => "On top of a {piece.kind.name}."
-    else => "On {piece.kind.article()} {piece.kind.name}."
+    else => "On {piece.kind.with_article()}."
   })
 }
 

@@ -33,3 +33,13 @@ test "paths and streams each keep their slope until a request opens, and heights
   tab.press("7")
   expect in_hand(tab) == "Waterfall Down 5"
 }
+
+test "each piece has its own key" {
+  tab = open_town([])
+  labels =
+    "Walkway Stair Tower House Channel Cascade Waterfall Wheel Bridge Axle Lift".words().list()
+  for i, key in "1 2 3 4 5 6 7 8 9 a l".words().list() {
+    tab.press(key)
+    expect tab.texts(css(".tools [aria-pressed=true]")) == [labels[i]]
+  }
+}

@@ -4,8 +4,8 @@ import ../rules/piece { Deck, Piece, Side }
 import ./cage { ride_seconds, wait_seconds }
 import ./figures { moving_part }
 import ./fittings { Fittings }
-import ./gearing { axle, coupling, faces_the_eye }
-import ./lens { Lens, Place, at, toward }
+import ./gearing { axle, coupling }
+import ./lens { Lens, Place, at, faces_the_eye, toward }
 import ./masonry { arcade, carpet, landing, parapets, steps, stone_for, surface }
 import ./ornaments { cypress, lamp, opening, pyramid, variety, window }
 import ./palette { Material }

@@ -4,7 +4,7 @@ import ../rules/grid { Direction }
 import ../rules/piece { Piece }
 import ./cage { cage, cage_place }
 import ./gearing { spin }
-import ./lens { Dot, Lens, Place, at, toward }
+import ./lens { Dot, Lens, Place, at, near_side, toward }
 import ./palette { Material }
 import ./pen { Pen, Shape, oval, sort_key }
 import ./stroll { Role, Stroll }
@@ -111,9 +111,7 @@ pub fn wheel(center: Place, facing: Direction, lens: Lens, seconds: F64) -> Figu
   claim result.role is none
 
   var pen = Pen(lens, center + at(0.0, 0.0, wheel_radius + 0.2))
-
-  // `near` is the side of the channel that's toward the eye.
-  near = if facing.dx - facing.dy > 0 { 1.0 } else { -1.0 }
+  near = near_side(facing)
   angles = List.filled_by(paddles, i => tau * (F64(i) / F64(paddles) - seconds * turns_a_second))
   trestle(edit pen, facing, -near * 0.42)
   rim(edit pen, facing, -near * 0.22, angles)

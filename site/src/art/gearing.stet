@@ -1,7 +1,7 @@
 // Axles, and the couplings by which other pieces take drive or give it.
 import math { pi, tau }
 import ../rules/grid { Direction }
-import ./lens { Place, at, toward }
+import ./lens { Place, at, faces_the_eye, near_side, toward }
 import ./pen { Pen, Shape, Wall, block }
 
 const rod_radius = 0.09
@@ -19,8 +19,6 @@ pub fn axle(edit pen: Pen, joined: [Direction]) {
     rod(edit pen, facing, bearing, reach(joined, facing))
   }
 }
-
-pub fn faces_the_eye(facing: Direction) -> Bool { facing.dx + facing.dy > 0 }
 
 fn reach(joined: [Direction], facing: Direction) -> F64 {
   if joined.has(facing) { 0.5 } else { 0.24 }
@@ -71,9 +69,8 @@ pub fn spin(edit pen: Pen, joined: [Direction], seconds: F64) {
 
 // A place on a circle that's this far along a level line. An angle of zero is toward the eye.
 fn round(facing: Direction, along: F64, radius: F64, angle: F64) -> Place {
-  near = if facing.dx - facing.dy > 0 { 1.0 } else { -1.0 }
   slope = angle + pi / 4.0
-  toward(facing, along, near * radius * slope.cos(), radius * slope.sin())
+  toward(facing, along, near_side(facing) * radius * slope.cos(), radius * slope.sin())
 }
 
 // `facing` leads toward the eye, and so does going from `from` to `to`.

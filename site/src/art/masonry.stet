@@ -2,7 +2,7 @@
 import ../rules/grid { Direction, Medium }
 import ../rules/piece { Deck, Side }
 import ./fittings { Fittings }
-import ./lens { Place, at, toward }
+import ./lens { Place, at, faces_the_eye, toward }
 import ./palette { Material }
 import ./pen { Block, Pen, Wall, back_to_front, block }
 
@@ -111,7 +111,7 @@ pub fn parapets(medium: Medium, deck: Deck, fittings: Fittings) -> List<Block> {
 
 // A flight of steps that climbs toward `facing`, for walkers or for water.
 pub fn steps(edit pen: Pen, medium: Medium, facing: Direction, is_busy: Bool) {
-  climbs_away = facing.dx + facing.dy < 0
+  climbs_away = not faces_the_eye(facing)
   for i in 0..steps_in_flight {
     step(edit pen, medium, facing, if climbs_away { steps_in_flight - 1 - i } else { i }, is_busy)
   }
@@ -130,7 +130,7 @@ fn step(edit pen: Pen, medium: Medium, facing: Direction, number: Int, is_busy: 
       top: floor,
     })
 
-    if facing.dx + facing.dy > 0 { tread_shadow(edit pen, facing, far, z) }
+    if faces_the_eye(facing) { tread_shadow(edit pen, facing, far, z) }
     if is_busy { stair_carpet(edit pen, facing, near, far, z, rise) }
     return
   }
@@ -168,7 +168,7 @@ fn tread_shadow(edit pen: Pen, facing: Direction, far: F64, z: F64) {
 
 fn stair_carpet(edit pen: Pen, facing: Direction, near: F64, far: F64, z: F64, rise: F64) {
   carpet(edit pen, facing, near, far, z)
-  if facing.dx + facing.dy > 0 { return }
+  if faces_the_eye(facing) { return }
   corners = [(-1.0, 0.0), (1.0, 0.0), (1.0, rise), (-1.0, rise)]
   riser = corners.map(((side, drop)) => toward(facing, near, side * carpet_width, z - drop))
   pen.polygon(riser, :carpet, :right, style: :patch)

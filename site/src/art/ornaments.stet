@@ -6,8 +6,15 @@ import ./pen { Pen, Shape, Wall, block, oval }
 
 // Chooses among `count` looks, by the piece's cell alone, since a move changes its height.
 pub fn variety(piece: Piece, count: Int) -> Int {
-  center = piece.center(:lower)
-  ((center.x * 73 + center.y * 151).floor_mod(1009) * 37 % 101) % count
+  scramble(piece.x, piece.y) % count
+}
+
+// A hash of a cell, from 0 to 100. Its numbers mean nothing, but other ones would redecorate every
+// saved town and print. A weighted sum alone would repeat its looks in stripes, so the sum is
+// wrapped round one prime, and then stretched and wrapped round another.
+fn scramble(x: Int, y: Int) -> Int {
+  wrapped = (438 * x + 906 * y).floor_mod(1009)
+  wrapped * 37 % 101
 }
 
 // An arched opening. The place of its sill is given as (out, along, height).

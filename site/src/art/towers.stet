@@ -3,8 +3,8 @@ import ../rules/grid { Direction }
 import ../rules/piece { Side }
 import ./cage { cage_corner, cage_half }
 import ./fittings { Fittings }
-import ./gearing { coupling, faces_the_eye }
-import ./lens { Dot, Place, at }
+import ./gearing { coupling }
+import ./lens { Dot, Place, at, faces_the_eye }
 import ./masonry { arcade, arches, landing, parapets, surface }
 import ./ornaments { pyramid, window }
 import ./palette { Material }

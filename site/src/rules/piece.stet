@@ -24,8 +24,8 @@ pub table Kind | form: Form | medium: Medium | label: Str {
 pub Kind is Json
 
 // As in "a stair" or "an axle".
-pub fn Kind.article(self) -> Str {
-  if self == :axle { "an" } else { "a" }
+pub fn Kind.with_article(self) -> Text {
+  if self == :axle { "an {@name}" } else { "a {@name}" }
 }
 
 pub type Coordinate = Int where -9999 <= it <= 9999
