@@ -33,7 +33,6 @@
 .gallery figure { display: block; margin: 0 }
 .gallery .sheet { border: 8px solid #4b3527; box-shadow: 0 8px 18px #0004 }
 .gallery figcaption { display: flex; justify-content: center; gap: 0.5rem; margin-top: 0.6rem }
-.toasts { --toasts-inset: auto 1rem 10.5rem auto; overflow-wrap: anywhere }
 
 /* The question before a print is taken down has its title, which may be one long word. */
 dialog h2 { overflow-wrap: anywhere }

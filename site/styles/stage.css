@@ -15,7 +15,7 @@
 }
 .view-buttons { top: 0.75rem; right: 0.75rem }
 .edit-buttons { top: 0.75rem; left: 0.75rem }
-.shift-buttons { top: 4.3rem; left: 0.75rem }
+.shift-buttons { top: var(--past-a-tray); left: 0.75rem }
 .tool-options { bottom: 0.75rem; left: 0.75rem; gap: 0.5rem }
 .aside-button { right: 0.75rem; bottom: 0.75rem }
 .tool-options small { padding-right: 0.5rem }

@@ -1,9 +1,10 @@
+/* The layouts for windows that are narrow or short, on a desk or a phone. Later rules win. */
+
 /* Twelve tools don't fit in one row of a narrow window, nor a message between the upper trays. */
 @media (max-width: 1160px) {
   .tools { grid-template-columns: repeat(6, 4.8rem); grid-auto-flow: row }
   .sample { width: 2.3rem; height: 2.3rem }
-  .remark { top: 4.3rem; left: calc(50% + 6.5rem); max-width: calc(100% - 14.5rem) }
-  .toasts { --toasts-inset: auto 1rem 14.5rem auto }
+  .remark { top: var(--past-a-tray); left: calc(50% + 6.5rem); max-width: calc(100% - 14.5rem) }
 }
 
 /* A phone has a small stage, whichever way it's held. */
@@ -34,10 +35,6 @@
   .stage { flex: none; height: var(--stage-height) }
   .tool { font-size: min(0.8rem, 3.4vw) }
   .press[open] { grid-template-columns: minmax(0, 1fr) }
-  /* Notices go on the stage, above its lower trays. A touch screen's masthead is taller. */
-  .toasts { --notice-drop: 1.6rem }
-  @media (pointer: coarse) { .toasts { --notice-drop: 2.6rem } }
-  .toasts { --toasts-inset: auto 1rem calc(100dvh - var(--stage-height) - var(--notice-drop)) auto }
 }
 
 @media (max-width: 860px) and (orientation: landscape) {
@@ -72,10 +69,4 @@
   .tools { grid-template-columns: repeat(3, 1fr); margin: 0; padding: 0.15rem }
   .tool { align-content: center; padding: 0; font-size: 0.75rem; line-height: 1.2 }
   .sample { width: 2rem; height: 2rem }
-  .toasts { --toasts-inset: auto calc(var(--tools-width) + 0.75rem) 4.3rem auto }
-}
-
-/* With no stage to go on, or a dialog in front of it, notices keep to the corner. */
-@media (max-width: 1160px), (max-height: 560px) {
-  .app:is(:has(dialog[open]), :not(:has(.stage))) .toasts { --toasts-inset: auto 1rem 1rem auto }
 }
