@@ -44,8 +44,9 @@ fn aim_of(pixel: Pixel) -> Aim {
   if workshop.town.has_room_for(piece) { :build(Site { piece, from: none }) } else { :nothing }
 }
 
+// Once the mouse has arrived, `follow_stage` does the measuring.
 pub fn hover(pixel: Pixel) {
-  camera.measure()
+  if @mouse is none { camera.measure() }
   @mouse = pixel
 }
 
