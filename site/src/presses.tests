@@ -1,4 +1,4 @@
-import test_tabs { css }
+import test_tabs { css, open_tab, wait }
 import ./helpers { count_of, ledger_lines, open_town, press_all, remark, saved }
 import ./rules/mason { Mason, walkway }
 import ./rules/samples { lone_walkway }
@@ -11,6 +11,28 @@ test "an endless stair can be built from nothing with the keys, as the help says
   expect ledger_lines(tab).is_empty()
   tab.press("up")
   expect remark(tab) == "Endless stair. Climbs 3 flights on every lap."
+}
+
+test "the README's first endless stair works as it's shown" {
+  tab = open_tab("/")
+  tab.set_frame_rate(4)
+  tab.click("Clear the town")
+  for (keys, walkways, stairs) in [
+    ("1 right", 1, 0),
+    ("2 right right", 1, 2),
+    ("1 right down down down", 5, 2),
+    ("2 left", 5, 3),
+    ("1 left up", 7, 3),
+  ] {
+    press_all(tab, keys)
+    expect (count_of(tab, "walkway"), count_of(tab, "stair")) == (walkways, stairs)
+  }
+
+  expect remark(tab) == "Endless stair. Climbs 3 flights on every lap."
+  expect tab.count(css("[data-role=pilgrim]")) == 3
+  tab.click("Step aside")
+  wait(1s)
+  expect remark(tab) == "Seen from here, 1 join has come apart."
 }
 
 test "a ring that climbs and comes down again is merely possible, and its wheel is still" {

@@ -261,3 +261,11 @@ test "in an empty town Raise and Lower do nothing, from the front or from aside"
   for button in ["Raise", "Lower"] { use(tab, button, is_by_key) }
   expect saved(tab).is_empty() and tab.is_disabled("Undo") and tab.is_visible("Step back")
 }
+
+test "in an empty town Delete only steps back from aside" {
+  tab = open_town([])
+  tab.click("Step aside")
+  wait(1s)
+  tab.press("delete")
+  expect saved(tab).is_empty() and tab.is_disabled("Undo") and tab.is_visible("Step aside")
+}
