@@ -68,12 +68,7 @@ pub const commands: List<Command<Deed>> = [
   Command { id: Deed.step_aside, label: "Step aside, or back", keys: "s" },
   Command { id: Deed.pause, label: "Pause or play", keys: "p" },
   Command { id: Deed.pick_eraser, label: "Eraser", keys: "e" },
-]
-  + Kind.all.map(kind => Command {
-    id: Deed.pick(kind),
-    label: kind.label,
-    keys: key_for(kind),
-  })
+] + Kind.all.map(kind => Command { id: Deed.pick(kind), label: kind.label, keys: key_for(kind) })
 
 // On a Mac, the key that's marked Delete is Backspace.
 const unlisted: List<Command<Deed>> = [

@@ -24,7 +24,9 @@ pub fn toward(facing: Direction, along: F64, across: F64, z: F64) -> Place {
 pub fn faces_the_eye(facing: Direction) -> Bool { facing.dx + facing.dy > 0 }
 
 // The sign of `across` that's nearer the eye, for an offset `toward` this direction.
-pub fn near_side(facing: Direction) -> F64 { if facing.dx - facing.dy > 0 { 1.0 } else { -1.0 } }
+pub fn near_side(facing: Direction) -> F64 {
+  if facing.dx - facing.dy > 0 { 1.0 } else { -1.0 }
+}
 
 pub fn Place.length(self) -> F64 { (@x * @x + @y * @y + @z * @z).sqrt() }
 

@@ -5,9 +5,7 @@ import ./palette { Material }
 import ./pen { Pen, Shape, Wall, block, oval }
 
 // Chooses among `count` looks, by the piece's cell alone, since a move changes its height.
-pub fn variety(piece: Piece, count: Int) -> Int {
-  scramble(piece.x, piece.y) % count
-}
+pub fn variety(piece: Piece, count: Int) -> Int { scramble(piece.x, piece.y) % count }
 
 // A hash of a cell, from 0 to 100. Its numbers mean nothing, but other ones would redecorate every
 // saved town and print. A weighted sum alone would repeat its looks in stripes, so the sum is
